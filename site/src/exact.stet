@@ -1,0 +1,89 @@
+// Geometry in whole micrometers. Every question that a rule depends on is answered here with
+// integers, so no answer can be tipped by rounding.
+import json { Json }
+import ./vec { Vec }
+
+const per_mm = 1000.0
+const farthest = 1_000_000
+
+pub type Coordinate = Int where -farthest <= it <= farthest
+pub data Point { x: Coordinate, y: Coordinate }
+pub Point is Json
+
+pub fn Point.nearest(at: Vec) -> Point {
+  Point {
+    x: (at.x * per_mm).round().to_int_clamped(-farthest, farthest),
+    y: (at.y * per_mm).round().to_int_clamped(-farthest, farthest),
+  }
+}
+
+pub fn Point.mm(self) -> Vec { Vec { x: F64(@x) / per_mm, y: F64(@y) / per_mm } }
+
+pub fn in_mm(points: [Point]) -> List<Vec> { points.map(point => point.mm()) }
+
+// One side of a ring. Rings run clockwise on the screen, so the inside is on an edge's right.
+pub data Edge { from: Point, to: Point }
+
+pub fn Edge.middle(self) -> Vec { @from.mm().toward(@to.mm(), 0.5) }
+
+// The edge that leaves the ring's point at this index.
+pub fn edge_at(ring: [Point], index: Int) -> Edge {
+  require 0 <= index < ring.size
+
+  Edge { from: ring[index], to: ring[if index + 1 == ring.size { 0 } else { index + 1 }] }
+}
+
+pub fn edges(ring: [Point]) -> List<Edge> {
+  claim result.size == ring.size
+  claim every index in 0..ring.size { result[index] == edge_at(ring, index) }
+
+  List.filled_by(ring.size, index => edge_at(ring, index))
+}
+
+// This is positive on the edge's right, negative on its left and zero on its line.
+fn Edge.side_of(self, point: Point) -> Int {
+  (@to.x - @from.x) * (point.y - @from.y) - (@to.y - @from.y) * (point.x - @from.x)
+}
+
+fn Edge.has_on_one_side(self, other: Edge) -> Bool {
+  (first, second) = (@side_of(other.from), @side_of(other.to))
+  (first > 0 and second > 0) or (first < 0 and second < 0)
+}
+
+fn Edge.is_before(self, other: Edge) -> Bool {
+  max(@from.x, @to.x) < min(other.from.x, other.to.x)
+    or max(@from.y, @to.y) < min(other.from.y, other.to.y)
+}
+
+pub fn Edge.touches(self, other: Edge) -> Bool {
+  not (@is_before(other) or other.is_before(self))
+    and not (@has_on_one_side(other) or other.has_on_one_side(self))
+}
+
+// Whether the next edge runs straight back along this one, or either has no length.
+fn Edge.is_retraced_by(self, next: Edge) -> Bool {
+  onward =
+    (@to.x - @from.x) * (next.to.x - next.from.x) + (@to.y - @from.y) * (next.to.y - next.from.y)
+  @side_of(next.to) == 0 and onward <= 0
+}
+
+// The first edge that touches another anywhere but at the corner that they share.
+pub fn find_tangle(ring: [Point]) -> Edge? {
+  sides = edges(ring)
+  for index, side in sides {
+    if side.is_retraced_by(sides[(index + 1) % sides.size]) { return side }
+    end = if index == 0 { sides.size - 1 } else { sides.size }
+    for other in index + 2..end {
+      if side.touches(sides[other]) { return side }
+    }
+  }
+
+  none
+}
+
+pub fn is_clockwise(ring: [Point]) -> Bool {
+  edges(ring).sum(edge => edge.from.x * edge.to.y - edge.from.y * edge.to.x) > 0
+}
+
+// Whether the ring is the edge of one solid shape, with the inside on its right.
+pub fn is_solid(ring: [Point]) -> Bool { is_clockwise(ring) and find_tangle(ring) is none }
