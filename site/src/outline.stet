@@ -1,0 +1,90 @@
+// A fossil's cross section. It's a closed line that never touches itself, and each of its edges is
+// one "stretch", numbered clockwise.
+import json { Json }
+import ./exact { Edge, Point }
+import ./vec { Bounds, Vec }
+
+pub const fewest_stretches = 24
+pub const most_stretches = 400
+
+// This leaves room among the coordinates for the thickest mold.
+const farthest_mm = 500.0
+
+// The longest side that someone may ask for, in millimeters.
+pub type Span = Int where 20 <= it <= 500, "Give a size from 20 to 500 mm."
+
+fn is_outline(points: [Point]) -> Bool {
+  points.all(point => point.mm().length() <= farthest_mm) and exact.is_solid(points)
+}
+
+pub type Outline { pub readonly points: List<Point> }
+  where fewest_stretches <= points.size <= most_stretches and is_outline(points)
+
+pub Outline is Json
+
+// This is none unless the path runs clockwise around one solid shape.
+pub fn Outline.through(path: [Vec]) -> Outline? {
+  claim if result is some(made) { made.points.size == path.size }
+
+  points = path.map(at => Point.nearest(at))
+  if not (fewest_stretches <= points.size <= most_stretches and is_outline(points)) { return none }
+  Outline { points }
+}
+
+pub fn Outline.stretch_count(self) -> Size { @points.size }
+pub fn Outline.stretch(self, index: Int) -> Edge { exact.edge_at(@points, index) }
+pub fn Outline.path(self) -> List<Vec> { exact.in_mm(@points) }
+pub fn Outline.bounds(self) -> Bounds { Bounds.around(@path()) }
+
+// The index of the point that's nearest to `at`.
+pub fn Outline.nearest_point(self, at: Vec) -> Int {
+  var nearest = 0
+  for index, point in @points {
+    if point.mm().distance(at) < @points[nearest].mm().distance(at) { nearest = index }
+  }
+
+  nearest
+}
+
+// The stretches that come within `reach` of `at`.
+pub fn Outline.stretches_near(self, at: Vec, reach: F64) -> List<Int> {
+  var near = List<Int>()
+  for index, edge in exact.edges(@points) {
+    if at.distance_to_segment(edge.from.mm(), edge.to.mm()) <= reach { near.push(index) }
+  }
+
+  near
+}
+
+// The same shape, with its longest side as given.
+pub fn Outline.resized(self, span: Span) -> Outline? {
+  claim if result is some(made) { made.points.size == @points.size }
+
+  bounds = @bounds()
+  Outline.through(@path().map(at => (at - bounds.center()) * (F64(span) / bounds.longest_side())))
+}
+
+// Pulls one point by `shift`. Its neighbors follow less and less, up to `reach` along the line.
+// This is none if the line would cross itself.
+pub fn Outline.pulled(self, held: Int, shift: Vec, reach: F64) -> Outline? {
+  claim if result is some(made) { made.points.size == @points.size }
+
+  path = @path()
+  distances = distances_along(path, held)
+  Outline.through(List.filled_by(path.size, index => {
+    nearness = max(0.0, 1.0 - distances[index] / reach)
+    path[index] + shift * (nearness * nearness * (3.0 - 2.0 * nearness))
+  }))
+}
+
+// How far each point of a ring is from the one at `start`, by the shorter way around.
+fn distances_along(ring: [Vec], start: Int) -> List<F64> {
+  var clockwise = List.filled(ring.size, 0.0), perimeter = 0.0
+  for step in 0..ring.size {
+    index = (start + step) % ring.size
+    clockwise[index] = perimeter
+    perimeter += ring[index].distance(ring[(index + 1) % ring.size])
+  }
+
+  clockwise.map(distance => min(distance, perimeter - distance))
+}

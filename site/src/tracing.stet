@@ -1,0 +1,87 @@
+// Turns a line that someone has drawn into an outline with stretches of about the same length.
+import ./exact { Point }
+import ./outline { Outline }
+import ./vec { Bounds, Vec }
+
+const usual_stretches = 130.0
+const most_corners = 220
+const smallest_mm = 20.0
+
+// A hand that closes a loop often runs on past its start. Tails of up to this share of the line
+// are cut off.
+const longest_tails = 0.25
+
+pub type Flaw = unfinished | too_small | crosses_itself(near: Vec)
+
+pub fn trace(drawn: [Vec]) -> Outline fails Flaw {
+  if drawn.size < 3 { fail Flaw.unfinished }
+  var corners = corners_of(without_tails(drawn))
+  if corners.size < 3 { fail Flaw.unfinished }
+  if Bounds.around(corners).longest_side() < smallest_mm { fail Flaw.too_small }
+  if vec.area(corners) < 0.0 { corners.reverse() }
+  path = subdivided(corners)
+  Outline.through(path) else fail Flaw.crosses_itself(tangled_place(path))
+}
+
+fn tangled_place(path: [Vec]) -> Vec {
+  exact.find_tangle(path.map(at => Point.nearest(at)))?.middle() else path[0]
+}
+
+// If the end of the line crosses its beginning, this is the loop between the two.
+fn without_tails(path: [Vec]) -> List<Vec> {
+  shortest_loop = vec.path_length(path) * (1.0 - longest_tails)
+  var kept: List<Vec> = path
+  for first in 0..path.size - 1 {
+    for last in first + 2..path.size - 1 {
+      share = vec.crossing(path[first], path[first + 1], path[last], path[last + 1]) else continue
+      meeting = path[first].toward(path[first + 1], share)
+      closed = [meeting] + path[first + 1..last + 1] + [meeting]
+      if vec.path_length(closed) >= shortest_loop { kept = closed }
+    }
+  }
+
+  kept
+}
+
+// Drops the points that add nothing to the shape but the shake of a hand.
+fn corners_of(path: [Vec]) -> List<Vec> {
+  var tolerance = max(Bounds.around(path).longest_side() / 1500.0, 0.01)
+  loop {
+    corners = simplified(path + [path[0]], tolerance)
+    if corners.size <= most_corners { return corners }
+    tolerance *= 1.5
+  }
+}
+
+// This is Douglas and Peucker's method. It leaves out the path's last point.
+fn simplified(path: [Vec], tolerance: F64) -> List<Vec> {
+  var farthest = 0, greatest = tolerance
+  for index in 1..path.size - 1 {
+    distance = path[index].distance_to_segment(path[0], path[path.size - 1])
+    if distance > greatest { (farthest, greatest) = (index, distance) }
+  }
+
+  if farthest == 0 { return [path[0]] }
+  simplified(path[..farthest + 1], tolerance) + simplified(path[farthest..], tolerance)
+}
+
+// Splits long sides, so that a dividing line or a fragile mark can go anywhere on them.
+fn subdivided(corners: [Vec]) -> List<Vec> {
+  longest = vec.path_length(corners + [corners[0]]) / usual_stretches
+  var path = List<Vec>()
+  for index, from in corners {
+    to = corners[(index + 1) % corners.size]
+    parts = (from.distance(to) / longest).ceil().to_int_clamped(1, outline.most_stretches)
+    for part in 0..parts { path.push(from.toward(to, F64(part) / F64(parts))) }
+  }
+
+  path
+}
+
+// Rounds a freehand stroke's corners, and leaves its ends where they are.
+pub fn smoothed(stroke: [Vec]) -> List<Vec> {
+  List.filled_by(stroke.size, index => {
+    if index == 0 or index == stroke.size - 1 { return stroke[index] }
+    (stroke[index - 1] + stroke[index] * 2.0 + stroke[index + 1]) / 4.0
+  })
+}
