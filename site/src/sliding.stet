@@ -1,0 +1,142 @@
+// Whether one rigid shape can slide away from another in a straight line.
+//
+// Two shapes that start apart, or just touching, can only come to overlap where an edge that leads
+// the way runs into a wall that faces it. So the question comes down to pairs of edges.
+import ./exact { Edge, Point }
+import ./vec { Vec }
+
+type Component = Int where -2_000_000 <= it <= 2_000_000
+
+// Only its direction matters, and not its length.
+pub data Direction { x: Component, y: Component }
+
+pub fn Direction.at_degrees(degrees: Int) -> Direction {
+  tip = Point.nearest(Vec.at_angle(F64(degrees).to_radians()) * 100.0)
+  Direction { x: tip.x, y: tip.y }
+}
+
+pub fn Direction.unit(self) -> Vec { Vec { x: F64(@x), y: F64(@y) }.unit() }
+
+fn Direction.reversed(self) -> Direction { Direction { x: -@x, y: -@y } }
+fn Direction.sideways(self) -> Direction { Direction { x: @y, y: -@x } }
+fn Direction.agreement(self, other: Direction) -> Int { @x * other.x + @y * other.y }
+fn Direction.height_of(self, point: Point) -> Int { @x * point.x + @y * point.y }
+
+// The direction in which an edge looks out of its ring.
+fn facing(edge: Edge) -> Direction {
+  Direction { x: edge.to.y - edge.from.y, y: edge.from.x - edge.to.x }
+}
+
+// Whether an edge of the moving shape is on its front.
+pub fn leads(edge: Edge, pull: Direction) -> Bool { facing(edge).agreement(pull) > 0 }
+
+// Whether an edge of the standing shape is turned toward what comes at it.
+pub fn opposes(wall: Edge, pull: Direction) -> Bool { facing(wall).agreement(pull) < 0 }
+
+// A point on each of two edges, and a moment of the slide. All three are fractions over `whole`.
+pub spec data Contact { on_edge: Int, on_wall: Int, travel: Int, whole: Int }
+
+// This says what it means to run into something, and owes nothing to how the code finds out: a
+// point inside the edge, moved some way along the pull, is at a point inside the wall.
+pub spec fn meets_at(edge: Edge, wall: Edge, pull: Direction, contact: Contact) -> Bool {
+  Contact { on_edge, on_wall, travel, whole } = contact
+  0 < on_edge < whole
+    and 0 < on_wall < whole
+    and travel >= 0
+    and between(edge.from.x, edge.to.x, on_edge, whole) + travel * pull.x
+      == between(wall.from.x, wall.to.x, on_wall, whole)
+    and between(edge.from.y, edge.to.y, on_edge, whole) + travel * pull.y
+      == between(wall.from.y, wall.to.y, on_wall, whole)
+}
+
+spec fn between(from: Int, to: Int, part: Int, whole: Int) -> Int {
+  (whole - part) * from + part * to
+}
+
+pub spec fn never_meets(edge: Edge, wall: Edge, pull: Direction) -> Bool {
+  every contact: Contact { not meets_at(edge, wall, pull, contact) }
+}
+
+// Whether the edge starts above the wall, with `up` as the way up, and never comes down.
+fn stays_above(edge: Edge, wall: Edge, pull: Direction, up: Direction) -> Bool {
+  (edge_from, edge_to) = (up.height_of(edge.from), up.height_of(edge.to))
+  (wall_from, wall_to) = (up.height_of(wall.from), up.height_of(wall.to))
+  min(edge_from, edge_to) >= max(wall_from, wall_to)
+    and edge_from + edge_to > wall_from + wall_to
+    and up.agreement(pull) >= 0
+}
+
+// The height of a point on an edge lies between the heights of the edge's ends.
+proof fn heights_mix(edge: Edge, up: Direction, part: Int, whole: Int) {
+  claim up.x * between(edge.from.x, edge.to.x, part, whole)
+      + up.y * between(edge.from.y, edge.to.y, part, whole)
+    == between(up.height_of(edge.from), up.height_of(edge.to), part, whole)
+}
+
+proof fn mix_is_above(from: Int, to: Int, level: Int, part: Int, whole: Int) {
+  require 0 < part < whole and level <= min(from, to)
+  claim between(from, to, part, whole) >= level * whole
+  claim if from + to > 2 * level { between(from, to, part, whole) > level * whole }
+}
+
+// A point that's higher than another, and only moves up or level, is never at it.
+proof fn above_never_meets(edge: Edge, wall: Edge, pull: Direction, up: Direction, at: Contact) {
+  require stays_above(edge, wall, pull, up)
+  claim not meets_at(edge, wall, pull, at)
+
+  if not meets_at(edge, wall, pull, at) { return }
+  (edge_from, edge_to) = (up.height_of(edge.from), up.height_of(edge.to))
+  (wall_from, wall_to) = (up.height_of(wall.from), up.height_of(wall.to))
+  level = min(edge_from, edge_to)
+  mix_is_above(edge_from, edge_to, level, at.on_edge, at.whole)
+  mix_is_above(-wall_from, -wall_to, -level, at.on_wall, at.whole)
+  heights_mix(edge, up, at.on_edge, at.whole)
+  heights_mix(wall, up, at.on_wall, at.whole)
+  prove between(edge_from, edge_to, at.on_edge, at.whole) + at.travel * up.agreement(pull)
+    == between(wall_from, wall_to, at.on_wall, at.whole)
+  mul_nonnegative(at.travel, up.agreement(pull))
+}
+
+fn is_kept_apart(edge: Edge, wall: Edge, pull: Direction, up: Direction) -> Bool {
+  claim if result { never_meets(edge, wall, pull) }
+
+  if not stays_above(edge, wall, pull, up) { return false }
+  prove every at: Contact { not meets_at(edge, wall, pull, at) } by {
+    above_never_meets(edge, wall, pull, up, at)
+  }
+
+  true
+}
+
+// Whether the edge gets past the wall. If it does, then one of these four ways up shows it.
+pub fn passes(edge: Edge, wall: Edge, pull: Direction) -> Bool {
+  claim if result { never_meets(edge, wall, pull) }
+
+  front = if leads(edge, pull) { facing(edge) } else { facing(edge).reversed() }
+  is_kept_apart(edge, wall, pull, pull.sideways())
+    or is_kept_apart(edge, wall, pull, pull.sideways().reversed())
+    or is_kept_apart(edge, wall, pull, facing(wall).reversed())
+    or is_kept_apart(edge, wall, pull, front)
+}
+
+// However far the shape is pulled, none of its front runs into a wall that faces it.
+pub spec fn is_clear(shape: [Edge], walls: [Edge], pull: Direction) -> Bool {
+  every edge in shape {
+    every wall in walls {
+      if leads(edge, pull) and opposes(wall, pull) { never_meets(edge, wall, pull) }
+    }
+  }
+}
+
+pub fn slides_clear(shape: [Edge], walls: [Edge], pull: Direction) -> Bool {
+  claim if result { is_clear(shape, walls, pull) }
+
+  in_the_way = walls.filter(wall => opposes(wall, pull))
+  shape.all(edge => not leads(edge, pull) or in_the_way.all(wall => passes(edge, wall, pull)))
+}
+
+// The shape's edges that would run into a wall.
+pub fn catches(shape: [Edge], walls: [Edge], pull: Direction) -> List<Edge> {
+  in_the_way = walls.filter(wall => opposes(wall, pull))
+  shape.filter(edge => leads(edge, pull) and in_the_way.any(wall => not passes(edge, wall, pull)))
+}
