@@ -1,0 +1,96 @@
+// Finds an order in which the rigid pieces come off. Taking a piece away can only free the others,
+// so there's never a need to go back on a choice.
+import ./exact { Edge }
+import ./sliding { Direction, is_clear, slides_clear }
+
+// A rigid piece, and the directions that are worth trying for it, with the best first.
+pub data Body { edges: List<Edge>, pulls: List<Direction> }
+pub data Step { piece: Int, pull: Direction }
+
+// The pieces that come off, in order, and those that are then left.
+pub data Removal { steps: List<Step>, stuck: List<Int> }
+
+pub spec fn is_taken(piece: Int, steps: [Step]) -> Bool {
+  any step in steps { step.piece == piece }
+}
+
+// The step takes off a piece that's still on, and that piece clears the core and every other piece
+// that's still on.
+pub spec fn is_safe(step: Step, earlier: [Step], bodies: [Body], core: [Edge]) -> Bool {
+  0 <= step.piece < bodies.size
+    and not is_taken(step.piece, earlier)
+    and is_clear(bodies[step.piece].edges, core, step.pull)
+    and every other in 0..bodies.size {
+      other == step.piece
+        or is_taken(other, earlier)
+        or is_clear(bodies[step.piece].edges, bodies[other].edges, step.pull)
+    }
+}
+
+pub spec fn are_safe(steps: [Step], bodies: [Body], core: [Edge]) -> Bool {
+  every index in 0..steps.size { is_safe(steps[index], steps[..index], bodies, core) }
+}
+
+// `core` is all that stays put while the shell comes off.
+pub fn take_apart(bodies: [Body], core: [Edge]) -> Removal {
+  claim are_safe(result.steps, bodies, core)
+  claim result.stuck.all(piece => 0 <= piece < bodies.size)
+  claim every piece in 0..bodies.size { result.stuck.has(piece) != is_taken(piece, result.steps) }
+
+  // It only gives up when no pull frees any piece that's left.
+  claim every piece in result.stuck {
+    bodies[piece].pulls.all(pull => not is_free(piece, pull, result.stuck, bodies, core))
+  }
+
+  var steps = List<Step>(), left = List.filled_by(bodies.size, piece => piece)
+  loop {
+    invariant are_safe(steps, bodies, core)
+    invariant left.all(piece => 0 <= piece < bodies.size)
+    invariant every piece in 0..bodies.size { left.has(piece) != is_taken(piece, steps) }
+
+    step = next_step(left, bodies, core) else return Removal { steps, stuck: left }
+    steps.push(step)
+    left.retain(piece => piece != step.piece)
+  }
+}
+
+// A piece that can go its best way is taken before one that would have to settle for a worse way,
+// since that one may have more room later.
+fn next_step(left: [Int], bodies: [Body], core: [Edge]) -> Step? {
+  proved require left.all(piece => 0 <= piece < bodies.size)
+  claim match result {
+    some(step) => left.has(step.piece) and is_free(step.piece, step.pull, left, bodies, core)
+    none => every piece in left {
+      bodies[piece].pulls.all(pull => not is_free(piece, pull, left, bodies, core))
+    }
+  }
+
+  most_pulls = bodies.map(body => body.pulls.size).max() else 0
+  for rank in 0..most_pulls {
+    invariant every piece in left { is_held(piece, rank, left, bodies, core) }
+
+    for index, piece in left {
+      invariant every tried in left[..index] { is_held(tried, rank + 1, left, bodies, core) }
+
+      pull = bodies[piece].pulls.get(rank) else continue
+      if is_free(piece, pull, left, bodies, core) { return Step { piece, pull } }
+    }
+  }
+
+  none
+}
+
+// None of the piece's first so many pulls frees it.
+spec fn is_held(piece: Int, tries: Int, left: [Int], bodies: [Body], core: [Edge]) -> Bool {
+  every rank in 0..min(tries, bodies[piece].pulls.size) {
+    not is_free(piece, bodies[piece].pulls[rank], left, bodies, core)
+  }
+}
+
+fn is_free(piece: Int, pull: Direction, left: [Int], bodies: [Body], core: [Edge]) -> Bool {
+  proved require 0 <= piece < bodies.size and left.all(other => 0 <= other < bodies.size)
+
+  shape = bodies[piece].edges
+  left.all(other => other == piece or slides_clear(shape, bodies[other].edges, pull))
+    and slides_clear(shape, core, pull)
+}
