@@ -36,6 +36,12 @@ pub fn Outline.stretch(self, index: Int) -> Edge { exact.edge_at(@points, index)
 pub fn Outline.path(self) -> List<Vec> { exact.in_mm(@points) }
 pub fn Outline.bounds(self) -> Bounds { Bounds.around(@path()) }
 
+// The points along some stretches that follow one another, with both ends.
+pub fn Outline.points_along(self, stretches: [Int]) -> List<Point> {
+  last = stretches.last() else return []
+  stretches.map(stretch => @points[stretch]) + [@stretch(last).to]
+}
+
 // The index of the point that's nearest to `at`.
 pub fn Outline.nearest_point(self, at: Vec) -> Int {
   var nearest = 0

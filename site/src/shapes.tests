@@ -1,6 +1,9 @@
 // Helpers that the tests use to write shapes in millimeters.
+import math { tau }
+import ./division { Division }
 import ./exact { Point }
 import ./outline { Outline }
+import ./tracing
 import ./vec { Vec }
 
 pub fn at(x: F64, y: F64) -> Vec { Vec { x, y } }
@@ -29,3 +32,33 @@ pub fn outline_of(corners: [(F64, F64)]) -> Outline {
 
 // This has 120 stretches: 40 on top, 20 on the right, 40 below and 20 on the left.
 pub fn brick() -> Outline { outline_of([(0, 0), (40, 0), (40, 20), (0, 20)]) }
+
+// A block of 40 by 30 with a slot in its top that's 6 wide and 20 deep. It has 180 stretches, and
+// the slot's are 17 to 62.
+pub fn slotted() -> Outline {
+  outline_of([(0, 0), (17, 0), (17, 20), (23, 20), (23, 0), (40, 0), (40, 30), (0, 30)])
+}
+
+pub fn divided(fossil: Outline, lines: [Int]) -> Division {
+  Division.at_points(fossil.stretch_count(), lines) else panic("the lines are out of order")
+}
+
+// A lumpy outline, with a corner at each of these distances from its middle.
+pub type Radius = Int where 8 <= it <= 70
+
+pub fn star(radii: [Radius]) -> Outline {
+  corners = List.filled_by(radii.size, index => {
+    Vec.at_angle(tau * F64(index) / F64(radii.size)) * (F64(radii[index]) + 4.0)
+  })
+
+  tracing.trace(corners) catch _ { panic("a star can't cross itself") }
+}
+
+pub fn distance_to_ring(point: Vec, corners: [Vec]) -> F64 {
+  var least = F64.infinity()
+  for index, from in corners {
+    least = min(least, point.distance_to_segment(from, corners[(index + 1) % corners.size]))
+  }
+
+  least
+}
