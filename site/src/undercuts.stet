@@ -1,0 +1,84 @@
+// Finds where a piece's rubber is held under an overhang of the fossil.
+import ./exact { Edge }
+import ./sliding { Direction, never_meets, opposes, passes }
+
+// Stretches that follow one another, and can't be drawn straight off. It's fragile if one of them
+// is, or if the rubber from one of them would drag on a fragile stretch on its way out.
+pub data Undercut { stretches: List<Int>, is_fragile: Bool }
+
+// The rubber on one stretch, drawn along the pull, would run into a wall of the fossil. A stretch
+// that's turned away from the pull runs into itself.
+pub spec fn snags(fossil: [Edge], stretch: Int, wall: Int, pull: Direction) -> Bool {
+  opposes(fossil[wall], pull) and not never_meets(fossil[stretch], fossil[wall], pull)
+}
+
+pub spec fn endangers(fossil: [Edge], fragile: [Bool], stretch: Int, pull: Direction) -> Bool {
+  any wall in 0..fossil.size {
+    snags(fossil, stretch, wall, pull) and (fragile[stretch] or fragile[wall])
+  }
+}
+
+pub spec fn is_flagged(stretch: Int, undercuts: [Undercut]) -> Bool {
+  any undercut in undercuts { undercut.is_fragile and undercut.stretches.has(stretch) }
+}
+
+// `covered` has the stretches of one piece, in order.
+pub fn find(fossil: [Edge], fragile: [Bool], covered: [Int], pull: Direction) -> List<Undercut> {
+  require fragile.size == fossil.size and covered.all(stretch => 0 <= stretch < fossil.size)
+  claim every stretch in covered {
+    if endangers(fossil, fragile, stretch, pull) { is_flagged(stretch, result) }
+  }
+
+  var found = List<Undercut>(), is_in_undercut = false
+  for index, stretch in covered {
+    invariant every done in covered[..index] {
+      if endangers(fossil, fragile, done, pull) { is_flagged(done, found) }
+    }
+
+    walls = walls_over(fossil, stretch, pull)
+    if not walls.is_empty() {
+      is_fragile = fragile[stretch] or walls.any(wall => fragile[wall])
+      add_stretch(edit found, stretch, is_fragile, is_in_undercut)
+    }
+
+    is_in_undercut = not walls.is_empty()
+  }
+
+  found
+}
+
+fn walls_over(fossil: [Edge], stretch: Int, pull: Direction) -> List<Int> {
+  proved require 0 <= stretch < fossil.size
+  claim result.all(wall => 0 <= wall < fossil.size)
+  claim every wall in 0..fossil.size {
+    if snags(fossil, stretch, wall, pull) { result.has(wall) }
+  }
+
+  var walls = List<Int>()
+  for index, wall in fossil {
+    if opposes(wall, pull) and not passes(fossil[stretch], wall, pull) { walls.push(index) }
+  }
+
+  walls
+}
+
+// Adds the stretch to the last undercut if it `continues` that, and otherwise starts another.
+fn add_stretch(edit found: List<Undercut>, stretch: Int, is_fragile: Bool, continues: Bool) {
+  claim if is_fragile { is_flagged(stretch, found) }
+  claim every other: Int {
+    if is_flagged(other, old found) { is_flagged(other, found) }
+  }
+
+  if not continues or found.is_empty() { found.push(Undercut { stretches: [], is_fragile }) }
+  edit last = found[found.size - 1]
+  last.stretches.push(stretch)
+  last.is_fragile = last.is_fragile or is_fragile
+}
+
+// How far the rubber has to give sideways to get out, in millimeters.
+pub fn Undercut.depth(self, fossil: [Edge], pull: Direction) -> F64 {
+  sideways = pull.unit().outward()
+  ends = @stretches.flat_map(stretch => [fossil[stretch].from, fossil[stretch].to])
+  offsets = ends.map(point => point.mm().dot(sideways))
+  (offsets.max() else 0.0) - (offsets.min() else 0.0)
+}

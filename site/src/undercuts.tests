@@ -1,0 +1,35 @@
+import ./shapes { outline_of }
+
+const up = Direction { x: 0, y: -1 }
+
+// A post with a cap that juts 4 mm out to the right, over a wide foot. The cap's top is stretches 0
+// to 13, its end 14 to 16, its underside 17 to 20, the post 21 to 27, and the foot's top 28 to 37.
+fn gallows() -> List<Edge> {
+  corners = [(0.0, 0.0), (14, 0), (14, 3), (10, 3), (10, 10), (20, 10), (20, 15), (0, 15)]
+  exact.edges(outline_of(corners).points)
+}
+
+fn find_with(marked: [Int], from: Int, to: Int, pull: Direction) -> List<Undercut> {
+  fossil = gallows()
+  fragile = List.filled_by(fossil.size, stretch => marked.has(stretch))
+  find(fossil, fragile, List.filled_by(to - from, step => from + step), pull)
+}
+
+test "the underside of an overhang is undercut, and so is what lies in its shadow" {
+  found = find_with([], 0, 38, up)
+  expect found.map(it => it.stretches) == [[17, 18, 19, 20], [28, 29, 30, 31]]
+  expect found.map(it => it.depth(gallows(), up)) == [4.0, 4.0]
+  expect not found.any(it => it.is_fragile)
+}
+
+expect find_with([18], 0, 38, Direction { x: 1, y: 0 }) == []
+
+test "a fragile overhang flags the rubber that's under it, even from another piece" {
+  expect find_with([18], 0, 38, up).map(it => it.is_fragile) == [true, true]
+  expect find_with([18], 25, 38, up).map(it => it.is_fragile) == [true]
+}
+
+test "a fragile spot flags only the undercuts that it's part of" {
+  expect find_with([31], 0, 38, up).map(it => it.is_fragile) == [false, true]
+  expect find_with([5, 15, 32], 0, 38, up).map(it => it.is_fragile) == [false, false]
+}
