@@ -1,8 +1,10 @@
 // Helpers that the tests use to write shapes in millimeters.
 import math { tau }
+import ./design { Design }
 import ./division { Division }
 import ./exact { Point }
 import ./outline { Outline }
+import ./settings { Settings }
 import ./tracing
 import ./vec { Vec }
 
@@ -61,4 +63,22 @@ pub fn distance_to_ring(point: Vec, corners: [Vec]) -> F64 {
   }
 
   least
+}
+
+pub fn design_of(fossil: Outline, lines: [Int], fragile: [Int] = []) -> Design {
+  Design {
+    name: "Test piece",
+    fossil,
+    fragile: List.filled_by(fossil.stretch_count(), stretch => fragile.has(stretch)),
+    division: divided(fossil, lines),
+    settings: Settings { rubber_mm: 5, shell_mm: 10, length_mm: 100 },
+  }
+}
+
+// A block of 40 by 30 with a pocket in its right side, which is 2 wide at the mouth and has a lip
+// that hangs 4 down inside. It has 168 stretches, and the lip's inner face is 56 to 59.
+pub fn pocketed() -> Outline {
+  outline_of([
+    (0, 0), (40, 0), (40, 14), (38, 14), (38, 10), (30, 10), (30, 16), (40, 16), (40, 30), (0, 30),
+  ])
 }

@@ -1,0 +1,134 @@
+// Works out what a design comes to. The brief's rules about the removal order and fragile spots are
+// claimed here, about the very values that the page shows.
+import ./design { Design }
+import ./exact { Edge }
+import ./mold { Flaw, Layers, Mold }
+import ./pulls
+import ./removal { Body, Step, are_safe, is_taken }
+import ./sliding { Direction }
+import ./undercuts { Undercut, endangers }
+
+// A shell that's `locked` is hooked on the rubber. One that's `wedged` would clear the rubber, but
+// is held by another shell that's stuck.
+pub type Fate = free | locked | wedged
+
+pub type Severity = flexes | too_deep | fragile
+pub data Finding { stretches: List<Int>, depth: F64, severity: Severity }
+
+// How one piece comes off. Its shell and its rubber go the same way.
+pub data Release {
+  pull: Direction,
+  fate: Fate,
+  catches: List<Edge>,  // Where a shell that's stuck runs into something.
+  flagged: List<Finding>,
+  mild: List<Finding>,  // The undercuts that the rubber flexes out of.
+}
+
+pub data Plan {
+  layers: Layers,
+  mold: Mold,
+  flaw: Flaw?,
+  releases: List<Release>,
+  freed: List<Step>,  // The shells that can be taken off, which may not be all of them.
+  order: List<Step>?,
+}
+
+pub spec fn has_fragile_flag(release: Release, stretch: Int) -> Bool {
+  any finding in release.flagged {
+    finding.severity == :fragile and finding.stretches.has(stretch)
+  }
+}
+
+pub spec fn flags_all_danger(design: Design, piece: Int, release: Release) -> Bool {
+  every stretch in design.division.stretches_of(:piece(piece)) {
+    if endangers(exact.edges(design.fossil.points), design.fragile, stretch, release.pull) {
+      has_fragile_flag(release, stretch)
+    }
+  }
+}
+
+pub fn Plan.for_design(design: Design) -> Plan {
+  spec count = design.division.piece_count()
+  claim result.mold.pieces.size == count and result.releases.size == count
+
+  // An order is offered only if it takes off every shell, and each slides clear the way it's shown.
+  claim if result.order is some(steps) {
+    steps == result.freed and every piece in 0..count { is_taken(piece, steps) }
+  }
+
+  claim are_safe(result.freed, bodies(design, result.mold), result.mold.core(design.fossil))
+  claim every step in result.freed { result.releases[step.piece].pull == step.pull }
+
+  // Undercuts at fragile spots are flagged, whatever the rubber, and even if there's no order.
+  claim every piece in 0..count { flags_all_danger(design, piece, result.releases[piece]) }
+
+  layers = Layers.around(design.fossil, design.settings.rubber_mm, design.settings.shell_mm)
+  mold = Mold.cut(design.fossil, layers, design.division)
+  (shells, core) = (bodies(design, mold), mold.core(design.fossil))
+  outcome = removal.take_apart(shells, core)
+  releases = List.filled_by(shells.size, piece => {
+    match outcome.steps.first_where(step => step.piece == piece) {
+      some(step) => release(design, piece, step.pull, :free, [])
+      none => stuck_release(design, mold, piece, shells, outcome.stuck)
+    }
+  })
+
+  flaw = mold.flaw()
+  order: List<Step>? = if flaw is none and outcome.stuck.is_empty() { outcome.steps } else { none }
+  Plan { layers, mold, flaw, releases, freed: outcome.steps, order }
+}
+
+// The shells as they're drawn, each with the directions to try.
+fn bodies(design: Design, mold: Mold) -> List<Body> {
+  claim result.size == mold.pieces.size
+  claim every piece in 0..result.size {
+    result[piece].edges == exact.edges(mold.pieces[piece].shell)
+  }
+
+  List.filled_by(mold.pieces.size, piece => Body {
+    edges: exact.edges(mold.pieces[piece].shell),
+    pulls: pulls.worth_trying(design, piece, mold.pieces[piece]),
+  })
+}
+
+// A shell that's stuck is shown going the way that comes nearest to working.
+fn stuck_release(design: Design, mold: Mold, piece: Int, shells: [Body], stuck: [Int]) -> Release {
+  claim flags_all_danger(design, piece, result)
+
+  (shell, core) = (shells[piece], mold.core(design.fossil))
+  if shell.pulls.first_where(pull => sliding.slides_clear(shell.edges, core, pull)) is some(pull) {
+    others = stuck.filter(other => other != piece).flat_map(other => shells[other].edges)
+    return release(design, piece, pull, :wedged, sliding.catches(shell.edges, others, pull))
+  }
+
+  pull = shell.pulls.first() else pulls.least_hooked(mold.pieces[piece])
+  release(design, piece, pull, :locked, sliding.catches(shell.edges, core, pull))
+}
+
+fn release(design: Design, piece: Int, pull: Direction, fate: Fate, catches: [Edge]) -> Release {
+  claim result.pull == pull and flags_all_danger(design, piece, result)
+
+  fossil = exact.edges(design.fossil.points)
+  found = undercuts.find(fossil, design.fragile, design.division.stretches_of(:piece(piece)), pull)
+  findings = found.map(it => weigh(it, it.depth(fossil, pull), design.settings.give_mm()))
+  Release {
+    pull,
+    fate,
+    catches,
+    flagged: findings.filter(finding => finding.severity != :flexes),
+    mild: findings.filter(finding => finding.severity == :flexes),
+  }
+}
+
+// No rubber is soft enough to excuse an undercut at a fragile spot.
+fn weigh(undercut: Undercut, depth: F64, give: F64) -> Finding {
+  severity: Severity = if undercut.is_fragile {
+    :fragile
+  } else if depth > give {
+    :too_deep
+  } else {
+    :flexes
+  }
+
+  Finding { stretches: undercut.stretches, depth, severity }
+}
