@@ -78,6 +78,10 @@ pub fn Plan.for_design(design: Design) -> Plan {
   Plan { layers, mold, flaw, releases, freed: outcome.steps, order }
 }
 
+pub fn Plan.count_flagged(self, severity: Severity) -> Int {
+  @releases.sum(release => release.flagged.count(finding => finding.severity == severity))
+}
+
 // The shells as they're drawn, each with the directions to try.
 fn bodies(design: Design, mold: Mold) -> List<Body> {
   claim result.size == mold.pieces.size

@@ -1,0 +1,134 @@
+// Proposes dividing lines. It only looks at which way each part of the surface is turned, so a
+// proposal may not work, and it's the plan that decides.
+import ./design { Design }
+import ./division { Division, PieceCount, most_pieces }
+import ./exact { Edge, Point }
+import ./mold { Layers }
+import ./outline { Outline }
+import ./plan { Plan }
+import ./pulls
+import ./settings { Settings }
+import ./sliding { Direction }
+import ./vec { Vec }
+
+// These are weighed against a millimeter of ordinary undercut, which costs 1.
+const hooked_shell_cost = 1000.0
+const fragile_undercut_cost = 40.0
+const buried_line_cost = 30.0
+const unevenness_cost = 6.0
+
+// The best lines for this many pieces. The opening stays where it is.
+pub fn lines_for(design: Design, count: PieceCount) -> Division? {
+  cheapest_division(design, piece_costs(design), count)
+}
+
+// The fewest pieces that come off and spare every fragile spot, or failing that, the fewest that
+// come off at all.
+pub fn working_layout(design: Design) -> Division? {
+  costs = piece_costs(design)
+  var fallback: Division? = none
+  for count in 1..=most_pieces {
+    division = cheapest_division(design, costs, count) else continue
+    plan = Plan.for_design(Design { ..design, division })
+    if plan.order is none { continue }
+    if plan.count_flagged(:fragile) == 0 { return division }
+    if fallback is none { fallback = division }
+  }
+
+  fallback
+}
+
+// A first design for a new outline, with the opening on top.
+pub fn first_design(name: Str, fossil: Outline, settings: Settings) -> Design {
+  (bounds, count) = (fossil.bounds(), fossil.points.size)
+  top = fossil.nearest_point(bounds.center() - Vec { x: 0.0, y: 4.0 * bounds.longest_side() })
+  lines = [top + count / 32 + 1, top + count / 2, top - count / 32 - 1]
+  division = Division.at_points(count, lines) else panic("these lines are in order")
+  halved = Design { name, fossil, fragile: List.filled(count, false), division, settings }
+  Design { ..halved, division: working_layout(halved) else division }
+}
+
+// The outline's points that a line could be at, from one lip round to the other.
+fn places(design: Design) -> List<Int> {
+  (first, count) = (design.division.lines()[0], design.fossil.points.size)
+  List.filled_by(
+    count - design.division.stretches_of(:opening).size + 1,
+    step => (first + step) % count,
+  )
+}
+
+// `result[to][from]` is what a piece between two places would cost, if it's pulled its best way.
+fn piece_costs(design: Design) -> List<List<F64>> {
+  layers = Layers.around(design.fossil, design.settings.rubber_mm, design.settings.shell_mm)
+  points = places(design)
+  lining = exact.edges(layers.rubber.ring.map(at => Point.nearest(at)))
+  var costs = List.filled_by(points.size, to => List.filled(to, F64.infinity()))
+  for pull in pulls.directions {
+    var totals: List<F64> = [0.0]
+    for step in 0..points.size - 1 {
+      totals.push(totals[step] + stretch_cost(design, layers, lining, points[step], pull))
+    }
+
+    for to, total in totals {
+      for from in 0..to { costs[to][from] = min(costs[to][from], total - totals[from]) }
+    }
+  }
+
+  for to, point in points {
+    seam = design.fossil.points[point].mm().distance(layers.rubber.ring[layers.rubber.over[point]])
+    is_buried = seam > 1.5 * F64(design.settings.rubber_mm)
+    for from in 0..to {
+      has_no_shell = layers.rubber.over[points[from]] == layers.rubber.over[point]
+      if has_no_shell { costs[to][from] = F64.infinity() }
+      if is_buried { costs[to][from] += buried_line_cost }
+    }
+  }
+
+  costs
+}
+
+fn stretch_cost(
+  design: Design,
+  layers: Layers,
+  lining: [Edge],
+  stretch: Int,
+  pull: Direction,
+) -> F64 {
+  width = pulls.overhang(design.fossil.stretch(stretch), pull.unit())
+  var cost = if design.fragile[stretch] and width > 0.0 { fragile_undercut_cost } else { width }
+  over = layers.rubber.over
+  var index = over[stretch]
+  while index != over[(stretch + 1) % over.size] {
+    if sliding.opposes(lining[index], pull) { cost += hooked_shell_cost }
+    index = (index + 1) % lining.size
+  }
+
+  cost
+}
+
+// Some pieces that run from the first lip to a place, and the places of their lines.
+data Run { cost: F64, lines: List<Int> }
+
+fn cheapest_division(design: Design, costs: [List<F64>], count: PieceCount) -> Division? {
+  even_length = F64(costs.size) / F64(count)
+  var runs = List.filled(costs.size, Run { cost: F64.infinity(), lines: [] })
+  runs[0] = Run { cost: 0.0, lines: [0] }
+  for _ in 0..count {
+    runs = List.filled_by(costs.size, to => extended(runs, costs[to], even_length))
+  }
+
+  points = places(design)
+  Division.at_points(design.division.stretch_count, runs[runs.size - 1].lines.map(it => points[it]))
+}
+
+// The cheapest way to add a piece to one of the runs, given what it costs from each earlier place.
+fn extended(runs: [Run], costs: [F64], even_length: F64) -> Run {
+  var best = Run { cost: F64.infinity(), lines: [] }
+  for from, piece_cost in costs {
+    unevenness = (F64(costs.size - from) / even_length - 1.0).powi(2)
+    cost = runs[from].cost + piece_cost + unevenness * unevenness_cost
+    if cost < best.cost { best = Run { cost, lines: runs[from].lines + [costs.size] } }
+  }
+
+  best
+}

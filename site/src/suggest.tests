@@ -1,0 +1,24 @@
+import ./shapes { Radius, brick, design_of, outline_of, star }
+
+test "a brick is split in the middle of the side that's across from the opening" {
+  expect lines_for(design_of(brick(), [25, 15]), 2)?.lines() == [25, 80, 15]
+  expect working_layout(design_of(brick(), [25, 30, 35, 40, 15]))?.lines() == [25, 80, 15]
+}
+
+// The lips are just below the corners, since a shell that reached those would hook round them.
+test "a fossil that tapers from its opening needs only one piece" {
+  wedge = outline_of([(0, 0), (40, 0), (20, 30)])
+  expect working_layout(design_of(wedge, [41, 111]))?.piece_count() == 1
+}
+
+test "a new outline gets an opening on top, and a mold that comes off" {
+  design = first_design("Star", star([60, 20, 60, 20, 60, 20, 60, 20]), Settings {})
+  expect design.fossil.points[design.division.opening_middle()].mm().y < -60.0
+  expect Plan.for_design(design).order is not none
+}
+
+test "the lines are for as many pieces as were asked for" (radii: [Radius; 5], count: PieceCount) {
+  set_time_limit(120s)
+  division = lines_for(design_of(star(radii), [6, 0]), count) else panic("no lines")
+  expect division.piece_count() == count and division.stretches_of(:opening) == [0, 1, 2, 3, 4, 5]
+}
