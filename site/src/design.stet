@@ -3,6 +3,7 @@ import json { Json }
 import ./division { Division }
 import ./outline { Outline }
 import ./settings { Settings }
+import ./specimens { Specimen }
 
 // `fragile` says of each stretch whether it's marked.
 pub data Design {
@@ -11,6 +12,7 @@ pub data Design {
   fragile: List<Bool>,
   division: Division,
   settings: Settings,
+  specimen: Specimen? = none,  // The specimen that it began as, if it wasn't drawn by hand.
 } where fragile.size == fossil.points.size and division.stretch_count == fossil.points.size
 
 pub Design is Json { is_saved = true }

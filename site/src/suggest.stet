@@ -4,12 +4,9 @@ import ./design { Design }
 import ./division { Division, PieceCount, most_pieces }
 import ./exact { Edge, Point }
 import ./mold { Layers }
-import ./outline { Outline }
 import ./plan { Plan }
 import ./pulls
-import ./settings { Settings }
 import ./sliding { Direction }
-import ./vec { Vec }
 
 // These are weighed against a millimeter of ordinary undercut, which costs 1.
 const hooked_shell_cost = 1000.0
@@ -36,16 +33,6 @@ pub fn working_layout(design: Design) -> Division? {
   }
 
   fallback
-}
-
-// A first design for a new outline, with the opening on top.
-pub fn first_design(name: Str, fossil: Outline, settings: Settings) -> Design {
-  (bounds, count) = (fossil.bounds(), fossil.points.size)
-  top = fossil.nearest_point(bounds.center() - Vec { x: 0.0, y: 4.0 * bounds.longest_side() })
-  lines = [top + count / 32 + 1, top + count / 2, top - count / 32 - 1]
-  division = Division.at_points(count, lines) else panic("these lines are in order")
-  halved = Design { name, fossil, fragile: List.filled(count, false), division, settings }
-  Design { ..halved, division: working_layout(halved) else division }
 }
 
 // The outline's points that a line could be at, from one lip round to the other.

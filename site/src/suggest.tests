@@ -11,12 +11,6 @@ test "a fossil that tapers from its opening needs only one piece" {
   expect working_layout(design_of(wedge, [41, 111]))?.piece_count() == 1
 }
 
-test "a new outline gets an opening on top, and a mold that comes off" {
-  design = first_design("Star", star([60, 20, 60, 20, 60, 20, 60, 20]), Settings {})
-  expect design.fossil.points[design.division.opening_middle()].mm().y < -60.0
-  expect Plan.for_design(design).order is not none
-}
-
 test "the lines are for as many pieces as were asked for" (radii: [Radius; 5], count: PieceCount) {
   set_time_limit(120s)
   division = lines_for(design_of(star(radii), [6, 0]), count) else panic("no lines")
