@@ -1,0 +1,53 @@
+// The design that's being worked on, which is saved in the browser, and its history.
+//
+// A drag or a slider shows its changes as a draft. The draft is saved, as one step for Undo, when
+// the gesture ends.
+import storage
+import extra/undo
+import ./design { Design }
+import ./plan { Plan }
+import ./starts
+
+const first_design = starts.from_specimen(:vertebra)
+
+live store = storage.slot("design", first_design, on.outside_change: forget())
+var draft: Design? = none
+var history = undo.History<Design>.new(max_steps: 200)
+
+pub live design = @draft else @store.value
+pub live plan = Plan.for_design(@design)
+pub live can_undo = @history.can_undo()
+pub live can_redo = @history.can_redo()
+
+pub fn preview(next: Design) { @draft = next }
+pub fn discard() { @draft = none }
+
+pub fn commit() {
+  next = @draft.take() else return
+  if next == @store.value { return }
+  @history.record(@store.value)
+  @store.set(next)
+}
+
+pub fn apply(next: Design) {
+  preview(next)
+  commit()
+}
+
+pub fn undo() {
+  discard()
+  var saved = copy @store.value
+  if @history.undo(edit saved) { @store.set(saved) }
+}
+
+pub fn redo() {
+  discard()
+  var saved = copy @store.value
+  if @history.redo(edit saved) { @store.set(saved) }
+}
+
+// Another tab has changed the design, and going back from here would erase its work.
+fn forget() {
+  discard()
+  @history.clear()
+}

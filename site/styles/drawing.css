@@ -1,0 +1,25 @@
+.drawing {
+  grid-area: sheet;
+  width: 100%;
+  height: 100%;
+  user-select: none;
+}
+
+.drawing path { stroke-linecap: round; stroke-linejoin: round; }
+
+/* The world is scaled to fit, and its lines keep their width. */
+.world path { vector-effect: non-scaling-stroke; }
+
+.shell-piece { fill: var(--tint); stroke: #5b4d3c; stroke-width: 1.25; }
+.rubber-piece { fill: var(--rubber); stroke: var(--rubber-edge); stroke-width: 1; }
+
+.fossil { fill: var(--bone); }
+.fossil-edge { fill: none; stroke: var(--bone-dark); stroke-width: 1.5; }
+.fossil-shade { fill: none; stroke: var(--bone-dark); stroke-width: 9; opacity: 0.2; }
+.fossil-shade.wide { stroke-width: 24; opacity: 0.12; }
+.etching { fill: none; stroke: var(--bone-dark); stroke-width: 1.25; opacity: 0.45; }
+.fragile-spot { fill: none; stroke: var(--fragile); stroke-width: 14; }
+
+.scale-bar rect { fill: var(--paper); stroke: var(--ink); stroke-width: 1.5; }
+.scale-bar .filled { fill: var(--ink); }
+.scale-bar text { fill: var(--ink); font-size: 19px; }

@@ -1,0 +1,40 @@
+.planner {
+  display: grid;
+  grid-template: auto minmax(0, 1fr) / 18.5rem minmax(0, 1fr) 21.5rem;
+  grid-template-areas: "top top top" "controls stage report";
+  height: 100dvh;
+  background: var(--panel);
+}
+
+.top-bar {
+  grid-area: top;
+  display: flex;
+  align-items: center;
+  gap: 1rem;
+  padding: 0.5rem 1rem;
+  border-bottom: 1px solid var(--border);
+}
+
+.top-bar h1 {
+  display: flex;
+  align-items: center;
+  gap: 0.5rem;
+  margin: 0;
+  font-size: 1.35rem;
+  white-space: nowrap;
+}
+
+.top-bar h1 svg { color: var(--primary-text); }
+.top-bar .row { --gap: 0.125rem; flex-wrap: nowrap; }
+
+.stage {
+  grid-area: stage;
+  display: grid;
+  grid-template: auto minmax(0, 1fr) auto / minmax(0, 1fr);
+  grid-template-areas: "legend" "sheet" "bar";
+  border-inline: 1px solid var(--border);
+  background:
+    linear-gradient(var(--grid) 1px, transparent 1px) center / 24px 24px,
+    linear-gradient(90deg, var(--grid) 1px, transparent 1px) center / 24px 24px,
+    var(--paper);
+}
