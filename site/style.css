@@ -1,6 +1,7 @@
 @import "stet/look";
 @import "./styles/layout.css";
 @import "./styles/drawing.css";
+@import "./styles/report.css";
 
 @palette { color: #1f6f6b; gray: warm }
 

@@ -3,6 +3,7 @@ import widgets/menus
 import widgets/tooltips
 import ./bench
 import ./drawing { Drawing }
+import ./report { Report }
 import ./specimens { Specimen }
 import ./starts
 
@@ -10,6 +11,7 @@ view Page() {
   <div class="planner">
     <TopBar/>
     <main class="stage"><Drawing/></main>
+    <Report/>
     <tooltips.Tooltips/>
   </div>
 }

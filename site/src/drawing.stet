@@ -2,7 +2,10 @@
 import ./bench
 import ./camera { Camera }
 import ./fossil_view { Fossil }
+import ./mold { Piece }
+import ./plan { Release }
 import ./svg
+import ./words
 
 live camera = Camera.fitting(bench.plan.layers.shell.ring)
 
@@ -16,8 +19,27 @@ pub view Drawing() {
 
       <Fossil design={bench.design}/>
     </g>
+    for index, piece in bench.plan.mold.pieces key index {
+      <PieceLabel index={index} piece={piece} release={bench.plan.releases[index]}/>
+    }
+
     <ScaleBar camera={@camera}/>
   </svg>
+}
+
+// A piece's letter, and an arrow for the way that it's pulled.
+view PieceLabel(index: Int, piece: Piece, release: Release) {
+  live heading = release.pull.unit().turned(@camera.turn).angle().to_degrees()
+
+  <g
+    class="piece-label tint-{index}"
+    class.stuck={release.fate != :free}
+    transform={svg.moved(@camera.project(piece.grip(release.pull.unit())))}
+  >
+    <path class="pull" d="M20 0H54M43 -10L55 0L43 10" transform="rotate({@heading})"/>
+    <circle r="19"/>
+    <text>{words.letter(index)}</text>
+  </g>
 }
 
 view ScaleBar(camera: Camera) {

@@ -4,6 +4,7 @@ import ./coat { Coat }
 import ./division { Division }
 import ./exact { Edge, Point }
 import ./outline { Outline }
+import ./vec { Vec }
 
 // The two layers, whole, before they're cut into pieces.
 pub data Layers { rubber: Coat, shell: Coat }
@@ -18,6 +19,15 @@ pub data Seam { on_fossil: Point, on_rubber: Point, on_shell: Point }
 
 // `lining` is where the shell lies on the rubber, and `back` is its outside. Both run clockwise.
 pub data Piece { rubber: List<Point>, shell: List<Point>, lining: List<Point>, back: List<Point> }
+
+// A place on the shell's back to pull it by. It's well out along the pull, and away from the seams.
+pub fn Piece.grip(self, pull: Vec) -> Vec {
+  back = exact.in_mm(@back)
+  (first, last) = (back[0], back[back.size - 1])
+  back.max_by(
+    at => (at.dot(pull) + 1.5 * min(at.distance(first), at.distance(last))).ordered_bits()
+  ) else first
+}
 
 // There's a seam for each of the division's lines.
 pub data Mold { pieces: List<Piece>, seams: List<Seam> }

@@ -78,6 +78,10 @@ pub fn Plan.for_design(design: Design) -> Plan {
   Plan { layers, mold, flaw, releases, freed: outcome.steps, order }
 }
 
+pub fn Plan.stuck_pieces(self) -> List<Int> {
+  List.filled_by(@releases.size, piece => piece).filter(piece => @releases[piece].fate != :free)
+}
+
 pub fn Plan.count_flagged(self, severity: Severity) -> Int {
   @releases.sum(release => release.flagged.count(finding => finding.severity == severity))
 }

@@ -13,8 +13,14 @@ pub table Specimen | label: Str          | length_mm: Int {
 
 pub Specimen is Json
 
-// `etching` has the lines that are drawn inside the outline, which are only for show.
-pub data Sketch { outline: List<Vec>, opening: Vec, fragile: List<Vec>, etching: List<List<Vec>> }
+// `lines` are near the mold's lips and dividing lines, in order, and `fragile` near its fragile
+// spots. `etching` is what's drawn inside the outline, and is only for show.
+pub data Sketch {
+  outline: List<Vec>,
+  lines: List<Vec>,
+  fragile: List<Vec>,
+  etching: List<List<Vec>>,
+}
 
 pub fn Specimen.sketch(self) -> Sketch {
   match self {
@@ -28,15 +34,16 @@ pub fn Specimen.sketch(self) -> Sketch {
 
 fn vertebra() -> Sketch {
   half = points([
-    7, -74, 14, -72, 13, -62, 8, -50, 8, -34, 14, -22, 27, -21, 44, -29, 58, -40, 68, -43, 72, -35,
-    64, -24, 48, -12, 33, -3, 24, 7, 27, 15, 36, 26, 39, 43, 33, 60, 16, 71,
+    7, -74, 14, -72, 13, -62, 8, -50, 7, -34, 9, -24, 14, -25, 14, -38, 18, -43, 21, -36, 22, -24,
+    30, -21, 44, -29, 58, -40, 68, -43, 72, -35, 64, -24, 48, -12, 33, -3, 24, 7, 27, 15, 36, 26,
+    39, 43, 33, 60, 16, 71,
   ])
 
   wing = rounded(points([16, -11, 32, -12, 48, -21, 63, -34]))
   Sketch {
     outline: closed_curve(mirrored(half)),
-    opening: at(0, -74),
-    fragile: points([70, -39, -70, -39]),
+    lines: points([7, -74, 71, -38, 0, 71, -71, -38, -7, -74]),
+    fragile: points([70, -39, -70, -39, 20, -43]),
     etching: [
       oval(at(0, -6), 9, 11), oval(at(0, 41), 30, 24), oval(at(0, 41), 21, 16.5),
       oval(at(0, 41), 11, 8.5), points([0, -64, 0, -26]), wing, flipped(wing),
@@ -55,7 +62,7 @@ fn ammonite() -> Sketch {
 
   Sketch {
     outline: closed_curve(rim[4..] + lip),
-    opening: at(8, -54),
+    lines: points([15, -51, 52, 9, -32, 27, 0, -52]),
     fragile: points([56, 8]),
     etching: walls + [List.filled_by(200, step => whorl(-tau - F64(step) * 0.1))],
   }
@@ -77,7 +84,7 @@ fn trilobite() -> Sketch {
 
   Sketch {
     outline: closed_curve(mirrored(half)),
-    opening: at(0, -60),
+    lines: points([7, -60, 46, 10, -46, 10, -7, -60]),
     fragile: points([46, 7, -46, 7]),
     etching: segments + [axis, flipped(axis), oval(at(20, -40), 3, 5), oval(at(-20, -40), 3, 5)],
   }
@@ -91,7 +98,7 @@ fn tooth() -> Sketch {
   groove = points([12, -8, 5, 38])
   Sketch {
     outline: closed_curve(mirrored(half)),
-    opening: at(40, -55),
+    lines: points([47, -52, 0, 66, -44, -54, 34, -53]),
     fragile: points([0, 65]),
     etching: [
       rounded(points([-49, -24, -22, -20, 0, -29, 22, -20, 49, -24])),
@@ -109,7 +116,7 @@ fn claw() -> Sketch {
       -52, -50, -38, -46, -24, -58, -2, -54, 24, -38, 44, -12, 53, 20, 50, 48, 42, 63, 38, 60, 36,
       40, 27, 16, 10, -2, -12, -9, -24, 2, -40, 2, -44, -12, -42, -24, -54, -36,
     ])),
-    opening: at(-16, -58),
+    lines: points([-9, -56, 41, 63, -42, 0, -24, -56]),
     fragile: points([41, 61]),
     etching: [
       rounded(points([-26, -32, 4, -32, 30, -10, 43, 20, 43, 50])),

@@ -14,6 +14,10 @@ const fragile_undercut_cost = 40.0
 const buried_line_cost = 30.0
 const unevenness_cost = 6.0
 
+// A lining that lifts off more slowly than this, for each millimeter of the pull, costs a little,
+// so that lines aren't put at the very limit of what works.
+const easy_lift = 0.25
+
 // The best lines for this many pieces. The opening stays where it is.
 pub fn lines_for(design: Design, count: PieceCount) -> Division? {
   cheapest_division(design, piece_costs(design), count)
@@ -87,6 +91,8 @@ fn stretch_cost(
   var index = over[stretch]
   while index != over[(stretch + 1) % over.size] {
     if sliding.opposes(lining[index], pull) { cost += hooked_shell_cost }
+    along = lining[index].to.mm() - lining[index].from.mm()
+    cost += max(0.0, easy_lift - along.outward().dot(pull.unit())) * along.length()
     index = (index + 1) % lining.size
   }
 

@@ -23,3 +23,13 @@
 .scale-bar rect { fill: var(--paper); stroke: var(--ink); stroke-width: 1.5; }
 .scale-bar .filled { fill: var(--ink); }
 .scale-bar text { fill: var(--ink); font-size: 19px; }
+
+.drawing text { text-anchor: middle; dominant-baseline: central; }
+.drawing .scale-bar text { text-anchor: start; dominant-baseline: auto; }
+
+.piece-label { pointer-events: none; }
+.piece-label circle { fill: var(--tint); stroke: #3a2f24; stroke-width: 2; }
+.piece-label text { fill: #2b2219; font-size: 22px; font-weight: 700; }
+.piece-label .pull { fill: none; stroke: var(--ink); stroke-width: 3.5; }
+.piece-label.stuck circle, .piece-label.stuck .pull { stroke: var(--trouble); stroke-width: 4; }
+.piece-label.stuck .pull { stroke-dasharray: 4 7; }

@@ -1,0 +1,70 @@
+// What the preparator takes to the bench.
+import icons { Icon }
+import ./bench
+import ./removal { Step }
+import ./words
+
+pub view Report() {
+  <aside class="report" aria-label="Plan">
+    <Verdict/>
+    <section>
+      <h2>"Removal order"</h2>
+      if bench.plan.order is some(steps) { <Order steps={steps}/> } else { <NoOrder/> }
+    </section>
+  </aside>
+}
+
+view Verdict() {
+  live verdict = words.verdict(bench.plan)
+  live icon = match @verdict.tone {
+    :success => icons.circle_check
+    :warning => icons.triangle_alert
+    :danger => icons.lock
+  }
+
+  <div class="verdict is-{@verdict.tone.name}">
+    <Icon name={@icon}/>
+    <strong role="status">{@verdict.headline}</strong>
+    <p>{@verdict.advice}</p>
+  </div>
+}
+
+view Order(steps: List<Step>) {
+  <ol class="order">
+    for step in steps key step.piece {
+      <li>
+        <span>
+          "Slide shell " <Letter piece={step.piece}/> " toward {words.clock_face(step.pull.unit())}"
+        </span>
+        <svg viewBox="-12 -12 24 24" aria-hidden="true">
+          <path
+            d="M-8 0H8M2 -6L8 0L2 6"
+            transform="rotate({step.pull.unit().angle().to_degrees()})"
+          />
+        </svg>
+      </li>
+    }
+
+    <li><span>"Peel each rubber piece the way its shell went"</span></li>
+  </ol>
+}
+
+view NoOrder() {
+  <p class="muted">"There’s no order until every shell slides clear."</p>
+  if bench.plan.flaw is none {
+    <ul class="findings stuck-shells">
+      for piece in bench.plan.stuck_pieces() {
+        <li>
+          <Letter piece={piece}/>
+          if bench.plan.releases[piece].fate == :locked {
+            <span>"Hooked on the rubber in every direction tried"</span>
+          } else {
+            <span>"Held in by another shell that’s stuck"</span>
+          }
+        </li>
+      }
+    </ul>
+  }
+}
+
+view Letter(piece: Int) { <b class="letter tint-{piece}">{words.letter(piece)}</b> }

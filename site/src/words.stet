@@ -1,0 +1,69 @@
+// How the plan is put into words.
+import ./plan { Plan }
+import ./vec { Vec }
+
+pub fn letter(piece: Int) -> Text { "ABCDEFGH"[piece..piece + 1] }
+
+// Gives "A", "A and B" or "A, B and C".
+pub fn listed(items: [Text]) -> Text {
+  last = items.last() else return ""
+  if items.size == 1 { last } else { "{items[..items.size - 1].join(", ")} and {last}" }
+}
+
+// A direction in the drawing, as the nearest half hour on a clock's face.
+pub fn clock_face(direction: Vec) -> Text {
+  halves = ((direction.angle().to_degrees() + 90.0) / 15.0).round().to_int_clamped(0, 48) % 24
+  hour = if halves < 2 { 12 } else { halves / 2 }
+  if halves % 2 == 0 { "{hour} o’clock" } else { "{hour}:30" }
+}
+
+pub type Tone = success | warning | danger
+pub data Verdict { tone: Tone, headline: Text, advice: Text }
+
+pub fn verdict(plan: Plan) -> Verdict {
+  match plan.flaw {
+    some(:sealed) => danger(
+      "The opening is sealed over",
+      "It lies in a hollow that the mold closes. Widen it, or move it to higher ground.",
+    )
+    some(:crowded(piece)) => danger(
+      "Piece {letter(piece)} has no room for a shell",
+      "Its lines are down in a hollow that the mold fills. Move them up out of it.",
+    )
+    none => if plan.order is none { stuck_verdict(plan) } else { rubber_verdict(plan) }
+  }
+}
+
+fn stuck_verdict(plan: Plan) -> Verdict {
+  stuck = plan.stuck_pieces().map(piece => letter(piece))
+  danger(
+    "{if stuck.size == 1 { "Shell" } else { "Shells" }} {listed(stuck)} won’t come off",
+    "Move a dividing line, add a piece, or fill the hollows with thicker rubber.",
+  )
+}
+
+fn rubber_verdict(plan: Plan) -> Verdict {
+  if plan.count_flagged(:fragile) > 0 {
+    return Verdict {
+      tone: :warning,
+      headline: "The shell comes off, but the rubber pulls on a fragile spot",
+      advice: "Change the dividing lines, or pack the undercut with wax before molding.",
+    }
+  }
+
+  if plan.count_flagged(:too_deep) > 0 {
+    return Verdict {
+      tone: :warning,
+      headline: "The shell comes off, but the rubber is caught",
+      advice: "Try a softer or thinner rubber, or change the dividing lines.",
+    }
+  }
+
+  Verdict {
+    tone: :success,
+    headline: "This mold comes off",
+    advice: "In this section, every shell slides clear and no fragile spot is undercut.",
+  }
+}
+
+fn danger(headline: Str, advice: Str) -> Verdict { Verdict { tone: :danger, headline, advice } }

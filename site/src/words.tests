@@ -1,0 +1,31 @@
+import ./shapes { at, brick, design_of, pocketed, slotted }
+
+expect listed(["A"]) == "A" and listed(["A", "B", "D"]) == "A, B and D"
+
+test "directions are read off a clock, with 12 at the top" {
+  directions = [at(0, -1), at(1, 0), at(1, 1), at(-1, 0), at(0.26, -1), at(-0.05, -1)]
+  expect directions.map(direction => clock_face(direction))
+    == ["12 o’clock", "3 o’clock", "4:30", "9 o’clock", "12:30", "12 o’clock"]
+}
+
+test "the verdict names the worst thing that's wrong" {
+  var hard = design_of(pocketed(), [25, 128, 15])
+  hard.settings.stiffness = :hard
+  designs = [
+    design_of(brick(), [25, 80, 15]),
+    hard,
+    design_of(pocketed(), [25, 128, 15], fragile: [57]),
+    design_of(brick(), [25, 35, 15]),
+    design_of(slotted(), [135, 30, 50, 125]),
+    design_of(slotted(), [42, 130, 38]),
+  ]
+
+  expect designs.map(design => verdict(Plan.for_design(design)).headline) == [
+    "This mold comes off",
+    "The shell comes off, but the rubber is caught",
+    "The shell comes off, but the rubber pulls on a fragile spot",
+    "Shell B won’t come off",
+    "Piece B has no room for a shell",
+    "The opening is sealed over",
+  ]
+}
