@@ -3,6 +3,7 @@ import widgets/menus
 import widgets/tooltips
 import ./bench
 import ./drawing { Drawing }
+import ./playback { PullBar }
 import ./report { Report }
 import ./specimens { Specimen }
 import ./starts
@@ -10,7 +11,7 @@ import ./starts
 view Page() {
   <div class="planner">
     <TopBar/>
-    <main class="stage"><Drawing/></main>
+    <main class="stage"><Drawing/><PullBar/></main>
     <Report/>
     <tooltips.Tooltips/>
   </div>

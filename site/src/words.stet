@@ -1,4 +1,5 @@
 // How the plan is put into words.
+import ./parting { Move }
 import ./plan { Plan }
 import ./vec { Vec }
 
@@ -67,3 +68,12 @@ fn rubber_verdict(plan: Plan) -> Verdict {
 }
 
 fn danger(headline: Str, advice: Str) -> Verdict { Verdict { tone: :danger, headline, advice } }
+
+pub fn caption(move: Move?) -> Text {
+  match move {
+    none => "The mold is closed"
+    some(:shell(piece)) => "Shell {letter(piece)} slides clear"
+    some(:ghost(piece)) => "Shell {letter(piece)} catches at the red"
+    some(:rubber(piece)) => "Rubber {letter(piece)} peels away"
+  }
+}

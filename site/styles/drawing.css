@@ -33,3 +33,11 @@
 .piece-label .pull { fill: none; stroke: var(--ink); stroke-width: 3.5; }
 .piece-label.stuck circle, .piece-label.stuck .pull { stroke: var(--trouble); stroke-width: 4; }
 .piece-label.stuck .pull { stroke-dasharray: 4 7; }
+
+.ghost-piece {
+  fill: var(--tint);
+  fill-opacity: 0.4;
+  stroke: var(--trouble);
+  stroke-width: 1.5;
+  stroke-dasharray: 5 5;
+}

@@ -38,3 +38,17 @@
     linear-gradient(90deg, var(--grid) 1px, transparent 1px) center / 24px 24px,
     var(--paper);
 }
+
+.pull-bar {
+  grid-area: bar;
+  display: flex;
+  align-items: center;
+  gap: 0.9rem;
+  padding: 0.6rem 1rem;
+  border-top: 1px solid var(--border);
+  background: var(--panel);
+}
+
+.pull-bar button { min-width: 8rem; }
+.pull-bar input { flex: 1; min-width: 0; }
+.pull-bar .caption { width: 11.5rem; margin: 0; color: var(--muted-foreground); }

@@ -1,0 +1,18 @@
+import ./shapes { at, brick, design_of, slotted }
+
+test "the shells come off one at a time, and then the rubber" {
+  parting = Parting(Plan.for_design(design_of(brick(), [25, 80, 15])))
+  expect parting.moves == [:shell(0), :shell(1), :rubber(0), :rubber(1)]
+  expect parting.shift(:shell(0), 0.25).distance(at(70.0 * 0.34, 0)) < 0.01
+  expect parting.shift(:shell(1), 0.25).length() == 0.0
+  expect [0.0, 0.25, 0.26, 1.0].map(progress => parting.move_at(progress))
+    == [none, some(:shell(0)), some(:shell(1)), some(:rubber(1))]
+}
+
+test "a stuck shell never moves, and nor does any rubber" {
+  parting = Parting(Plan.for_design(design_of(brick(), [25, 35, 15])))
+  expect parting.moves == [:shell(0), :ghost(1)]
+  expect parting.shift(:shell(1), 1.0).length() == 0.0
+}
+
+expect Parting(Plan.for_design(design_of(slotted(), [42, 130, 38]))).move_at(1.0) is none
