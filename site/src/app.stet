@@ -2,7 +2,7 @@ import icons { Icon }
 import widgets/menus
 import widgets/tooltips
 import ./bench
-import ./drawing { Drawing }
+import ./drawing { Drawing, Legend }
 import ./playback { PullBar }
 import ./report { Report }
 import ./specimens { Specimen }
@@ -11,7 +11,7 @@ import ./starts
 view Page() {
   <div class="planner">
     <TopBar/>
-    <main class="stage"><Drawing/><PullBar/></main>
+    <main class="stage"><Legend/><Drawing/><PullBar/></main>
     <Report/>
     <tooltips.Tooltips/>
   </div>

@@ -2,7 +2,7 @@
 import ./bench
 import ./camera { Camera }
 import ./fossil_view { Fossil }
-import ./mold_view { Ghosts, PieceLabel, Pieces }
+import ./mold_view { Flags, Ghosts, PieceLabel, Pieces, Undercuts }
 import ./playback
 import ./svg
 
@@ -13,9 +13,11 @@ pub view Drawing() {
     <g class="world" transform={svg.seen_by(@camera)}>
       <Pieces/>
       <Fossil design={bench.design}/>
+      <Undercuts/>
       <Ghosts/>
     </g>
     for piece in 0..bench.plan.mold.pieces.size { <PieceLabel piece={piece} camera={@camera}/> }
+    <Flags camera={@camera}/>
     <ScaleBar camera={@camera}/>
   </svg>
 }
@@ -30,4 +32,14 @@ view ScaleBar(camera: Camera) {
 
     <text y="-10">"{camera.scale_bar_mm()} mm"</text>
   </g>
+}
+
+pub view Legend() {
+  <ul class="legend" aria-label="Key">
+    <li class="key-rubber">"Rubber"</li>
+    <li class="key-shell">"Shell"</li>
+    <li class="key-fragile">"Fragile"</li>
+    <li class="key-mild">"Rubber flexes"</li>
+    <li class="key-caught">"Catches"</li>
+  </ul>
 }

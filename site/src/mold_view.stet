@@ -3,6 +3,7 @@ import ./bench
 import ./camera { Camera }
 import ./parting { Move }
 import ./playback
+import ./sliding { opposes }
 import ./svg
 import ./vec { Vec }
 import ./words
@@ -20,15 +21,52 @@ view Shell(piece: Int) {
 
   <g class="shell-group tint-{piece}" transform={svg.moved(shift(:shell(piece)))}>
     <path class="shell-piece" d={@outline}/>
+    <clipPath id="inside-shell-{piece}"><path d={@outline}/></clipPath>
+    <Hooks piece={piece}/>
   </g>
 }
 
+// The parts of a shell that lie behind what it catches on.
+view Hooks(piece: Int) {
+  live release = bench.plan.releases[piece]
+
+  if not @release.catches.is_empty() {
+    <g class="hook" clip-path="url(#inside-shell-{piece})">
+      <path class="trapped" d={svg.shadows(@release.catches, @release.pull)}/>
+      <path class="catch" d={svg.strokes(@release.catches)}/>
+    </g>
+  }
+}
+
 view Rubber(piece: Int) {
+  live release = bench.plan.releases[piece]
   live outline = svg.ring(bench.plan.mold.pieces[piece].rubber)
 
   <g class="rubber-group tint-{piece}" transform={svg.moved(shift(:rubber(piece)))}>
     <path class="rubber-piece" d={@outline}/>
+    <clipPath id="inside-rubber-{piece}"><path d={@outline}/></clipPath>
+    for index, finding in @release.mild + @release.flagged key index {
+      edges = finding.stretches.map(stretch => bench.design.fossil.stretch(stretch))
+      <g class="undercut is-{finding.severity.name}" clip-path="url(#inside-rubber-{piece})">
+        <path
+          class="trapped"
+          d={svg.shadows(edges.filter(edge => opposes(edge, @release.pull)), @release.pull)}
+        />
+      </g>
+    }
   </g>
+}
+
+// The undercut stretches, which stay on the fossil when the rubber has gone.
+pub view Undercuts() {
+  for piece, release in bench.plan.releases key piece {
+    for index, finding in release.mild + release.flagged key index {
+      <path
+        class="undercut-line is-{finding.severity.name}"
+        d={svg.trail(bench.design.fossil.points_along(finding.stretches))}
+      />
+    }
+  }
 }
 
 // Where each stuck shell would be if it could pass through what holds it.
@@ -37,6 +75,7 @@ pub view Ghosts() {
     if shift(:ghost(piece)).length() > 0.0 {
       <g class="ghost-shell tint-{piece}" transform={svg.moved(shift(:ghost(piece)))}>
         <path class="ghost-piece" d={svg.ring(bench.plan.mold.pieces[piece].shell)}/>
+        <Hooks piece={piece}/>
       </g>
     }
   }
@@ -60,4 +99,24 @@ pub view PieceLabel(piece: Int, camera: Camera) {
     <circle r="19"/>
     <text>{words.letter(piece)}</text>
   </g>
+}
+
+// A tag for each flagged undercut, which stands off it like a flag on a pin.
+pub view Flags(camera: Camera) {
+  for piece, release in bench.plan.releases key piece {
+    for index, finding in release.flagged key index {
+      edge = bench.design.fossil.stretch(finding.stretches[finding.stretches.size / 2])
+      pin = release.pull.unit().turned(camera.turn) * 62.0
+      <g
+        class="flag is-{finding.severity.name}"
+        transform={svg.moved(camera.project(edge.middle()))}
+      >
+        <path d={svg.line([Vec { x: 0.0, y: 0.0 }, pin])}/>
+        <g transform={svg.moved(pin)}>
+          <rect x="-23" y="-15" width="46" height="30" rx="5"/>
+          <text>{words.flag_name(piece, index)}</text>
+        </g>
+      </g>
+    }
+  }
 }

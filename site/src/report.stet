@@ -11,6 +11,7 @@ pub view Report() {
       <h2>"Removal order"</h2>
       if bench.plan.order is some(steps) { <Order steps={steps}/> } else { <NoOrder/> }
     </section>
+    <Undercuts/>
   </aside>
 }
 
@@ -65,6 +66,45 @@ view NoOrder() {
       }
     </ul>
   }
+}
+
+view Undercuts() {
+  live mild = bench.plan.releases.flat_map(release => release.mild.map(finding => finding.depth))
+  live has_flags = bench.plan.releases.any(release => not release.flagged.is_empty())
+
+  <section>
+    <h2>"Undercuts in the rubber"</h2>
+    if @has_flags { <Flagged/> }
+    if @mild.max() is some(deepest) {
+      <p class="muted mild">
+        "The rubber flexes out of {@mild.size.with_noun("shallow one", "shallow ones")}, up to {words.depth(deepest)} deep."
+      </p>
+    } else if not @has_flags {
+      <p class="muted">"None. Each piece of rubber lifts straight off."</p>
+    }
+  </section>
+}
+
+view Flagged() {
+  <ul class="findings flagged">
+    for piece, release in bench.plan.releases key piece {
+      for index, finding in release.flagged key index {
+        <li>
+          <b class="tag is-{finding.severity.name}">{words.flag_name(piece, index)}</b>
+          <span>
+            <strong>
+              if finding.severity == :fragile {
+                "At a fragile spot"
+              } else {
+                "Too deep for this rubber"
+              }
+            </strong>
+            ", {words.depth(finding.depth)} deep"
+          </span>
+        </li>
+      }
+    }
+  </ul>
 }
 
 view Letter(piece: Int) { <b class="letter tint-{piece}">{words.letter(piece)}</b> }

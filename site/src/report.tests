@@ -1,6 +1,6 @@
 import test_tabs { css }
 import ./fixtures { open_with, verdict }
-import ./shapes { brick, design_of }
+import ./shapes { brick, design_of, pocketed }
 
 with test_tabs
 
@@ -22,4 +22,25 @@ test "no order is listed while one shell is locked" {
   expect tab.count(css(".order li")) == 0
   expect tab.texts(css(".stuck-shells .letter")) == ["B"]
   expect tab.texts(css(".piece-label.stuck")) == ["B"]
+  expect tab.count(css(".tint-1 .hook")) == 1 and tab.count(css(".tint-0 .hook")) == 0
+}
+
+// The pocket's lip hangs down by 4 mm, and hides as much of the wall behind it.
+test "undercuts that the rubber flexes out of are counted and drawn, but not flagged" {
+  tab = open_with(design_of(pocketed(), [25, 128, 15]))
+  expect tab.texts(css(".mild")) == ["The rubber flexes out of 2 shallow ones, up to 4.0 mm deep."]
+  expect tab.count(css(".undercut-line.is-flexes")) == 2 and tab.count(css(".flag")) == 0
+}
+
+test "a fragile undercut is flagged in the list and on the drawing" {
+  tab = open_with(design_of(pocketed(), [25, 128, 15], fragile: [69]))
+  expect tab.texts(css(".flagged span")) == ["At a fragile spot, 4.0 mm deep"]
+  expect tab.texts(css(".flagged .tag")) == ["A1"] and tab.texts(css(".flag.is-fragile")) == ["A1"]
+  expect tab.attribute(css(".undercut-line.is-fragile"), "d") == "M30 10L30 11L30 12L30 13L30 14"
+}
+
+test "a fragile undercut is flagged even when there's no order" {
+  tab = open_with(design_of(pocketed(), [25, 15], fragile: [57]))
+  expect verdict(tab) == "Shell A won’t come off"
+  expect tab.count(css(".flagged .is-fragile")) > 0
 }

@@ -5,6 +5,13 @@ import ./vec { Vec }
 
 pub fn letter(piece: Int) -> Text { "ABCDEFGH"[piece..piece + 1] }
 
+pub fn flag_name(piece: Int, index: Int) -> Text { "{letter(piece)}{index + 1}" }
+
+// A depth is rounded up, so that an undercut never reads as none at all.
+pub fn depth(mm: F64) -> Text {
+  "{((mm * 10.0 - 1e-6).ceil().max_ignoring_nan(1.0) / 10.0).to_fixed(1)} mm"
+}
+
 // Gives "A", "A and B" or "A, B and C".
 pub fn listed(items: [Text]) -> Text {
   last = items.last() else return ""

@@ -29,3 +29,5 @@ test "the verdict names the worst thing that's wrong" {
     "The opening is sealed over",
   ]
 }
+
+expect [0.001, 4.0, 4.01].map(mm => depth(mm)) == ["0.1 mm", "4.0 mm", "4.1 mm"]

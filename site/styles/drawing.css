@@ -41,3 +41,35 @@
   stroke-width: 1.5;
   stroke-dasharray: 5 5;
 }
+
+.is-flexes { --mark: var(--caution); }
+.is-too_deep, .is-fragile, .hook { --mark: var(--trouble); }
+
+.trapped { fill: var(--mark); opacity: 0.7; }
+.catch { fill: none; stroke: var(--mark); stroke-width: 7; }
+.undercut-line { fill: none; stroke: var(--mark); stroke-width: 3.5; }
+
+.flag { pointer-events: none; }
+.flag path { stroke: var(--ink); stroke-width: 2; }
+.flag rect { fill: #c42116; stroke: white; stroke-width: 2; }
+.flag text { fill: white; font-size: 19px; font-weight: 700; }
+
+.legend {
+  grid-area: legend;
+  display: flex;
+  flex-wrap: wrap;
+  justify-content: center;
+  gap: 0.1rem 1rem;
+  margin: 0;
+  padding: 0.6rem 1rem 0;
+  list-style: none;
+  font-size: 0.85rem;
+}
+
+.legend li { display: flex; align-items: center; gap: 0.35rem; margin: 0; }
+.legend li::before { content: ""; width: 0.8rem; height: 0.8rem; border-radius: 3px; background: var(--key); }
+.key-rubber { --key: var(--rubber); }
+.key-shell { --key: linear-gradient(135deg, #ecc77f 50%, #aec1e4 50%); }
+.key-fragile { --key: var(--fragile); }
+.key-mild { --key: var(--caution); }
+.key-caught { --key: var(--trouble); }

@@ -48,3 +48,14 @@
   color: #2b2219;
   font-size: 0.8rem;
 }
+
+.tag {
+  flex: none;
+  min-width: 2rem;
+  padding: 0.1rem 0.3rem;
+  border-radius: 4px;
+  background: #c42116;
+  color: white;
+  font-size: 0.8rem;
+  text-align: center;
+}
