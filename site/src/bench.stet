@@ -4,6 +4,7 @@
 // the gesture ends.
 import storage
 import extra/undo
+import ./air
 import ./design { Design }
 import ./plan { Plan }
 import ./starts
@@ -16,6 +17,13 @@ var history = undo.History<Design>.new(max_steps: 200)
 
 pub live design = @draft else @store.value
 pub live plan = Plan.for_design(@design)
+
+pub live upright_turn =
+  air.upright_turn(@design.fossil, @design.division, @design.settings.tilt_degrees)
+
+pub live pockets =
+  air.pockets(@design.fossil, @design.division, @plan.layers.shell.ring, @upright_turn)
+
 pub live can_undo = @history.can_undo()
 pub live can_redo = @history.can_redo()
 

@@ -1,4 +1,5 @@
 // The section through the fossil and its mold.
+import ./air_view { Pockets, VentLabels }
 import ./bench
 import ./camera { Camera }
 import ./fossil_view { Fossil }
@@ -13,10 +14,12 @@ pub view Drawing() {
     <g class="world" transform={svg.seen_by(@camera)}>
       <Pieces/>
       <Fossil design={bench.design}/>
+      <Pockets/>
       <Undercuts/>
       <Ghosts/>
     </g>
     for piece in 0..bench.plan.mold.pieces.size { <PieceLabel piece={piece} camera={@camera}/> }
+    <VentLabels camera={@camera}/>
     <Flags camera={@camera}/>
     <ScaleBar camera={@camera}/>
   </svg>
@@ -41,5 +44,6 @@ pub view Legend() {
     <li class="key-fragile">"Fragile"</li>
     <li class="key-mild">"Rubber flexes"</li>
     <li class="key-caught">"Catches"</li>
+    <li class="key-air">"Air"</li>
   </ul>
 }

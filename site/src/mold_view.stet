@@ -106,7 +106,7 @@ pub view Flags(camera: Camera) {
   for piece, release in bench.plan.releases key piece {
     for index, finding in release.flagged key index {
       edge = bench.design.fossil.stretch(finding.stretches[finding.stretches.size / 2])
-      pin = release.pull.unit().turned(camera.turn) * 62.0
+      pin = release.pull.unit().turned(camera.turn) * -58.0
       <g
         class="flag is-{finding.severity.name}"
         transform={svg.moved(camera.project(edge.middle()))}

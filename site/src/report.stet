@@ -2,6 +2,7 @@
 import icons { Icon }
 import ./bench
 import ./removal { Step }
+import ./supplies { Quantities, Vents }
 import ./words
 
 pub view Report() {
@@ -12,6 +13,8 @@ pub view Report() {
       if bench.plan.order is some(steps) { <Order steps={steps}/> } else { <NoOrder/> }
     </section>
     <Undercuts/>
+    <Vents/>
+    <Quantities/>
   </aside>
 }
 

@@ -1,4 +1,6 @@
 // How the plan is put into words.
+import ./air { Pocket }
+import ./division { Division }
 import ./parting { Move }
 import ./plan { Plan }
 import ./vec { Vec }
@@ -23,6 +25,27 @@ pub fn clock_face(direction: Vec) -> Text {
   halves = ((direction.angle().to_degrees() + 90.0) / 15.0).round().to_int_clamped(0, 48) % 24
   hour = if halves < 2 { 12 } else { halves / 2 }
   if halves % 2 == 0 { "{hour} o’clock" } else { "{hour}:30" }
+}
+
+// A quantity, rounded up to two figures, in the larger unit from a thousand on.
+pub fn rough(amount: F64, unit: Str, thousand: Str) -> Text {
+  var step = 1.0
+  while amount > 100.0 * step { step *= 10.0 }
+  rounded = (amount / step - 1e-9).ceil() * step
+  if rounded < 1000.0 { "{rounded.to_fixed(0)} {unit}" } else { "{rounded / 1000.0} {thousand}" }
+}
+
+// Where a vent is, from the middle of the opening, as the mold stands for pouring.
+pub fn vent_place(offset: Vec) -> Text {
+  across = "{offset.x.abs().to_fixed(0)} mm {if offset.x < 0.0 { "left" } else { "right" }}"
+  down = "{offset.y.abs().to_fixed(0)} mm {if offset.y < 0.0 { "above" } else { "below" }}"
+  "{across}, {down} the opening"
+}
+
+pub fn vent_detail(pocket: Pocket, division: Division) -> Text {
+  :piece(piece) = division.owner(pocket.peak) else return "Beside the opening"
+  route = if pocket.rejoins_cavity { ", leading up into the cavity" } else { "" }
+  "In piece {letter(piece)}, for air {depth(pocket.depth)} deep{route}"
 }
 
 pub type Tone = success | warning | danger

@@ -31,3 +31,8 @@ test "the verdict names the worst thing that's wrong" {
 }
 
 expect [0.001, 4.0, 4.01].map(mm => depth(mm)) == ["0.1 mm", "4.0 mm", "4.1 mm"]
+
+test "a quantity is never rounded down" {
+  expect [0.2, 88.0, 101.0, 991.0, 1210.0, 45100.0].map(grams => rough(grams, "g", "kg"))
+    == ["1 g", "88 g", "110 g", "1 kg", "1.3 kg", "46 kg"]
+}

@@ -73,3 +73,11 @@
 .key-fragile { --key: var(--fragile); }
 .key-mild { --key: var(--caution); }
 .key-caught { --key: var(--trouble); }
+.key-air { --key: var(--air); }
+
+.bubble { fill: #d9ecff; fill-opacity: 0.6; stroke: var(--air); stroke-width: 1.5; }
+.vent-wall { stroke: var(--air); stroke-width: 6; }
+.vent { stroke: #eaf4ff; stroke-width: 3; }
+.vent-label { pointer-events: none; }
+.vent-label rect { fill: #1769d2; }
+.vent-label text { fill: white; font-size: 18px; font-weight: 700; }

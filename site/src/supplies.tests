@@ -1,0 +1,24 @@
+import test_tabs { css }
+import ./fixtures { open_with }
+import ./shapes { brick, design_of, slotted }
+
+with test_tabs
+
+// materials.tests works these out by hand: 84.9 mL of rubber, 278.6 of plaster and 88 of resin.
+test "a brick needs no vents, and its quantities are listed" {
+  tab = open_with(design_of(brick(), [25, 80, 15]))
+  expect tab.is_visible("None needed. Air rises out through the opening.")
+  expect tab.texts(css(".quantities td")) == [
+    "Silicone", "85 mL", "98 g", "Plaster, dry", "280 mL", "310 g", "Resin, one cast", "88 mL",
+    "93 g",
+  ]
+  expect tab.has_text(css(".quantities p"), "into 190 mL of water")
+}
+
+test "the arm that has no opening gets a vent, in the list and on the drawing" {
+  tab = open_with(design_of(slotted(), [12, 130, 4]))
+  expect tab.texts(css(".vents span")) == ["23 mm right, 0 mm below the opening"]
+  expect tab.texts(css(".vents small")) == ["In piece A, for air 20.0 mm deep"]
+  expect tab.attribute(css(".vent"), "d") == "M31 0L31 -15"
+  expect tab.texts(css(".vent-label")) == ["V1"] and tab.count(css(".bubble")) == 1
+}
