@@ -1,5 +1,6 @@
 @import "stet/look";
 @import "./styles/layout.css";
+@import "./styles/controls.css";
 @import "./styles/drawing.css";
 @import "./styles/report.css";
 

@@ -1,7 +1,9 @@
 import icons { Icon }
 import widgets/menus
+import widgets/toasts
 import widgets/tooltips
 import ./bench
+import ./controls { Controls }
 import ./drawing { Drawing, Legend }
 import ./playback { PullBar }
 import ./report { Report }
@@ -11,8 +13,10 @@ import ./starts
 view Page() {
   <div class="planner">
     <TopBar/>
+    <Controls/>
     <main class="stage"><Legend/><Drawing/><PullBar/></main>
     <Report/>
+    <toasts.ToastList/>
     <tooltips.Tooltips/>
   </div>
 }

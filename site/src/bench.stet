@@ -7,6 +7,7 @@ import extra/undo
 import ./air
 import ./design { Design }
 import ./plan { Plan }
+import ./settings { Settings }
 import ./starts
 
 const first_design = starts.from_specimen(:vertebra)
@@ -28,6 +29,7 @@ pub live can_undo = @history.can_undo()
 pub live can_redo = @history.can_redo()
 
 pub fn preview(next: Design) { @draft = next }
+pub fn preview_settings(settings: Settings) { preview(Design { ..@design, settings }) }
 pub fn discard() { @draft = none }
 
 pub fn commit() {

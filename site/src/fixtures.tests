@@ -12,3 +12,7 @@ pub fn open_with(design: Design) -> BrowserTab {
 }
 
 pub fn verdict(tab: BrowserTab) -> Text { tab.texts(css(".verdict strong")).join("") }
+
+pub fn saved_design(tab: BrowserTab) -> Design {
+  json.try_decode<Design>(tab.stored(:local, "design") else "") else panic("nothing is saved")
+}

@@ -11,15 +11,15 @@ pub const step_degrees = 2
 pub const directions: List<Direction> =
   List.filled_by(360 / step_degrees, index => Direction.at_degrees(index * step_degrees))
 
-// An undercut at a fragile spot outweighs any other.
-const fragile_cost = 1000.0
+// An ordinary undercut costs 1 for each millimeter, and each stretch at a fragile spot costs this.
+const fragile_cost = 200.0
 
 // The directions that lift the whole lining off the rubber, with the kindest to the fossil first.
 pub fn worth_trying(design: Design, index: Int, piece: Piece) -> List<Direction> {
   lining = edges_along(piece)
   lifting = directions.filter(pull => not lining.any(edge => sliding.opposes(edge, pull)))
   covered = design.division.stretches_of(:piece(index))
-  costs = lifting.map(pull => (harm(design, covered, pull) - clearance(lining, pull), pull))
+  costs = lifting.map(pull => (harms(design, covered, pull).sum() - clearance(lining, pull), pull))
   costs.sorted_by(((cost, _)) => cost.ordered_bits()).map(((_, pull)) => pull)
 }
 
@@ -33,19 +33,23 @@ pub fn least_hooked(piece: Piece) -> Direction {
 fn edges_along(piece: Piece) -> List<Edge> { exact.edges(piece.lining)[..piece.lining.size - 1] }
 
 // How wide the edge is across the pull, if it's turned away from that, and otherwise zero.
-pub fn overhang(edge: Edge, pull: Vec) -> F64 {
-  max(0.0, (edge.to.mm() - edge.from.mm()).cross(pull))
-}
+fn overhang(edge: Edge, pull: Vec) -> F64 { max(0.0, (edge.to.mm() - edge.from.mm()).cross(pull)) }
 
-fn harm(design: Design, covered: [Int], pull: Direction) -> F64 {
-  along = pull.unit()
-  var total = 0.0
-  for stretch in covered {
-    width = overhang(design.fossil.stretch(stretch), along)
-    total += if design.fragile[stretch] and width > 0.0 { fragile_cost + width } else { width }
+// What it would cost to draw the rubber off each of these stretches along the pull.
+pub fn harms(design: Design, stretches: [Int], pull: Direction) -> List<F64> {
+  fossil = exact.edges(design.fossil.points)
+  var walls = List<Edge>(), fragile_walls = List<Edge>()
+  for index, wall in fossil {
+    if not sliding.opposes(wall, pull) { continue }
+    walls.push(wall)
+    if design.fragile[index] { fragile_walls.push(wall) }
   }
 
-  total
+  stretches.map(stretch => {
+    dangers = if design.fragile[stretch] { walls[..] } else { fragile_walls[..] }
+    is_risky = dangers.any(wall => not sliding.passes(fossil[stretch], wall, pull))
+    overhang(fossil[stretch], pull.unit()) + if is_risky { fragile_cost } else { 0.0 }
+  })
 }
 
 // This is 1 for a pull straight out from all of the lining, and 0 for one that scrapes along it.

@@ -34,7 +34,7 @@ pub fn Specimen.sketch(self) -> Sketch {
 
 fn vertebra() -> Sketch {
   half = points([
-    7, -74, 14, -72, 13, -62, 8, -50, 7, -34, 9, -24, 14, -25, 14, -38, 18, -43, 21, -36, 22, -24,
+    7, -74, 14, -72, 13, -62, 8, -50, 7, -34, 8, -23, 12, -24, 16, -35, 21, -39, 23, -32, 23, -23,
     30, -21, 44, -29, 58, -40, 68, -43, 72, -35, 64, -24, 48, -12, 33, -3, 24, 7, 27, 15, 36, 26,
     39, 43, 33, 60, 16, 71,
   ])
@@ -42,8 +42,8 @@ fn vertebra() -> Sketch {
   wing = rounded(points([16, -11, 32, -12, 48, -21, 63, -34]))
   Sketch {
     outline: closed_curve(mirrored(half)),
-    lines: points([7, -74, 71, -38, 0, 71, -71, -38, -7, -74]),
-    fragile: points([70, -39, -70, -39, 20, -43]),
+    lines: points([7, -74, 69, -31, 0, 71, -71, -36, -7, -74]),
+    fragile: points([70, -39, -70, -39, 20, -38]),
     etching: [
       oval(at(0, -6), 9, 11), oval(at(0, 41), 30, 24), oval(at(0, 41), 21, 16.5),
       oval(at(0, 41), 11, 8.5), points([0, -64, 0, -26]), wing, flipped(wing),

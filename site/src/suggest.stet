@@ -1,5 +1,5 @@
-// Proposes dividing lines. It only looks at which way each part of the surface is turned, so a
-// proposal may not work, and it's the plan that decides.
+// Proposes dividing lines. It doesn't ask whether one shell is in another's way, so a proposal may
+// not work, and it's the plan that decides.
 import ./design { Design }
 import ./division { Division, PieceCount, most_pieces }
 import ./exact { Edge, Point }
@@ -9,8 +9,7 @@ import ./pulls
 import ./sliding { Direction }
 
 // These are weighed against a millimeter of ordinary undercut, which costs 1.
-const hooked_shell_cost = 1000.0
-const fragile_undercut_cost = 40.0
+const hooked_shell_cost = 100_000.0
 const buried_line_cost = 30.0
 const unevenness_cost = 6.0
 
@@ -56,8 +55,8 @@ fn piece_costs(design: Design) -> List<List<F64>> {
   var costs = List.filled_by(points.size, to => List.filled(to, F64.infinity()))
   for pull in pulls.directions {
     var totals: List<F64> = [0.0]
-    for step in 0..points.size - 1 {
-      totals.push(totals[step] + stretch_cost(design, layers, lining, points[step], pull))
+    for step, harm in pulls.harms(design, points[..points.size - 1], pull) {
+      totals.push(totals[step] + harm + lining_cost(layers.rubber.over, lining, points[step], pull))
     }
 
     for to, total in totals {
@@ -78,16 +77,9 @@ fn piece_costs(design: Design) -> List<List<F64>> {
   costs
 }
 
-fn stretch_cost(
-  design: Design,
-  layers: Layers,
-  lining: [Edge],
-  stretch: Int,
-  pull: Direction,
-) -> F64 {
-  width = pulls.overhang(design.fossil.stretch(stretch), pull.unit())
-  var cost = if design.fragile[stretch] and width > 0.0 { fragile_undercut_cost } else { width }
-  over = layers.rubber.over
+// What it costs to lift the shell off the rubber that lies over one stretch.
+fn lining_cost(over: [Int], lining: [Edge], stretch: Int, pull: Direction) -> F64 {
+  var cost = 0.0
   var index = over[stretch]
   while index != over[(stretch + 1) % over.size] {
     if sliding.opposes(lining[index], pull) { cost += hooked_shell_cost }

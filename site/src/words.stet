@@ -107,3 +107,9 @@ pub fn caption(move: Move?) -> Text {
     some(:rubber(piece)) => "Rubber {letter(piece)} peels away"
   }
 }
+
+pub fn layout_found(plan: Plan) -> Text {
+  pieces = plan.releases.size.with_noun("piece", "pieces")
+  if plan.count_flagged(:fragile) == 0 { return "Found a layout of {pieces}." }
+  "Found a layout of {pieces} that comes off, but none that spares every fragile spot."
+}

@@ -1,0 +1,87 @@
+// The choices of rubber and shell.
+import icons { Icon }
+import widgets/toasts
+import ./bench
+import ./design { Design }
+import ./division { PieceCount, most_pieces }
+import ./settings { Settings, Stiffness }
+import ./slider { Slider }
+import ./suggest
+import ./words
+
+live settings = bench.design.settings
+
+pub view MoldControls() {
+  <h2>"Shell"</h2>
+  <div class="field">
+    <span id="piece-count">"Number of pieces"</span>
+    <div class="segmented" role="group" aria-labelledby="piece-count">
+      for count in 1..=most_pieces {
+        <button
+          aria-label={count.with_noun("piece", "pieces")}
+          aria-pressed={count == bench.design.division.piece_count()}
+          on.click={divide_into(count)}
+        >
+          "{count}"
+        </button>
+      }
+    </div>
+  </div>
+  <button on.click={find_layout()}>
+    <Icon name={icons.wand_sparkles}/>"Find a layout that works"
+  </button>
+  <Slider
+    label="Shell thickness"
+    amount={@settings.shell_mm}
+    unit=" mm"
+    least={5}
+    most={30}
+    on.slide={bench.preview_settings(Settings { ..@settings, shell_mm: value })}
+  />
+  <h2>"Rubber"</h2>
+  <label>
+    "Stiffness"
+    <select value={@settings.stiffness} on.change={choose_stiffness(value)}>
+      for stiffness in Stiffness.all {
+        <option value={stiffness.name}>"{stiffness.label}, Shore {stiffness.shore}A"</option>
+      }
+    </select>
+  </label>
+  <Slider
+    label="Rubber thickness"
+    amount={@settings.rubber_mm}
+    unit=" mm"
+    least={2}
+    most={25}
+    on.slide={bench.preview_settings(Settings { ..@settings, rubber_mm: value })}
+  />
+  <p class="hint give">
+    "This rubber should peel out of undercuts up to {@settings.give_mm().to_fixed(1)} mm deep. "
+    "A thicker coat gives less, but fills hollows that would lock the shell."
+  </p>
+}
+
+fn choose_stiffness(stiffness: Stiffness) {
+  bench.preview_settings(Settings { ..@settings, stiffness })
+  bench.commit()
+}
+
+fn divide_into(count: PieceCount) {
+  if count == bench.design.division.piece_count() { return }
+  division = suggest.lines_for(bench.design, count) else {
+    toasts.show("There’s no room for {count.with_noun("piece", "pieces")}.", kind: :warning)
+    return
+  }
+
+  bench.apply(Design { ..bench.design, division })
+}
+
+fn find_layout() {
+  division = suggest.working_layout(bench.design) else {
+    toasts.show("No layout was found. Try thicker rubber, or move the opening.", kind: :warning)
+    return
+  }
+
+  bench.apply(Design { ..bench.design, division })
+  toasts.show(words.layout_found(bench.plan))
+}

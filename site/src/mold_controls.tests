@@ -1,0 +1,66 @@
+import test_tabs { css, open_tab }
+import ./fixtures { open_with, saved_design, verdict }
+import ./shapes { brick, design_of, outline_of, pocketed }
+
+with test_tabs
+
+test "one piece locks on a brick, and a layout of two is found again" {
+  tab = open_with(design_of(brick(), [25, 80, 15]))
+  tab.click("1 piece")
+  expect verdict(tab) == "Shell A won’t come off"
+  tab.click("Find a layout that works")
+  expect verdict(tab) == "This mold comes off" and tab.is_visible("Found a layout of 2 pieces.")
+  expect tab.attribute("2 pieces", "aria-pressed") == "true"
+}
+
+test "choosing the number of pieces that there already are leaves the lines alone" {
+  tab = open_with(design_of(brick(), [25, 70, 15]))
+  tab.click("2 pieces")
+  expect saved_design(tab).division.lines() == [25, 70, 15] and tab.is_disabled("Undo")
+}
+
+test "stiffer or thicker rubber is caught in an undercut of 4 mm" {
+  tab = open_with(design_of(pocketed(), [25, 128, 15]))
+  expect verdict(tab) == "This mold comes off" and tab.has_text(css(".give"), "up to 5.5 mm")
+  tab.type("Stiffness", "Firm, Shore 40A")
+  expect tab.texts(css(".flagged span")) == List.filled(2, "Too deep for this rubber, 4.0 mm deep")
+  tab.click("Undo")
+  tab.type("Rubber thickness", "24")
+  expect verdict(tab) == "The shell comes off, but the rubber is caught"
+  expect tab.has_text(css(".give"), "up to 2.5 mm")
+}
+
+test "a thicker shell is saved, and takes more plaster" {
+  tab = open_with(design_of(brick(), [25, 80, 15]))
+  tab.type("Shell thickness", "20")
+  tab.reload()
+
+  // (1428.5 + 110 × 20 + 600π) × 150 less 1428.5 × 110, and a tenth more, is 737 mL.
+  expect tab.value("Shell thickness") == "20" and tab.is_visible("740 mL")
+}
+
+test "it says so when no layout spares a fragile spot" {
+  tab = open_with(design_of(pocketed(), [25, 15], fragile: [57, 63, 69]))
+  tab.click("Find a layout that works")
+  expect tab.has_text(css(".toast"), "but none that spares every fragile spot")
+  expect verdict(tab) == "The shell comes off, but the rubber pulls on a fragile spot"
+}
+
+test "it says so when there's no layout, and changes nothing" {
+  bottle = outline_of([
+    (0, 0), (12, 0), (12, 8), (8, 8), (8, 28), (40, 28), (40, 8), (36, 8), (36, 0), (48, 0),
+    (48, 36), (0, 36),
+  ])
+
+  tab = open_with(design_of(bottle, [180, 170]))
+  tab.click("Find a layout that works")
+  expect tab.is_visible("No layout was found. Try thicker rubber, or move the opening.")
+  expect tab.is_disabled("Undo")
+}
+
+test "the advice on the first screen can be followed" {
+  tab = open_tab("/")
+  expect verdict(tab) == "The shell comes off, but the rubber pulls on a fragile spot"
+  tab.click("Find a layout that works")
+  expect verdict(tab) == "This mold comes off"
+}

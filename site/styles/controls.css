@@ -1,0 +1,13 @@
+.controls { grid-area: controls; overflow-y: auto; }
+.controls .panel { display: grid; gap: 0.85rem; margin: 0; padding: 1rem; }
+.controls h2 { margin: 0.35rem 0 -0.35rem; font-size: 1.1rem; }
+.controls p { margin: 0; }
+.controls .hint { color: var(--muted-foreground); font-size: 0.9rem; }
+
+.field { display: grid; gap: 0.35rem; font-weight: 500; }
+.field .segmented { display: flex; }
+.field .segmented button { flex: 1; min-width: 0; padding-inline: 0; }
+
+.slider { grid-template-columns: 1fr auto; }
+.slider output { color: var(--muted-foreground); font-variant-numeric: tabular-nums; }
+.slider input { grid-column: 1 / -1; width: 100%; }
