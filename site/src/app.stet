@@ -5,13 +5,14 @@ import widgets/tooltips
 import ./bench
 import ./controls { Controls }
 import ./drawing { Drawing, Legend }
+import ./hand
 import ./playback { PullBar }
 import ./report { Report }
 import ./specimens { Specimen }
 import ./starts
 
 view Page() {
-  <div class="planner">
+  <div class="planner" on.keydown.escape={hand.cancel()}>
     <TopBar/>
     <Controls/>
     <main class="stage"><Legend/><Drawing/><PullBar/></main>

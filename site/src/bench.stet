@@ -16,6 +16,9 @@ live store = storage.slot("design", first_design, on.outside_change: forget())
 var draft: Design? = none
 var history = undo.History<Design>.new(max_steps: 200)
 
+// This counts the times that the design has been changed by anything but a draft's end.
+pub var replacements = 0
+
 pub live design = @draft else @store.value
 pub live plan = Plan.for_design(@design)
 
@@ -40,24 +43,30 @@ pub fn commit() {
 }
 
 pub fn apply(next: Design) {
+  interrupt()
   preview(next)
   commit()
 }
 
 pub fn undo() {
-  discard()
+  interrupt()
   var saved = copy @store.value
   if @history.undo(edit saved) { @store.set(saved) }
 }
 
 pub fn redo() {
-  discard()
+  interrupt()
   var saved = copy @store.value
   if @history.redo(edit saved) { @store.set(saved) }
 }
 
 // Another tab has changed the design, and going back from here would erase its work.
 fn forget() {
-  discard()
+  interrupt()
   @history.clear()
+}
+
+fn interrupt() {
+  discard()
+  @replacements += 1
 }

@@ -3,25 +3,35 @@ import ./air_view { Pockets, VentLabels }
 import ./bench
 import ./camera { Camera }
 import ./fossil_view { Fossil }
+import ./hand
+import ./handles { LineHandles, OpeningHandle }
 import ./mold_view { Flags, Ghosts, PieceLabel, Pieces, Undercuts }
-import ./playback
 import ./svg
 
-live camera = Camera.fitting(playback.parting.extent(bench.plan, playback.progress))
-
 pub view Drawing() {
-  <svg class="drawing" viewBox="-500 -500 1000 1000" role="group" aria-label="The mold in section">
-    <g class="world" transform={svg.seen_by(@camera)}>
+  <svg
+    class="drawing"
+    viewBox="-500 -500 1000 1000"
+    role="group"
+    aria-label="The mold in section"
+    on.pointerdown={hand.press(event)}
+    on.pointermove={hand.move(event)}
+    on.pointerup={hand.lift(event)}
+    on.pointercancel={hand.cancel()}
+  >
+    <g class="world" transform={svg.seen_by(hand.camera)}>
       <Pieces/>
       <Fossil design={bench.design}/>
       <Pockets/>
       <Undercuts/>
       <Ghosts/>
     </g>
-    for piece in 0..bench.plan.mold.pieces.size { <PieceLabel piece={piece} camera={@camera}/> }
-    <VentLabels camera={@camera}/>
-    <Flags camera={@camera}/>
-    <ScaleBar camera={@camera}/>
+    for piece in 0..bench.plan.mold.pieces.size { <PieceLabel piece={piece} camera={hand.camera}/> }
+    <VentLabels camera={hand.camera}/>
+    <Flags camera={hand.camera}/>
+    <LineHandles/>
+    <OpeningHandle/>
+    <ScaleBar camera={hand.camera}/>
   </svg>
 }
 

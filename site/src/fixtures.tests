@@ -2,6 +2,7 @@
 import json
 import test_tabs { BrowserTab, css, open_tab }
 import ./design { Design }
+import ./vec { Vec }
 
 // Opens the page with this design already saved.
 pub fn open_with(design: Design) -> BrowserTab {
@@ -15,4 +16,14 @@ pub fn verdict(tab: BrowserTab) -> Text { tab.texts(css(".verdict strong")).join
 
 pub fn saved_design(tab: BrowserTab) -> Design {
   json.try_decode<Design>(tab.stored(:local, "design") else "") else panic("nothing is saved")
+}
+
+// Moves the pointer to a place in the drawing, whose units run from -500 to 500.
+pub fn point_to(tab: BrowserTab, spot: Vec) {
+  tab.point_at(css(".drawing"), spot.x, spot.y)
+}
+
+// The same for a place on the brick, in millimeters. Its mold is 70 by 50, and 810 units wide.
+pub fn point_to_brick(tab: BrowserTab, x: F64, y: F64) {
+  point_to(tab, Vec { x: x - 20.0, y: y - 10.0 } * (810.0 / 70.0))
 }

@@ -17,6 +17,15 @@ pub fn Layers.around(fossil: Outline, rubber_mm: Int, shell_mm: Int) -> Layers {
 // The way out from one of the outline's points, through the rubber and then the shell.
 pub data Seam { on_fossil: Point, on_rubber: Point, on_shell: Point }
 
+pub fn Layers.seam_at(self, fossil: Outline, point: Int) -> Seam {
+  on_rubber = @rubber.over[point]
+  Seam {
+    on_fossil: fossil.points[point],
+    on_rubber: Point.nearest(@rubber.ring[on_rubber]),
+    on_shell: Point.nearest(@shell.ring[@shell.over[on_rubber]]),
+  }
+}
+
 // `lining` is where the shell lies on the rubber, and `back` is its outside. Both run clockwise.
 pub data Piece { rubber: List<Point>, shell: List<Point>, lining: List<Point>, back: List<Point> }
 
@@ -42,12 +51,6 @@ pub fn Mold.cut(fossil: Outline, layers: Layers, division: Division) -> Mold {
   on_fossil = division.lines()
   on_rubber = on_fossil.map(point => layers.rubber.over[point])
   on_shell = on_rubber.map(point => layers.shell.over[point])
-  seams = List.filled_by(on_fossil.size, line => Seam {
-    on_fossil: fossil.points[on_fossil[line]],
-    on_rubber: rubber[on_rubber[line]],
-    on_shell: shell[on_shell[line]],
-  })
-
   pieces = List.filled_by(division.piece_count(), piece => {
     face = fossil.points_along(division.stretches_of(:piece(piece)))
     lining = arc(rubber, on_rubber[piece], on_rubber[piece + 1])
@@ -55,7 +58,7 @@ pub fn Mold.cut(fossil: Outline, layers: Layers, division: Division) -> Mold {
     Piece { rubber: face.reversed() + lining, shell: lining.reversed() + back, lining, back }
   })
 
-  Mold { pieces, seams }
+  Mold { pieces, seams: on_fossil.map(point => layers.seam_at(fossil, point)) }
 }
 
 fn rounded(coat: Coat) -> List<Point> { coat.ring.map(at => Point.nearest(at)) }

@@ -27,6 +27,7 @@ pub view MoldControls() {
       }
     </div>
   </div>
+  <p class="hint">"Drag the round handles to move the dividing lines and the opening."</p>
   <button on.click={find_layout()}>
     <Icon name={icons.wand_sparkles}/>"Find a layout that works"
   </button>

@@ -7,6 +7,12 @@ import ./vec { Vec }
 
 pub fn letter(piece: Int) -> Text { "ABCDEFGH"[piece..piece + 1] }
 
+pub fn line_name(line: Int, piece_count: Int) -> Text {
+  if line == 0 { return "Right lip of the opening" }
+  if line == piece_count { return "Left lip of the opening" }
+  "Dividing line between {letter(line - 1)} and {letter(line)}"
+}
+
 pub fn flag_name(piece: Int, index: Int) -> Text { "{letter(piece)}{index + 1}" }
 
 // A depth is rounded up, so that an undercut never reads as none at all.

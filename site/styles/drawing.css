@@ -3,6 +3,7 @@
   width: 100%;
   height: 100%;
   user-select: none;
+  touch-action: none;
 }
 
 .drawing path { stroke-linecap: round; stroke-linejoin: round; }
@@ -81,3 +82,16 @@
 .vent-label { pointer-events: none; }
 .vent-label rect { fill: #1769d2; }
 .vent-label text { fill: white; font-size: 18px; font-weight: 700; }
+
+.seam { fill: none; stroke: var(--ink); stroke-width: 3; stroke-dasharray: 7 7; pointer-events: none; }
+.lip .seam { display: none; }
+
+.handle { cursor: grab; outline: none; }
+.handle:active { cursor: grabbing; }
+.handle .reach { fill: transparent; }
+.handle:is(:hover, :focus-visible) .reach { fill: var(--primary); fill-opacity: 0.25; }
+.handle:focus-visible .reach { stroke: var(--ring); stroke-width: 3; }
+.knob { fill: var(--panel); stroke: var(--ink); stroke-width: 3; }
+.grips { fill: none; stroke: var(--ink); stroke-width: 2.5; }
+.knob.pour, .spout { fill: var(--ink); }
+text.pour { fill: var(--paper); font-size: 18px; font-weight: 700; }

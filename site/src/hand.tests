@@ -1,0 +1,82 @@
+import json
+import test_tabs { BrowserTab, css }
+import ./fixtures { open_with, point_to_brick, saved_design, verdict }
+import ./shapes { brick, design_of }
+
+with test_tabs
+
+const divider = "Dividing line between A and B"
+
+fn holding(handle: Str) -> BrowserTab {
+  tab = open_with(design_of(brick(), [25, 80, 15]))
+  tab.hover(handle)
+  tab.pointer_down()
+  tab
+}
+
+fn saved_lines(tab: BrowserTab) -> List<Int> { saved_design(tab).division.lines() }
+
+test "the verdict follows a dividing line as it's dragged, and the drag is one step for Undo" {
+  tab = holding(divider)
+  point_to_brick(tab, 30, 37)
+  point_to_brick(tab, 57, 10)
+  expect verdict(tab) == "Shell B won’t come off" and saved_lines(tab) == [25, 80, 15]
+  tab.pointer_up()
+  expect saved_lines(tab) == [25, 50, 15]
+  tab.click("Undo")
+  expect verdict(tab) == "This mold comes off" and tab.is_disabled("Undo")
+}
+
+test "a dividing line stops short of the opening" {
+  tab = holding(divider)
+  point_to_brick(tab, 22, -10)
+  tab.pointer_up()
+  expect saved_lines(tab) == [25, 26, 15]
+}
+
+test "the opening is dragged whole, and a lip by itself" {
+  tab = holding("Pouring opening")
+  point_to_brick(tab, 12, -18)
+  tab.pointer_up()
+  expect saved_lines(tab) == [17, 80, 7]
+  tab.hover("Right lip of the opening")
+  tab.pointer_down()
+  point_to_brick(tab, 30, -15)
+  tab.pointer_up()
+  expect saved_lines(tab) == [30, 80, 7]
+}
+
+test "Escape puts a line back, and the rest of the drag does nothing" {
+  tab = holding(divider)
+  point_to_brick(tab, 57, 10)
+  tab.press("escape")
+  point_to_brick(tab, 57, 5)
+  tab.pointer_up()
+  expect verdict(tab) == "This mold comes off" and tab.is_disabled("Undo")
+}
+
+test "a drag lets go when another tab changes the design" {
+  tab = holding(divider)
+  point_to_brick(tab, 30, 37)
+  tab.store(:local, "design", json.encode(design_of(brick(), [25, 15])))
+  point_to_brick(tab, 57, 10)
+  tab.pointer_up()
+  expect saved_lines(tab) == [25, 15] and tab.count(css(".shell-piece")) == 1
+}
+
+test "a touch that's canceled changes nothing" {
+  tab = open_with(design_of(brick(), [25, 80, 15]))
+  tab.finger_down(divider, 10, 10)
+  tab.finger_move(css(".drawing"), -400, 0)
+  expect tab.attribute(divider, "aria-valuenow") != "80"
+  tab.cancel_touch()
+  expect tab.attribute(divider, "aria-valuenow") == "80" and tab.is_disabled("Undo")
+}
+
+test "the arrow keys move a line and the opening" {
+  tab = open_with(design_of(brick(), [25, 80, 15]))
+  tab.press_in(divider, "right")
+  tab.press_in(divider, "shift+left")
+  tab.press_in("Pouring opening", "left")
+  expect saved_lines(tab) == [24, 76, 14]
+}
