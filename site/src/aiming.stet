@@ -1,8 +1,9 @@
 // Works out which place on the outline someone means when they drag a line.
 import ./design { Design }
-import ./division { Division }
 import ./mold { Layers }
 import ./vec { Vec }
+
+pub type Handle = line(Int) | opening
 
 // The outline's points, with the one whose seam would run nearest to `at` first. All the seams from
 // a bridged hollow come out together, so among those it's the nearest point that counts.
@@ -16,19 +17,21 @@ fn points_by_nearness(design: Design, layers: Layers, at: Vec) -> List<Int> {
   List.filled_by(path.size, point => point).sorted_by(point => distances[point].ordered_bits())
 }
 
-// The line goes as near to `at` as its neighbors let it.
-pub fn line_toward(design: Design, layers: Layers, line: Int, at: Vec) -> Division {
+// The handle goes as near to `at` as the other lines let it.
+pub fn dragged(design: Design, layers: Layers, handle: Handle, at: Vec) -> Design {
   for point in points_by_nearness(design, layers, at) {
-    if design.division.with_line_at(line, point) is some(moved) { return moved }
+    if moved(design, handle, point) is some(after) { return after }
   }
 
-  design.division
+  design
 }
 
-pub fn opening_toward(design: Design, layers: Layers, at: Vec) -> Division {
-  for point in points_by_nearness(design, layers, at) {
-    if design.division.with_opening_at(point) is some(moved) { return moved }
+// This is none if another line is in the way.
+pub fn moved(design: Design, handle: Handle, point: Int) -> Design? {
+  division = match handle {
+    :line(line) => try design.division.with_line_at(line, point)
+    :opening => try design.division.with_opening_at(point)
   }
 
-  design.division
+  Design { ..design, division }
 }

@@ -1,8 +1,31 @@
-// The panel of choices.
+// The panel of choices, with a tab for each step of the work.
+import widgets/tabs
+import ./fragile_controls { FragileControls }
+import ./hand
 import ./mold_controls { MoldControls }
+import ./tools { Tool }
 
 pub view Controls() {
   <aside class="controls" aria-label="Design">
-    <div class="panel"><MoldControls/></div>
+    <tabs.Tabs
+      id="steps"
+      aria-label="Steps"
+      items={Tool.all}
+      selected={tools.tool}
+      on.select={open(value)}
+    >
+      view label(tool) { {tool.label} }
+    </tabs.Tabs>
+    <tabs.Panel id="steps" class="panel">
+      match tools.tool {
+        :fragile => <FragileControls/>
+        :mold => <MoldControls/>
+      }
+    </tabs.Panel>
   </aside>
+}
+
+fn open(tool: Tool) {
+  hand.cancel()
+  tools.choose(tool)
 }

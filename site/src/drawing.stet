@@ -3,14 +3,16 @@ import ./air_view { Pockets, VentLabels }
 import ./bench
 import ./camera { Camera }
 import ./fossil_view { Fossil }
+import ./fragile_controls { KeyboardBrush }
 import ./hand
 import ./handles { LineHandles, OpeningHandle }
 import ./mold_view { Flags, Ghosts, PieceLabel, Pieces, Undercuts }
 import ./svg
+import ./tools
 
 pub view Drawing() {
   <svg
-    class="drawing"
+    class="drawing with-{tools.tool.name}"
     viewBox="-500 -500 1000 1000"
     role="group"
     aria-label="The mold in section"
@@ -29,8 +31,14 @@ pub view Drawing() {
     for piece in 0..bench.plan.mold.pieces.size { <PieceLabel piece={piece} camera={hand.camera}/> }
     <VentLabels camera={hand.camera}/>
     <Flags camera={hand.camera}/>
-    <LineHandles/>
-    <OpeningHandle/>
+    match tools.tool {
+      :fragile => <KeyboardBrush/>
+      :mold => {
+        <LineHandles/>
+        <OpeningHandle/>
+      }
+    }
+
     <ScaleBar camera={hand.camera}/>
   </svg>
 }

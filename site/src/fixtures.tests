@@ -19,9 +19,7 @@ pub fn saved_design(tab: BrowserTab) -> Design {
 }
 
 // Moves the pointer to a place in the drawing, whose units run from -500 to 500.
-pub fn point_to(tab: BrowserTab, spot: Vec) {
-  tab.point_at(css(".drawing"), spot.x, spot.y)
-}
+pub fn point_to(tab: BrowserTab, spot: Vec) { tab.point_at(css(".drawing"), spot.x, spot.y) }
 
 // The same for a place on the brick, in millimeters. Its mold is 70 by 50, and 810 units wide.
 pub fn point_to_brick(tab: BrowserTab, x: F64, y: F64) {

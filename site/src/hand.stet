@@ -1,48 +1,65 @@
 // What the pointer is doing to the drawing.
-import ./aiming
+import ./aiming { Handle }
 import ./bench
 import ./camera { Camera, spot_under }
 import ./design { Design }
 import ./playback
+import ./tools
 import ./vec { Vec }
 
-pub type Grip = line(Int) | opening
+// This is in the drawing's units.
+pub const brush_radius = 30.0
+
+type Grip = handle(Handle) | brush
 
 // A gesture works from the design and the view that it began with, so that the drawing doesn't
 // slide away from under the pointer.
-data Gesture { grip: Grip, pointer: Int, before: Design, camera: Camera }
+data Gesture { grip: Grip, pointer: Int, before: Design, camera: Camera, last: Vec }
 
 var gesture: Gesture? = none
 
 // The handle that has just been pressed. It hears of the press before the drawing does.
-var pressed: Grip? = none
+var pressed: Handle? = none
 
 pub live camera =
   @gesture?.camera else Camera.fitting(playback.parting.extent(bench.plan, playback.progress))
 
-pub fn press_handle(grip: Grip) { @pressed = grip }
+pub fn press_handle(handle: Handle) { @pressed = handle }
 
 pub fn press(event: PointerEvent) {
   handle = @pressed.take()
   if event.button != 0 or @gesture is not none { return }
-  grip = handle else return
-  @gesture = Gesture { grip, pointer: event.id, before: bench.design, camera: @camera }
+  at = position(event)
+  grip: Grip = match (handle, tools.tool) {
+    (some(it), _) => :handle(it)
+    (none, :fragile) => :brush
+    else => return
+  }
+
+  @gesture = Gesture { grip, pointer: event.id, before: bench.design, camera: @camera, last: at }
+  if grip == :brush { bench.preview(brushed(at, at)) }
 }
 
 pub fn move(event: PointerEvent) {
   held = @gesture else return
   if event.id != held.pointer { return }
-  (at, layers) = (position(event), bench.plan.layers)
+  at = position(event)
   match held.grip {
-    :line(line) => bench.preview(Design {
-      ..held.before,
-      division: aiming.line_toward(held.before, layers, line, at),
-    })
-    :opening => bench.preview(Design {
-      ..held.before,
-      division: aiming.opening_toward(held.before, layers, at),
-    })
+    :handle(handle) => bench.preview(aiming.dragged(held.before, bench.plan.layers, handle, at))
+    :brush => bench.preview(brushed(held.last, at))
   }
+
+  @gesture = Gesture { ..held, last: at }
+}
+
+// The design after a stroke of the brush.
+pub fn brushed(from: Vec, to: Vec) -> Design {
+  var design = bench.design
+  design.mark(
+    design.fossil.stretches_near(from, to, brush_radius / @camera.zoom),
+    not tools.is_erasing,
+  )
+  design
 }
 
 pub fn lift(event: PointerEvent) {

@@ -1,9 +1,8 @@
 // The handles for the dividing lines and the opening, in the drawing's units. Each can be dragged,
 // or moved with the arrow keys.
+import ./aiming { Handle }
 import ./bench
-import ./design { Design }
-import ./division { Division }
-import ./hand { Grip }
+import ./hand
 import ./mold { Seam }
 import ./svg
 import ./vec { Vec }
@@ -16,8 +15,8 @@ pub view LineHandles() {
     knob = path[2] + way_out(seam) * if is_lip { 8.0 } else { 30.0 }
     <g class="line-handle" class.lip={is_lip}>
       <path class="seam" d={svg.line(path + [knob])}/>
-      <Handle
-        grip={:line(line)}
+      <Knob
+        handle={:line(line)}
         label={words.line_name(line, bench.plan.mold.pieces.size)}
         point={bench.design.division.lines()[line]}
         at={knob}
@@ -30,7 +29,7 @@ pub view LineHandles() {
             transform="rotate({way_out(seam).angle().to_degrees()})"
           />
         }
-      </Handle>
+      </Knob>
     </g>
   }
 }
@@ -40,8 +39,8 @@ pub view OpeningHandle() {
   live seam = bench.plan.layers.seam_at(bench.design.fossil, @middle)
   live heading = way_out(@seam)
 
-  <Handle
-    grip={:opening}
+  <Knob
+    handle={:opening}
     label="Pouring opening"
     point={@middle}
     at={hand.camera.project(@seam.on_shell.mm()) + @heading * 62.0}
@@ -53,14 +52,14 @@ pub view OpeningHandle() {
     />
     <circle class="knob pour" r="28"/>
     <text class="pour">"Pour"</text>
-  </Handle>
+  </Knob>
 }
 
 fn way_out(seam: Seam) -> Vec {
   (seam.on_shell.mm() - seam.on_rubber.mm()).unit().turned(hand.camera.turn)
 }
 
-view Handle(grip: Grip, label: Str, point: Int, at: Vec, children: view()) {
+view Knob(handle: Handle, label: Str, point: Int, at: Vec, children: view()) {
   <g
     class="handle"
     transform={svg.moved(at)}
@@ -70,11 +69,14 @@ view Handle(grip: Grip, label: Str, point: Int, at: Vec, children: view()) {
     aria-valuemin="0"
     aria-valuemax={bench.design.fossil.points.size - 1}
     aria-valuenow={point}
-    on.pointerdown={hand.press_handle(grip)}
+    on.pointerdown={hand.press_handle(handle)}
     on.pointermove={}
-    on.keydown={if steps_for(event) is some(steps) { nudge(grip, steps) }}
+    on.keydown={
+      steps = steps_for(event) else return
+      bench.apply(aiming.moved(bench.design, handle, point + steps) else return)
+    }
   >
-    <circle class="reach" r={if grip == :opening { 34 } else { 26 }}/>
+    <circle class="reach" r={if handle == :opening { 34 } else { 26 }}/>
     children()
   </g>
 }
@@ -89,14 +91,4 @@ pub fn steps_for(key: KeyEvent) -> Int? {
 
   key.prevent_default()
   if key.shift { 5 * way } else { way }
-}
-
-fn nudge(grip: Grip, steps: Int) {
-  before = bench.design.division
-  moved: Division? = match grip {
-    :line(line) => before.with_line_at(line, before.lines()[line] + steps)
-    :opening => before.with_opening_at(before.opening_middle() + steps)
-  }
-
-  if moved is some(division) { bench.apply(Design { ..bench.design, division }) }
 }

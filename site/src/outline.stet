@@ -52,11 +52,11 @@ pub fn Outline.nearest_point(self, at: Vec) -> Int {
   nearest
 }
 
-// The stretches that come within `reach` of `at`.
-pub fn Outline.stretches_near(self, at: Vec, reach: F64) -> List<Int> {
+// The stretches that come within `reach` of the line from one place to another.
+pub fn Outline.stretches_near(self, from: Vec, to: Vec, reach: F64) -> List<Int> {
   var near = List<Int>()
   for index, edge in exact.edges(@points) {
-    if at.distance_to_segment(edge.from.mm(), edge.to.mm()) <= reach { near.push(index) }
+    if vec.gap(from, to, edge.from.mm(), edge.to.mm()) <= reach { near.push(index) }
   }
 
   near

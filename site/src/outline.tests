@@ -15,7 +15,8 @@ test "a pull moves the held point all the way, and leaves those out of reach" {
 
 expect brick().pulled(20, at(0, 30), 10.0) is none
 expect brick().nearest_point(at(44, 3.2)) == 43
-expect brick().stretches_near(at(10, -1), 1.5) == [8, 9, 10, 11]
+expect brick().stretches_near(at(10, -1), at(10, -1), 1.5) == [8, 9, 10, 11]
+expect brick().stretches_near(at(9.5, -5), at(9.5, 25), 0.1) == [9, 90]
 
 test "a saved outline that crosses itself isn't read" {
   saved = json.encode(brick())

@@ -26,7 +26,7 @@ pub fn from_specimen(specimen: Specimen) -> Design {
   var design = unmarked(specimen.label, fossil, lines, Settings { length_mm: specimen.length_mm })
   design.specimen = specimen
   for spot in sketch.fragile {
-    design.mark(fossil.stretches_near(spot, fragile_reach_mm), true)
+    design.mark(fossil.stretches_near(spot, spot, fragile_reach_mm), true)
   }
 
   design

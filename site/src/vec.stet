@@ -45,6 +45,13 @@ pub fn crossing(a: Vec, b: Vec, c: Vec, d: Vec) -> F64? {
   if 0.0 <= share <= 1.0 and 0.0 <= other_share <= 1.0 { share } else { none }
 }
 
+// The least distance between the segment from a to b and the one from c to d.
+pub fn gap(a: Vec, b: Vec, c: Vec, d: Vec) -> F64 {
+  if crossing(a, b, c, d) is not none { return 0.0 }
+  from_first = min(a.distance_to_segment(c, d), b.distance_to_segment(c, d))
+  min(from_first, min(c.distance_to_segment(a, b), d.distance_to_segment(a, b)))
+}
+
 // The area inside a ring of points, which is negative if the ring runs counterclockwise.
 pub fn area(ring: [Vec]) -> F64 {
   var doubled = 0.0

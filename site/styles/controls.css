@@ -11,3 +11,6 @@
 .slider { grid-template-columns: 1fr auto; }
 .slider output { color: var(--muted-foreground); font-variant-numeric: tabular-nums; }
 .slider input { grid-column: 1 / -1; width: 100%; }
+
+.controls [role="tablist"] { display: flex; gap: 0; margin: 0; padding: 0.25rem 0.5rem 0; }
+.controls [role="tab"] { flex: 1; padding-inline: 0.25rem; }
