@@ -48,6 +48,8 @@ pub fn apply(next: Design) {
   commit()
 }
 
+pub fn choose_settings(settings: Settings) { apply(Design { ..@design, settings }) }
+
 pub fn undo() {
   interrupt()
   var saved = copy @store.value

@@ -3,6 +3,7 @@ import widgets/tabs
 import ./fragile_controls { FragileControls }
 import ./hand
 import ./mold_controls { MoldControls }
+import ./outline_controls { OutlineControls }
 import ./tools { Tool }
 
 pub view Controls() {
@@ -18,6 +19,7 @@ pub view Controls() {
     </tabs.Tabs>
     <tabs.Panel id="steps" class="panel">
       match tools.tool {
+        :outline => <OutlineControls/>
         :fragile => <FragileControls/>
         :mold => <MoldControls/>
       }

@@ -32,6 +32,7 @@ pub view Drawing() {
     <VentLabels camera={hand.camera}/>
     <Flags camera={hand.camera}/>
     match tools.tool {
+      :outline => {}
       :fragile => <KeyboardBrush/>
       :mold => {
         <LineHandles/>

@@ -7,10 +7,12 @@ import ./playback
 import ./tools
 import ./vec { Vec }
 
-// This is in the drawing's units.
+// These are in the drawing's units.
 pub const brush_radius = 30.0
+const grab_radius = 45.0
+const pull_reach = 130.0
 
-type Grip = handle(Handle) | brush
+type Grip = handle(Handle) | brush | outline(point: Int, from: Vec)
 
 // A gesture works from the design and the view that it began with, so that the drawing doesn't
 // slide away from under the pointer.
@@ -33,11 +35,18 @@ pub fn press(event: PointerEvent) {
   grip: Grip = match (handle, tools.tool) {
     (some(it), _) => :handle(it)
     (none, :fragile) => :brush
+    (none, :outline) => grip_on_outline(at) else return
     else => return
   }
 
   @gesture = Gesture { grip, pointer: event.id, before: bench.design, camera: @camera, last: at }
   if grip == :brush { bench.preview(brushed(at, at)) }
+}
+
+fn grip_on_outline(at: Vec) -> Grip? {
+  fossil = bench.design.fossil
+  if fossil.stretches_near(at, at, grab_radius / @camera.zoom).is_empty() { return none }
+  :outline(point: fossil.nearest_point(at), from: at)
 }
 
 pub fn move(event: PointerEvent) {
@@ -47,6 +56,11 @@ pub fn move(event: PointerEvent) {
   match held.grip {
     :handle(handle) => bench.preview(aiming.dragged(held.before, bench.plan.layers, handle, at))
     :brush => bench.preview(brushed(held.last, at))
+    :outline(point, from) => {
+      // A pull that would make the outline cross itself leaves it where it last was.
+      pulled = held.before.fossil.pulled(point, at - from, pull_reach / @camera.zoom)
+      if pulled is some(fossil) { bench.preview(Design { ..held.before, fossil }) }
+    }
   }
 
   @gesture = Gesture { ..held, last: at }

@@ -42,7 +42,10 @@ pub view MoldControls() {
   <h2>"Rubber"</h2>
   <label>
     "Stiffness"
-    <select value={@settings.stiffness} on.change={choose_stiffness(value)}>
+    <select
+      value={@settings.stiffness}
+      on.change={bench.choose_settings(Settings { ..@settings, stiffness: value })}
+    >
       for stiffness in Stiffness.all {
         <option value={stiffness.name}>"{stiffness.label}, Shore {stiffness.shore}A"</option>
       }
@@ -60,11 +63,6 @@ pub view MoldControls() {
     "This rubber should peel out of undercuts up to {@settings.give_mm().to_fixed(1)} mm deep. "
     "A thicker coat gives less, but fills hollows that would lock the shell."
   </p>
-}
-
-fn choose_stiffness(stiffness: Stiffness) {
-  bench.preview_settings(Settings { ..@settings, stiffness })
-  bench.commit()
 }
 
 fn divide_into(count: PieceCount) {

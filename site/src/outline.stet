@@ -11,7 +11,7 @@ pub const most_stretches = 400
 const farthest_mm = 500.0
 
 // The longest side that someone may ask for, in millimeters.
-pub type Span = Int where 20 <= it <= 500, "Give a size from 20 to 500 mm."
+pub type Span = Int where 20 <= it <= 500
 
 fn is_outline(points: [Point]) -> Bool {
   points.all(point => point.mm().length() <= farthest_mm) and exact.is_solid(points)

@@ -3,7 +3,7 @@ import json { Json }
 
 pub type RubberThickness = Int where 2 <= it <= 25
 pub type ShellThickness = Int where 5 <= it <= 30
-pub type Length = Int where 5 <= it <= 2000, "Give a length from 5 to 2000 mm."
+pub type Length = Int where 5 <= it <= 2000
 pub type Tilt = Int where -45 <= it <= 45
 
 // `give_mm` is a rule of thumb for the deepest undercut that 6 mm of this rubber will peel out of.

@@ -2,6 +2,7 @@
 import ./playback
 
 pub table Tool | label: Str {
+  outline      | "Outline"
   fragile      | "Fragile"
   mold         | "Mold"
 }

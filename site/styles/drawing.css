@@ -96,10 +96,12 @@
 .knob.pour, .spout { fill: var(--ink); }
 text.pour { fill: var(--paper); font-size: 18px; font-weight: 700; }
 
+.with-outline .fossil-edge { stroke-width: 3; }
+.with-outline { cursor: grab; }
 .with-fragile { cursor: crosshair; }
 .keyboard-brush { fill: none; outline: none; pointer-events: none; }
 .keyboard-brush:focus { fill: var(--fragile); fill-opacity: 0.2; stroke: var(--fragile); stroke-width: 3; }
 
 /* The mold steps back while the work is on the fossil. */
-.with-fragile :is(.shell-piece, .rubber-piece) { opacity: 0.4; }
-.with-fragile .piece-label { display: none; }
+:is(.with-outline, .with-fragile) :is(.shell-piece, .rubber-piece) { opacity: 0.4; }
+:is(.with-outline, .with-fragile) .piece-label { display: none; }

@@ -1,0 +1,47 @@
+// The fossil's name, shape and size.
+import widgets/toasts
+import ./bench
+import ./design { Design }
+import ./outline { Span }
+import ./settings { Length, Settings }
+
+live span = bench.design.fossil.bounds().longest_side().round().to_int_clamped()
+
+pub view OutlineControls() {
+  <h2>"Cross section"</h2>
+  <p class="hint">"Drag any part of the outline to reshape it."</p>
+  <label>
+    "Name"
+    <input
+      maxlength="60"
+      value={bench.design.name}
+      on.change={bench.apply(Design { ..bench.design, name: value })}
+    />
+  </label>
+  <label>
+    "Size of the section, in mm"
+    <input type="number" value={@span} on.change={resize(value)}/>
+  </label>
+  <label>
+    "Length of the fossil, in mm"
+    <input type="number" value={bench.design.settings.length_mm} on.change={set_length(value)}/>
+  </label>
+  <p class="hint">
+    "The size is the section’s width or height, whichever is greater. "
+    "The length runs into the page, and only changes the quantities."
+  </p>
+}
+
+fn resize(mm: Int) {
+  longest_side = Span.of(mm) else return refuse("Give a size from 20 to 500 mm.")
+  fossil = bench.design.fossil.resized(longest_side)
+    else return refuse("This outline has details that are too fine for that size.")
+  bench.apply(Design { ..bench.design, fossil })
+}
+
+fn set_length(mm: Int) {
+  length_mm = Length.of(mm) else return refuse("Give a length from 5 to 2000 mm.")
+  bench.choose_settings(Settings { ..bench.design.settings, length_mm })
+}
+
+fn refuse(reason: Str) { toasts.show(reason, kind: :warning) }

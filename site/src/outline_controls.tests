@@ -1,0 +1,54 @@
+import test_tabs { BrowserTab, css }
+import ./fixtures { open_with, point_to_brick, saved_design }
+import ./shapes { at, brick, design_of }
+
+with test_tabs
+
+const size_field = "Size of the section, in mm"
+
+fn open_outline() -> BrowserTab {
+  tab = open_with(design_of(brick(), [25, 80, 15], fragile: [70]))
+  tab.click("Outline")
+  tab
+}
+
+fn enter(tab: BrowserTab, field: Str, text: Str) {
+  tab.type(field, text)
+  tab.press("enter")
+}
+
+test "pulling the outline keeps its marks and lines, and stops before it crosses itself" {
+  tab = open_outline()
+  point_to_brick(tab, 10, 20)
+  tab.pointer_down()
+  point_to_brick(tab, 10, 12)
+  point_to_brick(tab, 10, -9)
+  tab.pointer_up()
+  design = saved_design(tab)
+  expect design.fossil.points[90].mm().distance(at(10, 12)) < 0.2
+  expect design.fragile_spots() == [[70]] and design.division.lines() == [25, 80, 15]
+}
+
+test "a press that's far from the outline takes hold of nothing" {
+  tab = open_outline()
+  point_to_brick(tab, 20, 10)
+  tab.pointer_down()
+  point_to_brick(tab, 25, 12)
+  tab.pointer_up()
+  expect tab.is_disabled("Undo")
+}
+
+test "twice the size and half the length takes twice the resin" {
+  tab = open_outline()
+  enter(tab, size_field, "80")
+  enter(tab, "Length of the fossil, in mm", "50")
+  expect saved_design(tab).fossil.bounds().extent() == at(80, 40)
+  expect tab.texts(css(".quantities td"))[7] == "180 mL"
+}
+
+test "a size that's out of range is turned down, with the reason" {
+  tab = open_outline()
+  enter(tab, size_field, "9000")
+  expect tab.is_visible("Give a size from 20 to 500 mm.")
+  expect tab.value(size_field) == "40" and tab.is_disabled("Undo")
+}
