@@ -2,17 +2,18 @@ import icons { Icon }
 import widgets/menus
 import widgets/toasts
 import widgets/tooltips
-import ./bench
+import ./commands
 import ./controls { Controls }
 import ./drawing { Drawing, Legend }
 import ./hand
 import ./playback { PullBar }
 import ./report { Report }
+import ./sketch
 import ./specimens { Specimen }
 import ./starts
 
 view Page() {
-  <div class="planner" on.keydown.escape={hand.cancel()}>
+  <div class="planner" class.sketching={sketch.is_open} on.keydown.escape={hand.cancel()}>
     <TopBar/>
     <Controls/>
     <main class="stage"><Legend/><Drawing/><PullBar/></main>
@@ -28,23 +29,26 @@ view TopBar() {
     <menus.Menu aria-label="Specimens">
       view label() { "Specimens" <Icon name={icons.chevron_down}/> }
       for specimen in Specimen.all {
-        <menus.MenuItem on.click={bench.apply(starts.from_specimen(specimen))}>
+        <menus.MenuItem on.click={commands.start_from(starts.from_specimen(specimen))}>
           {specimen.label}
         </menus.MenuItem>
       }
     </menus.Menu>
+    <button disabled={sketch.is_open} on.click={sketch.begin()}>
+      <Icon name={icons.pencil}/>"Draw your own"
+    </button>
     <div class="row end">
       <IconButton
         label="Undo"
         icon={icons.undo_2}
-        disabled={not bench.can_undo}
-        on.click={bench.undo()}
+        disabled={not commands.can_undo}
+        on.click={commands.undo()}
       />
       <IconButton
         label="Redo"
         icon={icons.redo_2}
-        disabled={not bench.can_redo}
-        on.click={bench.redo()}
+        disabled={not commands.can_redo}
+        on.click={commands.redo()}
       />
     </div>
   </header>

@@ -4,6 +4,8 @@ import ./fragile_controls { FragileControls }
 import ./hand
 import ./mold_controls { MoldControls }
 import ./outline_controls { OutlineControls }
+import ./sketch
+import ./sketch_view { SketchControls }
 import ./tools { Tool }
 
 pub view Controls() {
@@ -19,6 +21,7 @@ pub view Controls() {
     </tabs.Tabs>
     <tabs.Panel id="steps" class="panel">
       match tools.tool {
+        :outline if sketch.is_open => <SketchControls/>
         :outline => <OutlineControls/>
         :fragile => <FragileControls/>
         :mold => <MoldControls/>

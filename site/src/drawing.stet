@@ -7,6 +7,8 @@ import ./fragile_controls { KeyboardBrush }
 import ./hand
 import ./handles { LineHandles, OpeningHandle }
 import ./mold_view { Flags, Ghosts, PieceLabel, Pieces, Undercuts }
+import ./sketch
+import ./sketch_view { SketchLines }
 import ./svg
 import ./tools
 
@@ -21,27 +23,30 @@ pub view Drawing() {
     on.pointerup={hand.lift(event)}
     on.pointercancel={hand.cancel()}
   >
-    <g class="world" transform={svg.seen_by(hand.camera)}>
-      <Pieces/>
-      <Fossil design={bench.design}/>
-      <Pockets/>
-      <Undercuts/>
-      <Ghosts/>
-    </g>
-    for piece in 0..bench.plan.mold.pieces.size { <PieceLabel piece={piece} camera={hand.camera}/> }
-    <VentLabels camera={hand.camera}/>
-    <Flags camera={hand.camera}/>
-    match tools.tool {
-      :outline => {}
-      :fragile => <KeyboardBrush/>
-      :mold => {
-        <LineHandles/>
-        <OpeningHandle/>
-      }
-    }
-
+    if sketch.is_open { <SketchLines/> } else { <Section/> }
     <ScaleBar camera={hand.camera}/>
   </svg>
+}
+
+view Section() {
+  <g class="world" transform={svg.seen_by(hand.camera)}>
+    <Pieces/>
+    <Fossil design={bench.design}/>
+    <Pockets/>
+    <Undercuts/>
+    <Ghosts/>
+  </g>
+  for piece in 0..bench.plan.mold.pieces.size { <PieceLabel piece={piece} camera={hand.camera}/> }
+  <VentLabels camera={hand.camera}/>
+  <Flags camera={hand.camera}/>
+  match tools.tool {
+    :outline => {}
+    :fragile => <KeyboardBrush/>
+    :mold => {
+      <LineHandles/>
+      <OpeningHandle/>
+    }
+  }
 }
 
 view ScaleBar(camera: Camera) {

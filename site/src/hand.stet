@@ -4,6 +4,7 @@ import ./bench
 import ./camera { Camera, spot_under }
 import ./design { Design }
 import ./playback
+import ./sketch
 import ./tools
 import ./vec { Vec }
 
@@ -12,7 +13,7 @@ pub const brush_radius = 30.0
 const grab_radius = 45.0
 const pull_reach = 130.0
 
-type Grip = handle(Handle) | brush | outline(point: Int, from: Vec)
+type Grip = handle(Handle) | brush | pen | outline(point: Int, from: Vec)
 
 // A gesture works from the design and the view that it began with, so that the drawing doesn't
 // slide away from under the pointer.
@@ -23,8 +24,14 @@ var gesture: Gesture? = none
 // The handle that has just been pressed. It hears of the press before the drawing does.
 var pressed: Handle? = none
 
-pub live camera =
-  @gesture?.camera else Camera.fitting(playback.parting.extent(bench.plan, playback.progress))
+pub live is_holding = @gesture is not none
+
+pub live camera = @gesture?.camera
+  else if sketch.is_open {
+    sketch.sheet
+  } else {
+    Camera.fitting(playback.parting.extent(bench.plan, playback.progress))
+  }
 
 pub fn press_handle(handle: Handle) { @pressed = handle }
 
@@ -35,12 +42,14 @@ pub fn press(event: PointerEvent) {
   grip: Grip = match (handle, tools.tool) {
     (some(it), _) => :handle(it)
     (none, :fragile) => :brush
+    (none, :outline) if sketch.is_open => :pen
     (none, :outline) => grip_on_outline(at) else return
     else => return
   }
 
   @gesture = Gesture { grip, pointer: event.id, before: bench.design, camera: @camera, last: at }
   if grip == :brush { bench.preview(brushed(at, at)) }
+  if grip == :pen { sketch.start_stroke(at) }
 }
 
 fn grip_on_outline(at: Vec) -> Grip? {
@@ -56,6 +65,7 @@ pub fn move(event: PointerEvent) {
   match held.grip {
     :handle(handle) => bench.preview(aiming.dragged(held.before, bench.plan.layers, handle, at))
     :brush => bench.preview(brushed(held.last, at))
+    :pen => sketch.extend_stroke(at)
     :outline(point, from) => {
       // A pull that would make the outline cross itself leaves it where it last was.
       pulled = held.before.fossil.pulled(point, at - from, pull_reach / @camera.zoom)
@@ -77,14 +87,16 @@ pub fn brushed(from: Vec, to: Vec) -> Design {
 }
 
 pub fn lift(event: PointerEvent) {
-  if @gesture?.pointer != event.id { return }
+  held = @gesture else return
+  if event.id != held.pointer { return }
   @gesture = none
-  bench.commit()
+  if held.grip == :pen { sketch.end_stroke() } else { bench.commit() }
 }
 
 // Puts back whatever is held.
 pub fn cancel() {
-  if @gesture.take() is not none { bench.discard() }
+  held = @gesture.take() else return
+  if held.grip == :pen { sketch.undo_stroke() } else { bench.discard() }
 }
 
 // If the design is replaced in the middle of a gesture, what was held is no longer there.

@@ -1,15 +1,18 @@
 // The fossil's name, shape and size.
+import icons { Icon }
 import widgets/toasts
 import ./bench
 import ./design { Design }
 import ./outline { Span }
 import ./settings { Length, Settings }
+import ./sketch
 
 live span = bench.design.fossil.bounds().longest_side().round().to_int_clamped()
 
 pub view OutlineControls() {
   <h2>"Cross section"</h2>
-  <p class="hint">"Drag any part of the outline to reshape it."</p>
+  <p class="hint">"Drag any part of the outline to reshape it, or start from a blank sheet."</p>
+  <button on.click={sketch.begin()}><Icon name={icons.pencil}/>"Draw a new outline"</button>
   <label>
     "Name"
     <input

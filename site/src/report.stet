@@ -2,19 +2,24 @@
 import icons { Icon }
 import ./bench
 import ./removal { Step }
+import ./sketch
 import ./supplies { Quantities, Vents }
 import ./words
 
 pub view Report() {
   <aside class="report" aria-label="Plan">
-    <Verdict/>
-    <section>
-      <h2>"Removal order"</h2>
-      if bench.plan.order is some(steps) { <Order steps={steps}/> } else { <NoOrder/> }
-    </section>
-    <Undercuts/>
-    <Vents/>
-    <Quantities/>
+    if sketch.is_open {
+      <p class="muted">"The plan will be here once the outline is closed."</p>
+    } else {
+      <Verdict/>
+      <section>
+        <h2>"Removal order"</h2>
+        if bench.plan.order is some(steps) { <Order steps={steps}/> } else { <NoOrder/> }
+      </section>
+      <Undercuts/>
+      <Vents/>
+      <Quantities/>
+    }
   </aside>
 }
 

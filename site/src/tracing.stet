@@ -23,6 +23,17 @@ pub fn trace(drawn: [Vec]) -> Outline fails Flaw {
   Outline.through(path) else fail Flaw.crosses_itself(tangled_place(path))
 }
 
+// If the line has come back round to its start, this is the loop that it makes. It has if it ends
+// within `reach` of its start, or if it crosses its own beginning.
+pub fn closed(drawn: [Vec], reach: F64) -> List<Vec>? {
+  start = try drawn.first()
+  last_away = try drawn.find_last_where(point => point.distance(start) > reach)
+  if last_away < 2 { return none }
+  if last_away < drawn.size - 1 { return drawn[..last_away + 1] }
+  trimmed = without_tails(drawn)
+  if trimmed == drawn { none } else { trimmed }
+}
+
 fn tangled_place(path: [Vec]) -> Vec {
   exact.find_tangle(path.map(at => Point.nearest(at)))?.middle() else path[0]
 }

@@ -41,3 +41,11 @@ test "any scribble is traced or refused" (scribble: List<(i8, i8)>) {
 }
 
 expect smoothed(path([(0, 0), (4, 4), (8, 0)])) == path([(0, 0), (4, 2), (8, 0)])
+
+test "a line is closed once it's back at its start, or has crossed its beginning" {
+  corners = path([(0, 0), (60, 0), (60, 30), (0, 30)])
+  expect closed(corners, 5.0) is none
+  expect closed(corners + [at(1, 2)], 5.0) == corners
+  expect closed(corners + [at(10, -9)], 5.0) is not none
+  expect closed(path([(0, 0), (1, 1), (2, 0), (1, 0)]), 5.0) is none
+}

@@ -3,6 +3,7 @@ import ./air { Pocket }
 import ./division { Division }
 import ./parting { Move }
 import ./plan { Plan }
+import ./tracing
 import ./vec { Vec }
 
 pub fn letter(piece: Int) -> Text { "ABCDEFGH"[piece..piece + 1] }
@@ -118,4 +119,13 @@ pub fn layout_found(plan: Plan) -> Text {
   pieces = plan.releases.size.with_noun("piece", "pieces")
   if plan.count_flagged(:fragile) == 0 { return "Found a layout of {pieces}." }
   "Found a layout of {pieces} that comes off, but none that spares every fragile spot."
+}
+
+pub fn sketch_flaw(flaw: tracing.Flaw) -> Text {
+  match flaw {
+    :unfinished => "That line doesn’t go around anything yet."
+    :too_small => "That’s too small to work with. Draw it larger, and give its real size afterward."
+    :crosses_itself(_) =>
+      "The outline crosses itself in the red circle. Take back the strokes that cross."
+  }
 }

@@ -105,3 +105,11 @@ text.pour { fill: var(--paper); font-size: 18px; font-weight: 700; }
 /* The mold steps back while the work is on the fossil. */
 :is(.with-outline, .with-fragile) :is(.shell-piece, .rubber-piece) { opacity: 0.4; }
 :is(.with-outline, .with-fragile) .piece-label { display: none; }
+
+.sketching .drawing { cursor: crosshair; }
+.sketching :is(.legend, .pull-bar) { visibility: hidden; }
+.sketch-fill { fill: var(--bone); opacity: 0.3; }
+.sketch-line { fill: none; stroke: var(--ink); stroke-width: 4; }
+.sketch-start { fill: var(--primary); fill-opacity: 0.2; stroke: var(--primary-text); stroke-width: 3; }
+.sketch-flaw { fill: none; stroke: var(--trouble); stroke-width: 5; }
+.sketch-prompt { fill: var(--muted-foreground); font: italic 34px var(--font-heading); }

@@ -1,0 +1,77 @@
+import test_tabs { BrowserTab, css, role }
+import ./fixtures { open_with, point_to, saved_design, verdict }
+import ./shapes { at, brick, design_of }
+
+with test_tabs
+
+fn blank_sheet() -> BrowserTab {
+  tab = open_with(design_of(brick(), [25, 80, 15]))
+  tab.click("Draw your own")
+  tab
+}
+
+// The corners are in millimeters, and the sheet has five units to each.
+fn click_corners(tab: BrowserTab, corners: [(F64, F64)]) {
+  for (x, y) in corners {
+    point_to(tab, at(x, y) * 5.0)
+    tab.pointer_down()
+    tab.pointer_up()
+  }
+}
+
+test "clicking corners, and then the first again, makes an outline with a mold that works" {
+  tab = blank_sheet()
+  expect tab.count(css(".order li")) == 0
+  click_corners(tab, [(-40, -20), (-40, 20), (40, 20), (40, -20), (-39, -21)])
+  expect saved_design(tab).fossil.bounds().extent().distance(at(80, 40)) < 1.0
+  expect verdict(tab) == "This mold comes off" and tab.value("Name") == "My fossil"
+  tab.click("Undo")
+  expect saved_design(tab).fossil == brick()
+}
+
+test "a freehand loop closes itself" {
+  tab = blank_sheet()
+  point_to(tab, at(250, 0))
+  tab.pointer_down()
+  for step in 1..=24 {
+    point_to(tab, at(250, 0).turned(F64(step * 15).to_radians()))
+  }
+
+  tab.pointer_up()
+  expect saved_design(tab).fossil.bounds().extent().distance(at(99, 98)) < 2.0
+}
+
+test "an outline that crosses itself is kept for mending, and the design is untouched" {
+  tab = blank_sheet()
+  click_corners(tab, [(-40, -20), (40, -20), (-40, 20), (40, 20)])
+  tab.click("Close the outline")
+  expect tab.has_text(role(:alert), "crosses itself") and tab.count(css(".sketch-flaw")) == 1
+  expect saved_design(tab).fossil == brick()
+  tab.click("Undo")
+  tab.click("Close the outline")
+  expect saved_design(tab).fossil != brick() and tab.count(css(".sketch-flaw")) == 0
+}
+
+test "a sketch waits while another tab of the panel is open, and Cancel drops it" {
+  tab = blank_sheet()
+  click_corners(tab, [(-40, -20), (40, -20)])
+  expect tab.is_disabled("Close the outline")
+  tab.click("Mold")
+  expect verdict(tab) == "This mold comes off"
+  tab.click("Outline")
+  expect tab.count(css(".sketch-line")) == 1
+  tab.click("Cancel")
+  expect tab.count(css(".sketch-line")) == 0 and tab.is_disabled("Undo")
+}
+
+test "Escape drops only the stroke that's being drawn" {
+  tab = blank_sheet()
+  click_corners(tab, [(-40, -20), (40, -20)])
+  before = tab.attribute(css(".sketch-line"), "d")
+  point_to(tab, at(200, 100))
+  tab.pointer_down()
+  point_to(tab, at(0, 200))
+  tab.press("escape")
+  tab.pointer_up()
+  expect tab.attribute(css(".sketch-line"), "d") == before
+}

@@ -1,0 +1,40 @@
+// The blank sheet on which an outline is drawn, and its controls.
+import ./sketch
+import ./svg
+import ./words
+
+pub view SketchLines() {
+  live points = sketch.path.map(at => sketch.sheet.project(at))
+
+  if @points.first() is some(start) {
+    <path class="sketch-fill" d={svg.shape(@points)}/>
+    <path class="sketch-line" d={svg.line(@points)}/>
+    <circle
+      class="sketch-start"
+      r={sketch.closing_mm * sketch.sheet.zoom}
+      transform={svg.moved(start)}
+    />
+  } else {
+    <text class="sketch-prompt">"Draw around the fossil’s cross section"</text>
+  }
+
+  if sketch.flaw is some(:crosses_itself(near)) {
+    <circle class="sketch-flaw" r="26" transform={svg.moved(sketch.sheet.project(near))}/>
+  }
+}
+
+pub view SketchControls() {
+  <h2>"A new outline"</h2>
+  <p class="hint">
+    "Drag to draw freehand, or click from corner to corner. "
+    "End in the ring where you began, and the mold wraps around it."
+  </p>
+  if sketch.flaw is some(flaw) {
+    <p class="alert danger" role="alert">{words.sketch_flaw(flaw)}</p>
+  }
+  <button disabled={sketch.path.size < 3} on.click={sketch.finish()}>"Close the outline"</button>
+  <button disabled={sketch.path.is_empty()} on.click={sketch.undo_stroke()}>
+    "Take back the last stroke"
+  </button>
+  <button class="ghost" on.click={sketch.abandon()}>"Cancel"</button>
+}
