@@ -6,6 +6,7 @@ import math { pi }
 import ./division { Division }
 import ./exact { Point }
 import ./outline { Outline }
+import ./settings { Tilt }
 import ./vec { Vec }
 
 // A pocket that's shallower than this, in millimeters, is left to a brushed first coat of resin.
@@ -62,6 +63,16 @@ pub fn pockets(fossil: Outline, division: Division, outside: [Vec], turn: F64) -
   }
 
   found.sorted_by(pocket => Point.nearest(pocket.from_opening).x)
+}
+
+// The tilt that needs the fewest vents. Of those that tie, it's the nearest to level.
+pub fn best_tilt(fossil: Outline, division: Division, outside: [Vec]) -> Tilt {
+  tilts = List.filled_by(91, step => Tilt(step - 45))
+  best = tilts.min_by(tilt => {
+    (pockets(fossil, division, outside, upright_turn(fossil, division, tilt)).size, tilt.abs())
+  })
+
+  best else 0
 }
 
 fn around(ring: [Vec], index: Int) -> Vec { ring[index.floor_mod(ring.size)] }

@@ -56,8 +56,6 @@ fn can_escape(heights: [F64], exits: [Int], start: Int) -> Bool {
   false
 }
 
-type Tilt = Int where -45 <= it <= 45
-
 test "with the vents cut, a bubble gets out from under any roof" (radii: [Radius; 12], tilt: Tilt) {
   fossil = star(radii)
   turn = upright_turn(fossil, divided(fossil, [8, 2]), tilt)

@@ -1,32 +1,53 @@
-// The air pockets and their vents.
+// The air pockets and their vents, and the resin that they're trapped in.
 import ./bench
 import ./camera { Camera }
 import ./playback
 import ./svg
+import ./vec { Vec }
 
 // These are drawn in millimeters.
-pub view Pockets() {
-  for index, pocket in bench.pockets key index {
-    <path class="bubble" clip-path="url(#inside-fossil)" d={svg.shape(pocket.bubble)}/>
-    if playback.progress == 0.0 {
-      channel = svg.line([bench.design.fossil.points[pocket.peak].mm(), pocket.vent_end])
+pub view Bubbles() {
+  <g class="air">
+    for index, pocket in bench.pockets key index {
+      <path class="bubble" d={svg.shape(pocket.bubble)}/>
+    }
+  </g>
+}
+
+// A vent is cut through the mold, so it's only drawn while that's closed.
+pub view VentChannels() {
+  if playback.progress > 0.0 { return }
+  <g class="air">
+    for index, pocket in bench.pockets key index {
+      channel = svg.line([peak_of(pocket.peak), pocket.vent_end])
       <path class="vent-wall" d={channel}/>
       <path class="vent" d={channel}/>
     }
-  }
+  </g>
 }
+
+fn peak_of(point: Int) -> Vec { bench.design.fossil.points[point].mm() }
 
 // Each number is at the vent's mouth, or at its pocket once the mold has begun to part.
 pub view VentLabels(camera: Camera) {
   for index, pocket in bench.pockets key index {
-    place = if playback.progress == 0.0 {
-      pocket.vent_end
-    } else {
-      bench.design.fossil.points[pocket.peak].mm()
-    }
-    <g class="vent-label" transform={svg.moved(camera.project(place))}>
+    place = if playback.progress == 0.0 { pocket.vent_end } else { peak_of(pocket.peak) }
+    <g class="air vent-label" transform={svg.moved(camera.project(place))}>
       <rect x="-21" y="-33" width="42" height="28" rx="14"/>
       <text y="-18">"V{index + 1}"</text>
     </g>
   }
+}
+
+// The resin that stands in the opening, between its lips.
+pub view Sprue() {
+  live seams = [bench.plan.mold.seams[0], bench.plan.mold.seams[bench.plan.mold.pieces.size]]
+  live mouth = bench.design.fossil.points_along(bench.design.division.stretches_of(:opening))
+
+  <path
+    class="sprue"
+    d={svg.ring(
+      @mouth + [@seams[0].on_rubber, @seams[0].on_shell, @seams[1].on_shell, @seams[1].on_rubber]
+    )}
+  />
 }

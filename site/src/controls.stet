@@ -4,6 +4,7 @@ import ./fragile_controls { FragileControls }
 import ./hand
 import ./mold_controls { MoldControls }
 import ./outline_controls { OutlineControls }
+import ./pour_controls { PourControls }
 import ./sketch
 import ./sketch_view { SketchControls }
 import ./tools { Tool }
@@ -25,6 +26,7 @@ pub view Controls() {
         :outline => <OutlineControls/>
         :fragile => <FragileControls/>
         :mold => <MoldControls/>
+        :pour => <PourControls/>
       }
     </tabs.Panel>
   </aside>

@@ -1,5 +1,5 @@
 // The section through the fossil and its mold.
-import ./air_view { Pockets, VentLabels }
+import ./air_view { Bubbles, Sprue, VentChannels, VentLabels }
 import ./bench
 import ./camera { Camera }
 import ./fossil_view { Fossil }
@@ -7,6 +7,7 @@ import ./fragile_controls { KeyboardBrush }
 import ./hand
 import ./handles { LineHandles, OpeningHandle }
 import ./mold_view { Flags, Ghosts, PieceLabel, Pieces, Undercuts }
+import ./playback
 import ./sketch
 import ./sketch_view { SketchLines }
 import ./svg
@@ -15,6 +16,8 @@ import ./tools
 pub view Drawing() {
   <svg
     class="drawing with-{tools.tool.name}"
+    class.pouring={tools.is_pouring}
+    class.apart={playback.progress > 0.0}
     viewBox="-500 -500 1000 1000"
     role="group"
     aria-label="The mold in section"
@@ -31,8 +34,9 @@ pub view Drawing() {
 view Section() {
   <g class="world" transform={svg.seen_by(hand.camera)}>
     <Pieces/>
-    <Fossil design={bench.design}/>
-    <Pockets/>
+    if tools.is_pouring { <Sprue/> }
+    <Fossil design={bench.design}><Bubbles/></Fossil>
+    <VentChannels/>
     <Undercuts/>
     <Ghosts/>
   </g>
@@ -42,6 +46,7 @@ view Section() {
   match tools.tool {
     :outline => {}
     :fragile => <KeyboardBrush/>
+    :pour => <OpeningHandle/>
     :mold => {
       <LineHandles/>
       <OpeningHandle/>

@@ -1,9 +1,9 @@
-// The fossil itself, in millimeters.
+// The fossil itself, in millimeters. Its children are drawn inside it, under its fragile marks.
 import ./design { Design }
 import ./svg
 import ./vec { Bounds, Vec }
 
-pub view Fossil(design: Design) {
+pub view Fossil(design: Design, children: view()) {
   live outline = svg.ring(design.fossil.points)
 
   <clipPath id="inside-fossil"><path d={@outline}/></clipPath>
@@ -12,6 +12,7 @@ pub view Fossil(design: Design) {
     <path class="fossil-shade wide" d={@outline}/>
     <path class="fossil-shade" d={@outline}/>
     <path class="etching" d={svg.lines(etching(design))}/>
+    children()
     for index, spot in design.fragile_spots() key index {
       <path class="fragile-spot" d={svg.trail(design.fossil.points_along(spot))}/>
     }

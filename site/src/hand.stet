@@ -30,7 +30,7 @@ pub live camera = @gesture?.camera
   else if sketch.is_open {
     sketch.sheet
   } else {
-    Camera.fitting(playback.parting.extent(bench.plan, playback.progress))
+    Camera.fitting(playback.parting.extent(bench.plan, playback.progress), turn: tools.turn)
   }
 
 pub fn press_handle(handle: Handle) { @pressed = handle }

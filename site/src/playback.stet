@@ -23,10 +23,12 @@ fn seek(to: F64) {
   @target = to
 }
 
+pub fn prefers_stillness() -> Bool { Window.matches_media("(prefers-reduced-motion: reduce)") }
+
 task play {
   run while @progress != @target
 
-  if Window.matches_media("(prefers-reduced-motion: reduce)") { @progress = @target }
+  if prefers_stillness() { @progress = @target }
   var last_frame = await Window.next_frame()
   loop {
     now = await Window.next_frame()

@@ -14,7 +14,7 @@ pub view Vents() {
       <ul class="findings vents">
         for index, pocket in bench.pockets key index {
           <li>
-            <b class="tag air">"V{index + 1}"</b>
+            <b class="tag of-vent">"V{index + 1}"</b>
             <div>
               <span>{words.vent_place(pocket.from_opening)}</span>
               <small>{words.vent_detail(pocket, bench.design.division)}</small>
@@ -22,6 +22,7 @@ pub view Vents() {
           </li>
         }
       </ul>
+      <p class="muted footnote">"Measured with the mold standing as it does under Pour."</p>
     }
   </section>
 }
@@ -50,7 +51,7 @@ pub view Quantities() {
     <h2>"Rough quantities"</h2>
     if bench.plan.flaw is none {
       <data_table.Table table={@table} label="Rough quantities" cards={false}/>
-      <p class="muted">
+      <p class="muted footnote">
         "For a fossil {bench.design.settings.length_mm} mm long, with {materials.spare_percent}% spare. "
         "Mix the plaster into {words.rough(@water_ml, "mL", "L")} of water."
       </p>

@@ -19,6 +19,7 @@ test "the arm that has no opening gets a vent, in the list and on the drawing" {
   tab = open_with(design_of(slotted(), [12, 130, 4]))
   expect tab.texts(css(".vents span")) == ["23 mm right, 0 mm below the opening"]
   expect tab.texts(css(".vents small")) == ["In piece A, for air 20.0 mm deep"]
+  tab.click("Pour")
   expect tab.attribute(css(".vent"), "d") == "M31 0L31 -15"
   expect tab.texts(css(".vent-label")) == ["V1"] and tab.count(css(".bubble")) == 1
 }

@@ -1,14 +1,32 @@
 // Which step of the work is open, and so what a press on the drawing does.
+import ./bench
 import ./playback
 
 pub table Tool | label: Str {
   outline      | "Outline"
   fragile      | "Fragile"
   mold         | "Mold"
+  pour         | "Pour"
 }
 
 pub var tool = Tool.mold
 pub var is_erasing = false
+
+// The drawing turns upright for pouring, and back again to be pulled apart.
+pub live is_pouring = @tool == :pour and playback.progress == 0.0
+live wanted_turn = if @is_pouring { bench.upright_turn } else { 0.0 }
+pub var turn = 0.0
+
+task swing {
+  run while @turn != @wanted_turn
+
+  if playback.prefers_stillness() { @turn = @wanted_turn }
+  loop {
+    _ = await Window.next_frame()
+    gap = @wanted_turn - @turn
+    @turn = if gap.abs() < 0.002 { @wanted_turn } else { @turn + gap * 0.2 }
+  }
+}
 
 pub fn choose(next: Tool) {
   @tool = next

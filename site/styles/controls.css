@@ -8,7 +8,8 @@
 .field .segmented { display: flex; }
 .field .segmented button { flex: 1; min-width: 0; padding-inline: 0; }
 
-.slider { grid-template-columns: 1fr auto; }
+.slider { display: grid; grid-template-columns: 1fr auto; gap: 0.1rem; }
+.slider span, .slider output { grid-row: 1; grid-column: auto; }
 .slider output { color: var(--muted-foreground); font-variant-numeric: tabular-nums; }
 .slider input { grid-column: 1 / -1; width: 100%; }
 

@@ -33,7 +33,6 @@
 .piece-label text { fill: #2b2219; font-size: 22px; font-weight: 700; }
 .piece-label .pull { fill: none; stroke: var(--ink); stroke-width: 3.5; }
 .piece-label.stuck circle, .piece-label.stuck .pull { stroke: var(--trouble); stroke-width: 4; }
-.piece-label.stuck .pull { stroke-dasharray: 4 7; }
 
 .ghost-piece {
   fill: var(--tint);
@@ -76,7 +75,7 @@
 .key-caught { --key: var(--trouble); }
 .key-air { --key: var(--air); }
 
-.bubble { fill: #d9ecff; fill-opacity: 0.6; stroke: var(--air); stroke-width: 1.5; }
+.bubble { fill: #cfe7ff; stroke: var(--air); stroke-width: 1.5; }
 .vent-wall { stroke: var(--air); stroke-width: 6; }
 .vent { stroke: #eaf4ff; stroke-width: 3; }
 .vent-label { pointer-events: none; }
@@ -113,3 +112,14 @@ text.pour { fill: var(--paper); font-size: 18px; font-weight: 700; }
 .sketch-start { fill: var(--primary); fill-opacity: 0.2; stroke: var(--primary-text); stroke-width: 3; }
 .sketch-flaw { fill: none; stroke: var(--trouble); stroke-width: 5; }
 .sketch-prompt { fill: var(--muted-foreground); font: italic 34px var(--font-heading); }
+
+/* Air shows when the mold is pulled apart or poured, and always on paper. */
+@media screen {
+  .drawing:not(.apart, .pouring) .air { display: none; }
+
+  .pouring { --bone: #f2b33d; --bone-dark: #8a5500; }
+  .pouring .piece-label { display: none; }
+}
+
+.fossil { transition: fill 0.4s; }
+.sprue { fill: var(--bone); }

@@ -60,7 +60,7 @@
   text-align: center;
 }
 
-.tag.air { border-radius: 1rem; background: #1769d2; }
+.tag.of-vent { border-radius: 1rem; background: #1769d2; }
 .vents small { display: block; color: var(--muted-foreground); }
-.quantities p { font-size: 0.85rem; }
+.footnote { font-size: 0.85rem; }
 .quantities :is(th, td) { height: auto; padding: 0.3rem 0.6rem; }
