@@ -1,29 +1,73 @@
-// What the top bar does. These reach across the design, the sketch and the pointer.
+// What the top bar and the shortcuts do. These reach across the design, the sketch and the pointer.
+import browser
+import json
+import widgets/shortcuts
+import widgets/toasts
 import ./bench
 import ./design { Design }
 import ./hand
 import ./playback
 import ./sketch
 
-pub live can_undo = if sketch.is_open { not sketch.path.is_empty() } else { bench.can_undo }
-pub live can_redo = bench.can_redo and not sketch.is_open
+pub table Command | label: Str               | keys: Str {
+  pull_apart      | "Pull apart or close up" | "p"
+  let_go          | "Cancel a drag"          | "escape"
+  undo            | "Undo"                   | "mod+z"
+  redo            | "Redo"                   | "mod+shift+z"
+  download        | "Download the design"    | "mod+s"
+  print           | "Print the plan"         | ""
+  help            | "How it works"           | "?"
+}
 
-pub fn undo() {
-  if hand.is_holding {
-    hand.cancel()
-  } else if sketch.is_open {
-    sketch.undo_stroke()
-  } else {
-    bench.undo()
+pub const shortcut_list: List<shortcuts.Command<Command>> =
+  Command.all.map(id => shortcuts.Command { id, label: id.label, keys: id.keys })
+
+pub var shows_help = false
+
+pub fn can_run(command: Command) -> Bool {
+  match command {
+    :undo if hand.is_holding => true
+    :undo => if sketch.is_open { not sketch.path.is_empty() } else { bench.can_undo }
+    :redo => bench.can_redo and not sketch.is_open
+    :pull_apart => bench.plan.flaw is none and not sketch.is_open
+    :download | :print => not sketch.is_open
+    :let_go | :help => true
   }
 }
 
-pub fn redo() {
-  if @can_redo { bench.redo() }
+pub fn run(command: Command) {
+  if not can_run(command) { return }
+  match command {
+    :pull_apart => playback.toggle()
+    :let_go => hand.cancel()
+    :undo if hand.is_holding => hand.cancel()
+    :undo if sketch.is_open => sketch.undo_stroke()
+    :undo => bench.undo()
+    :redo => bench.redo()
+    :download => Files.download(File([json.encode(bench.design)], file_name(bench.design.name)))
+    :print => Window.print()
+    :help => @shows_help = true
+  }
 }
+
+pub fn close_help() { @shows_help = false }
 
 pub fn start_from(design: Design) {
   sketch.abandon()
   playback.close()
   bench.apply(design)
+}
+
+pub action open_file(file: File) {
+  queue if running
+
+  text = (await Files.read_text(file)) else ""
+  match json.try_decode<Design>(text) {
+    some(design) => start_from(design)
+    none => toasts.show("That file isn’t a design from this planner.", kind: :error)
+  }
+}
+
+fn file_name(name: Str) -> Text {
+  "{if name.is_blank() { "Fossil" } else { name.trim() }} mold.json"
 }

@@ -52,3 +52,9 @@
 .pull-bar button { min-width: 8rem; }
 .pull-bar input { flex: 1; min-width: 0; }
 .pull-bar .caption { width: 11.5rem; margin: 0; color: var(--muted-foreground); }
+
+.top-bar .starts { --gap: 0.5rem; }
+
+.help { width: 34rem; }
+.help > * { margin: 0 0 0.8rem; }
+.help > :last-child { margin: 0; }

@@ -1,0 +1,47 @@
+import test_tabs { css, role, wait }
+import ./fixtures { open_with, saved_design }
+import ./shapes { brick, design_of }
+
+with test_tabs
+
+test "a design that's downloaded opens again as it was" {
+  original = design_of(brick(), [25, 70, 15], fragile: [3, 4])
+  tab = open_with(original)
+  tab.click("Download the design")
+  [file] = tab.downloads() else panic("there should be one")
+  expect file.name == "Test piece mold.json"
+  tab.click("3 pieces")
+  tab.add_file("mold.json", "application/json", file.body)
+  tab.type(css("input[type=file]"), "mold.json")
+  expect saved_design(tab) == original
+}
+
+test "a file that isn't a sound design is turned down" {
+  tab = open_with(design_of(brick(), [25, 80, 15]))
+  overlapping = json.encode(design_of(brick(), [25, 80, 15])).replace("[0,55,110]", "[0,115,110]")
+  tab.add_file("mold.json", "application/json", overlapping.bytes)
+  tab.type(css("input[type=file]"), "mold.json")
+  expect tab.is_visible("That file isn’t a design from this planner.") and tab.is_disabled("Undo")
+}
+
+test "the shortcuts undo, redo, pull apart and open the help" {
+  tab = open_with(design_of(brick(), [25, 80, 15]))
+  tab.click("3 pieces")
+  tab.press("ctrl+z")
+  expect tab.count(css(".shell-piece")) == 2
+  tab.press("ctrl+shift+z")
+  expect tab.count(css(".shell-piece")) == 3
+  tab.press("p")
+  wait(100ms)
+  expect tab.is_visible("Close up")
+  tab.press("?")
+  tab.click("Back to the mold")
+  expect tab.count(role(:dialog)) == 0
+}
+
+test "typing a name isn't taken for a shortcut" {
+  tab = open_with(design_of(brick(), [25, 80, 15]))
+  tab.click("Outline")
+  tab.press_in("Name", "p")
+  expect tab.is_visible("Pull apart")
+}
