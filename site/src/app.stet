@@ -8,6 +8,7 @@ import ./help { Help }
 import ./playback { PullBar }
 import ./report { Report }
 import ./sketch
+import ./sketch_view { Photo }
 import ./top_bar { TopBar }
 
 view Page() {
@@ -22,7 +23,7 @@ view Page() {
   >
     <TopBar/>
     <Controls/>
-    <main class="stage"><Legend/><Drawing/><PullBar/></main>
+    <main class="stage"><Legend/><Photo/><Drawing/><PullBar/></main>
     <Report/>
     if commands.shows_help { <Help/> }
     <toasts.ToastList/>

@@ -16,6 +16,9 @@ const shortest_step_mm = 1.0
 var strokes: List<List<Vec>>? = none
 pub var flaw: Flaw? = none
 
+// A picture to trace over, which isn't saved.
+pub var photo: File? = none
+
 // A sketch waits while another tab of the panel is open.
 pub live is_open = @strokes is not none and tools.tool == :outline
 pub live path = @strokes.map(all => all.flat_map(stroke => stroke)) else []
@@ -23,10 +26,13 @@ pub live path = @strokes.map(all => all.flat_map(stroke => stroke)) else []
 pub fn begin() {
   tools.choose(:outline)
   @strokes = []
+  @photo = none
   @flaw = none
 }
 
 pub fn abandon() { @strokes = none }
+
+pub fn set_photo(file: File?) { @photo = file }
 
 pub fn start_stroke(at: Vec) {
   @flaw = none

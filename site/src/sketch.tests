@@ -1,3 +1,4 @@
+import codec
 import test_tabs { BrowserTab, css, role }
 import ./fixtures { open_with, point_to, saved_design, verdict }
 import ./shapes { at, brick, design_of }
@@ -74,4 +75,17 @@ test "Escape drops only the stroke that's being drawn" {
   tab.press("escape")
   tab.pointer_up()
   expect tab.attribute(css(".sketch-line"), "d") == before
+}
+
+// This is a GIF of one pixel.
+const picture = "R0lGODlhAQABAIAAAAAAAP///yH5BAEAAAAALAAAAAABAAEAAAIBRAA7"
+
+test "a photo lies under the sketch until the outline is closed" {
+  tab = blank_sheet()
+  tab.add_file("bone.gif", "image/gif", codec.from_base64(picture) else [])
+  tab.type(css(".controls input[type=file]"), "bone.gif")
+  click_corners(tab, [(-40, -20), (40, -20), (0, 20)])
+  expect tab.count(css(".photo")) == 1
+  tab.click("Close the outline")
+  expect tab.count(css(".photo")) == 0
 }

@@ -1,4 +1,7 @@
 // The blank sheet on which an outline is drawn, and its controls.
+import icons { Icon }
+import uploads
+import widgets/toasts
 import ./sketch
 import ./svg
 import ./words
@@ -14,7 +17,7 @@ pub view SketchLines() {
       r={sketch.closing_mm * sketch.sheet.zoom}
       transform={svg.moved(start)}
     />
-  } else {
+  } else if sketch.photo is none {
     <text class="sketch-prompt">"Draw around the fossil’s cross section"</text>
   }
 
@@ -23,12 +26,31 @@ pub view SketchLines() {
   }
 }
 
+pub view Photo() {
+  if sketch.is_open and sketch.photo is some(file) {
+    <img class="photo" file={file} alt="The picture to trace" on.error={refuse_photo()}/>
+  }
+}
+
+fn refuse_photo() {
+  sketch.set_photo(none)
+  toasts.show("That file couldn’t be shown as a picture.", kind: :error)
+}
+
 pub view SketchControls() {
   <h2>"A new outline"</h2>
   <p class="hint">
     "Drag to draw freehand, or click from corner to corner. "
     "End in the ring where you began, and the mold wraps around it."
   </p>
+  <uploads.FileButton
+    accept="image/*"
+    multiple={false}
+    on.files={for file in value { sketch.set_photo(file) }}
+  >
+    <Icon name={icons.image}/>
+    "Trace over a photo"
+  </uploads.FileButton>
   if sketch.flaw is some(flaw) {
     <p class="alert danger" role="alert">{words.sketch_flaw(flaw)}</p>
   }

@@ -1,5 +1,6 @@
 .drawing {
   grid-area: sheet;
+  position: relative;
   width: 100%;
   height: 100%;
   user-select: none;
@@ -123,3 +124,4 @@ text.pour { fill: var(--paper); font-size: 18px; font-weight: 700; }
 
 .fossil { transition: fill 0.4s; }
 .sprue { fill: var(--bone); }
+.photo { grid-area: sheet; width: 100%; height: 100%; object-fit: contain; opacity: 0.6; }
