@@ -3,6 +3,8 @@
 @import "./styles/controls.css";
 @import "./styles/drawing.css";
 @import "./styles/report.css";
+@import "./styles/narrow.css";
+@import "./styles/paper.css";
 
 @palette { color: #1f6f6b; gray: warm }
 

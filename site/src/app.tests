@@ -29,3 +29,29 @@ test "Undo can't erase what another tab has done" {
   second.click("Dinosaur vertebra")
   expect first.count(css(".shell-piece")) == 4 and first.is_disabled("Undo")
 }
+
+test "the page fits a phone, with the drawing in view" {
+  tab = open_tab("/")
+  tab.resize(360, 740)
+  for step in ["Outline", "Fragile", "Pour", "Mold"] {
+    tab.click(step)
+    expect not tab.overflows_horizontally(css("html"))
+  }
+
+  expect tab.bounding_box(css(".drawing")).width == 360.0
+}
+
+test "a printout has the choices and the vents, and none of the controls" {
+  tab = open_tab("/")
+  expect tab.is_visible("Pull apart") and not tab.is_visible(css(".choices"))
+  tab.set_printing(true)
+  expect tab.is_visible(
+    "6 mm of Shore 30A rubber in a shell of 10 mm, poured with the opening level."
+  )
+  expect tab.count(css(".vent-label")) == 4 and not tab.is_visible("Pull apart")
+}
+
+test "nothing that's pressed at random makes the page panic" {
+  set_time_limit(120s)
+  open_tab("/").run_random_steps(60)
+}

@@ -8,6 +8,7 @@ import ./design { Design }
 import ./hand
 import ./playback
 import ./sketch
+import ./tools
 
 pub table Command | label: Str               | keys: Str {
   pull_apart      | "Pull apart or close up" | "p"
@@ -45,9 +46,19 @@ pub fn run(command: Command) {
     :undo => bench.undo()
     :redo => bench.redo()
     :download => Files.download(File([json.encode(bench.design)], file_name(bench.design.name)))
-    :print => Window.print()
+    :print => print_plan()
     :help => @shows_help = true
   }
+}
+
+// The order's directions are those of the drawing when it's closed and not turned.
+action print_plan() {
+  skip if running
+
+  tools.choose(:mold)
+  tools.finish_turning()
+  await next_draw()
+  Window.print()
 }
 
 pub fn close_help() { @shows_help = false }

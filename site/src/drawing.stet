@@ -12,6 +12,7 @@ import ./sketch
 import ./sketch_view { SketchLines }
 import ./svg
 import ./tools
+import ./words
 
 pub view Drawing() {
   <svg
@@ -66,13 +67,18 @@ view ScaleBar(camera: Camera) {
   </g>
 }
 
+// The specimen's name, and what the colors mean. On paper it also has the choices that were made.
 pub view Legend() {
-  <ul class="legend" aria-label="Key">
-    <li class="key-rubber">"Rubber"</li>
-    <li class="key-shell">"Shell"</li>
-    <li class="key-fragile">"Fragile"</li>
-    <li class="key-mild">"Rubber flexes"</li>
-    <li class="key-caught">"Catches"</li>
-    <li class="key-air">"Air"</li>
-  </ul>
+  <header class="legend">
+    <h2>{bench.design.name}</h2>
+    <p class="choices">{words.choices(bench.design.settings)}</p>
+    <ul aria-label="Key">
+      <li class="key-rubber">"Rubber"</li>
+      <li class="key-shell">"Shell"</li>
+      <li class="key-fragile">"Fragile"</li>
+      <li class="key-mild">"Flexes out"</li>
+      <li class="key-caught">"Catches"</li>
+      <li class="key-air">"Air"</li>
+    </ul>
+  </header>
 }

@@ -29,13 +29,17 @@ pub fn Layers.seam_at(self, fossil: Outline, point: Int) -> Seam {
 // `lining` is where the shell lies on the rubber, and `back` is its outside. Both run clockwise.
 pub data Piece { rubber: List<Point>, shell: List<Point>, lining: List<Point>, back: List<Point> }
 
-// A place on the shell's back to pull it by. It's well out along the pull, and away from the seams.
-pub fn Piece.grip(self, pull: Vec) -> Vec {
+// A place on the shell's back to pull it by. It's well out along the pull, and away from the seams
+// and the vents.
+pub fn Piece.grip(self, pull: Vec, vents: [Vec]) -> Vec {
   back = exact.in_mm(@back)
-  (first, last) = (back[0], back[back.size - 1])
-  back.max_by(
-    at => (at.dot(pull) + 1.5 * min(at.distance(first), at.distance(last))).ordered_bits()
-  ) else first
+  obstacles = [back[0], back[back.size - 1]] + vents
+  best = back.max_by(at => {
+    room = obstacles.map(obstacle => at.distance(obstacle)).min() else 0.0
+    (at.dot(pull) + 2.0 * room).ordered_bits()
+  })
+
+  best else back[0]
 }
 
 // There's a seam for each of the division's lines.

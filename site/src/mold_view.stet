@@ -84,7 +84,8 @@ pub view Ghosts() {
 // A piece's letter, and an arrow for the way that it's pulled. This is in the drawing's units.
 pub view PieceLabel(piece: Int, camera: Camera) {
   live pull = bench.plan.releases[piece].pull.unit()
-  live grip = bench.plan.mold.pieces[piece].grip(@pull)
+  live grip =
+    bench.plan.mold.pieces[piece].grip(@pull, bench.pockets.map(pocket => pocket.vent_end))
 
   <g
     class="piece-label tint-{piece}"

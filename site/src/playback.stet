@@ -28,13 +28,14 @@ pub fn prefers_stillness() -> Bool { Window.matches_media("(prefers-reduced-moti
 task play {
   run while @progress != @target
 
-  if prefers_stillness() { @progress = @target }
   var last_frame = await Window.next_frame()
   loop {
     now = await Window.next_frame()
     seconds = min(now - last_frame, 50.0) / 1000.0
     last_frame = now
-    @progress = if @target > @progress {
+    @progress = if prefers_stillness() {
+      @target
+    } else if @target > @progress {
       min(@target, @progress + seconds / (seconds_a_move * F64(max(1, @parting.moves.size))))
     } else {
       max(@target, @progress - seconds / seconds_to_close)

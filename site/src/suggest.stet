@@ -29,7 +29,7 @@ pub fn working_layout(design: Design) -> Division? {
   var fallback: Division? = none
   for count in 1..=most_pieces {
     division = cheapest_division(design, costs, count) else continue
-    plan = Plan.for_design(Design { ..design, division })
+    plan = Plan.for_design(Design { ..copy design, division })
     if plan.order is none { continue }
     if plan.count_flagged(:fragile) == 0 { return division }
     if fallback is none { fallback = division }

@@ -20,13 +20,18 @@ pub var turn = 0.0
 task swing {
   run while @turn != @wanted_turn
 
-  if playback.prefers_stillness() { @turn = @wanted_turn }
   loop {
     _ = await Window.next_frame()
     gap = @wanted_turn - @turn
-    @turn = if gap.abs() < 0.002 { @wanted_turn } else { @turn + gap * 0.2 }
+    if gap.abs() < 0.002 or playback.prefers_stillness() {
+      finish_turning()
+    } else {
+      @turn += gap * 0.2
+    }
   }
 }
+
+pub fn finish_turning() { @turn = @wanted_turn }
 
 pub fn choose(next: Tool) {
   @tool = next

@@ -3,6 +3,7 @@ import ./air { Pocket }
 import ./division { Division }
 import ./parting { Move }
 import ./plan { Plan }
+import ./settings { Settings }
 import ./tracing
 import ./vec { Vec }
 
@@ -128,4 +129,15 @@ pub fn sketch_flaw(flaw: tracing.Flaw) -> Text {
     :crosses_itself(_) =>
       "The outline crosses itself in the red circle. Take back the strokes that cross."
   }
+}
+
+pub fn choices(settings: Settings) -> Text {
+  rubber = "{settings.rubber_mm} mm of Shore {settings.stiffness.shore}A rubber"
+  tilt = if settings.tilt_degrees == 0 {
+    "level"
+  } else {
+    "tilted {settings.tilt_degrees.abs()}° to the {if settings.tilt_degrees < 0 { "left" } else { "right" }}"
+  }
+
+  "{rubber} in a shell of {settings.shell_mm} mm, poured with the opening {tilt}."
 }

@@ -59,10 +59,21 @@
   grid-area: legend;
   display: flex;
   flex-wrap: wrap;
-  justify-content: center;
+  align-items: center;
+  justify-content: space-between;
   gap: 0.1rem 1rem;
+  padding: 0.7rem 1rem 0.4rem;
+}
+
+.legend h2 { margin: 0; font: italic 1.25rem var(--font-heading); overflow-wrap: anywhere; }
+.legend .choices { display: none; margin: 0; }
+
+.legend ul {
+  display: flex;
+  flex-wrap: wrap;
+  gap: 0.1rem 0.8rem;
   margin: 0;
-  padding: 0.6rem 1rem 0;
+  padding: 0;
   list-style: none;
   font-size: 0.85rem;
 }
@@ -83,7 +94,7 @@
 .vent-label rect { fill: #1769d2; }
 .vent-label text { fill: white; font-size: 18px; font-weight: 700; }
 
-.seam { fill: none; stroke: var(--ink); stroke-width: 3; stroke-dasharray: 7 7; pointer-events: none; }
+.seam { fill: none; stroke: light-dark(#3a2f24, #8d7f6c); stroke-width: 3; stroke-dasharray: 7 7; pointer-events: none; }
 .lip .seam { display: none; }
 
 .handle { cursor: grab; outline: none; }

@@ -57,4 +57,5 @@
 
 .help { width: 34rem; }
 .help > * { margin: 0 0 0.8rem; }
+.help p { color: inherit; }
 .help > :last-child { margin: 0; }

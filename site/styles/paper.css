@@ -1,0 +1,12 @@
+@media print {
+  .planner { display: block; height: auto; print-color-adjust: exact; }
+  .top-bar .row, .controls, .pull-bar, .line-handle .handle, .keyboard-brush { display: none; }
+
+  .stage { border: 0; background: none; }
+  .drawing { height: 12.5cm; }
+  .legend .choices { display: block; order: 1; width: 100%; }
+
+  .report { grid-template-columns: 1fr 1fr; gap: 0.8rem 2rem; overflow: visible; }
+  .report section { align-content: start; break-inside: avoid; }
+  .verdict { grid-column: 1 / -1; }
+}
