@@ -1,6 +1,6 @@
 import math { pi }
 import ./exact { Point }
-import ./shapes { Radius, at, brick, distance_to_ring, slotted, star }
+import ./shapes { Radius, at, brick, distance_to_ring, ragged, slotted, star }
 
 test "a brick's coat has straight sides and round corners" {
   coat = Coat.around(brick().path(), 5.0)
@@ -24,7 +24,14 @@ test "a slot that's just two thicknesses wide is bridged" {
 type Thickness = Int where 2 <= it <= 25
 
 test "a coat is a solid ring of even thickness" (radii: [Radius; 14], thickness: Thickness) {
-  shape = star(radii).path()
+  expect_even_coat(star(radii).path(), thickness)
+}
+
+test "so is the coat of a ragged outline" (corners: [(i8, i8); 16], thickness: Thickness) {
+  expect_even_coat(ragged(corners)?.path() else return, thickness)
+}
+
+fn expect_even_coat(shape: [Vec], thickness: Int) {
   coat = Coat.around(shape, F64(thickness))
   expect exact.is_solid(coat.ring.map(point => Point.nearest(point)))
   expect coat.ring.all(point => 0.99 < distance_to_ring(point, shape) / F64(thickness) < 1.03)

@@ -29,6 +29,7 @@ pub fn Edge.middle(self) -> Vec { @from.mm().toward(@to.mm(), 0.5) }
 // The edge that leaves the ring's point at this index.
 pub fn edge_at(ring: [Point], index: Int) -> Edge {
   require 0 <= index < ring.size
+  claim result.from == ring[index] and result.to == ring[(index + 1) % ring.size]
 
   Edge { from: ring[index], to: ring[if index + 1 == ring.size { 0 } else { index + 1 }] }
 }

@@ -80,5 +80,10 @@ pub fn Mold.flaw(self) -> Flaw? {
 
 // All that stays put while the shell comes off: the fossil and every piece of rubber.
 pub fn Mold.core(self, fossil: Outline) -> List<Edge> {
+  claim every edge in exact.edges(fossil.points) { result.has(edge) }
+  claim every piece in @pieces {
+    every edge in exact.edges(piece.rubber) { result.has(edge) }
+  }
+
   @pieces.flat_map(piece => exact.edges(piece.rubber)) + exact.edges(fossil.points)
 }

@@ -59,6 +59,11 @@ pub fn Plan.for_design(design: Design) -> Plan {
   claim are_safe(result.freed, bodies(design, result.mold), result.mold.core(design.fossil))
   claim every step in result.freed { result.releases[step.piece].pull == step.pull }
 
+  // It isn't held back from a mold that can be built and whose shells all come free.
+  claim if result.flaw is none and (every piece in 0..count { is_taken(piece, result.freed) }) {
+    result.order is not none
+  }
+
   // Undercuts at fragile spots are flagged, whatever the rubber, and even if there's no order.
   claim every piece in 0..count { flags_all_danger(design, piece, result.releases[piece]) }
 
@@ -66,6 +71,8 @@ pub fn Plan.for_design(design: Design) -> Plan {
   mold = Mold.cut(design.fossil, layers, design.division)
   (shells, core) = (bodies(design, mold), mold.core(design.fossil))
   outcome = removal.take_apart(shells, core)
+  prove outcome.stuck.is_empty() or not is_taken(outcome.stuck[0], outcome.steps)
+
   releases = List.filled_by(shells.size, piece => {
     match outcome.steps.first_where(step => step.piece == piece) {
       some(step) => release(design, piece, step.pull, :free, [])

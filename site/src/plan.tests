@@ -1,6 +1,6 @@
 import ./exact { Point }
 import ./settings { Stiffness }
-import ./shapes { Radius, brick, design_of, distance_to_ring, pocketed, slotted, star }
+import ./shapes { Radius, brick, design_of, distance_to_ring, pocketed, ragged, slotted, star }
 import ./vec { Vec }
 
 test "a brick's two halves come off to the sides" {
@@ -67,22 +67,62 @@ fn overlaps(moving: [Point], shift: Vec, standing: [Point]) -> Bool {
 
 type Shift = Int where 0 <= it <= 12
 
-// The proof is about edges. This acts each order out, and looks for one solid inside another.
-test "no shell is ever inside anything as it comes off" (radii: [Radius; 7], shifts: [Shift; 4]) {
-  set_time_limit(120s)
-  fossil = star(radii)
-  lines = [6, 20 + shifts[0], 45 + shifts[1], 70 + shifts[2], 95 + shifts[3], 0]
-  plan = Plan.for_design(design_of(fossil, lines))
+// The proof is about edges. This acts the removal out, and looks for one solid inside another.
+fn expect_no_overlap(design: Design) {
+  plan = Plan.for_design(design)
   if plan.flaw is not none { return }
-  var on: List<Int> = [0, 1, 2, 3, 4]
+  pieces = plan.mold.pieces
+  core = pieces.map(it => it.rubber) + [design.fossil.points]
+  var on = List.filled_by(pieces.size, piece => piece)
   for step in plan.freed {
     on.retain(piece => piece != step.piece)
-    pieces = plan.mold.pieces
-    standing = pieces.map(it => it.rubber) + on.map(piece => pieces[piece].shell) + [fossil.points]
+    standing = core + on.map(piece => pieces[piece].shell)
     for distance in [0.0, 0.5, 6.0, 25.0] {
-      expect not standing.any(
-        it => overlaps(pieces[step.piece].shell, step.pull.unit() * distance, it)
-      )
+      shift = step.pull.unit() * distance
+      expect not standing.any(it => overlaps(pieces[step.piece].shell, shift, it))
     }
+  }
+}
+
+fn five_pieces(shifts: [Shift; 4]) -> List<Int> {
+  [6, 20 + shifts[0], 45 + shifts[1], 70 + shifts[2], 95 + shifts[3], 0]
+}
+
+test "no shell is ever inside anything as it comes off" (radii: [Radius; 7], shifts: [Shift; 4]) {
+  set_time_limit(120s)
+  expect_no_overlap(design_of(star(radii), five_pieces(shifts)))
+}
+
+test "nor is one on a ragged outline" (corners: [(i8, i8); 12], shifts: [Shift; 4]) {
+  set_time_limit(120s)
+  expect_no_overlap(design_of(ragged(corners) else return, five_pieces(shifts)))
+}
+
+test "each stretch is under one piece's rubber, or open" (
+  corners: [(i8, i8); 12],
+  shifts: [Shift; 4],
+) {
+  set_time_limit(120s)
+  design = design_of(ragged(corners) else return, five_pieces(shifts))
+  faces = Plan.for_design(design).mold.pieces.map(piece => exact.edges(piece.rubber))
+  for stretch, edge in exact.edges(design.fossil.points) {
+    covers = faces.map(face => face.count(it => it == Edge { from: edge.to, to: edge.from }))
+    expect covers == List.filled_by(5, piece => if design.division.owner(stretch) == :piece(piece) {
+      1
+    } else {
+      0
+    })
+  }
+}
+
+test "no direction that was left untried would free a locked shell" (radii: [Radius; 6]) {
+  set_time_limit(120s)
+  design = design_of(star(radii), [6, 50, 90, 0])
+  plan = Plan.for_design(design)
+  core = plan.mold.core(design.fossil)
+  for piece, release in plan.releases {
+    if release.fate != :locked { continue }
+    shell = exact.edges(plan.mold.pieces[piece].shell)
+    expect not pulls.directions.any(pull => sliding.slides_clear(shell, core, pull))
   }
 }

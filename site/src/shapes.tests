@@ -82,3 +82,24 @@ pub fn pocketed() -> Outline {
     (0, 0), (40, 0), (40, 14), (38, 14), (38, 10), (30, 10), (30, 16), (40, 16), (40, 30), (0, 30),
   ])
 }
+
+// A ragged outline through these corners, with deep and crooked hollows. The corners are put in an
+// order that doesn't cross itself, which isn't possible if too many are in line.
+pub fn ragged(corners: [(i8, i8)]) -> Outline? {
+  var tour = List.filled_by(corners.size, index => {
+    // The shift keeps small generated numbers from landing on one another.
+    shift = Vec.at_angle(F64(index) * 2.4) * (6.0 + 3.0 * F64(index))
+    at(F64(corners[index].0), F64(corners[index].1)) * 0.5 + shift
+  })
+
+  for _ in 0..20 {
+    for first in 0..tour.size {
+      for last in first + 2..tour.size {
+        (a, b, c, d) = (tour[first], tour[first + 1], tour[last], tour[(last + 1) % tour.size])
+        if a != d and vec.crossing(a, b, c, d) is not none { tour[first + 1..last + 1].reverse() }
+      }
+    }
+  }
+
+  tracing.trace(tour) catch _ { return none }
+}

@@ -27,11 +27,24 @@ fn facing(edge: Edge) -> Direction {
   Direction { x: edge.to.y - edge.from.y, y: edge.from.x - edge.to.x }
 }
 
+// This is positive if the pull crosses the edge toward its right, where its ring's inside is.
+pub spec fn rightward(edge: Edge, pull: Direction) -> Int {
+  (edge.to.x - edge.from.x) * pull.y - (edge.to.y - edge.from.y) * pull.x
+}
+
 // Whether an edge of the moving shape is on its front.
-pub fn leads(edge: Edge, pull: Direction) -> Bool { facing(edge).agreement(pull) > 0 }
+pub fn leads(edge: Edge, pull: Direction) -> Bool {
+  claim result == (rightward(edge, pull) < 0)
+
+  facing(edge).agreement(pull) > 0
+}
 
 // Whether an edge of the standing shape is turned toward what comes at it.
-pub fn opposes(wall: Edge, pull: Direction) -> Bool { facing(wall).agreement(pull) < 0 }
+pub fn opposes(wall: Edge, pull: Direction) -> Bool {
+  claim result == (rightward(wall, pull) > 0)
+
+  facing(wall).agreement(pull) < 0
+}
 
 // A point on each of two edges, and a moment of the slide. All three are fractions over `whole`.
 pub spec data Contact { on_edge: Int, on_wall: Int, travel: Int, whole: Int }
@@ -126,6 +139,15 @@ pub spec fn is_clear(shape: [Edge], walls: [Edge], pull: Direction) -> Bool {
       if leads(edge, pull) and opposes(wall, pull) { never_meets(edge, wall, pull) }
     }
   }
+}
+
+// The harm that must never happen: a shape that lies against a wall is pushed into it.
+pub proof fn never_pushes_on_a_wall(shape: [Edge], walls: [Edge], pull: Direction, edge: Edge) {
+  spec wall = Edge { from: edge.to, to: edge.from }
+  require is_clear(shape, walls, pull) and shape.has(edge) and walls.has(wall)
+  claim rightward(wall, pull) <= 0
+
+  prove meets_at(edge, wall, pull, Contact { on_edge: 1, on_wall: 1, travel: 0, whole: 2 })
 }
 
 pub fn slides_clear(shape: [Edge], walls: [Edge], pull: Direction) -> Bool {

@@ -1,6 +1,6 @@
 // Finds where a piece's rubber is held under an overhang of the fossil.
 import ./exact { Edge }
-import ./sliding { Direction, never_meets, opposes, passes }
+import ./sliding { Contact, Direction, meets_at, never_meets, opposes, passes, rightward }
 
 // Stretches that follow one another, and can't be drawn straight off. It's fragile if one of them
 // is, or if the rubber from one of them would drag on a fragile stretch on its way out.
@@ -16,6 +16,17 @@ pub spec fn endangers(fossil: [Edge], fragile: [Bool], stretch: Int, pull: Direc
   any wall in 0..fossil.size {
     snags(fossil, stretch, wall, pull) and (fragile[stretch] or fragile[wall])
   }
+}
+
+// The harm that must never go unseen: rubber is dragged into a fragile stretch that it lies on.
+pub proof fn dragging_endangers(fossil: [Edge], fragile: [Bool], stretch: Int, pull: Direction) {
+  require fragile.size == fossil.size and 0 <= stretch < fossil.size
+  require fragile[stretch] and rightward(fossil[stretch], pull) > 0
+  claim endangers(fossil, fragile, stretch, pull)
+
+  at_once = Contact { on_edge: 1, on_wall: 1, travel: 0, whole: 2 }
+  prove meets_at(fossil[stretch], fossil[stretch], pull, at_once)
+  prove snags(fossil, stretch, stretch, pull)
 }
 
 pub spec fn is_flagged(stretch: Int, undercuts: [Undercut]) -> Bool {
