@@ -22,20 +22,22 @@ pub fn lines_for(design: Design, count: PieceCount) -> Division? {
   cheapest_division(design, piece_costs(design), count)
 }
 
-// The fewest pieces that come off and spare every fragile spot, or failing that, the fewest that
-// come off at all.
+// The fewest pieces that come off with nothing flagged. Failing that, it's the fewest that spare
+// every fragile spot, and failing that, the fewest that come off at all.
 pub fn working_layout(design: Design) -> Division? {
   costs = piece_costs(design)
-  var fallback: Division? = none
+  var sparing: Division? = none, working: Division? = none
   for count in 1..=most_pieces {
     division = cheapest_division(design, costs, count) else continue
     plan = Plan.for_design(Design { ..copy design, division })
     if plan.order is none { continue }
-    if plan.count_flagged(:fragile) == 0 { return division }
-    if fallback is none { fallback = division }
+    if working is none { working = division }
+    if plan.count_flagged(:fragile) > 0 { continue }
+    if plan.count_flagged(:too_deep) == 0 { return division }
+    if sparing is none { sparing = division }
   }
 
-  fallback
+  if sparing is none { working } else { sparing }
 }
 
 // The outline's points that a line could be at, from one lip round to the other.

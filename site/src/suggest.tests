@@ -1,4 +1,4 @@
-import ./shapes { Radius, brick, design_of, outline_of, star }
+import ./shapes { Radius, brick, design_of, outline_of, slotted, star }
 
 test "a brick is split in the middle of the side that's across from the opening" {
   expect lines_for(design_of(brick(), [25, 15]), 2)?.lines() == [25, 80, 15]
@@ -15,4 +15,11 @@ test "the lines are for as many pieces as were asked for" (radii: [Radius; 5], c
   set_time_limit(120s)
   division = lines_for(design_of(star(radii), [6, 0]), count) else panic("no lines")
   expect division.piece_count() == count and division.stretches_of(:opening) == [0, 1, 2, 3, 4, 5]
+}
+
+test "a third piece is added if two would leave the rubber caught in a slot" {
+  design = design_of(slotted(), [135, 125])
+  halves = lines_for(design, 2) else panic("no lines")
+  expect Plan.for_design(Design { ..design, division: halves }).count_flagged(:too_deep) > 0
+  expect working_layout(design)?.piece_count() == 3
 }

@@ -118,8 +118,13 @@ pub fn caption(move: Move?) -> Text {
 
 pub fn layout_found(plan: Plan) -> Text {
   pieces = plan.releases.size.with_noun("piece", "pieces")
-  if plan.count_flagged(:fragile) == 0 { return "Found a layout of {pieces}." }
-  "Found a layout of {pieces} that comes off, but none that spares every fragile spot."
+  if plan.count_flagged(:fragile) > 0 {
+    "Found a layout of {pieces} that comes off, but none that spares every fragile spot."
+  } else if plan.count_flagged(:too_deep) > 0 {
+    "Found a layout of {pieces} that comes off, but none that frees all of this rubber."
+  } else {
+    "Found a layout of {pieces}."
+  }
 }
 
 pub fn sketch_flaw(flaw: tracing.Flaw) -> Text {
