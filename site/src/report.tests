@@ -1,6 +1,6 @@
 import test_tabs { css }
 import ./fixtures { open_with, verdict }
-import ./shapes { brick, design_of, pocketed }
+import ./shapes { brick, design_of, notched, pocketed, slotted }
 
 with test_tabs
 
@@ -43,4 +43,27 @@ test "a fragile undercut is flagged even when there's no order" {
   tab = open_with(design_of(pocketed(), [25, 15], fragile: [57]))
   expect verdict(tab) == "Shell A won’t come off"
   expect tab.count(css(".flagged .is-fragile")) > 0
+}
+
+test "a piece that's keyed into a notch is listed after the two that hold it" {
+  tab = open_with(design_of(notched(), [230, 20, 64, 100, 160, 220]))
+  expect tab.texts(css(".order .letter")) == ["A", "C", "B", "D", "E"]
+  expect tab.texts(css(".order li"))[2] == "Slide shell B toward 12 o’clock"
+}
+
+test "a piece that's only held by its neighbors is told apart from those that are hooked" {
+  tab = open_with(design_of(notched(), [170, 20, 64, 160]))
+  expect verdict(tab) == "Shells A, B and C won’t come off"
+  expect tab.texts(css(".stuck-shells span")) == [
+    "Hooked on the rubber in every direction tried",
+    "Held in by another shell that’s stuck",
+    "Hooked on the rubber in every direction tried",
+  ]
+}
+
+test "a mold that can't be built has no order, no quantities and no pulling apart" {
+  tab = open_with(design_of(slotted(), [42, 130, 38]))
+  expect verdict(tab) == "The opening is sealed over"
+  expect tab.count(css(".order li")) == 0 and tab.count(css(".quantities td")) == 0
+  expect tab.is_disabled("Pull apart")
 }

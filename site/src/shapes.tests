@@ -103,3 +103,6 @@ pub fn ragged(corners: [(i8, i8)]) -> Outline? {
 
   tracing.trace(tour) catch _ { return none }
 }
+
+// A block of 60 by 50 with a V in its top, whose two slopes are stretches 0 to 83 of 244.
+pub fn notched() -> Outline { outline_of([(0, 0), (30, 30), (60, 0), (60, 50), (0, 50)]) }

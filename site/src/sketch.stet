@@ -12,6 +12,9 @@ pub const sheet = Camera { center: Vec { x: 0.0, y: 0.0 }, zoom: 5.0 }
 pub const closing_mm = 6.0
 const shortest_step_mm = 1.0
 
+// A drag can go far outside the drawing, and the pen stops this far from its middle.
+const farthest_mm = 240.0
+
 // A click is a stroke of one point. Each stroke is joined to the one before by a straight line.
 var strokes: List<List<Vec>>? = none
 pub var flaw: Flaw? = none
@@ -36,13 +39,17 @@ pub fn set_photo(file: File?) { @photo = file }
 
 pub fn start_stroke(at: Vec) {
   @flaw = none
-  if edit @strokes is some(all) { all.push([at]) }
+  if edit @strokes is some(all) { all.push([within_reach(at)]) }
 }
 
 pub fn extend_stroke(at: Vec) {
   last = @path.last() else return
   if last.distance(at) < shortest_step_mm { return }
-  if edit @strokes is some(all) { all[all.size - 1].push(at) }
+  if edit @strokes is some(all) { all[all.size - 1].push(within_reach(at)) }
+}
+
+fn within_reach(at: Vec) -> Vec {
+  if at.length() > farthest_mm { at.unit() * farthest_mm } else { at }
 }
 
 pub fn end_stroke() {

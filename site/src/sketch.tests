@@ -89,3 +89,16 @@ test "a photo lies under the sketch until the outline is closed" {
   tab.click("Close the outline")
   expect tab.count(css(".photo")) == 0
 }
+
+test "a stroke that strays far off the sheet still makes an outline" {
+  tab = blank_sheet()
+  tab.resize(3000, 500)
+  point_to(tab, at(0, 0))
+  tab.pointer_down()
+  for corner in [at(200, 0), at(3200, 200), at(3200, 400), at(3100, 450), at(0, 200), at(0, 0)] {
+    point_to(tab, corner)
+  }
+
+  tab.pointer_up()
+  expect saved_design(tab).fossil != brick()
+}

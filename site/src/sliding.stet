@@ -144,7 +144,9 @@ pub spec fn is_clear(shape: [Edge], walls: [Edge], pull: Direction) -> Bool {
 // The harm that must never happen: a shape that lies against a wall is pushed into it.
 pub proof fn never_pushes_on_a_wall(shape: [Edge], walls: [Edge], pull: Direction, edge: Edge) {
   spec wall = Edge { from: edge.to, to: edge.from }
+
   require is_clear(shape, walls, pull) and shape.has(edge) and walls.has(wall)
+
   claim rightward(wall, pull) <= 0
 
   prove meets_at(edge, wall, pull, Contact { on_edge: 1, on_wall: 1, travel: 0, whole: 2 })
