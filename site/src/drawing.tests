@@ -1,6 +1,6 @@
 import test_tabs { BrowserTab, css }
 import ./fixtures { open_with }
-import ./shapes { at, brick, design_of }
+import ./shapes { at, brick, design_of, pocketed, slotted }
 import ./vec { Bounds, Vec }
 
 with test_tabs
@@ -8,7 +8,7 @@ with test_tabs
 // The box around a path that's drawn in millimeters, to the nearest one.
 fn bounds_of(tab: BrowserTab, selector: Str) -> (Vec, Vec) {
   path = tab.attribute(css(selector), "d") else panic("nothing is drawn")
-  points = path.replace("M", "").replace("Z", "").split('L').list().map(pair => {
+  points = path[1..].replace("M", "L").replace("Z", "").split('L').list().map(pair => {
     (x, y) = pair.cut(' ')
     at((x.to_float() else 0.0).round(), (y?.to_float() else 0.0).round())
   })
@@ -32,4 +32,24 @@ test "the scale bar measures true against the fossil" {
   expect tab.texts(css(".scale-bar text")) == ["20 mm"]
   bar = tab.bounding_boxes(css(".scale-bar rect"))
   expect ((bar[4].x - bar[0].x) / tab.bounding_box(css(".fossil")).width).is_near(16.0 / 40.0, 0.01)
+}
+
+test "a bubble fills the arm that has no opening, down to the slot's floor" {
+  tab = open_with(design_of(slotted(), [12, 130, 4]))
+  tab.click("Pour")
+  expect bounds_of(tab, ".bubble") == (at(23, 0), at(40, 20))
+}
+
+// This shell comes nearest to working straight down, where it's held by the top's two corners.
+test "a locked shell is shaded behind the edges that catch" {
+  tab = open_with(design_of(brick(), [35, 5]))
+  (low, high) = bounds_of(tab, ".hook .catch")
+  expect (low, high) == (at(-5, -5), at(45, 0))
+  expect bounds_of(tab, ".hook .trapped") == (at(-5, -1005), high)
+}
+
+// The undercut's middle stretch is at (30, 12.5). The mold is a hair over 70 wide, around (20, 15).
+test "a flag is pinned to the middle of its undercut" {
+  tab = open_with(design_of(pocketed(), [25, 128, 15], fragile: [69]))
+  expect tab.attribute(css(".flag"), "transform") == "translate(115.7 -28.93)"
 }

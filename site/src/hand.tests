@@ -80,3 +80,15 @@ test "the arrow keys move a line and the opening" {
   tab.press_in("Pouring opening", "left")
   expect saved_lines(tab) == [24, 76, 14]
 }
+
+test "a second finger neither moves nor drops what the first holds" {
+  tab = open_with(design_of(brick(), [25, 80, 15]))
+  tab.finger_down(css(".drawing"), 0, 320)
+  tab.finger_down(css(".drawing"), -300, 0, finger: 2)
+  tab.finger_move(css(".drawing"), -400, 0, finger: 2)
+  tab.finger_up(finger: 2)
+  expect tab.attribute(divider, "aria-valuenow") == "80"
+  tab.finger_move(css(".drawing"), 400, 0)
+  tab.finger_up()
+  expect saved_lines(tab) == [25, 50, 15]
+}

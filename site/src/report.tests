@@ -1,6 +1,6 @@
 import test_tabs { css }
 import ./fixtures { open_with, verdict }
-import ./shapes { brick, design_of, notched, pocketed, slotted }
+import ./shapes { brick, design_of, notched, outline_of, pocketed, slotted }
 
 with test_tabs
 
@@ -12,6 +12,7 @@ test "a brick's order is listed, and its arrows point the same ways" {
     "Slide shell B toward 9 o’clock",
     "Peel each rubber piece the way its shell went",
   ]
+  expect tab.attribute(css(".order li:nth-child(2) path"), "transform") == "rotate(180)"
   expect tab.attribute(css(".piece-label.tint-0 .pull"), "transform") == "rotate(0)"
   expect tab.attribute(css(".piece-label.tint-1 .pull"), "transform") == "rotate(180)"
 }
@@ -66,4 +67,14 @@ test "a mold that can't be built has no order, no quantities and no pulling apar
   expect verdict(tab) == "The opening is sealed over"
   expect tab.count(css(".order li")) == 0 and tab.count(css(".quantities td")) == 0
   expect tab.is_disabled("Pull apart")
+}
+
+test "it's the deepest of the shallow undercuts that's given" {
+  two_pockets = outline_of([
+    (0, 0), (40, 0), (40, 14), (38, 14), (38, 11), (30, 11), (30, 16), (40, 16), (40, 30), (0, 30),
+    (0, 16), (10, 16), (10, 13), (2, 13), (2, 14), (0, 14),
+  ])
+
+  tab = open_with(design_of(two_pockets, [25, 116, 15]))
+  expect tab.texts(css(".mild")) == ["The rubber flexes out of 4 shallow ones, up to 3.0 mm deep."]
 }

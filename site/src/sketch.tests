@@ -102,3 +102,10 @@ test "a stroke that strays far off the sheet still makes an outline" {
   tab.pointer_up()
   expect saved_design(tab).fossil != brick()
 }
+
+test "choosing a specimen puts the sketch away" {
+  tab = blank_sheet()
+  tab.click("Specimens")
+  tab.click("Ammonite")
+  expect tab.value("Name") == "Ammonite" and tab.count(css(".fossil")) == 1
+}
