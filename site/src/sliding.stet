@@ -79,13 +79,6 @@ fn stays_above(edge: Edge, wall: Edge, pull: Direction, up: Direction) -> Bool {
     and up.agreement(pull) >= 0
 }
 
-// The height of a point on an edge lies between the heights of the edge's ends.
-proof fn heights_mix(edge: Edge, up: Direction, part: Int, whole: Int) {
-  claim up.x * between(edge.from.x, edge.to.x, part, whole)
-      + up.y * between(edge.from.y, edge.to.y, part, whole)
-    == between(up.height_of(edge.from), up.height_of(edge.to), part, whole)
-}
-
 proof fn mix_is_above(from: Int, to: Int, level: Int, part: Int, whole: Int) {
   require 0 < part < whole and level <= min(from, to)
   claim between(from, to, part, whole) >= level * whole
@@ -101,13 +94,13 @@ proof fn above_never_meets(edge: Edge, wall: Edge, pull: Direction, up: Directio
   (edge_from, edge_to) = (up.height_of(edge.from), up.height_of(edge.to))
   (wall_from, wall_to) = (up.height_of(wall.from), up.height_of(wall.to))
   level = min(edge_from, edge_to)
+
+  // The edge's point is at or above the level, the wall's is at or below it, and they aren't both
+  // on it. Yet if they met, they'd be at one height.
   mix_is_above(edge_from, edge_to, level, at.on_edge, at.whole)
   mix_is_above(-wall_from, -wall_to, -level, at.on_wall, at.whole)
-  heights_mix(edge, up, at.on_edge, at.whole)
-  heights_mix(wall, up, at.on_wall, at.whole)
   prove between(edge_from, edge_to, at.on_edge, at.whole) + at.travel * up.agreement(pull)
     == between(wall_from, wall_to, at.on_wall, at.whole)
-  mul_nonnegative(at.travel, up.agreement(pull))
 }
 
 fn is_kept_apart(edge: Edge, wall: Edge, pull: Direction, up: Direction) -> Bool {

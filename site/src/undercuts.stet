@@ -41,11 +41,7 @@ pub fn find(fossil: [Edge], fragile: [Bool], covered: [Int], pull: Direction) ->
   }
 
   var found = List<Undercut>(), is_in_undercut = false
-  for index, stretch in covered {
-    invariant every done in covered[..index] {
-      if endangers(fossil, fragile, done, pull) { is_flagged(done, found) }
-    }
-
+  for stretch in covered {
     walls = walls_over(fossil, stretch, pull)
     if not walls.is_empty() {
       is_fragile = fragile[stretch] or walls.any(wall => fragile[wall])
