@@ -10,15 +10,17 @@ pub view Help() {
       <b>"rubber"</b>
       " that takes the fossil’s detail, inside a rigid "
       <b>"shell"</b> " that holds its shape. An " <b>"undercut"</b>
-      " is an overhang that traps a piece. Rubber can flex out of a shallow one, but a shell can’t."
+      " is an overhang that traps a piece. "
+      "Rubber can flex out of a shallow one, but a shell can’t."
     </p>
     <p>
-      "You get a removal order only when every shell slides clear, in a straight line, of the rubber, "
-      "the fossil and the shells that are still on."
+      "You get a removal order only when every shell slides clear, in a straight line, "
+      "of the rubber, the fossil and the shells that are still on."
     </p>
     <p>
-      "This is one flat section. A real fossil can catch where this one doesn’t, so plan each section "
-      "that worries you. How far a rubber flexes, and how much to mix, are rules of thumb."
+      "This is one flat section. A real fossil can catch where this one doesn’t, "
+      "so plan each section that worries you. "
+      "How far a rubber flexes, and how much to mix, are rules of thumb."
     </p>
     <shortcuts.Sheet commands={commands.shortcut_list}/>
     <button class="primary" on.click={commands.close_help()}>"Back to the mold"</button>

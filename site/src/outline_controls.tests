@@ -52,3 +52,13 @@ test "a size that's out of range is turned down, with the reason" {
   expect tab.is_visible("Give a size from 20 to 500 mm.")
   expect tab.value(size_field) == "40" and tab.is_disabled("Undo")
 }
+
+test "a name that's half entered is kept when a drag begins, and so is the drag" {
+  tab = open_outline()
+  tab.type("Name", "Rib")
+  point_to_brick(tab, 10, 20)
+  tab.pointer_down()
+  point_to_brick(tab, 10, 12)
+  tab.pointer_up()
+  expect saved_design(tab).name == "Rib" and saved_design(tab).fossil != brick()
+}

@@ -85,7 +85,8 @@ view Undercuts() {
     if @has_flags { <Flagged/> }
     if @mild.max() is some(deepest) {
       <p class="muted mild">
-        "The rubber flexes out of {@mild.size.with_noun("shallow one", "shallow ones")}, up to {words.depth(deepest)} deep."
+        "The rubber flexes out of {@mild.size.with_noun("shallow one", "shallow ones")}, "
+        "up to {words.depth(deepest)} deep."
       </p>
     } else if not @has_flags {
       <p class="muted">"None. Each piece of rubber lifts straight off."</p>

@@ -52,7 +52,8 @@ pub view Quantities() {
     if bench.plan.flaw is none {
       <data_table.Table table={@table} label="Rough quantities" cards={false}/>
       <p class="muted footnote">
-        "For a fossil {bench.design.settings.length_mm} mm long, with {materials.spare_percent}% spare. "
+        "For a fossil {bench.design.settings.length_mm} mm long, "
+        "with {materials.spare_percent}% spare. "
         "Mix the plaster into {words.rough(@water_ml, "mL", "L")} of water."
       </p>
     } else {

@@ -130,7 +130,7 @@ pub fn layout_found(plan: Plan) -> Text {
 pub fn sketch_flaw(flaw: tracing.Flaw) -> Text {
   match flaw {
     :unfinished => "That line doesn’t go around anything yet."
-    :too_small => "That’s too small to work with. Draw it larger, and give its real size afterward."
+    :too_small => "That’s too small. Draw it larger, and give its real size afterward."
     :crosses_itself(_) =>
       "The outline crosses itself in the red circle. Take back the strokes that cross."
   }
@@ -138,11 +138,8 @@ pub fn sketch_flaw(flaw: tracing.Flaw) -> Text {
 
 pub fn choices(settings: Settings) -> Text {
   rubber = "{settings.rubber_mm} mm of Shore {settings.stiffness.shore}A rubber"
-  tilt = if settings.tilt_degrees == 0 {
-    "level"
-  } else {
-    "tilted {settings.tilt_degrees.abs()}° to the {if settings.tilt_degrees < 0 { "left" } else { "right" }}"
-  }
-
+  degrees = settings.tilt_degrees
+  side = if degrees < 0 { "left" } else { "right" }
+  tilt = if degrees == 0 { "level" } else { "tilted {degrees.abs()}° to the {side}" }
   "{rubber} in a shell of {settings.shell_mm} mm, poured with the opening {tilt}."
 }
