@@ -26,6 +26,17 @@ pub fn Layers.seam_at(self, fossil: Outline, point: Int) -> Seam {
   }
 }
 
+// A seam from deep in a crooked hollow heads straight for the hollow's mouth, even if part of the
+// fossil is in the way.
+pub fn Seam.cuts_through(self, fossil: [Edge]) -> Bool {
+  in_rubber = Edge { from: @on_fossil, to: @on_rubber }
+  in_shell = Edge { from: @on_rubber, to: @on_shell }
+  fossil.any(stretch => {
+    is_at_start = stretch.from == @on_fossil or stretch.to == @on_fossil
+    stretch.touches(in_shell) or (stretch.touches(in_rubber) and not is_at_start)
+  })
+}
+
 // `lining` is where the shell lies on the rubber, and `back` is its outside. Both run clockwise.
 pub data Piece { rubber: List<Point>, shell: List<Point>, lining: List<Point>, back: List<Point> }
 
@@ -42,11 +53,12 @@ pub fn Piece.grip(self, pull: Vec, vents: [Vec]) -> Vec {
   best else back[0]
 }
 
-// There's a seam for each of the division's lines.
-pub data Mold { pieces: List<Piece>, seams: List<Seam> }
+// There's a seam for each of the division's lines. The `silhouette` runs round the fossil and all
+// of the pieces together.
+pub data Mold { pieces: List<Piece>, seams: List<Seam>, silhouette: List<Point> }
 
 // A reason that the mold can't be made as it's drawn.
-pub type Flaw = sealed | crowded(piece: Int)
+pub type Flaw = sealed | through_fossil(line: Int) | crowded(piece: Int) | overlapping
 
 pub fn Mold.cut(fossil: Outline, layers: Layers, division: Division) -> Mold {
   claim result.pieces.size == division.piece_count()
@@ -62,7 +74,16 @@ pub fn Mold.cut(fossil: Outline, layers: Layers, division: Division) -> Mold {
     Piece { rubber: face.reversed() + lining, shell: lining.reversed() + back, lining, back }
   })
 
-  Mold { pieces, seams: on_fossil.map(point => layers.seam_at(fossil, point)) }
+  seams = on_fossil.map(point => layers.seam_at(fossil, point))
+  opening = fossil.points_along(division.stretches_of(:opening))
+  Mold { pieces, seams, silhouette: silhouette_of(opening, pieces, seams) }
+}
+
+// Along the opening, out by its first lip, round the backs of the shells, and in by its last lip.
+fn silhouette_of(opening: [Point], pieces: [Piece], seams: [Seam]) -> List<Point> {
+  var ring = opening + [seams[0].on_rubber, seams[0].on_shell]
+  for piece in pieces { ring.extend(piece.back[1..]) }
+  ring + [seams[pieces.size].on_rubber]
 }
 
 fn rounded(coat: Coat) -> List<Point> { coat.ring.map(at => Point.nearest(at)) }
@@ -72,10 +93,22 @@ fn arc(ring: [Point], from: Int, to: Int) -> List<Point> {
   List.filled_by((to - from).floor_mod(ring.size) + 1, step => ring[(from + step) % ring.size])
 }
 
-// Both flaws come of putting lines down in a hollow that the layers have bridged.
-pub fn Mold.flaw(self) -> Flaw? {
+// Every flaw comes of putting lines down in a hollow that the layers have bridged.
+pub fn Mold.flaw(self, fossil: Outline) -> Flaw? {
   if @seams.first()?.on_shell == @seams.last()?.on_shell { return :sealed }
-  :crowded(try @pieces.find_where(piece => not exact.is_solid(piece.shell)))
+  stretches = exact.edges(fossil.points)
+  if @seams.find_where(seam => seam.cuts_through(stretches)) is some(line) {
+    return :through_fossil(line)
+  }
+
+  if @pieces.find_where(piece => not exact.is_solid(piece.shell)) is some(piece) {
+    return :crowded(piece)
+  }
+
+  // The shapes meet edge to edge, and add up to the silhouette. So if each of them is solid, they
+  // can only overlap where the silhouette overlaps itself.
+  are_apart = @pieces.all(piece => exact.is_solid(piece.rubber)) and exact.is_solid(@silhouette)
+  if are_apart { none } else { :overlapping }
 }
 
 // All that stays put while the shell comes off: the fossil and every piece of rubber.

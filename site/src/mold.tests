@@ -1,14 +1,18 @@
 import math { pi }
-import ./shapes { at, brick, divided, slotted }
+import ./overlap
+import ./shapes { at, brick, divided, pocketed, slotted }
+import ./starts
 import ./vec
 
 fn mold_of(fossil: Outline, lines: [Int]) -> Mold {
   Mold.cut(fossil, Layers.around(fossil, 5, 10), divided(fossil, lines))
 }
 
+fn flaw_of(fossil: Outline, lines: [Int]) -> Flaw? { mold_of(fossil, lines).flaw(fossil) }
+
 test "each half of a brick's mold has the area that it should" {
   mold = mold_of(brick(), [25, 80, 15])
-  expect mold.flaw() is none
+  expect mold.flaw(brick()) is none
   for piece in mold.pieces {
     expect vec.area(exact.in_mm(piece.rubber)).is_near(55.0 * 5.0 + pi * 25.0 / 2.0, 0.5)
     expect vec.area(exact.in_mm(piece.shell)).is_near(55.0 * 10.0 + pi * 200.0 / 2.0, 3.0)
@@ -23,7 +27,44 @@ test "a seam runs square to the surface" {
 }
 
 test "lines down in a bridged slot make a mold that can't be built" {
-  expect mold_of(slotted(), [42, 130, 38]).flaw() == :sealed
-  expect mold_of(slotted(), [135, 30, 50, 125]).flaw() == :crowded(1)
-  expect mold_of(slotted(), [135, 40, 125]).flaw() is none
+  expect flaw_of(slotted(), [42, 130, 38]) == :sealed
+  expect flaw_of(slotted(), [135, 30, 50, 125]) == :crowded(1)
+  expect flaw_of(slotted(), [135, 40, 125]) is none
+}
+
+// The way out of the pocket is by its mouth, and point 62 is tucked up behind the lip.
+test "a line or a lip can't leave a hollow by way of the fossil" {
+  expect flaw_of(pocketed(), [25, 62, 128, 15]) == :through_fossil(1)
+  expect flaw_of(pocketed(), [62, 128, 15]) == :through_fossil(0)
+  expect flaw_of(pocketed(), [100, 15, 62]) == :through_fossil(2)
+  expect flaw_of(pocketed(), [25, 73, 128, 15]) is none
+}
+
+// The rubber fits down beside the tall spine, but the shell bridges over the short one.
+test "nor can it where it crosses the shell" {
+  fossil = starts.from_specimen(:vertebra).fossil
+  mold = Mold.cut(fossil, Layers.around(fossil, 2, 29), divided(fossil, [57, 113, 148, 166, 20]))
+  expect overlap.is_among([fossil.points, mold.pieces[3].shell])
+  expect mold.flaw(fossil) == :through_fossil(4)
+}
+
+test "the silhouette holds the fossil and every piece, and nothing else" {
+  mold = mold_of(brick(), [25, 70, 15])
+  parts = mold.pieces.flat_map(piece => [piece.rubber, piece.shell]) + [brick().points]
+  total = parts.map(part => vec.area(exact.in_mm(part))).sum()
+  expect vec.area(exact.in_mm(mold.silhouette)).is_near(total, 1e-6)
+}
+
+// No real coat is known to go this wrong, so one point of each is moved by hand.
+test "a layer that strays into the fossil is caught" {
+  (division, sound) = (divided(brick(), [25, 80, 15]), Layers.around(brick(), 5, 10))
+  var dented = copy sound
+  dented.rubber.ring[sound.rubber.over[50]] = at(39, 10)
+  expect Mold.cut(brick(), dented, division).flaw(brick()) == :overlapping
+
+  // This shell reaches across the opening, and into the other one.
+  var reaching = copy sound
+  reaching.shell.ring[sound.shell.over[sound.rubber.over[26]]] = at(10, -13)
+  reaching.shell.ring[sound.shell.over[sound.rubber.over[27]]] = at(10, -20)
+  expect Mold.cut(brick(), reaching, division).flaw(brick()) == :overlapping
 }

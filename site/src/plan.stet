@@ -80,7 +80,7 @@ pub fn Plan.for_design(design: Design) -> Plan {
     }
   })
 
-  flaw = mold.flaw()
+  flaw = mold.flaw(design.fossil)
   order: List<Step>? = if flaw is none and outcome.stuck.is_empty() { outcome.steps } else { none }
   Plan { layers, mold, flaw, releases, freed: outcome.steps, order }
 }

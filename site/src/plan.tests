@@ -1,7 +1,7 @@
-import ./exact { Point }
+import ./overlap { overlaps }
+import ./samples { any_design, specimen_with }
 import ./settings { Stiffness }
-import ./shapes { Radius, brick, design_of, distance_to_ring, pocketed, ragged, slotted, star }
-import ./vec { Vec }
+import ./shapes { Radius, brick, design_of, pocketed, ragged, slotted, star }
 
 test "a brick's two halves come off to the sides" {
   plan = Plan.for_design(design_of(brick(), [25, 80, 15]))
@@ -46,33 +46,16 @@ test "an undercut at a fragile spot is flagged in any rubber" (stiffness: Stiffn
   expect severities(design).has(:fragile)
 }
 
-// Whether the point is inside the ring by more than a hair, going by the count of crossings.
-fn is_well_inside(point: Vec, ring: [Vec]) -> Bool {
-  var is_inside = false
-  for index, from in ring {
-    to = ring[(index + 1) % ring.size]
-    if (from.y > point.y) == (to.y > point.y) { continue }
-    if from.toward(to, (point.y - from.y) / (to.y - from.y)).x > point.x {
-      is_inside = not is_inside
-    }
-  }
-
-  is_inside and distance_to_ring(point, ring) > 0.002
-}
-
-fn overlaps(moving: [Point], shift: Vec, standing: [Point]) -> Bool {
-  (here, there) = (exact.in_mm(moving).map(at => at + shift), exact.in_mm(standing))
-  here.any(at => is_well_inside(at, there)) or there.any(at => is_well_inside(at, here))
-}
-
 type Shift = Int where 0 <= it <= 12
 
-// The proof is about edges. This acts the removal out, and looks for one solid inside another.
+// The proof is about edges. This looks for one solid inside another, first in the closed mold and
+// then as the removal is acted out.
 fn expect_no_overlap(design: Design) {
   plan = Plan.for_design(design)
   if plan.flaw is not none { return }
   pieces = plan.mold.pieces
   core = pieces.map(it => it.rubber) + [design.fossil.points]
+  expect not overlap.is_among(core + pieces.map(it => it.shell))
   var on = List.filled_by(pieces.size, piece => piece)
   for step in plan.freed {
     on.retain(piece => piece != step.piece)
@@ -96,6 +79,29 @@ test "no shell is ever inside anything as it comes off" (radii: [Radius; 7], shi
 test "nor is one on a ragged outline" (corners: [(i8, i8); 12], shifts: [Shift; 4]) {
   set_time_limit(120s)
   expect_no_overlap(design_of(ragged(corners) else return, five_pieces(shifts)))
+}
+
+test "nor is anything, in a mold of any thickness with any lines" (seed: u32) {
+  set_time_limit(120s)
+  expect_no_overlap(any_design(seed))
+}
+
+// The line starts under the left spine, and the thick rubber's crease is on the spine's far side.
+test "no order is offered when a line runs through the trilobite's spine" {
+  design = specimen_with(:trilobite, [176, 24, 134, 168], rubber_mm: 25, shell_mm: 30)
+  plan = Plan.for_design(design)
+  expect overlap.is_among([design.fossil.points, plan.mold.pieces[1].rubber])
+  expect plan.flaw == :through_fossil(2) and plan.order is none
+}
+
+test "a line is refused under that spine just where its rubber would overlap the fossil" {
+  set_time_limit(120s)
+  for point in 120..160 {
+    design = specimen_with(:trilobite, [176, 24, point, 168], rubber_mm: 25, shell_mm: 30)
+    plan = Plan.for_design(design)
+    solids = plan.mold.pieces.map(it => it.rubber) + [design.fossil.points]
+    expect (plan.flaw == :through_fossil(2)) == overlap.is_among(solids)
+  }
 }
 
 test "each stretch is under one piece's rubber, or open" (

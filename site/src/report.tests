@@ -1,5 +1,6 @@
 import test_tabs { css }
 import ./fixtures { open_with, verdict }
+import ./samples { specimen_with }
 import ./shapes { brick, design_of, notched, outline_of, pocketed, slotted }
 
 with test_tabs
@@ -67,6 +68,12 @@ test "a mold that can't be built has no order, no quantities and no pulling apar
   expect verdict(tab) == "The opening is sealed over"
   expect tab.count(css(".order li")) == 0 and tab.count(css(".quantities td")) == 0
   expect tab.is_disabled("Pull apart")
+}
+
+test "a line that cuts through the fossil is named, and there's no order" {
+  tab = open_with(specimen_with(:trilobite, [176, 24, 134, 168], rubber_mm: 25, shell_mm: 30))
+  expect verdict(tab) == "Dividing line between B and C cuts through the fossil"
+  expect tab.count(css(".order li")) == 0 and tab.is_disabled("Pull apart")
 }
 
 test "it's the deepest of the shallow undercuts that's given" {

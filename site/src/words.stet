@@ -65,6 +65,14 @@ pub fn verdict(plan: Plan) -> Verdict {
       "The opening is sealed over",
       "It lies in a hollow that the mold closes. Widen it, or move it to higher ground.",
     )
+    some(:through_fossil(line)) => danger(
+      "{line_name(line, plan.releases.size)} cuts through the fossil",
+      "It starts in a hollow, and has no straight way out. Move it up out of the hollow.",
+    )
+    some(:overlapping) => danger(
+      "The mold runs into itself",
+      "A line is down in a hollow that the mold fills. Move it up out of it.",
+    )
     some(:crowded(piece)) => danger(
       "Piece {letter(piece)} has no room for a shell",
       "Its lines are down in a hollow that the mold fills. Move them up out of it.",
