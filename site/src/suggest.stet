@@ -66,12 +66,17 @@ fn piece_costs(design: Design) -> List<List<F64>> {
     }
   }
 
+  stretches = exact.edges(design.fossil.points)
   for to, point in points {
-    seam = design.fossil.points[point].mm().distance(layers.rubber.ring[layers.rubber.over[point]])
-    is_buried = seam > 1.5 * F64(design.settings.rubber_mm)
+    seam = layers.seam_at(design.fossil, point)
+    length = seam.on_fossil.mm().distance(seam.on_rubber.mm())
+    is_buried = length > 1.5 * F64(design.settings.rubber_mm)
+
+    // The last place is a lip, which has to stay where it is.
+    is_barred = to < points.size - 1 and seam.cuts_through(stretches)
     for from in 0..to {
       has_no_shell = layers.rubber.over[points[from]] == layers.rubber.over[point]
-      if has_no_shell { costs[to][from] = F64.infinity() }
+      if has_no_shell or is_barred { costs[to][from] = F64.infinity() }
       if is_buried { costs[to][from] += buried_line_cost }
     }
   }

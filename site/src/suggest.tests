@@ -1,4 +1,6 @@
+import ./samples { any_design }
 import ./shapes { Radius, brick, design_of, outline_of, slotted, star }
+import ./starts
 
 test "a brick is split in the middle of the side that's across from the opening" {
   expect lines_for(design_of(brick(), [25, 15]), 2)?.lines() == [25, 80, 15]
@@ -22,4 +24,19 @@ test "a third piece is added if two would leave the rubber caught in a slot" {
   halves = lines_for(design, 2) else panic("no lines")
   expect Plan.for_design(Design { ..design, division: halves }).count_flagged(:too_deep) > 0
   expect working_layout(design)?.piece_count() == 3
+}
+
+test "eight pieces are found for a thickly coated vertebra, with no line through a spine" {
+  var design = starts.from_specimen(:vertebra)
+  design.settings.rubber_mm = 25
+  division = lines_for(design, 8) else panic("no lines")
+  expect Plan.for_design(Design { ..design, division }).flaw is none
+}
+
+test "no dividing line that's proposed cuts through the fossil" (seed: u32, count: PieceCount) {
+  set_time_limit(120s)
+  design = any_design(seed)
+  division = lines_for(design, count) else return
+  seams = Plan.for_design(Design { ..design, division }).mold.seams
+  expect not seams[1..count].any(seam => seam.cuts_through(exact.edges(design.fossil.points)))
 }
