@@ -57,7 +57,7 @@ pub fn Plan.for_design(design: Design) -> Plan {
   }
 
   claim are_safe(result.freed, bodies(design, result.mold), result.mold.core(design.fossil))
-  claim every step in result.freed { result.releases[step.piece].pull == step.pull }
+  claim every step in result.freed { result.releases[step.piece].pull == step.pull() }
 
   // It isn't held back from a mold that can be built and whose shells all come free.
   claim if result.flaw is none and (every piece in 0..count { is_taken(piece, result.freed) }) {
@@ -75,7 +75,7 @@ pub fn Plan.for_design(design: Design) -> Plan {
 
   releases = List.filled_by(shells.size, piece => {
     match outcome.steps.first_where(step => step.piece == piece) {
-      some(step) => release(design, piece, step.pull, :free, [])
+      some(step) => release(design, piece, step.pull(), :free, [])
       none => stuck_release(design, mold, piece, shells, outcome.stuck)
     }
   })
@@ -111,12 +111,13 @@ fn stuck_release(design: Design, mold: Mold, piece: Int, shells: [Body], stuck: 
   claim flags_all_danger(design, piece, result)
 
   (shell, core) = (shells[piece], mold.core(design.fossil))
-  if shell.pulls.first_where(pull => sliding.slides_clear(shell.edges, core, pull)) is some(pull) {
+  tried = shell.pulls.map(bearing => Direction.toward(bearing))
+  if tried.first_where(pull => sliding.slides_clear(shell.edges, core, pull)) is some(pull) {
     others = stuck.filter(other => other != piece).flat_map(other => shells[other].edges)
     return release(design, piece, pull, :wedged, sliding.catches(shell.edges, others, pull))
   }
 
-  pull = shell.pulls.first() else pulls.least_hooked(mold.pieces[piece])
+  pull = tried.first() else pulls.least_hooked(mold.pieces[piece])
   release(design, piece, pull, :locked, sliding.catches(shell.edges, core, pull))
 }
 

@@ -5,10 +5,7 @@ import ./shapes { Radius, brick, design_of, pocketed, ragged, slotted, star }
 
 test "a brick's two halves come off to the sides" {
   plan = Plan.for_design(design_of(brick(), [25, 80, 15]))
-  expect plan.order == [
-    Step { piece: 0, pull: Direction.at_degrees(0) },
-    Step { piece: 1, pull: Direction.at_degrees(180) },
-  ]
+  expect plan.order == [Step { piece: 0, bearing: 90 }, Step { piece: 1, bearing: 270 }]
   expect plan.releases.all(it => it.flagged.is_empty() and it.mild.is_empty())
 }
 
@@ -61,7 +58,7 @@ fn expect_no_overlap(design: Design) {
     on.retain(piece => piece != step.piece)
     standing = core + on.map(piece => pieces[piece].shell)
     for distance in [0.0, 0.5, 6.0, 25.0] {
-      shift = step.pull.unit() * distance
+      shift = step.pull().unit() * distance
       expect not standing.any(it => overlaps(pieces[step.piece].shell, shift, it))
     }
   }

@@ -3,24 +3,28 @@
 import ./design { Design }
 import ./exact { Edge }
 import ./mold { Piece }
-import ./sliding { Direction }
+import ./sliding { Bearing, Direction }
 import ./vec { Vec }
 
 pub const step_degrees = 2
 
-pub const directions: List<Direction> =
-  List.filled_by(360 / step_degrees, index => Direction.at_degrees(index * step_degrees))
+const bearings: List<Bearing> = List.filled_by(360 / step_degrees, index => index * step_degrees)
+pub const directions: List<Direction> = bearings.map(bearing => Direction.toward(bearing))
 
 // An ordinary undercut costs 1 for each millimeter, and each stretch at a fragile spot costs this.
 const fragile_cost = 200.0
 
-// The directions that lift the whole lining off the rubber, with the kindest to the fossil first.
-pub fn worth_trying(design: Design, index: Int, piece: Piece) -> List<Direction> {
+// The bearings that lift the whole lining off the rubber, with the kindest to the fossil first.
+pub fn worth_trying(design: Design, index: Int, piece: Piece) -> List<Bearing> {
   lining = edges_along(piece)
-  lifting = directions.filter(pull => not lining.any(edge => sliding.opposes(edge, pull)))
   covered = design.division.stretches_of(:piece(index))
-  costs = lifting.map(pull => (harms(design, covered, pull).sum() - clearance(lining, pull), pull))
-  costs.sorted_by(((cost, _)) => cost.ordered_bits()).map(((_, pull)) => pull)
+  var costs = List<(F64, Bearing)>()
+  for at, pull in directions {
+    if lining.any(edge => sliding.opposes(edge, pull)) { continue }
+    costs.push((harms(design, covered, pull).sum() - clearance(lining, pull), bearings[at]))
+  }
+
+  costs.sorted_by(((cost, _)) => cost.ordered_bits()).map(((_, bearing)) => bearing)
 }
 
 // For a piece that no direction frees, this is the one that comes nearest.

@@ -1,11 +1,13 @@
 // Finds an order in which the rigid pieces come off. Taking a piece away can only free the others,
 // so there's never a need to go back on a choice.
 import ./exact { Edge }
-import ./sliding { Direction, is_clear, slides_clear }
+import ./sliding { Bearing, Direction, is_clear, slides_clear }
 
 // A rigid piece, and the directions that are worth trying for it, with the best first.
-pub data Body { edges: List<Edge>, pulls: List<Direction> }
-pub data Step { piece: Int, pull: Direction }
+pub data Body { edges: List<Edge>, pulls: List<Bearing> }
+pub data Step { piece: Int, bearing: Bearing }
+
+pub fn Step.pull(self) -> Direction { Direction.toward(@bearing) }
 
 // The pieces that come off, in order, and those that are then left.
 pub data Removal { steps: List<Step>, stuck: List<Int> }
@@ -19,11 +21,11 @@ pub spec fn is_taken(piece: Int, steps: [Step]) -> Bool {
 pub spec fn is_safe(step: Step, earlier: [Step], bodies: [Body], core: [Edge]) -> Bool {
   0 <= step.piece < bodies.size
     and not is_taken(step.piece, earlier)
-    and is_clear(bodies[step.piece].edges, core, step.pull)
+    and is_clear(bodies[step.piece].edges, core, step.pull())
     and every other in 0..bodies.size {
       other == step.piece
         or is_taken(other, earlier)
-        or is_clear(bodies[step.piece].edges, bodies[other].edges, step.pull)
+        or is_clear(bodies[step.piece].edges, bodies[other].edges, step.pull())
     }
 }
 
@@ -39,7 +41,7 @@ pub fn take_apart(bodies: [Body], core: [Edge]) -> Removal {
 
   // It only gives up when no pull frees any piece that's left.
   claim every piece in result.stuck {
-    bodies[piece].pulls.all(pull => not is_free(piece, pull, result.stuck, bodies, core))
+    bodies[piece].pulls.all(bearing => not is_free(piece, bearing, result.stuck, bodies, core))
   }
 
   var steps = List<Step>(), left = List.filled_by(bodies.size, piece => piece)
@@ -59,9 +61,9 @@ pub fn take_apart(bodies: [Body], core: [Edge]) -> Removal {
 fn next_step(left: [Int], bodies: [Body], core: [Edge]) -> Step? {
   proved require left.all(piece => 0 <= piece < bodies.size)
   claim match result {
-    some(step) => left.has(step.piece) and is_free(step.piece, step.pull, left, bodies, core)
+    some(step) => left.has(step.piece) and is_free(step.piece, step.bearing, left, bodies, core)
     none => every piece in left {
-      bodies[piece].pulls.all(pull => not is_free(piece, pull, left, bodies, core))
+      bodies[piece].pulls.all(bearing => not is_free(piece, bearing, left, bodies, core))
     }
   }
 
@@ -72,8 +74,8 @@ fn next_step(left: [Int], bodies: [Body], core: [Edge]) -> Step? {
     for index, piece in left {
       invariant every tried in left[..index] { is_held(tried, rank + 1, left, bodies, core) }
 
-      pull = bodies[piece].pulls.get(rank) else continue
-      if is_free(piece, pull, left, bodies, core) { return Step { piece, pull } }
+      bearing = bodies[piece].pulls.get(rank) else continue
+      if is_free(piece, bearing, left, bodies, core) { return Step { piece, bearing } }
     }
   }
 
@@ -87,10 +89,10 @@ spec fn is_held(piece: Int, tries: Int, left: [Int], bodies: [Body], core: [Edge
   }
 }
 
-fn is_free(piece: Int, pull: Direction, left: [Int], bodies: [Body], core: [Edge]) -> Bool {
+fn is_free(piece: Int, bearing: Bearing, left: [Int], bodies: [Body], core: [Edge]) -> Bool {
   proved require 0 <= piece < bodies.size and left.all(other => 0 <= other < bodies.size)
 
-  shape = bodies[piece].edges
+  (shape, pull) = (bodies[piece].edges[..], Direction.toward(bearing))
   left.all(other => other == piece or slides_clear(shape, bodies[other].edges, pull))
     and slides_clear(shape, core, pull)
 }

@@ -1,20 +1,18 @@
 import ./exact { Point }
 import ./shapes { box, ring }
 
-const left = Direction { x: -1, y: 0 }
-const right = Direction { x: 1, y: 0 }
-const up = Direction { x: 0, y: -1 }
+const left = 270
+const right = 90
+const up = 0
 
-fn body(shape: [Point], pulls: List<Direction>) -> Body {
-  Body { edges: exact.edges(shape), pulls }
-}
+fn body(shape: [Point], pulls: List<Bearing>) -> Body { Body { edges: exact.edges(shape), pulls } }
 
 fn floor() -> List<Edge> { exact.edges(box(-50, 10, 50, 20)) }
 
 test "a piece waits for the one that's in its way" {
   bodies = [body(box(0, 0, 10, 10), [right]), body(box(10, 0, 20, 10), [right])]
   expect take_apart(bodies, floor()) == Removal {
-    steps: [Step { piece: 1, pull: right }, Step { piece: 0, pull: right }],
+    steps: [Step { piece: 1, bearing: right }, Step { piece: 0, bearing: right }],
     stuck: [],
   }
 }
@@ -22,7 +20,7 @@ test "a piece waits for the one that's in its way" {
 test "a piece waits to go its best way, even if it could go another" {
   bodies = [body(box(0, 0, 10, 10), [right, up]), body(box(10, 0, 20, 10), [up])]
   expect take_apart(bodies, floor()).steps
-    == [Step { piece: 1, pull: up }, Step { piece: 0, pull: right }]
+    == [Step { piece: 1, bearing: up }, Step { piece: 0, bearing: right }]
 }
 
 test "two pieces that are each in the other's way are both stuck" {
@@ -33,7 +31,7 @@ test "two pieces that are each in the other's way are both stuck" {
   ]
 
   expect take_apart(bodies, floor())
-    == Removal { steps: [Step { piece: 2, pull: up }], stuck: [0, 1] }
+    == Removal { steps: [Step { piece: 2, bearing: up }], stuck: [0, 1] }
 }
 
 test "a piece that's hooked on the core is stuck" {

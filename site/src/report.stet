@@ -42,13 +42,11 @@ view Order(steps: List<Step>) {
   <ol class="order">
     for step in steps key step.piece {
       <li>
-        <span>
-          "Slide shell " <Letter piece={step.piece}/> " toward {words.clock_face(step.pull.unit())}"
-        </span>
+        <span>"Slide shell " <Letter piece={step.piece}/> " toward {step.bearing}°"</span>
         <svg viewBox="-12 -12 24 24" aria-hidden="true">
           <path
             d="M-8 0H8M2 -6L8 0L2 6"
-            transform="rotate({step.pull.unit().angle().to_degrees()})"
+            transform="rotate({step.pull().unit().angle().to_degrees()})"
           />
         </svg>
       </li>
@@ -56,6 +54,10 @@ view Order(steps: List<Step>) {
 
     <li><span>"Peel each rubber piece the way its shell went"</span></li>
   </ol>
+  <p class="muted footnote bearings">
+    "Degrees run clockwise from straight up, with the drawing as it lies under Mold. "
+    "Keep to them, since a shell can catch if it’s pulled even a little off."
+  </p>
 }
 
 view NoOrder() {

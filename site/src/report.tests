@@ -1,7 +1,13 @@
-import test_tabs { css }
+import test_tabs { css, open_tab }
+import ./design { Design }
+import ./exact
 import ./fixtures { open_with, verdict }
+import ./plan { Plan }
 import ./samples { specimen_with }
 import ./shapes { brick, design_of, notched, outline_of, pocketed, slotted }
+import ./sliding { Direction }
+import ./specimens { Specimen }
+import ./starts
 
 with test_tabs
 
@@ -9,13 +15,47 @@ test "a brick's order is listed, and its arrows point the same ways" {
   tab = open_with(design_of(brick(), [25, 80, 15]))
   expect verdict(tab) == "This mold comes off"
   expect tab.texts(css(".order li")) == [
-    "Slide shell A toward 3 o’clock",
-    "Slide shell B toward 9 o’clock",
+    "Slide shell A toward 90°",
+    "Slide shell B toward 270°",
     "Peel each rubber piece the way its shell went",
   ]
   expect tab.attribute(css(".order li:nth-child(2) path"), "transform") == "rotate(180)"
   expect tab.attribute(css(".piece-label.tint-0 .pull"), "transform") == "rotate(0)"
   expect tab.attribute(css(".piece-label.tint-1 .pull"), "transform") == "rotate(180)"
+}
+
+// Shell D once read "toward 11:30", which is 345°, and it catches if it's pulled that way.
+test "the first screen's order gives each pull to the degree" {
+  tab = open_tab("/")
+  expect tab.texts(css(".order li"))[..4] == [
+    "Slide shell A toward 30°",
+    "Slide shell B toward 116°",
+    "Slide shell C toward 242°",
+    "Slide shell D toward 338°",
+  ]
+  expect tab.has_text(css(".bearings"), "clockwise from straight up")
+}
+
+test "each shell slides clear when it's pulled as the order words it" {
+  for specimen in Specimen.all { expect_clear_as_worded(starts.from_specimen(specimen)) }
+}
+
+fn expect_clear_as_worded(design: Design) {
+  mold = Plan.for_design(design).mold
+  lines = open_with(design).texts(css(".order li"))
+  var on = List.filled_by(mold.pieces.size, piece => piece)
+  for line in lines[..mold.pieces.size] {
+    ["Slide", "shell", letter, "toward", degrees] = line.words().list() else panic("not a step")
+    piece = "ABCDEFGH".find(letter[0]) else panic("not a letter")
+    angle = (degrees.replace("°", "").to_float() else panic("not an angle")).to_radians()
+    tip = exact.Point.nearest(shapes.at(angle.sin(), -angle.cos()) * 100.0)
+    on.retain(other => other != piece)
+    walls = mold.core(design.fossil) + on.flat_map(other => exact.edges(mold.pieces[other].shell))
+    shell = exact.edges(mold.pieces[piece].shell)
+    expect sliding.slides_clear(shell, walls, Direction { x: tip.x, y: tip.y })
+  }
+
+  expect on.is_empty()
 }
 
 test "no order is listed while one shell is locked" {
@@ -50,7 +90,7 @@ test "a fragile undercut is flagged even when there's no order" {
 test "a piece that's keyed into a notch is listed after the two that hold it" {
   tab = open_with(design_of(notched(), [230, 20, 64, 100, 160, 220]))
   expect tab.texts(css(".order .letter")) == ["A", "C", "B", "D", "E"]
-  expect tab.texts(css(".order li"))[2] == "Slide shell B toward 12 o’clock"
+  expect tab.texts(css(".order li"))[2] == "Slide shell B toward 0°"
 }
 
 test "a piece that's only held by its neighbors is told apart from those that are hooked" {

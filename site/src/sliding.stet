@@ -10,8 +10,12 @@ type Component = Int where -2_000_000 <= it <= 2_000_000
 // Only its direction matters, and not its length.
 pub data Direction { x: Component, y: Component }
 
-pub fn Direction.at_degrees(degrees: Int) -> Direction {
-  tip = Point.nearest(Vec.at_angle(F64(degrees).to_radians()) * 100.0)
+// Whole degrees clockwise from straight up. A pull is chosen as one of these, so that the order can
+// give the very direction that was checked, with nothing rounded.
+pub type Bearing = Int where 0 <= it < 360
+
+pub fn Direction.toward(bearing: Bearing) -> Direction {
+  tip = Point.nearest(Vec.at_angle(F64(bearing - 90).to_radians()) * 100.0)
   Direction { x: tip.x, y: tip.y }
 }
 

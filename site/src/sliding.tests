@@ -31,7 +31,21 @@ test "a straight peg leaves its socket, and a dovetail of one micrometer doesn't
     == [exact.edge_at(dovetail, 3)]
 }
 
-expect Direction.at_degrees(90) == Direction { x: 0, y: 100_000 }
+test Direction.toward {
+  0   => Direction { x: 0, y: -100_000 }
+  30  => Direction { x: 50_000, y: -86_603 }
+  90  => Direction { x: 100_000, y: 0 }
+  180 => Direction { x: 0, y: 100_000 }
+  270 => Direction { x: -100_000, y: 0 }
+}
+
+test "every bearing's direction is true to a thousandth of a degree" {
+  for bearing in 0..360 {
+    pull = Direction.toward(bearing)
+    degrees = F64(pull.x).atan2(F64(-pull.y)).to_degrees().floor_mod(360.0)
+    expect degrees.is_near(F64(bearing), 0.001)
+  }
+}
 
 type Small = Int where -3 <= it <= 3
 

@@ -28,13 +28,6 @@ pub fn listed(items: [Text]) -> Text {
   if items.size == 1 { last } else { "{items[..items.size - 1].join(", ")} and {last}" }
 }
 
-// A direction in the drawing, as the nearest half hour on a clock's face.
-pub fn clock_face(direction: Vec) -> Text {
-  halves = ((direction.angle().to_degrees() + 90.0) / 15.0).round().to_int_clamped(0, 48) % 24
-  hour = if halves < 2 { 12 } else { halves / 2 }
-  if halves % 2 == 0 { "{hour} o’clock" } else { "{hour}:30" }
-}
-
 // A quantity, rounded up to two figures, in the larger unit from a thousand on.
 pub fn rough(amount: F64, unit: Str, thousand: Str) -> Text {
   var step = 1.0

@@ -1,12 +1,6 @@
-import ./shapes { at, brick, design_of, pocketed, slotted }
+import ./shapes { brick, design_of, pocketed, slotted }
 
 expect listed(["A"]) == "A" and listed(["A", "B", "D"]) == "A, B and D"
-
-test "directions are read off a clock, with 12 at the top" {
-  directions = [at(0, -1), at(1, 0), at(1, 1), at(-1, 0), at(0.26, -1), at(-0.05, -1)]
-  expect directions.map(direction => clock_face(direction))
-    == ["12 o’clock", "3 o’clock", "4:30", "9 o’clock", "12:30", "12 o’clock"]
-}
 
 test "the verdict names the worst thing that's wrong" {
   var hard = design_of(pocketed(), [25, 128, 15])
