@@ -2,11 +2,11 @@
 // claimed here, about the very values that the page shows.
 import ./design { Design }
 import ./exact { Edge }
-import ./mold { Flaw, Layers, Mold }
+import ./mold { Flaw, Layers, Mold, Piece }
 import ./pulls
 import ./removal { Body, Step, are_safe, is_taken }
 import ./sliding { Direction }
-import ./undercuts { Undercut, endangers }
+import ./undercuts { Undercut, endangers, spares }
 
 // A shell that's `locked` is hooked on the rubber. One that's `wedged` would clear the rubber, but
 // is held by another shell that's stuck.
@@ -47,6 +47,13 @@ pub spec fn flags_all_danger(design: Design, piece: Int, release: Release) -> Bo
   }
 }
 
+// The harm, which goes by the whole of a piece's rubber and not by its stretches: it's never
+// dragged into a fragile stretch without a flag.
+pub spec fn never_drags_unflagged(design: Design, piece: Piece, release: Release) -> Bool {
+  spares(exact.edges(piece.rubber), exact.edges(design.fossil.points), design.fragile, release.pull)
+    or any finding in release.flagged { finding.severity == :fragile }
+}
+
 pub fn Plan.for_design(design: Design) -> Plan {
   spec count = design.division.piece_count()
   claim result.mold.pieces.size == count and result.releases.size == count
@@ -66,6 +73,9 @@ pub fn Plan.for_design(design: Design) -> Plan {
 
   // Undercuts at fragile spots are flagged, whatever the rubber, and even if there's no order.
   claim every piece in 0..count { flags_all_danger(design, piece, result.releases[piece]) }
+  claim every piece in 0..count {
+    never_drags_unflagged(design, result.mold.pieces[piece], result.releases[piece])
+  }
 
   layers = Layers.around(design.fossil, design.settings.rubber_mm, design.settings.shell_mm)
   mold = Mold.cut(design.fossil, layers, design.division)
@@ -75,7 +85,7 @@ pub fn Plan.for_design(design: Design) -> Plan {
 
   releases = List.filled_by(shells.size, piece => {
     match outcome.steps.first_where(step => step.piece == piece) {
-      some(step) => release(design, piece, step.pull(), :free, [])
+      some(step) => release(design, mold, piece, step.pull(), :free, [])
       none => stuck_release(design, mold, piece, shells, outcome.stuck)
     }
   })
@@ -109,23 +119,34 @@ fn bodies(design: Design, mold: Mold) -> List<Body> {
 // A shell that's stuck is shown going the way that comes nearest to working.
 fn stuck_release(design: Design, mold: Mold, piece: Int, shells: [Body], stuck: [Int]) -> Release {
   claim flags_all_danger(design, piece, result)
+  claim never_drags_unflagged(design, mold.pieces[piece], result)
 
   (shell, core) = (shells[piece], mold.core(design.fossil))
   tried = shell.pulls.map(bearing => Direction.toward(bearing))
   if tried.first_where(pull => sliding.slides_clear(shell.edges, core, pull)) is some(pull) {
     others = stuck.filter(other => other != piece).flat_map(other => shells[other].edges)
-    return release(design, piece, pull, :wedged, sliding.catches(shell.edges, others, pull))
+    return release(design, mold, piece, pull, :wedged, sliding.catches(shell.edges, others, pull))
   }
 
   pull = tried.first() else pulls.least_hooked(mold.pieces[piece])
-  release(design, piece, pull, :locked, sliding.catches(shell.edges, core, pull))
+  release(design, mold, piece, pull, :locked, sliding.catches(shell.edges, core, pull))
 }
 
-fn release(design: Design, piece: Int, pull: Direction, fate: Fate, catches: [Edge]) -> Release {
+fn release(
+  design: Design,
+  mold: Mold,
+  piece: Int,
+  pull: Direction,
+  fate: Fate,
+  catches: [Edge],
+) -> Release {
   claim result.pull == pull and flags_all_danger(design, piece, result)
+  claim never_drags_unflagged(design, mold.pieces[piece], result)
 
   fossil = exact.edges(design.fossil.points)
-  found = undercuts.find(fossil, design.fragile, design.division.stretches_of(:piece(piece)), pull)
+  covered = design.division.stretches_of(:piece(piece))
+  rubber = exact.edges(mold.pieces[piece].rubber)
+  found = undercuts.find(fossil, design.fragile, covered, rubber, pull)
   findings = found.map(it => weigh(it, it.depth(fossil, pull), design.settings.give_mm()))
   Release {
     pull,

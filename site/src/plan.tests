@@ -43,6 +43,17 @@ test "an undercut at a fragile spot is flagged in any rubber" (stiffness: Stiffn
   expect severities(design).has(:fragile)
 }
 
+// The lip is deep under the right spine, so rubber A is a long wedge that's drawn across its tip.
+test "a fragile spot is flagged when only the cut side of the rubber would drag on it" {
+  lines = [49, 71, 76, 83, 155, 161, 173, 9, 21]
+  var design = specimen_with(:trilobite, lines, rubber_mm: 16, shell_mm: 30)
+  design.fossil = design.fossil.resized(171) else panic("it can be resized")
+  plan = Plan.for_design(design)
+  expect plan.order is not none
+  [finding] = plan.releases[0].flagged.filter(it => it.severity == :fragile) else panic("not one")
+  expect finding.stretches.all(it => design.fragile[it] and design.division.owner(it) == :opening)
+}
+
 type Shift = Int where 0 <= it <= 12
 
 // The proof is about edges. This looks for one solid inside another, first in the closed mold and

@@ -1,6 +1,8 @@
 // Finds where a piece's rubber is held under an overhang of the fossil.
 import ./exact { Edge }
-import ./sliding { Contact, Direction, meets_at, never_meets, opposes, passes, rightward }
+import ./sliding {
+  Contact, Direction, is_clear, meets_at, never_meets, opposes, passes, rightward, slides_clear,
+}
 
 // Stretches that follow one another, and can't be drawn straight off. It's fragile if one of them
 // is, or if the rubber from one of them would drag on a fragile stretch on its way out.
@@ -33,22 +35,69 @@ pub spec fn is_flagged(stretch: Int, undercuts: [Undercut]) -> Bool {
   any undercut in undercuts { undercut.is_fragile and undercut.stretches.has(stretch) }
 }
 
-// `covered` has the stretches of one piece, in order.
-pub fn find(fossil: [Edge], fragile: [Bool], covered: [Int], pull: Direction) -> List<Undercut> {
+// No part of the rubber, drawn along the pull, runs into a fragile stretch.
+pub spec fn spares(rubber: [Edge], fossil: [Edge], fragile: [Bool], pull: Direction) -> Bool {
+  every wall in 0..fossil.size {
+    if fragile[wall] { is_clear(rubber, [fossil[wall]], pull) }
+  }
+}
+
+pub spec fn has_fragile(undercuts: [Undercut]) -> Bool {
+  any undercut in undercuts { undercut.is_fragile }
+}
+
+// `covered` has the stretches of one piece, in order, and `rubber` has all the edges of its rubber.
+pub fn find(
+  fossil: [Edge],
+  fragile: [Bool],
+  covered: [Int],
+  rubber: [Edge],
+  pull: Direction,
+) -> List<Undercut> {
   require fragile.size == fossil.size and covered.all(stretch => 0 <= stretch < fossil.size)
   claim every stretch in covered {
     if endangers(fossil, fragile, stretch, pull) { is_flagged(stretch, result) }
   }
 
+  claim has_fragile(result) or spares(rubber, fossil, fragile, pull)
+
   var found = List<Undercut>(), is_in_undercut = false
+
+  // The fragile stretches that no flag has accounted for.
+  var unflagged: List<Bool> = fragile
   for stretch in covered {
+    invariant unflagged.size == fragile.size and (has_fragile(found) or unflagged == fragile)
+
     walls = walls_over(fossil, stretch, pull)
     if not walls.is_empty() {
       is_fragile = fragile[stretch] or walls.any(wall => fragile[wall])
       add_stretch(edit found, stretch, is_fragile, is_in_undercut)
+      if is_fragile {
+        for wall in walls { unflagged[wall] = false }
+      }
     }
 
     is_in_undercut = not walls.is_empty()
+  }
+
+  found + find_swept(fossil, unflagged, rubber, pull)
+}
+
+// Rubber that fills a hollow can run into a fragile wall with its cut side, though none of the
+// rubber that lies on the fossil does. Then it's the wall itself that's flagged.
+fn find_swept(fossil: [Edge], fragile: [Bool], rubber: [Edge], pull: Direction) -> List<Undercut> {
+  proved require fragile.size == fossil.size
+  claim has_fragile(result) or spares(rubber, fossil, fragile, pull)
+
+  var found = List<Undercut>(), is_in_undercut = false
+  for index, wall in fossil {
+    invariant has_fragile(found) or every done in 0..index {
+      if fragile[done] { is_clear(rubber, [fossil[done]], pull) }
+    }
+
+    is_struck = fragile[index] and opposes(wall, pull) and not slides_clear(rubber, [wall], pull)
+    if is_struck { add_stretch(edit found, index, true, is_in_undercut) }
+    is_in_undercut = is_struck
   }
 
   found

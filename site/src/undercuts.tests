@@ -1,4 +1,4 @@
-import ./shapes { outline_of }
+import ./shapes { outline_of, ring }
 
 const up = Direction { x: 0, y: -1 }
 
@@ -12,7 +12,7 @@ fn gallows() -> List<Edge> {
 fn find_with(marked: [Int], from: Int, to: Int, pull: Direction) -> List<Undercut> {
   fossil = gallows()
   fragile = List.filled_by(fossil.size, stretch => marked.has(stretch))
-  find(fossil, fragile, List.filled_by(to - from, step => from + step), pull)
+  find(fossil, fragile, List.filled_by(to - from, step => from + step), [], pull)
 }
 
 test "the underside of an overhang is undercut, and so is what lies in its shadow" {
@@ -32,4 +32,21 @@ test "a fragile overhang flags the rubber that's under it, even from another pie
 test "a fragile spot flags only the undercuts that it's part of" {
   expect find_with([31], 0, 38, up).map(it => it.is_fragile) == [false, true]
   expect find_with([5, 15, 32], 0, 38, up).map(it => it.is_fragile) == [false, false]
+}
+
+// This rubber lies on the foot from 15 to 20, which is open to the sky, but leans back to 12.
+test "rubber that leans under a fragile overhang flags it" {
+  (fossil, covered) = (gallows(), [33, 34, 35, 36, 37])
+  rubber = exact.edges(ring([(12, 5), (20, 5), (20, 10), (15, 10)]))
+  fragile = List.filled_by(fossil.size, stretch => 17 <= stretch <= 20)
+  expect find(fossil, fragile, covered, rubber, up)
+    == [Undercut { stretches: [17, 18], is_fragile: true }]
+  expect find(fossil, fragile, covered, rubber, Direction { x: 1, y: 0 }) == []
+}
+
+test "an overhang isn't flagged a second time for the rubber that's in its shadow" {
+  (fossil, covered) = (gallows(), [30, 31, 32])
+  rubber = exact.edges(ring([(12, 5), (15, 5), (15, 10), (12, 10)]))
+  fragile = List.filled_by(fossil.size, stretch => 17 <= stretch <= 20)
+  expect find(fossil, fragile, covered, rubber, up).map(it => it.stretches) == [[30, 31]]
 }
