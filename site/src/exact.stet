@@ -3,6 +3,8 @@
 import json { Json }
 import ./vec { Vec }
 
+part proofs/exact
+
 const per_mm = 1000.0
 const farthest = 1_000_000
 
@@ -41,6 +43,62 @@ pub fn edges(ring: [Point]) -> List<Edge> {
   List.filled_by(ring.size, index => edge_at(ring, index))
 }
 
+// The number that's `part` over `whole` of the way from one to another, times `whole`.
+pub spec fn between(from: Int, to: Int, part: Int, whole: Int) -> Int {
+  (whole - part) * from + part * to
+}
+
+// A point on each of two edges, as fractions over `whole` of the way along them.
+pub spec data Meeting { on_first: Int, on_second: Int, whole: Int }
+
+// This says what it means for two edges to meet, and owes nothing to how the code finds out.
+pub spec fn meet_at(first: Edge, second: Edge, at: Meeting) -> Bool {
+  Meeting { on_first, on_second, whole } = at
+  0 < whole
+    and 0 <= on_first <= whole
+    and 0 <= on_second <= whole
+    and between(first.from.x, first.to.x, on_first, whole)
+      == between(second.from.x, second.to.x, on_second, whole)
+    and between(first.from.y, first.to.y, on_first, whole)
+      == between(second.from.y, second.to.y, on_second, whole)
+}
+
+pub spec fn are_apart(first: Edge, second: Edge) -> Bool {
+  every at: Meeting { not meet_at(first, second, at) }
+}
+
+pub spec fn meet_only_at_corner(edge: Edge, next: Edge) -> Bool {
+  every at: Meeting {
+    if meet_at(edge, next, at) { at.on_first == at.whole and at.on_second == 0 }
+  }
+}
+
+// An edge meets the next one only at their corner, and meets no later one that isn't its neighbor.
+pub spec fn keeps_to_itself(sides: [Edge], index: Int) -> Bool {
+  meet_only_at_corner(sides[index], sides[(index + 1) % sides.size])
+    and every later in index + 2..sides.size {
+      (index == 0 and later == sides.size - 1) or are_apart(sides[index], sides[later])
+    }
+}
+
+// The ring never crosses or touches itself, and it runs clockwise round an area.
+pub spec fn is_sound(ring: [Point]) -> Bool {
+  edges(ring).sum(edge => edge.from.x * edge.to.y - edge.from.y * edge.to.x) > 0
+    and every index in 0..ring.size { keeps_to_itself(edges(ring), index) }
+}
+
+// One harm that this rules out: a shape that's pinched to nothing, where it passes a corner twice.
+pub proof fn sound_ring_has_no_pinch(ring: [Point], first: Int, second: Int) {
+  require is_sound(ring) and 0 <= first < second < ring.size
+  claim ring[first] != ring[second]
+
+  if ring[first] != ring[second] { return }
+  at_starts = Meeting { on_first: 0, on_second: 0, whole: 1 }
+  prove meet_at(edges(ring)[first], edges(ring)[second], at_starts)
+  prove meet_at(edges(ring)[second], edges(ring)[first], at_starts)
+  prove keeps_to_itself(edges(ring), first) and keeps_to_itself(edges(ring), second)
+}
+
 // This is positive on the edge's right, negative on its left and zero on its line.
 fn Edge.side_of(self, point: Point) -> Int {
   (@to.x - @from.x) * (point.y - @from.y) - (@to.y - @from.y) * (point.x - @from.x)
@@ -57,12 +115,19 @@ fn Edge.is_before(self, other: Edge) -> Bool {
 }
 
 pub fn Edge.touches(self, other: Edge) -> Bool {
+  claim result or are_apart(self, other)
+
+  proof parted_edges_are_apart(self, other)
   not (@is_before(other) or other.is_before(self))
     and not (@has_on_one_side(other) or other.has_on_one_side(self))
 }
 
 // Whether the next edge runs straight back along this one, or either has no length.
 fn Edge.is_retraced_by(self, next: Edge) -> Bool {
+  proved require @to == next.from
+  claim result or meet_only_at_corner(self, next)
+
+  proof neighbors_meet_once(self, next)
   onward =
     (@to.x - @from.x) * (next.to.x - next.from.x) + (@to.y - @from.y) * (next.to.y - next.from.y)
   @side_of(next.to) == 0 and onward <= 0
@@ -70,6 +135,10 @@ fn Edge.is_retraced_by(self, next: Edge) -> Bool {
 
 // The first edge that touches another anywhere but at the corner that they share.
 pub fn find_tangle(ring: [Point]) -> Edge? {
+  claim if result is none {
+    every index in 0..ring.size { keeps_to_itself(edges(ring), index) }
+  }
+
   sides = edges(ring)
   for index, side in sides {
     if side.is_retraced_by(sides[(index + 1) % sides.size]) { return side }
@@ -87,4 +156,8 @@ pub fn is_clockwise(ring: [Point]) -> Bool {
 }
 
 // Whether the ring is the edge of one solid shape, with the inside on its right.
-pub fn is_solid(ring: [Point]) -> Bool { is_clockwise(ring) and find_tangle(ring) is none }
+pub fn is_solid(ring: [Point]) -> Bool {
+  claim if result { is_sound(ring) }
+
+  is_clockwise(ring) and find_tangle(ring) is none
+}

@@ -93,8 +93,16 @@ fn arc(ring: [Point], from: Int, to: Int) -> List<Point> {
   List.filled_by((to - from).floor_mod(ring.size) + 1, step => ring[(from + step) % ring.size])
 }
 
+// Each shell and each piece of rubber is one untangled shape, and so is the whole.
+pub spec fn Mold.is_sound(self) -> Bool {
+  exact.is_sound(@silhouette)
+    and every piece in @pieces { exact.is_sound(piece.shell) and exact.is_sound(piece.rubber) }
+}
+
 // Every flaw comes of putting lines down in a hollow that the layers have bridged.
 pub fn Mold.flaw(self, fossil: Outline) -> Flaw? {
+  claim if result is none { @is_sound() }
+
   if @seams.first()?.on_shell == @seams.last()?.on_shell { return :sealed }
   stretches = exact.edges(fossil.points)
   if @seams.find_where(seam => seam.cuts_through(stretches)) is some(line) {

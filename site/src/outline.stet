@@ -22,6 +22,9 @@ pub type Outline { pub readonly points: List<Point> }
 
 pub Outline is Json
 
+// However an outline was come by, even from a file, it's one untangled shape.
+pub proof fn every_outline_is_sound(outline: Outline) { claim exact.is_sound(outline.points) }
+
 // This is none unless the path runs clockwise around one solid shape.
 pub fn Outline.through(path: [Vec]) -> Outline? {
   claim if result is some(made) { made.points.size == path.size }

@@ -65,8 +65,15 @@ pub fn Plan.for_design(design: Design) -> Plan {
 
   claim are_safe(result.freed, bodies(design, result.mold), result.mold.core(design.fossil))
   claim every step in result.freed { result.releases[step.piece].pull == step.pull() }
+  claim every piece in 0..count {
+    (result.releases[piece].fate == :free) == is_taken(piece, result.freed)
+  }
 
-  // It isn't held back from a mold that can be built and whose shells all come free.
+  // Those claims are about edges, and only speak for solids if the shapes are sound.
+  claim if result.order is not none { result.flaw is none }
+  claim if result.flaw is none { result.mold.is_sound() }
+
+  // An order isn't held back from a mold that can be built and whose shells all come free.
   claim if result.flaw is none and (every piece in 0..count { is_taken(piece, result.freed) }) {
     result.order is not none
   }
@@ -118,7 +125,7 @@ fn bodies(design: Design, mold: Mold) -> List<Body> {
 
 // A shell that's stuck is shown going the way that comes nearest to working.
 fn stuck_release(design: Design, mold: Mold, piece: Int, shells: [Body], stuck: [Int]) -> Release {
-  claim flags_all_danger(design, piece, result)
+  claim result.fate != :free and flags_all_danger(design, piece, result)
   claim never_drags_unflagged(design, mold.pieces[piece], result)
 
   (shell, core) = (shells[piece], mold.core(design.fossil))
@@ -140,7 +147,7 @@ fn release(
   fate: Fate,
   catches: [Edge],
 ) -> Release {
-  claim result.pull == pull and flags_all_danger(design, piece, result)
+  claim result.pull == pull and result.fate == fate and flags_all_danger(design, piece, result)
   claim never_drags_unflagged(design, mold.pieces[piece], result)
 
   fossil = exact.edges(design.fossil.points)

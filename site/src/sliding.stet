@@ -2,7 +2,7 @@
 //
 // Two shapes that start apart, or just touching, can only come to overlap where an edge that leads
 // the way runs into a wall that faces it. So the question comes down to pairs of edges.
-import ./exact { Edge, Point }
+import ./exact { Edge, Point, between }
 import ./vec { Vec }
 
 type Component = Int where -2_000_000 <= it <= 2_000_000
@@ -64,10 +64,6 @@ pub spec fn meets_at(edge: Edge, wall: Edge, pull: Direction, contact: Contact) 
       == between(wall.from.x, wall.to.x, on_wall, whole)
     and between(edge.from.y, edge.to.y, on_edge, whole) + travel * pull.y
       == between(wall.from.y, wall.to.y, on_wall, whole)
-}
-
-spec fn between(from: Int, to: Int, part: Int, whole: Int) -> Int {
-  (whole - part) * from + part * to
 }
 
 pub spec fn never_meets(edge: Edge, wall: Edge, pull: Direction) -> Bool {

@@ -1,0 +1,92 @@
+// Why the tests for a tangle miss no place where two edges meet.
+part of exact
+
+proof fn stays_between(from: Int, to: Int, part: Int, whole: Int) {
+  require 0 <= part <= whole
+  claim min(from, to) * whole <= between(from, to, part, whole) <= max(from, to) * whole
+}
+
+proof fn meeting_is_not_before(first: Edge, second: Edge, at: Meeting) {
+  require meet_at(first, second, at)
+  claim not first.is_before(second)
+
+  stays_between(first.from.x, first.to.x, at.on_first, at.whole)
+  stays_between(first.from.y, first.to.y, at.on_first, at.whole)
+  stays_between(second.from.x, second.to.x, at.on_second, at.whole)
+  stays_between(second.from.y, second.to.y, at.on_second, at.whole)
+}
+
+// The meeting is on the first edge's line, so the second edge can't be all on one side of that.
+proof fn meeting_is_on_line(first: Edge, second: Edge, at: Meeting) {
+  require meet_at(first, second, at)
+  claim not first.has_on_one_side(second)
+
+  (from, to) = (first.side_of(second.from), first.side_of(second.to))
+  prove between(from, to, at.on_second, at.whole) == 0
+  stays_between(from, to, at.on_second, at.whole)
+}
+
+spec fn is_parted(first: Edge, second: Edge) -> Bool {
+  first.is_before(second) or first.has_on_one_side(second)
+}
+
+proof fn meeting_is_not_parted(first: Edge, second: Edge, at: Meeting) {
+  require meet_at(first, second, at)
+  claim not is_parted(first, second) and not is_parted(second, first)
+
+  swapped = Meeting { on_first: at.on_second, on_second: at.on_first, whole: at.whole }
+  meeting_is_not_before(first, second, at)
+  meeting_is_not_before(second, first, swapped)
+  meeting_is_on_line(first, second, at)
+  meeting_is_on_line(second, first, swapped)
+}
+
+proof fn parted_edges_are_apart(first: Edge, second: Edge) {
+  claim if is_parted(first, second) or is_parted(second, first) { are_apart(first, second) }
+
+  prove every at: Meeting {
+    if meet_at(first, second, at) {
+      not is_parted(first, second) and not is_parted(second, first)
+    }
+  } by {
+    meeting_is_not_parted(first, second, at)
+  }
+}
+
+spec data Way { x: Int, y: Int }
+
+spec fn way_of(edge: Edge) -> Way {
+  Way { x: edge.to.x - edge.from.x, y: edge.to.y - edge.from.y }
+}
+
+spec fn is_not_opposite(way: Way, next: Way) -> Bool {
+  way.x * next.y != way.y * next.x or way.x * next.x + way.y * next.y > 0
+}
+
+// Going some way along one direction, and then along another, only leads back to the start if the
+// two are opposite.
+proof fn no_way_back(way: Way, next: Way, first: Int, second: Int) {
+  require is_not_opposite(way, next) and first >= 0 and second >= 0
+  require first * way.x + second * next.x == 0 and first * way.y + second * next.y == 0
+  claim first == 0 and second == 0
+
+  (turn, onward) = (way.x * next.y - way.y * next.x, way.x * next.x + way.y * next.y)
+  length = next.x * next.x + next.y * next.y
+  prove first * turn == 0 and second * turn == 0
+  if turn != 0 { return }
+  prove length > 0
+  prove first * onward + second * length == 0
+  prove first * onward >= 0 and second * length >= 0
+}
+
+proof fn neighbors_meet_once(edge: Edge, next: Edge) {
+  require edge.to == next.from
+  claim if is_not_opposite(way_of(edge), way_of(next)) { meet_only_at_corner(edge, next) }
+
+  if not is_not_opposite(way_of(edge), way_of(next)) { return }
+  prove every at: Meeting {
+    if meet_at(edge, next, at) { at.on_first == at.whole and at.on_second == 0 }
+  } by {
+    no_way_back(way_of(edge), way_of(next), at.whole - at.on_first, at.on_second)
+  }
+}
