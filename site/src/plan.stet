@@ -54,6 +54,28 @@ pub spec fn never_drags_unflagged(design: Design, piece: Piece, release: Release
     or any finding in release.flagged { finding.severity == :fragile }
 }
 
+pub spec fn is_sorted_out(release: Release, give: F64) -> Bool {
+  (every finding in release.flagged { finding.severity != :flexes })
+    and every finding in release.mild { finding.severity == :flexes and not (finding.depth > give) }
+}
+
+// Every shell slides clear, and no rubber has a flag or would drag on a fragile spot.
+pub spec fn Plan.comes_off_unharmed(self, design: Design) -> Bool {
+  fossil = exact.edges(design.fossil.points)
+  @order == @freed
+    and @mold.is_sound()
+    and are_safe(@freed, bodies(design, @mold), @mold.core(design.fossil))
+    and every piece in 0..design.division.piece_count() {
+      (release, rubber) = (@releases[piece], exact.edges(@mold.pieces[piece].rubber))
+      is_taken(piece, @freed)
+        and release.flagged.is_empty()
+        and spares(rubber, fossil, design.fragile, release.pull)
+        and every stretch in design.division.stretches_of(:piece(piece)) {
+          not endangers(fossil, design.fragile, stretch, release.pull)
+        }
+    }
+}
+
 pub fn Plan.for_design(design: Design) -> Plan {
   spec count = design.division.piece_count()
   claim result.mold.pieces.size == count and result.releases.size == count
@@ -84,6 +106,9 @@ pub fn Plan.for_design(design: Design) -> Plan {
     never_drags_unflagged(design, result.mold.pieces[piece], result.releases[piece])
   }
 
+  // No finding that the rubber flexes out of is flagged, and no other goes unflagged.
+  claim every release in result.releases { is_sorted_out(release, design.settings.give_mm()) }
+
   layers = Layers.around(design.fossil, design.settings.rubber_mm, design.settings.shell_mm)
   mold = Mold.cut(design.fossil, layers, design.division)
   (shells, core) = (bodies(design, mold), mold.core(design.fossil))
@@ -107,7 +132,15 @@ pub fn Plan.stuck_pieces(self) -> List<Int> {
 }
 
 pub fn Plan.count_flagged(self, severity: Severity) -> Int {
+  claim (result > 0) == @flags(severity)
+
   @releases.sum(release => release.flagged.count(finding => finding.severity == severity))
+}
+
+pub spec fn Plan.flags(self, severity: Severity) -> Bool {
+  any release in @releases {
+    any finding in release.flagged { finding.severity == severity }
+  }
 }
 
 // The shells as they're drawn, each with the directions to try.
@@ -127,6 +160,7 @@ fn bodies(design: Design, mold: Mold) -> List<Body> {
 fn stuck_release(design: Design, mold: Mold, piece: Int, shells: [Body], stuck: [Int]) -> Release {
   claim result.fate != :free and flags_all_danger(design, piece, result)
   claim never_drags_unflagged(design, mold.pieces[piece], result)
+  claim is_sorted_out(result, design.settings.give_mm())
 
   (shell, core) = (shells[piece], mold.core(design.fossil))
   tried = shell.pulls.map(bearing => Direction.toward(bearing))
@@ -149,6 +183,7 @@ fn release(
 ) -> Release {
   claim result.pull == pull and result.fate == fate and flags_all_danger(design, piece, result)
   claim never_drags_unflagged(design, mold.pieces[piece], result)
+  claim is_sorted_out(result, design.settings.give_mm())
 
   fossil = exact.edges(design.fossil.points)
   covered = design.division.stretches_of(:piece(piece))

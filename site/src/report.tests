@@ -125,3 +125,18 @@ test "it's the deepest of the shallow undercuts that's given" {
   tab = open_with(design_of(two_pockets, [25, 116, 15]))
   expect tab.texts(css(".mild")) == ["The rubber flexes out of 4 shallow ones, up to 3.0 mm deep."]
 }
+
+test "the verdict is green just when there's an order and nothing is flagged" {
+  var hard = design_of(pocketed(), [25, 128, 15])
+  hard.settings.stiffness = :hard
+  designs = [
+    design_of(pocketed(), [25, 128, 15]),
+    hard,
+    design_of(pocketed(), [25, 128, 15], fragile: [69]),
+    design_of(brick(), [25, 35, 15]),
+    design_of(pocketed(), [25, 62, 128, 15]),
+  ]
+
+  tones = designs.map(design => open_with(design).attribute(css(".verdict"), "class") else "")
+  expect tones == ["success", "warning", "warning", "danger", "danger"].map(it => "verdict is-{it}")
+}

@@ -25,6 +25,8 @@ pub fn lines_for(design: Design, count: PieceCount) -> Division? {
 // The fewest pieces that come off with nothing flagged. Failing that, it's the fewest that spare
 // every fragile spot, and failing that, the fewest that come off at all.
 pub fn working_layout(design: Design) -> Division? {
+  claim if result is some(division) { has_order(design, division) }
+
   costs = piece_costs(design)
   var sparing: Division? = none, working: Division? = none
   for count in 1..=most_pieces {
@@ -38,6 +40,11 @@ pub fn working_layout(design: Design) -> Division? {
   }
 
   if sparing is none { working } else { sparing }
+}
+
+spec fn has_order(design: Design, division: Division) -> Bool {
+  division.stretch_count == design.fossil.points.size
+    and Plan.for_design(Design { ..design, division }).order is not none
 }
 
 // The outline's points that a line could be at, from one lip round to the other.

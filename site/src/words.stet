@@ -1,5 +1,6 @@
 // How the plan is put into words.
 import ./air { Pocket }
+import ./design { Design }
 import ./division { Division }
 import ./parting { Move }
 import ./plan { Plan }
@@ -53,6 +54,17 @@ pub type Tone = success | warning | danger
 pub data Verdict { tone: Tone, headline: Text, advice: Text }
 
 pub fn verdict(plan: Plan) -> Verdict {
+  spec has_order = plan.flaw is none and plan.order is not none
+  spec is_flagged = plan.flags(:fragile) or plan.flags(:too_deep)
+  claim (result.tone == :success) == (has_order and not is_flagged)
+  claim (result.tone == :danger) == not has_order
+  claim (result.headline == "This mold comes off") == (result.tone == :success)
+
+  // A fragile spot is never passed over for a lesser warning.
+  claim if has_order and plan.flags(:fragile) {
+    result.headline == "The shell comes off, but the rubber pulls on a fragile spot"
+  }
+
   match plan.flaw {
     some(:sealed) => danger(
       "The opening is sealed over",
@@ -72,6 +84,25 @@ pub fn verdict(plan: Plan) -> Verdict {
     )
     none => if plan.order is none { stuck_verdict(plan) } else { rubber_verdict(plan) }
   }
+}
+
+// The harm that must never happen, from the design to the words: she's told that the mold comes
+// off, and then a shell is stuck or the rubber drags on a fragile spot.
+pub proof fn good_news_is_true(design: Design) {
+  spec plan = Plan.for_design(design)
+
+  require verdict(plan).headline == "This mold comes off"
+
+  claim plan.comes_off_unharmed(design)
+
+  prove plan.order is not none and plan.flaw is none
+  prove not plan.flags(:fragile) and not plan.flags(:too_deep)
+  prove plan.order == plan.freed
+  prove every release in plan.releases {
+    release.flagged.is_empty() or plan.flags(release.flagged[0].severity)
+  }
+
+  prove every release in plan.releases { release.flagged.is_empty() }
 }
 
 fn stuck_verdict(plan: Plan) -> Verdict {
