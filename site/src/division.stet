@@ -79,6 +79,13 @@ fn Division.limits(self, part: Part) -> (Int, Int) {
   }
 }
 
+// Where a part begins and ends among the outline's points, counting on past the last of them.
+pub spec fn Division.span(self, part: Part) -> (Int, Int) {
+  require @has_part(part)
+
+  (@start + @limits(part).0, @start + @limits(part).1)
+}
+
 // The stretches that a part covers, clockwise. The mold is built and drawn from these lists.
 pub fn Division.stretches_of(self, part: Part) -> List<Int> {
   require @has_part(part)

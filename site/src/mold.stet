@@ -1,10 +1,13 @@
 // The shapes of a mold's pieces. Each has a rubber part that lies on the fossil, and a rigid shell
 // that lies on the rubber.
 import ./coat { Coat }
-import ./division { Division }
+import ./division { Division, Part }
 import ./exact { Edge, Point }
 import ./outline { Outline }
 import ./vec { Vec }
+import ./winding { Spot, across, along, around }
+
+part proofs/mold
 
 // The two layers, whole, before they're cut into pieces.
 pub data Layers { rubber: Coat, shell: Coat }
@@ -60,36 +63,83 @@ pub data Mold { pieces: List<Piece>, seams: List<Seam>, silhouette: List<Point> 
 // A reason that the mold can't be made as it's drawn.
 pub type Flaw = sealed | through_fossil(line: Int) | crowded(piece: Int) | overlapping
 
+// The fossil, the rubber and the shells cover each spot just as often as the silhouette does. A
+// sound shape covers a spot once or not at all, so if they're all sound, no spot is in two of them.
+pub spec fn Mold.adds_up(self, fossil: Outline) -> Bool {
+  every spot: Spot {
+    around(fossil.points, spot) + @pieces.sum(piece => piece.covering(spot))
+      == around(@silhouette, spot)
+  }
+}
+
+spec fn Piece.covering(self, spot: Spot) -> Int { around(@rubber, spot) + around(@shell, spot) }
+
+// The rubber runs back along these stretches, and the rest of it is its lining.
+pub spec fn Piece.lies_on(self, fossil: Outline, stretches: [Int]) -> Bool {
+  @rubber.size > stretches.size
+    and @rubber[stretches.size + 1..] == @lining
+    and every index, stretch in stretches {
+      edge = fossil.stretch(stretch)
+      @rubber[stretches.size - index] == edge.from
+        and @rubber[stretches.size - index - 1] == edge.to
+    }
+}
+
 pub fn Mold.cut(fossil: Outline, layers: Layers, division: Division) -> Mold {
+  require division.stretch_count == fossil.points.size
   claim result.pieces.size == division.piece_count()
+  claim every index, piece in result.pieces {
+    piece.lies_on(fossil, division.stretches_of(:piece(index)))
+  }
+
+  claim result.adds_up(fossil)
 
   (rubber, shell) = (rounded(layers.rubber), rounded(layers.shell))
   on_fossil = division.lines()
   on_rubber = on_fossil.map(point => layers.rubber.over[point])
   on_shell = on_rubber.map(point => layers.shell.over[point])
   pieces = List.filled_by(division.piece_count(), piece => {
-    face = fossil.points_along(division.stretches_of(:piece(piece)))
+    inside = face_of(fossil, division, :piece(piece))
     lining = arc(rubber, on_rubber[piece], on_rubber[piece + 1])
     back = arc(shell, on_shell[piece], on_shell[piece + 1])
-    Piece { rubber: face.reversed() + lining, shell: lining.reversed() + back, lining, back }
+    Piece { rubber: inside.reversed() + lining, shell: lining.reversed() + back, lining, back }
   })
 
   seams = on_fossil.map(point => layers.seam_at(fossil, point))
-  opening = fossil.points_along(division.stretches_of(:opening))
-  Mold { pieces, seams, silhouette: silhouette_of(opening, pieces, seams) }
+  opening = face_of(fossil, division, :opening)
+  mold = Mold { pieces, seams, silhouette: silhouette_of(opening, pieces, seams) }
+  prove every piece in 0..mold.pieces.size { is_cut_between_seams(mold, fossil, division, piece) }
+  prove is_cut(mold, fossil, division)
+  proof cut_adds_up(mold, fossil, division)
+  mold
+}
+
+fn face_of(fossil: Outline, division: Division, part: Part) -> List<Point> {
+  require division.stretch_count == fossil.points.size and division.has_part(part)
+  claim result == face(fossil, division, part)
+
+  fossil.points_along(division.stretches_of(part))
 }
 
 // Along the opening, out by its first lip, round the backs of the shells, and in by its last lip.
 fn silhouette_of(opening: [Point], pieces: [Piece], seams: [Seam]) -> List<Point> {
-  var ring = opening + [seams[0].on_rubber, seams[0].on_shell]
-  for piece in pieces { ring.extend(piece.back[1..]) }
-  ring + [seams[pieces.size].on_rubber]
+  var backs = List<Point>()
+  for index, piece in pieces {
+    invariant backs == backs_of(pieces[..index])
+
+    backs.extend(piece.back[1..])
+  }
+
+  opening + [seams[0].on_rubber, seams[0].on_shell] + backs + [seams[pieces.size].on_rubber]
 }
 
 fn rounded(coat: Coat) -> List<Point> { coat.ring.map(at => Point.nearest(at)) }
 
 // The points of a ring from one index clockwise to another, with both ends.
 fn arc(ring: [Point], from: Int, to: Int) -> List<Point> {
+  require 0 <= from < ring.size and 0 <= to < ring.size
+  claim runs(result, ring[from], ring[to])
+
   List.filled_by((to - from).floor_mod(ring.size) + 1, step => ring[(from + step) % ring.size])
 }
 

@@ -64,6 +64,7 @@ pub spec fn Plan.comes_off_unharmed(self, design: Design) -> Bool {
   fossil = exact.edges(design.fossil.points)
   @order == @freed
     and @mold.is_sound()
+    and @mold.adds_up(design.fossil)
     and are_safe(@freed, bodies(design, @mold), @mold.core(design.fossil))
     and every piece in 0..design.division.piece_count() {
       (release, rubber) = (@releases[piece], exact.edges(@mold.pieces[piece].rubber))
@@ -80,6 +81,11 @@ pub fn Plan.for_design(design: Design) -> Plan {
   spec count = design.division.piece_count()
   claim result.mold.pieces.size == count and result.releases.size == count
 
+  // Each piece's rubber lies on the stretches that belong to it.
+  claim every index, piece in result.mold.pieces {
+    piece.lies_on(design.fossil, design.division.stretches_of(:piece(index)))
+  }
+
   // An order is offered only if it takes off every shell, and each slides clear the way it's shown.
   claim if result.order is some(steps) {
     steps == result.freed and every piece in 0..count { is_taken(piece, steps) }
@@ -91,9 +97,11 @@ pub fn Plan.for_design(design: Design) -> Plan {
     (result.releases[piece].fate == :free) == is_taken(piece, result.freed)
   }
 
-  // Those claims are about edges, and only speak for solids if the shapes are sound.
+  // Those claims are about edges, and only speak for solids if the shapes are sound and start
+  // apart.
   claim if result.order is not none { result.flaw is none }
   claim if result.flaw is none { result.mold.is_sound() }
+  claim result.mold.adds_up(design.fossil)
 
   // An order isn't held back from a mold that can be built and whose shells all come free.
   claim if result.flaw is none and (every piece in 0..count { is_taken(piece, result.freed) }) {
