@@ -96,7 +96,6 @@ pub proof fn sound_ring_has_no_pinch(ring: [Point], first: Int, second: Int) {
   at_starts = Meeting { on_first: 0, on_second: 0, whole: 1 }
   prove meet_at(edges(ring)[first], edges(ring)[second], at_starts)
   prove meet_at(edges(ring)[second], edges(ring)[first], at_starts)
-  prove keeps_to_itself(edges(ring), first) and keeps_to_itself(edges(ring), second)
 }
 
 // This is positive on the edge's right, negative on its left and zero on its line.

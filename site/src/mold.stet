@@ -109,7 +109,6 @@ pub fn Mold.cut(fossil: Outline, layers: Layers, division: Division) -> Mold {
   opening = face_of(fossil, division, :opening)
   mold = Mold { pieces, seams, silhouette: silhouette_of(opening, pieces, seams) }
   prove every piece in 0..mold.pieces.size { is_cut_between_seams(mold, fossil, division, piece) }
-  prove is_cut(mold, fossil, division)
   proof cut_adds_up(mold, fossil, division)
   mold
 }

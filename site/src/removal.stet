@@ -47,7 +47,6 @@ pub fn take_apart(bodies: [Body], core: [Edge]) -> Removal {
   var steps = List<Step>(), left = List.filled_by(bodies.size, piece => piece)
   loop {
     invariant are_safe(steps, bodies, core)
-    invariant left.all(piece => 0 <= piece < bodies.size)
     invariant every piece in 0..bodies.size { left.has(piece) != is_taken(piece, steps) }
 
     step = next_step(left, bodies, core) else return Removal { steps, stuck: left }

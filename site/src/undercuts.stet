@@ -91,10 +91,6 @@ fn find_swept(fossil: [Edge], fragile: [Bool], rubber: [Edge], pull: Direction) 
 
   var found = List<Undercut>(), is_in_undercut = false
   for index, wall in fossil {
-    invariant has_fragile(found) or every done in 0..index {
-      if fragile[done] { is_clear(rubber, [fossil[done]], pull) }
-    }
-
     is_struck = fragile[index] and opposes(wall, pull) and not slides_clear(rubber, [wall], pull)
     if is_struck { add_stretch(edit found, index, true, is_in_undercut) }
     is_in_undercut = is_struck

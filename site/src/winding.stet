@@ -49,8 +49,6 @@ pub proof fn along_joined(first: [Point], second: [Point], spot: Spot) {
   claim along(first + second, spot)
     == along(first, spot) + across(first[first.size - 1], second[0], spot) + along(second, spot)
 
-  prove (first + second)[..first.size + second.size - 1] == first + second[..second.size - 1]
-
   if second.size > 1 { along_joined(first, second[..second.size - 1], spot) }
 }
 
@@ -68,7 +66,6 @@ pub proof fn along_reversed(path: [Point], spot: Spot) {
   if path.size < 2 { return }
   (rest, last) = (path[..path.size - 1], path[path.size - 1])
   along_reversed(rest, spot)
-  prove path.reversed() == [last] + rest.reversed()
   along_joined([last], rest.reversed(), spot)
 }
 
@@ -90,6 +87,7 @@ pub proof fn around_from(ring: [Point], start: Int, spot: Spot) {
   require 0 <= start < ring.size
   claim along((ring + ring)[start..start + ring.size + 1], spot) == around(ring, spot)
 
+  // The lap is the ring's end and then its beginning.
   prove (ring + ring)[start..start + ring.size + 1] == ring[start..] + ring[..start + 1]
 
   along_joined(ring[start..], ring[..start + 1], spot)

@@ -10,6 +10,7 @@ proof fn meeting_is_not_before(first: Edge, second: Edge, at: Meeting) {
   require meet_at(first, second, at)
   claim not first.is_before(second)
 
+  // The meeting is within both edges' boxes, so those overlap.
   stays_between(first.from.x, first.to.x, at.on_first, at.whole)
   stays_between(first.from.y, first.to.y, at.on_first, at.whole)
   stays_between(second.from.x, second.to.x, at.on_second, at.whole)
@@ -23,7 +24,6 @@ proof fn meeting_is_on_line(first: Edge, second: Edge, at: Meeting) {
 
   (from, to) = (first.side_of(second.from), first.side_of(second.to))
   prove between(from, to, at.on_second, at.whole) == 0
-  stays_between(from, to, at.on_second, at.whole)
 }
 
 spec fn is_parted(first: Edge, second: Edge) -> Bool {
@@ -71,12 +71,10 @@ proof fn no_way_back(way: Way, next: Way, first: Int, second: Int) {
   claim first == 0 and second == 0
 
   (turn, onward) = (way.x * next.y - way.y * next.x, way.x * next.x + way.y * next.y)
-  length = next.x * next.x + next.y * next.y
   prove first * turn == 0 and second * turn == 0
-  if turn != 0 { return }
-  prove length > 0
-  prove first * onward + second * length == 0
-  prove first * onward >= 0 and second * length >= 0
+
+  // If there's no turn, both lead onward, and two terms that aren't negative add up to nothing.
+  prove first * onward + second * (next.x * next.x + next.y * next.y) == 0
 }
 
 proof fn neighbors_meet_once(edge: Edge, next: Edge) {

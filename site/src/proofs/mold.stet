@@ -74,11 +74,7 @@ proof fn backs_join(mold: Mold, fossil: Outline, division: Division, count: Int,
   if count == 0 { return }
   backs_join(mold, fossil, division, count - 1, spot)
   earlier = [mold.seams[0].on_shell] + backs_of(mold.pieces[..count - 1])
-  back = mold.pieces[count - 1].back
   prove is_cut_between_seams(mold, fossil, division, count - 1)
-  prove mold.pieces[..count] == mold.pieces[..count - 1] + [mold.pieces[count - 1]]
-  prove path == earlier + back[1..]
-  prove path[..earlier.size] == earlier and path[earlier.size - 1..] == back
   winding.along_split(path, earlier.size - 1, spot)
 }
 
@@ -108,7 +104,6 @@ proof fn faces_join(fossil: Outline, division: Division, part: Part, next: Part,
     (faces(fossil, division, :piece(0), next), faces(fossil, division, :piece(0), part))
   claim along(both, spot) == along(earlier, spot) + along(face(fossil, division, next), spot)
 
-  prove both[..earlier.size] == earlier and both[earlier.size - 1..] == face(fossil, division, next)
   winding.along_split(both, earlier.size - 1, spot)
 }
 
@@ -124,14 +119,9 @@ proof fn silhouette_joins(mold: Mold, fossil: Outline, division: Division, spot:
       - outward(last, spot)
 
   backs = [first.on_shell] + backs_of(mold.pieces)
-  prove is_cut_between_seams(mold, fossil, division, 0)
-  prove is_cut_between_seams(mold, fossil, division, mold.pieces.size - 1)
   prove runs(opening, last.on_fossil, first.on_fossil)
-  prove mold.silhouette == opening + [first.on_rubber] + backs + [last.on_rubber]
   backs_join(mold, fossil, division, mold.pieces.size, spot)
-  winding.along_joined(opening, [first.on_rubber], spot)
   winding.along_joined(opening + [first.on_rubber], backs, spot)
-  winding.along_joined(opening + [first.on_rubber] + backs, [last.on_rubber], spot)
 }
 
 proof fn cut_adds_up(mold: Mold, fossil: Outline, division: Division) {
