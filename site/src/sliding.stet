@@ -118,11 +118,14 @@ fn is_kept_apart(edge: Edge, wall: Edge, pull: Direction, up: Direction) -> Bool
 pub fn passes(edge: Edge, wall: Edge, pull: Direction) -> Bool {
   claim if result { never_meets(edge, wall, pull) }
 
+  // Most pairs are in different lanes, so that's tried before anything else is worked out.
+  across = pull.sideways()
+  if is_kept_apart(edge, wall, pull, across) or is_kept_apart(edge, wall, pull, across.reversed()) {
+    return true
+  }
+
   front = if leads(edge, pull) { facing(edge) } else { facing(edge).reversed() }
-  is_kept_apart(edge, wall, pull, pull.sideways())
-    or is_kept_apart(edge, wall, pull, pull.sideways().reversed())
-    or is_kept_apart(edge, wall, pull, facing(wall).reversed())
-    or is_kept_apart(edge, wall, pull, front)
+  is_kept_apart(edge, wall, pull, facing(wall).reversed()) or is_kept_apart(edge, wall, pull, front)
 }
 
 // However far the shape is pulled, none of its front runs into a wall that faces it.
