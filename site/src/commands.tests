@@ -45,3 +45,12 @@ test "typing a name isn't taken for a shortcut" {
   tab.press_in("Name", "p")
   expect tab.is_visible("Pull apart")
 }
+
+// The order's bearings would be wrong on a drawing that's still turned for pouring.
+test "the plan is printed with the drawing turned back" {
+  tab = open_with(design_of(brick(), [55, 110, 45]))
+  tab.click("Pour")
+  wait(1s)
+  tab.click("Print the plan")
+  expect (tab.attribute(css(".world"), "transform") else "").ends_with("rotate(0)")
+}

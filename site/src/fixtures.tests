@@ -14,6 +14,13 @@ pub fn open_with(design: Design) -> BrowserTab {
 
 pub fn verdict(tab: BrowserTab) -> Text { tab.texts(css(".verdict strong")).join("") }
 
+// The numbers in an element's transform, such as "rotate(26)" or "translate(3 -4)".
+pub fn transform_of(tab: BrowserTab, selector: Str) -> List<F64> {
+  transform = tab.attribute(css(selector), "transform") else panic("it has no transform")
+  numbers = transform.cut('(').1 else panic("it has no numbers")
+  numbers.replace(")", "").words().list().map(it => it.to_float() else panic("not a number"))
+}
+
 pub fn saved_design(tab: BrowserTab) -> Design {
   json.try_decode<Design>(tab.stored(:local, "design") else "") else panic("nothing is saved")
 }

@@ -1,6 +1,6 @@
 import test_tabs { BrowserTab, css }
-import ./fixtures { open_with, point_to_brick, saved_design, verdict }
-import ./shapes { brick, design_of, pocketed }
+import ./fixtures { open_with, point_to, point_to_brick, saved_design, verdict }
+import ./shapes { at, brick, design_of, pocketed }
 
 with test_tabs
 
@@ -39,4 +39,13 @@ test "marking an undercut by keys flags it, and clearing the marks lifts the fla
   expect verdict(tab) == "The shell comes off, but the rubber pulls on a fragile spot"
   tab.click("Clear all marks")
   expect verdict(tab) == "This mold comes off"
+}
+
+// The pocket's lip is at (38, 12). Its mold is 70 wide around (20, 15), and fills 810 units.
+test "an undercut is flagged as soon as it's brushed, before the brush is lifted" {
+  tab = open_with(design_of(pocketed(), [25, 128, 15]))
+  tab.click("Fragile")
+  point_to(tab, at(18, -3) * (810.0 / 70.0))
+  tab.pointer_down()
+  expect verdict(tab) == "The shell comes off, but the rubber pulls on a fragile spot"
 }

@@ -1,7 +1,8 @@
 import ./overlap { overlaps }
 import ./samples { any_design, specimen_with }
 import ./settings { Stiffness }
-import ./shapes { Radius, brick, design_of, pocketed, ragged, slotted, star }
+import ./shapes { Radius, brick, design_of, distance_to_ring, pocketed, ragged, slotted, star }
+import ./vec { Vec }
 
 test "a brick's two halves come off to the sides" {
   plan = Plan.for_design(design_of(brick(), [25, 80, 15]))
@@ -110,6 +111,22 @@ test "a line is refused under that spine just where its rubber would overlap the
     solids = plan.mold.pieces.map(it => it.rubber) + [design.fossil.points]
     expect (plan.flaw == :through_fossil(2)) == overlap.is_among(solids)
   }
+}
+
+test "the rubber and the shell are as thick as was asked, all the way round" (seed: u32) {
+  set_time_limit(120s)
+  design = any_design(seed)
+  (path, settings) = (design.fossil.path(), design.settings)
+  for piece in Plan.for_design(design).mold.pieces {
+    expect piece.lining.all(point => is_about(point.mm(), path, settings.rubber_mm))
+    expect piece.back.all(
+      point => is_about(point.mm(), path, settings.rubber_mm + settings.shell_mm)
+    )
+  }
+}
+
+fn is_about(point: Vec, path: [Vec], away_mm: Int) -> Bool {
+  0.99 < distance_to_ring(point, path) / F64(away_mm) < 1.03
 }
 
 test "each stretch is under one piece's rubber, or open" (

@@ -1,6 +1,6 @@
-import test_tabs { BrowserTab, css, wait }
-import ./fixtures { open_with }
-import ./shapes { brick, design_of }
+import test_tabs { BrowserTab, css, open_tab, wait }
+import ./fixtures { open_with, transform_of }
+import ./shapes { brick, design_of, notched }
 
 with test_tabs
 
@@ -39,4 +39,25 @@ test "a stuck shell stays where it is, and only its ghost moves" {
   expect tab.is_visible("Shell B catches at the red")
   expect tab.count(css(".ghost-piece")) == 1
   expect place_of(tab, ".shell-group.tint-1") == "translate(0 0)"
+}
+
+test "each shell and its rubber move along the bearing that the order gives" {
+  tab = open_tab("/")
+  tab.type("How far apart", "100")
+  for piece, bearing in [30.0, 116.0, 242.0, 338.0] {
+    for layer in ["shell", "rubber"] {
+      [x, y] = transform_of(tab, ".{layer}-group.tint-{piece}") else panic("it isn't a move")
+      expect x.atan2(-y).to_degrees().floor_mod(360.0).is_near(bearing, 0.05)
+    }
+  }
+}
+
+// The order is A, C, B, D and E, and each of the ten moves takes a tenth of the slider.
+test "a piece that's keyed into a notch stays put until the two that hold it have gone" {
+  tab = open_with(design_of(notched(), [230, 20, 64, 100, 160, 220]))
+  tab.type("How far apart", "19")
+  expect tab.is_visible("Shell C slides clear")
+  expect place_of(tab, ".shell-group.tint-1") == "translate(0 0)"
+  tab.type("How far apart", "29")
+  expect tab.is_visible("Shell B slides clear")
 }

@@ -1,10 +1,10 @@
 import test_tabs { css, open_tab }
 import ./design { Design }
 import ./exact
-import ./fixtures { open_with, verdict }
+import ./fixtures { open_with, transform_of, verdict }
 import ./plan { Plan }
 import ./samples { specimen_with }
-import ./shapes { brick, design_of, notched, outline_of, pocketed, slotted }
+import ./shapes { brick, design_of, notched, pocketed, slotted, two_pockets }
 import ./sliding { Direction }
 import ./specimens { Specimen }
 import ./starts
@@ -34,6 +34,16 @@ test "the first screen's order gives each pull to the degree" {
     "Slide shell D toward 338°",
   ]
   expect tab.has_text(css(".bearings"), "clockwise from straight up")
+}
+
+// An arrow is drawn pointing right, so it's turned by 90° less than its bearing.
+test "the first screen's arrows point along the same bearings" {
+  tab = open_tab("/")
+  for piece, turn in [300.0, 26.0, 152.0, 248.0] {
+    for arrow in [".order li:nth-child({piece + 1}) path", ".piece-label.tint-{piece} .pull"] {
+      expect transform_of(tab, arrow)[0].is_near(turn, 0.001)
+    }
+  }
 }
 
 test "each shell slides clear when it's pulled as the order words it" {
@@ -81,6 +91,28 @@ test "a fragile undercut is flagged in the list and on the drawing" {
   expect tab.attribute(css(".undercut-line.is-fragile"), "d") == "M30 10L30 11L30 12L30 13L30 14"
 }
 
+test "a later piece's flags are shown, though the first piece has none" {
+  tab = open_with(design_of(two_pockets(), [25, 116, 15], fragile: [171]))
+  expect tab.texts(css(".flagged span")) == List.filled(2, "At a fragile spot, 1.0 mm deep")
+  expect tab.texts(css(".flagged .tag")) == ["B1", "B2"]
+  expect tab.texts(css(".flag.is-fragile")) == ["B1", "B2"]
+  expect tab.count(css(".undercut-line.is-fragile")) == 2
+}
+
+test "every flag of every piece is listed and drawn, when the whole fossil is fragile" {
+  var design = specimen_with(:vertebra, [5, 70, 190])
+  design.fragile.fill(true)
+  counts = Plan.for_design(design).releases.map(release => release.flagged.size)
+  expect counts[0] > 0 and counts[1] > 3
+  names = List.filled_by(counts[0], index => "A{index + 1}")
+    + List.filled_by(counts[1], index => "B{index + 1}")
+
+  tab = open_with(design)
+  expect tab.texts(css(".flagged .tag.is-fragile")) == names
+  expect tab.texts(css(".flag.is-fragile")) == names
+  expect tab.count(css(".undercut-line.is-fragile")) == names.size
+}
+
 test "a fragile undercut is flagged even when there's no order" {
   tab = open_with(design_of(pocketed(), [25, 15], fragile: [57]))
   expect verdict(tab) == "Shell A won’t come off"
@@ -117,12 +149,7 @@ test "a line that cuts through the fossil is named, and there's no order" {
 }
 
 test "it's the deepest of the shallow undercuts that's given" {
-  two_pockets = outline_of([
-    (0, 0), (40, 0), (40, 14), (38, 14), (38, 11), (30, 11), (30, 16), (40, 16), (40, 30), (0, 30),
-    (0, 16), (10, 16), (10, 13), (2, 13), (2, 14), (0, 14),
-  ])
-
-  tab = open_with(design_of(two_pockets, [25, 116, 15]))
+  tab = open_with(design_of(two_pockets(), [25, 116, 15]))
   expect tab.texts(css(".mild")) == ["The rubber flexes out of 4 shallow ones, up to 3.0 mm deep."]
 }
 

@@ -12,6 +12,8 @@ test "the verdict names the worst thing that's wrong" {
     design_of(brick(), [25, 35, 15]),
     design_of(slotted(), [135, 30, 50, 125]),
     design_of(slotted(), [42, 130, 38]),
+    design_of(pocketed(), [62, 128, 15]),
+    design_of(pocketed(), [100, 15, 62]),
   ]
 
   expect designs.map(design => verdict(Plan.for_design(design)).headline) == [
@@ -21,7 +23,14 @@ test "the verdict names the worst thing that's wrong" {
     "Shell B won’t come off",
     "Piece B has no room for a shell",
     "The opening is sealed over",
+    "Right lip of the opening cuts through the fossil",
+    "Left lip of the opening cuts through the fossil",
   ]
+}
+
+test "a mold whose shapes overlap is said to" {
+  plan = Plan { ..Plan.for_design(design_of(brick(), [25, 80, 15])), flaw: :overlapping }
+  expect verdict(plan).headline == "The mold runs into itself"
 }
 
 expect [0.001, 4.0, 4.01].map(mm => depth(mm)) == ["0.1 mm", "4.0 mm", "4.1 mm"]
