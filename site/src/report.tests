@@ -3,7 +3,7 @@ import ./design { Design }
 import ./exact
 import ./fixtures { open_with, transform_of, verdict }
 import ./plan { Plan }
-import ./samples { specimen_with }
+import ./samples { specimen_with, under_ledge }
 import ./shapes { brick, design_of, notched, pocketed, slotted, two_pockets }
 import ./sliding { Direction }
 import ./specimens { Specimen }
@@ -82,6 +82,14 @@ test "undercuts that the rubber flexes out of are counted and drawn, but not fla
   tab = open_with(design_of(pocketed(), [25, 128, 15]))
   expect tab.texts(css(".mild")) == ["The rubber flexes out of 2 shallow ones, up to 4.0 mm deep."]
   expect tab.count(css(".undercut-line.is-flexes")) == 2 and tab.count(css(".flag")) == 0
+}
+
+// Rubber A has to go 8 cos 10° - 7 sin 10° = 6.7 mm sideways to pass the ledge, and gives 4.6.
+test "an undercut isn't made shallower by a dividing line that runs through it" {
+  tab = open_with(under_ledge())
+  expect verdict(tab) == "The shell comes off, but the rubber is caught"
+  expect tab.texts(css(".flagged .tag")) == ["A1"]
+  expect tab.texts(css(".flagged span")) == ["Too deep for this rubber, 6.9 mm deep"]
 }
 
 test "a fragile undercut is flagged in the list and on the drawing" {

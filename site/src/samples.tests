@@ -4,7 +4,7 @@ import ./design { Design }
 import ./division { Division }
 import ./outline { Outline }
 import ./settings { Settings, Stiffness }
-import ./shapes { divided, ragged }
+import ./shapes { design_of, divided, outline_of, ragged }
 import ./specimens { Specimen }
 import ./starts
 
@@ -56,4 +56,17 @@ fn any_division(edit rng: Rng, fossil: Outline) -> Division {
   share = covered / max(1, dividers)
   offsets = List.filled_by(dividers, index => index * share + 1 + rng.below(share - 1))
   divided(fossil, ([0] + offsets + [covered]).map(offset => start + offset))
+}
+
+// A notch whose left wall has a ledge at its top, which juts out by 8 mm and is left bare in the
+// opening. Piece A is on that wall from 7 to 30 mm below the ledge, and its shell has to go at 10°.
+pub fn under_ledge() -> Design {
+  fossil = outline_of([
+    (0, 0), (13, 0), (13, 3), (5, 3), (5, 54), (20, 54), (31, -3), (37, -3), (37, 59), (0, 59),
+  ])
+
+  Design {
+    ..design_of(fossil, [31, 54, 86, 151, 248, 302]),
+    settings: Settings { rubber_mm: 7, shell_mm: 5 },
+  }
 }
