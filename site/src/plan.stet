@@ -5,7 +5,7 @@ import ./exact { Edge }
 import ./mold { Flaw, Layers, Mold, Piece }
 import ./pulls
 import ./removal { Body, Step, are_safe, is_taken }
-import ./sliding { Direction }
+import ./sliding { Direction, is_clear }
 import ./undercuts { Undercut, endangers, spares }
 
 // A shell that's `locked` is hooked on the rubber. One that's `wedged` would clear the rubber, but
@@ -52,6 +52,22 @@ pub spec fn flags_all_danger(design: Design, piece: Int, release: Release) -> Bo
 pub spec fn never_drags_unflagged(design: Design, piece: Piece, release: Release) -> Bool {
   spares(exact.edges(piece.rubber), exact.edges(design.fossil.points), design.fragile, release.pull)
     or any finding in release.flagged { finding.severity == :fragile }
+}
+
+pub spec fn has_finding(release: Release, stretch: Int) -> Bool {
+  (any finding in release.flagged { finding.stretches.has(stretch) })
+    or any finding in release.mild { finding.stretches.has(stretch) }
+}
+
+// Each stretch that the rubber runs into is part of an undercut, whoever's stretch it is, and so is
+// measured. If the stretch is fragile, then that very undercut is flagged.
+pub spec fn shows_every_catch(design: Design, piece: Piece, release: Release) -> Bool {
+  fossil = exact.edges(design.fossil.points)
+  every wall in 0..fossil.size {
+    is_clear(exact.edges(piece.rubber), [fossil[wall]], release.pull)
+      or (has_finding(release, wall)
+        and if design.fragile[wall] { has_fragile_flag(release, wall) })
+  }
 }
 
 pub spec fn is_sorted_out(release: Release, give: F64) -> Bool {
@@ -114,6 +130,10 @@ pub fn Plan.for_design(design: Design) -> Plan {
     never_drags_unflagged(design, result.mold.pieces[piece], result.releases[piece])
   }
 
+  claim every piece in 0..count {
+    shows_every_catch(design, result.mold.pieces[piece], result.releases[piece])
+  }
+
   // No finding that the rubber flexes out of is flagged, and no other goes unflagged.
   claim every release in result.releases { is_sorted_out(release, design.settings.give_mm()) }
 
@@ -168,6 +188,7 @@ fn bodies(design: Design, mold: Mold) -> List<Body> {
 fn stuck_release(design: Design, mold: Mold, piece: Int, shells: [Body], stuck: [Int]) -> Release {
   claim result.fate != :free and flags_all_danger(design, piece, result)
   claim never_drags_unflagged(design, mold.pieces[piece], result)
+  claim shows_every_catch(design, mold.pieces[piece], result)
   claim is_sorted_out(result, design.settings.give_mm())
 
   (shell, core) = (shells[piece], mold.core(design.fossil))
@@ -191,6 +212,7 @@ fn release(
 ) -> Release {
   claim result.pull == pull and result.fate == fate and flags_all_danger(design, piece, result)
   claim never_drags_unflagged(design, mold.pieces[piece], result)
+  claim shows_every_catch(design, mold.pieces[piece], result)
   claim is_sorted_out(result, design.settings.give_mm())
 
   fossil = exact.edges(design.fossil.points)

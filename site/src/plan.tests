@@ -1,7 +1,8 @@
 import ./overlap { overlaps }
-import ./samples { any_design, specimen_with }
+import ./samples { any_design, any_ledge, specimen_with }
 import ./settings { Stiffness }
 import ./shapes { Radius, brick, design_of, distance_to_ring, pocketed, ragged, slotted, star }
+import ./sidestep
 import ./vec { Vec }
 
 test "a brick's two halves come off to the sides" {
@@ -53,6 +54,21 @@ test "a fragile spot is flagged when only the cut side of the rubber would drag 
   expect plan.order is not none
   [finding] = plan.releases[0].flagged.filter(it => it.severity == :fragile) else panic("not one")
   expect finding.stretches.all(it => design.fragile[it] and design.division.owner(it) == :opening)
+}
+
+fn expect_full_depths(design: Design) {
+  plan = Plan.for_design(design)
+  for step in plan.order else [] {
+    (rubber, release) = (plan.mold.pieces[step.piece].rubber, plan.releases[step.piece])
+    deepest = (release.flagged + release.mild).map(finding => finding.depth).max() else 0.0
+    expect deepest > sidestep.widest(rubber, design.fossil.path(), step.pull().unit()) - 0.01
+  }
+}
+
+test "no rubber has to give more than its deepest undercut says" (seed: u32) {
+  set_time_limit(120s)
+  expect_full_depths(any_design(seed))
+  expect_full_depths(any_ledge(seed))
 }
 
 type Shift = Int where 0 <= it <= 12

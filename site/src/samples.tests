@@ -4,7 +4,7 @@ import ./design { Design }
 import ./division { Division }
 import ./outline { Outline }
 import ./settings { Settings, Stiffness }
-import ./shapes { design_of, divided, outline_of, ragged }
+import ./shapes { at, design_of, divided, outline_of, ragged }
 import ./specimens { Specimen }
 import ./starts
 
@@ -68,5 +68,25 @@ pub fn under_ledge() -> Design {
   Design {
     ..design_of(fossil, [31, 54, 86, 151, 248, 302]),
     settings: Settings { rubber_mm: 7, shell_mm: 5 },
+  }
+}
+
+// Notches of that kind, of any slope and with lines anywhere down them. Few other molds that come
+// off have rubber under an overhang that isn't its own.
+pub fn any_ledge(seed: u32) -> Design {
+  var rng = random.new(seed)
+  (jut, floor) = (F64(7 + rng.below(7)), F64(14 + rng.below(10)))
+  (rim, top) = (floor + F64(5 + rng.below(20)), -F64(rng.below(30)))
+  fossil = outline_of([
+    (0, 0), (jut, 0), (jut, 3), (5, 3), (5, 50), (floor, 50), (rim, top), (rim + 6.0, top),
+    (rim + 6.0, 55), (0, 55),
+  ])
+
+  lip = fossil.nearest_point(at(5, 3)) + rng.below(10)
+  first = lip + 2 + rng.below(25)
+  rest = [at(rim + 3.0, top), at(5, 55), at(0, 10)].map(place => fossil.nearest_point(place))
+  Design {
+    ..design_of(fossil, [lip, first, first + 2 + rng.below(50)] + rest),
+    settings: Settings { rubber_mm: 2 + rng.below(8), shell_mm: 5 },
   }
 }
