@@ -53,7 +53,9 @@ test "a fragile spot is flagged when only the cut side of the rubber would drag 
   plan = Plan.for_design(design)
   expect plan.order is not none
   [finding] = plan.releases[0].flagged.filter(it => it.severity == :fragile) else panic("not one")
-  expect finding.stretches.all(it => design.fragile[it] and design.division.owner(it) == :opening)
+  spine = finding.stretches.filter(it => design.fragile[it])
+  expect spine == List.filled_by(9, step => 33 + step)
+  expect spine.all(it => design.division.owner(it) == :opening)
 }
 
 fn expect_full_depths(design: Design) {

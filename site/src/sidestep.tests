@@ -3,7 +3,8 @@
 import ./exact { Point }
 import ./vec { Vec }
 
-// The farthest that any bit of the rubber has to go sideways to pass the overhang that it runs into.
+// The farthest that any bit of the rubber has to go sideways to pass the overhang that it runs
+// into.
 pub fn widest(rubber: [Point], fossil: [Vec], pull: Vec) -> F64 {
   bits = exact.edges(rubber).flat_map(edge => {
     [0.01, 0.5, 0.99].map(share => edge.from.mm().toward(edge.to.mm(), share))
@@ -33,4 +34,7 @@ fn sidestep(bit: Vec, fossil: [Vec], pull: Vec) -> F64 {
 
 fn corner(ring: [Vec], index: Int) -> Vec { ring[index.floor_mod(ring.size)] }
 fn side(ring: [Vec], index: Int) -> Vec { corner(ring, index + 1) - corner(ring, index) }
-fn is_in_the_way(ring: [Vec], index: Int, pull: Vec) -> Bool { side(ring, index).cross(pull) > 1e-9 }
+
+fn is_in_the_way(ring: [Vec], index: Int, pull: Vec) -> Bool {
+  side(ring, index).cross(pull) > 1e-9
+}

@@ -31,10 +31,6 @@ pub proof fn dragging_endangers(fossil: [Edge], fragile: [Bool], stretch: Int, p
   prove snags(fossil, stretch, stretch, pull)
 }
 
-pub spec fn is_flagged(stretch: Int, undercuts: [Undercut]) -> Bool {
-  any undercut in undercuts { undercut.is_fragile and undercut.stretches.has(stretch) }
-}
-
 // No part of the rubber, drawn along the pull, runs into a fragile stretch.
 pub spec fn spares(rubber: [Edge], fossil: [Edge], fragile: [Bool], pull: Direction) -> Bool {
   every wall in 0..fossil.size {
@@ -42,8 +38,21 @@ pub spec fn spares(rubber: [Edge], fossil: [Edge], fragile: [Bool], pull: Direct
   }
 }
 
-pub spec fn has_fragile(undercuts: [Undercut]) -> Bool {
-  any undercut in undercuts { undercut.is_fragile }
+// The stretch is part of an undercut, which is a fragile one if the stretch is.
+pub fn is_shown(stretch: Int, is_fragile: Bool, undercuts: [Undercut]) -> Bool {
+  undercuts.any(it => it.stretches.has(stretch) and (it.is_fragile or not is_fragile))
+}
+
+pub spec fn shows_all_struck(
+  fossil: [Edge],
+  fragile: [Bool],
+  rubber: [Edge],
+  pull: Direction,
+  undercuts: [Undercut],
+) -> Bool {
+  every wall in 0..fossil.size {
+    is_clear(rubber, [fossil[wall]], pull) or is_shown(wall, fragile[wall], undercuts)
+  }
 }
 
 // `covered` has the stretches of one piece, in order, and `rubber` has all the edges of its rubber.
@@ -56,43 +65,51 @@ pub fn find(
 ) -> List<Undercut> {
   require fragile.size == fossil.size and covered.all(stretch => 0 <= stretch < fossil.size)
   claim every stretch in covered {
-    if endangers(fossil, fragile, stretch, pull) { is_flagged(stretch, result) }
+    if endangers(fossil, fragile, stretch, pull) { is_shown(stretch, true, result) }
   }
 
-  claim has_fragile(result) or spares(rubber, fossil, fragile, pull)
+  claim shows_all_struck(fossil, fragile, rubber, pull, result)
 
   var found = List<Undercut>(), is_in_undercut = false
-
-  // The fragile stretches that no flag has accounted for.
-  var unflagged: List<Bool> = fragile
-  for stretch in covered {
-    invariant unflagged.size == fragile.size and (has_fragile(found) or unflagged == fragile)
+  for done, stretch in covered {
+    invariant every earlier in covered[..done] {
+      if endangers(fossil, fragile, earlier, pull) { is_shown(earlier, true, found) }
+    }
 
     walls = walls_over(fossil, stretch, pull)
     if not walls.is_empty() {
       is_fragile = fragile[stretch] or walls.any(wall => fragile[wall])
       add_stretch(edit found, stretch, is_fragile, is_in_undercut)
-      if is_fragile {
-        for wall in walls { unflagged[wall] = false }
-      }
     }
 
     is_in_undercut = not walls.is_empty()
   }
 
-  found + find_swept(fossil, unflagged, rubber, pull)
+  // The piece's stretches may be only part of what lies under an overhang, or its cut side may be
+  // all that's in the way. So an overhang that isn't all the piece's own is an undercut too.
+  found + overhangs(fossil, fragile, rubber, pull).filter(overhang => {
+    not overhang.stretches.all(wall => is_shown(wall, fragile[wall], found))
+  })
 }
 
-// Rubber that fills a hollow can run into a fragile wall with its cut side, though none of the
-// rubber that lies on the fossil does. Then it's the wall itself that's flagged.
-fn find_swept(fossil: [Edge], fragile: [Bool], rubber: [Edge], pull: Direction) -> List<Undercut> {
+// Each run of stretches that some edge of the rubber would run into.
+fn overhangs(fossil: [Edge], fragile: [Bool], rubber: [Edge], pull: Direction) -> List<Undercut> {
   proved require fragile.size == fossil.size
-  claim has_fragile(result) or spares(rubber, fossil, fragile, pull)
+  claim shows_all_struck(fossil, fragile, rubber, pull, result)
 
+  // Starting clear of them keeps a run whole where it passes the outline's first point.
+  start = fossil.find_where(wall => not opposes(wall, pull)) else 0
   var found = List<Undercut>(), is_in_undercut = false
-  for index, wall in fossil {
-    is_struck = fragile[index] and opposes(wall, pull) and not slides_clear(rubber, [wall], pull)
-    if is_struck { add_stretch(edit found, index, true, is_in_undercut) }
+  for step in 0..fossil.size {
+    invariant every wall in 0..fossil.size {
+      if start <= wall < start + step or wall < start + step - fossil.size {
+        is_clear(rubber, [fossil[wall]], pull) or is_shown(wall, fragile[wall], found)
+      }
+    }
+
+    wall = if start + step < fossil.size { start + step } else { start + step - fossil.size }
+    is_struck = opposes(fossil[wall], pull) and not slides_clear(rubber, [fossil[wall]], pull)
+    if is_struck { add_stretch(edit found, wall, fragile[wall], is_in_undercut) }
     is_in_undercut = is_struck
   }
 
@@ -116,9 +133,11 @@ fn walls_over(fossil: [Edge], stretch: Int, pull: Direction) -> List<Int> {
 
 // Adds the stretch to the last undercut if it `continues` that, and otherwise starts another.
 fn add_stretch(edit found: List<Undercut>, stretch: Int, is_fragile: Bool, continues: Bool) {
-  claim if is_fragile { is_flagged(stretch, found) }
+  claim is_shown(stretch, is_fragile, found)
   claim every other: Int {
-    if is_flagged(other, old found) { is_flagged(other, found) }
+    every as_fragile: Bool {
+      if is_shown(other, as_fragile, old found) { is_shown(other, as_fragile, found) }
+    }
   }
 
   if not continues or found.is_empty() { found.push(Undercut { stretches: [], is_fragile }) }

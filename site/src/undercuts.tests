@@ -44,9 +44,17 @@ test "rubber that leans under a fragile overhang flags it" {
   expect find(fossil, fragile, covered, rubber, Direction { x: 1, y: 0 }) == []
 }
 
-test "an overhang isn't flagged a second time for the rubber that's in its shadow" {
+test "an overhang is an undercut once, whether or not it's the piece's own" {
   (fossil, covered) = (gallows(), [30, 31, 32])
   rubber = exact.edges(ring([(12, 5), (15, 5), (15, 10), (12, 10)]))
   fragile = List.filled_by(fossil.size, stretch => 17 <= stretch <= 20)
-  expect find(fossil, fragile, covered, rubber, up).map(it => it.stretches) == [[30, 31]]
+  expect find(fossil, fragile, covered, rubber, up).map(it => it.stretches) == [[30, 31], [17, 18]]
+  expect find(fossil, fragile, [17, 18], rubber, up).map(it => it.stretches) == [[17, 18]]
+}
+
+test "an overhang is measured whole where it passes the outline's first point" {
+  fossil = gallows()[19..] + gallows()[..19]
+  rubber = exact.edges(ring([(10, 5), (15, 5), (15, 10), (10, 10)]))
+  found = find(fossil, List.filled(fossil.size, false), [], rubber, up)
+  expect found.map(it => it.depth(fossil, up)) == [4.0]
 }
