@@ -1,6 +1,6 @@
 import test_tabs { BrowserTab, css, open_tab, wait }
 import ./fixtures { open_with, transform_of }
-import ./shapes { brick, design_of, notched }
+import ./shapes { brick, design_of, notched, slotted }
 
 with test_tabs
 
@@ -60,4 +60,15 @@ test "a piece that's keyed into a notch stays put until the two that hold it hav
   expect place_of(tab, ".shell-group.tint-1") == "translate(0 0)"
   tab.type("How far apart", "29")
   expect tab.is_visible("Shell B slides clear")
+}
+
+// The line runs from halfway up the slot's right wall to the middle of its mouth, so rubber C lies
+// over 3 mm of rubber B. Both go straight up, and each of the eight moves takes an eighth.
+test "rubber that's tucked under its neighbor stays put until that has gone" {
+  tab = open_with(design_of(slotted(), [135, 175, 50, 85, 125]))
+  tab.type("How far apart", "74")
+  expect tab.is_visible("Rubber C peels away")
+  expect place_of(tab, ".rubber-group.tint-1") == "translate(0 0)"
+  tab.type("How far apart", "86")
+  expect tab.is_visible("Rubber B peels away")
 }

@@ -92,6 +92,18 @@ test "an undercut isn't made shallower by a dividing line that runs through it" 
   expect tab.texts(css(".flagged span")) == ["Too deep for this rubber, 6.9 mm deep"]
 }
 
+// Inside the claw's curve, rubber F and rubber G are each in the other's way. This rubber gives
+// 1.5.
+test "two pieces of rubber that lock together aren't said to come off" {
+  lines = [2, 11, 50, 70, 80, 112, 130, 164, 182]
+  var design = specimen_with(:claw, lines, rubber_mm: 23, shell_mm: 14)
+  design.settings.stiffness = :firm
+  design.fragile.fill(false)
+  tab = open_with(design)
+  expect verdict(tab) == "The shell comes off, but the rubber is caught"
+  expect not tab.is_visible("None. Each piece of rubber lifts straight off.")
+}
+
 test "a fragile undercut is flagged in the list and on the drawing" {
   tab = open_with(design_of(pocketed(), [25, 128, 15], fragile: [69]))
   expect tab.texts(css(".flagged span")) == ["At a fragile spot, 4.0 mm deep"]
