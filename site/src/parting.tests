@@ -1,4 +1,8 @@
+import ./exact
+import ./samples { any_design }
 import ./shapes { at, brick, design_of, slotted }
+import ./sidestep
+import ./words
 
 test "the shells come off one at a time, and then the rubber" {
   parting = Parting(Plan.for_design(design_of(brick(), [25, 80, 15])))
@@ -16,3 +20,28 @@ test "a stuck shell never moves, and nor does any rubber" {
 }
 
 expect Parting(Plan.for_design(design_of(slotted(), [42, 130, 38]))).move_at(1.0) is none
+
+// Most random molds have no order, so each seed tries several.
+test "in a mold that comes off, no rubber is held by other rubber deeper than it gives" (
+  seed: u32,
+) {
+  set_time_limit(120s)
+  for step in 0..4 {
+    design = any_design(seed *% 4 +% u32(step))
+    plan = Plan.for_design(design)
+    if words.verdict(plan).tone != :success { continue }
+    (parting, pieces) = (Parting(plan), plan.mold.pieces)
+    var on = List.filled_by(pieces.size, piece => piece)
+    for move in parting.moves {
+      :rubber(piece) = move else continue
+      on.retain(other => other != piece)
+      for other in on {
+        standing = exact.in_mm(pieces[other].rubber)
+        depth = sidestep.widest(pieces[piece].rubber, standing, parting.pulls[piece])
+        expect depth <= design.settings.give_mm()
+      }
+    }
+
+    expect on.is_empty()
+  }
+}

@@ -5,31 +5,31 @@ import ./vec { Vec }
 
 // The farthest that any bit of the rubber has to go sideways to pass the overhang that it runs
 // into.
-pub fn widest(rubber: [Point], fossil: [Vec], pull: Vec) -> F64 {
+pub fn widest(rubber: [Point], standing: [Vec], pull: Vec) -> F64 {
   bits = exact.edges(rubber).flat_map(edge => {
     [0.01, 0.5, 0.99].map(share => edge.from.mm().toward(edge.to.mm(), share))
   })
 
-  bits.map(bit => sidestep(bit, fossil, pull)).max() else 0.0
+  bits.map(bit => sidestep(bit, standing, pull)).max() else 0.0
 }
 
-fn sidestep(bit: Vec, fossil: [Vec], pull: Vec) -> F64 {
+fn sidestep(bit: Vec, standing: [Vec], pull: Vec) -> F64 {
   var nearest: (F64, Int)? = none
-  for wall in 0..fossil.size {
-    if not is_in_the_way(fossil, wall, pull) { continue }
-    (from, to) = (corner(fossil, wall), corner(fossil, wall + 1))
+  for wall in 0..standing.size {
+    if not is_in_the_way(standing, wall, pull) { continue }
+    (from, to) = (corner(standing, wall), corner(standing, wall + 1))
     share = vec.crossing(bit - pull * 0.002, bit + pull * 3000.0, from, to) else continue
     if share < (nearest?.0 else 2.0) { nearest = (share, wall) }
   }
 
   (_, struck) = nearest else return 0.0
   var first = struck, last = struck + 1
-  while is_in_the_way(fossil, first - 1, pull) { first -= 1 }
-  while is_in_the_way(fossil, last, pull) { last += 1 }
+  while is_in_the_way(standing, first - 1, pull) { first -= 1 }
+  while is_in_the_way(standing, last, pull) { last += 1 }
 
   // An overhang can only be passed at an end that sticks out.
-  tips = [first, last].filter(end => side(fossil, end - 1).cross(side(fossil, end)) > 0.0)
-  tips.map(tip => (corner(fossil, tip) - bit).cross(pull).abs()).min() else 0.0
+  tips = [first, last].filter(end => side(standing, end - 1).cross(side(standing, end)) > 0.0)
+  tips.map(tip => (corner(standing, tip) - bit).cross(pull).abs()).min() else 0.0
 }
 
 fn corner(ring: [Vec], index: Int) -> Vec { ring[index.floor_mod(ring.size)] }
