@@ -54,6 +54,16 @@ view Rubber(piece: Int) {
         />
       </g>
     }
+
+    if bench.plan.peels.first_where(it => it.piece == piece) is some(peel)
+        and peel.hold is some(hold) {
+      <g
+        class="hold {if peel.is_caught(bench.plan.give) { "is-too_deep" } else { "is-flexes" }}"
+        clip-path="url(#inside-rubber-{piece})"
+      >
+        <path class="catch" d={svg.strokes(hold.catches)}/>
+      </g>
+    }
   </g>
 }
 

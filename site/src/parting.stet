@@ -15,7 +15,7 @@ pub data Parting { moves: List<Move>, pulls: List<Vec>, size: F64 }
 pub fn Parting.new(plan: Plan) -> Parting {
   var moves = plan.freed.map(step => Move.shell(step.piece))
   moves += plan.stuck_pieces().map(piece => Move.ghost(piece))
-  if plan.order is some(steps) { moves += steps.map(step => Move.rubber(step.piece)) }
+  moves += plan.peels.map(peel => Move.rubber(peel.piece))
   Parting {
     moves: if plan.flaw is none { moves } else { [] },
     pulls: plan.releases.map(release => release.pull.unit()),

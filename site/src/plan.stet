@@ -3,6 +3,7 @@
 import ./design { Design }
 import ./exact { Edge }
 import ./mold { Flaw, Layers, Mold, Piece }
+import ./peeling { Peel, Skin, are_true_to, is_peeled }
 import ./pulls
 import ./removal { Body, Step, are_safe, is_taken }
 import ./sliding { Direction, is_clear }
@@ -31,6 +32,8 @@ pub data Plan {
   releases: List<Release>,
   freed: List<Step>,  // The shells that can be taken off, which may not be all of them.
   order: List<Step>?,
+  peels: List<Peel>,  // The order for the rubber, which is empty if the shells have none.
+  give: F64,          // The deepest undercut or hold that the rubber flexes out of, in millimeters.
 }
 
 pub spec fn has_fragile_flag(release: Release, stretch: Int) -> Bool {
@@ -82,9 +85,12 @@ pub spec fn Plan.comes_off_unharmed(self, design: Design) -> Bool {
     and @mold.is_sound()
     and @mold.adds_up(design.fossil)
     and are_safe(@freed, bodies(design, @mold), @mold.core(design.fossil))
+    and are_true_to(@peels, skins(@mold, @releases))
+    and (every peel in @peels { not peel.is_caught(design.settings.give_mm()) })
     and every piece in 0..design.division.piece_count() {
       (release, rubber) = (@releases[piece], exact.edges(@mold.pieces[piece].rubber))
       is_taken(piece, @freed)
+        and is_peeled(piece, @peels)
         and release.flagged.is_empty()
         and spares(rubber, fossil, design.fragile, release.pull)
         and every stretch in design.division.stretches_of(:piece(piece)) {
@@ -112,6 +118,14 @@ pub fn Plan.for_design(design: Design) -> Plan {
   claim every piece in 0..count {
     (result.releases[piece].fate == :free) == is_taken(piece, result.freed)
   }
+
+  // With an order, every piece of rubber is peeled once, and clears the rest or is said to be held.
+  claim are_true_to(result.peels, skins(result.mold, result.releases))
+  claim if result.order is not none {
+    every piece in 0..count { is_peeled(piece, result.peels) }
+  }
+
+  claim identical(result.give, design.settings.give_mm())
 
   // Those claims are about edges, and only speak for solids if the shapes are sound and start
   // apart.
@@ -152,8 +166,15 @@ pub fn Plan.for_design(design: Design) -> Plan {
 
   flaw = mold.flaw(design.fossil)
   order: List<Step>? = if flaw is none and outcome.stuck.is_empty() { outcome.steps } else { none }
-  Plan { layers, mold, flaw, releases, freed: outcome.steps, order }
+  peels = if order is none { List<Peel>() } else { peeling.order(skins(mold, releases)) }
+  give = design.settings.give_mm()
+  Plan { layers, mold, flaw, releases, freed: outcome.steps, order, peels, give }
 }
+
+// Whether some rubber is held behind other rubber, more deeply than it gives.
+pub fn Plan.is_interlocked(self) -> Bool { @peels.any(peel => peel.is_caught(@give)) }
+
+pub fn Plan.is_rubber_caught(self) -> Bool { @count_flagged(:too_deep) > 0 or @is_interlocked() }
 
 pub fn Plan.stuck_pieces(self) -> List<Int> {
   List.filled_by(@releases.size, piece => piece).filter(piece => @releases[piece].fate != :free)
@@ -181,6 +202,21 @@ fn bodies(design: Design, mold: Mold) -> List<Body> {
   List.filled_by(mold.pieces.size, piece => Body {
     edges: exact.edges(mold.pieces[piece].shell),
     pulls: pulls.worth_trying(design, piece, mold.pieces[piece]),
+  })
+}
+
+// The pieces of rubber as they're drawn, each going the way that its shell went.
+fn skins(mold: Mold, releases: [Release]) -> List<Skin> {
+  require releases.size == mold.pieces.size
+  claim result.size == mold.pieces.size
+  claim every piece in 0..result.size {
+    result[piece].edges == exact.edges(mold.pieces[piece].rubber)
+      and result[piece].pull == releases[piece].pull
+  }
+
+  List.filled_by(releases.size, piece => Skin {
+    edges: exact.edges(mold.pieces[piece].rubber),
+    pull: releases[piece].pull,
   })
 }
 

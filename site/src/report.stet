@@ -52,7 +52,7 @@ view Order(steps: List<Step>) {
       </li>
     }
 
-    <li><span>"Peel each rubber piece the way its shell went"</span></li>
+    <li><span>{words.peeling(bench.plan)}</span></li>
   </ol>
   <p class="muted footnote bearings">
     "Degrees run clockwise from straight up, with the drawing as it lies under Mold. "
@@ -81,16 +81,18 @@ view NoOrder() {
 view Undercuts() {
   live mild = bench.plan.releases.flat_map(release => release.mild.map(finding => finding.depth))
   live has_flags = bench.plan.releases.any(release => not release.flagged.is_empty())
+  live has_holds = bench.plan.peels.any(peel => peel.hold is not none)
 
   <section>
     <h2>"Undercuts in the rubber"</h2>
     if @has_flags { <Flagged/> }
+    if @has_holds { <Holds/> }
     if @mild.max() is some(deepest) {
       <p class="muted mild">
         "The rubber flexes out of {@mild.size.with_noun("shallow one", "shallow ones")}, "
         "up to {words.depth(deepest)} deep."
       </p>
-    } else if not @has_flags {
+    } else if not (@has_flags or @has_holds) {
       <p class="muted">"None. Each piece of rubber lifts straight off."</p>
     }
   </section>
@@ -114,6 +116,25 @@ view Flagged() {
           </span>
         </li>
       }
+    }
+  </ul>
+}
+
+view Holds() {
+  <ul class="findings holds">
+    for peel in bench.plan.peels key peel.piece {
+      hold = peel.hold else continue
+      <li>
+        <Letter piece={peel.piece}/>
+        <span>
+          if peel.is_caught(bench.plan.give) {
+            <strong>"Caught behind rubber {words.letter(hold.by)}"</strong>
+          } else {
+            "Flexes past rubber {words.letter(hold.by)}"
+          }
+          ", {words.depth(hold.depth)} deep"
+        </span>
+      </li>
     }
   </ul>
 }

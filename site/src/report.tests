@@ -4,7 +4,7 @@ import ./exact
 import ./fixtures { open_with, transform_of, verdict }
 import ./plan { Plan }
 import ./samples { specimen_with, under_ledge }
-import ./shapes { brick, design_of, notched, pocketed, slotted, two_pockets }
+import ./shapes { brick, design_of, notched, outline_of, pocketed, slotted, two_pockets }
 import ./sliding { Direction }
 import ./specimens { Specimen }
 import ./starts
@@ -17,7 +17,7 @@ test "a brick's order is listed, and its arrows point the same ways" {
   expect tab.texts(css(".order li")) == [
     "Slide shell A toward 90°",
     "Slide shell B toward 270°",
-    "Peel each rubber piece the way its shell went",
+    "Peel the rubber in the order A, B, each the way its shell went",
   ]
   expect tab.attribute(css(".order li:nth-child(2) path"), "transform") == "rotate(180)"
   expect tab.attribute(css(".piece-label.tint-0 .pull"), "transform") == "rotate(0)"
@@ -102,6 +102,26 @@ test "two pieces of rubber that lock together aren't said to come off" {
   tab = open_with(design)
   expect verdict(tab) == "The shell comes off, but the rubber is caught"
   expect not tab.is_visible("None. Each piece of rubber lifts straight off.")
+  expect tab.texts(css(".holds .letter")) == ["G"]
+  expect tab.texts(css(".holds span")) == ["Caught behind rubber F, 5.7 mm deep"]
+  expect tab.count(css(".tint-6 .hold.is-too_deep")) == 1 and tab.count(css(".hold")) == 1
+}
+
+test "rubber that flexes past its neighbor is listed, and the mold comes off" {
+  cup = outline_of([(0, 0), (10, 0), (10, 30), (40, 30), (40, 0), (50, 0), (50, 40), (0, 40)])
+  var design = design_of(cup, [180, 5, 20, 65, 105, 170])
+  (design.settings.rubber_mm, design.settings.shell_mm) = (8, 5)
+  tab = open_with(design)
+  expect verdict(tab) == "This mold comes off"
+  expect tab.texts(css(".holds span")) == ["Flexes past rubber C, 0.6 mm deep"]
+  expect tab.count(css(".tint-3 .hold.is-flexes")) == 1
+}
+
+test "rubber that's tucked under its neighbor is listed after it, and then lifts straight off" {
+  tab = open_with(design_of(slotted(), [135, 175, 50, 85, 125]))
+  expect tab.texts(css(".order .letter")) == ["A", "B", "C", "D"]
+  expect tab.is_visible("Peel the rubber in the order A, C, B, D, each the way its shell went")
+  expect tab.is_visible("None. Each piece of rubber lifts straight off.")
 }
 
 test "a fragile undercut is flagged in the list and on the drawing" {

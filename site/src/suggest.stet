@@ -35,7 +35,7 @@ pub fn working_layout(design: Design) -> Division? {
     if plan.order is none { continue }
     if working is none { working = division }
     if plan.count_flagged(:fragile) > 0 { continue }
-    if plan.count_flagged(:too_deep) == 0 { return division }
+    if not plan.is_rubber_caught() { return division }
     if sparing is none { sparing = division }
   }
 

@@ -55,7 +55,7 @@ pub data Verdict { tone: Tone, headline: Text, advice: Text }
 
 pub fn verdict(plan: Plan) -> Verdict {
   spec has_order = plan.flaw is none and plan.order is not none
-  spec is_flagged = plan.flags(:fragile) or plan.flags(:too_deep)
+  spec is_flagged = plan.flags(:fragile) or plan.flags(:too_deep) or plan.is_interlocked()
   claim (result.tone == :success) == (has_order and not is_flagged)
   claim (result.tone == :danger) == not has_order
   claim (result.headline == "This mold comes off") == (result.tone == :success)
@@ -122,7 +122,7 @@ fn rubber_verdict(plan: Plan) -> Verdict {
     }
   }
 
-  if plan.count_flagged(:too_deep) > 0 {
+  if plan.is_rubber_caught() {
     return Verdict {
       tone: :warning,
       headline: "The shell comes off, but the rubber is caught",
@@ -139,6 +139,12 @@ fn rubber_verdict(plan: Plan) -> Verdict {
 
 fn danger(headline: Str, advice: Str) -> Verdict { Verdict { tone: :danger, headline, advice } }
 
+pub fn peeling(plan: Plan) -> Text {
+  if plan.peels.size == 1 { return "Peel the rubber the way its shell went" }
+  letters = plan.peels.map(peel => letter(peel.piece))
+  "Peel the rubber in the order {letters.join(", ")}, each the way its shell went"
+}
+
 pub fn caption(move: Move?) -> Text {
   match move {
     none => "The mold is closed"
@@ -152,7 +158,7 @@ pub fn layout_found(plan: Plan) -> Text {
   pieces = plan.releases.size.with_noun("piece", "pieces")
   if plan.count_flagged(:fragile) > 0 {
     "Found a layout of {pieces} that comes off, but none that spares every fragile spot."
-  } else if plan.count_flagged(:too_deep) > 0 {
+  } else if plan.is_rubber_caught() {
     "Found a layout of {pieces} that comes off, but none that frees all of this rubber."
   } else {
     "Found a layout of {pieces}."

@@ -32,7 +32,7 @@
 .order li, .findings li { display: flex; align-items: center; gap: 0.55rem; margin: 0; }
 
 .order li { counter-increment: step; }
-.order li::before { content: counter(step); width: 0.9rem; color: var(--muted-foreground); }
+.order li::before { content: counter(step); flex: none; width: 0.9rem; color: var(--muted-foreground); }
 .order svg { width: 1.3rem; margin-left: auto; fill: none; stroke: currentColor; stroke-width: 2; }
 
 .letter {
