@@ -1,5 +1,6 @@
 import test_tabs { css, open_tab }
 import ./fixtures { open_with, saved_design, verdict }
+import ./samples { any_design }
 import ./shapes { brick, design_of, outline_of, pocketed }
 
 with test_tabs
@@ -63,4 +64,15 @@ test "the advice on the first screen can be followed" {
   expect verdict(tab) == "The shell comes off, but the rubber pulls on a fragile spot"
   tab.click("Find a layout that works")
   expect verdict(tab) == "This mold comes off"
+}
+
+// On these ragged outlines, the search's own best leaves the rubber caught, or has no order.
+test "asking for a layout doesn't spoil or deny one that already comes off" {
+  for (seed, pieces) in [(10137, 5), (5663, 4)] {
+    tab = open_with(any_design(u32(seed)))
+    expect verdict(tab) == "This mold comes off"
+    tab.click("Find a layout that works")
+    expect verdict(tab) == "This mold comes off"
+    expect tab.is_visible("Found a layout of {pieces} pieces.")
+  }
 }
