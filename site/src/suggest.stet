@@ -27,6 +27,11 @@ pub fn lines_for(design: Design, count: PieceCount) -> Division? {
 pub fn working_layout(design: Design) -> Division? {
   claim if result is some(division) { has_order(design, division) }
 
+  // The harm that must never happen: asking for a layout leaves her worse off than her own did.
+  claim if Plan.for_design(design).order is not none {
+    result is some(division) and is_no_worse(design, division)
+  }
+
   costs = piece_costs(design)
   var sparing: Division? = none, working: Division? = none
   for count in 1..=most_pieces {
@@ -45,6 +50,12 @@ pub fn working_layout(design: Design) -> Division? {
 spec fn has_order(design: Design, division: Division) -> Bool {
   division.stretch_count == design.fossil.points.size
     and Plan.for_design(Design { ..design, division }).order is not none
+}
+
+spec fn is_no_worse(design: Design, division: Division) -> Bool {
+  (own, found) = (Plan.for_design(design), Plan.for_design(Design { ..design, division }))
+  own.flags(:fragile)
+    or (not found.flags(:fragile) and (own.is_rubber_caught() or not found.is_rubber_caught()))
 }
 
 // The outline's points that a line could be at, from one lip round to the other.
