@@ -22,8 +22,8 @@ pub fn lines_for(design: Design, count: PieceCount) -> Division? {
   cheapest_division(design, piece_costs(design), count)
 }
 
-// The fewest pieces that come off with nothing flagged. Failing that, it's the fewest that spare
-// every fragile spot, and failing that, the fewest that come off at all.
+// The search can miss a layout that someone has made by hand, so the design's own is kept if it's
+// the better one.
 pub fn working_layout(design: Design) -> Division? {
   claim if result is some(division) { has_order(design, division) }
 
@@ -31,6 +31,23 @@ pub fn working_layout(design: Design) -> Division? {
   claim if Plan.for_design(design).order is not none {
     result is some(division) and is_no_worse(design, division)
   }
+
+  (own, found) = (Plan.for_design(design), best_proposal(design))
+  if own.order is none { return found }
+  division = found else return design.division
+  proposed = Plan.for_design(Design { ..copy design, division })
+  if drawbacks(own) < drawbacks(proposed) { design.division } else { division }
+}
+
+// The gravest comes first.
+fn drawbacks(plan: Plan) -> (Bool, Bool, Int) {
+  (plan.count_flagged(:fragile) > 0, plan.is_rubber_caught(), plan.releases.size)
+}
+
+// The fewest pieces that come off with nothing flagged. Failing that, it's the fewest that spare
+// every fragile spot, and failing that, the fewest that come off at all.
+fn best_proposal(design: Design) -> Division? {
+  claim if result is some(division) { has_order(design, division) }
 
   costs = piece_costs(design)
   var sparing: Division? = none, working: Division? = none
