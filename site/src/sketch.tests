@@ -109,3 +109,15 @@ test "choosing a specimen puts the sketch away" {
   tab.click("Ammonite")
   expect tab.value("Name") == "Ammonite" and tab.count(css(".fossil")) == 1
 }
+
+test "a sketch that's half drawn is still there after a look at the mold, and after a reload" {
+  tab = blank_sheet()
+  click_corners(tab, [(-40, -20), (40, -20), (40, 20)])
+  drawn = tab.attribute(css(".sketch-line"), "d")
+  tab.click("Mold")
+  tab.click("Draw your own")
+  expect tab.count(css(".sketch-line")) == 1 and tab.attribute(css(".sketch-line"), "d") == drawn
+  tab.reload()
+  tab.click("Draw your own")
+  expect tab.count(css(".sketch-line")) == 1 and tab.attribute(css(".sketch-line"), "d") == drawn
+}
