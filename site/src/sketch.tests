@@ -1,4 +1,5 @@
 import codec
+import json
 import test_tabs { BrowserTab, css, role }
 import ./fixtures { open_with, point_to, saved_design, verdict }
 import ./shapes { at, brick, design_of }
@@ -120,4 +121,36 @@ test "a sketch that's half drawn is still there after a look at the mold, and af
   tab.reload()
   tab.click("Draw your own")
   expect tab.count(css(".sketch-line")) == 1 and tab.attribute(css(".sketch-line"), "d") == drawn
+}
+
+type Detour = other_step | specimen | file | reload | other_tab
+
+fn make_detour(tab: BrowserTab, detour: Detour) {
+  match detour {
+    :other_step => tab.click("Pour")
+    :specimen => {
+      tab.click("Specimens")
+      tab.click("Ammonite")
+    }
+    :file => tab.type(css(".top-bar input[type=file]"), "mold.json")
+    :reload => tab.reload()
+    :other_tab => tab.store(:local, "design", json.encode(design_of(brick(), [25, 15])))
+  }
+}
+
+test "no two things that she does on the way back to a sketch cost her a stroke" {
+  set_time_limit(120s)
+  tab = blank_sheet()
+  tab.add_file("mold.json", "application/json", json.encode(saved_design(tab)).bytes)
+  click_corners(tab, [(-40, -20), (40, -20), (40, 20)])
+  drawn = tab.attribute(css(".sketch-line"), "d")
+  for first in Detour.all {
+    for second in Detour.all {
+      make_detour(tab, first)
+      make_detour(tab, second)
+      if not tab.is_disabled("Draw your own") { tab.click("Draw your own") }
+      expect tab.count(css(".sketch-line")) == 1
+      expect tab.attribute(css(".sketch-line"), "d") == drawn
+    }
+  }
 }
