@@ -64,7 +64,7 @@ action print_plan() {
 pub fn close_help() { @shows_help = false }
 
 pub fn start_from(design: Design) {
-  sketch.abandon()
+  sketch.put_away()
   playback.close()
   bench.apply(design)
 }

@@ -96,14 +96,15 @@ pub fn lift(event: PointerEvent) {
 // Puts back whatever is held.
 pub fn cancel() {
   held = @gesture.take() else return
-  if held.grip == :pen { sketch.undo_stroke() } else { bench.discard() }
+  if held.grip == :pen { sketch.drop_stroke() } else { bench.discard() }
 }
 
-// If the design is replaced in the middle of a gesture, what was held is no longer there.
+// If the design is replaced in the middle of a gesture, what was held is no longer there. The pen
+// holds nothing of the design, and draws on.
 task let_go {
   restart on bench.replacements
 
-  @gesture = none
+  if @gesture?.grip != :pen { @gesture = none }
 }
 
 fn position(event: PointerEvent) -> Vec {

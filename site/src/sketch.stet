@@ -1,7 +1,11 @@
-// A new outline that's being drawn. The design isn't touched until the outline is finished.
+// A new outline that's being drawn. The design isn't touched until the outline is finished. Until
+// then, or until it's canceled, its strokes are saved in the browser.
+import json { Json }
+import storage
 import widgets/toasts
 import ./bench
 import ./camera { Camera }
+import ./exact { Point }
 import ./starts
 import ./tools
 import ./tracing { Flaw }
@@ -16,36 +20,50 @@ const shortest_step_mm = 1.0
 const farthest_mm = 240.0
 
 // A click is a stroke of one point. Each stroke is joined to the one before by a straight line.
-var strokes: List<List<Vec>>? = none
+data Unfinished { strokes: List<List<Point>> = [] }
+Unfinished is Json
+
+live store = storage.slot("sketch", Unfinished {})
+
+// The stroke that's being drawn, which is saved when the pen lifts.
+var stroke: List<Vec> = []
+var is_drawing = false
 pub var flaw: Flaw? = none
 
 // A picture to trace over, which isn't saved.
 pub var photo: File? = none
 
 // A sketch waits while another tab of the panel is open.
-pub live is_open = @strokes is not none and tools.tool == :outline
-pub live path = @strokes.map(all => all.flat_map(stroke => stroke)) else []
+pub live is_open = @is_drawing and tools.tool == :outline
+pub live path = @store.value.strokes.flat_map(points => exact.in_mm(points)) + @stroke
 
+// Opens the sheet, with whatever was left on it.
 pub fn begin() {
   tools.choose(:outline)
-  @strokes = []
+  @is_drawing = true
+}
+
+pub fn put_away() { @is_drawing = false }
+
+pub fn throw_away() {
+  put_away()
+  @store.set(Unfinished {})
+  @stroke = []
   @photo = none
   @flaw = none
 }
-
-pub fn abandon() { @strokes = none }
 
 pub fn set_photo(file: File?) { @photo = file }
 
 pub fn start_stroke(at: Vec) {
   @flaw = none
-  if edit @strokes is some(all) { all.push([within_reach(at)]) }
+  @stroke = [within_reach(at)]
 }
 
 pub fn extend_stroke(at: Vec) {
-  last = @path.last() else return
+  last = @stroke.last() else return
   if last.distance(at) < shortest_step_mm { return }
-  if edit @strokes is some(all) { all[all.size - 1].push(within_reach(at)) }
+  @stroke.push(within_reach(at))
 }
 
 fn within_reach(at: Vec) -> Vec {
@@ -53,13 +71,18 @@ fn within_reach(at: Vec) -> Vec {
 }
 
 pub fn end_stroke() {
-  if edit @strokes is some(all) and all.pop() is some(stroke) { all.push(tracing.smoothed(stroke)) }
-  if tracing.closed(@path, closing_mm) is some(ring) { adopt(ring) }
+  if @stroke.is_empty() { return }
+  points = tracing.smoothed(@stroke).map(at => Point.nearest(at))
+  @store.change(it => it.strokes.push(copy points))
+  @stroke = []
+  if @is_open and tracing.closed(@path, closing_mm) is some(ring) { adopt(ring) }
 }
+
+pub fn drop_stroke() { @stroke = [] }
 
 pub fn undo_stroke() {
   @flaw = none
-  if edit @strokes is some(all) { _ = all.pop() }
+  _ = @store.change(it => it.strokes.pop())
 }
 
 pub fn finish() { adopt(tracing.closed(@path, closing_mm) else @path) }
@@ -70,7 +93,7 @@ fn adopt(ring: [Vec]) {
     return
   }
 
-  @strokes = none
   bench.apply(starts.from_outline(fossil, bench.design.settings))
+  throw_away()
   toasts.show("Now give its real size, and mark any fragile spots.")
 }

@@ -64,6 +64,29 @@ test "a sketch waits while another tab of the panel is open, and Cancel drops it
   expect tab.count(css(".sketch-line")) == 1
   tab.click("Cancel")
   expect tab.count(css(".sketch-line")) == 0 and tab.is_disabled("Undo")
+  tab.click("Draw your own")
+  expect tab.count(css(".sketch-line")) == 0
+}
+
+test "the sheet is blank again once an outline is finished" {
+  tab = blank_sheet()
+  click_corners(tab, [(-40, -20), (40, -20), (0, 20), (-40, -20)])
+  tab.click("Draw your own")
+  expect saved_design(tab).fossil != brick() and tab.count(css(".sketch-line")) == 0
+}
+
+test "a stroke goes on when another tab changes the design, and adds to that tab's strokes" {
+  tab = blank_sheet()
+  point_to(tab, at(200, 0))
+  tab.pointer_down()
+  tab.store(:local, "design", json.encode(design_of(brick(), [25, 15])))
+  tab.store(:local, "sketch", `{"strokes":[[{"x":0,"y":0}]]}`)
+  point_to(tab, at(200, 200))
+  tab.pointer_up()
+  tab.reload()
+  tab.click("Draw your own")
+  tab.click("Close the outline")
+  expect saved_design(tab).fossil.bounds().extent().distance(at(40, 40)) < 1.0
 }
 
 test "Escape drops only the stroke that's being drawn" {

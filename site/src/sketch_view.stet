@@ -58,5 +58,5 @@ pub view SketchControls() {
   <button disabled={sketch.path.is_empty()} on.click={sketch.undo_stroke()}>
     "Take back the last stroke"
   </button>
-  <button class="ghost" on.click={sketch.abandon()}>"Cancel"</button>
+  <button class="ghost" on.click={sketch.throw_away()}>"Cancel"</button>
 }
