@@ -62,3 +62,10 @@ test "a name that's half entered is kept when a drag begins, and so is the drag"
   tab.pointer_up()
   expect saved_design(tab).name == "Rib" and saved_design(tab).fossil != brick()
 }
+
+test "a name that has just been typed is in the file that the shortcut downloads" {
+  tab = open_outline()
+  tab.type("Name", "Rib")
+  tab.press("ctrl+s")
+  expect tab.downloads().map(file => file.name) == ["Rib mold.json"]
+}
