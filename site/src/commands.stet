@@ -45,10 +45,24 @@ pub fn run(command: Command) {
     :undo if sketch.is_open => sketch.undo_stroke()
     :undo => bench.undo()
     :redo => bench.redo()
-    :download => Files.download(File([json.encode(bench.design)], file_name(bench.design.name)))
+    :download => download()
     :print => print_plan()
     :help => @shows_help = true
   }
+}
+
+// The shortcut works in the middle of typing, before the field has reported its change.
+action download() {
+  queue if running
+
+  for (id, has_focus) in Window.find(".controls input[id]", "id") {
+    if has_focus { Window.report_change(id) }
+  }
+
+  // The change is sent after one draw, and has been handled by the next.
+  await next_draw()
+  await next_draw()
+  Files.download(File([json.encode(bench.design)], file_name(bench.design.name)))
 }
 
 // The order's directions are those of the drawing when it's closed and not turned.

@@ -16,6 +16,7 @@ pub view OutlineControls() {
   <label>
     "Name"
     <input
+      id="name"
       maxlength="60"
       value={bench.design.name}
       on.change={bench.apply(Design { ..bench.design, name: value })}
@@ -23,11 +24,16 @@ pub view OutlineControls() {
   </label>
   <label>
     "Size of the section, in mm"
-    <input type="number" value={@span} on.change={resize(value)}/>
+    <input id="span" type="number" value={@span} on.change={resize(value)}/>
   </label>
   <label>
     "Length of the fossil, in mm"
-    <input type="number" value={bench.design.settings.length_mm} on.change={set_length(value)}/>
+    <input
+      id="length"
+      type="number"
+      value={bench.design.settings.length_mm}
+      on.change={set_length(value)}
+    />
   </label>
   <p class="hint">
     "The size is the section’s width or height, whichever is greater. "

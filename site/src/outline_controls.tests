@@ -74,13 +74,13 @@ test "a name that has just been typed is in the file that the shortcut downloads
 test "the shortcut and the button download the same file, whichever field she's in" {
   labels = open_outline().texts(css(".controls label"))
   expect labels.size >= 3
-  for label in labels {
+  for index, label in labels {
     tab = open_outline()
     tab.type(label, "75")
     tab.press("ctrl+s")
     expect tab.is_focused(label)
     tab.click("Download the design")
-    [by_shortcut, by_button] = tab.downloads() else panic("there should be two")
+    [by_shortcut, by_button] = tab.downloads()[2 * index..] else panic("there should be two")
     expect by_shortcut.body == by_button.body
     tab.click("Undo")
     expect tab.is_disabled("Undo")
