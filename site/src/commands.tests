@@ -54,3 +54,11 @@ test "the plan is printed with the drawing turned back" {
   tab.click("Print the plan")
   expect (tab.attribute(css(".world"), "transform") else "").ends_with("rotate(0)")
 }
+
+test "so it is when it's printed from the browser's own menu" {
+  tab = open_with(design_of(brick(), [55, 110, 45]))
+  tab.click("Pour")
+  wait(1s)
+  tab.set_printing(true)
+  expect (tab.attribute(css(".world"), "transform") else "").ends_with("rotate(0)")
+}
