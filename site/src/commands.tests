@@ -1,6 +1,6 @@
 import test_tabs { css, role, wait }
 import ./fixtures { open_with, saved_design }
-import ./shapes { brick, design_of }
+import ./shapes { brick, design_of, slotted }
 
 with test_tabs
 
@@ -61,4 +61,24 @@ test "so it is when it's printed from the browser's own menu" {
   wait(1s)
   tab.set_printing(true)
   expect (tab.attribute(css(".world"), "transform") else "").ends_with("rotate(0)")
+}
+
+test "a printout has the same drawing, whichever step was open and however far apart it was" {
+  set_time_limit(120s)
+  tab = open_with(design_of(slotted(), [75, 125, 12, 68]))
+  var printouts = Set<Text>()
+  for step in ["Mold", "Outline", "Fragile", "Pour"] {
+    for apart in ["0", "60"] {
+      tab.click(step)
+      tab.type("How far apart", apart)
+      wait(1s)
+      tab.set_printing(true)
+      expect tab.is_visible(css(".piece-label.tint-0")) and tab.count(css(".vent")) == 1
+      places = [".world", ".shell-group.tint-0"].map(it => tab.attribute(css(it), "transform"))
+      printouts.add(places.map(it => it else "missing").join(" "))
+      tab.set_printing(false)
+    }
+  }
+
+  expect printouts.size == 1
 }
