@@ -65,12 +65,24 @@ action download() {
   Files.download(File([json.encode(bench.design)], file_name(bench.design.name)))
 }
 
-// The order's directions are those of the drawing when it's closed and not turned.
+// The order's directions are those of the drawing when it's closed and not turned. The browser can
+// print without the page's button, so this listens for the browser.
+task lay_out_for_paper {
+  loop {
+    await Window.wait_for(["beforeprint"])
+    if not sketch.is_open { show_mold() }
+  }
+}
+
+fn show_mold() {
+  tools.choose(:mold)
+  tools.finish_turning()
+}
+
 action print_plan() {
   skip if running
 
-  tools.choose(:mold)
-  tools.finish_turning()
+  show_mold()
   await next_draw()
   Window.print()
 }
