@@ -11,6 +11,8 @@ import ./starts
 
 with test_tabs
 
+const all_clear = "None. Each piece of rubber lifts straight off."
+
 test "a brick's order is listed, and its arrows point the same ways" {
   tab = open_with(design_of(brick(), [25, 80, 15]))
   expect verdict(tab) == "This mold comes off"
@@ -101,7 +103,7 @@ test "two pieces of rubber that lock together aren't said to come off" {
   design.fragile.fill(false)
   tab = open_with(design)
   expect verdict(tab) == "The shell comes off, but the rubber is caught"
-  expect not tab.is_visible("None. Each piece of rubber lifts straight off.")
+  expect not tab.is_visible(all_clear)
   expect tab.texts(css(".holds .letter")) == ["G"]
   expect tab.texts(css(".holds span")) == ["Caught behind rubber F, 5.7 mm deep"]
   expect tab.count(css(".tint-6 .hold.is-too_deep")) == 1 and tab.count(css(".hold")) == 1
@@ -121,7 +123,7 @@ test "rubber that's tucked under its neighbor is listed after it, and then lifts
   tab = open_with(design_of(slotted(), [135, 175, 50, 85, 125]))
   expect tab.texts(css(".order .letter")) == ["A", "B", "C", "D"]
   expect tab.is_visible("Peel the rubber in the order A, C, B, D, each the way its shell went")
-  expect tab.is_visible("None. Each piece of rubber lifts straight off.")
+  expect tab.is_visible(all_clear)
 }
 
 test "a fragile undercut is flagged in the list and on the drawing" {
@@ -206,4 +208,10 @@ test "the verdict is green just when there's an order and nothing is flagged" {
 
   tones = designs.map(design => open_with(design).attribute(css(".verdict"), "class") else "")
   expect tones == ["success", "warning", "warning", "danger", "danger"].map(it => "verdict is-{it}")
+}
+
+// Rubber C is at the bottom of the slot, shut in by B and D.
+test "the rubber isn't said to lift straight off a mold that can't be built" {
+  tab = open_with(design_of(slotted(), [135, 175, 30, 50, 85, 125]))
+  expect verdict(tab) == "Piece C has no room for a shell" and not tab.is_visible(all_clear)
 }
