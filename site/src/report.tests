@@ -2,6 +2,7 @@ import test_tabs { css, open_tab }
 import ./design { Design }
 import ./exact
 import ./fixtures { open_with, transform_of, verdict }
+import ./overlap
 import ./plan { Plan }
 import ./samples { specimen_with, under_ledge }
 import ./shapes { brick, design_of, notched, outline_of, pocketed, slotted, two_pockets }
@@ -214,4 +215,27 @@ test "the verdict is green just when there's an order and nothing is flagged" {
 test "the rubber isn't said to lift straight off a mold that can't be built" {
   tab = open_with(design_of(slotted(), [135, 175, 30, 50, 85, 125]))
   expect verdict(tab) == "Piece C has no room for a shell" and not tab.is_visible(all_clear)
+}
+
+test "in any mold that gets the all-clear, the rubber can be taken off with nothing in its way" {
+  set_time_limit(120s)
+  var cleared = 0
+  for seed in 0..40 {
+    design = samples.any_design(u32(seed))
+    if not open_with(design).is_visible(all_clear) { continue }
+    cleared += 1
+    plan = Plan.for_design(design)
+    var on = plan.mold.pieces.map(piece => piece.rubber)
+    expect not overlap.is_among(on + [design.fossil.points])
+    for peel in plan.peels {
+      rubber = plan.mold.pieces[peel.piece].rubber
+      on.retain(other => other != rubber)
+      shift = plan.releases[peel.piece].pull.unit() * 3.0
+      expect not (on + [design.fossil.points]).any(it => overlap.overlaps(rubber, shift, it))
+    }
+
+    expect on.is_empty()
+  }
+
+  expect cleared > 0
 }
