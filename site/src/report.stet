@@ -93,7 +93,13 @@ view Undercuts() {
         "up to {words.depth(deepest)} deep."
       </p>
     } else if not (@has_flags or @has_holds) {
-      <p class="muted">"None. Each piece of rubber lifts straight off."</p>
+      <p class="muted">
+        if bench.plan.order is none {
+          "None found so far. The rubber isn’t fully checked until there’s a removal order."
+        } else {
+          "None. Each piece of rubber lifts straight off."
+        }
+      </p>
     }
   </section>
 }

@@ -222,7 +222,10 @@ test "in any mold that gets the all-clear, the rubber can be taken off with noth
   var cleared = 0
   for seed in 0..40 {
     design = samples.any_design(u32(seed))
-    if not open_with(design).is_visible(all_clear) { continue }
+    tab = open_with(design)
+    is_cleared = tab.is_visible(all_clear)
+    tab.close()
+    if not is_cleared { continue }
     cleared += 1
     plan = Plan.for_design(design)
     var on = plan.mold.pieces.map(piece => piece.rubber)
