@@ -86,3 +86,14 @@ test "the shortcut and the button download the same file, whichever field she's 
     expect tab.is_disabled("Undo")
   }
 }
+
+// A press moves the outline by 10 of the drawing's units, which is 0.86 mm on the brick.
+test "the outline can be reshaped with the keyboard alone" {
+  tab = open_outline()
+  expect tab.count(css(".drawing [tabindex]")) == 1
+  for key in ["shift+right", "shift+right", "+"] { tab.press_in("Keyboard grip", key) }
+  expect saved_design(tab).fossil.points[10].mm().distance(at(10, -0.86)) < 0.01
+  for key in ["-", "-"] { tab.press_in("Keyboard grip", key) }
+  expect saved_design(tab).fossil.points[10].mm().distance(at(10, 0.86)) < 0.1
+  expect saved_design(tab).fossil.points[90].mm() == at(10, 20)
+}

@@ -177,3 +177,13 @@ test "no two things that she does on the way back to a sketch cost her a stroke"
     }
   }
 }
+
+// Each press moves the pen 10 mm with Shift, and 1 mm without.
+test "an outline can be drawn with the keyboard alone" {
+  tab = blank_sheet()
+  expect tab.count(css(".drawing [tabindex]")) == 1
+  keys = "space shift+right shift+right shift+right right space shift+down shift+down up space"
+  for key in keys.words() { tab.press_in("Keyboard pen", key) }
+  tab.press_in("Close the outline", "enter")
+  expect saved_design(tab).fossil.bounds().extent() == at(31, 19)
+}
