@@ -1,4 +1,5 @@
 import test_tabs { css, open_tab }
+import ./tools { Tool }
 
 with test_tabs
 
@@ -54,4 +55,17 @@ test "a printout has the choices and the vents, and none of the controls" {
 test "nothing that's pressed at random makes the page panic" {
   set_time_limit(120s)
   open_tab("/").run_random_steps(60)
+}
+
+// Every step takes the pointer on the drawing, and so does the blank sheet.
+test "wherever the drawing takes the pointer, it has something that answers the arrow keys" {
+  tab = open_tab("/")
+  for step in Tool.all.map(tool => "{tool.label}") + ["Draw your own"] {
+    tab.click(step)
+    expect tab.count(css(".drawing [tabindex]")) > 0
+    first = css(".drawing > [tabindex]")
+    before = tab.attribute(first, "transform")
+    tab.press_in(first, "right")
+    expect tab.attribute(first, "transform") != before
+  }
 }
