@@ -7,6 +7,7 @@ import ./fragile_controls { KeyboardBrush }
 import ./hand
 import ./handles { LineHandles, OpeningHandle }
 import ./mold_view { Flags, Ghosts, PieceLabel, Pieces, Undercuts }
+import ./outline_controls { KeyboardGrip }
 import ./playback
 import ./sketch
 import ./sketch_view { SketchLines }
@@ -45,7 +46,7 @@ view Section() {
   <VentLabels camera={hand.camera}/>
   <Flags camera={hand.camera}/>
   match tools.tool {
-    :outline => {}
+    :outline => <KeyboardGrip/>
     :fragile => <KeyboardBrush/>
     :pour => <OpeningHandle/>
     :mold => {

@@ -55,7 +55,7 @@ pub view KeyboardBrush() {
   live middle = bench.design.fossil.stretch(@stretch).middle()
 
   <circle
-    class="keyboard-brush"
+    class="keyboard-tool brush"
     r={hand.brush_radius}
     transform={svg.moved(hand.camera.project(@middle))}
     role="slider"

@@ -12,6 +12,7 @@ import ./vec { Vec }
 pub const brush_radius = 30.0
 const grab_radius = 45.0
 const pull_reach = 130.0
+const nudge = 10.0
 
 type Grip = handle(Handle) | brush | pen | outline(point: Int, from: Vec)
 
@@ -84,6 +85,15 @@ pub fn brushed(from: Vec, to: Vec) -> Design {
     not tools.is_erasing,
   )
   design
+}
+
+// The design after one of the outline's points is pulled a little way out, or pushed in. This is
+// none if the outline would cross itself.
+pub fn nudged(point: Int, is_outward: Bool) -> Design? {
+  edge = bench.design.fossil.stretch(point)
+  shift = (edge.to.mm() - edge.from.mm()).outward() * if is_outward { nudge } else { -nudge }
+  fossil = try bench.design.fossil.pulled(point, shift / @camera.zoom, pull_reach / @camera.zoom)
+  Design { ..bench.design, fossil }
 }
 
 pub fn lift(event: PointerEvent) {

@@ -3,9 +3,12 @@ import icons { Icon }
 import widgets/toasts
 import ./bench
 import ./design { Design }
+import ./hand
+import ./handles { steps_for }
 import ./outline { Span }
 import ./settings { Length, Settings }
 import ./sketch
+import ./svg
 
 live span = bench.design.fossil.bounds().longest_side().round().to_int_clamped()
 
@@ -39,6 +42,36 @@ pub view OutlineControls() {
     "The size is the section’s width or height, whichever is greater. "
     "The length runs into the page, and only changes the quantities."
   </p>
+  <p class="hint wide-only">
+    "Without a mouse, Tab to the grip on the drawing. The arrow keys move it along, "
+    "+ pulls the outline out, and - pushes it in."
+  </p>
+}
+
+// A grip for the keyboard, which only shows while it has the focus.
+pub view KeyboardGrip() {
+  var steps = 0
+  live point = @steps.floor_mod(bench.design.fossil.points.size)
+
+  <circle
+    class="keyboard-tool"
+    r="14"
+    transform={svg.moved(hand.camera.project(bench.design.fossil.points[@point].mm()))}
+    role="slider"
+    tabindex="0"
+    aria-label="Keyboard grip"
+    aria-valuemin="0"
+    aria-valuemax={bench.design.fossil.points.size - 1}
+    aria-valuenow={@point}
+    on.keydown={
+      @steps += steps_for(event) else 0
+
+      // With Ctrl or Command, these keys zoom the browser.
+      if event.key is "+" | "-" and not (event.ctrl or event.meta) {
+        bench.apply(hand.nudged(@point, event.key == "+") else return)
+      }
+    }
+  />
 }
 
 fn resize(mm: Int) {

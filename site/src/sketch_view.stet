@@ -2,8 +2,10 @@
 import icons { Icon }
 import uploads
 import widgets/toasts
+import ./camera
 import ./sketch
 import ./svg
+import ./vec { Vec }
 import ./words
 
 pub view SketchLines() {
@@ -24,6 +26,43 @@ pub view SketchLines() {
   if sketch.flaw is some(:crosses_itself(near)) {
     <circle class="sketch-flaw" r="26" transform={svg.moved(sketch.sheet.project(near))}/>
   }
+
+  <KeyboardPen/>
+}
+
+// A pen for the keyboard, which only shows while it has the focus.
+view KeyboardPen() {
+  var at = Vec { x: 0.0, y: 0.0 }
+
+  <circle
+    class="keyboard-tool"
+    r="8"
+    transform={svg.moved(sketch.sheet.project(@at))}
+    role="application"
+    tabindex="0"
+    aria-label="Keyboard pen"
+    on.keydown={@at = pen_moved(@at, event)}
+    on.keydown.space.prevent={
+      sketch.start_stroke(@at)
+      sketch.end_stroke()
+    }
+  />
+}
+
+// An arrow key moves the pen by a millimeter, or ten with Shift, as far as the edge of the sheet.
+fn pen_moved(at: Vec, key: KeyEvent) -> Vec {
+  (x, y) = match key.key {
+    "ArrowRight" => (1.0, 0.0)
+    "ArrowLeft" => (-1.0, 0.0)
+    "ArrowDown" => (0.0, 1.0)
+    "ArrowUp" => (0.0, -1.0)
+    else => return at
+  }
+
+  key.prevent_default()
+  to = at + Vec { x, y } * if key.shift { 10.0 } else { 1.0 }
+  edge = camera.side / 2.0 / sketch.sheet.zoom
+  Vec { x: to.x.clamp(-edge, edge), y: to.y.clamp(-edge, edge) }
 }
 
 pub view Photo() {
@@ -59,4 +98,8 @@ pub view SketchControls() {
     "Take back the last stroke"
   </button>
   <button class="ghost" on.click={sketch.throw_away()}>"Cancel"</button>
+  <p class="hint wide-only">
+    "Without a mouse, Tab to the pen on the drawing. The arrow keys move it, farther with Shift, "
+    "and Space puts down a corner."
+  </p>
 }

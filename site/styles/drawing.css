@@ -110,8 +110,9 @@ text.pour { fill: var(--paper); font-size: 18px; font-weight: 700; }
 .with-outline .fossil-edge { stroke-width: 3; }
 .with-outline { cursor: grab; }
 .with-fragile { cursor: crosshair; }
-.keyboard-brush { fill: none; outline: none; pointer-events: none; }
-.keyboard-brush:focus { fill: var(--fragile); fill-opacity: 0.2; stroke: var(--fragile); stroke-width: 3; }
+.keyboard-tool { --mark: var(--primary-text); fill: none; outline: none; pointer-events: none; }
+.keyboard-tool.brush { --mark: var(--fragile); }
+.keyboard-tool:focus { fill: var(--mark); fill-opacity: 0.2; stroke: var(--mark); stroke-width: 3; }
 
 /* The mold steps back while the work is on the fossil. */
 :is(.with-outline, .with-fragile) :is(.shell-piece, .rubber-piece) { opacity: 0.4; }
