@@ -1,3 +1,4 @@
+import json
 import test_tabs { css, open_tab }
 import ./design { Design }
 import ./exact
@@ -219,13 +220,12 @@ test "the rubber isn't said to lift straight off a mold that can't be built" {
 
 test "in any mold that gets the all-clear, the rubber can be taken off with nothing in its way" {
   set_time_limit(120s)
+  tab = open_tab("/")
   var cleared = 0
   for seed in 0..40 {
     design = samples.any_design(u32(seed))
-    tab = open_with(design)
-    is_cleared = tab.is_visible(all_clear)
-    tab.close()
-    if not is_cleared { continue }
+    tab.store(:local, "design", json.encode(design))
+    if not tab.is_visible(all_clear) { continue }
     cleared += 1
     plan = Plan.for_design(design)
     var on = plan.mold.pieces.map(piece => piece.rubber)
