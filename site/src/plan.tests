@@ -73,6 +73,9 @@ test "no rubber has to give more than its deepest undercut says" (seed: u32) {
   expect_full_depths(any_ledge(seed))
 }
 
+// Rubber lies on the far side of a spine here, within 2 µm of a wall that's behind it.
+test "nor does any beside the point of a needle" { expect_full_depths(any_design(1002)) }
+
 type Shift = Int where 0 <= it <= 12
 
 // The proof is about edges. This looks for one solid inside another, first in the closed mold and

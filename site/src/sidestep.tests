@@ -18,7 +18,9 @@ fn sidestep(bit: Vec, standing: [Vec], pull: Vec) -> F64 {
   for wall in 0..standing.size {
     if not is_in_the_way(standing, wall, pull) { continue }
     (from, to) = (corner(standing, wall), corner(standing, wall + 1))
-    share = vec.crossing(bit - pull * 0.002, bit + pull * 3000.0, from, to) else continue
+
+    // Starting just behind the bit finds a wall that it lies on, in spite of rounding.
+    share = vec.crossing(bit - pull * 1e-7, bit + pull * 3000.0, from, to) else continue
     if share < (nearest?.0 else 2.0) { nearest = (share, wall) }
   }
 
