@@ -78,7 +78,8 @@ pub spec fn is_sorted_out(release: Release, give: F64) -> Bool {
     and every finding in release.mild { finding.severity == :flexes and not (finding.depth > give) }
 }
 
-// Every shell slides clear, and no rubber has a flag or would drag on a fragile spot.
+// Every shell slides clear, and no rubber has a flag, is caught behind other rubber or would drag
+// on a fragile spot.
 pub spec fn Plan.comes_off_unharmed(self, design: Design) -> Bool {
   fossil = exact.edges(design.fossil.points)
   @order == @freed

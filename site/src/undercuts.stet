@@ -4,8 +4,8 @@ import ./sliding {
   Contact, Direction, is_clear, meets_at, never_meets, opposes, passes, rightward, slides_clear,
 }
 
-// Stretches that follow one another, and can't be drawn straight off. It's fragile if one of them
-// is, or if the rubber from one of them would drag on a fragile stretch on its way out.
+// Stretches that follow one another, which the rubber can't be drawn straight off or past. It's
+// fragile if one of them is, or if the rubber from one of them would drag on a fragile stretch.
 pub data Undercut { stretches: List<Int>, is_fragile: Bool }
 
 // The rubber on one stretch, drawn along the pull, would run into a wall of the fossil. A stretch
