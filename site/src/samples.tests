@@ -59,7 +59,7 @@ fn any_division(edit rng: Rng, fossil: Outline) -> Division {
 }
 
 // A notch whose left wall has a ledge at its top, which juts out by 8 mm and is left bare in the
-// opening. Piece A is on that wall from 7 to 30 mm below the ledge, and its shell has to go at 10°.
+// opening. Piece A is on that wall from 7 to 30 mm below the ledge, and its shell goes at 10°.
 pub fn under_ledge() -> Design {
   fossil = outline_of([
     (0, 0), (13, 0), (13, 3), (5, 3), (5, 54), (20, 54), (31, -3), (37, -3), (37, 59), (0, 59),
