@@ -1,7 +1,9 @@
 import test_tabs { css, open_tab }
 import ./fixtures { open_with, saved_design, verdict }
 import ./samples { any_design }
-import ./shapes { brick, design_of, outline_of, pocketed }
+import ./shapes { brick, design_of, outline_of, pocketed, slotted }
+import ./specimens { Specimen }
+import ./starts
 
 with test_tabs
 
@@ -18,6 +20,25 @@ test "choosing the number of pieces that there already are leaves the lines alon
   tab = open_with(design_of(brick(), [25, 70, 15]))
   tab.click("2 pieces")
   expect saved_design(tab).division.lines() == [25, 70, 15] and tab.is_disabled("Undo")
+}
+
+test "the trilobite in 5 to 8 pieces, and the vertebra in 8, can be built" {
+  set_time_limit(120s)
+  for (specimen, fewest) in [(Specimen.trilobite, 5), (Specimen.vertebra, 8)] {
+    tab = open_with(starts.from_specimen(specimen))
+    for count in fewest..=8 {
+      tab.click("{count} pieces")
+      expect tab.count(css(".shell-piece")) == count and tab.is_enabled("Pull apart")
+      expect tab.count(css(".quantities tbody tr")) == 3
+    }
+  }
+}
+
+test "choosing the number that there already are mends lines that can't be built" {
+  tab = open_with(design_of(slotted(), [135, 30, 50, 125]))
+  expect verdict(tab) == "Piece B has no room for a shell"
+  tab.click("3 pieces")
+  expect verdict(tab) == "This mold comes off" and tab.count(css(".shell-piece")) == 3
 }
 
 test "stiffer or thicker rubber is caught in an undercut of 4 mm" {
