@@ -19,6 +19,11 @@ const easy_lift = 0.25
 
 // The best lines for this many pieces. The opening stays where it is.
 pub fn lines_for(design: Design, count: PieceCount) -> Division? {
+  // The harm that must never happen: choosing a number spoils a mold that could be built.
+  claim if Plan.for_design(design).flaw is none and result is some(division) {
+    can_be_built(design, division)
+  }
+
   cheapest_division(design, piece_costs(design), count)
 }
 
@@ -62,6 +67,11 @@ fn best_proposal(design: Design) -> Division? {
   }
 
   if sparing is none { working } else { sparing }
+}
+
+spec fn can_be_built(design: Design, division: Division) -> Bool {
+  division.stretch_count == design.fossil.points.size
+    and Plan.for_design(Design { ..design, division }).flaw is none
 }
 
 spec fn has_order(design: Design, division: Division) -> Bool {

@@ -40,3 +40,13 @@ test "no dividing line that's proposed cuts through the fossil" (seed: u32, coun
   seams = Plan.for_design(Design { ..design, division }).mold.seams
   expect not seams[1..count].any(seam => seam.cuts_through(exact.edges(design.fossil.points)))
 }
+
+// The claim would hold if no lines were ever found, so this starts from lines that show there are.
+test "lines that can be built are found wherever some could be placed by hand" (seed: u32) {
+  set_time_limit(120s)
+  design = any_design(seed)
+  if Plan.for_design(design).flaw is not none { return }
+  division = lines_for(design, design.division.piece_count()) else panic("no lines")
+  expect division.piece_count() == design.division.piece_count()
+  expect Plan.for_design(Design { ..design, division }).flaw is none
+}
