@@ -148,11 +148,23 @@ pub spec fn Mold.is_sound(self) -> Bool {
     and every piece in @pieces { exact.is_sound(piece.shell) and exact.is_sound(piece.rubber) }
 }
 
+pub fn Piece.is_solid(self) -> Bool { exact.is_solid(@shell) and exact.is_solid(@rubber) }
+
+fn Mold.is_sealed(self) -> Bool { @seams.first()?.on_shell == @seams.last()?.on_shell }
+
+// The opening is sealed or a lip cuts through the fossil, which no dividing lines can mend.
+pub fn Mold.has_bad_opening(self, fossil: Outline) -> Bool {
+  stretches = exact.edges(fossil.points)
+  @is_sealed()
+    or @seams[0].cuts_through(stretches)
+    or @seams[@seams.size - 1].cuts_through(stretches)
+}
+
 // Every flaw comes of putting lines down in a hollow that the layers have bridged.
 pub fn Mold.flaw(self, fossil: Outline) -> Flaw? {
   claim if result is none { @is_sound() }
 
-  if @seams.first()?.on_shell == @seams.last()?.on_shell { return :sealed }
+  if @is_sealed() { return :sealed }
   stretches = exact.edges(fossil.points)
   if @seams.find_where(seam => seam.cuts_through(stretches)) is some(line) {
     return :through_fossil(line)

@@ -41,6 +41,29 @@ test "choosing the number that there already are mends lines that can't be built
   expect verdict(tab) == "This mold comes off" and tab.count(css(".shell-piece")) == 3
 }
 
+// A lip is so deep in a hollow that the piece beside it never has room for a shell.
+test "it says so when no lines can be built, and changes nothing" {
+  design = any_design(932)
+  tab = open_with(design)
+  tab.click("5 pieces")
+  expect tab.is_visible("There’s no room for 5 pieces.")
+  expect saved_design(tab) == design and tab.is_disabled("Undo")
+}
+
+test "a number is still taken while the opening is sealed, or a lip cuts through the fossil" {
+  for (design, flaw) in [
+    (design_of(slotted(), [42, 130, 38]), "The opening is sealed over"),
+    (design_of(pocketed(), [62, 128, 15]), "Right lip of the opening cuts through the fossil"),
+    (design_of(pocketed(), [100, 15, 62]), "Left lip of the opening cuts through the fossil"),
+  ] {
+    tab = open_with(design)
+    tab.click("2 pieces")
+    expect tab.is_disabled("Undo")
+    tab.click("3 pieces")
+    expect tab.count(css(".shell-piece")) == 3 and verdict(tab) == flaw
+  }
+}
+
 test "stiffer or thicker rubber is caught in an undercut of 4 mm" {
   tab = open_with(design_of(pocketed(), [25, 128, 15]))
   expect verdict(tab) == "This mold comes off" and tab.has_text(css(".give"), "up to 5.5 mm")

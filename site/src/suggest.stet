@@ -1,9 +1,9 @@
-// Proposes dividing lines. It doesn't ask whether one shell is in another's way, so a proposal may
-// not work, and it's the plan that decides.
+// Proposes dividing lines. The costs don't ask whether a shell has room, or is in another's way, so
+// a proposal may not work, and it's the plan that decides.
 import ./design { Design }
 import ./division { Division, PieceCount, most_pieces }
 import ./exact { Edge, Point }
-import ./mold { Layers }
+import ./mold { Layers, Mold }
 import ./plan { Plan }
 import ./pulls
 import ./sliding { Direction }
@@ -17,14 +17,54 @@ const unevenness_cost = 6.0
 // so that lines aren't put at the very limit of what works.
 const easy_lift = 0.25
 
-// The best lines for this many pieces. The opening stays where it is.
+// The best lines for this many pieces that can be built. The opening stays where it is, so if
+// that's what's wrong, they're just the best lines.
 pub fn lines_for(design: Design, count: PieceCount) -> Division? {
+  claim if result is some(division) {
+    can_be_built(design, division) or Plan.for_design(design).mold.has_bad_opening(design.fossil)
+  }
+
   // The harm that must never happen: choosing a number spoils a mold that could be built.
   claim if Plan.for_design(design).flaw is none and result is some(division) {
     can_be_built(design, division)
   }
 
-  cheapest_division(design, piece_costs(design), count)
+  own = Plan.for_design(design)
+  var costs = piece_costs(design)
+  if own.mold.has_bad_opening(design.fossil) { return cheapest_division(design, costs, count) }
+  loop {
+    division = try cheapest_division(design, costs, count)
+    proposed = Plan.for_design(Design { ..copy design, division })
+    if proposed.flaw is none { return division }
+    if not rule_out(edit costs, design, division, proposed) { return none }
+  }
+}
+
+// Bars what's wrong with a proposal from the next search, and returns false if nothing was barred.
+fn rule_out(edit costs: List<List<F64>>, design: Design, division: Division, plan: Plan) -> Bool {
+  points = places(design)
+  lines = division.lines().map(point => points.find(point) else panic("a line is at a place"))
+  var has_barred = false
+  for index, piece in plan.mold.pieces {
+    if piece.is_solid() { continue }
+    costs[lines[index + 1]][lines[index]] = F64.infinity()
+    has_barred = true
+  }
+
+  // A line that fails even as the only one would be tried again with every neighbor in turn.
+  for line in lines[1..lines.size - 1] {
+    halves = Division.at_points(division.stretch_count, [
+      points[0],
+      points[line],
+      points[points.size - 1],
+    ]) else panic("the line is between the lips")
+
+    if Mold.cut(design.fossil, plan.layers, halves).flaw(design.fossil) is not none {
+      costs[line].fill(F64.infinity())
+    }
+  }
+
+  has_barred
 }
 
 // The search can miss a layout that someone has made by hand, so the design's own is kept if it's

@@ -1,5 +1,5 @@
 import ./samples { any_design }
-import ./shapes { Radius, brick, design_of, outline_of, slotted, star }
+import ./shapes { Radius, brick, design_of, outline_of, pocketed, slotted, star }
 import ./starts
 
 test "a brick is split in the middle of the side that's across from the opening" {
@@ -49,4 +49,19 @@ test "lines that can be built are found wherever some could be placed by hand" (
   division = lines_for(design, design.division.piece_count()) else panic("no lines")
   expect division.piece_count() == design.division.piece_count()
   expect Plan.for_design(Design { ..design, division }).flaw is none
+}
+
+test "the cheapest lines are kept if they can be built" (seed: u32, count: PieceCount) {
+  set_time_limit(120s)
+  design = any_design(seed)
+  division = cheapest_division(design, piece_costs(design), count) else return
+  if Plan.for_design(Design { ..design, division }).flaw is not none { return }
+  expect lines_for(design, count) == division
+}
+
+// Only the first line that cuts through is named, so the verdict alone would miss this lip.
+test "a bad lip is noticed behind a dividing line that's bad too" {
+  design = design_of(pocketed(), [100, 60, 62])
+  expect Plan.for_design(design).flaw == :through_fossil(1)
+  expect lines_for(design, 3)?.piece_count() == 3
 }
