@@ -1,4 +1,4 @@
-import test_tabs { BrowserTab, css }
+import test_tabs { BrowserTab, css, open_tab }
 import ./fixtures { open_with }
 import ./shapes { at, brick, design_of, pocketed, slotted }
 import ./vec { Bounds, Vec }
@@ -52,4 +52,19 @@ test "a locked shell is shaded behind the edges that catch" {
 test "a flag is pinned to the middle of its undercut" {
   tab = open_with(design_of(pocketed(), [25, 128, 15], fragile: [69]))
   expect tab.attribute(css(".flag"), "transform") == "translate(115.7 -28.93)"
+}
+
+fn expect_tags_apart(tab: BrowserTab) {
+  tags = tab.bounding_boxes(css(".flag rect"))
+  for index, tag in tags { expect not tags[..index].any(other => other.overlaps(tag)) }
+}
+
+test "the vertebra in two pieces has four tags that are apart, closed or pulled apart" {
+  tab = open_tab("/")
+  tab.click("2 pieces")
+  for apart in ["0", "100"] {
+    tab.type("How far apart", apart)
+    expect tab.texts(css(".flag")) == ["A1", "A2", "B1", "B2"]
+    expect_tags_apart(tab)
+  }
 }
