@@ -1,5 +1,7 @@
-import test_tabs { BrowserTab, css, open_tab }
+import json
+import test_tabs { BrowserTab, css, open_tab, wait }
 import ./fixtures { open_with }
+import ./samples { any_design }
 import ./shapes { at, brick, design_of, pocketed, slotted }
 import ./vec { Bounds, Vec }
 
@@ -67,4 +69,33 @@ test "the vertebra in two pieces has four tags that are apart, closed or pulled 
     expect tab.texts(css(".flag")) == ["A1", "A2", "B1", "B2"]
     expect_tags_apart(tab)
   }
+}
+
+// The phone's tags are larger. A mold that can't be built can't be pulled apart.
+test "in any mold, on any screen, the tags are apart and in the drawing" {
+  set_time_limit(120s)
+  tab = open_tab("/")
+  tab.set_reduced_motion(true)
+  var most_tags = 0
+  for seed in 0..8 {
+    var design = any_design(u32(seed))
+    design.fragile.fill(true)
+    tab.store(:local, "design", json.encode(design))
+    if seed % 2 == 0 { tab.resize(1280, 800) } else { tab.resize(360, 740) }
+    for step in ["Pour", "Mold", "Pull apart"] {
+      if tab.is_disabled(step) or tab.count(css(".flag")) == 0 { continue }
+      tab.click(step)
+      wait(100ms)
+      expect_tags_apart(tab)
+      sheet = tab.bounding_box(css(".drawing"))
+      for tag in tab.bounding_boxes(css(".flag rect")) {
+        expect sheet.x <= tag.x <= sheet.x + sheet.width - tag.width
+        expect sheet.y <= tag.y <= sheet.y + sheet.height - tag.height
+      }
+    }
+
+    most_tags = max(most_tags, tab.count(css(".flag")))
+  }
+
+  expect most_tags > 10
 }
