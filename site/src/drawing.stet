@@ -44,7 +44,6 @@ view Section() {
   </g>
   for piece in 0..bench.plan.mold.pieces.size { <PieceLabel piece={piece} camera={hand.camera}/> }
   <VentLabels camera={hand.camera}/>
-  <Flags camera={hand.camera}/>
   match tools.tool {
     :outline => <KeyboardGrip/>
     :fragile => <KeyboardBrush/>
@@ -54,6 +53,8 @@ view Section() {
       <OpeningHandle/>
     }
   }
+
+  <Flags camera={hand.camera}/>
 }
 
 view ScaleBar(camera: Camera) {

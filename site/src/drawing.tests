@@ -1,21 +1,15 @@
 import json
 import test_tabs { BrowserTab, css, open_tab, wait }
-import ./fixtures { open_with }
+import ./fixtures { open_with, points_of, transform_of }
 import ./samples { any_design }
-import ./shapes { at, brick, design_of, pocketed, slotted }
+import ./shapes { at, brick, design_of, pocketed, slotted, toothed }
 import ./vec { Bounds, Vec }
 
 with test_tabs
 
 // The box around a path that's drawn in millimeters, to the nearest one.
 fn bounds_of(tab: BrowserTab, selector: Str) -> (Vec, Vec) {
-  path = tab.attribute(css(selector), "d") else panic("nothing is drawn")
-  points = path[1..].replace("M", "L").replace("Z", "").split('L').list().map(pair => {
-    (x, y) = pair.cut(' ')
-    at((x.to_float() else 0.0).round(), (y?.to_float() else 0.0).round())
-  })
-
-  bounds = Bounds.around(points)
+  bounds = Bounds.around(points_of(tab, selector).map(it => at(it.x.round(), it.y.round())))
   (bounds.low, bounds.high)
 }
 
@@ -61,6 +55,20 @@ fn expect_tags_apart(tab: BrowserTab) {
   for index, tag in tags { expect not tags[..index].any(other => other.overlaps(tag)) }
 }
 
+test "each staff runs from its own pin to its own tag" {
+  tab = open_tab("/")
+  tab.click("2 pieces")
+  for nth in 1..=4 {
+    flag = ":nth-child({nth} of .flag)"
+    ([x, y], [across, down]) = (transform_of(tab, flag), transform_of(tab, "{flag} g")) else {
+      panic("they aren't moves")
+    }
+
+    [from, to] = points_of(tab, ":nth-child({nth} of .flag-staff)") else panic("it isn't one line")
+    expect from == at(x, y) and to.distance(at(x + across, y + down)) < 0.02
+  }
+}
+
 test "the vertebra in two pieces has four tags that are apart, closed or pulled apart" {
   tab = open_tab("/")
   tab.click("2 pieces")
@@ -77,13 +85,15 @@ test "in any mold, on any screen, the tags are apart and in the drawing" {
   tab = open_tab("/")
   tab.set_reduced_motion(true)
   var most_tags = 0
-  for seed in 0..8 {
-    var design = any_design(u32(seed))
+  crowded = design_of(toothed(40), [125, 41, 117])
+  for index, sample in [crowded, crowded] + List.filled_by(8, seed => any_design(u32(seed))) {
+    var design = copy sample
     design.fragile.fill(true)
     tab.store(:local, "design", json.encode(design))
-    if seed % 2 == 0 { tab.resize(1280, 800) } else { tab.resize(360, 740) }
+    if tab.count(css(".flag")) == 0 { continue }
+    if index % 2 == 0 { tab.resize(1280, 800) } else { tab.resize(360, 740) }
     for step in ["Pour", "Mold", "Pull apart"] {
-      if tab.is_disabled(step) or tab.count(css(".flag")) == 0 { continue }
+      if tab.is_disabled(step) { continue }
       tab.click(step)
       wait(100ms)
       expect_tags_apart(tab)

@@ -21,6 +21,15 @@ pub fn transform_of(tab: BrowserTab, selector: Str) -> List<F64> {
   numbers.replace(")", "").words().list().map(it => it.to_float() else panic("not a number"))
 }
 
+// The points of a path that's made of straight lines.
+pub fn points_of(tab: BrowserTab, selector: Str) -> List<Vec> {
+  path = tab.attribute(css(selector), "d") else panic("nothing is drawn")
+  path[1..].replace("M", "L").replace("Z", "").split('L').list().map(pair => {
+    (x, y) = pair.cut(' ')
+    Vec { x: x.to_float() else panic("not a number"), y: y?.to_float() else panic("not a number") }
+  })
+}
+
 pub fn saved_design(tab: BrowserTab) -> Design {
   json.try_decode<Design>(tab.stored(:local, "design") else "") else panic("nothing is saved")
 }

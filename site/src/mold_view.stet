@@ -1,10 +1,13 @@
 // The mold's pieces, wherever the pulling apart has taken them.
 import ./bench
 import ./camera { Camera }
+import ./outline { Outline }
 import ./parting { Move }
+import ./plan { Plan, Severity }
 import ./playback
 import ./sliding { opposes }
 import ./svg
+import ./tags
 import ./vec { Vec }
 import ./words
 
@@ -112,22 +115,52 @@ pub view PieceLabel(piece: Int, camera: Camera) {
   </g>
 }
 
-// A tag for each flagged undercut, which stands off it like a flag on a pin.
+// A tag for each flagged undercut, which stands off it like a flag on a pin. The staffs are drawn
+// first, so that none runs across a tag.
 pub view Flags(camera: Camera) {
-  for piece, release in bench.plan.releases key piece {
-    for index, finding in release.flagged key index {
-      edge = bench.design.fossil.stretch(finding.stretches[finding.stretches.size / 2])
-      pin = release.pull.unit().turned(camera.turn) * -58.0
-      <g
-        class="flag is-{finding.severity.name}"
-        transform={svg.moved(camera.project(edge.middle()))}
-      >
-        <path d={svg.line([Vec { x: 0.0, y: 0.0 }, pin])}/>
-        <g transform={svg.moved(pin)}>
-          <rect x="-23" y="-15" width="46" height="30" rx="5"/>
-          <text>{words.flag_name(piece, index)}</text>
-        </g>
+  live flags = @flagged.map(it => tags.Flag {
+    pin: camera.project(it.middle),
+    lean: (-it.pull).turned(camera.turn).angle(),
+  })
+
+  live places = tags.places(@flags)
+
+  for index, flag in @flags key index {
+    <path class="flag-staff" d={svg.line([flag.pin, @places[index]])}/>
+  }
+
+  for index, undercut in @flagged key index {
+    <g class="flag is-{undercut.severity.name}" transform={svg.moved(@flags[index].pin)}>
+      <g transform={svg.moved(@places[index] - @flags[index].pin)}>
+        <rect
+          x={-tags.width / 2.0}
+          y={-tags.height / 2.0}
+          width={tags.width}
+          height={tags.height}
+          rx="5"
+        />
+        <text>{undercut.name}</text>
       </g>
+    </g>
+  }
+}
+
+data Flagged { name: Text, severity: Severity, middle: Vec, pull: Vec }
+
+live flagged = flagged_in(bench.plan, bench.design.fossil)
+
+fn flagged_in(plan: Plan, fossil: Outline) -> List<Flagged> {
+  var found = List<Flagged>()
+  for piece, release in plan.releases {
+    for index, finding in release.flagged {
+      found.push(Flagged {
+        name: words.flag_name(piece, index),
+        severity: finding.severity,
+        middle: fossil.stretch(finding.stretches[finding.stretches.size / 2]).middle(),
+        pull: release.pull.unit(),
+      })
     }
   }
+
+  found
 }

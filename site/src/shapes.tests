@@ -115,3 +115,12 @@ pub fn two_pockets() -> Outline {
     (0, 16), (10, 16), (10, 13), (2, 13), (2, 14), (0, 14),
   ])
 }
+
+// A wheel of blunt teeth, with four stretches to each. Most of them hide an undercut of their own.
+pub fn toothed(teeth: Int) -> Outline {
+  points = List.filled_by(4 * teeth, index => {
+    Vec.at_angle(tau * F64(index) / F64(4 * teeth)) * if index % 4 < 3 { 100.0 } else { 85.0 }
+  })
+
+  Outline.through(points) else panic("there are too few teeth, or too many")
+}

@@ -50,8 +50,8 @@
 .catch { fill: none; stroke: var(--mark); stroke-width: 7; }
 .undercut-line { fill: none; stroke: var(--mark); stroke-width: 3.5; }
 
-.flag { pointer-events: none; }
-.flag path { stroke: var(--ink); stroke-width: 2; }
+.flag, .flag-staff { pointer-events: none; }
+.flag-staff { stroke: var(--ink); stroke-width: 2; }
 .flag rect { fill: #c42116; stroke: white; stroke-width: 2; }
 .flag text { fill: white; font-size: 19px; font-weight: 700; }
 

@@ -28,7 +28,7 @@
   .pull-bar .caption { width: 100%; text-align: center; }
   .controls { border-right: 0; border-bottom: 1px solid var(--border); }
 
-  /* The drawing is small here, so its handles and labels are made larger. */
+  /* The drawing is small here, so its handles and labels are made larger. tags.stet leaves room for that. */
   .drawing { overflow: visible; }
   .line-handle .reach { scale: 1.8; }
   .handle :is(.knob, text), .piece-label :is(circle, text), .flag g > *, .vent-label > * { scale: 1.35; }
