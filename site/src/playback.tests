@@ -1,5 +1,6 @@
 import test_tabs { BrowserTab, css, open_tab, wait }
-import ./fixtures { open_with, transform_of }
+import ./design { Design }
+import ./fixtures { open_with, transform_of, verdict }
 import ./shapes { brick, design_of, notched, slotted }
 
 with test_tabs
@@ -71,4 +72,28 @@ test "rubber that's tucked under its neighbor stays put until that has gone" {
   expect place_of(tab, ".rubber-group.tint-1") == "translate(0 0)"
   tab.type("How far apart", "86")
   expect tab.is_visible("Rubber B peels away")
+}
+
+// Piece B lies over the slot, and the arm on the right needs a vent.
+fn over_slot() -> Design { design_of(slotted(), [12, 17, 64, 130, 4]) }
+
+fn expect_closed(tab: BrowserTab) {
+  expect tab.is_visible("Pull apart") and tab.value("How far apart") == "0"
+  expect tab.is_visible("The mold is closed")
+}
+
+test "a mold that's pulled apart closes once it can't be built, and stays closed after Undo" {
+  tab = open_with(over_slot())
+  tab.type("How far apart", "100")
+  expect tab.is_enabled("Close up") and tab.count(css(".vent")) == 0
+  tab.press_in("Dividing line between B and C", "left")
+  expect verdict(tab) == "Piece B has no room for a shell"
+  expect_closed(tab)
+  expect tab.count(css(".vent")) == 1 and tab.count(css(".vent-label")) == 1
+  tab.click("Undo")
+  wait(1s)
+  expect_closed(tab)
+  tab.click("Pull apart")
+  wait(10s)
+  expect tab.value("How far apart") == "100" and tab.is_enabled("Close up")
 }
