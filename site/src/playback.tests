@@ -1,3 +1,4 @@
+import json
 import test_tabs { BrowserTab, css, open_tab, wait }
 import ./design { Design }
 import ./fixtures { open_with, transform_of, verdict }
@@ -96,4 +97,32 @@ test "a mold that's pulled apart closes once it can't be built, and stays closed
   tab.click("Pull apart")
   wait(10s)
   expect tab.value("How far apart") == "100" and tab.is_enabled("Close up")
+}
+
+type Act = play | slide | pause | narrow | widen | undo | redo | other_tab_seals | other_tab_mends
+
+test "whatever is done, a mold is closed unless it can be built" (acts: [Act; 8]) {
+  set_time_limit(120s)
+  tab = open_with(over_slot())
+  tab.type("How far apart", "70")
+  for act in acts {
+    match act {
+      :play => tab.press("p")
+      :slide => if tab.is_enabled("How far apart") { tab.type("How far apart", "70") }
+      :pause => wait(200ms)
+      :narrow => tab.press_in("Dividing line between B and C", "left")
+      :widen => tab.press_in("Dividing line between B and C", "right")
+      :undo => tab.press("ctrl+z")
+      :redo => tab.press("ctrl+shift+z")
+      :other_tab_seals =>
+        tab.store(:local, "design", json.encode(design_of(slotted(), [42, 80, 130, 38])))
+      :other_tab_mends => tab.store(:local, "design", json.encode(over_slot()))
+    }
+
+    if tab.is_visible("There are none until the mold can be built.") {
+      expect_closed(tab)
+    } else {
+      expect tab.is_enabled(css(".pull-bar button")) and tab.is_enabled("How far apart")
+    }
+  }
 }
