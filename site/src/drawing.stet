@@ -20,6 +20,7 @@ pub view Drawing() {
     class="drawing with-{tools.tool.name}"
     class.pouring={tools.is_pouring}
     class.apart={playback.progress > 0.0}
+    class.flawed={bench.plan.flaw is not none}
     viewBox="-500 -500 1000 1000"
     role="group"
     aria-label="The mold in section"

@@ -43,6 +43,13 @@ task play {
   }
 }
 
+// A mold that can't be built has no moves, however it came to be that way.
+task close_when_flawed {
+  run while bench.plan.flaw is not none
+
+  close()
+}
+
 pub view PullBar() {
   live is_stuck_shut = @parting.moves.is_empty()
   live percent = (@progress * 100.0).round().to_int_clamped(0, 100)

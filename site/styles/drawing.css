@@ -126,9 +126,9 @@ text.pour { fill: var(--paper); font-size: 18px; font-weight: 700; }
 .sketch-flaw { fill: none; stroke: var(--trouble); stroke-width: 5; }
 .sketch-prompt { fill: var(--muted-foreground); font: italic 34px var(--font-heading); }
 
-/* Air shows when the mold is pulled apart or poured, and always on paper. */
+/* Air shows when the mold is pulled apart or poured, when a flaw keeps it shut, and on paper. */
 @media screen {
-  .drawing:not(.apart, .pouring) .air { display: none; }
+  .drawing:not(.apart, .pouring, .flawed) .air { display: none; }
 
   .pouring { --bone: #f2b33d; --bone-dark: #8a5500; }
   .pouring .piece-label { display: none; }
