@@ -4,7 +4,7 @@ import ./design { Design }
 import ./division { Division }
 import ./exact { Point }
 import ./outline { Outline }
-import ./settings { Settings }
+import ./settings { Settings, Tilt }
 import ./tracing
 import ./vec { Vec }
 
@@ -123,4 +123,14 @@ pub fn toothed(teeth: Int) -> Outline {
   })
 
   Outline.through(points) else panic("there are too few teeth, or too many")
+}
+
+// A slab of 100 by 20 in 6 mm of rubber. Its lips are on top and its dividing lines are underneath,
+// each so many millimeters from its left end.
+pub fn slab(lips: (Int, Int) = (45, 55), lines: [Int] = [50], tilt_degrees: Tilt = 0) -> Design {
+  fossil = outline_of([(0, 0), (100, 0), (100, 20), (0, 20)])
+  Design {
+    ..design_of(fossil, [lips.1] + lines.map(line => 220 - line) + [lips.0]),
+    settings: Settings { tilt_degrees },
+  }
 }

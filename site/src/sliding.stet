@@ -155,6 +155,43 @@ pub fn slides_clear(shape: [Edge], walls: [Edge], pull: Direction) -> Bool {
   shape.all(edge => not leads(edge, pull) or in_the_way.all(wall => passes(edge, wall, pull)))
 }
 
+// The walls that are left once those behind the shape's front, or to either side of it, are set
+// aside. That's usually very few, which pays when many directions are tried.
+pub fn within_reach(shape: [Edge], walls: [Edge], pull: Direction) -> List<Edge> {
+  claim if is_clear(shape, result, pull) { is_clear(shape, walls, pull) }
+
+  front = shape.filter(edge => leads(edge, pull))
+  ahead = not_below(front, walls.filter(wall => opposes(wall, pull)), pull, pull)
+  across = pull.sideways()
+  beside = not_below(front, ahead, pull, across)
+  near = not_below(front, beside, pull, across.reversed())
+  prove every wall in walls {
+    near.has(wall)
+      or not opposes(wall, pull)
+      or every edge in front { never_meets(edge, wall, pull) }
+  }
+
+  near
+}
+
+// Leaves out the walls that are lower than all of the edges, with `up` as the way up.
+fn not_below(edges: [Edge], walls: [Edge], pull: Direction, up: Direction) -> List<Edge> {
+  proved require up.agreement(pull) >= 0
+  claim every wall in walls {
+    result.has(wall) or every edge in edges { never_meets(edge, wall, pull) }
+  }
+
+  lowest =
+    edges.map(edge => min(up.height_of(edge.from), up.height_of(edge.to))).min() else return []
+
+  kept = walls.filter(wall => max(up.height_of(wall.from), up.height_of(wall.to)) >= lowest)
+  prove every wall in walls {
+    kept.has(wall) or every edge in edges { is_kept_apart(edge, wall, pull, up) }
+  }
+
+  kept
+}
+
 // The shape's edges that would run into a wall.
 pub fn catches(shape: [Edge], walls: [Edge], pull: Direction) -> List<Edge> {
   in_the_way = walls.filter(wall => opposes(wall, pull))
