@@ -24,6 +24,7 @@
   --fragile: light-dark(#8a35c9, #b468ee);
   --trouble: light-dark(#d3271c, #ff6457);
   --caution: light-dark(#e58a00, #ffb02e);
+  --warned: light-dark(#b26200, #ffb02e);
   --air: light-dark(#1769d2, #6db1ff);
 }
 

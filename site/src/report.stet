@@ -1,6 +1,7 @@
 // What the preparator takes to the bench.
 import icons { Icon }
 import ./bench
+import ./leeway { Leeway }
 import ./removal { Step }
 import ./sketch
 import ./supplies { Quantities, Vents }
@@ -40,9 +41,18 @@ view Verdict() {
 
 view Order(steps: List<Step>) {
   <ol class="order">
-    for step in steps key step.piece {
+    for index, step in steps key step.piece {
+      leeway = Leeway.of_step(bench.plan.mold, bench.design.fossil, step, steps[..index])
       <li>
-        <span>"Slide shell " <Letter piece={step.piece}/> " toward {step.bearing}°"</span>
+        <span>
+          "Slide shell "
+          <Letter piece={step.piece}/>
+          " toward {step.bearing}°, "
+          <span class="range">
+            {words.range(leeway)}
+            if leeway.is_tight() { " " <b class="tight">"Tight"</b> }
+          </span>
+        </span>
         <svg viewBox="-12 -12 24 24" aria-hidden="true">
           <path
             d="M-8 0H8M2 -6L8 0L2 6"
@@ -56,7 +66,7 @@ view Order(steps: List<Step>) {
   </ol>
   <p class="muted footnote bearings">
     "Degrees run clockwise from straight up, with the drawing as it lies under Mold. "
-    "Keep to them, since a shell can catch if it’s pulled even a little off."
+    "Each range is for the shell alone, and the rubber must keep to the bearing."
   </p>
 }
 

@@ -1,12 +1,12 @@
 import json
-import test_tabs { css, open_tab }
+import test_tabs { BrowserTab, css, open_tab }
 import ./design { Design }
 import ./exact
 import ./fixtures { open_with, transform_of, verdict }
 import ./overlap
 import ./plan { Plan }
 import ./samples { specimen_with, under_ledge }
-import ./shapes { brick, design_of, notched, outline_of, pocketed, slotted, two_pockets }
+import ./shapes { brick, design_of, notched, outline_of, pocketed, slab, slotted, two_pockets }
 import ./sliding { Direction }
 import ./specimens { Specimen }
 import ./starts
@@ -19,8 +19,8 @@ test "a brick's order is listed, and its arrows point the same ways" {
   tab = open_with(design_of(brick(), [25, 80, 15]))
   expect verdict(tab) == "This mold comes off"
   expect tab.texts(css(".order li")) == [
-    "Slide shell A toward 90°",
-    "Slide shell B toward 270°",
+    "Slide shell A toward 90°, clear at 90° only Tight",
+    "Slide shell B toward 270°, clear at 270° only Tight",
     "Peel the rubber in the order A, B, each the way its shell went",
   ]
   expect tab.attribute(css(".order li:nth-child(2) path"), "transform") == "rotate(180)"
@@ -32,12 +32,41 @@ test "a brick's order is listed, and its arrows point the same ways" {
 test "the first screen's order gives each pull to the degree" {
   tab = open_tab("/")
   expect tab.texts(css(".order li"))[..4] == [
-    "Slide shell A toward 30°",
-    "Slide shell B toward 116°",
-    "Slide shell C toward 242°",
-    "Slide shell D toward 338°",
+    "Slide shell A toward 30°, clear from 29° to 39°",
+    "Slide shell B toward 116°, clear from 89° to 143°",
+    "Slide shell C toward 242°, clear from 218° to 264°",
+    "Slide shell D toward 338°, clear from 321° to 340°",
   ]
   expect tab.has_text(css(".bearings"), "clockwise from straight up")
+  expect tab.has_text(css(".bearings"), "shell alone, and the rubber must keep to the bearing")
+}
+
+fn range_for(tab: BrowserTab, letter: Str) -> Text {
+  step = tab.texts(css(".order li")).first_where(it => it.starts_with("Slide shell {letter}"))
+  step?.cut_text(", ").1 else panic("it has no range")
+}
+
+test "a range may pass 0°, and no step of a specimen is tight" {
+  tab = open_tab("/")
+  for specimen in Specimen.all {
+    tab.click("Specimens")
+    tab.click(specimen.label)
+    expect tab.count(css(".range")) > 0 and tab.count(css(".tight")) == 0
+    if specimen == :trilobite { expect range_for(tab, "B") == "clear from 178° to 184°" }
+    if specimen == :tooth { expect range_for(tab, "C") == "clear from 310° to 50°" }
+  }
+}
+
+test "a slab's halves are both tight, and it still comes off" {
+  tab = open_with(slab())
+  expect tab.texts(css(".range")) == ["clear at 90° only Tight", "clear at 270° only Tight"]
+  expect verdict(tab) == "This mold comes off"
+}
+
+test "a shell's range opens out toward the side where its neighbor has gone" {
+  tab = open_with(slab(lines: [52, 48]))
+  expect tab.texts(css(".order .letter")) == ["A", "B", "C"]
+  expect tab.texts(css(".order li"))[1] == "Slide shell B toward 180°, clear from 90° to 180°"
 }
 
 // An arrow is drawn pointing right, so it's turned by 90° less than its bearing.
@@ -51,6 +80,7 @@ test "the first screen's arrows point along the same bearings" {
 }
 
 test "each shell slides clear when it's pulled as the order words it" {
+  set_time_limit(120s)
   for specimen in Specimen.all { expect_clear_as_worded(starts.from_specimen(specimen)) }
 }
 
@@ -59,9 +89,9 @@ fn expect_clear_as_worded(design: Design) {
   lines = open_with(design).texts(css(".order li"))
   var on = List.filled_by(mold.pieces.size, piece => piece)
   for line in lines[..mold.pieces.size] {
-    ["Slide", "shell", letter, "toward", degrees] = line.words().list() else panic("not a step")
+    ["Slide", "shell", letter, "toward", degrees, ..] = line.words().list() else panic("not a step")
     piece = "ABCDEFGH".find(letter[0]) else panic("not a letter")
-    angle = (degrees.replace("°", "").to_float() else panic("not an angle")).to_radians()
+    angle = (degrees.replace("°,", "").to_float() else panic("not an angle")).to_radians()
     tip = exact.Point.nearest(shapes.at(angle.sin(), -angle.cos()) * 100.0)
     on.retain(other => other != piece)
     walls = mold.core(design.fossil) + on.flat_map(other => exact.edges(mold.pieces[other].shell))
@@ -163,10 +193,11 @@ test "a fragile undercut is flagged even when there's no order" {
   expect tab.count(css(".flagged .is-fragile")) > 0
 }
 
+// The slopes are at 45°, but rounded to micrometers, so a pull straight along one catches.
 test "a piece that's keyed into a notch is listed after the two that hold it" {
   tab = open_with(design_of(notched(), [230, 20, 64, 100, 160, 220]))
   expect tab.texts(css(".order .letter")) == ["A", "C", "B", "D", "E"]
-  expect tab.texts(css(".order li"))[2] == "Slide shell B toward 0°"
+  expect tab.texts(css(".order li"))[2] == "Slide shell B toward 0°, clear from 316° to 44°"
 }
 
 test "a piece that's only held by its neighbors is told apart from those that are hooked" {

@@ -2,6 +2,7 @@
 import ./air { Pocket }
 import ./design { Design }
 import ./division { Division }
+import ./leeway { Leeway }
 import ./parting { Move }
 import ./plan { Plan }
 import ./settings { Settings }
@@ -138,6 +139,11 @@ fn rubber_verdict(plan: Plan) -> Verdict {
 }
 
 fn danger(headline: Str, advice: Str) -> Verdict { Verdict { tone: :danger, headline, advice } }
+
+pub fn range(leeway: Leeway) -> Text {
+  if leeway.from == leeway.to { return "clear at {leeway.from}° only" }
+  "clear from {leeway.from}° to {leeway.to}°"
+}
 
 pub fn peeling(plan: Plan) -> Text {
   if plan.peels.size == 1 { return "Peel the rubber the way its shell went" }

@@ -22,7 +22,7 @@
 }
 
 .verdict.is-success { --tone: light-dark(#22793c, #5fcf83); }
-.verdict.is-warning { --tone: light-dark(#b26200, #ffb02e); }
+.verdict.is-warning { --tone: var(--warned); }
 .verdict.is-danger { --tone: var(--trouble); }
 .verdict > svg { width: 1.25rem; height: 1.25rem; color: var(--tone); }
 .verdict > :not(svg) { grid-column: 2; }
@@ -33,7 +33,9 @@
 
 .order li { counter-increment: step; }
 .order li::before { content: counter(step); flex: none; width: 0.9rem; color: var(--muted-foreground); }
-.order svg { width: 1.3rem; margin-left: auto; fill: none; stroke: currentColor; stroke-width: 2; }
+.order .range { display: block; color: var(--muted-foreground); }
+.order .tight { margin-left: 0.25rem; color: var(--warned); }
+.order svg { flex: none; width: 1.3rem; margin-left: auto; fill: none; stroke: currentColor; stroke-width: 2; }
 
 .letter {
   display: inline-block;
