@@ -9,6 +9,7 @@ import ./design { Design }
 import ./plan { Plan }
 import ./settings { Settings }
 import ./starts
+import ./warnings { before_building }
 
 const first_design = starts.from_specimen(:vertebra)
 
@@ -27,6 +28,8 @@ pub live upright_turn =
 
 pub live pockets =
   air.pockets(@design.fossil, @design.division, @plan.layers.shell.ring, @upright_turn)
+
+pub live warnings = before_building(@design.fossil, @plan, @upright_turn)
 
 pub live can_undo = @history.can_undo()
 pub live can_redo = @history.can_redo()

@@ -13,6 +13,7 @@ pub view Report() {
       <p class="muted">"The plan will be here once the outline is closed."</p>
     } else {
       <Verdict/>
+      if not bench.warnings.is_empty() { <BeforeYouBuild/> }
       <section>
         <h2>"Removal order"</h2>
         if bench.plan.order is some(steps) { <Order steps={steps}/> } else { <NoOrder/> }
@@ -37,6 +38,17 @@ view Verdict() {
     <strong role="status">{@verdict.headline}</strong>
     <p>{@verdict.advice}</p>
   </div>
+}
+
+view BeforeYouBuild() {
+  <section class="before-building">
+    <h2>"Before you build"</h2>
+    <ul class="findings">
+      for index, warning in bench.warnings key index {
+        <li><Icon name={icons.triangle_alert}/><span>{words.warning(warning)}</span></li>
+      }
+    </ul>
+  </section>
 }
 
 view Order(steps: List<Step>) {

@@ -8,6 +8,7 @@ import ./plan { Plan }
 import ./settings { Settings }
 import ./tracing
 import ./vec { Vec }
+import ./warnings { Warning }
 
 pub fn letter(piece: Int) -> Text { "ABCDEFGH"[piece..piece + 1] }
 
@@ -139,6 +140,16 @@ fn rubber_verdict(plan: Plan) -> Verdict {
 }
 
 fn danger(headline: Str, advice: Str) -> Verdict { Verdict { tone: :danger, headline, advice } }
+
+pub fn warning(about: Warning) -> Text {
+  match about {
+    :cup(cup) => "Build a pouring cup at least {cup.height_mm} mm above the opening's lower rim."
+    :narrow_opening(tenths) => "The opening is only {width(tenths)} wide."
+    :narrow_shell(piece, tenths) => "Shell {letter(piece)} is only {width(tenths)} wide."
+  }
+}
+
+fn width(tenths: Int) -> Text { "{tenths / 10}.{tenths % 10} mm" }
 
 pub fn range(leeway: Leeway) -> Text {
   if leeway.from == leeway.to { return "clear at {leeway.from}° only" }

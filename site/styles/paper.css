@@ -8,5 +8,5 @@
 
   .report { grid-template-columns: 1fr 1fr; gap: 0.8rem 2rem; overflow: visible; }
   .report section { align-content: start; break-inside: avoid; }
-  .verdict { grid-column: 1 / -1; }
+  .verdict, .before-building { grid-column: 1 / -1; }
 }

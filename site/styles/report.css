@@ -31,6 +31,8 @@
 .order, .findings { display: grid; gap: 0.3rem; margin: 0; padding: 0; list-style: none; }
 .order li, .findings li { display: flex; align-items: center; gap: 0.55rem; margin: 0; }
 
+.before-building svg { flex: none; color: var(--warned); }
+
 .order li { counter-increment: step; }
 .order li::before { content: counter(step); flex: none; width: 0.9rem; color: var(--muted-foreground); }
 .order .range { display: block; color: var(--muted-foreground); }
