@@ -3,7 +3,7 @@ import ./bench
 import ./camera { Camera }
 import ./playback
 import ./svg
-import ./vec { Vec }
+import ./vec { Bounds, Vec }
 
 // These are drawn in millimeters.
 pub view Bubbles() {
@@ -50,4 +50,21 @@ pub view Sprue() {
       @mouth + [@seams[0].on_rubber, @seams[0].on_shell, @seams[1].on_shell, @seams[1].on_rubber]
     )}
   />
+}
+
+// The level that the pouring cup has to reach, right across the mold. This is in the drawing's
+// units. The label is at the end that's farther from the opening, so that its handle won't hide it.
+pub view CupLevel(camera: Camera) {
+  some(:cup(cup)) = bench.warnings.first() else return
+  bounds = Bounds.around(bench.plan.layers.shell.ring.map(at => at.turned(bench.upright_turn)))
+  y = cup.rim.mm().y - F64(cup.height_mm)
+  ends = [bounds.low.x, bounds.high.x].map(x => camera.project(Vec { x, y }.turned(-bench.upright_turn)))
+  is_left = cup.rim.mm().x > bounds.center().x
+
+  <g class="cup-level">
+    <path d={svg.line(ends)}/>
+    <text transform={svg.moved(ends[if is_left { 0 } else { 1 }])} y="-18">
+      "Cup, {cup.height_mm} mm"
+    </text>
+  </g>
 }

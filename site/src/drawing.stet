@@ -1,5 +1,5 @@
 // The section through the fossil and its mold.
-import ./air_view { Bubbles, Sprue, VentChannels, VentLabels }
+import ./air_view { Bubbles, CupLevel, Sprue, VentChannels, VentLabels }
 import ./bench
 import ./camera { Camera }
 import ./fossil_view { Fossil }
@@ -44,6 +44,7 @@ view Section() {
     <Ghosts/>
   </g>
   for piece in 0..bench.plan.mold.pieces.size { <PieceLabel piece={piece} camera={hand.camera}/> }
+  if tools.is_pouring { <CupLevel camera={hand.camera}/> }
   <VentLabels camera={hand.camera}/>
   match tools.tool {
     :outline => <KeyboardGrip/>

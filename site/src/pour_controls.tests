@@ -1,6 +1,8 @@
 import test_tabs { css, wait }
-import ./fixtures { open_with }
-import ./shapes { brick, design_of }
+import ./camera { Camera }
+import ./fixtures { open_with, points_of }
+import ./plan { Plan }
+import ./shapes { at, brick, design_of, slab }
 
 with test_tabs
 
@@ -32,4 +34,23 @@ test "pulling the mold apart reveals the air pockets" {
   expect not tab.is_visible(css(".bubble"))
   tab.type("How far apart", "50")
   expect tab.is_visible(css(".bubble"))
+}
+
+// The slab's high corner is 13.64 mm above the lower rim, so a cup of 14 mm is 0.36 above that.
+test "the cup's level is marked across the mold, under Pour alone" {
+  tab = open_with(slab())
+  tab.click("Pour")
+  expect tab.count(css(".cup-level")) == 0
+  for tilt in [30, -30] {
+    tab.type("Tilt", "{tilt}")
+    wait(1s)
+    [left, right] = points_of(tab, ".cup-level path") else panic("it isn't one line")
+    seen = Camera.fitting(Plan.for_design(slab()).layers.shell.ring, turn: F64(tilt).to_radians())
+    corner = seen.project(at(if tilt > 0 { 0 } else { 100 }, 0))
+    expect left.y == right.y and ((corner.y - left.y) / seen.zoom).is_near(0.36, 0.01)
+    expect left.x < corner.x < right.x and tab.texts(css(".cup-level text")) == ["Cup, 14 mm"]
+  }
+
+  tab.click("Mold")
+  expect tab.count(css(".cup-level")) == 0 and tab.is_visible("Before you build")
 }

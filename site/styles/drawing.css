@@ -135,5 +135,8 @@ text.pour { fill: var(--paper); font-size: 18px; font-weight: 700; }
 }
 
 .fossil { transition: fill 0.4s; }
+.cup-level { pointer-events: none; }
+.cup-level path { stroke: var(--ink); stroke-width: 3; stroke-dasharray: 14 9; }
+.cup-level text { fill: var(--ink); stroke: var(--paper); stroke-width: 6; paint-order: stroke; font-size: 22px; font-weight: 700; }
 .sprue { fill: var(--bone); }
 .photo { grid-area: sheet; width: 100%; height: 100%; object-fit: contain; opacity: 0.6; }

@@ -32,5 +32,5 @@
   .drawing { overflow: visible; }
   .line-handle .reach { scale: 1.8; }
   .handle :is(.knob, text), .piece-label :is(circle, text), .flag g > *, .vent-label > * { scale: 1.35; }
-  .scale-bar text { font-size: 30px; }
+  .scale-bar text, .cup-level text { font-size: 30px; }
 }
