@@ -58,7 +58,8 @@ pub view CupLevel(camera: Camera) {
   some(:cup(cup)) = bench.warnings.first() else return
   bounds = Bounds.around(bench.plan.layers.shell.ring.map(at => at.turned(bench.upright_turn)))
   y = cup.rim.mm().y - F64(cup.height_mm)
-  ends = [bounds.low.x, bounds.high.x].map(x => camera.project(Vec { x, y }.turned(-bench.upright_turn)))
+  upright_ends = [Vec { x: bounds.low.x, y }, Vec { x: bounds.high.x, y }]
+  ends = upright_ends.map(end => camera.project(end.turned(-bench.upright_turn)))
   is_left = cup.rim.mm().x > bounds.center().x
 
   <g class="cup-level">

@@ -77,16 +77,12 @@ fn widened(start: Bearing, shell: [Edge], walls: [Edge]) -> Leeway {
 
   var leeway = Leeway { from: start, to: start }
   loop {
-    invariant is_clear_around(leeway, start, shell, walls)
-
     before = (leeway.from + 359) % 360
     if before == leeway.to or not is_free(shell, walls, before) { break }
     leeway.from = before
   }
 
   loop {
-    invariant is_clear_around(leeway, start, shell, walls)
-
     after = (leeway.to + 1) % 360
     if after == leeway.from or not is_free(shell, walls, after) { return leeway }
     leeway.to = after

@@ -1,6 +1,5 @@
 import ./samples { any_design }
 import ./shapes { slab }
-import ./specimens { Specimen }
 import ./starts
 
 fn leeways(design: Design) -> List<Leeway> {
