@@ -14,6 +14,9 @@ const shortest_staff = 58.0
 // The places that are tried for a tag are about this far apart.
 const stride = 20.0
 
+// Any more tags than this stand in rows, since loose ones waste about half of the sheet.
+const most_loose = 50
+
 // A flag is pinned to its undercut, and stands at the angle `lean` if there's room.
 pub data Flag { pin: Vec, lean: F64 }
 
@@ -40,7 +43,8 @@ fn place(flag: Flag, flags: [Flag], placed: [Vec]) -> Vec {
     swings = (pi * length / stride).ceil()
     for swing in 0..=swings.to_int_clamped(0, 1000) {
       for way in [1.0, -1.0] {
-        at = flag.pin + Vec.at_angle(flag.lean + way * pi * F64(swing) / swings) * length
+        tip = flag.pin + Vec.at_angle(flag.lean + way * pi * F64(swing) / swings) * length
+        at = if flags.size > most_loose { in_row(tip) } else { tip }
         is_free = (is_on_sheet(at) or is_sheet_full)
           and placed.all(other => are_apart(other, at))
           and not flags.any(other => covers(at, other.pin))
@@ -50,6 +54,10 @@ fn place(flag: Flag, flags: [Flag], placed: [Vec]) -> Vec {
 
     length += stride
   }
+}
+
+fn in_row(tag: Vec) -> Vec {
+  Vec { x: (tag.x / room.x).round() * room.x, y: (tag.y / room.y).round() * room.y }
 }
 
 fn are_apart(first: Vec, second: Vec) -> Bool {
