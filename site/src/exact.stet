@@ -132,6 +132,25 @@ fn Edge.is_retraced_by(self, next: Edge) -> Bool {
   @side_of(next.to) == 0 and onward <= 0
 }
 
+fn Edge.reversed(self) -> Edge { Edge { from: @to, to: @from } }
+
+pub spec fn is_met_only_at_ends(edge: Edge, other: Edge) -> Bool {
+  every at: Meeting {
+    if meet_at(edge, other, at) { at.on_first == 0 or at.on_first == at.whole }
+  }
+}
+
+// Whether the two edges touch anywhere but at a corner that they share.
+pub fn Edge.runs_into(self, other: Edge) -> Bool {
+  claim result or is_met_only_at_ends(self, other)
+
+  if other.from == @to { return @is_retraced_by(other) }
+  if other.to == @to { return @is_retraced_by(other.reversed()) }
+  if other.to == @from { return other.is_retraced_by(self) }
+  if other.from == @from { return other.reversed().is_retraced_by(self) }
+  @touches(other)
+}
+
 // The first edge that touches another anywhere but at the corner that they share.
 pub fn find_tangle(ring: [Point]) -> Edge? {
   claim if result is none {

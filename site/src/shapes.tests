@@ -134,3 +134,19 @@ pub fn slab(lips: (Int, Int) = (45, 55), lines: [Int] = [50], tilt_degrees: Tilt
     settings: Settings { tilt_degrees },
   }
 }
+
+// A block of 100 by 40 in 6 mm of rubber, with a notch in its top that's 20 wide and 10 deep. The
+// notch's corners are points 65, 75, 95 and 105 of 300.
+pub fn block(lines: [Int] = [55, 210, 45], fragile: [Int] = []) -> Design {
+  fossil = outline_of([(0, 0), (65, 0), (65, 10), (85, 10), (85, 0), (100, 0), (100, 40), (0, 40)])
+  Design { ..design_of(fossil, lines, fragile), settings: Settings { length_mm: 100 } }
+}
+
+// A block of 30 by 30 that's nearly all hollow. Its mouth is 2 wide, from point 14 to point 120 of
+// 224.
+pub fn flask() -> Outline {
+  outline_of([
+    (0, 0), (14, 0), (14, 2), (2, 2), (2, 28), (28, 28), (28, 2), (16, 2), (16, 0), (30, 0),
+    (30, 30), (0, 30),
+  ])
+}
