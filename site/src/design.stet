@@ -4,6 +4,7 @@ import ./division { Division }
 import ./outline { Outline }
 import ./settings { Settings }
 import ./specimens { Specimen }
+import ./wax { Plug }
 
 // `fragile` says of each stretch whether it's marked.
 pub data Design {
@@ -13,9 +14,31 @@ pub data Design {
   division: Division,
   settings: Settings,
   specimen: Specimen? = none,  // The specimen that it began as, if it wasn't drawn by hand.
-} where fragile.size == fossil.points.size and division.stretch_count == fossil.points.size
+  wax: List<Plug> = [],
+}
+  where fragile.size == fossil.points.size
+    and division.stretch_count == fossil.points.size
+    and wax.all(plug => plug.fits(fossil))
+    and are_side_by_side(wax)
+    and leaves_lines_bare(wax, division)
 
 pub Design is Json { is_saved = true }
+
+fn are_side_by_side(plugs: [Plug]) -> Bool {
+  claim result == every later in 0..plugs.size {
+    every earlier in 0..later { not plugs[earlier].overlaps(plugs[later]) }
+  }
+
+  for index, plug in plugs {
+    if plugs[..index].any(earlier => earlier.overlaps(plug)) { return false }
+  }
+
+  true
+}
+
+fn leaves_lines_bare(plugs: [Plug], division: Division) -> Bool {
+  plugs.all(plug => not division.lines().any(point => plug.buries(point)))
+}
 
 pub fn Design.mark(edit self, stretches: [Int], is_fragile: Bool) {
   for stretch in stretches { @fragile[stretch] = is_fragile }
@@ -37,3 +60,36 @@ pub fn Design.fragile_spots(self) -> List<List<Int>> {
 
   spots
 }
+
+// Why a plug can't be placed.
+pub type Refusal = touches_fossil | overlaps(Plug) | buries(line: Int)
+
+// The design with a plug between two of the outline's points, in place of any that lie under it.
+pub fn Design.packed(self, first: Int, second: Int) -> Design fails Refusal {
+  plug = Plug.between(@fossil, first, second) else fail Refusal.touches_fossil
+  kept = @wax.filter(other => not other.is_under(plug))
+  if kept.first_where(other => other.overlaps(plug)) is some(other) { fail Refusal.overlaps(other) }
+  if @division.lines().find_where(point => plug.buries(point)) is some(line) {
+    fail Refusal.buries(line)
+  }
+
+  // With one order, the same plugs make the same design.
+  Design { ..self, wax: (kept + [plug]).sorted_by(it => it.from) }
+}
+
+pub fn Design.without(self, plug: Plug) -> Design {
+  Design { ..self, wax: @wax.filter(other => other != plug) }
+}
+
+// The plugs keep their ends, and those that no longer fit are left out.
+pub fn Design.reshaped(self, fossil: Outline) -> Design {
+  Design { ..self, fossil, wax: @wax.filter(plug => plug.fits(fossil)) }
+}
+
+// The plugs as they're numbered, clockwise from the right lip.
+pub fn Design.plugs(self) -> List<Plug> {
+  lip = @division.lines()[0]
+  @wax.sorted_by(plug => (plug.from - lip).floor_mod(@fossil.points.size))
+}
+
+pub fn Design.is_buried(self, point: Int) -> Bool { @wax.any(plug => plug.buries(point)) }
