@@ -1,7 +1,7 @@
 // All that the preparator has drawn and chosen. The rest is worked out from this.
 import json { Json }
 import ./division { Division }
-import ./outline { Outline }
+import ./outline { Outline, fewest_stretches }
 import ./settings { Settings }
 import ./specimens { Specimen }
 import ./wax { Plug }
@@ -17,10 +17,10 @@ pub data Design {
   wax: List<Plug> = [],
 }
   where fragile.size == fossil.points.size
-    and division.stretch_count == fossil.points.size
+    and fossil.points.size >= fewest_stretches
     and wax.all(plug => plug.fits(fossil))
     and are_side_by_side(wax)
-    and leaves_lines_bare(wax, division)
+    and can_divide(division, fossil, wax)
 
 pub Design is Json { is_saved = true }
 
@@ -36,9 +36,13 @@ fn are_side_by_side(plugs: [Plug]) -> Bool {
   true
 }
 
-fn leaves_lines_bare(plugs: [Plug], division: Division) -> Bool {
-  plugs.all(plug => not division.lines().any(point => plug.buries(point)))
+fn can_divide(division: Division, fossil: Outline, plugs: [Plug]) -> Bool {
+  division.stretch_count == fossil.points.size
+    and division.covers_half()
+    and plugs.all(plug => not division.lines().any(point => plug.buries(point)))
 }
+
+pub fn Design.allows(self, division: Division) -> Bool { can_divide(division, @fossil, @wax) }
 
 pub fn Design.mark(edit self, stretches: [Int], is_fragile: Bool) {
   for stretch in stretches { @fragile[stretch] = is_fragile }

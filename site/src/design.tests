@@ -71,3 +71,12 @@ test "a saved design whose plugs break a rule isn't read" {
     expect json.try_decode<Design>(saved.replace(`{"from":75,"to":105}`, plugs)) is none
   }
 }
+
+test "nor is one with too few stretches, or an opening of over half of them" {
+  wide = json.encode(design_of(brick(), [25, 85]))
+  expect json.try_decode<Design>(wide) is not none
+  expect json.try_decode<Design>(wide.replace("[0,60]", "[0,59]")) is none
+  small = json.encode(design_of(shapes.outline_of([(0, 0), (6, 0), (6, 6), (0, 6)]), [0, 20]))
+  smaller = small.replace(`{"x":1000,"y":0},`, "").replace("[false,", "[").replace(":24,", ":23,")
+  expect json.try_decode<Design>(small) is not none and json.try_decode<Design>(smaller) is none
+}

@@ -4,19 +4,18 @@
 // opening's lips, and those between are the dividing lines. Piece k runs clockwise from line k to
 // line k + 1, and the opening runs from the last line to the first.
 import json { Json }
-import ./outline { fewest_stretches, most_stretches }
+import ./outline { most_stretches }
 
 pub const most_pieces = 8
 
 pub type PieceCount = Int where 1 <= it <= most_pieces
-pub type StretchCount = Int where fewest_stretches <= it <= most_stretches
+pub type StretchCount = Int where 3 <= it <= most_stretches
 pub type Part = piece(Int) | opening
 
-// The lines go once around, in order, and the opening takes no more than half of the outline.
+// The lines go once around, in order.
 fn are_in_order(offsets: [Int], stretch_count: Int) -> Bool {
   2 <= offsets.size <= most_pieces + 1
     and offsets[0] == 0
-    and stretch_count / 2 <= offsets[offsets.size - 1] < stretch_count
     and offsets.all(offset => 0 <= offset < stretch_count)
     and is_rising(offsets)
 }
@@ -39,8 +38,17 @@ pub type Division { pub readonly stretch_count: StretchCount, start: Int, offset
 
 pub Division is Json
 
-// The division whose lines are at these points of the outline, if they're in order.
+// The division whose lines are at these points of the fossil's outline, if they're in order and the
+// opening isn't too wide.
 pub fn Division.at_points(stretch_count: StretchCount, points: [Int]) -> Division? {
+  claim if result is some(made) { made.stretch_count == stretch_count and made.covers_half() }
+
+  division = try Division.in_order(stretch_count, points)
+  if division.covers_half() { division } else { none }
+}
+
+// The same with an opening of any width, since wax can hide most of the pieces' stretches.
+pub fn Division.in_order(stretch_count: StretchCount, points: [Int]) -> Division? {
   claim if result is some(made) { made.stretch_count == stretch_count }
 
   start = (try points.first()).floor_mod(stretch_count)
@@ -48,6 +56,9 @@ pub fn Division.at_points(stretch_count: StretchCount, points: [Int]) -> Divisio
   if not are_in_order(offsets, stretch_count) { return none }
   Division { stretch_count, start, offsets }
 }
+
+// The opening takes no more than half of the stretches.
+pub fn Division.covers_half(self) -> Bool { @offsets[@offsets.size - 1] >= @stretch_count / 2 }
 
 pub fn Division.piece_count(self) -> PieceCount { @offsets.size - 1 }
 

@@ -4,6 +4,7 @@ import json { Json }
 import ./exact { Edge, Point }
 import ./vec { Bounds, Vec }
 
+// A fossil has at least this many stretches. With wax on it, the shape may have as few as three.
 pub const fewest_stretches = 24
 pub const most_stretches = 400
 
@@ -18,7 +19,7 @@ fn is_outline(points: [Point]) -> Bool {
 }
 
 pub type Outline { pub readonly points: List<Point> }
-  where fewest_stretches <= points.size <= most_stretches and is_outline(points)
+  where 3 <= points.size <= most_stretches and is_outline(points)
 
 pub Outline is Json
 
@@ -29,8 +30,14 @@ pub proof fn every_outline_is_sound(outline: Outline) { claim exact.is_sound(out
 pub fn Outline.through(path: [Vec]) -> Outline? {
   claim if result is some(made) { made.points.size == path.size }
 
-  points = path.map(at => Point.nearest(at))
-  if not (fewest_stretches <= points.size <= most_stretches and is_outline(points)) { return none }
+  if path.size < fewest_stretches { return none }
+  Outline.of_ring(path.map(at => Point.nearest(at)))
+}
+
+pub fn Outline.of_ring(points: [Point]) -> Outline? {
+  claim if result is some(made) { made.points == points }
+
+  if not (3 <= points.size <= most_stretches and is_outline(points)) { return none }
   Outline { points }
 }
 

@@ -90,3 +90,15 @@ pub fn any_ledge(seed: u32) -> Design {
     settings: Settings { rubber_mm: 2 + rng.below(8), shell_mm: 5 },
   }
 }
+
+// Any design, with plugs of all sizes wherever they happen to fit.
+pub fn any_packed(seed: u32) -> Design {
+  var design = any_design(seed), rng = random.new(seed)
+  count = design.fossil.stretch_count()
+  for _ in 0..30 {
+    first = rng.below(count)
+    design = design.packed(first, (first + 2 + rng.below(count / 3)) % count) catch _ { continue }
+  }
+
+  design
+}
