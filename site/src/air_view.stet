@@ -26,7 +26,7 @@ pub view VentChannels() {
   </g>
 }
 
-fn peak_of(point: Int) -> Vec { bench.design.fossil.points[point].mm() }
+fn peak_of(point: Int) -> Vec { bench.master.outline.points[point].mm() }
 
 // Each number is at the vent's mouth, or at its pocket once the mold has begun to part.
 pub view VentLabels(camera: Camera) {
@@ -42,7 +42,7 @@ pub view VentLabels(camera: Camera) {
 // The resin that stands in the opening, between its lips.
 pub view Sprue() {
   live seams = [bench.plan.mold.seams[0], bench.plan.mold.seams[bench.plan.mold.pieces.size]]
-  live mouth = bench.design.fossil.points_along(bench.design.division.stretches_of(:opening))
+  live mouth = bench.master.outline.points_along(bench.master.division.stretches_of(:opening))
 
   <path
     class="sprue"

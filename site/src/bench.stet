@@ -6,6 +6,7 @@ import storage
 import extra/undo
 import ./air
 import ./design { Design }
+import ./master { Master }
 import ./plan { Plan }
 import ./settings { Settings }
 import ./starts
@@ -21,15 +22,16 @@ var history = undo.History<Design>.new(max_steps: 200)
 pub var replacements = 0
 
 pub live design = @draft else @store.value
-pub live plan = Plan.for_design(@design)
+pub live master = Master(@design)
+pub live plan = Plan.around(@master)
 
 pub live upright_turn =
-  air.upright_turn(@design.fossil, @design.division, @design.settings.tilt_degrees)
+  air.upright_turn(@master.outline, @master.division, @design.settings.tilt_degrees)
 
 pub live pockets =
-  air.pockets(@design.fossil, @design.division, @plan.layers.shell.ring, @upright_turn)
+  air.pockets(@master.outline, @master.division, @plan.layers.shell.ring, @upright_turn)
 
-pub live warnings = before_building(@design.fossil, @plan, @upright_turn)
+pub live warnings = before_building(@master.outline, @plan, @upright_turn)
 
 pub live can_undo = @history.can_undo()
 pub live can_redo = @history.can_redo()

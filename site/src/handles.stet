@@ -36,7 +36,7 @@ pub view LineHandles() {
 
 pub view OpeningHandle() {
   live middle = bench.design.division.opening_middle()
-  live seam = bench.plan.layers.seam_at(bench.design.fossil, @middle)
+  live seam = bench.plan.layers.seam_at(bench.master.outline, bench.master.over(@middle))
   live heading = way_out(@seam)
 
   <Knob
@@ -73,7 +73,7 @@ view Knob(handle: Handle, label: Str, point: Int, at: Vec, children: view()) {
     on.pointermove={}
     on.keydown={
       steps = steps_for(event) else return
-      bench.apply(aiming.moved(bench.design, handle, point + steps) else return)
+      bench.apply(aiming.stepped(bench.design, handle, point, steps) else return)
     }
   >
     <circle class="reach" r={if handle == :opening { 34 } else { 26 }}/>

@@ -1,6 +1,7 @@
 // How far off its bearing each shell can be pulled, and still slide clear.
 import ./design { Design }
 import ./exact { Edge }
+import ./master { Master }
 import ./mold { Mold }
 import ./outline { Outline }
 import ./plan { Plan }
@@ -51,9 +52,9 @@ pub proof fn every_degree_is_clear(design: Design, index: Int, bearing: Bearing)
 
   spec step = plan.freed[index]
   spec earlier = plan.freed[..index]
-  claim if Leeway.of_step(plan.mold, design.fossil, step, earlier) returns leeway
+  claim if Leeway.of_step(plan.mold, Master(design).outline, step, earlier) returns leeway
       and leeway.has(bearing) {
-    clears_all(plan.mold, design.fossil, Step { piece: step.piece, bearing }, earlier)
+    clears_all(plan.mold, Master(design).outline, Step { piece: step.piece, bearing }, earlier)
   }
 }
 

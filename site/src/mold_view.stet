@@ -49,7 +49,7 @@ view Rubber(piece: Int) {
     <path class="rubber-piece" d={@outline}/>
     <clipPath id="inside-rubber-{piece}"><path d={@outline}/></clipPath>
     for index, finding in @release.mild + @release.flagged key index {
-      edges = finding.stretches.map(stretch => bench.design.fossil.stretch(stretch))
+      edges = finding.stretches.map(stretch => bench.master.outline.stretch(stretch))
       <g class="undercut is-{finding.severity.name}" clip-path="url(#inside-rubber-{piece})">
         <path
           class="trapped"
@@ -76,7 +76,7 @@ pub view Undercuts() {
     for index, finding in release.mild + release.flagged key index {
       <path
         class="undercut-line is-{finding.severity.name}"
-        d={svg.trail(bench.design.fossil.points_along(finding.stretches))}
+        d={svg.trail(bench.master.outline.points_along(finding.stretches))}
       />
     }
   }
@@ -147,7 +147,7 @@ pub view Flags(camera: Camera) {
 
 data Flagged { name: Text, severity: Severity, middle: Vec, pull: Vec }
 
-live flagged = flagged_in(bench.plan, bench.design.fossil)
+live flagged = flagged_in(bench.plan, bench.master.outline)
 
 fn flagged_in(plan: Plan, fossil: Outline) -> List<Flagged> {
   var found = List<Flagged>()

@@ -2,6 +2,7 @@
 // claimed here, about the very values that the page shows.
 import ./design { Design }
 import ./exact { Edge }
+import ./master { Master }
 import ./mold { Flaw, Layers, Mold, Piece }
 import ./peeling { Peel, Skin, are_true_to, is_peeled }
 import ./pulls
@@ -42,9 +43,9 @@ pub spec fn has_fragile_flag(release: Release, stretch: Int) -> Bool {
   }
 }
 
-pub spec fn flags_all_danger(design: Design, piece: Int, release: Release) -> Bool {
-  every stretch in design.division.stretches_of(:piece(piece)) {
-    if endangers(exact.edges(design.fossil.points), design.fragile, stretch, release.pull) {
+pub spec fn flags_all_danger(master: Master, piece: Int, release: Release) -> Bool {
+  every stretch in master.division.stretches_of(:piece(piece)) {
+    if endangers(exact.edges(master.outline.points), master.fragile, stretch, release.pull) {
       has_fragile_flag(release, stretch)
     }
   }
@@ -52,9 +53,13 @@ pub spec fn flags_all_danger(design: Design, piece: Int, release: Release) -> Bo
 
 // The harm, which goes by the whole of a piece's rubber and not by its stretches: it's never
 // dragged into a fragile stretch without a flag.
-pub spec fn never_drags_unflagged(design: Design, piece: Piece, release: Release) -> Bool {
-  spares(exact.edges(piece.rubber), exact.edges(design.fossil.points), design.fragile, release.pull)
-    or any finding in release.flagged { finding.severity == :fragile }
+pub spec fn never_drags_unflagged(master: Master, piece: Piece, release: Release) -> Bool {
+  spares(
+    exact.edges(piece.rubber),
+    exact.edges(master.outline.points),
+    master.fragile,
+    release.pull,
+  ) or any finding in release.flagged { finding.severity == :fragile }
 }
 
 pub spec fn has_finding(release: Release, stretch: Int) -> Bool {
@@ -64,12 +69,12 @@ pub spec fn has_finding(release: Release, stretch: Int) -> Bool {
 
 // Each stretch that the rubber runs into is part of an undercut, whoever's stretch it is, and so is
 // measured. If the stretch is fragile, then that very undercut is flagged.
-pub spec fn shows_every_catch(design: Design, piece: Piece, release: Release) -> Bool {
-  fossil = exact.edges(design.fossil.points)
+pub spec fn shows_every_catch(master: Master, piece: Piece, release: Release) -> Bool {
+  fossil = exact.edges(master.outline.points)
   every wall in 0..fossil.size {
     is_clear(exact.edges(piece.rubber), [fossil[wall]], release.pull)
       or (has_finding(release, wall)
-        and if design.fragile[wall] { has_fragile_flag(release, wall) })
+        and if master.fragile[wall] { has_fragile_flag(release, wall) })
   }
 }
 
@@ -80,33 +85,35 @@ pub spec fn is_sorted_out(release: Release, give: F64) -> Bool {
 
 // Every shell slides clear, and no rubber has a flag, is caught behind other rubber or would drag
 // on a fragile spot.
-pub spec fn Plan.comes_off_unharmed(self, design: Design) -> Bool {
-  fossil = exact.edges(design.fossil.points)
+pub spec fn Plan.comes_off_unharmed(self, master: Master) -> Bool {
+  fossil = exact.edges(master.outline.points)
   @order == @freed
     and @mold.is_sound()
-    and @mold.adds_up(design.fossil)
-    and are_safe(@freed, bodies(design, @mold), @mold.core(design.fossil))
+    and @mold.adds_up(master.outline)
+    and are_safe(@freed, bodies(master, @mold), @mold.core(master.outline))
     and are_true_to(@peels, skins(@mold, @releases))
-    and (every peel in @peels { not peel.is_caught(design.settings.give_mm()) })
-    and every piece in 0..design.division.piece_count() {
+    and (every peel in @peels { not peel.is_caught(master.settings.give_mm()) })
+    and every piece in 0..master.division.piece_count() {
       (release, rubber) = (@releases[piece], exact.edges(@mold.pieces[piece].rubber))
       is_taken(piece, @freed)
         and is_peeled(piece, @peels)
         and release.flagged.is_empty()
-        and spares(rubber, fossil, design.fragile, release.pull)
-        and every stretch in design.division.stretches_of(:piece(piece)) {
-          not endangers(fossil, design.fragile, stretch, release.pull)
+        and spares(rubber, fossil, master.fragile, release.pull)
+        and every stretch in master.division.stretches_of(:piece(piece)) {
+          not endangers(fossil, master.fragile, stretch, release.pull)
         }
     }
 }
 
-pub fn Plan.for_design(design: Design) -> Plan {
-  spec count = design.division.piece_count()
+pub fn Plan.for_design(design: Design) -> Plan { Plan.around(Master(design)) }
+
+pub fn Plan.around(master: Master) -> Plan {
+  spec count = master.division.piece_count()
   claim result.mold.pieces.size == count and result.releases.size == count
 
   // Each piece's rubber lies on the stretches that belong to it.
   claim every index, piece in result.mold.pieces {
-    piece.lies_on(design.fossil, design.division.stretches_of(:piece(index)))
+    piece.lies_on(master.outline, master.division.stretches_of(:piece(index)))
   }
 
   // An order is offered only if it takes off every shell, and each slides clear the way it's shown.
@@ -114,7 +121,7 @@ pub fn Plan.for_design(design: Design) -> Plan {
     steps == result.freed and every piece in 0..count { is_taken(piece, steps) }
   }
 
-  claim are_safe(result.freed, bodies(design, result.mold), result.mold.core(design.fossil))
+  claim are_safe(result.freed, bodies(master, result.mold), result.mold.core(master.outline))
   claim every step in result.freed { result.releases[step.piece].pull == step.pull() }
   claim every piece in 0..count {
     (result.releases[piece].fate == :free) == is_taken(piece, result.freed)
@@ -126,13 +133,13 @@ pub fn Plan.for_design(design: Design) -> Plan {
     every piece in 0..count { is_peeled(piece, result.peels) }
   }
 
-  claim identical(result.give, design.settings.give_mm())
+  claim identical(result.give, master.settings.give_mm())
 
   // Those claims are about edges, and only speak for solids if the shapes are sound and start
   // apart.
   claim if result.order is not none { result.flaw is none }
   claim if result.flaw is none { result.mold.is_sound() }
-  claim result.mold.adds_up(design.fossil)
+  claim result.mold.adds_up(master.outline)
 
   // An order isn't held back from a mold that can be built and whose shells all come free.
   claim if result.flaw is none and (every piece in 0..count { is_taken(piece, result.freed) }) {
@@ -140,35 +147,35 @@ pub fn Plan.for_design(design: Design) -> Plan {
   }
 
   // Undercuts at fragile spots are flagged, whatever the rubber, and even if there's no order.
-  claim every piece in 0..count { flags_all_danger(design, piece, result.releases[piece]) }
+  claim every piece in 0..count { flags_all_danger(master, piece, result.releases[piece]) }
   claim every piece in 0..count {
-    never_drags_unflagged(design, result.mold.pieces[piece], result.releases[piece])
+    never_drags_unflagged(master, result.mold.pieces[piece], result.releases[piece])
   }
 
   claim every piece in 0..count {
-    shows_every_catch(design, result.mold.pieces[piece], result.releases[piece])
+    shows_every_catch(master, result.mold.pieces[piece], result.releases[piece])
   }
 
   // No finding that the rubber flexes out of is flagged, and no other goes unflagged.
-  claim every release in result.releases { is_sorted_out(release, design.settings.give_mm()) }
+  claim every release in result.releases { is_sorted_out(release, master.settings.give_mm()) }
 
-  layers = Layers.around(design.fossil, design.settings.rubber_mm, design.settings.shell_mm)
-  mold = Mold.cut(design.fossil, layers, design.division)
-  (shells, core) = (bodies(design, mold), mold.core(design.fossil))
+  layers = Layers.around(master.outline, master.settings.rubber_mm, master.settings.shell_mm)
+  mold = Mold.cut(master.outline, layers, master.division)
+  (shells, core) = (bodies(master, mold), mold.core(master.outline))
   outcome = removal.take_apart(shells, core)
   prove outcome.stuck.is_empty() or not is_taken(outcome.stuck[0], outcome.steps)
 
   releases = List.filled_by(shells.size, piece => {
     match outcome.steps.first_where(step => step.piece == piece) {
-      some(step) => release(design, mold, piece, step.pull(), :free, [])
-      none => stuck_release(design, mold, piece, shells, outcome.stuck)
+      some(step) => release(master, mold, piece, step.pull(), :free, [])
+      none => stuck_release(master, mold, piece, shells, outcome.stuck)
     }
   })
 
-  flaw = mold.flaw(design.fossil)
+  flaw = mold.flaw(master.outline)
   order: List<Step>? = if flaw is none and outcome.stuck.is_empty() { outcome.steps } else { none }
   peels = if order is none { List<Peel>() } else { peeling.order(skins(mold, releases)) }
-  give = design.settings.give_mm()
+  give = master.settings.give_mm()
   Plan { layers, mold, flaw, releases, freed: outcome.steps, order, peels, give }
 }
 
@@ -194,7 +201,7 @@ pub spec fn Plan.flags(self, severity: Severity) -> Bool {
 }
 
 // The shells as they're drawn, each with the directions to try.
-fn bodies(design: Design, mold: Mold) -> List<Body> {
+fn bodies(master: Master, mold: Mold) -> List<Body> {
   claim result.size == mold.pieces.size
   claim every piece in 0..result.size {
     result[piece].edges == exact.edges(mold.pieces[piece].shell)
@@ -202,7 +209,7 @@ fn bodies(design: Design, mold: Mold) -> List<Body> {
 
   List.filled_by(mold.pieces.size, piece => Body {
     edges: exact.edges(mold.pieces[piece].shell),
-    pulls: pulls.worth_trying(design, piece, mold.pieces[piece]),
+    pulls: pulls.worth_trying(master, piece, mold.pieces[piece]),
   })
 }
 
@@ -222,41 +229,41 @@ fn skins(mold: Mold, releases: [Release]) -> List<Skin> {
 }
 
 // A shell that's stuck is shown going the way that comes nearest to working.
-fn stuck_release(design: Design, mold: Mold, piece: Int, shells: [Body], stuck: [Int]) -> Release {
-  claim result.fate != :free and flags_all_danger(design, piece, result)
-  claim never_drags_unflagged(design, mold.pieces[piece], result)
-  claim shows_every_catch(design, mold.pieces[piece], result)
-  claim is_sorted_out(result, design.settings.give_mm())
+fn stuck_release(master: Master, mold: Mold, piece: Int, shells: [Body], stuck: [Int]) -> Release {
+  claim result.fate != :free and flags_all_danger(master, piece, result)
+  claim never_drags_unflagged(master, mold.pieces[piece], result)
+  claim shows_every_catch(master, mold.pieces[piece], result)
+  claim is_sorted_out(result, master.settings.give_mm())
 
-  (shell, core) = (shells[piece], mold.core(design.fossil))
+  (shell, core) = (shells[piece], mold.core(master.outline))
   tried = shell.pulls.map(bearing => Direction.toward(bearing))
   if tried.first_where(pull => sliding.slides_clear(shell.edges, core, pull)) is some(pull) {
     others = stuck.filter(other => other != piece).flat_map(other => shells[other].edges)
-    return release(design, mold, piece, pull, :wedged, sliding.catches(shell.edges, others, pull))
+    return release(master, mold, piece, pull, :wedged, sliding.catches(shell.edges, others, pull))
   }
 
   pull = tried.first() else pulls.least_hooked(mold.pieces[piece])
-  release(design, mold, piece, pull, :locked, sliding.catches(shell.edges, core, pull))
+  release(master, mold, piece, pull, :locked, sliding.catches(shell.edges, core, pull))
 }
 
 fn release(
-  design: Design,
+  master: Master,
   mold: Mold,
   piece: Int,
   pull: Direction,
   fate: Fate,
   catches: [Edge],
 ) -> Release {
-  claim result.pull == pull and result.fate == fate and flags_all_danger(design, piece, result)
-  claim never_drags_unflagged(design, mold.pieces[piece], result)
-  claim shows_every_catch(design, mold.pieces[piece], result)
-  claim is_sorted_out(result, design.settings.give_mm())
+  claim result.pull == pull and result.fate == fate and flags_all_danger(master, piece, result)
+  claim never_drags_unflagged(master, mold.pieces[piece], result)
+  claim shows_every_catch(master, mold.pieces[piece], result)
+  claim is_sorted_out(result, master.settings.give_mm())
 
-  fossil = exact.edges(design.fossil.points)
-  covered = design.division.stretches_of(:piece(piece))
+  fossil = exact.edges(master.outline.points)
+  covered = master.division.stretches_of(:piece(piece))
   rubber = exact.edges(mold.pieces[piece].rubber)
-  found = undercuts.find(fossil, design.fragile, covered, rubber, pull)
-  findings = found.map(it => weigh(it, it.depth(fossil, pull), design.settings.give_mm()))
+  found = undercuts.find(fossil, master.fragile, covered, rubber, pull)
+  findings = found.map(it => weigh(it, it.depth(fossil, pull), master.settings.give_mm()))
   Release {
     pull,
     fate,

@@ -1,5 +1,5 @@
 import ./overlap { overlaps }
-import ./samples { any_design, any_ledge, specimen_with }
+import ./samples { any_design, any_ledge, any_packed, specimen_with }
 import ./settings { Stiffness }
 import ./shapes { Radius, brick, design_of, distance_to_ring, pocketed, ragged, slotted, star }
 import ./sidestep
@@ -84,7 +84,8 @@ fn expect_no_overlap(design: Design) {
   plan = Plan.for_design(design)
   if plan.flaw is not none { return }
   pieces = plan.mold.pieces
-  core = pieces.map(it => it.rubber) + [design.fossil.points]
+  plugs = design.wax.map(plug => plug.ring(design.fossil))
+  core = pieces.map(it => it.rubber) + [design.fossil.points] + plugs
   expect not overlap.is_among(core + pieces.map(it => it.shell))
   var on = List.filled_by(pieces.size, piece => piece)
   for step in plan.freed {
@@ -114,6 +115,11 @@ test "nor is one on a ragged outline" (corners: [(i8, i8); 12], shifts: [Shift; 
 test "nor is anything, in a mold of any thickness with any lines" (seed: u32) {
   set_time_limit(120s)
   expect_no_overlap(any_design(seed))
+}
+
+test "nor with any wax" (seed: u32) {
+  set_time_limit(120s)
+  expect_no_overlap(any_packed(seed))
 }
 
 // The line starts under the left spine, and the thick rubber's crease is on the spine's far side.

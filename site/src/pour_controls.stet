@@ -35,6 +35,6 @@ pub view PourControls() {
 
 fn tip_for_fewest_vents() {
   tilt_degrees =
-    air.best_tilt(bench.design.fossil, bench.design.division, bench.plan.layers.shell.ring)
+    air.best_tilt(bench.master.outline, bench.master.division, bench.plan.layers.shell.ring)
   bench.choose_settings(Settings { ..@settings, tilt_degrees })
 }

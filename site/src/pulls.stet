@@ -1,7 +1,7 @@
 // Proposes directions in which to pull a piece. Nothing here is trusted, since removal.stet checks
 // whichever direction it uses.
-import ./design { Design }
 import ./exact { Edge }
+import ./master { Master }
 import ./mold { Piece }
 import ./sliding { Bearing, Direction }
 import ./vec { Vec }
@@ -15,13 +15,13 @@ pub const directions: List<Direction> = bearings.map(bearing => Direction.toward
 const fragile_cost = 200.0
 
 // The bearings that lift the whole lining off the rubber, with the kindest to the fossil first.
-pub fn worth_trying(design: Design, index: Int, piece: Piece) -> List<Bearing> {
+pub fn worth_trying(master: Master, index: Int, piece: Piece) -> List<Bearing> {
   lining = edges_along(piece)
-  covered = design.division.stretches_of(:piece(index))
+  covered = master.division.stretches_of(:piece(index))
   var costs = List<(F64, Bearing)>()
   for at, pull in directions {
     if lining.any(edge => sliding.opposes(edge, pull)) { continue }
-    costs.push((harms(design, covered, pull).sum() - clearance(lining, pull), bearings[at]))
+    costs.push((harms(master, covered, pull).sum() - clearance(lining, pull), bearings[at]))
   }
 
   costs.sorted_by(((cost, _)) => cost.ordered_bits()).map(((_, bearing)) => bearing)
@@ -40,17 +40,17 @@ fn edges_along(piece: Piece) -> List<Edge> { exact.edges(piece.lining)[..piece.l
 fn overhang(edge: Edge, pull: Vec) -> F64 { max(0.0, (edge.to.mm() - edge.from.mm()).cross(pull)) }
 
 // What it would cost to draw the rubber off each of these stretches along the pull.
-pub fn harms(design: Design, stretches: [Int], pull: Direction) -> List<F64> {
-  fossil = exact.edges(design.fossil.points)
+pub fn harms(master: Master, stretches: [Int], pull: Direction) -> List<F64> {
+  fossil = exact.edges(master.outline.points)
   var walls = List<Edge>(), fragile_walls = List<Edge>()
   for index, wall in fossil {
     if not sliding.opposes(wall, pull) { continue }
     walls.push(wall)
-    if design.fragile[index] { fragile_walls.push(wall) }
+    if master.fragile[index] { fragile_walls.push(wall) }
   }
 
   stretches.map(stretch => {
-    dangers = if design.fragile[stretch] { walls[..] } else { fragile_walls[..] }
+    dangers = if master.fragile[stretch] { walls[..] } else { fragile_walls[..] }
     is_risky = dangers.any(wall => not sliding.passes(fossil[stretch], wall, pull))
     overhang(fossil[stretch], pull.unit()) + if is_risky { fragile_cost } else { 0.0 }
   })

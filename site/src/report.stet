@@ -54,7 +54,7 @@ view BeforeYouBuild() {
 view Order(steps: List<Step>) {
   <ol class="order">
     for index, step in steps key step.piece {
-      leeway = Leeway.of_step(bench.plan.mold, bench.design.fossil, step, steps[..index])
+      leeway = Leeway.of_step(bench.plan.mold, bench.master.outline, step, steps[..index])
       <li>
         <span>
           "Slide shell "

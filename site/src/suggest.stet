@@ -3,6 +3,7 @@
 import ./design { Design }
 import ./division { Division, PieceCount, most_pieces }
 import ./exact { Edge, Point }
+import ./master { Master }
 import ./mold { Layers, Mold }
 import ./plan { Plan }
 import ./pulls
@@ -21,7 +22,8 @@ const easy_lift = 0.25
 // that's what's wrong, they're just the best lines.
 pub fn lines_for(design: Design, count: PieceCount) -> Division? {
   claim if result is some(division) {
-    can_be_built(design, division) or Plan.for_design(design).mold.has_bad_opening(design.fossil)
+    can_be_built(design, division)
+      or Plan.for_design(design).mold.has_bad_opening(Master(design).outline)
   }
 
   // The harm that must never happen: choosing a number spoils a mold that could be built.
@@ -31,19 +33,24 @@ pub fn lines_for(design: Design, count: PieceCount) -> Division? {
 
   own = Plan.for_design(design)
   var costs = piece_costs(design)
-  if own.mold.has_bad_opening(design.fossil) { return cheapest_division(design, costs, count) }
+  if own.mold.has_bad_opening(Master(design).outline) {
+    return cheapest_division(design, costs, count)
+  }
+
   loop {
     division = try cheapest_division(design, costs, count)
-    proposed = Plan.for_design(Design { ..copy design, division })
+    master = Master(Design { ..copy design, division })
+    proposed = Plan.around(master)
     if proposed.flaw is none { return division }
-    if not rule_out(edit costs, design, division, proposed) { return none }
+    if not rule_out(edit costs, master, proposed) { return none }
   }
 }
 
 // Bars what's wrong with a proposal from the next search, and returns false if nothing was barred.
-fn rule_out(edit costs: List<List<F64>>, design: Design, division: Division, plan: Plan) -> Bool {
-  points = places(design)
-  lines = division.lines().map(point => points.find(point) else panic("a line is at a place"))
+fn rule_out(edit costs: List<List<F64>>, master: Master, plan: Plan) -> Bool {
+  points = places(master)
+  lines =
+    master.division.lines().map(point => points.find(point) else panic("a line is at a place"))
   var has_barred = false
   for index, piece in plan.mold.pieces {
     if piece.is_solid() { continue }
@@ -53,13 +60,13 @@ fn rule_out(edit costs: List<List<F64>>, design: Design, division: Division, pla
 
   // A line that fails even as the only one would be tried again with every neighbor in turn.
   for line in lines[1..lines.size - 1] {
-    halves = Division.at_points(division.stretch_count, [
+    halves = Division.in_order(master.division.stretch_count, [
       points[0],
       points[line],
       points[points.size - 1],
     ]) else panic("the line is between the lips")
 
-    if Mold.cut(design.fossil, plan.layers, halves).flaw(design.fossil) is not none {
+    if Mold.cut(master.outline, plan.layers, halves).flaw(master.outline) is not none {
       costs[line].fill(F64.infinity())
     }
   }
@@ -125,24 +132,25 @@ spec fn is_no_worse(design: Design, division: Division) -> Bool {
     or (not found.flags(:fragile) and (own.is_rubber_caught() or not found.is_rubber_caught()))
 }
 
-// The outline's points that a line could be at, from one lip round to the other.
-fn places(design: Design) -> List<Int> {
-  (first, count) = (design.division.lines()[0], design.fossil.points.size)
+// The master's points, from one lip round to the other.
+fn places(master: Master) -> List<Int> {
+  (first, count) = (master.division.lines()[0], master.outline.points.size)
   List.filled_by(
-    count - design.division.stretches_of(:opening).size + 1,
+    count - master.division.stretches_of(:opening).size + 1,
     step => (first + step) % count,
   )
 }
 
 // `result[to][from]` is what a piece between two places would cost, if it's pulled its best way.
 fn piece_costs(design: Design) -> List<List<F64>> {
-  layers = Layers.around(design.fossil, design.settings.rubber_mm, design.settings.shell_mm)
-  points = places(design)
+  master = Master(design)
+  layers = Layers.around(master.outline, master.settings.rubber_mm, master.settings.shell_mm)
+  points = places(master)
   lining = exact.edges(layers.rubber.ring.map(at => Point.nearest(at)))
   var costs = List.filled_by(points.size, to => List.filled(to, F64.infinity()))
   for pull in pulls.directions {
     var totals: List<F64> = [0.0]
-    for step, harm in pulls.harms(design, points[..points.size - 1], pull) {
+    for step, harm in pulls.harms(master, points[..points.size - 1], pull) {
       totals.push(totals[step] + harm + lining_cost(layers.rubber.over, lining, points[step], pull))
     }
 
@@ -151,17 +159,18 @@ fn piece_costs(design: Design) -> List<List<F64>> {
     }
   }
 
-  stretches = exact.edges(design.fossil.points)
+  stretches = exact.edges(master.outline.points)
   for to, point in points {
-    seam = layers.seam_at(design.fossil, point)
+    seam = layers.seam_at(master.outline, point)
     length = seam.on_fossil.mm().distance(seam.on_rubber.mm())
-    is_buried = length > 1.5 * F64(design.settings.rubber_mm)
+    is_buried = length > 1.5 * F64(master.settings.rubber_mm)
+    is_on_wax = design.is_buried(master.sources[point])
 
     // The last place is a lip, which has to stay where it is.
     is_barred = to < points.size - 1 and seam.cuts_through(stretches)
     for from in 0..to {
       has_no_shell = layers.rubber.over[points[from]] == layers.rubber.over[point]
-      if has_no_shell or is_barred { costs[to][from] = F64.infinity() }
+      if has_no_shell or is_on_wax or is_barred { costs[to][from] = F64.infinity() }
       if is_buried { costs[to][from] += buried_line_cost }
     }
   }
@@ -187,6 +196,8 @@ fn lining_cost(over: [Int], lining: [Edge], stretch: Int, pull: Direction) -> F6
 data Run { cost: F64, lines: List<Int> }
 
 fn cheapest_division(design: Design, costs: [List<F64>], count: PieceCount) -> Division? {
+  claim if result is some(division) { design.allows(division) }
+
   even_length = F64(costs.size) / F64(count)
   var runs = List.filled(costs.size, Run { cost: F64.infinity(), lines: [] })
   runs[0] = Run { cost: 0.0, lines: [0] }
@@ -194,8 +205,12 @@ fn cheapest_division(design: Design, costs: [List<F64>], count: PieceCount) -> D
     runs = List.filled_by(costs.size, to => extended(runs, costs[to], even_length))
   }
 
-  points = places(design)
-  Division.at_points(design.division.stretch_count, runs[runs.size - 1].lines.map(it => points[it]))
+  master = Master(design)
+  points = places(master)
+  lines = runs[runs.size - 1].lines.map(place => master.sources[points[place]])
+  division = try Division.at_points(design.division.stretch_count, lines)
+  if not design.allows(division) { panic("the costs bar a line on wax") }
+  division
 }
 
 // The cheapest way to add a piece to one of the runs, given what it costs from each earlier place.

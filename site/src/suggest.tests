@@ -1,5 +1,5 @@
-import ./samples { any_design }
-import ./shapes { Radius, brick, design_of, outline_of, pocketed, slotted, star }
+import ./samples { any_design, any_packed }
+import ./shapes { Radius, block, brick, design_of, outline_of, pocketed, slotted, star }
 import ./starts
 
 test "a brick is split in the middle of the side that's across from the opening" {
@@ -64,4 +64,19 @@ test "a bad lip is noticed behind a dividing line that's bad too" {
   design = design_of(pocketed(), [100, 60, 62])
   expect Plan.for_design(design).flaw == :through_fossil(1)
   expect lines_for(design, 3)?.piece_count() == 3
+}
+
+test "lines that can be built are found around any wax, and none is under it" (seed: u32) {
+  set_time_limit(120s)
+  design = any_packed(seed)
+  if Plan.for_design(design).flaw is not none { return }
+  division = lines_for(design, design.division.piece_count()) else panic("no lines")
+  expect division.piece_count() == design.division.piece_count()
+  expect division.stretches_of(:opening) == design.division.stretches_of(:opening)
+  expect not division.lines().any(point => design.is_buried(point))
+}
+
+test "wax saves the block a piece" {
+  expect working_layout(block())?.piece_count() == 3
+  expect working_layout(block().packed(65, 105))?.lines() == [55, 210, 45]
 }

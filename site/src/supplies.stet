@@ -17,7 +17,7 @@ pub view Vents() {
             <b class="tag of-vent">"V{index + 1}"</b>
             <div>
               <span>{words.vent_place(pocket.from_opening)}</span>
-              <small>{words.vent_detail(pocket, bench.design.division)}</small>
+              <small>{words.vent_detail(pocket, bench.master.division)}</small>
             </div>
           </li>
         }
@@ -37,7 +37,7 @@ const columns: List<data_table.Column> = [
 ]
 
 pub view Quantities() {
-  live amounts = materials.estimate(bench.design.fossil, bench.plan.mold, bench.design.settings)
+  live amounts = materials.estimate(bench.master.outline, bench.plan.mold, bench.design.settings)
   live lines = @amounts.map(amount => Line {
     material: amount.material.label,
     volume: words.rough(amount.ml, "mL", "L"),

@@ -3,6 +3,7 @@ import ./air { Pocket }
 import ./design { Design }
 import ./division { Division }
 import ./leeway { Leeway }
+import ./master { Master }
 import ./parting { Move }
 import ./plan { Plan }
 import ./settings { Settings }
@@ -95,7 +96,7 @@ pub proof fn good_news_is_true(design: Design) {
 
   require verdict(plan).headline == "This mold comes off"
 
-  claim plan.comes_off_unharmed(design)
+  claim plan.comes_off_unharmed(Master(design))
 
   prove plan.order is not none and plan.flaw is none
   prove not plan.flags(:fragile) and not plan.flags(:too_deep)
