@@ -10,7 +10,7 @@ import ./master { Master }
 import ./plan { Plan }
 import ./settings { Settings }
 import ./starts
-import ./warnings { before_building }
+import ./warnings { before_building, before_packing }
 
 const first_design = starts.from_specimen(:vertebra)
 
@@ -31,7 +31,8 @@ pub live upright_turn =
 pub live pockets =
   air.pockets(@master.outline, @master.division, @plan.layers.shell.ring, @upright_turn)
 
-pub live warnings = before_building(@master.outline, @plan, @upright_turn)
+pub live warnings =
+  before_building(@master.outline, @plan, @upright_turn) + before_packing(@design, @plan)
 
 pub live can_undo = @history.can_undo()
 pub live can_redo = @history.can_redo()

@@ -1,5 +1,6 @@
 // Rough quantities to mix. The fossil is taken to have the same section all along its length, and
 // each layer closes over both of its ends, so a fossil that tapers will need less.
+import ./design { Design }
 import ./exact { Point }
 import ./mold { Mold }
 import ./outline { Outline }
@@ -14,6 +15,7 @@ pub table Material | label: Str        | grams_per_ml: F64 {
   rubber           | "Silicone"        | 1.15
   shell            | "Plaster, dry"    | 1.1
   cast             | "Resin, one cast" | 1.05
+  wax              | "Wax"             | 0.9
 }
 
 pub data Amount { material: Material, ml: F64 }
@@ -40,6 +42,12 @@ pub fn estimate(fossil: Outline, mold: Mold, settings: Settings) -> List<Amount>
     to_mix(:shell, with_shell - with_rubber),
     to_mix(:cast, cast),
   ]
+}
+
+pub fn wax_for(design: Design) -> List<Amount> {
+  if design.wax.is_empty() { return [] }
+  plugs_area = design.wax.map(plug => plug.area(design.fossil)).sum()
+  [to_mix(:wax, plugs_area * F64(design.settings.length_mm))]
 }
 
 fn area(ring: [Point]) -> F64 { vec.area(exact.in_mm(ring)) }

@@ -14,6 +14,7 @@ pub view Report() {
     } else {
       <Verdict/>
       if not bench.warnings.is_empty() { <BeforeYouBuild/> }
+      if not bench.design.wax.is_empty() { <Wax/> }
       <section>
         <h2>"Removal order"</h2>
         if bench.plan.order is some(steps) { <Order steps={steps}/> } else { <NoOrder/> }
@@ -51,6 +52,18 @@ view BeforeYouBuild() {
   </section>
 }
 
+view Wax() {
+  <section class="plugs">
+    <h2>"Wax"</h2>
+    <ul class="findings">
+      for index, plug in bench.design.plugs() key index {
+        <li>"{words.plug_name(index)}: {words.plug_size(plug, bench.design.fossil)}"</li>
+      }
+    </ul>
+    <p class="muted footnote">"The cast won’t show what’s hidden under the wax."</p>
+  </section>
+}
+
 view Order(steps: List<Step>) {
   <ol class="order">
     for index, step in steps key step.piece {
@@ -75,6 +88,7 @@ view Order(steps: List<Step>) {
     }
 
     <li><span>{words.peeling(bench.plan)}</span></li>
+    if not bench.design.wax.is_empty() { <li><span>"Pick out the wax"</span></li> }
   </ol>
   <p class="muted footnote bearings">
     "Degrees run clockwise from straight up, with the drawing as it lies under Mold. "

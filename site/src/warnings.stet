@@ -1,5 +1,6 @@
 // What would keep a mold from being filled or made. None of this changes the verdict, which is only
 // about removal.
+import ./design { Design }
 import ./exact { Point }
 import ./mold { Mold, Seam }
 import ./outline { Outline }
@@ -13,7 +14,11 @@ const narrowest_shell = 50
 // `rim` is the opening's lower rim, with the mold standing as it's poured.
 pub data Cup { rim: Point, height_mm: Int }
 
-pub type Warning = cup(Cup) | narrow_opening(tenths: Int) | narrow_shell(piece: Int, tenths: Int)
+pub type Warning =
+  | cup(Cup)
+  | narrow_opening(tenths: Int)
+  | narrow_shell(piece: Int, tenths: Int)
+  | unsealed(plug: Int)
 
 // `turn` stands the mold up for pouring.
 pub fn before_building(fossil: Outline, plan: Plan, turn: F64) -> List<Warning> {
@@ -37,6 +42,22 @@ pub fn before_building(fossil: Outline, plan: Plan, turn: F64) -> List<Warning> 
   for index, piece in plan.mold.pieces {
     tenths = in_tenths(vec.path_length(exact.in_mm(piece.lining)))
     if tenths < narrowest_shell { found.push(:narrow_shell(index, tenths)) }
+  }
+
+  found
+}
+
+// The warnings that come last: one for each plug that lies on a fragile spot, in their order.
+pub fn before_packing(design: Design, plan: Plan) -> List<Warning> {
+  claim plan.flaw is none or result.is_empty()
+  claim plan.flaw is not none or every index, plug in design.plugs() {
+    result.has(:unsealed(index)) == plug.is_on_fragile_spot(design.fragile)
+  }
+
+  if plan.flaw is not none { return [] }
+  var found = List<Warning>()
+  for index, plug in design.plugs() {
+    if plug.is_on_fragile_spot(design.fragile) { found.push(:unsealed(index)) }
   }
 
   found

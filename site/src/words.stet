@@ -4,12 +4,14 @@ import ./design { Design }
 import ./division { Division }
 import ./leeway { Leeway }
 import ./master { Master }
+import ./outline { Outline }
 import ./parting { Move }
 import ./plan { Plan }
 import ./settings { Settings }
 import ./tracing
 import ./vec { Vec }
 import ./warnings { Warning }
+import ./wax { Plug }
 
 pub fn letter(piece: Int) -> Text { "ABCDEFGH"[piece..piece + 1] }
 
@@ -20,6 +22,15 @@ pub fn line_name(line: Int, piece_count: Int) -> Text {
 }
 
 pub fn flag_name(piece: Int, index: Int) -> Text { "{letter(piece)}{index + 1}" }
+
+pub fn plug_name(index: Int) -> Text { "W{index + 1}" }
+
+pub fn plug_size(plug: Plug, fossil: Outline) -> Text {
+  "{length(plug.across_mm(fossil))} across, hiding {length(plug.hidden_mm(fossil))} of the outline"
+}
+
+// A length that's halfway between two millimeters goes up, even if its float is a hair short.
+fn length(mm: F64) -> Text { "{(mm + 1e-7).round().to_fixed(0)} mm" }
 
 // A depth is rounded up, so that an undercut never reads as none at all.
 pub fn depth(mm: F64) -> Text {
@@ -147,6 +158,7 @@ pub fn warning(about: Warning) -> Text {
     :cup(cup) => "Build a pouring cup at least {cup.height_mm} mm above the opening's lower rim."
     :narrow_opening(tenths) => "The opening is only {width(tenths)} wide."
     :narrow_shell(piece, tenths) => "Shell {letter(piece)} is only {width(tenths)} wide."
+    :unsealed(plug) => "{plug_name(plug)} lies on a fragile spot. Seal the spot before packing it."
   }
 }
 

@@ -39,3 +39,5 @@ test "a quantity is never rounded down" {
   expect [0.2, 88.0, 101.0, 991.0, 1210.0, 45100.0].map(grams => rough(grams, "g", "kg"))
     == ["1 g", "88 g", "110 g", "1 kg", "1.3 kg", "46 kg"]
 }
+
+expect [22.36, 22.5, 0.7 + 0.1 + 0.7].map(mm => length(mm)) == ["22 mm", "23 mm", "2 mm"]
