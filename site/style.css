@@ -22,6 +22,8 @@
   --rubber: light-dark(#7cc6bd, #4c9f96);
   --rubber-edge: light-dark(#1f6f6b, #17413e);
   --fragile: light-dark(#8a35c9, #b468ee);
+  --wax: light-dark(#f59cc4, #dc7fab);
+  --wax-edge: #8f2458;
   --trouble: light-dark(#d3271c, #ff6457);
   --caution: light-dark(#e58a00, #ffb02e);
   --warned: light-dark(#b26200, #ffb02e);

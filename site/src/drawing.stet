@@ -13,6 +13,7 @@ import ./sketch
 import ./sketch_view { SketchLines }
 import ./svg
 import ./tools
+import ./wax_view { PlugLabels }
 import ./words
 
 pub view Drawing() {
@@ -38,13 +39,14 @@ view Section() {
   <g class="world" transform={svg.seen_by(hand.camera)}>
     <Pieces/>
     if tools.is_pouring { <Sprue/> }
-    <Fossil design={bench.design}><Bubbles/></Fossil>
+    <Fossil design={bench.design} master={bench.master}><Bubbles/></Fossil>
     <VentChannels/>
     <Undercuts/>
     <Ghosts/>
   </g>
   for piece in 0..bench.plan.mold.pieces.size { <PieceLabel piece={piece} camera={hand.camera}/> }
   if tools.is_pouring { <CupLevel camera={hand.camera}/> }
+  <PlugLabels camera={hand.camera}/>
   <VentLabels camera={hand.camera}/>
   match tools.tool {
     :outline => <KeyboardGrip/>
@@ -80,6 +82,7 @@ pub view Legend() {
       <li class="key-rubber">"Rubber"</li>
       <li class="key-shell">"Shell"</li>
       <li class="key-fragile">"Fragile"</li>
+      <li class="key-wax">"Wax"</li>
       <li class="key-mild">"Flexes out"</li>
       <li class="key-caught">"Catches"</li>
       <li class="key-air">"Air"</li>

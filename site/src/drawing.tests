@@ -2,7 +2,7 @@ import json
 import test_tabs { BrowserTab, css, open_tab, wait }
 import ./fixtures { open_with, points_of, transform_of }
 import ./samples { any_design }
-import ./shapes { at, brick, design_of, pocketed, slotted, toothed }
+import ./shapes { at, block, brick, design_of, pocketed, slotted, toothed }
 import ./vec { Bounds, Vec }
 
 with test_tabs
@@ -108,4 +108,27 @@ test "in any mold, on any screen, the tags are apart and in the drawing" {
   }
 
   expect most_tags > 10
+}
+
+test "a plug is drawn over the true outline and its marks, and stays as the mold comes apart" {
+  tab = open_with(block(fragile: [80, 81]).packed(65, 105))
+  expect tab.texts(css(".key-wax")) == ["Wax"]
+  for apart in ["0", "100"] {
+    tab.type("How far apart", apart)
+    expect bounds_of(tab, ".world > .plug") == (at(65, 0), at(85, 10))
+    expect points_of(tab, ".fossil-edge") == block().fossil.path()
+    expect bounds_of(tab, ".fragile-spot") == (at(70, 10), at(72, 10))
+    expect tab.texts(css(".plug-label")) == ["W1"]
+  }
+}
+
+test "an undercut is drawn along the face, and not along what that hides" {
+  line = points_of(open_with(block().packed(75, 105)), ".undercut-line")
+  expect line.has(at(75, 5)) and not line.has(at(85, 10))
+}
+
+test "air rises into the place of the wax" {
+  var tilted = block().packed(65, 105)
+  tilted.settings.tilt_degrees = -10
+  expect points_of(open_with(tilted), ".bubble").has(at(75, 0))
 }

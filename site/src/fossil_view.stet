@@ -1,18 +1,26 @@
-// The fossil itself, in millimeters. Its children are drawn inside it, under its fragile marks.
+// The fossil and its wax, in millimeters. Its children are drawn inside them, under the fragile
+// marks.
 import ./design { Design }
+import ./master { Master }
 import ./svg
 import ./vec { Bounds, Vec }
 
-pub view Fossil(design: Design, children: view()) {
+pub view Fossil(design: Design, master: Master, children: view()) {
   live outline = svg.ring(design.fossil.points)
 
   <clipPath id="inside-fossil"><path d={@outline}/></clipPath>
+  <clipPath id="inside-master"><path d={svg.ring(master.outline.points)}/></clipPath>
+  for index, plug in design.plugs() key index {
+    <path class="plug" d={svg.ring(plug.ring(design.fossil))}/>
+  }
   <path class="fossil" d={@outline}/>
   <g clip-path="url(#inside-fossil)">
     <path class="fossil-shade wide" d={@outline}/>
     <path class="fossil-shade" d={@outline}/>
     <path class="etching" d={svg.lines(etching(design))}/>
-    children()
+  </g>
+  <g clip-path="url(#inside-master)">children()</g>
+  <g clip-path="url(#inside-fossil)">
     for index, spot in design.fragile_spots() key index {
       <path class="fragile-spot" d={svg.trail(design.fossil.points_along(spot))}/>
     }

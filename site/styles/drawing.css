@@ -22,6 +22,10 @@
 .etching { fill: none; stroke: var(--bone-dark); stroke-width: 1.25; opacity: 0.45; }
 .fragile-spot { fill: none; stroke: var(--fragile); stroke-width: 14; }
 
+.plug { fill: var(--wax); stroke: var(--wax-edge); stroke-width: 1.5; }
+.plug-label { pointer-events: none; }
+.plug-label text { fill: #4d0f2d; stroke: var(--wax); stroke-width: 7; stroke-linejoin: round; paint-order: stroke; font-size: 20px; font-weight: 700; }
+
 .scale-bar rect { fill: var(--paper); stroke: var(--ink); stroke-width: 1.5; }
 .scale-bar .filled { fill: var(--ink); }
 .scale-bar text { fill: var(--ink); font-size: 19px; }
@@ -83,6 +87,7 @@
 .key-rubber { --key: var(--rubber); }
 .key-shell { --key: linear-gradient(135deg, #ecc77f 50%, #aec1e4 50%); }
 .key-fragile { --key: var(--fragile); }
+.key-wax { --key: var(--wax); }
 .key-mild { --key: var(--caution); }
 .key-caught { --key: var(--trouble); }
 .key-air { --key: var(--air); }
@@ -131,10 +136,11 @@ text.pour { fill: var(--paper); font-size: 18px; font-weight: 700; }
   .drawing:not(.apart, .pouring, .flawed) .air { display: none; }
 
   .pouring { --bone: #f2b33d; --bone-dark: #8a5500; }
+  .pouring .plug { fill: var(--bone); stroke: var(--bone-dark); }
   .pouring .piece-label { display: none; }
 }
 
-.fossil { transition: fill 0.4s; }
+.fossil, .plug { transition: fill 0.4s; }
 .cup-level { pointer-events: none; }
 .cup-level path { stroke: var(--ink); stroke-width: 3; stroke-dasharray: 14 9; }
 .cup-level text { fill: var(--ink); stroke: var(--paper); stroke-width: 6; paint-order: stroke; font-size: 22px; font-weight: 700; }

@@ -31,6 +31,6 @@
   /* The drawing is small here, so its handles and labels are made larger. tags.stet leaves room for that. */
   .drawing { overflow: visible; }
   .line-handle .reach { scale: 1.8; }
-  .handle :is(.knob, text), .piece-label :is(circle, text), .flag g > *, .vent-label > * { scale: 1.35; }
+  .handle :is(.knob, text), .piece-label :is(circle, text), .flag g > *, .vent-label > *, .plug-label text { scale: 1.35; }
   .scale-bar text, .cup-level text { font-size: 30px; }
 }
