@@ -34,7 +34,7 @@ test "Undo can't erase what another tab has done" {
 test "the page fits a phone, with the drawing in view" {
   tab = open_tab("/")
   tab.resize(360, 740)
-  for step in ["Outline", "Fragile", "Pour", "Mold"] {
+  for step in ["Outline", "Fragile", "Wax", "Pour", "Mold"] {
     tab.click(step)
     expect not tab.overflows_horizontally(css("html"))
   }

@@ -67,7 +67,7 @@ test "a printout has the same drawing, whichever step was open and however far a
   set_time_limit(120s)
   tab = open_with(design_of(slotted(), [75, 125, 12, 68]))
   var printouts = Set<Text>()
-  for step in ["Mold", "Outline", "Fragile", "Pour"] {
+  for step in ["Mold", "Outline", "Fragile", "Wax", "Pour"] {
     for apart in ["0", "60"] {
       tab.click(step)
       tab.type("How far apart", apart)

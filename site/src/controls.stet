@@ -8,6 +8,7 @@ import ./pour_controls { PourControls }
 import ./sketch
 import ./sketch_view { SketchControls }
 import ./tools { Tool }
+import ./wax_controls { WaxControls }
 
 pub view Controls() {
   <aside class="controls" aria-label="Design">
@@ -25,6 +26,7 @@ pub view Controls() {
         :outline if sketch.is_open => <SketchControls/>
         :outline => <OutlineControls/>
         :fragile => <FragileControls/>
+        :wax => <WaxControls/>
         :mold => <MoldControls/>
         :pour => <PourControls/>
       }

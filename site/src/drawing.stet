@@ -13,7 +13,7 @@ import ./sketch
 import ./sketch_view { SketchLines }
 import ./svg
 import ./tools
-import ./wax_view { PlugLabels }
+import ./wax_view { KeyboardTrowel, PlugLabels, PlugPreview }
 import ./words
 
 pub view Drawing() {
@@ -51,6 +51,10 @@ view Section() {
   match tools.tool {
     :outline => <KeyboardGrip/>
     :fragile => <KeyboardBrush/>
+    :wax => {
+      <PlugPreview/>
+      <KeyboardTrowel/>
+    }
     :pour => <OpeningHandle/>
     :mold => {
       <LineHandles/>

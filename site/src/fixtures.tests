@@ -41,3 +41,8 @@ pub fn point_to(tab: BrowserTab, spot: Vec) { tab.point_at(css(".drawing"), spot
 pub fn point_to_brick(tab: BrowserTab, x: F64, y: F64) {
   point_to(tab, Vec { x: x - 20.0, y: y - 10.0 } * (810.0 / 70.0))
 }
+
+// The same for a place on the block, whose mold is 132 by 72.
+pub fn point_to_block(tab: BrowserTab, x: F64, y: F64) {
+  point_to(tab, Vec { x: x - 50.0, y: y - 20.0 } * (810.0 / 132.0))
+}

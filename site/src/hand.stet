@@ -6,6 +6,7 @@ import ./design { Design }
 import ./playback
 import ./sketch
 import ./tools
+import ./trowel
 import ./vec { Vec }
 
 // These are in the drawing's units.
@@ -13,8 +14,10 @@ pub const brush_radius = 30.0
 const grab_radius = 45.0
 const pull_reach = 130.0
 const nudge = 10.0
+const tap_radius = 12.0
 
-type Grip = handle(Handle) | brush | pen | outline(point: Int, from: Vec)
+// Under Wax, a press is a `tap` until it has moved away, and then it holds the `trowel`.
+type Grip = handle(Handle) | brush | pen | outline(point: Int, from: Vec) | tap(from: Vec) | trowel
 
 // A gesture works from the design and the view that it began with, so that the drawing doesn't
 // slide away from under the pointer.
@@ -45,25 +48,41 @@ pub fn press(event: PointerEvent) {
     (none, :fragile) => :brush
     (none, :outline) if sketch.is_open => :pen
     (none, :outline) => grip_on_outline(at) else return
+    (none, :wax) if trowel.choice is not none => :trowel
+    (none, :wax) if is_near_outline(at) => :tap(at)
     else => return
   }
 
   @gesture = Gesture { grip, pointer: event.id, before: bench.design, camera: @camera, last: at }
   if grip == :brush { bench.preview(brushed(at, at)) }
   if grip == :pen { sketch.start_stroke(at) }
+  if grip == :trowel { aim_trowel(at) }
+}
+
+fn is_near_outline(at: Vec) -> Bool {
+  not bench.design.fossil.stretches_near(at, at, grab_radius / @camera.zoom).is_empty()
 }
 
 fn grip_on_outline(at: Vec) -> Grip? {
-  fossil = bench.design.fossil
-  if fossil.stretches_near(at, at, grab_radius / @camera.zoom).is_empty() { return none }
-  :outline(point: fossil.nearest_point(at), from: at)
+  if not is_near_outline(at) { return none }
+  :outline(point: bench.design.fossil.nearest_point(at), from: at)
 }
 
+fn aim_trowel(at: Vec) { trowel.aim(bench.design.fossil.nearest_point(at)) }
+
 pub fn move(event: PointerEvent) {
+  if @gesture is none and trowel.choice is not none { aim_trowel(position(event)) }
   held = @gesture else return
   if event.id != held.pointer { return }
   at = position(event)
+  var grip = held.grip
   match held.grip {
+    :tap(from) => if at.distance(from) > tap_radius / @camera.zoom {
+      trowel.choose(held.before.fossil.nearest_point(from))
+      aim_trowel(at)
+      grip = :trowel
+    }
+    :trowel => aim_trowel(at)
     :handle(handle) => bench.preview(aiming.dragged(held.before, bench.plan.layers, handle, at))
     :brush => bench.preview(brushed(held.last, at))
     :pen => sketch.extend_stroke(at)
@@ -74,7 +93,7 @@ pub fn move(event: PointerEvent) {
     }
   }
 
-  @gesture = Gesture { ..held, last: at }
+  @gesture = Gesture { ..held, grip, last: at }
 }
 
 // The design after a stroke of the brush.
@@ -100,11 +119,17 @@ pub fn lift(event: PointerEvent) {
   held = @gesture else return
   if event.id != held.pointer { return }
   @gesture = none
-  if held.grip == :pen { sketch.end_stroke() } else { bench.commit() }
+  match held.grip {
+    :pen => sketch.end_stroke()
+    :tap(from) => trowel.choose(held.before.fossil.nearest_point(from))
+    :trowel => trowel.finish()
+    else => bench.commit()
+  }
 }
 
 // Puts back whatever is held.
 pub fn cancel() {
+  trowel.cancel()
   held = @gesture.take() else return
   if held.grip == :pen { sketch.drop_stroke() } else { bench.discard() }
 }

@@ -11,7 +11,8 @@ pub view Help() {
       " that takes the fossil’s detail, inside a rigid "
       <b>"shell"</b> " that holds its shape. An " <b>"undercut"</b>
       " is an overhang that traps a piece. "
-      "Rubber can flex out of a shallow one, but a shell can’t."
+      "Rubber can flex out of a shallow one, but a shell can’t. "
+      "A plug of " <b>"wax"</b> " fills an undercut, though the cast won’t show what it hides."
     </p>
     <p>
       "You get a removal order only when every shell slides clear, in a straight line, "

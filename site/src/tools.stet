@@ -5,6 +5,7 @@ import ./playback
 pub table Tool | label: Str {
   outline      | "Outline"
   fragile      | "Fragile"
+  wax          | "Wax"
   mold         | "Mold"
   pour         | "Pour"
 }

@@ -1,7 +1,12 @@
 // What's drawn over the wax, in the drawing's units.
 import ./bench
 import ./camera { Camera }
+import ./hand
+import ./handles { steps_for }
 import ./svg
+import ./trowel
+import ./vec { Vec }
+import ./wax { Plug }
 import ./words
 
 // Each label stands off its face, so as not to hide a small plug.
@@ -13,4 +18,45 @@ pub view PlugLabels(camera: Camera) {
       <text>{words.plug_name(index)}</text>
     </g>
   }
+}
+
+fn spot_of(point: Int) -> Vec { hand.camera.project(bench.design.fossil.points[point].mm()) }
+
+// The plug that she's about to place. One that isn't over a hollow is just a face.
+pub view PlugPreview() {
+  choice = trowel.choice else return
+  ends = [spot_of(choice.anchor), spot_of(choice.point)]
+  is_refused = choice.point != choice.anchor and choice.refusal_in(bench.design) is not none
+
+  <g class="plug-preview" class.refused={is_refused}>
+    if Plug.between(bench.design.fossil, choice.anchor, choice.point) is some(plug) {
+      ring = plug.ring(bench.design.fossil).map(point => hand.camera.project(point.mm()))
+      <path class="filling" d={svg.shape(ring)}/>
+    }
+    <path class="face" d={svg.line(ends)}/>
+    for index, end in ends key index { <circle r="7" transform={svg.moved(end)}/> }
+  </g>
+}
+
+// A trowel for the keyboard, which only shows while it has the focus.
+pub view KeyboardTrowel() {
+  var steps = 0
+  live point = @steps.floor_mod(bench.design.fossil.points.size)
+
+  <circle
+    class="keyboard-tool"
+    r="14"
+    transform={svg.moved(spot_of(@point))}
+    role="slider"
+    tabindex="0"
+    aria-label="Keyboard trowel"
+    aria-valuemin="0"
+    aria-valuemax={bench.design.fossil.points.size - 1}
+    aria-valuenow={@point}
+    on.keydown={
+      @steps += steps_for(event) else return
+      trowel.aim(@point)
+    }
+    on.keydown.space.prevent={trowel.choose(@point)}
+  />
 }

@@ -1,6 +1,6 @@
 // How the plan is put into words.
 import ./air { Pocket }
-import ./design { Design }
+import ./design { Design, Refusal }
 import ./division { Division }
 import ./leeway { Leeway }
 import ./master { Master }
@@ -192,6 +192,20 @@ pub fn layout_found(plan: Plan) -> Text {
     "Found a layout of {pieces} that comes off, but none that frees all of this rubber."
   } else {
     "Found a layout of {pieces}."
+  }
+}
+
+pub fn refusal(reason: Refusal, design: Design) -> Text {
+  match reason {
+    :touches_fossil => "That plug’s face would run inside the fossil, or touch it between its ends."
+    :overlaps(plug) => {
+      index = design.plugs().find(plug) else panic("it's one of the design's")
+      "That plug would partly overlap {plug_name(index)}."
+    }
+    :buries(line) => {
+      name = line_name(line, design.division.piece_count())
+      "That plug would bury the {name[..1].lower_ascii()}{name[1..]}."
+    }
   }
 }
 

@@ -1,0 +1,58 @@
+// Packing hollows with wax.
+import icons { Icon }
+import ./bench
+import ./design { Design }
+import ./trowel { Choice }
+import ./wax { Plug }
+import ./words
+
+pub view WaxControls() {
+  <h2>"Plugs of wax"</h2>
+  <p class="hint">
+    "Press two points of the outline, or drag from one to the other, and wax fills the hollow "
+    "between them. The cast won’t show what it hides."
+  </p>
+  <ul class="plug-list" tabindex="-1" aria-label="Plugs">
+    for index, plug in bench.design.plugs() key plug.from {
+      name = words.plug_name(index)
+      <li>
+        <span><b>{name}</b> " {words.plug_size(plug, bench.design.fossil)}"</span>
+        <button
+          class="ghost icon"
+          aria-label="Remove {name}"
+          on.click={bench.apply(bench.design.without(plug))}
+        >
+          <Icon name={icons.x}/>
+        </button>
+      </li>
+    }
+  </ul>
+  <button
+    disabled={bench.design.wax.is_empty()}
+    on.click={bench.apply(Design { ..bench.design, wax: [] })}
+  >
+    "Clear all wax"
+  </button>
+  <p class="choice" role="status">
+    if trowel.choice is some(choice) {
+      {prospect(choice, bench.design)}
+    } else if bench.design.wax.is_empty() {
+      "Nothing is packed yet."
+    }
+  </p>
+  if trowel.choice is not none {
+    <button class="ghost" on.click={trowel.cancel()}>"Cancel"</button>
+  }
+  <p class="hint wide-only">
+    "Without a mouse, Tab to the trowel on the drawing. The arrow keys move it, farther with Shift, "
+    "and Space chooses each end."
+  </p>
+}
+
+// What would come of placing the plug as it's aimed.
+fn prospect(choice: Choice, design: Design) -> Text {
+  if choice.point == choice.anchor { return "Now choose the other end." }
+  if choice.refusal_in(design) is some(refusal) { return words.refusal(refusal, design) }
+  plug = Plug.between(design.fossil, choice.anchor, choice.point) else panic("it wasn't refused")
+  "This plug would be {words.plug_size(plug, design.fossil)}."
+}

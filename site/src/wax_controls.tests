@@ -1,0 +1,118 @@
+import json
+import test_tabs { BrowserTab, css, role }
+import ./fixtures { open_with, point_to_block, saved_design, verdict }
+import ./shapes { block, brick, design_of }
+
+with test_tabs
+
+fn press(tab: BrowserTab, x: F64, y: F64) {
+  point_to_block(tab, x, y)
+  tab.pointer_down()
+  tab.pointer_up()
+}
+
+fn saved_ends(tab: BrowserTab) -> List<(Int, Int)> {
+  saved_design(tab).wax.map(plug => (plug.from, plug.to))
+}
+
+// This takes the keyboard's trowel to a point that's a multiple of five, and chooses it.
+fn choose(tab: BrowserTab, point: Int) {
+  loop {
+    now = tab.attribute("Keyboard trowel", "aria-valuenow")?.to_int() else panic("it has no place")
+    if now == point { return tab.press_in("Keyboard trowel", "space") }
+    tab.press_in("Keyboard trowel", if now < point { "shift+right" } else { "shift+left" })
+  }
+}
+
+fn open_wax(design: Design) -> BrowserTab {
+  tab = open_with(design)
+  tab.click(role(:tab, "Wax"))
+  tab
+}
+
+test "Wax is the step between Fragile and Mold" {
+  tab = open_wax(block())
+  expect tab.texts(role(:tab)) == ["Outline", "Fragile", "Wax", "Mold", "Pour"]
+  expect tab.is_visible("Nothing is packed yet.") and tab.is_disabled("Clear all wax")
+}
+
+test "two presses place a plug, which she sees first, as one step for Undo" {
+  tab = open_wax(block())
+  press(tab, 85, 0)
+  point_to_block(tab, 60, 0)
+  expect tab.count(css(".plug-preview.refused")) == 1
+  point_to_block(tab, 65, 0)
+  expect tab.count(css(".plug-preview:not(.refused) .filling")) == 1 and saved_ends(tab) == []
+  expect tab.is_visible("This plug would be 20 mm across, hiding 40 mm of the outline.")
+  press(tab, 65, 0)
+  expect saved_ends(tab) == [(65, 105)] and verdict(tab) == "This mold comes off"
+  expect tab.count(css(".plug-preview")) == 0
+  tab.click("Undo")
+  expect saved_design(tab) == block() and tab.is_disabled("Undo")
+}
+
+test "a finger drags a plug from one end to the other" {
+  tab = open_wax(block())
+  tab.finger_down(css(".drawing"), 92, -123)
+  tab.finger_move(css(".drawing"), 215, -123)
+  expect tab.count(css(".plug-preview .filling")) == 1
+  tab.finger_up()
+  expect saved_ends(tab) == [(65, 105)]
+}
+
+test "a plug is placed by keys, and clearing the wax gives the first report again" {
+  tab = open_wax(block())
+  before = tab.texts(css(".report"))
+  for point in [65, 105] { choose(tab, point) }
+  expect saved_ends(tab) == [(65, 105)] and tab.texts(css(".report")) != before
+  tab.click("Clear all wax")
+  expect tab.texts(css(".report")) == before and saved_design(tab) == block()
+}
+
+test "a plug that's refused changes nothing, and she's told why" {
+  set_time_limit(120s)
+  touches = "face would run inside the fossil, or touch it between its ends."
+  for (design, ends, reason) in [
+    (block(), [60, 110], touches),
+    (block(), [85, 185], touches),
+    (block(), [10, 20], touches),
+    (block().packed(75, 105), [65, 95], "would partly overlap W1."),
+    (block(lines: [55, 85, 210, 45]), [65, 105], "would bury the dividing line between A and B."),
+    (block(lines: [85, 210, 45]), [65, 105], "would bury the right lip of the opening."),
+  ] {
+    tab = open_wax(design)
+    for point in ends { choose(tab, point) }
+    expect tab.has_text(css(".toast"), reason)
+    expect saved_design(tab) == design and tab.is_disabled("Undo")
+    tab.close()
+  }
+}
+
+test "a larger plug replaces W1" {
+  tab = open_wax(block().packed(75, 105))
+  for point in [65, 105] { choose(tab, point) }
+  expect tab.texts(css(".plugs li")) == ["W1: 20 mm across, hiding 40 mm of the outline"]
+}
+
+test "one plug is removed, and the other takes its name" {
+  tab = open_wax(block().packed(65, 80).packed(80, 105))
+  tab.click("Remove W1")
+  expect saved_ends(tab) == [(80, 105)] and tab.texts(css(".plug-label")) == ["W1"]
+}
+
+test "a first end is forgotten on Escape, on another step, and when the design is replaced" {
+  tab = open_wax(block())
+  for way in 0..5 {
+    choose(tab, 125)
+    expect tab.is_visible("Now choose the other end.")
+    match way {
+      0 => tab.press("escape")
+      1 => tab.click("Cancel")
+      2 => choose(tab, 125)
+      3 => for step in ["Mold", "Wax"] { tab.click(role(:tab, step)) }
+      else => tab.store(:local, "design", json.encode(design_of(brick(), [25, 15])))
+    }
+
+    expect tab.count(css(".plug-preview")) == 0 and tab.is_visible("Nothing is packed yet.")
+  }
+}
