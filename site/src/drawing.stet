@@ -13,7 +13,7 @@ import ./sketch
 import ./sketch_view { SketchLines }
 import ./svg
 import ./tools
-import ./wax_view { KeyboardTrowel, PlugLabels, PlugPreview }
+import ./wax_view { KeyboardTrowel, PlugEnds, PlugLabels, PlugPreview }
 import ./words
 
 pub view Drawing() {
@@ -54,6 +54,7 @@ view Section() {
     :wax => {
       <PlugPreview/>
       <KeyboardTrowel/>
+      <PlugEnds/>
     }
     :pour => <OpeningHandle/>
     :mold => {

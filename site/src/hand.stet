@@ -6,12 +6,13 @@ import ./design { Design }
 import ./playback
 import ./sketch
 import ./tools
-import ./trowel
+import ./trowel { Choice }
 import ./vec { Vec }
 
 // These are in the drawing's units.
 pub const brush_radius = 30.0
 const grab_radius = 45.0
+const knob_reach = 26.0
 const pull_reach = 130.0
 const nudge = 10.0
 const tap_radius = 12.0
@@ -49,7 +50,8 @@ pub fn press(event: PointerEvent) {
     (none, :outline) if sketch.is_open => :pen
     (none, :outline) => grip_on_outline(at) else return
     (none, :wax) if trowel.choice is not none => :trowel
-    (none, :wax) if is_near_outline(at) => :tap(at)
+    (none, :wax) if is_near_outline(at) or plug_end_near(at, reach_of(event)) is not none =>
+      :tap(at)
     else => return
   }
 
@@ -68,6 +70,26 @@ fn grip_on_outline(at: Vec) -> Grip? {
   :outline(point: bench.design.fossil.nearest_point(at), from: at)
 }
 
+fn reach_of(event: PointerEvent) -> F64 {
+  if event.touch { grab_radius } else { knob_reach }
+}
+
+// The knobs of plugs can be close together, so a press goes to the nearest and not the topmost.
+fn plug_end_near(at: Vec, reach: F64) -> Choice? {
+  var nearest: Choice? = none, least = reach
+  for end in bench.design.wax.flat_map(plug => trowel.ends_of(plug)) {
+    distance = end.knob(bench.design.fossil, @camera).distance(@camera.project(at))
+    if distance < least { (nearest, least) = (end, distance) }
+  }
+
+  nearest
+}
+
+// A tap on a knob means that plug's end, so that the next plug can share it.
+fn tapped_point(at: Vec) -> Int {
+  plug_end_near(at, trowel.knob_radius)?.point else bench.design.fossil.nearest_point(at)
+}
+
 fn aim_trowel(at: Vec) { trowel.aim(bench.design.fossil.nearest_point(at)) }
 
 pub fn move(event: PointerEvent) {
@@ -78,7 +100,11 @@ pub fn move(event: PointerEvent) {
   var grip = held.grip
   match held.grip {
     :tap(from) => if at.distance(from) > tap_radius / @camera.zoom {
-      trowel.choose(held.before.fossil.nearest_point(from))
+      match plug_end_near(from, reach_of(event)) {
+        some(end) => trowel.begin(end)
+        none => trowel.choose(held.before.fossil.nearest_point(from))
+      }
+
       aim_trowel(at)
       grip = :trowel
     }
@@ -121,7 +147,7 @@ pub fn lift(event: PointerEvent) {
   @gesture = none
   match held.grip {
     :pen => sketch.end_stroke()
-    :tap(from) => trowel.choose(held.before.fossil.nearest_point(from))
+    :tap(from) => trowel.choose(tapped_point(from))
     :trowel => trowel.finish()
     else => bench.commit()
   }

@@ -1,12 +1,37 @@
 // The plug that's being chosen. The design isn't touched until it's placed.
 import widgets/toasts
 import ./bench
+import ./camera { Camera }
 import ./design { Design, Refusal }
+import ./outline { Outline }
 import ./tools
+import ./vec { Vec }
+import ./wax { Plug }
 import ./words
 
-// One end is at the outline's point `anchor`, and the other is being tried at `point`.
-pub data Choice { anchor: Int, point: Int }
+// This is in the drawing's units.
+pub const knob_radius = 11.0
+
+// One end is at the outline's point `anchor`, and the other is being tried at `point`. If that's
+// the end of a plug that's already there, it's the one that's `moving`.
+pub data Choice { anchor: Int, point: Int, moving: Plug? = none }
+
+// The two ways to take hold of a plug.
+pub fn ends_of(plug: Plug) -> List<Choice> {
+  [
+    Choice { anchor: plug.to, point: plug.from, moving: plug },
+    Choice { anchor: plug.from, point: plug.to, moving: plug },
+  ]
+}
+
+// Where an end's knob is in the drawing. It's a little way along the face, so that two plugs that
+// share an end have a knob each. On a short face it's pushed out, clear of the other end's.
+pub fn Choice.knob(self, fossil: Outline, camera: Camera) -> Vec {
+  end = camera.project(fossil.points[@point].mm())
+  other = camera.project(fossil.points[@anchor].mm())
+  end.toward(other, 0.5)
+    + (end - other).unit() * max(end.distance(other) / 2.0 - knob_radius, knob_radius)
+}
 
 var begun: Choice? = none
 
@@ -14,7 +39,10 @@ var begun: Choice? = none
 var begun_at = 0
 pub live choice = if @begun_at == bench.replacements and tools.tool == :wax { @begun } else { none }
 
-fn Choice.made_in(self, design: Design) -> Design { design.packed(@anchor, @point) }
+fn Choice.made_in(self, design: Design) -> Design {
+  plug = @moving else return design.packed(@anchor, @point)
+  design.without(plug).packed(@anchor, @point)
+}
 
 pub fn Choice.refusal_in(self, design: Design) -> Refusal? {
   _ = @made_in(design) catch refusal { return refusal }

@@ -10,7 +10,7 @@ pub view WaxControls() {
   <h2>"Plugs of wax"</h2>
   <p class="hint">
     "Press two points of the outline, or drag from one to the other, and wax fills the hollow "
-    "between them. The cast won’t show what it hides."
+    "between them. Drag a knob to move an end. The cast won’t show what wax hides."
   </p>
   <ul class="plug-list" tabindex="-1" aria-label="Plugs">
     for index, plug in bench.design.plugs() key plug.from {
@@ -45,7 +45,7 @@ pub view WaxControls() {
   }
   <p class="hint wide-only">
     "Without a mouse, Tab to the trowel on the drawing. The arrow keys move it, farther with Shift, "
-    "and Space chooses each end."
+    "and Space chooses each end. The arrow keys move a knob too, and Delete removes its plug."
   </p>
 }
 

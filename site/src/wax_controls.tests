@@ -116,3 +116,42 @@ test "a first end is forgotten on Escape, on another step, and when the design i
     expect tab.count(css(".plug-preview")) == 0 and tab.is_visible("Nothing is packed yet.")
   }
 }
+
+fn drag_end(tab: BrowserTab, end: Str, x: F64, y: F64) {
+  tab.hover(end)
+  tab.pointer_down()
+  point_to_block(tab, x, y)
+  tab.pointer_up()
+}
+
+test "either end is dragged, as one step for Undo, and stays if it's dropped where it can't go" {
+  tab = open_wax(block().packed(65, 105))
+  drag_end(tab, "First end of W1", 65, 10)
+  drag_end(tab, "Second end of W1", 85, 5)
+  drag_end(tab, "Second end of W1", 95, 0)
+  expect saved_ends(tab) == [(75, 100)] and tab.has_text(css(".toast"), "inside the fossil")
+  tab.click("Undo")
+  expect saved_ends(tab) == [(75, 105)]
+}
+
+test "a tap on a knob starts a plug that shares that end, and each can then be dragged from it" {
+  tab = open_wax(block().packed(65, 85))
+  tab.click("Second end of W1")
+  press(tab, 85, 0)
+  expect saved_ends(tab) == [(65, 85), (85, 105)]
+  point_to_block(tab, 73.7, 8.7)
+  tab.pointer_down()
+  point_to_block(tab, 70, 10)
+  tab.pointer_up()
+  expect saved_ends(tab) == [(65, 80), (85, 105)]
+}
+
+test "the keys move an end as far as the next plug, and remove a plug" {
+  tab = open_wax(block().packed(65, 84).packed(85, 105))
+  tab.press_in("First end of W1", "shift+right")
+  for _ in 0..2 { tab.press_in("Second end of W1", "right") }
+  expect saved_ends(tab) == [(70, 85), (85, 105)] and tab.is_focused("Second end of W1")
+  expect tab.is_visible("That plug would partly overlap W2.")
+  tab.press("delete")
+  expect saved_ends(tab) == [(85, 105)]
+}

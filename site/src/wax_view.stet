@@ -4,7 +4,7 @@ import ./camera { Camera }
 import ./hand
 import ./handles { steps_for }
 import ./svg
-import ./trowel
+import ./trowel { Choice }
 import ./vec { Vec }
 import ./wax { Plug }
 import ./words
@@ -36,6 +36,37 @@ pub view PlugPreview() {
     <path class="face" d={svg.line(ends)}/>
     for index, end in ends key index { <circle r="7" transform={svg.moved(end)}/> }
   </g>
+}
+
+// A knob for each end of each plug. It's the drawing that hears the pointer.
+pub view PlugEnds() {
+  for index, plug in bench.design.plugs() key index {
+    <g class="plug-ends">
+      for side, end in trowel.ends_of(plug) key side {
+        <g
+          class="handle"
+          transform={svg.moved(end.knob(bench.design.fossil, hand.camera))}
+          role="slider"
+          tabindex="0"
+          aria-label="{if side == 0 { "First" } else { "Second" }} end of {words.plug_name(index)}"
+          aria-valuemin="0"
+          aria-valuemax={bench.design.fossil.points.size - 1}
+          aria-valuenow={end.point}
+          on.keydown={
+            if event.key is "Delete" | "Backspace" {
+              return bench.apply(bench.design.without(plug))
+            }
+            steps = steps_for(event) else return
+            point = (end.point + steps).floor_mod(bench.design.fossil.points.size)
+            trowel.place(Choice { ..end, point })
+          }
+        >
+          <circle class="reach" r="20"/>
+          <circle class="knob" r={trowel.knob_radius - 2.0}/>
+        </g>
+      }
+    </g>
+  }
 }
 
 // A trowel for the keyboard, which only shows while it has the focus.
