@@ -115,7 +115,7 @@ pub fn move(event: PointerEvent) {
     :outline(point, from) => {
       // A pull that would make the outline cross itself leaves it where it last was.
       pulled = held.before.fossil.pulled(point, at - from, pull_reach / @camera.zoom)
-      if pulled is some(fossil) { bench.preview(Design { ..held.before, fossil }) }
+      if pulled is some(fossil) { bench.preview(held.before.reshaped(fossil)) }
     }
   }
 
@@ -138,7 +138,7 @@ pub fn nudged(point: Int, is_outward: Bool) -> Design? {
   edge = bench.design.fossil.stretch(point)
   shift = (edge.to.mm() - edge.from.mm()).outward() * if is_outward { nudge } else { -nudge }
   fossil = try bench.design.fossil.pulled(point, shift / @camera.zoom, pull_reach / @camera.zoom)
-  Design { ..bench.design, fossil }
+  bench.design.reshaped(fossil)
 }
 
 pub fn lift(event: PointerEvent) {
@@ -149,7 +149,11 @@ pub fn lift(event: PointerEvent) {
     :pen => sketch.end_stroke()
     :tap(from) => trowel.choose(tapped_point(from))
     :trowel => trowel.finish()
-    else => bench.commit()
+    :outline(_, _) => {
+      trowel.tell_of_losses(held.before, bench.design)
+      bench.commit()
+    }
+    :handle(_) | :brush => bench.commit()
   }
 }
 

@@ -9,6 +9,7 @@ import ./outline { Span }
 import ./settings { Length, Settings }
 import ./sketch
 import ./svg
+import ./trowel
 
 live span = bench.design.fossil.bounds().longest_side().round().to_int_clamped()
 
@@ -68,7 +69,7 @@ pub view KeyboardGrip() {
 
       // With Ctrl or Command, these keys zoom the browser.
       if event.key is "+" | "-" and not (event.ctrl or event.meta) {
-        bench.apply(hand.nudged(@point, event.key == "+") else return)
+        reshape(hand.nudged(@point, event.key == "+") else return)
       }
     }
   />
@@ -78,7 +79,12 @@ fn resize(mm: Int) {
   longest_side = Span.of(mm) else return refuse("Give a size from 20 to 500 mm.")
   fossil = bench.design.fossil.resized(longest_side)
     else return refuse("This outline has details that are too fine for that size.")
-  bench.apply(Design { ..bench.design, fossil })
+  reshape(bench.design.reshaped(fossil))
+}
+
+fn reshape(next: Design) {
+  trowel.tell_of_losses(bench.design, next)
+  bench.apply(next)
 }
 
 fn set_length(mm: Int) {

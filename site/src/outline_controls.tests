@@ -1,6 +1,6 @@
 import test_tabs { BrowserTab, css }
-import ./fixtures { open_with, point_to_brick, saved_design }
-import ./shapes { at, brick, design_of }
+import ./fixtures { open_with, point_to_block, point_to_brick, saved_design }
+import ./shapes { at, block, brick, design_of }
 
 with test_tabs
 
@@ -96,4 +96,61 @@ test "the outline can be reshaped with the keyboard alone" {
   for key in ["-", "-"] { tab.press_in("Keyboard grip", key) }
   expect saved_design(tab).fossil.points[10].mm().distance(at(10, 0.86)) < 0.1
   expect saved_design(tab).fossil.points[90].mm() == at(10, 20)
+}
+
+fn expect_doubled_plug(tab: BrowserTab) {
+  expect tab.texts(css(".plugs li")) == ["W1: 40 mm across, hiding 80 mm of the outline"]
+  expect tab.texts(css(".quantities td"))[9..11] == ["Wax", "88 mL"]
+}
+
+test "a plug is resized with the outline, and outlasts a reload and a download" {
+  tab = open_with(block().packed(65, 105))
+  tab.click("Outline")
+  enter(tab, size_field, "200")
+  expect_doubled_plug(tab)
+  tab.reload()
+  expect_doubled_plug(tab)
+  tab.click("Download the design")
+  tab.click("Specimens")
+  tab.click("Trilobite")
+  expect tab.count(css(".plug")) == 0
+  tab.add_file("mold.json", "application/json", tab.downloads()[0].body)
+  tab.type(css("input[type=file]"), "mold.json")
+  expect_doubled_plug(tab)
+}
+
+const plug_lost = "W1 no longer fits the outline, and was removed."
+
+test "a plug goes if the floor is pulled up through its face, and one Undo brings back both" {
+  design = block().packed(65, 105)
+  tab = open_with(design)
+  tab.click("Outline")
+  point_to_block(tab, 75, 10)
+  tab.pointer_down()
+  for (y, plugs) in [(-3.0, 0), (5.0, 1), (-3.0, 0)] {
+    point_to_block(tab, 75, y)
+    expect tab.count(css(".plug")) == plugs and not tab.is_visible(plug_lost)
+  }
+
+  tab.pointer_up()
+  expect saved_design(tab).wax.is_empty() and tab.is_visible(plug_lost)
+  tab.click("Undo")
+  expect saved_design(tab) == design and tab.is_disabled("Undo")
+}
+
+// The plug is 1 mm thick. Its ends follow the pull too, so each press takes 0.9 mm off that.
+test "she's told too when a key pulls the floor through it" {
+  tab = open_with(block().packed(74, 96))
+  tab.click("Outline")
+  for _ in 0..17 { tab.press_in("Keyboard grip", "shift+right") }
+  for _ in 0..2 { tab.press_in("Keyboard grip", "+") }
+  expect saved_design(tab).wax.is_empty() and tab.is_visible(plug_lost)
+}
+
+test "and when a smaller size rounds its hollow away" {
+  dented = block().fossil.pulled(20, at(0, 0.001), 1.0) else panic("it's sound")
+  tab = open_with(block().reshaped(dented).packed(19, 21))
+  tab.click("Outline")
+  enter(tab, size_field, "20")
+  expect saved_design(tab).wax.is_empty() and tab.is_visible(plug_lost)
 }

@@ -83,3 +83,13 @@ pub fn place(chosen: Choice) {
 
   bench.apply(packed)
 }
+
+// Tells her which plugs a change of the outline has cost, by the names that they had.
+pub fn tell_of_losses(before: Design, after: Design) {
+  var lost = List<Text>()
+  for index, plug in before.plugs() {
+    if not after.wax.has(plug) { lost.push(words.plug_name(index)) }
+  }
+
+  if not lost.is_empty() { toasts.show(words.plugs_lost(lost), kind: :warning) }
+}

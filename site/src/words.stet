@@ -209,6 +209,11 @@ pub fn refusal(reason: Refusal, design: Design) -> Text {
   }
 }
 
+pub fn plugs_lost(names: [Text]) -> Text {
+  (fits, was) = if names.size == 1 { ("fits", "was") } else { ("fit", "were") }
+  "{listed(names)} no longer {fits} the outline, and {was} removed."
+}
+
 pub fn sketch_flaw(flaw: tracing.Flaw) -> Text {
   match flaw {
     :unfinished => "That line doesn’t go around anything yet."
