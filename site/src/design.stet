@@ -77,8 +77,24 @@ pub fn Design.packed(self, first: Int, second: Int) -> Design fails Refusal {
     fail Refusal.buries(line)
   }
 
+  @with_plugs([plug])
+}
+
+// These plugs have to keep the rules, and they replace any that lie under them.
+pub fn Design.with_plugs(self, added: [Plug]) -> Design {
+  claim result.fossil == @fossil and result.fragile == @fragile
+  claim result.division == @division and result.settings == @settings
+  claim every plug in added { result.wax.has(plug) }
+
+  // Nothing that was packed is uncovered.
+  claim every plug in @wax {
+    result.wax.has(plug) or added.any(other => plug.is_under(other))
+  }
+
+  kept = @wax.filter(plug => not added.any(other => plug.is_under(other)))
+
   // With one order, the same plugs make the same design.
-  Design { ..self, wax: (kept + [plug]).sorted_by(it => it.from) }
+  Design { ..self, wax: (kept + added).sorted_by(plug => plug.from) }
 }
 
 pub fn Design.without(self, plug: Plug) -> Design {
