@@ -1,7 +1,9 @@
 // Packing hollows with wax.
 import icons { Icon }
+import widgets/toasts
 import ./bench
 import ./design { Design }
+import ./packing
 import ./trowel { Choice }
 import ./wax { Plug }
 import ./words
@@ -12,6 +14,7 @@ pub view WaxControls() {
     "Press two points of the outline, or drag from one to the other, and wax fills the hollow "
     "between them. Drag a knob to move an end. The cast won’t show what wax hides."
   </p>
+  <button on.click={find_packing()}><Icon name={icons.wand_sparkles}/>"Find where to pack"</button>
   <ul class="plug-list" tabindex="-1" aria-label="Plugs">
     for index, plug in bench.design.plugs() key plug.from {
       name = words.plug_name(index)
@@ -55,4 +58,17 @@ fn prospect(choice: Choice, design: Design) -> Text {
   if choice.refusal_in(design) is some(refusal) { return words.refusal(refusal, design) }
   plug = Plug.between(design.fossil, choice.anchor, choice.point) else panic("it wasn't refused")
   "This plug would be {words.plug_size(plug, design.fossil)}."
+}
+
+fn find_packing() {
+  trowel.cancel()
+  match packing.plugs_to_add(bench.design) {
+    none =>
+      toasts.show("No packing was found. Move a dividing line, or add a piece.", kind: :warning)
+    some([]) => toasts.show("The mold already comes off, so no more wax is needed.")
+    some(plugs) => {
+      bench.apply(bench.design.with_plugs(plugs))
+      toasts.show("Added {plugs.size.with_noun("plug", "plugs")} of wax.")
+    }
+  }
 }

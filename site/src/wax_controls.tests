@@ -1,5 +1,5 @@
 import json
-import test_tabs { BrowserTab, css, role }
+import test_tabs { BrowserTab, css, open_tab, role }
 import ./fixtures { open_with, point_to_block, saved_design, verdict }
 import ./shapes { block, brick, design_of }
 
@@ -154,4 +154,47 @@ test "the keys move an end as far as the next plug, and remove a plug" {
   expect tab.is_visible("That plug would partly overlap W2.")
   tab.press("delete")
   expect saved_ends(tab) == [(85, 105)]
+}
+
+const find = "Find where to pack"
+
+test "the block's plug is found, and then no more is needed" {
+  tab = open_wax(block())
+  tab.click(find)
+  expect saved_design(tab) == block().packed(65, 105) and tab.is_visible("Added 1 plug of wax.")
+  tab.click(find)
+  expect tab.is_visible("The mold already comes off, so no more wax is needed.")
+  tab.click("Undo")
+  expect saved_design(tab) == block() and tab.is_disabled("Undo")
+}
+
+test "it says so when no packing is found, and changes nothing" {
+  tab = open_wax(block(lines: [55, 45]))
+  tab.click(find)
+  expect tab.has_text(css(".toast"), "No packing was found.") and tab.is_disabled("Undo")
+}
+
+test "the first screen's advice to pack with wax can be followed, and undone" {
+  tab = open_tab("/")
+  tab.click(role(:tab, "Wax"))
+  tab.click(find)
+  expect verdict(tab) == "This mold comes off"
+  expect tab.count(css(".shell-piece")) == 4 and tab.count(css(".plug")) == 1
+  tab.click("Undo")
+  expect tab.texts(css(".flagged .tag")) == ["A1"]
+  expect tab.texts(css(".flagged span")) == ["At a fragile spot, 1.5 mm deep"]
+}
+
+test "a line at a plug's end skips over it, and a number or a layout keeps the wax" {
+  tab = open_wax(block(lines: [55, 65, 210, 45]))
+  for point in [65, 105] { choose(tab, point) }
+  tab.click("Mold")
+  tab.press_in("Dividing line between A and B", "right")
+  expect saved_design(tab).division.lines() == [55, 105, 210, 45]
+  for button in ["5 pieces", "Find a layout that works"] {
+    tab.click(button)
+    expect saved_ends(tab) == [(65, 105)] and verdict(tab) == "This mold comes off"
+  }
+
+  expect tab.count(css(".shell-piece")) == 2
 }
