@@ -1,6 +1,7 @@
 // All that the preparator has drawn and chosen. The rest is worked out from this.
 import json { Json }
 import ./division { Division }
+import ./exact
 import ./outline { Outline, fewest_stretches }
 import ./settings { Settings }
 import ./specimens { Specimen }
@@ -24,6 +25,23 @@ pub data Design {
 
 pub Design is Json { is_saved = true }
 
+// However a design was come by, even from a file, no face meets the outline between its ends, no
+// stretch is under two plugs, and no line is under one.
+pub proof fn every_plug_keeps_the_rules(design: Design, index: Int, stretch: Int) {
+  require 0 <= index < design.wax.size and 0 <= stretch < design.fossil.points.size
+
+  spec plug = design.wax[index]
+  claim exact.is_met_only_at_ends(
+    plug.face(design.fossil),
+    exact.edges(design.fossil.points)[stretch],
+  )
+  claim every other in 0..index {
+    not (plug.hides(stretch) and design.wax[other].hides(stretch))
+  }
+
+  claim every point in design.division.lines() { not plug.buries(point) }
+}
+
 fn are_side_by_side(plugs: [Plug]) -> Bool {
   claim result == every later in 0..plugs.size {
     every earlier in 0..later { not plugs[earlier].overlaps(plugs[later]) }
@@ -43,6 +61,8 @@ fn can_divide(division: Division, fossil: Outline, plugs: [Plug]) -> Bool {
 }
 
 pub fn Design.allows(self, division: Division) -> Bool { can_divide(division, @fossil, @wax) }
+
+pub fn Design.divided(self, division: Division) -> Design { Design { ..self, division } }
 
 pub fn Design.mark(edit self, stretches: [Int], is_fragile: Bool) {
   for stretch in stretches { @fragile[stretch] = is_fragile }

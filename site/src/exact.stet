@@ -144,6 +144,7 @@ pub spec fn is_met_only_at_ends(edge: Edge, other: Edge) -> Bool {
 pub fn Edge.runs_into(self, other: Edge) -> Bool {
   claim result or is_met_only_at_ends(self, other)
 
+  proof reversed_meets_alike(self, other)
   if other.from == @to { return @is_retraced_by(other) }
   if other.to == @to { return @is_retraced_by(other.reversed()) }
   if other.to == @from { return other.is_retraced_by(self) }

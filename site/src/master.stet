@@ -15,6 +15,21 @@ pub data Master {
   sources: List<Int>,  // For each point, the fossil's point that it's at, or one that it lies over.
 } where fragile.size == outline.points.size and division.stretch_count == outline.points.size
 
+// A stretch is fragile just if its source is marked, or is under the same plug as one that is.
+spec fn keeps_marks(master: Master, design: Design) -> Bool {
+  master.sources.size == master.fragile.size and every index, source in master.sources {
+    master.fragile[index] == passes_a_pull(design, source)
+  }
+}
+
+spec fn passes_a_pull(design: Design, stretch: Int) -> Bool {
+  any marked in 0..design.fragile.size {
+    design.fragile[marked]
+      and (marked == stretch
+        or any plug in design.wax { plug.hides(stretch) and plug.hides(marked) })
+  }
+}
+
 pub fn Master.new(design: Design) -> Master {
   claim result.settings == design.settings
 
@@ -24,6 +39,8 @@ pub fn Master.new(design: Design) -> Master {
       and result.fragile == design.fragile
       and result.division == design.division
   }
+
+  claim keeps_marks(result, design)
 
   if design.wax.is_empty() {
     return Master {
@@ -69,6 +86,10 @@ data Corner { at: Point, is_fragile: Bool, source: Int }
 
 // `faces` has the points of each plug's face.
 fn with_faces(design: Design, faces: [List<Point>]) -> Master? {
+  claim if result is some(master) {
+    master.settings == design.settings and keeps_marks(master, design)
+  }
+
   corners = List
     .filled_by(design.fossil.points.size, point => point)
     .filter_map(point => corner_over(design, faces, point))
@@ -86,6 +107,11 @@ fn with_faces(design: Design, faces: [List<Point>]) -> Master? {
 
 // A face's points are shared out evenly among the points that it hides, and the rest get none.
 fn corner_over(design: Design, faces: [List<Point>], point: Int) -> Corner? {
+  require 0 <= point < design.fossil.points.size
+  claim if result is some(corner) {
+    corner.source == point and corner.is_fragile == passes_a_pull(design, point)
+  }
+
   index = design.wax.find_where(plug => plug.hides(point)) else return Corner {
     at: design.fossil.points[point],
     is_fragile: design.fragile[point],

@@ -88,3 +88,28 @@ proof fn neighbors_meet_once(edge: Edge, next: Edge) {
     no_way_back(way_of(edge), way_of(next), at.whole - at.on_first, at.on_second)
   }
 }
+
+// A meeting is the same place whichever edge is named first, and whichever way the other runs.
+proof fn meeting_is_mutual(edge: Edge, other: Edge, at: Meeting) {
+  spec back = at.whole - at.on_second
+
+  require meet_at(edge, other, at)
+
+  claim meet_at(edge, other.reversed(), Meeting { ..at, on_second: back })
+  claim meet_at(other, edge, Meeting { ..at, on_first: at.on_second, on_second: at.on_first })
+  claim meet_at(other.reversed(), edge, Meeting { ..at, on_first: back, on_second: at.on_first })
+}
+
+proof fn reversed_meets_alike(edge: Edge, other: Edge) {
+  spec share_only_a_corner = meet_only_at_corner(edge, other.reversed())
+    or meet_only_at_corner(other, edge)
+    or meet_only_at_corner(other.reversed(), edge)
+  claim if share_only_a_corner { is_met_only_at_ends(edge, other) }
+
+  if not share_only_a_corner { return }
+  prove every at: Meeting {
+    if meet_at(edge, other, at) { at.on_first == 0 or at.on_first == at.whole }
+  } by {
+    meeting_is_mutual(edge, other, at)
+  }
+}
