@@ -15,3 +15,6 @@
 
 .controls [role="tablist"] { display: flex; gap: 0; margin: 0; padding: 0.25rem 0.5rem 0; }
 .controls [role="tab"] { flex: 1; padding-inline: 0.25rem; }
+
+.plug-list { display: grid; gap: 0.3rem; margin: 0; padding: 0; list-style: none; outline: none; }
+.plug-list li { display: grid; grid-template-columns: 1fr auto; align-items: center; gap: 0.5rem; margin: 0; }

@@ -25,6 +25,12 @@
 .plug { fill: var(--wax); stroke: var(--wax-edge); stroke-width: 1.5; }
 .plug-label { pointer-events: none; }
 .plug-label text { fill: #4d0f2d; stroke: var(--wax); stroke-width: 7; stroke-linejoin: round; paint-order: stroke; font-size: 20px; font-weight: 700; }
+.plug-preview { --mark: var(--wax-edge); pointer-events: none; }
+.plug-preview.refused { --mark: var(--trouble); --wax: var(--panel); }
+.plug-preview .filling { fill: var(--wax); opacity: 0.8; }
+.plug-preview .face, .plug-preview circle { fill: var(--wax); stroke: var(--mark); stroke-width: 3; }
+.plug-preview.refused .face { stroke-dasharray: 8 8; }
+.plug-ends .knob { stroke: var(--wax-edge); }
 
 .scale-bar rect { fill: var(--paper); stroke: var(--ink); stroke-width: 1.5; }
 .scale-bar .filled { fill: var(--ink); }
@@ -114,7 +120,7 @@ text.pour { fill: var(--paper); font-size: 18px; font-weight: 700; }
 
 .with-outline .fossil-edge { stroke-width: 3; }
 .with-outline { cursor: grab; }
-.with-fragile { cursor: crosshair; }
+.with-fragile, .with-wax { cursor: crosshair; }
 .keyboard-tool { --mark: var(--primary-text); fill: none; outline: none; pointer-events: none; }
 .keyboard-tool.brush { --mark: var(--fragile); }
 .keyboard-tool:focus { fill: var(--mark); fill-opacity: 0.2; stroke: var(--mark); stroke-width: 3; }
