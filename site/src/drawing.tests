@@ -132,3 +132,9 @@ test "air rises into the place of the wax" {
   tilted.settings.tilt_degrees = -10
   expect points_of(open_with(tilted), ".bubble").has(at(75, 0))
 }
+
+test "no flag's tag hides a plug's label" {
+  tab = open_with(block(fragile: [80]).packed(65, 85))
+  (label, tags) = (tab.bounding_box(css(".plug-label")), tab.bounding_boxes(css(".flag rect")))
+  expect tags.size == 2 and not tags.any(tag => tag.overlaps(label))
+}

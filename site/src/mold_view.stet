@@ -9,6 +9,7 @@ import ./sliding { opposes }
 import ./svg
 import ./tags
 import ./vec { Vec }
+import ./wax_view
 import ./words
 
 // These are drawn in millimeters.
@@ -123,7 +124,7 @@ pub view Flags(camera: Camera) {
     lean: (-it.pull).turned(camera.turn).angle(),
   })
 
-  live places = tags.places(@flags)
+  live places = tags.places(@flags, labels: wax_view.label_places(camera))
 
   for index, flag in @flags key index {
     <path class="flag-staff" d={svg.line([flag.pin, @places[index]])}/>

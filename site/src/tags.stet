@@ -20,21 +20,22 @@ const most_loose = 50
 // A flag is pinned to its undercut, and stands at the angle `lean` if there's room.
 pub data Flag { pin: Vec, lean: F64 }
 
-// Where the middle of each flag's tag goes.
-pub fn places(flags: [Flag]) -> List<Vec> {
+// Where the middle of each flag's tag goes. No tag goes on one of the `labels`, which are no
+// larger.
+pub fn places(flags: [Flag], labels: [Vec] = []) -> List<Vec> {
   claim result.size == flags.size
   claim every later in 0..result.size {
     every earlier in 0..later { are_apart(result[earlier], result[later]) }
   }
 
   var placed = List<Vec>()
-  for flag in flags { placed.push(place(flag, flags, placed)) }
+  for flag in flags { placed.push(place(flag, flags, placed, labels)) }
   placed
 }
 
 // The staff swings farther and farther to either side, and then grows. A tag only leaves the sheet
 // once all of that has been tried.
-fn place(flag: Flag, flags: [Flag], placed: [Vec]) -> Vec {
+fn place(flag: Flag, flags: [Flag], placed: [Vec], labels: [Vec]) -> Vec {
   claim placed.all(other => are_apart(other, result))
 
   var length = shortest_staff
@@ -47,6 +48,7 @@ fn place(flag: Flag, flags: [Flag], placed: [Vec]) -> Vec {
         at = if flags.size > most_loose { in_row(tip) } else { tip }
         is_free = (is_on_sheet(at) or is_sheet_full)
           and placed.all(other => are_apart(other, at))
+          and labels.all(label => are_apart(label, at))
           and not flags.any(other => covers(at, other.pin))
         if is_free { return at }
       }

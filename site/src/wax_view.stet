@@ -10,13 +10,17 @@ import ./wax { Plug }
 import ./words
 
 // Each label stands off its face, so as not to hide a small plug.
-pub view PlugLabels(camera: Camera) {
-  for index, plug in bench.design.plugs() key index {
+pub fn label_places(camera: Camera) -> List<Vec> {
+  bench.design.plugs().map(plug => {
     face = plug.face(bench.design.fossil)
     way_out = (face.to.mm() - face.from.mm()).outward().turned(camera.turn)
-    <g class="plug-label" transform={svg.moved(camera.project(face.middle()) + way_out * 30.0)}>
-      <text>{words.plug_name(index)}</text>
-    </g>
+    camera.project(face.middle()) + way_out * 30.0
+  })
+}
+
+pub view PlugLabels(camera: Camera) {
+  for index, place in label_places(camera) key index {
+    <g class="plug-label" transform={svg.moved(place)}><text>{words.plug_name(index)}</text></g>
   }
 }
 
