@@ -72,7 +72,15 @@ fn is_in_trouble(plan: Plan, piece: Int) -> Bool {
 fn needed(design: Design, plugs: [Plug]) -> List<Plug> {
   claim if are_enough(design, plugs) { are_just_enough(design, result) }
 
+  // One pass drops nearly all of the spare plugs, though dropping one can make an earlier one
+  // spare.
   var kept: List<Plug> = plugs
+  for plug in plugs {
+    invariant if are_enough(design, plugs) { are_enough(design, kept) }
+
+    if are_enough(design, all_but(kept, plug)) { kept = all_but(kept, plug) }
+  }
+
   loop {
     invariant if are_enough(design, plugs) { are_enough(design, kept) }
 
