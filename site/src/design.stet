@@ -16,12 +16,14 @@ pub data Design {
   settings: Settings,
   specimen: Specimen? = none,  // The specimen that it began as, if it wasn't drawn by hand.
   wax: List<Plug> = [],
+  cradle: Int? = none,  // The piece whose shell the fossil rests in.
 }
   where fragile.size == fossil.points.size
     and fossil.points.size >= fewest_stretches
     and wax.all(plug => plug.fits(fossil))
     and are_side_by_side(wax)
     and can_divide(division, fossil, wax)
+    and division.allows_cradle(cradle)
 
 pub Design is Json { is_saved = true }
 
@@ -62,7 +64,11 @@ fn can_divide(division: Division, fossil: Outline, plugs: [Plug]) -> Bool {
 
 pub fn Design.allows(self, division: Division) -> Bool { can_divide(division, @fossil, @wax) }
 
-pub fn Design.divided(self, division: Division) -> Design { Design { ..self, division } }
+// The design with a whole new layout. Unless the lines are the same, its shells aren't the ones
+// that she chose the cradle from.
+pub fn Design.laid_out(self, division: Division) -> Design {
+  Design { ..self, division, cradle: if division == @division { @cradle } else { none } }
+}
 
 pub fn Design.mark(edit self, stretches: [Int], is_fragile: Bool) {
   for stretch in stretches { @fragile[stretch] = is_fragile }

@@ -80,3 +80,26 @@ test "nor is one with too few stretches, or an opening of over half of them" {
   smaller = small.replace(`{"x":1000,"y":0},`, "").replace("[false,", "[").replace(":24,", ":23,")
   expect json.try_decode<Design>(small) is not none and json.try_decode<Design>(smaller) is none
 }
+
+test "a cradle is saved, and a design from before there was one has none" {
+  design = Design { ..block(), cradle: 1 }
+  expect json.try_decode<Design>(json.encode(design)) == design
+  older = json.encode(design).replace(`,"cradle":1`, "")
+  expect not older.contains("cradle") and json.try_decode<Design>(older) == block()
+}
+
+test "a saved design whose cradle isn't one of its shells isn't read" {
+  saved = json.encode(Design { ..block(), cradle: 1 })
+  expect json.try_decode<Design>(saved.replace(`"cradle":1`, `"cradle":0`))?.cradle == 0
+  for cradle in ["2", "8", "-1", "0.5", `"B"`] {
+    expect json.try_decode<Design>(saved.replace(`"cradle":1`, `"cradle":` + cradle)) is none
+  }
+}
+
+test "a new layout keeps the cradle only if no line changes" {
+  design = Design { ..block(), cradle: 1 }
+  expect design.laid_out(design.division) == design
+  for other in [block(lines: [55, 211, 45]), block(lines: [55, 45])] {
+    expect design.laid_out(other.division) == other
+  }
+}

@@ -80,6 +80,11 @@ pub fn Division.has_part(self, part: Part) -> Bool {
   }
 }
 
+// A cradle has to be one of the pieces.
+pub fn Division.allows_cradle(self, cradle: Int?) -> Bool {
+  cradle is not some(piece) or @has_part(:piece(piece))
+}
+
 // The offsets at which a part begins and ends.
 fn Division.limits(self, part: Part) -> (Int, Int) {
   require @has_part(part)

@@ -74,7 +74,7 @@ fn divide_into(count: PieceCount) {
     return
   }
 
-  bench.apply(Design { ..bench.design, division })
+  bench.apply(bench.design.laid_out(division))
 }
 
 fn find_layout() {
@@ -83,6 +83,6 @@ fn find_layout() {
     return
   }
 
-  bench.apply(Design { ..bench.design, division })
+  bench.apply(bench.design.laid_out(division))
   toasts.show(words.layout_found(bench.plan))
 }

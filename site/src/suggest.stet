@@ -39,7 +39,7 @@ pub fn lines_for(design: Design, count: PieceCount) -> Division? {
 
   loop {
     division = try cheapest_division(design, costs, count)
-    master = Master(design.divided(division))
+    master = Master(design.laid_out(division))
     proposed = Plan.around(master)
     if proposed.flaw is none { return division }
     if not rule_out(edit costs, master, proposed) { return none }
@@ -87,7 +87,7 @@ pub fn working_layout(design: Design) -> Division? {
   (own, found) = (Plan.for_design(design), best_proposal(design))
   if own.order is none { return found }
   division = found else return design.division
-  proposed = Plan.for_design(design.divided(division))
+  proposed = Plan.for_design(design.laid_out(division))
   if drawbacks(own) < drawbacks(proposed) { design.division } else { division }
 }
 
@@ -105,7 +105,7 @@ fn best_proposal(design: Design) -> Division? {
   var sparing: Division? = none, working: Division? = none
   for count in 1..=most_pieces {
     division = cheapest_division(design, costs, count) else continue
-    plan = Plan.for_design(design.divided(division))
+    plan = Plan.for_design(design.laid_out(division))
     if plan.order is none { continue }
     if working is none { working = division }
     if plan.count_flagged(:fragile) > 0 { continue }
@@ -118,16 +118,16 @@ fn best_proposal(design: Design) -> Division? {
 
 spec fn can_be_built(design: Design, division: Division) -> Bool {
   division.stretch_count == design.fossil.points.size
-    and Plan.for_design(design.divided(division)).flaw is none
+    and Plan.for_design(design.laid_out(division)).flaw is none
 }
 
 spec fn has_order(design: Design, division: Division) -> Bool {
   division.stretch_count == design.fossil.points.size
-    and Plan.for_design(design.divided(division)).order is not none
+    and Plan.for_design(design.laid_out(division)).order is not none
 }
 
 spec fn is_no_worse(design: Design, division: Division) -> Bool {
-  (own, found) = (Plan.for_design(design), Plan.for_design(design.divided(division)))
+  (own, found) = (Plan.for_design(design), Plan.for_design(design.laid_out(division)))
   own.flags(:fragile)
     or (not found.flags(:fragile) and (own.is_rubber_caught() or not found.is_rubber_caught()))
 }
