@@ -12,8 +12,12 @@ pub data Master {
   fragile: List<Bool>,
   division: Division,
   settings: Settings,
+  cradle: Int?,
   sources: List<Int>,  // For each point, the fossil's point that it's at, or one that it lies over.
-} where fragile.size == outline.points.size and division.stretch_count == outline.points.size
+}
+  where fragile.size == outline.points.size
+    and division.stretch_count == outline.points.size
+    and division.allows_cradle(cradle)
 
 // A stretch is fragile just if its source is marked, or is under the same plug as one that is.
 spec fn keeps_marks(master: Master, design: Design) -> Bool {
@@ -31,7 +35,7 @@ spec fn passes_a_pull(design: Design, stretch: Int) -> Bool {
 }
 
 pub fn Master.new(design: Design) -> Master {
-  claim result.settings == design.settings
+  claim result.settings == design.settings and result.cradle == design.cradle
 
   // With no wax, the mold is made around just what she drew.
   claim if design.wax.is_empty() {
@@ -48,6 +52,7 @@ pub fn Master.new(design: Design) -> Master {
       fragile: design.fragile,
       division: design.division,
       settings: design.settings,
+      cradle: design.cradle,
       sources: List.filled_by(design.fossil.points.size, point => point),
     }
   }
@@ -87,7 +92,7 @@ data Corner { at: Point, is_fragile: Bool, source: Int }
 // `faces` has the points of each plug's face.
 fn with_faces(design: Design, faces: [List<Point>]) -> Master? {
   claim if result is some(master) {
-    master.settings == design.settings and keeps_marks(master, design)
+    master.settings == design.settings and master.cradle == design.cradle and keeps_marks(master, design)
   }
 
   corners = List
@@ -101,6 +106,7 @@ fn with_faces(design: Design, faces: [List<Point>]) -> Master? {
     fragile: corners.map(corner => corner.is_fragile),
     division: Division.in_order(corners.size, lines) else panic("the lines keep their order"),
     settings: design.settings,
+    cradle: design.cradle,
     sources,
   }
 }

@@ -103,7 +103,7 @@ pub view PieceLabel(piece: Int, camera: Camera) {
 
   <g
     class="piece-label tint-{piece}"
-    class.stuck={bench.plan.releases[piece].fate != :free}
+    class.stuck={bench.plan.releases[piece].is_stuck()}
     transform={svg.moved(camera.project(@grip + shift(:shell(piece))))}
   >
     <path

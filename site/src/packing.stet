@@ -57,12 +57,12 @@ fn first_working(design: Design, pieces: [Hollows]) -> List<Plug>? {
   }
 }
 
-// A shell that's only wedged may come free once those that are locked have.
+// A shell that's only held by others may come free once those that are locked have.
 fn is_in_trouble(plan: Plan, piece: Int) -> Bool {
   release = plan.releases[piece]
   plan.flaw is not none
     or release.fate == :locked
-    or (release.fate == :wedged and not plan.releases.any(other => other.fate == :locked))
+    or (release.is_stuck() and not plan.releases.any(other => other.fate == :locked))
     or not release.flagged.is_empty()
     or plan.peels.any(
       peel => peel.is_caught(plan.give) and (peel.piece == piece or peel.hold?.by == piece)

@@ -6,13 +6,14 @@ import ./master { Master }
 import ./mold { Flaw, Layers, Mold, Piece }
 import ./peeling { Peel, Skin, are_true_to, is_peeled }
 import ./pulls
-import ./removal { Body, Step, are_safe, is_taken }
+import ./removal { Body, Step, are_safe, is_taken, leaves_for_last }
 import ./sliding { Direction, is_clear }
 import ./undercuts { Undercut, endangers, spares }
 
 // A shell that's `locked` is hooked on the rubber. One that's `wedged` would clear the rubber, but
-// is held by another shell that's stuck.
-pub type Fate = free | locked | wedged
+// is held by another shell that's stuck, and one that's `pinned` is held only by the cradle. A
+// cradle is `waiting` if it would slide clear, but another shell can't come off first.
+pub type Fate = free | locked | wedged | pinned | waiting
 
 pub type Severity = flexes | too_deep | fragile
 pub data Finding { stretches: List<Int>, depth: F64, severity: Severity }
@@ -26,6 +27,8 @@ pub data Release {
   mild: List<Finding>,  // The undercuts that the rubber flexes out of.
 }
 
+pub fn Release.is_stuck(self) -> Bool { @fate is :locked | :wedged | :pinned }
+
 pub data Plan {
   layers: Layers,
   mold: Mold,
@@ -33,6 +36,7 @@ pub data Plan {
   releases: List<Release>,
   freed: List<Step>,  // The shells that can be taken off, which may not be all of them.
   order: List<Step>?,
+  cradle: Int?,
   peels: List<Peel>,  // The order for the rubber, which is empty if the shells have none.
   give: F64,          // The deepest undercut or hold that the rubber flexes out of, in millimeters.
 }
@@ -127,6 +131,12 @@ pub fn Plan.around(master: Master) -> Plan {
     (result.releases[piece].fate == :free) == is_taken(piece, result.freed)
   }
 
+  // The cradle stays on while any other shell does, and so it ends any order.
+  claim result.cradle == master.cradle and leaves_for_last(master.cradle, result.freed, count)
+  claim if result.order is some(steps) and master.cradle is some(cradle) {
+    steps.last()?.piece == cradle
+  }
+
   // With an order, every piece of rubber is peeled once, and clears the rest or is said to be held.
   claim are_true_to(result.peels, skins(result.mold, result.releases))
   claim if result.order is not none {
@@ -162,7 +172,7 @@ pub fn Plan.around(master: Master) -> Plan {
   layers = Layers.around(master.outline, master.settings.rubber_mm, master.settings.shell_mm)
   mold = Mold.cut(master.outline, layers, master.division)
   (shells, core) = (bodies(master, mold), mold.core(master.outline))
-  outcome = removal.take_apart(shells, core)
+  outcome = removal.take_apart(shells, core, cradle: master.cradle)
   prove outcome.stuck.is_empty() or not is_taken(outcome.stuck[0], outcome.steps)
 
   releases = List.filled_by(shells.size, piece => {
@@ -176,7 +186,17 @@ pub fn Plan.around(master: Master) -> Plan {
   order: List<Step>? = if flaw is none and outcome.stuck.is_empty() { outcome.steps } else { none }
   peels = if order is none { List<Peel>() } else { peeling.order(skins(mold, releases)) }
   give = master.settings.give_mm()
-  Plan { layers, mold, flaw, releases, freed: outcome.steps, order, peels, give }
+  Plan {
+    layers,
+    mold,
+    flaw,
+    releases,
+    freed: outcome.steps,
+    order,
+    cradle: master.cradle,
+    peels,
+    give,
+  }
 }
 
 // Whether some rubber is held behind other rubber, more deeply than it gives.
@@ -185,7 +205,7 @@ pub fn Plan.is_interlocked(self) -> Bool { @peels.any(peel => peel.is_caught(@gi
 pub fn Plan.is_rubber_caught(self) -> Bool { @count_flagged(:too_deep) > 0 or @is_interlocked() }
 
 pub fn Plan.stuck_pieces(self) -> List<Int> {
-  List.filled_by(@releases.size, piece => piece).filter(piece => @releases[piece].fate != :free)
+  List.filled_by(@releases.size, piece => piece).filter(piece => @releases[piece].is_stuck())
 }
 
 pub fn Plan.count_flagged(self, severity: Severity) -> Int {
@@ -237,6 +257,16 @@ fn stuck_release(master: Master, mold: Mold, piece: Int, shells: [Body], stuck: 
 
   (shell, core) = (shells[piece], mold.core(master.outline))
   tried = shell.pulls.map(bearing => Direction.toward(bearing))
+  if master.cradle is some(cradle) {
+    rest = stuck.filter(other => other != piece and other != cradle)
+    walls = rest.flat_map(other => shells[other].edges) + core
+    if tried.first_where(pull => sliding.slides_clear(shell.edges, walls, pull)) is some(pull) {
+      if piece == cradle { return release(master, mold, piece, pull, :waiting, []) }
+      catches = sliding.catches(shell.edges, shells[cradle].edges, pull)
+      return release(master, mold, piece, pull, :pinned, catches)
+    }
+  }
+
   if tried.first_where(pull => sliding.slides_clear(shell.edges, core, pull)) is some(pull) {
     others = stuck.filter(other => other != piece).flat_map(other => shells[other].edges)
     return release(master, mold, piece, pull, :wedged, sliding.catches(shell.edges, others, pull))

@@ -1,7 +1,11 @@
+import ./air
+import ./materials
 import ./overlap { overlaps }
-import ./samples { any_design, any_ledge, any_packed, specimen_with }
+import ./samples { any_cradled, any_design, any_ledge, any_packed, specimen_with }
 import ./settings { Stiffness }
-import ./shapes { Radius, brick, design_of, distance_to_ring, pocketed, ragged, slotted, star }
+import ./shapes {
+  Radius, brick, design_of, distance_to_ring, keyed, pocketed, ragged, slotted, star,
+}
 import ./sidestep
 import ./vec { Vec }
 
@@ -122,6 +126,11 @@ test "nor with any wax" (seed: u32) {
   expect_no_overlap(any_packed(seed))
 }
 
+test "nor with any cradle" (seed: u32) {
+  set_time_limit(120s)
+  expect_no_overlap(any_cradled(seed))
+}
+
 // The line starts under the left spine, and the thick rubber's crease is on the spine's far side.
 test "no order is offered when a line runs through the trilobite's spine" {
   design = specimen_with(:trilobite, [176, 24, 134, 168], rubber_mm: 25, shell_mm: 30)
@@ -183,4 +192,65 @@ test "no direction that was left untried would free a locked shell" (radii: [Rad
     shell = exact.edges(plan.mold.pieces[piece].shell)
     expect not pulls.directions.any(pull => sliding.slides_clear(shell, core, pull))
   }
+}
+
+fn fates(design: Design) -> List<Fate> { Plan.for_design(design).releases.map(it => it.fate) }
+
+test "a keyed shell can be the cradle, but there's no order if the cradle holds it in" {
+  expect Plan.for_design(keyed(1)).order?.map(step => step.piece) == [0, 2, 3, 4, 1]
+  expect fates(keyed(0)) == [:waiting, :pinned, :free, :free, :free]
+  plan = Plan.for_design(keyed(0))
+  expect plan.order is none and plan.stuck_pieces() == [1]
+  expect not plan.releases[1].catches.is_empty() and plan.releases[0].catches.is_empty()
+}
+
+test "a cradle isn't called stuck for waiting on a shell that's locked" {
+  design = design_of(brick(), [25, 35, 15])
+  expect fates(Design { ..design, cradle: 0 }) == [:waiting, :locked]
+  expect fates(Design { ..design, cradle: 1 }) == [:free, :locked]
+}
+
+// This tries the orders one by one, and doesn't count on a free shell being safe to take first.
+fn can_end_with(cradle: Int, left: [Int], shells: [Body], core: [Edge]) -> Bool {
+  left.is_empty() or left.any(piece => {
+    rest = left.filter(other => other != piece)
+    walls = rest.flat_map(other => shells[other].edges) + core
+    (piece == cradle) == rest.is_empty()
+      and shells[piece].pulls.any(
+        bearing => sliding.slides_clear(shells[piece].edges, walls, Direction.toward(bearing))
+      )
+      and can_end_with(cradle, rest, shells, core)
+  })
+}
+
+test "there's an order just if some order ends with the cradle" (shifts: [Shift; 2]) {
+  set_time_limit(120s)
+  lines = [230, 14 + shifts[0], 58 + shifts[1], 100, 160, 220]
+  master =
+    Master(Design { ..design_of(shapes.notched(), lines), cradle: (shifts[0] + shifts[1]) % 5 })
+  plan = Plan.around(master)
+  (shells, core) = (bodies(master, plan.mold), plan.mold.core(master.outline))
+  cradle = master.cradle else panic("it has one")
+  expect (plan.order is not none) == can_end_with(cradle, [0, 1, 2, 3, 4], shells, core)
+}
+
+test "a cradle changes no shape, vent or quantity, and is only stuck if it was anyway" (seed: u32) {
+  set_time_limit(120s)
+  design = any_cradled(seed)
+  cradle = design.cradle else panic("it has one")
+  masters = [Master(Design { ..design, cradle: none }), Master(design)]
+  plans = masters.map(master => Plan.around(master))
+  expect plans[0].mold == plans[1].mold and plans[0].flaw == plans[1].flaw
+  expect supplies(masters[0], plans[0]) == supplies(masters[1], plans[1])
+  (before, after) = (plans[0].stuck_pieces(), plans[1].stuck_pieces())
+  expect before.all(piece => after.has(piece)) and before.has(cradle) == after.has(cradle)
+  expect (plans[1].order is none) == (plans[1].flaw is not none or not after.is_empty())
+}
+
+fn supplies(master: Master, plan: Plan) -> (List<air.Pocket>, List<materials.Amount>) {
+  turn = air.upright_turn(master.outline, master.division, master.settings.tilt_degrees)
+  (
+    air.pockets(master.outline, master.division, plan.layers.shell.ring, turn),
+    materials.estimate(master.outline, plan.mold, master.settings),
+  )
 }

@@ -39,3 +39,20 @@ test "a piece that's hooked on the core is stuck" {
   expect take_apart([body(hook, [up, left])], floor()).stuck == [0]
   expect take_apart([body(hook, [up, left, right])], floor()).stuck == []
 }
+
+test "the cradle waits for the others, which have to get past it" {
+  bodies = [body(box(0, 0, 10, 10), [right, up]), body(box(10, 0, 20, 10), [up])]
+  expect take_apart(bodies, floor(), cradle: 1) == Removal {
+    steps: [Step { piece: 0, bearing: up }, Step { piece: 1, bearing: up }],
+    stuck: [],
+  }
+}
+
+test "a cradle that's in another piece's way stays on" {
+  bodies = [body(box(0, 0, 10, 10), [right]), body(box(10, 0, 20, 10), [right])]
+  expect take_apart(bodies, floor(), cradle: 1) == Removal { steps: [], stuck: [0, 1] }
+}
+
+test "the only piece can be the cradle" {
+  expect take_apart([body(box(0, 0, 10, 10), [up])], floor(), cradle: 0).stuck == []
+}

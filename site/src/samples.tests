@@ -91,6 +91,13 @@ pub fn any_ledge(seed: u32) -> Design {
   }
 }
 
+// Any design, with or without wax, and with any of its shells as the cradle.
+pub fn any_cradled(seed: u32) -> Design {
+  var rng = random.new(~seed)
+  design = if rng.chance(0.5) { any_design(seed) } else { any_packed(seed) }
+  Design { ..design, cradle: rng.below(design.division.piece_count()) }
+}
+
 // Any design, with plugs of all sizes wherever they happen to fit.
 pub fn any_packed(seed: u32) -> Design {
   var design = any_design(seed), rng = random.new(seed)

@@ -107,6 +107,11 @@ pub fn ragged(corners: [(i8, i8)]) -> Outline? {
 // A block of 60 by 50 with a V in its top, whose two slopes are stretches 0 to 83 of 244.
 pub fn notched() -> Outline { outline_of([(0, 0), (30, 30), (60, 0), (60, 50), (0, 50)]) }
 
+// Shell B is keyed into the V, and can't come off until A and C have.
+pub fn keyed(cradle: Int?) -> Design {
+  Design { ..design_of(notched(), [230, 20, 64, 100, 160, 220]), cradle }
+}
+
 // A block of 40 by 30 with a pocket in each side. It has 188 stretches. The lip on the right hangs
 // down by 3, and the one on the left by 1, with stretch 171 as its inner face.
 pub fn two_pockets() -> Outline {
