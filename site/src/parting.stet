@@ -11,10 +11,12 @@ pub type Move = shell(Int) | ghost(Int) | rubber(Int)
 
 pub data Parting { moves: List<Move>, pulls: List<Vec>, size: F64 }
 
-// The rubber only comes off once all of the shell has.
+// The rubber only comes off once all of the shell has. The cradle is last even among stuck shells.
 pub fn Parting.new(plan: Plan) -> Parting {
   var moves = plan.freed.map(step => Move.shell(step.piece))
-  moves += plan.stuck_pieces().map(piece => Move.ghost(piece))
+  moves += plan.stuck_pieces()
+    .sorted_by(piece => piece == plan.cradle)
+    .map(piece => Move.ghost(piece))
   moves += plan.peels.map(peel => Move.rubber(peel.piece))
   Parting {
     moves: if plan.flaw is none { moves } else { [] },

@@ -1,5 +1,6 @@
+import ./design { Design }
 import ./exact
-import ./samples { any_design }
+import ./samples { any_cradled, any_design }
 import ./shapes { at, brick, design_of, slotted }
 import ./sidestep
 import ./words
@@ -44,4 +45,24 @@ test "in a mold that comes off, no rubber is held by other rubber deeper than it
 
     expect on.is_empty()
   }
+}
+
+test "the cradle stays on while another shell is stuck, and is tried last if it's stuck too" {
+  moves = [[25, 35, 15], [25, 80, 15]].map(lines => {
+    Parting(Plan.for_design(Design { ..design_of(brick(), lines), cradle: 0 })).moves
+  })
+
+  expect moves[0] == [:ghost(1)]
+  expect moves[1] == [:shell(1), :shell(0), :rubber(0), :rubber(1)]
+  all_stuck = Design { ..design_of(shapes.notched(), [170, 20, 64, 160]), cradle: 0 }
+  expect Parting(Plan.for_design(all_stuck)).moves == [:ghost(1), :ghost(2), :ghost(0)]
+}
+
+test "no shell moves or is tried after the cradle" (seed: u32) {
+  set_time_limit(120s)
+  design = any_cradled(seed)
+  cradle = design.cradle else panic("it has one")
+  moves = Parting(Plan.for_design(design)).moves
+  turn = moves.find_where(move => move == :shell(cradle) or move == :ghost(cradle)) else return
+  expect moves[turn + 1..].all(move => move is :rubber(_))
 }

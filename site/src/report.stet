@@ -65,6 +65,9 @@ view Wax() {
 }
 
 view Order(steps: List<Step>) {
+  if bench.plan.cradle is some(cradle) {
+    <p class="cradle">"Rest the fossil in shell " <Letter piece={cradle}/> "."</p>
+  }
   <ol class="order">
     for index, step in steps key step.piece {
       leeway = Leeway.of_step(bench.plan.mold, bench.master.outline, step, steps[..index])
@@ -105,6 +108,8 @@ view NoOrder() {
           <Letter piece={piece}/>
           if bench.plan.releases[piece].fate == :locked {
             <span>"Hooked on the rubber in every direction tried"</span>
+          } else if bench.plan.releases[piece].fate == :pinned {
+            <span>"Held in by the cradle"</span>
           } else {
             <span>"Held in by another shell that’s stuck"</span>
           }

@@ -7,7 +7,7 @@ import ./overlap
 import ./plan { Plan }
 import ./samples { specimen_with, under_ledge }
 import ./shapes {
-  block, brick, design_of, notched, outline_of, pocketed, slab, slotted, two_pockets,
+  block, brick, design_of, keyed, notched, outline_of, pocketed, slab, slotted, two_pockets,
 }
 import ./sliding { Direction }
 import ./specimens { Specimen }
@@ -393,4 +393,27 @@ test "a mold that can't be built lists its wax, but still has no warning" {
   tab = open_with(design_of(slotted(), [45, 130, 35], fragile: [40]).packed(35, 45))
   expect verdict(tab) == "The opening is sealed over"
   expect tab.count(css(".plugs li")) == 1 and warnings_in(tab).is_empty()
+}
+
+test "the order says which shell to rest the fossil in, above its steps and on paper too" {
+  tab = open_with(keyed(1))
+  expect tab.texts(css(".cradle, .order li"))[0] == "Rest the fossil in shell B."
+  expect tab.texts(css(".order .letter")) == ["A", "C", "D", "E", "B"]
+  tab.set_printing(true)
+  expect tab.is_visible("Rest the fossil in shell B.")
+}
+
+test "a shell that the cradle holds in is named, and the cradle isn't" {
+  tab = open_with(keyed(0))
+  expect verdict(tab) == "Shell B won’t come off" and tab.count(css(".order, .cradle")) == 0
+  expect tab.is_visible("The cradle is in the way. Choose another, or move a dividing line.")
+  expect tab.texts(css(".stuck-shells span")) == ["Held in by the cradle"]
+  expect tab.texts(css(".piece-label.stuck")) == ["B"]
+}
+
+test "the cradle isn't blamed for a shell that's hooked on the rubber" {
+  tab = open_with(Design { ..design_of(brick(), [25, 35, 15]), cradle: 0 })
+  expect verdict(tab) == "Shell B won’t come off"
+  expect tab.has_text(css(".verdict"), "Move a dividing line, add a piece")
+  expect tab.texts(css(".stuck-shells span")) == ["Hooked on the rubber in every direction tried"]
 }

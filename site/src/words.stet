@@ -123,8 +123,18 @@ fn stuck_verdict(plan: Plan) -> Verdict {
   stuck = plan.stuck_pieces().map(piece => letter(piece))
   danger(
     "{if stuck.size == 1 { "Shell" } else { "Shells" }} {listed(stuck)} won’t come off",
-    "Move a dividing line, add a piece, or fill the hollows with thicker rubber.",
+    if is_cradle_in_the_way(plan) {
+      "The cradle is in the way. Choose another, or move a dividing line."
+    } else {
+      "Move a dividing line, add a piece, or fill the hollows with thicker rubber."
+    },
   )
+}
+
+// Another cradle is no help while a shell is locked, or if this one is stuck too.
+fn is_cradle_in_the_way(plan: Plan) -> Bool {
+  fates = plan.releases.map(release => release.fate)
+  fates.has(:pinned) and fates.has(:waiting) and not fates.has(:locked)
 }
 
 fn rubber_verdict(plan: Plan) -> Verdict {
