@@ -31,6 +31,20 @@ pub view MoldControls() {
   <button on.click={find_layout()}>
     <Icon name={icons.wand_sparkles}/>"Find a layout that works"
   </button>
+  <label>
+    "Cradle"
+    <select
+      class="cradles"
+      value={bench.design.cradle}
+      on.change={bench.apply(Design { ..bench.design, cradle: value })}
+    >
+      <option value="">"None"</option>
+      for piece in 0..bench.design.division.piece_count() {
+        <option value={piece}>{words.letter(piece)}</option>
+      }
+    </select>
+  </label>
+  <p class="hint">"The fossil rests in this shell, so it comes off last."</p>
   <Slider
     label="Shell thickness"
     amount={@settings.shell_mm}

@@ -1,0 +1,146 @@
+// The cradle, from choosing it to the order that it gives.
+import test_tabs { BrowserTab, css, open_tab }
+import ./fixtures { open_with, saved_design, verdict }
+import ./specimens { Specimen }
+import ./starts
+
+with test_tabs
+
+const vertebra_order: List<Text> = [
+  "A toward 30°", "B toward 116°", "C toward 242°", "D toward 338°",
+]
+
+fn open_cradled(specimen: Specimen, letter: Str) -> BrowserTab {
+  tab = open_with(starts.from_specimen(specimen))
+  tab.type("Cradle", letter)
+  tab
+}
+
+fn choices(tab: BrowserTab) -> List<Text> { tab.texts(css("select.cradles option")) }
+
+// The option that the choice shows.
+fn chosen(tab: BrowserTab) -> Text { choices(tab)[(tab.value("Cradle").to_int() else -1) + 1] }
+
+fn resting(tab: BrowserTab) -> List<Text> { tab.texts(css(".cradle")) }
+
+fn letters(tab: BrowserTab) -> Text { tab.texts(css(".order .letter")).join("") }
+
+fn pulls(tab: BrowserTab) -> List<Text> {
+  tab.texts(css(".order li"))
+    .filter_map(step => step.cut(',').0.strip_prefix("Slide shell ").map(it => "{it}"))
+}
+
+fn open_file(tab: BrowserTab, name: Str, body: [u8]) {
+  tab.add_file(name, "application/json", body)
+  tab.type(css("input[type=file]"), name)
+}
+
+test "the vertebra starts with None, and its last shell as the cradle changes no step" {
+  tab = open_tab("/")
+  expect chosen(tab) == "None" and choices(tab) == ["None", "A", "B", "C", "D"]
+  expect pulls(tab) == vertebra_order and resting(tab).is_empty()
+  steps = tab.texts(css(".order li"))
+  tab.type("Cradle", "D")
+  expect tab.texts(css(".cradle, .order li")) == ["Rest the fossil in shell D."] + steps
+  tab.type("Cradle", "None")
+  expect resting(tab).is_empty() and saved_design(tab).cradle is none
+  tab.click("Undo")
+  expect chosen(tab) == "D"
+}
+
+test "with cradle B, the vertebra's shells come off as A, C, D, B, and the rest is as it was" {
+  tab = open_tab("/")
+  rest = css(".verdict, .before-building, .flagged li, .vents li, .quantities")
+  before = tab.texts(rest)
+  tab.type("Cradle", "B")
+  expect tab.texts(css(".cradle, .order li")) == [
+    "Rest the fossil in shell B.",
+    "Slide shell A toward 30°, clear from 29° to 39°",
+    "Slide shell C toward 242°, clear from 218° to 264°",
+    "Slide shell D toward 338°, clear from 321° to 340°",
+    "Slide shell B toward 116°, clear from 89° to 143°",
+    "Peel the rubber in the order A, B, C, D, each the way its shell went",
+  ]
+  for index, letter in ["A", "C", "D", "B"] {
+    tab.type("How far apart", "{10 + 12 * index}")
+    expect tab.is_visible("Shell {letter} slides clear")
+  }
+
+  expect tab.texts(rest) == before and tab.texts(css(".flagged .tag"))[0] == "A1"
+  expect tab.texts(css(".flagged span"))[0] == "At a fragile spot, 1.5 mm deep"
+  expect tab.count(css(".vents li")) == 4 and tab.is_visible("450 mL")
+  tab.click("Undo")
+  expect chosen(tab) == "None" and pulls(tab) == vertebra_order and resting(tab).is_empty()
+  expect tab.is_disabled("Undo")
+}
+
+fn expect_trilobite_in_a(tab: BrowserTab) {
+  expect verdict(tab) == "This mold comes off" and chosen(tab) == "A"
+  expect pulls(tab) == ["B toward 180°", "C toward 278°", "A toward 82°"]
+}
+
+test "the trilobite's cradle outlasts a reload and a download, and has to be one of its shells" {
+  tab = open_cradled(:trilobite, "A")
+  expect_trilobite_in_a(tab)
+  tab.reload()
+  expect_trilobite_in_a(tab)
+  tab.click("Download the design")
+  [file] = tab.downloads() else panic("there should be one")
+  tab.type("Cradle", "C")
+  open_file(tab, "same.json", file.body)
+  expect_trilobite_in_a(tab)
+  open_file(tab, "fourth.json", file.body.replace(`"cradle":0`, `"cradle":3`))
+  expect tab.is_visible("That file isn’t a design from this planner.")
+  expect_trilobite_in_a(tab)
+  open_file(tab, "older.json", file.body.replace(`,"cradle":0`, ""))
+  expect chosen(tab) == "None" and saved_design(tab) == starts.from_specimen(:trilobite)
+}
+
+test "the ammonite keeps its cradle as a line moves, and another specimen has None" {
+  tab = open_cradled(:ammonite, "B")
+  expect pulls(tab) == ["A toward 78°", "C toward 290°", "B toward 168°"]
+  lines = saved_design(tab).division.lines()
+  tab.press_in("Dividing line between A and B", "right")
+  expect saved_design(tab).division.lines()[1] == lines[1] + 1
+  expect chosen(tab) == "B" and letters(tab) == "ACB"
+  tab.click("Specimens")
+  tab.click(Specimen.tooth.label)
+  expect chosen(tab) == "None" and resting(tab).is_empty()
+}
+
+test "a packing that's found keeps the cradle, and the wax still comes out last" {
+  tab = open_cradled(:vertebra, "B")
+  tab.click("Wax")
+  tab.click("Find where to pack")
+  tab.click("Mold")
+  expect verdict(tab) == "This mold comes off" and saved_design(tab).wax.size == 1
+  expect chosen(tab) == "B" and letters(tab) == "ACDB"
+  [_, _, _, _, rubber, wax] = tab.texts(css(".order li")) else panic("there should be six steps")
+  expect rubber.starts_with("Peel the rubber") and wax == "Pick out the wax"
+}
+
+test "a layout that moves the lines gives None, and one Undo brings back both" {
+  tab = open_cradled(:vertebra, "B")
+  before = saved_design(tab)
+  tab.click("4 pieces")
+  expect saved_design(tab) == before
+  tab.click("Find a layout that works")
+  expect saved_design(tab).division != before.division and chosen(tab) == "None"
+  tab.click("Undo")
+  expect saved_design(tab) == before and chosen(tab) == "B"
+}
+
+test "two pieces give None and two letters, and no cradle frees the vertebra from them" {
+  tab = open_cradled(:vertebra, "B")
+  tab.click("2 pieces")
+  expect chosen(tab) == "None" and choices(tab) == ["None", "A", "B"]
+  tab.type("Cradle", "A")
+  expect verdict(tab) == "Shells A and B won’t come off" and tab.count(css(".order, .cradle")) == 0
+}
+
+test "Undo brings back a cradle whose letter had gone from the choice" {
+  tab = open_cradled(:vertebra, "D")
+  tab.click("2 pieces")
+  tab.click("Undo")
+  expect chosen(tab) == "D"
+}
