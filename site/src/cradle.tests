@@ -1,8 +1,12 @@
 // The cradle, from choosing it to the order that it gives.
-import test_tabs { BrowserTab, css, open_tab }
-import ./fixtures { open_with, saved_design, verdict }
+import test_tabs { BrowserTab, css, open_tab, role }
+import ./design { Design }
+import ./fixtures { open_with, point_to_block, saved_design, verdict }
+import ./samples { any_design }
+import ./shapes { block, brick, design_of, keyed }
 import ./specimens { Specimen }
 import ./starts
+import ./suggest
 
 with test_tabs
 
@@ -143,4 +147,95 @@ test "Undo brings back a cradle whose letter had gone from the choice" {
   tab.click("2 pieces")
   tab.click("Undo")
   expect chosen(tab) == "D"
+}
+
+test "a layout that's found on her own lines keeps the cradle" {
+  design = Design { ..design_of(brick(), [25, 80, 15]), cradle: 0 }
+  tab = open_with(design)
+  tab.click("Find a layout that works")
+  expect tab.is_visible("Found a layout of 2 pieces.")
+  expect saved_design(tab) == design and tab.is_disabled("Undo")
+}
+
+// The search's own best lines, with the first shell as the cradle.
+fn found_and_cradled(seed: u32) -> Design {
+  design = any_design(seed)
+  Design { ..design.laid_out(suggest.working_layout(design) else panic("there's one")), cradle: 0 }
+}
+
+test "her own lines aren't offered as a layout that works while the cradle holds a shell in" {
+  set_time_limit(120s)
+  tab = open_with(found_and_cradled(135))
+  expect verdict(tab) == "Shell B won’t come off"
+  tab.click("Find a layout that works")
+  expect tab.is_visible("Found a layout of 4 pieces.") and chosen(tab) == "None"
+  expect verdict(tab) == "This mold comes off"
+}
+
+test "if no other lines are found, nothing changes, and she's told to try another cradle" {
+  set_time_limit(120s)
+  tab = open_with(found_and_cradled(150))
+  tab.click("Find a layout that works")
+  expect tab.is_visible(
+    "No other layout was found, and the cradle is in the way. Try another cradle."
+  )
+  expect chosen(tab) == "A" and tab.is_disabled("Undo")
+  tab.type("Cradle", "None")
+  expect verdict(tab) == "This mold comes off"
+}
+
+test "wax is found that frees a shell from the cradle" {
+  tab = open_with(keyed(0))
+  tab.click(role(:tab, "Wax"))
+  tab.click("Find where to pack")
+  expect verdict(tab) == "This mold comes off" and letters(tab).ends_with("A")
+}
+
+// Checks that the step changes the design, but not its cradle.
+fn expect_kept(tab: BrowserTab, step: fn()) {
+  before = saved_design(tab)
+  step()
+  expect saved_design(tab) != before and saved_design(tab).cradle == 1
+}
+
+test "the cradle keeps its letter through every other change, and a new outline has None" {
+  set_time_limit(120s)
+  tab = open_with(Design { ..block().packed(65, 105), cradle: 1 })
+  expect_kept(tab, () => {
+    point_to_block(tab, 50, 60)
+    tab.pointer_down()
+    point_to_block(tab, 30, 60)
+    tab.pointer_up()
+  })
+
+  for handle in ["Pouring opening", "Left lip of the opening"] {
+    expect_kept(tab, () => tab.press_in(handle, "left"))
+  }
+
+  for (step, control, value) in [
+    ("Mold", "Stiffness", "Firm, Shore 40A"),
+    ("Mold", "Rubber thickness", "8"),
+    ("Mold", "Shell thickness", "12"),
+    ("Pour", "Tilt", "10"),
+    ("Outline", "Size of the section, in mm", "120"),
+  ] {
+    tab.click(role(:tab, step))
+    expect_kept(tab, () => {
+      tab.type(control, value)
+      tab.click(role(:tab, step))
+    })
+  }
+
+  expect_kept(tab, () => tab.press_in("Keyboard grip", "+"))
+  tab.click(role(:tab, "Fragile"))
+  expect_kept(tab, () => tab.press_in("Keyboard brush", "space"))
+  tab.click(role(:tab, "Wax"))
+  expect_kept(tab, () => tab.click("Clear all wax"))
+  tab.click("Draw your own")
+  for key in "space shift+right shift+right space shift+down shift+down space".words() {
+    tab.press_in("Keyboard pen", key)
+  }
+
+  tab.click("Close the outline")
+  expect saved_design(tab).name == "My fossil" and saved_design(tab).cradle is none
 }

@@ -93,7 +93,7 @@ fn divide_into(count: PieceCount) {
 
 fn find_layout() {
   division = suggest.working_layout(bench.design) else {
-    toasts.show("No layout was found. Try thicker rubber, or move the opening.", kind: :warning)
+    toasts.show(words.no_layout(bench.plan), kind: :warning)
     return
   }
 

@@ -1,4 +1,4 @@
-import ./samples { any_design, any_packed }
+import ./samples { any_cradled, any_design, any_packed }
 import ./shapes { Radius, block, brick, design_of, outline_of, pocketed, slotted, star }
 import ./starts
 
@@ -79,4 +79,10 @@ test "lines that can be built are found around any wax, and none is under it" (s
 test "wax saves the block a piece" {
   expect working_layout(block())?.piece_count() == 3
   expect working_layout(block().packed(65, 105))?.lines() == [55, 210, 45]
+}
+
+test "a cradle has no say in the lines for a number of pieces" (seed: u32, count: PieceCount) {
+  set_time_limit(120s)
+  design = any_cradled(seed)
+  expect lines_for(design, count) == lines_for(Design { ..design, cradle: none }, count)
 }

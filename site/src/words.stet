@@ -205,6 +205,14 @@ pub fn layout_found(plan: Plan) -> Text {
   }
 }
 
+pub fn no_layout(plan: Plan) -> Text {
+  if plan.flaw is none and is_cradle_in_the_way(plan) {
+    "No other layout was found, and the cradle is in the way. Try another cradle."
+  } else {
+    "No layout was found. Try thicker rubber, or move the opening."
+  }
+}
+
 pub fn refusal(reason: Refusal, design: Design) -> Text {
   match reason {
     :touches_fossil => "That plug’s face would run inside the fossil, or touch it between its ends."
