@@ -21,6 +21,8 @@ fn points_by_nearness(design: Design, layers: Layers, at: Vec) -> List<Int> {
 
 // The handle goes as near to `at` as the wax and the other lines let it.
 pub fn dragged(design: Design, layers: Layers, handle: Handle, at: Vec) -> Design {
+  claim result.cradle == design.cradle
+
   for point in points_by_nearness(design, layers, at) {
     division = moved(design.division, handle, point) else continue
     if design.allows(division) { return Design { ..design, division } }
@@ -32,6 +34,8 @@ pub fn dragged(design: Design, layers: Layers, handle: Handle, at: Vec) -> Desig
 // The handle goes so many stretches clockwise from its point, and then on until no line is under
 // wax. This is none if another line is in the way.
 pub fn stepped(design: Design, handle: Handle, point: Int, steps: Int) -> Design? {
+  claim if result is some(next) { next.cradle == design.cradle }
+
   way = if steps < 0 { -1 } else { 1 }
   for skipped in 0..design.fossil.points.size {
     division = try moved(design.division, handle, point + steps + skipped * way)

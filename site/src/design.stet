@@ -109,7 +109,7 @@ pub fn Design.packed(self, first: Int, second: Int) -> Design fails Refusal {
 // These plugs have to keep the rules, and they replace any that lie under them.
 pub fn Design.with_plugs(self, added: [Plug]) -> Design {
   claim result.fossil == @fossil and result.fragile == @fragile
-  claim result.division == @division and result.settings == @settings
+  claim result.division == @division and result.settings == @settings and result.cradle == @cradle
   claim every plug in added { result.wax.has(plug) }
 
   // Nothing that was packed is uncovered.
@@ -129,6 +129,8 @@ pub fn Design.without(self, plug: Plug) -> Design {
 
 // The plugs keep their ends, and those that no longer fit are left out.
 pub fn Design.reshaped(self, fossil: Outline) -> Design {
+  claim result.cradle == @cradle
+
   Design { ..self, fossil, wax: @wax.filter(plug => plug.fits(fossil)) }
 }
 

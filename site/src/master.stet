@@ -92,7 +92,9 @@ data Corner { at: Point, is_fragile: Bool, source: Int }
 // `faces` has the points of each plug's face.
 fn with_faces(design: Design, faces: [List<Point>]) -> Master? {
   claim if result is some(master) {
-    master.settings == design.settings and master.cradle == design.cradle and keeps_marks(master, design)
+    master.settings == design.settings
+      and master.cradle == design.cradle
+      and keeps_marks(master, design)
   }
 
   corners = List

@@ -199,6 +199,29 @@ pub fn Plan.around(master: Master) -> Plan {
   }
 }
 
+// The harm that must never happen: she takes the cradle from under the fossil while another shell
+// is still on it, whether or not there's an order.
+pub proof fn cradle_outlasts_the_others(design: Design, index: Int, other: Int) {
+  spec steps = Plan.for_design(design).freed
+
+  require 0 <= index < steps.size and steps[index].piece == design.cradle
+  require 0 <= other < Plan.for_design(design).releases.size and other != design.cradle
+
+  claim is_taken(other, steps[..index])
+}
+
+// The vents and the quantities are worked out from these shapes, and never from the order.
+pub proof fn cradle_changes_no_shape(master: Master, cradle: Int?) {
+  require master.division.allows_cradle(cradle)
+
+  claim if Plan.around(master) returns before
+      and Plan.around(Master { ..master, cradle }) returns after {
+    identical(after.layers, before.layers)
+      and after.mold == before.mold
+      and after.flaw == before.flaw
+  }
+}
+
 // Whether some rubber is held behind other rubber, more deeply than it gives.
 pub fn Plan.is_interlocked(self) -> Bool { @peels.any(peel => peel.is_caught(@give)) }
 

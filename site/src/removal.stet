@@ -34,11 +34,12 @@ pub spec fn are_safe(steps: [Step], bodies: [Body], core: [Edge]) -> Bool {
   every index in 0..steps.size { is_safe(steps[index], steps[..index], bodies, core) }
 }
 
-// If the cradle is taken off at all, that's the last step, and no piece is left on.
+// If the cradle is taken off at all, that's the last step, and every other piece has gone by then.
 pub spec fn leaves_for_last(cradle: Int?, steps: [Step], count: Int) -> Bool {
   every index, step in steps {
     if step.piece == cradle {
-      index == steps.size - 1 and every piece in 0..count { is_taken(piece, steps) }
+      index == steps.size - 1
+        and every piece in 0..count { piece == cradle or is_taken(piece, steps[..index]) }
     }
   }
 }
@@ -47,6 +48,10 @@ pub spec fn leaves_for_last(cradle: Int?, steps: [Step], count: Int) -> Bool {
 pub fn take_apart(bodies: [Body], core: [Edge], cradle: Int? = none) -> Removal {
   claim are_safe(result.steps, bodies, core)
   claim leaves_for_last(cradle, result.steps, bodies.size)
+  claim if result.stuck.is_empty() and cradle is some(last) and 0 <= last < bodies.size {
+    result.steps.size > 0 and result.steps[result.steps.size - 1].piece == last
+  }
+
   claim result.stuck.all(piece => 0 <= piece < bodies.size)
   claim every piece in 0..bodies.size { result.stuck.has(piece) != is_taken(piece, result.steps) }
 
@@ -63,6 +68,7 @@ pub fn take_apart(bodies: [Body], core: [Edge], cradle: Int? = none) -> Removal 
 
     ready = left.filter(piece => piece != cradle or left.all(other => other == piece))
     step = next_step(ready, left, bodies, core) else return Removal { steps, stuck: left }
+    prove is_safe(step, steps, bodies, core)
     steps.push(step)
     left.retain(piece => piece != step.piece)
   }
