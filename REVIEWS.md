@@ -91,3 +91,88 @@ that don't, and says that it found none that do.**
   empty, or had a bad cradle or plug, were refused. Full storage, and sizes such as 42.5, get a
   message.
 - 900 random drags, presses, Undos and reloads gave no panic, and lost nothing.
+
+## 2027-01-09, a second look (f63dc02)
+
+The code hasn't changed, so the four bugs above stand. This review looked at the vents, the sketch
+and its photo, touch, the handles and the fields. Each bug was seen in the built page, in Chromium,
+with phones and touch emulated. Corners are given as above. Windows are in pixels, and are 1440 by
+900 unless it says otherwise.
+
+### Bugs, worst first
+
+**5. On a phone, pressing "Take back the last stroke" twice throws the whole sketch away.**
+
+- Input: at 390 by 844, choose "Draw your own" and tap (-50, -40), (0, -60), (50, -40), (60, 10),
+  (10, 50), (40, 55), (20, 10), (-20, 50), (-60, 10) and the starting ring. The page says "Take back
+  the strokes that cross." Scroll just far enough to show that button, and tap its middle twice.
+- Right answer: two strokes go, and eight stay. She did as she was told, and has more to take back.
+- It did: after the first tap the buttons moved up, and the second landed on "Cancel". All the
+  strokes were gone, with no message and no Undo. It happened at six sizes of phone, and with a
+  mouse at 700 by 900. It didn't with the page scrolled to its very end, or in a wide window.
+
+**6. Printing from the browser drops a size that she has just typed, and prints the old plan.**
+
+- Input: on the vertebra, under Outline, type 60 as the size. Without leaving the field, print by
+  the browser and not by the page's button. (This was tried with DevTools' `Page.printToPDF`.)
+- Right answer: the plan for 60 mm, with 160 mL of silicone. "Print the plan" gives that.
+- It did: printed the plan for 145 mm, with 450 mL. The paper doesn't state the size, the page is
+  left under Mold, and the field is back at 145. Nothing says so. A typed length is lost too.
+
+**7. A vent is said to be in one piece, when most of it has to be cut in another.**
+
+- Input: on the vertebra, choose 8 pieces, and look under Pour.
+- Right answer: V3 names both B and A. Its channel runs through 9 mm of piece B, and then through
+  40 mm of shell A. Cut in B alone, it's capped by A.
+- It did: said "In piece B" and no more. V2 is the same, with "In piece G" and 40 mm in shell H.
+
+**8. The photo slides out from under her strokes when the window changes shape.**
+
+- Input: trace over a photo of 800 by 600 that shows a rectangle of 640 by 300. Click three of its
+  corners, make the window 1920 by 1080, and click the fourth.
+- Right answer: a rectangle. The strokes stay on the photo, as they must for a tracing to be true.
+- It did: the photo grew by 27% against the strokes, giving (-84, 39), (-84, -39), (84, -39) and
+  (107, 50). She can see it, but can only mend it by starting again or putting the window back.
+  Turning a phone on its side does the same, by 24%. In the wider window the keyboard pen stops at
+  x = 100, so it can't reach that corner, though "each step can be done from the keyboard".
+
+**9. Moving a handle by one pixel throws its dividing line 25 mm.**
+
+- Input: on the vertebra, choose 6 pieces. Press the middle of the handle between A and B, move one
+  pixel right and back again, and let go.
+- Right answer: the line stays where it was, or next to it.
+- It did: moved the line from the tip of the small spine to the side of the tall one, and changed
+  the order and two bearings. Undo brings it back. Every specimen has such a handle at some number
+  of pieces. On the trilobite with 8, a press on the handle between B and C takes the next line.
+
+**10. A setting that's shown isn't kept, if the touch on its slider is canceled.**
+
+- Input: at 390 by 844, slide "Rubber thickness" to 15 mm, and end with `touchcancel`, as a phone
+  does when it takes a touch for itself. Then reload.
+- Right answer: the slider goes back to 6 mm at once, as a canceled drag does, or 15 mm is kept.
+- It did: went on showing 15 mm, with Undo disabled. After the reload it was 6 mm.
+
+### For the owner to decide
+
+- **Should "Cancel" on the sheet be one step of Undo?** Today it drops any amount of tracing for
+  good, with no question.
+- **May a vent lead through a rigid shell and back into the cavity?** On the vertebra tilted 15°, V3
+  does, through 10 mm of shell A. Resin that sets in it would join the cast to itself through that
+  shell. The report says only "leading up into the cavity".
+- **Should she be told when an outline has too much detail to keep?** Draw a ring of radius 85
+  freehand, with even ribs 5 mm deep. With 110 ribs, the outline stays within 1.2 mm of her line.
+  With 120, ribs are merged and it's 2.9 mm off. Neither the page nor README.md mentions a limit.
+- **May Pull apart draw one shell through another that's already off?** On the trilobite with 6
+  pieces, B ends up across C, and E across D, while the caption says that each slides clear.
+
+### What else was tried, and held
+
+- A separate model of the air, which also follows the lips, found no pocket without a vent. It was
+  run natively on 680 random molds, and on the specimens with the opening all round, both level and
+  at the best tilt.
+- Natively too, 4,000 random designs had the same color of verdict and as many vents as their mirror
+  images. In 1,447 that could be built, choosing their own number of pieces never gave "no room".
+- Choosing a number or finding a layout took under half a second on a spiral, two open rings and a
+  flask, both as drawn and at 30 mm.
+- Names with slashes, quotes, emoji or Arabic were downloaded and opened again, twice over. A file
+  with a byte order mark opened. Going Back to the page picked up another tab's change.
