@@ -4,9 +4,10 @@ import ./design { Design }
 import ./division { Division }
 import ./outline { Outline }
 import ./settings { Settings, Stiffness }
-import ./shapes { at, design_of, divided, outline_of, ragged }
+import ./shapes { at, design_of, divided, outline_of, path, ragged }
 import ./specimens { Specimen }
 import ./starts
+import ./tracing
 
 pub fn specimen_with(
   specimen: Specimen,
@@ -108,4 +109,24 @@ pub fn any_packed(seed: u32) -> Design {
   }
 
   design
+}
+
+// What she gets by putting down these corners on a fresh page, and closing the outline.
+pub fn drawn(corners: [(F64, F64)]) -> Design {
+  starts.from_outline(tracing.trace(path(corners)) catch _ { panic("it has a flaw") }, Settings {})
+}
+
+// A block with a slot in its right side. The slot's roof runs through these corners.
+pub fn slot_under(roof: [(F64, F64)]) -> Design {
+  mouth: List<(F64, F64)> = [(-40, -30), (40, -30), (40, -4), (36, -4)]
+  rest: List<(F64, F64)> = [(16, -4), (12, -4), (12, 4), (40, 4), (40, 30), (-40, 30)]
+  drawn(mouth + roof + rest)
+}
+
+// A block of 200 by 200, with a slot whose lip of 1 mm is much shorter than a stretch.
+pub fn small_lip() -> Design {
+  drawn([
+    (-100, -100), (100, -100), (100, -2), (97, -2), (97, -3), (90, -3), (90, 3), (100, 3),
+    (100, 100), (-100, 100),
+  ])
 }
