@@ -36,9 +36,10 @@ test "in a mold that comes off, no rubber is held by other rubber deeper than it
     for move in parting.moves {
       :rubber(piece) = move else continue
       on.retain(other => other != piece)
+      bits = sidestep.bits_along(exact.edges(pieces[piece].rubber))
       for other in on {
         standing = exact.in_mm(pieces[other].rubber)
-        depth = sidestep.widest(pieces[piece].rubber, standing, parting.pulls[piece])
+        depth = sidestep.widest(bits, standing, parting.pulls[piece])
         expect depth <= design.settings.give_mm()
       }
     }

@@ -1,13 +1,14 @@
 import ./air
 import ./materials
 import ./overlap { overlaps }
-import ./samples { any_cradled, any_design, any_ledge, any_packed, specimen_with }
+import ./samples { any_cradled, any_design, any_ledge, any_packed, any_slot, specimen_with }
 import ./settings { Stiffness }
 import ./shapes {
   Radius, brick, design_of, distance_to_ring, keyed, pocketed, ragged, slotted, star,
 }
 import ./sidestep
 import ./vec { Vec }
+import ./words
 
 test "a brick's two halves come off to the sides" {
   plan = Plan.for_design(design_of(brick(), [25, 80, 15]))
@@ -62,23 +63,40 @@ test "a fragile spot is flagged when only the cut side of the rubber would drag 
   expect spine.all(it => design.division.owner(it) == :opening)
 }
 
-fn expect_full_depths(design: Design) {
-  plan = Plan.for_design(design)
+fn expect_true_depths(design: Design) {
+  (plan, fossil) = (Plan.for_design(design), design.fossil.path())
   for step in plan.order else [] {
-    (rubber, release) = (plan.mold.pieces[step.piece].rubber, plan.releases[step.piece])
-    deepest = (release.flagged + release.mild).map(finding => finding.depth).max() else 0.0
-    expect deepest > sidestep.widest(rubber, design.fossil.path(), step.pull().unit()) - 0.01
+    (release, pull) = (plan.releases[step.piece], step.pull().unit())
+    findings = release.flagged + release.mild
+    bits = sidestep.bits_along(exact.edges(plan.mold.pieces[step.piece].rubber))
+    deepest = findings.map(finding => finding.depth).max() else 0.0
+    expect deepest.is_near(sidestep.widest(bits, fossil, pull), 0.01)
+    for finding in findings {
+      if finding.stretches.any(it => design.division.owner(it) != :piece(step.piece)) { continue }
+      own_bits = sidestep.bits_on(finding.stretches.map(it => design.fossil.stretch(it)))
+      expect finding.depth.is_near(sidestep.widest(own_bits, fossil, pull), 0.01)
+    }
   }
 }
 
-test "no rubber has to give more than its deepest undercut says" (seed: u32) {
+test "an undercut is just as deep as its rubber has to give" (seed: u32) {
   set_time_limit(120s)
-  expect_full_depths(any_design(seed))
-  expect_full_depths(any_ledge(seed))
+  expect_true_depths(any_design(seed))
+  expect_true_depths(any_ledge(seed))
+}
+
+test "under any steps and slopes, the mold comes off just if the rubber gives enough" (seed: u32) {
+  set_time_limit(120s)
+  design = any_slot(seed)
+  plan = Plan.for_design(design)
+  bits = sidestep.bits_along(exact.edges(plan.mold.pieces[0].rubber))
+  needed = sidestep.widest(bits, design.fossil.path(), plan.releases[0].pull.unit())
+  expect (words.verdict(plan).headline == "This mold comes off") == (needed < 5.001)
+  expect_true_depths(design)
 }
 
 // Rubber lies on the far side of a spine here, within 2 µm of a wall that's behind it.
-test "nor does any beside the point of a needle" { expect_full_depths(any_design(1002)) }
+test "the depths are true beside the point of a needle" { expect_true_depths(any_design(1002)) }
 
 type Shift = Int where 0 <= it <= 12
 

@@ -8,6 +8,7 @@ import ./shapes { at, design_of, divided, outline_of, path, ragged }
 import ./specimens { Specimen }
 import ./starts
 import ./tracing
+import ./vec { Vec }
 
 pub fn specimen_with(
   specimen: Specimen,
@@ -129,4 +130,30 @@ pub fn small_lip() -> Design {
     (-100, -100), (100, -100), (100, -2), (97, -2), (97, -3), (90, -3), (90, 3), (100, 3),
     (100, 100), (-100, 100),
   ])
+}
+
+// A block of any size in two halves, with a slot in its right side. The slot's roof and its floor
+// each go up and down by steps and slopes, which may be much shorter than a stretch.
+pub fn any_slot(seed: u32) -> Design {
+  var rng = random.new(seed)
+  half = F64(40 + rng.below(120))
+  roof = any_terraces(edit rng, half)
+  floor = any_terraces(edit rng, half).reversed().map(corner => at(corner.x, -corner.y))
+  corners =
+    [at(-half, -half), at(half, -half)] + roof + floor + [at(half, half), at(-half, half)]
+  fossil = tracing.trace(corners) catch _ { panic("the roof is above the floor") }
+  lines = [at(10, -half), at(0, half), at(-10, -half)].map(place => fossil.nearest_point(place))
+  Design { ..design_of(fossil, lines), settings: Settings {} }
+}
+
+fn any_terraces(edit rng: Rng, mouth: F64) -> List<Vec> {
+  var corners = List<Vec>(), x = mouth, y = -F64(1 + rng.below(3))
+  for _ in 0..2 + rng.below(6) {
+    width = F64(2 + rng.below(4))
+    corners.extend([at(x, y), at(x - width, y)])
+    x -= width + if rng.chance(0.25) { 3.0 } else { 0.0 }
+    y = min(-1.0, y + F64(rng.below(8) - 4))
+  }
+
+  corners + [at(mouth - 60.0, y)]
 }
