@@ -71,7 +71,7 @@ test "with cradle B, the vertebra's shells come off as A, C, D, B, and the rest 
   }
 
   expect tab.texts(rest) == before and tab.texts(css(".flagged .tag"))[0] == "A1"
-  expect tab.texts(css(".flagged span"))[0] == "At a fragile spot, 1.5 mm deep"
+  expect tab.texts(css(".flagged span"))[0] == "At a fragile spot, 0.9 mm deep"
   expect tab.count(css(".vents li")) == 4 and tab.is_visible("450 mL")
   tab.click("Undo")
   expect chosen(tab) == "None" and pulls(tab) == vertebra_order and resting(tab).is_empty()

@@ -110,9 +110,10 @@ test "the advice on the first screen can be followed" {
   expect verdict(tab) == "This mold comes off"
 }
 
-// On these ragged outlines, the search's own best leaves the rubber caught, or has no order.
+// On these ragged outlines, the search's own best leaves the rubber caught, has no order, or does
+// as well as her five pieces with three.
 test "asking for a layout doesn't spoil or deny one that already comes off" {
-  for (seed, pieces) in [(10137, 5), (5663, 4)] {
+  for (seed, pieces) in [(16767, 4), (5663, 4), (10137, 3)] {
     tab = open_with(any_design(u32(seed)))
     expect verdict(tab) == "This mold comes off"
     tab.click("Find a layout that works")

@@ -1,5 +1,6 @@
 // Works out what a design comes to. The brief's rules about the removal order and fragile spots are
 // claimed here, about the very values that the page shows.
+import ./course { Course }
 import ./design { Design }
 import ./exact { Edge }
 import ./master { Master }
@@ -316,7 +317,9 @@ fn release(
   covered = master.division.stretches_of(:piece(piece))
   rubber = exact.edges(mold.pieces[piece].rubber)
   found = undercuts.find(fossil, master.fragile, covered, rubber, pull)
-  findings = found.map(it => weigh(it, it.depth(fossil, pull), master.settings.give_mm()))
+  course = Course(fossil, covered, pull)
+  findings =
+    found.map(it => weigh(it, course.depth(it.stretches, rubber), master.settings.give_mm()))
   Release {
     pull,
     fate,

@@ -125,8 +125,8 @@ test "undercuts that the rubber flexes out of are counted and drawn, but not fla
 test "an undercut isn't made shallower by a dividing line that runs through it" {
   tab = open_with(under_ledge())
   expect verdict(tab) == "The shell comes off, but the rubber is caught"
-  expect tab.texts(css(".flagged .tag")) == ["A1"]
-  expect tab.texts(css(".flagged span")) == ["Too deep for this rubber, 6.9 mm deep"]
+  expect tab.texts(css(".flagged .tag")) == ["A1", "A2"]
+  expect tab.texts(css(".flagged span")) == List.filled(2, "Too deep for this rubber, 6.7 mm deep")
 }
 
 // Inside the claw's curve, rubber F and rubber G are each in the other's way. This rubber gives

@@ -139,8 +139,7 @@ pub fn any_slot(seed: u32) -> Design {
   half = F64(40 + rng.below(120))
   roof = any_terraces(edit rng, half)
   floor = any_terraces(edit rng, half).reversed().map(corner => at(corner.x, -corner.y))
-  corners =
-    [at(-half, -half), at(half, -half)] + roof + floor + [at(half, half), at(-half, half)]
+  corners = [at(-half, -half), at(half, -half)] + roof + floor + [at(half, half), at(-half, half)]
   fossil = tracing.trace(corners) catch _ { panic("the roof is above the floor") }
   lines = [at(10, -half), at(0, half), at(-10, -half)].map(place => fossil.nearest_point(place))
   Design { ..design_of(fossil, lines), settings: Settings {} }

@@ -145,11 +145,3 @@ fn add_stretch(edit found: List<Undercut>, stretch: Int, is_fragile: Bool, conti
   last.stretches.push(stretch)
   last.is_fragile = last.is_fragile or is_fragile
 }
-
-// How far the rubber has to give sideways to get out, in millimeters.
-pub fn Undercut.depth(self, fossil: [Edge], pull: Direction) -> F64 {
-  sideways = pull.unit().outward()
-  ends = @stretches.flat_map(stretch => [fossil[stretch].from, fossil[stretch].to])
-  offsets = ends.map(point => point.mm().dot(sideways))
-  (offsets.max() else 0.0) - (offsets.min() else 0.0)
-}

@@ -1,3 +1,4 @@
+import ./course { Course }
 import ./shapes { outline_of, ring }
 
 const up = Direction { x: 0, y: -1 }
@@ -18,7 +19,8 @@ fn find_with(marked: [Int], from: Int, to: Int, pull: Direction) -> List<Undercu
 test "the underside of an overhang is undercut, and so is what lies in its shadow" {
   found = find_with([], 0, 38, up)
   expect found.map(it => it.stretches) == [[17, 18, 19, 20], [28, 29, 30, 31]]
-  expect found.map(it => it.depth(gallows(), up)) == [4.0, 4.0]
+  course = Course(gallows(), List.filled_by(38, stretch => stretch), up)
+  expect found.map(it => course.depth(it.stretches, [])) == [4.0, 4.0]
   expect not found.any(it => it.is_fragile)
 }
 
@@ -56,5 +58,5 @@ test "an overhang is measured whole where it passes the outline's first point" {
   fossil = gallows()[19..] + gallows()[..19]
   rubber = exact.edges(ring([(10, 5), (15, 5), (15, 10), (10, 10)]))
   found = find(fossil, List.filled(fossil.size, false), [], rubber, up)
-  expect found.map(it => it.depth(fossil, up)) == [4.0]
+  expect found.map(it => Course(fossil, [], up).depth(it.stretches, rubber)) == [4.0]
 }

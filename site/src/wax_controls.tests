@@ -182,7 +182,7 @@ test "the first screen's advice to pack with wax can be followed, and undone" {
   expect tab.count(css(".shell-piece")) == 4 and tab.count(css(".plug")) == 1
   tab.click("Undo")
   expect tab.texts(css(".flagged .tag")) == ["A1"]
-  expect tab.texts(css(".flagged span")) == ["At a fragile spot, 1.5 mm deep"]
+  expect tab.texts(css(".flagged span")) == ["At a fragile spot, 0.9 mm deep"]
 }
 
 test "a line at a plug's end skips over it, and a number or a layout keeps the wax" {
