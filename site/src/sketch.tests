@@ -1,7 +1,7 @@
 import codec
 import json
 import test_tabs { BrowserTab, css, role }
-import ./fixtures { open_with, point_to, saved_design, verdict }
+import ./fixtures { open_with, point_to, points_of, saved_design, verdict }
 import ./shapes { at, brick, design_of }
 
 with test_tabs
@@ -52,6 +52,40 @@ test "an outline that crosses itself is kept for mending, and the design is unto
   tab.click("Undo")
   tab.click("Close the outline")
   expect saved_design(tab).fossil != brick() and tab.count(css(".sketch-flaw")) == 0
+}
+
+// Each click is a stroke of one point.
+fn clicks_left(tab: BrowserTab) -> Int { points_of(tab, ".sketch-line").size }
+
+fn expect_refused_as_crossing(tab: BrowserTab, clicks: Int) {
+  expect clicks_left(tab) == clicks and tab.count(role(:alert)) == 0
+  tab.click("Close the outline")
+  expect tab.has_text(role(:alert), "The outline crosses itself in the red circle")
+  expect clicks_left(tab) == clicks and saved_design(tab).fossil == brick()
+}
+
+test "a spine that's crossed on the way back to its tip is kept for mending" {
+  tab = blank_sheet()
+  click_corners(tab, [
+    (0, -80), (2, -41), (40, -38), (50, 0), (40, 40), (-40, 40), (-50, 0), (-40, -38), (3, -43),
+  ])
+
+  expect tab.is_visible("A new outline")
+  expect_refused_as_crossing(tab, 9)
+  tab.click("Take back the last stroke")
+  click_corners(tab, [(-2, -41)])
+  tab.click("Close the outline")
+  expect tab.value("Size of the section, in mm") == "120"
+}
+
+test "ends that run on by 5 mm are cut off, and ends that run on by 7 mm are a crossing" {
+  tab = blank_sheet()
+  click_corners(tab, [(-47, -20), (40, -20), (40, 20), (-40, 20), (-40, -27)])
+  expect tab.is_visible("A new outline")
+  expect_refused_as_crossing(tab, 5)
+  for _ in 0..5 { tab.click("Take back the last stroke") }
+  click_corners(tab, [(-45, -20), (40, -20), (40, 20), (-40, 20), (-40, -25)])
+  expect saved_design(tab).fossil.bounds().extent().distance(at(80, 40)) < 0.5
 }
 
 test "a sketch waits while another tab of the panel is open, and Cancel drops it" {
