@@ -13,7 +13,6 @@ import ./vec { Vec }
 
 // The blank sheet is 200 mm square.
 pub const sheet = Camera { center: Vec { x: 0.0, y: 0.0 }, zoom: 5.0 }
-pub const closing_mm = 6.0
 const shortest_step_mm = 1.0
 
 // A drag can go far outside the drawing, and the pen stops this far from its middle.
@@ -75,7 +74,7 @@ pub fn end_stroke() {
   points = tracing.smoothed(@stroke).map(at => Point.nearest(at))
   @store.change(it => it.strokes.push(copy points))
   @stroke = []
-  if @is_open and tracing.closed(@path, closing_mm) is some(ring) { adopt(ring) }
+  if @is_open and tracing.closed(@path, tracing.closing_mm) is not none { finish() }
 }
 
 pub fn drop_stroke() { @stroke = [] }
@@ -85,10 +84,8 @@ pub fn undo_stroke() {
   _ = @store.change(it => it.strokes.pop())
 }
 
-pub fn finish() { adopt(tracing.closed(@path, closing_mm) else @path) }
-
-fn adopt(ring: [Vec]) {
-  fossil = tracing.trace(ring) catch problem {
+pub fn finish() {
+  fossil = tracing.close(@path) catch problem {
     @flaw = problem
     return
   }

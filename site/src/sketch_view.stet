@@ -5,6 +5,7 @@ import widgets/toasts
 import ./camera
 import ./sketch
 import ./svg
+import ./tracing
 import ./vec { Vec }
 import ./words
 
@@ -16,7 +17,7 @@ pub view SketchLines() {
     <path class="sketch-line" d={svg.line(@points)}/>
     <circle
       class="sketch-start"
-      r={sketch.closing_mm * sketch.sheet.zoom}
+      r={tracing.closing_mm * sketch.sheet.zoom}
       transform={svg.moved(start)}
     />
   } else if sketch.photo is none {

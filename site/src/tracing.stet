@@ -7,11 +7,31 @@ const usual_stretches = 130.0
 const most_corners = 220
 const smallest_mm = 20.0
 
+// The ring round a line's start is this wide in radius, and closing the line drops nothing that's
+// farther than this from the outline.
+pub const closing_mm = 6.0
+
 // A hand that closes a loop often runs on past its start. Tails of up to this share of the line
 // are cut off.
 const longest_tails = 0.25
 
 pub type Flaw = unfinished | too_small | crosses_itself(near: Vec)
+
+// The outline that she gets by closing her line.
+pub fn close(drawn: [Vec]) -> Outline fails Flaw {
+  // The harm that must never happen: a part that she drew is left out without a word.
+  claim if succeeds {
+    every point in drawn { is_kept(point, result.path()) }
+  }
+
+  trace(closed(drawn, closing_mm) else drawn)
+}
+
+spec fn is_kept(point: Vec, ring: [Vec]) -> Bool {
+  any side in 0..ring.size {
+    point.distance_to_segment(ring[side], ring[(side + 1) % ring.size]) <= 6.0
+  }
+}
 
 pub fn trace(drawn: [Vec]) -> Outline fails Flaw {
   if drawn.size < 3 { fail Flaw.unfinished }

@@ -1,4 +1,6 @@
-import ./shapes { at, path }
+import math { tau }
+import random
+import ./shapes { at, distance_to_ring, path }
 
 test "corners are kept, whichever way they were drawn" (is_reversed: Bool) {
   corners = path([(0, 0), (60, 0), (60, 30), (0, 30)])
@@ -48,4 +50,59 @@ test "a line is closed once it's back at its start, or has crossed its beginning
   expect closed(corners + [at(1, 2)], 5.0) == corners
   expect closed(corners + [at(10, -9)], 5.0) is not none
   expect closed(path([(0, 0), (1, 1), (2, 0), (1, 0)]), 5.0) is none
+}
+
+// If the line is closed at all, then every quarter millimeter of it is near the outline.
+fn expect_nothing_lost(drawn: [Vec]) {
+  kept = (close(drawn) catch _ { return }).path()
+  for index in 1..drawn.size {
+    (from, to) = (drawn[index - 1], drawn[index])
+    parts = (from.distance(to) * 4.0).ceil().to_int_clamped(1, 2000)
+    for part in 0..=parts {
+      expect distance_to_ring(from.toward(to, F64(part) / F64(parts)), kept) < 6.001
+    }
+  }
+}
+
+// A lumpy loop, whose two ends wander about near the place where it's joined.
+test "however a line's ends run on, closing it drops nothing that's over 6 mm away" (seed: u32) {
+  set_time_limit(120s)
+  var rng = random.new(seed)
+  body =
+    List.filled_by(11, step => Vec.at_angle(tau * F64(step + 1) / 12.0) * F64(40 + rng.below(50)))
+  for stray in [4.0, 8.0, 12.0, 30.0] {
+    ends = List.filled_by(2, _ => List.filled_by(1 + rng.below(3), _ => {
+      at(60, 0) + Vec.at_angle(tau * rng.float()) * (stray * rng.float())
+    }))
+
+    expect_nothing_lost(ends[0] + body + ends[1])
+  }
+}
+
+type Ribs = Int where 20 <= it <= 200
+type RibDepth = Int where 1 <= it <= 20
+
+test "nor does it when there's more detail than an outline can hold" (ribs: Ribs, mm: RibDepth) {
+  set_time_limit(120s)
+  expect_nothing_lost(List.filled_by(2 * ribs, step => {
+    Vec.at_angle(tau * F64(step) / F64(2 * ribs)) * (90.0 - F64(step % 2 * mm))
+  }))
+}
+
+type RunOn = Int where 1 <= it <= 12
+
+test "a line closes by itself just if both of its ends run on by 6 mm or less" (
+  before: RunOn,
+  after: RunOn,
+) {
+  drawn = path([(-F64(before), 0), (80, 0), (80, 40), (0, 40), (0, -F64(after))])
+  if before <= 6 and after <= 6 {
+    // A line that ends in the ring is joined to its very start.
+    left = if drawn[4].distance(drawn[0]) <= 6.0 { drawn[0].x } else { 0.0 }
+    expect closed(drawn, closing_mm) is not none
+    expect close(drawn).bounds() == Bounds { low: at(left, 0), high: at(80, 40) }
+  } else {
+    expect closed(drawn, closing_mm) is none
+    expect close(drawn) fails Flaw.crosses_itself(_)
+  }
 }
