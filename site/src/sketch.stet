@@ -74,7 +74,7 @@ pub fn end_stroke() {
   points = tracing.smoothed(@stroke).map(at => Point.nearest(at))
   @store.change(it => it.strokes.push(copy points))
   @stroke = []
-  if @is_open and tracing.closed(@path, tracing.closing_mm) is not none { finish() }
+  if @is_open and tracing.closed(@path) is not none { finish() }
 }
 
 pub fn drop_stroke() { @stroke = [] }

@@ -7,13 +7,12 @@ const usual_stretches = 130.0
 const most_corners = 220
 const smallest_mm = 20.0
 
-// The ring round a line's start is this wide in radius, and closing the line drops nothing that's
+// This is the radius of the ring round a line's start. Closing the line drops nothing that's
 // farther than this from the outline.
 pub const closing_mm = 6.0
 
-// A hand that closes a loop often runs on past its start. Tails of up to this share of the line
-// are cut off.
-const longest_tails = 0.25
+// A line is followed to within this many millimeters, when looking for a part that would be lost.
+const finest_mm = 0.001
 
 pub type Flaw = unfinished | too_small | crosses_itself(near: Vec)
 
@@ -24,7 +23,9 @@ pub fn close(drawn: [Vec]) -> Outline fails Flaw {
     every point in drawn { is_kept(point, result.path()) }
   }
 
-  trace(closed(drawn, closing_mm) else drawn)
+  fossil = trace(closed(drawn) else drawn)
+  if lost_part(drawn, fossil.path()) is some(place) { fail Flaw.crosses_itself(place) }
+  fossil
 }
 
 spec fn is_kept(point: Vec, ring: [Vec]) -> Bool {
@@ -44,10 +45,10 @@ pub fn trace(drawn: [Vec]) -> Outline fails Flaw {
 }
 
 // If the line has come back round to its start, this is the loop that it makes. It has if it ends
-// within `reach` of its start, or if it crosses its own beginning.
-pub fn closed(drawn: [Vec], reach: F64) -> List<Vec>? {
+// in the ring round its start, or if it crosses its own beginning.
+pub fn closed(drawn: [Vec]) -> List<Vec>? {
   start = try drawn.first()
-  last_away = try drawn.find_last_where(point => point.distance(start) > reach)
+  last_away = try drawn.find_last_where(point => point.distance(start) > closing_mm)
   if last_away < 2 { return none }
   if last_away < drawn.size - 1 { return drawn[..last_away + 1] }
   trimmed = without_tails(drawn)
@@ -58,20 +59,62 @@ fn tangled_place(path: [Vec]) -> Vec {
   exact.find_tangle(path.map(at => Point.nearest(at)))?.middle() else path[0]
 }
 
-// If the end of the line crosses its beginning, this is the loop between the two.
+// A hand that closes a loop often runs on past its start. If the end of the line crosses its
+// beginning, and both tails stay near the loop between them, this is that loop.
 fn without_tails(path: [Vec]) -> List<Vec> {
-  shortest_loop = vec.path_length(path) * (1.0 - longest_tails)
-  var kept: List<Vec> = path
-  for first in 0..path.size - 1 {
-    for last in first + 2..path.size - 1 {
+  // A scribble has thousands of loops, and a place that one would lose rules out most of the rest.
+  var lost: Vec? = none
+  for first in reverse 0..path.size - 1 {
+    for last in reverse first + 2..path.size - 1 {
       share = vec.crossing(path[first], path[first + 1], path[last], path[last + 1]) else continue
       meeting = path[first].toward(path[first + 1], share)
       closed = [meeting] + path[first + 1..last + 1] + [meeting]
-      if vec.path_length(closed) >= shortest_loop { kept = closed }
+      if lost is some(place) and not runs_near(place, place, closed) { continue }
+      lost = lost_part(path[..first + 1] + [meeting], closed)
+      if lost is none { lost = lost_part([meeting] + path[last + 1..], closed) }
+      if lost is none { return closed }
     }
   }
 
-  kept
+  path
+}
+
+// A place on the line that's too far from the ring to be dropped.
+fn lost_part(line: [Vec], ring: [Vec]) -> Vec? {
+  claim if result is none {
+    every point in line { is_kept(point, ring) }
+  }
+
+  if line.first_where(point => not runs_near(point, point, ring)) is some(point) { return point }
+  for index in 1..line.size {
+    if lost_between(line[index - 1], line[index], ring) is some(place) { return place }
+  }
+
+  none
+}
+
+// A straight line whose ends are both near the ring can still cross a wide gap.
+fn lost_between(from: Vec, to: Vec, ring: [Vec]) -> Vec? {
+  if from.distance(to) < finest_mm or runs_near(from, to, ring) { return none }
+  middle = from.toward(to, 0.5)
+  if not runs_near(middle, middle, ring) { return middle }
+  if lost_between(from, middle, ring) is some(place) { return place }
+  lost_between(middle, to, ring)
+}
+
+// Whether both points are near one side of the ring, and so all that's between them is too.
+fn runs_near(from: Vec, to: Vec, ring: [Vec]) -> Bool {
+  claim if result { is_kept(from, ring) }
+
+  for side, start in ring {
+    end = ring[(side + 1) % ring.size]
+    if from.distance_to_segment(start, end) <= closing_mm
+        and to.distance_to_segment(start, end) <= closing_mm {
+      return true
+    }
+  }
+
+  false
 }
 
 // Drops the points that add nothing to the shape but the shake of a hand.

@@ -46,10 +46,11 @@ expect smoothed(path([(0, 0), (4, 4), (8, 0)])) == path([(0, 0), (4, 2), (8, 0)]
 
 test "a line is closed once it's back at its start, or has crossed its beginning" {
   corners = path([(0, 0), (60, 0), (60, 30), (0, 30)])
-  expect closed(corners, 5.0) is none
-  expect closed(corners + [at(1, 2)], 5.0) == corners
-  expect closed(corners + [at(10, -9)], 5.0) is not none
-  expect closed(path([(0, 0), (1, 1), (2, 0), (1, 0)]), 5.0) is none
+  expect closed(corners) is none
+  expect closed(corners + [at(1, 2)]) == corners
+  expect closed(corners + [at(5, -4)]) is not none
+  expect closed(corners + [at(10, -9)]) is none
+  expect closed(path([(0, 0), (1, 1), (2, 0), (1, 0)])) is none
 }
 
 // If the line is closed at all, then every quarter millimeter of it is near the outline.
@@ -99,10 +100,30 @@ test "a line closes by itself just if both of its ends run on by 6 mm or less" (
   if before <= 6 and after <= 6 {
     // A line that ends in the ring is joined to its very start.
     left = if drawn[4].distance(drawn[0]) <= 6.0 { drawn[0].x } else { 0.0 }
-    expect closed(drawn, closing_mm) is not none
+    expect closed(drawn) is not none
     expect close(drawn).bounds() == Bounds { low: at(left, 0), high: at(80, 40) }
   } else {
-    expect closed(drawn, closing_mm) is none
+    expect closed(drawn) is none
     expect close(drawn) fails Flaw.crosses_itself(_)
   }
+}
+
+test "a tail isn't dropped if it crosses a hollow, though its corners are all near the outline" {
+  cup = path([(0, 0), (0, -40), (20, -40), (20, -10), (60, -10), (60, -40), (80, -40), (80, 20)])
+  drawn = path([(58, -38), (22, -38), (2, -38), (2, 2), (0, 4)]) + cup + path([(-20, 20), (3, -3)])
+  expect closed(drawn[1..]) is not none
+  expect closed(drawn) is none
+  expect close(drawn) fails Flaw.crosses_itself(_)
+}
+
+test "a hand may run on any distance, so long as it stays by the outline" {
+  drawn = path([(-3, 0), (80, 0), (80, 40), (0, 40), (0, -3), (83, -3), (83, 43)])
+  expect close(drawn).bounds() == Bounds { low: at(0, 0), high: at(80, 40) }
+}
+
+// Its start is 5 mm from the loop, and its end is in the ring but 10 mm from the loop.
+test "what's dropped in the ring and what's dropped as a tail don't add up to more" {
+  drawn = path([(-5, 0), (80, 0), (80, 40), (0, 40), (0, -5), (-10, 0)])
+  expect close(drawn[..5]) succeeds
+  expect close(drawn) fails Flaw.crosses_itself(_)
 }
