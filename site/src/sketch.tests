@@ -1,10 +1,13 @@
 import codec
 import json
-import test_tabs { BrowserTab, css, role }
+import test_tabs { BoundingBox, BrowserTab, css, open_blank_tab, role }
 import ./fixtures { open_with, point_to, points_of, saved_design, verdict }
 import ./shapes { at, brick, design_of }
+import ./vec { Vec }
 
 with test_tabs
+
+const take_back = "Take back the last stroke"
 
 fn blank_sheet() -> BrowserTab {
   tab = open_with(design_of(brick(), [25, 80, 15]))
@@ -72,7 +75,7 @@ test "a spine that's crossed on the way back to its tip is kept for mending" {
 
   expect tab.is_visible("A new outline")
   expect_refused_as_crossing(tab, 9)
-  tab.click("Take back the last stroke")
+  tab.click(take_back)
   click_corners(tab, [(-2, -41)])
   tab.click("Close the outline")
   expect tab.value("Size of the section, in mm") == "120"
@@ -83,9 +86,71 @@ test "ends that run on by 5 mm are cut off, and ends that run on by 7 mm are a c
   click_corners(tab, [(-47, -20), (40, -20), (40, 20), (-40, 20), (-40, -27)])
   expect tab.is_visible("A new outline")
   expect_refused_as_crossing(tab, 5)
-  for _ in 0..5 { tab.click("Take back the last stroke") }
+  for _ in 0..5 { tab.click(take_back) }
   click_corners(tab, [(-45, -20), (40, -20), (40, 20), (-40, 20), (-40, -25)])
   expect saved_design(tab).fossil.bounds().extent().distance(at(80, 40)) < 0.5
+}
+
+fn buttons(tab: BrowserTab) -> List<BoundingBox> { tab.bounding_boxes(css(".panel button")) }
+
+fn tap_at(tab: BrowserTab, target: Str, spot: Vec, is_touch: Bool) {
+  if is_touch {
+    tab.finger_down(target, spot.x, spot.y)
+    tab.finger_up()
+  } else {
+    tab.point_at(target, spot.x, spot.y)
+    tab.pointer_down()
+    tab.pointer_up()
+  }
+}
+
+test "two taps on one spot take back two strokes, though the first clears a message" {
+  set_time_limit(120s)
+  for (width, height, is_touch) in [(390, 844, true), (700, 900, false)] {
+    tab = open_blank_tab(browser: "{width} wide")
+    if is_touch { tab.add_touch_screen() }
+    tab.resize(width, height)
+    tab.visit("/")
+    tab.click("Draw your own")
+    for corner in shapes.path([
+      (-50, -40), (0, -60), (50, -40), (60, 10), (10, 50), (40, 55), (20, 10), (-20, 50), (-60, 10),
+      (-50, -40),
+    ]) {
+      tap_at(tab, css(".drawing"), corner * 5.0, is_touch)
+    }
+
+    expect tab.has_text(role(:alert), "Take back the strokes that cross.")
+    hidden = tab.bounding_box(take_back)
+    tab.scroll_by(css(".panel h2"), 0, max(0.0, hidden.y + hidden.height - F64(height)))
+    (before, button, panel) =
+      (buttons(tab), tab.bounding_box(take_back), tab.bounding_box(css(".panel")))
+    middle = at(button.x - panel.x + button.width / 2.0, button.y - panel.y + button.height / 2.0)
+    for _ in 0..2 {
+      tap_at(tab, css(".panel"), middle, is_touch)
+      expect buttons(tab) == before
+    }
+
+    expect clicks_left(tab) == 8
+  }
+}
+
+test "Cancel asks before it drops any strokes, and doesn't on a blank sheet" {
+  tab = blank_sheet()
+  click_corners(tab, [(-40, -20), (40, -20), (40, 20)])
+  tab.click("Cancel")
+  expect tab.is_visible("Throw this sketch away?")
+  tab.click("Keep drawing")
+  expect clicks_left(tab) == 3
+  tab.click("Cancel")
+  tab.press("escape")
+  expect clicks_left(tab) == 3 and not tab.is_visible("Throw this sketch away?")
+  tab.click("Cancel")
+  tab.click("Throw it away")
+  expect not tab.is_visible("A new outline")
+  tab.click("Draw your own")
+  expect tab.is_visible("A new outline") and tab.count(css(".sketch-line")) == 0
+  tab.click("Cancel")
+  expect not tab.is_visible("A new outline") and not tab.is_visible("Throw this sketch away?")
 }
 
 test "a sketch waits while another tab of the panel is open, and Cancel drops it" {
