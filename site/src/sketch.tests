@@ -2,7 +2,7 @@ import codec
 import json
 import test_tabs { BoundingBox, BrowserTab, css, open_blank_tab, role }
 import ./fixtures { open_with, point_to, points_of, saved_design, verdict }
-import ./shapes { at, brick, design_of }
+import ./shapes { at, brick, design_of, ring }
 import ./vec { Vec }
 
 with test_tabs
@@ -131,6 +131,39 @@ test "two taps on one spot take back two strokes, though the first clears a mess
     }
 
     expect clicks_left(tab) == 8
+  }
+}
+
+// There's one for each message: a crossing, a line round nothing, and an outline that's too small.
+fn flawed_sketches() -> List<Unfinished> {
+  lines = [
+    ring([(-40, -20), (40, -20), (-40, 20), (40, 20)]),
+    ring([(0, 0), (20, 0), (40, 0), (60, 0)]),
+    ring([(0, 0), (9, 0), (9, 9), (0, 9)]),
+  ]
+
+  lines.map(line => Unfinished { strokes: line.map(point => [point]) })
+}
+
+// A page that's scrolled to its end moves everything if it gets shorter.
+test "no message moves a button as it comes or goes, in any window, however it's scrolled" {
+  set_time_limit(120s)
+  tab = blank_sheet()
+  for (width, height) in [(320, 568), (390, 844), (700, 900), (900, 700), (1280, 380)] {
+    tab.resize(width, height)
+    for is_at_end in [false, true] {
+      for unfinished in flawed_sketches() {
+        tab.store(:local, "sketch", json.encode(unfinished))
+        tab.focus("Close the outline")
+        tab.scroll_by("Close the outline", 0, if is_at_end { 2000.0 } else { -40.0 })
+        before = (buttons(tab), tab.bounding_box(css(".drawing")))
+        for (key, messages) in [("enter", 1), ("ctrl+z", 0)] {
+          tab.press(key)
+          expect tab.count(role(:alert)) == messages
+          expect (buttons(tab), tab.bounding_box(css(".drawing"))) == before
+        }
+      }
+    }
   }
 }
 
