@@ -1,3 +1,4 @@
+import widgets/dialog
 import widgets/shortcuts
 import widgets/toasts
 import widgets/tooltips
@@ -8,7 +9,7 @@ import ./help { Help }
 import ./playback { PullBar }
 import ./report { Report }
 import ./sketch
-import ./sketch_view { Photo }
+import ./sketch_view { Photo, SketchMessage }
 import ./top_bar { TopBar }
 
 view Page() {
@@ -23,9 +24,10 @@ view Page() {
   >
     <TopBar/>
     <Controls/>
-    <main class="stage"><Legend/><Photo/><Drawing/><PullBar/></main>
+    <main class="stage"><Legend/><Photo/><Drawing/><PullBar/><SketchMessage/></main>
     <Report/>
     if commands.shows_help { <Help/> }
+    <dialog.ConfirmDialog/>
     <toasts.ToastList/>
     <tooltips.Tooltips/>
   </div>

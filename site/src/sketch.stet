@@ -2,6 +2,7 @@
 // then, or until it's canceled, its strokes are saved in the browser.
 import json { Json }
 import storage
+import widgets/dialog
 import widgets/toasts
 import ./bench
 import ./camera { Camera }
@@ -44,7 +45,25 @@ pub fn begin() {
 
 pub fn put_away() { @is_drawing = false }
 
-pub fn throw_away() {
+pub action cancel() {
+  skip if running
+
+  if not @path.is_empty() {
+    is_agreed = await dialog.confirm(
+      "Throw this sketch away?",
+      detail: "Undo won’t bring its strokes back.",
+      accept: "Throw it away",
+      decline: "Keep drawing",
+      is_destructive: true,
+    )
+
+    if not is_agreed { return }
+  }
+
+  throw_away()
+}
+
+fn throw_away() {
   put_away()
   @store.set(Unfinished {})
   @stroke = []

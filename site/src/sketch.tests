@@ -120,13 +120,11 @@ test "two taps on one spot take back two strokes, though the first clears a mess
     }
 
     expect tab.has_text(role(:alert), "Take back the strokes that cross.")
-    hidden = tab.bounding_box(take_back)
-    tab.scroll_by(css(".panel h2"), 0, max(0.0, hidden.y + hidden.height - F64(height)))
-    (before, button, panel) =
-      (buttons(tab), tab.bounding_box(take_back), tab.bounding_box(css(".panel")))
-    middle = at(button.x - panel.x + button.width / 2.0, button.y - panel.y + button.height / 2.0)
+    button = tab.bounding_box(take_back)
+    tab.scroll_by(css(".panel h2"), 0, max(0.0, button.y + button.height - F64(height)))
+    before = buttons(tab)
     for _ in 0..2 {
-      tap_at(tab, css(".panel"), middle, is_touch)
+      tap_at(tab, take_back, at(button.width, button.height) / 2.0, is_touch)
       expect buttons(tab) == before
     }
 
@@ -175,6 +173,7 @@ test "Cancel asks before it drops any strokes, and doesn't on a blank sheet" {
   tab.click("Keep drawing")
   expect clicks_left(tab) == 3
   tab.click("Cancel")
+  tab.press("ctrl+z")
   tab.press("escape")
   expect clicks_left(tab) == 3 and not tab.is_visible("Throw this sketch away?")
   tab.click("Cancel")
@@ -195,6 +194,7 @@ test "a sketch waits while another tab of the panel is open, and Cancel drops it
   tab.click("Outline")
   expect tab.count(css(".sketch-line")) == 1
   tab.click("Cancel")
+  tab.click("Throw it away")
   expect tab.count(css(".sketch-line")) == 0 and tab.is_disabled("Undo")
   tab.click("Draw your own")
   expect tab.count(css(".sketch-line")) == 0

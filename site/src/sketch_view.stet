@@ -77,6 +77,13 @@ fn refuse_photo() {
   toasts.show("That file couldn’t be shown as a picture.", kind: :error)
 }
 
+// This lies over the foot of the sheet and takes up no room, so that no button moves for it.
+pub view SketchMessage() {
+  if sketch.is_open and sketch.flaw is some(flaw) {
+    <p class="alert danger sketch-message" role="alert">{words.sketch_flaw(flaw)}</p>
+  }
+}
+
 pub view SketchControls() {
   <h2>"A new outline"</h2>
   <p class="hint">
@@ -91,14 +98,11 @@ pub view SketchControls() {
     <Icon name={icons.image}/>
     "Trace over a photo"
   </uploads.FileButton>
-  if sketch.flaw is some(flaw) {
-    <p class="alert danger" role="alert">{words.sketch_flaw(flaw)}</p>
-  }
   <button disabled={sketch.path.size < 3} on.click={sketch.finish()}>"Close the outline"</button>
   <button disabled={sketch.path.is_empty()} on.click={sketch.undo_stroke()}>
     "Take back the last stroke"
   </button>
-  <button class="ghost" on.click={sketch.throw_away()}>"Cancel"</button>
+  <button class="ghost" on.click={sketch.cancel()}>"Cancel"</button>
   <p class="hint wide-only">
     "Without a mouse, Tab to the pen on the drawing. The arrow keys move it, farther with Shift, "
     "and Space puts down a corner."

@@ -135,6 +135,7 @@ text.pour { fill: var(--paper); font-size: 18px; font-weight: 700; }
 .sketch-line { fill: none; stroke: var(--ink); stroke-width: 4; }
 .sketch-start { fill: var(--primary); fill-opacity: 0.2; stroke: var(--primary-text); stroke-width: 3; }
 .sketch-flaw { fill: none; stroke: var(--trouble); stroke-width: 5; }
+.sketch-message { position: absolute; inset: auto 0.5rem 0.25rem; margin: 0; pointer-events: none; }
 .sketch-prompt { fill: var(--muted-foreground); font: italic 34px var(--font-heading); }
 
 /* Air shows when the mold is pulled apart or poured, when a flaw keeps it shut, and on paper. */

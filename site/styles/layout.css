@@ -29,6 +29,7 @@
 
 .stage {
   grid-area: stage;
+  position: relative;
   display: grid;
   grid-template: auto minmax(0, 1fr) auto / minmax(0, 1fr);
   grid-template-areas: "legend" "sheet" "bar";

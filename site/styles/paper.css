@@ -1,6 +1,6 @@
 @media print {
   .planner { display: block; height: auto; print-color-adjust: exact; }
-  .top-bar .row, .controls, .pull-bar, .line-handle .handle, .keyboard-tool { display: none; }
+  .top-bar .row, .controls, .pull-bar, .line-handle .handle, .keyboard-tool, .sketch-message { display: none; }
 
   .stage { border: 0; background: none; }
   .drawing { height: 12.5cm; }
