@@ -1,4 +1,4 @@
-import test_tabs { css }
+import test_tabs { css, open_tab }
 import ./fixtures { open_with }
 import ./shapes { brick, design_of, slotted }
 
@@ -22,4 +22,21 @@ test "the arm that has no opening gets a vent, in the list and on the drawing" {
   tab.click("Pour")
   expect tab.attribute(css(".vent"), "d") == "M31 0L31 -15"
   expect tab.texts(css(".vent-label")) == ["V1"] and tab.count(css(".bubble")) == 1
+}
+
+// With 8 pieces, V4 starts on the line between B and C, and rises just inside B.
+test "the vertebra's vents name each piece that they run through, on paper too" {
+  tab = open_tab("/")
+  expect tab.texts(css(".vents small")).map(it => it.cut(',').0)
+    == ["In piece D", "In piece D", "In piece A", "In piece A"]
+  tab.click("8 pieces")
+  for is_printing in [false, true] {
+    tab.set_printing(is_printing)
+    expect tab.texts(css(".vents small")) == [
+      "In piece G, for air 20.2 mm deep",
+      "In pieces G and H, for air 14.3 mm deep",
+      "In pieces B and A, for air 14.3 mm deep",
+      "In pieces C and B, for air 20.2 mm deep",
+    ]
+  }
 }
