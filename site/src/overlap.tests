@@ -38,7 +38,7 @@ fn reaches_into(ring: [Vec], other: [Vec]) -> Bool {
 }
 
 // Whether the point is inside the ring by more than a hair, going by the count of crossings.
-fn is_well_inside(point: Vec, ring: [Vec]) -> Bool {
+pub fn is_well_inside(point: Vec, ring: [Vec]) -> Bool {
   var is_inside = false
   for index, from in ring {
     to = ring[(index + 1) % ring.size]

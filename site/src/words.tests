@@ -1,4 +1,10 @@
-import ./shapes { brick, design_of, pocketed, slotted }
+import ./air
+import ./exact
+import ./mold { Piece }
+import ./overlap { is_well_inside }
+import ./samples { any_design, any_packed }
+import ./settings { Tilt }
+import ./shapes { brick, design_of, distance_to_ring, pocketed, slotted }
 
 expect listed(["A"]) == "A" and listed(["A", "B", "D"]) == "A, B and D"
 
@@ -41,3 +47,44 @@ test "a quantity is never rounded down" {
 }
 
 expect [22.36, 22.5, 0.7 + 0.1 + 0.7].map(mm => length(mm)) == ["22 mm", "23 mm", "2 mm"]
+
+fn pieces_named(detail: Str) -> List<Int> {
+  names = detail.cut_text(", for air").0.replace(",", "").words().list()
+  names.filter_map(word => if word.size == 1 { "ABCDEFGH".find(word[0]) } else { none })
+}
+
+fn layers_of(piece: Piece) -> List<List<Vec>> {
+  [exact.in_mm(piece.rubber), exact.in_mm(piece.shell)]
+}
+
+// This walks up each vent in small steps, and looks at which piece it's in.
+fn expect_true_routes(design: Design, tilt: Tilt) {
+  (master, plan) = (Master(design), Plan.for_design(design))
+  if plan.flaw is not none { return }
+  turn = air.upright_turn(master.outline, master.division, tilt)
+  solids = plan.mold.pieces.map(piece => layers_of(piece))
+  for pocket in air.pockets(master.outline, master.division, plan.layers.shell.ring, turn) {
+    :piece(first) = master.division.owner(pocket.peak) else continue
+    start = master.outline.points[pocket.peak].mm()
+    steps = List.filled_by(100, step => start.toward(pocket.vent_end, F64(step + 1) / 100.0))
+    var met: List<Int> = [first]
+    for at in steps {
+      piece = solids.find_where(rings => rings.any(ring => is_well_inside(at, ring))) else continue
+      if not met.has(piece) { met.push(piece) }
+    }
+
+    // A piece that's only grazed can lie between two steps.
+    named = pieces_named(vent_detail(pocket, master.division))
+    expect named.filter(piece => met.has(piece)) == met
+    for grazed in named.filter(piece => not met.has(piece)) {
+      step_mm = start.distance(steps[0])
+      expect solids[grazed].any(ring => steps.any(at => distance_to_ring(at, ring) < step_mm))
+    }
+  }
+}
+
+test "a vent names the pieces that it runs through, from the bottom up" (seed: u32, tilt: Tilt) {
+  set_time_limit(120s)
+  expect_true_routes(any_design(seed), tilt)
+  expect_true_routes(any_packed(seed), tilt)
+}
