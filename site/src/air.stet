@@ -5,6 +5,7 @@
 import math { pi }
 import ./division { Division }
 import ./exact { Point }
+import ./mold { Mold }
 import ./outline { Outline }
 import ./settings { Tilt }
 import ./vec { Vec }
@@ -14,6 +15,12 @@ pub const shallowest = 0.5
 
 // A roof counts as level to within this many millimeters.
 const level_within = 0.01
+
+// A corner that's this near a vent's center line, in millimeters, is only off it by rounding.
+const on_line_within = 0.002
+
+// A vent that runs less far than this through a piece, in millimeters, only touches it.
+const shortest_run = 0.01
 
 // The positions are in the drawing's own frame.
 pub data Pocket {
@@ -63,6 +70,45 @@ pub fn pockets(fossil: Outline, division: Division, outside: [Vec], turn: F64) -
   }
 
   found.sorted_by(pocket => Point.nearest(pocket.from_opening).x)
+}
+
+// The pieces whose rubber or shell the vent's center line runs through, from the bottom up. Where
+// it runs right along a dividing line, it's in the pieces on both sides.
+pub fn Pocket.pieces_on_the_way(self, fossil: Outline, mold: Mold) -> List<Int> {
+  start = fossil.points[@peak].mm()
+  var entries = List<(F64, Int)>()
+  for index, piece in mold.pieces {
+    rises = [piece.rubber, piece.shell].flat_map(ring => rises_into(ring, start, @vent_end))
+    if rises.min() is some(rise) { entries.push((rise, index)) }
+  }
+
+  entries.sorted_by(((rise, _)) => rise.ordered_bits()).map(((_, piece)) => piece)
+}
+
+// How far up a vent each of its runs through the ring begins.
+fn rises_into(ring: [Point], start: Vec, end: Vec) -> List<F64> {
+  up = (end - start).unit()
+  corners = ring.map(point => {
+    aside = up.cross(point.mm() - start)
+    Vec { x: if aside.abs() < on_line_within { 0.0 } else { aside }, y: up.dot(point.mm() - start) }
+  })
+
+  // An edge that lies along the center line is found by looking just to each side of that.
+  var rises = List<F64>()
+  for side in [-1.0, 1.0] {
+    var crossings = List<F64>()
+    for index, from in corners {
+      to = around(corners, index + 1)
+      if (from.x * side > 0.0) == (to.x * side > 0.0) { continue }
+      crossings.push(from.toward(to, from.x / (from.x - to.x)).y.clamp(0.0, start.distance(end)))
+    }
+
+    for run in crossings.sorted_by(rise => rise.ordered_bits()).chunks(2) {
+      if run[1] - run[0] > shortest_run { rises.push(run[0]) }
+    }
+  }
+
+  rises
 }
 
 // The tilt that needs the fewest vents. Of those that tie, it's the nearest to level.

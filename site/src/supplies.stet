@@ -17,7 +17,7 @@ pub view Vents() {
             <b class="tag of-vent">"V{index + 1}"</b>
             <div>
               <span>{words.vent_place(pocket.from_opening)}</span>
-              <small>{words.vent_detail(pocket, bench.master.division)}</small>
+              <small>{words.vent_detail(pocket, bench.master, bench.plan.mold)}</small>
             </div>
           </li>
         }

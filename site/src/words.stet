@@ -1,9 +1,9 @@
 // How the plan is put into words.
 import ./air { Pocket }
 import ./design { Design, Refusal }
-import ./division { Division }
 import ./leeway { Leeway }
 import ./master { Master }
+import ./mold { Mold }
 import ./outline { Outline }
 import ./parting { Move }
 import ./plan { Plan }
@@ -58,10 +58,13 @@ pub fn vent_place(offset: Vec) -> Text {
   "{across}, {down} the opening"
 }
 
-pub fn vent_detail(pocket: Pocket, division: Division) -> Text {
-  :piece(piece) = division.owner(pocket.peak) else return "Beside the opening"
+pub fn vent_detail(pocket: Pocket, master: Master, mold: Mold) -> Text {
+  :piece(first) = master.division.owner(pocket.peak) else return "Beside the opening"
+  others = pocket.pieces_on_the_way(master.outline, mold).filter(piece => piece != first)
+  letters = listed(([first] + others).map(piece => letter(piece)))
+  noun = if others.is_empty() { "piece" } else { "pieces" }
   route = if pocket.rejoins_cavity { ", leading up into the cavity" } else { "" }
-  "In piece {letter(piece)}, for air {depth(pocket.depth)} deep{route}"
+  "In {noun} {letters}, for air {depth(pocket.depth)} deep{route}"
 }
 
 pub type Tone = success | warning | danger

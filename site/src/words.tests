@@ -4,7 +4,7 @@ import ./mold { Piece }
 import ./overlap { is_well_inside }
 import ./samples { any_design, any_packed }
 import ./settings { Tilt }
-import ./shapes { brick, design_of, distance_to_ring, pocketed, slotted }
+import ./shapes { brick, design_of, distance_to_ring, outline_of, pocketed, slotted }
 
 expect listed(["A"]) == "A" and listed(["A", "B", "D"]) == "A, B and D"
 
@@ -57,6 +57,34 @@ fn layers_of(piece: Piece) -> List<List<Vec>> {
   [exact.in_mm(piece.rubber), exact.in_mm(piece.shell)]
 }
 
+fn vents_of(design: Design, tilt: Tilt) -> List<Text> {
+  (master, plan) = (Master(design), Plan.for_design(design))
+  turn = air.upright_turn(master.outline, master.division, tilt)
+  air.pockets(master.outline, master.division, plan.layers.shell.ring, turn)
+    .map(pocket => vent_detail(pocket, master, plan.mold))
+}
+
+// The vent is at point 71, in the middle of the right arm's top, where lines run straight up.
+test "a vent that runs right along a dividing line is in both pieces, and one beside it isn't" {
+  expect [70, 71, 72].map(line => vents_of(design_of(slotted(), [12, line, 130, 4]), 0)) == [
+    ["In piece B, for air 20.0 mm deep"],
+    ["In pieces B and A, for air 20.0 mm deep"],
+    ["In piece A, for air 20.0 mm deep"],
+  ]
+}
+
+// The vent is at the brick's top left corner, whose line runs out at 45°.
+test "a vent that starts on a dividing line isn't in a piece that it leaves behind" {
+  expect vents_of(design_of(brick(), [25, 80, 0, 15]), 30) == ["In piece C, for air 7.5 mm deep"]
+}
+
+// A spike stands 10 mm from a tower, whose two dividing lines run out level over it.
+test "a vent that runs through three pieces names them from the bottom up" {
+  tower = outline_of([(0, 0), (10, 0), (10, 40), (17, 40), (20, 36), (23, 40), (23, 50), (0, 50)])
+  expect vents_of(design_of(tower, [8, 20, 30, 2]), 0)
+    == ["In pieces C, B and A, for air 4.0 mm deep"]
+}
+
 // This walks up each vent in small steps, and looks at which piece it's in.
 fn expect_true_routes(design: Design, tilt: Tilt) {
   (master, plan) = (Master(design), Plan.for_design(design))
@@ -74,7 +102,7 @@ fn expect_true_routes(design: Design, tilt: Tilt) {
     }
 
     // A piece that's only grazed can lie between two steps.
-    named = pieces_named(vent_detail(pocket, master.division))
+    named = pieces_named(vent_detail(pocket, master, plan.mold))
     expect named.filter(piece => met.has(piece)) == met
     for grazed in named.filter(piece => not met.has(piece)) {
       step_mm = start.distance(steps[0])
