@@ -129,6 +129,9 @@ test "two taps on one spot take back two strokes, though the first clears a mess
     }
 
     expect clicks_left(tab) == 8
+    tab.click("Cancel")
+    tab.click("Keep drawing")
+    expect clicks_left(tab) == 8
   }
 }
 
