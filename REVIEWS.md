@@ -1,5 +1,7 @@
 # Reviews
 
+Bugs 1, 2, 4, 5 and 7 have since been fixed. README.md lists the rest as known limits.
+
 ## 2027-01-09, after the cradle (605b54d)
 
 Everything below was seen in the built page, in Chromium. Corners are in millimeters on the "Draw
