@@ -1,4 +1,5 @@
 import test_tabs { css, open_tab }
+import ./fixtures { choose_specimen }
 import ./tools { Tool }
 
 with test_tabs
@@ -12,8 +13,7 @@ test "the first visit shows a vertebra in a mold of four pieces" {
 
 test "another specimen outlasts a reload, and can be undone before one" {
   tab = open_tab("/")
-  tab.click("Specimens")
-  tab.click("Trilobite")
+  choose_specimen(tab, :trilobite)
   expect tab.count(css(".shell-piece")) == 3
   tab.click("Undo")
   expect tab.count(css(".shell-piece")) == 4
@@ -24,10 +24,8 @@ test "another specimen outlasts a reload, and can be undone before one" {
 
 test "Undo can't erase what another tab has done" {
   (first, second) = (open_tab("/"), open_tab("/"))
-  first.click("Specimens")
-  first.click("Trilobite")
-  second.click("Specimens")
-  second.click("Dinosaur vertebra")
+  choose_specimen(first, :trilobite)
+  choose_specimen(second, :vertebra)
   expect first.count(css(".shell-piece")) == 4 and first.is_disabled("Undo")
 }
 

@@ -1,5 +1,5 @@
 import test_tabs { css, role, wait }
-import ./fixtures { open_with, saved_design }
+import ./fixtures { open_file, open_with, saved_design }
 import ./shapes { brick, design_of, slotted }
 
 with test_tabs
@@ -11,16 +11,14 @@ test "a design that's downloaded opens again as it was" {
   [file] = tab.downloads() else panic("there should be one")
   expect file.name == "Test piece mold.json"
   tab.click("3 pieces")
-  tab.add_file("mold.json", "application/json", file.body)
-  tab.type(css("input[type=file]"), "mold.json")
+  open_file(tab, file.body)
   expect saved_design(tab) == original
 }
 
 test "a file that isn't a sound design is turned down" {
   tab = open_with(design_of(brick(), [25, 80, 15]))
   overlapping = json.encode(design_of(brick(), [25, 80, 15])).replace("[0,55,110]", "[0,115,110]")
-  tab.add_file("mold.json", "application/json", overlapping.bytes)
-  tab.type(css("input[type=file]"), "mold.json")
+  open_file(tab, overlapping.bytes)
   expect tab.is_visible("That file isn’t a design from this planner.") and tab.is_disabled("Undo")
 }
 

@@ -1,7 +1,7 @@
 // The cradle, from choosing it to the order that it gives.
 import test_tabs { BrowserTab, css, open_tab, role }
 import ./design { Design }
-import ./fixtures { open_with, point_to_block, saved_design, verdict }
+import ./fixtures { choose_specimen, drag, on_block, open_file, open_with, saved_design, verdict }
 import ./samples { any_design }
 import ./shapes { block, brick, design_of, keyed }
 import ./specimens { Specimen }
@@ -32,11 +32,6 @@ fn letters(tab: BrowserTab) -> Text { tab.texts(css(".order .letter")).join("") 
 fn pulls(tab: BrowserTab) -> List<Text> {
   tab.texts(css(".order li"))
     .filter_map(step => step.cut(',').0.strip_prefix("Slide shell ").map(it => "{it}"))
-}
-
-fn open_file(tab: BrowserTab, name: Str, body: [u8]) {
-  tab.add_file(name, "application/json", body)
-  tab.type(css("input[type=file]"), name)
 }
 
 test "the vertebra starts with None, and its last shell as the cradle changes no step" {
@@ -91,12 +86,12 @@ test "the trilobite's cradle outlasts a reload and a download, and has to be one
   tab.click("Download the design")
   [file] = tab.downloads() else panic("there should be one")
   tab.type("Cradle", "C")
-  open_file(tab, "same.json", file.body)
+  open_file(tab, file.body)
   expect_trilobite_in_a(tab)
-  open_file(tab, "fourth.json", file.body.replace(`"cradle":0`, `"cradle":3`))
+  open_file(tab, file.body.replace(`"cradle":0`, `"cradle":3`))
   expect tab.is_visible("That file isn’t a design from this planner.")
   expect_trilobite_in_a(tab)
-  open_file(tab, "older.json", file.body.replace(`,"cradle":0`, ""))
+  open_file(tab, file.body.replace(`,"cradle":0`, ""))
   expect chosen(tab) == "None" and saved_design(tab) == starts.from_specimen(:trilobite)
 }
 
@@ -107,8 +102,7 @@ test "the ammonite keeps its cradle as a line moves, and another specimen has No
   tab.press_in("Dividing line between A and B", "right")
   expect saved_design(tab).division.lines()[1] == lines[1] + 1
   expect chosen(tab) == "B" and letters(tab) == "ACB"
-  tab.click("Specimens")
-  tab.click(Specimen.tooth.label)
+  choose_specimen(tab, :tooth)
   expect chosen(tab) == "None" and resting(tab).is_empty()
 }
 
@@ -201,13 +195,7 @@ fn expect_kept(tab: BrowserTab, step: fn()) {
 test "the cradle keeps its letter through every other change, and a new outline has None" {
   set_time_limit(120s)
   tab = open_with(Design { ..block().packed(65, 105), cradle: 1 })
-  expect_kept(tab, () => {
-    point_to_block(tab, 50, 60)
-    tab.pointer_down()
-    point_to_block(tab, 30, 60)
-    tab.pointer_up()
-  })
-
+  expect_kept(tab, () => drag(tab, [on_block(50, 60), on_block(30, 60)]))
   for handle in ["Pouring opening", "Left lip of the opening"] {
     expect_kept(tab, () => tab.press_in(handle, "left"))
   }

@@ -1,6 +1,5 @@
-import json
 import test_tabs { BrowserTab, css, open_tab, wait }
-import ./fixtures { open_with, points_of, transform_of }
+import ./fixtures { open_with, points_of, save_from_elsewhere, transform_of }
 import ./samples { any_design }
 import ./shapes { at, block, brick, design_of, pocketed, slotted, toothed }
 import ./vec { Bounds, Vec }
@@ -89,7 +88,7 @@ test "in any mold, on any screen, the tags are apart and in the drawing" {
   for index, sample in [crowded, crowded] + List.filled_by(8, seed => any_design(u32(seed))) {
     var design = copy sample
     design.fragile.fill(true)
-    tab.store(:local, "design", json.encode(design))
+    save_from_elsewhere(tab, design)
     if tab.count(css(".flag")) == 0 { continue }
     if index % 2 == 0 { tab.resize(1280, 800) } else { tab.resize(360, 740) }
     for step in ["Pour", "Mold", "Pull apart"] {

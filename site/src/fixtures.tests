@@ -2,14 +2,30 @@
 import json
 import test_tabs { BrowserTab, css, open_tab }
 import ./design { Design }
+import ./specimens { Specimen }
 import ./vec { Vec }
 
 // Opens the page with this design already saved.
 pub fn open_with(design: Design) -> BrowserTab {
   tab = open_tab("/")
-  tab.store(:local, "design", json.encode(design))
+  save_from_elsewhere(tab, design)
   tab.reload()
   tab
+}
+
+// The page hears this as a change in another tab.
+pub fn save_from_elsewhere(tab: BrowserTab, design: Design) {
+  tab.store(:local, "design", json.encode(design))
+}
+
+pub fn choose_specimen(tab: BrowserTab, specimen: Specimen) {
+  tab.click("Specimens")
+  tab.click(specimen.label)
+}
+
+pub fn open_file(tab: BrowserTab, body: [u8]) {
+  tab.add_file("mold.json", "application/json", body)
+  tab.type(css(".top-bar input[type=file]"), "mold.json")
 }
 
 pub fn verdict(tab: BrowserTab) -> Text { tab.texts(css(".verdict strong")).join("") }
@@ -34,15 +50,42 @@ pub fn saved_design(tab: BrowserTab) -> Design {
   json.try_decode<Design>(tab.stored(:local, "design") else "") else panic("nothing is saved")
 }
 
-// Moves the pointer to a place in the drawing, whose units run from -500 to 500.
+// A spot is a place in the drawing, whose units run from -500 to 500. This is the spot of a place
+// on the brick, in millimeters. Its mold is 70 by 50, and 810 units wide.
+pub fn on_brick(x: F64, y: F64) -> Vec { Vec { x: x - 20.0, y: y - 10.0 } * (810.0 / 70.0) }
+
+// The block's mold is 132 by 72.
+pub fn on_block(x: F64, y: F64) -> Vec { Vec { x: x - 50.0, y: y - 20.0 } * (810.0 / 132.0) }
+
 pub fn point_to(tab: BrowserTab, spot: Vec) { tab.point_at(css(".drawing"), spot.x, spot.y) }
 
-// The same for a place on the brick, in millimeters. Its mold is 70 by 50, and 810 units wide.
-pub fn point_to_brick(tab: BrowserTab, x: F64, y: F64) {
-  point_to(tab, Vec { x: x - 20.0, y: y - 10.0 } * (810.0 / 70.0))
+// Presses at the first spot and moves through the rest, without letting go.
+pub fn start_drag(tab: BrowserTab, spots: [Vec]) {
+  point_to(tab, spots[0])
+  tab.pointer_down()
+  for spot in spots[1..] { point_to(tab, spot) }
 }
 
-// The same for a place on the block, whose mold is 132 by 72.
-pub fn point_to_block(tab: BrowserTab, x: F64, y: F64) {
-  point_to(tab, Vec { x: x - 50.0, y: y - 20.0 } * (810.0 / 132.0))
+pub fn drag(tab: BrowserTab, spots: [Vec]) {
+  start_drag(tab, spots)
+  tab.pointer_up()
+}
+
+pub fn press(tab: BrowserTab, spot: Vec) { drag(tab, [spot]) }
+
+// Presses a handle, which is given by its label, without letting go.
+pub fn hold(tab: BrowserTab, handle: Str) {
+  tab.hover(handle)
+  tab.pointer_down()
+}
+
+pub fn drag_handle(tab: BrowserTab, handle: Str, to: Vec) {
+  hold(tab, handle)
+  point_to(tab, to)
+  tab.pointer_up()
+}
+
+// Puts corners down on the sheet. They're in millimeters, and the sheet has five units to each.
+pub fn click_corners(tab: BrowserTab, corners: [(F64, F64)]) {
+  for (x, y) in corners { press(tab, Vec { x, y } * 5.0) }
 }

@@ -1,33 +1,26 @@
 import test_tabs { BrowserTab, css }
-import ./fixtures { open_with, point_to, point_to_brick, saved_design, verdict }
+import ./fixtures { drag, on_brick, open_with, saved_design, start_drag, verdict }
 import ./shapes { at, brick, design_of, pocketed }
 
 with test_tabs
-
-fn brush(tab: BrowserTab, from: F64, to: F64) {
-  point_to_brick(tab, from, 20)
-  tab.pointer_down()
-  point_to_brick(tab, to, 20)
-  tab.pointer_up()
-}
 
 // On the brick the brush reaches 2.6 mm, so it takes three more stretches at each end.
 test "a quick stroke marks all that it passes, and the eraser takes some back" {
   tab = open_with(design_of(brick(), [25, 80, 15]))
   tab.click("Fragile")
   expect tab.is_visible("Nothing is marked yet.") and tab.is_disabled("Clear all marks")
-  brush(tab, 10, 30)
+  drag(tab, [on_brick(10, 20), on_brick(30, 20)])
   expect tab.texts(css(".spot-count")) == ["1 spot, along 26 mm of the outline."]
   expect saved_design(tab).fragile_spots()[0][0] == 67
   tab.click("Erase")
-  brush(tab, 20, 20)
+  drag(tab, [on_brick(20, 20), on_brick(20, 20)])
   expect tab.texts(css(".spot-count")) == ["2 spots, along 20 mm of the outline."]
   expect tab.count(css(".fragile-spot")) == 2
 }
 
 test "a press on the drawing marks nothing unless the brush is in hand" {
   tab = open_with(design_of(brick(), [25, 80, 15]))
-  brush(tab, 10, 30)
+  drag(tab, [on_brick(10, 20), on_brick(30, 20)])
   expect tab.is_disabled("Undo")
 }
 
@@ -45,7 +38,6 @@ test "marking an undercut by keys flags it, and clearing the marks lifts the fla
 test "an undercut is flagged as soon as it's brushed, before the brush is lifted" {
   tab = open_with(design_of(pocketed(), [25, 128, 15]))
   tab.click("Fragile")
-  point_to(tab, at(18, -3) * (810.0 / 70.0))
-  tab.pointer_down()
+  start_drag(tab, [at(18, -3) * (810.0 / 70.0)])
   expect verdict(tab) == "The shell comes off, but the rubber pulls on a fragile spot"
 }

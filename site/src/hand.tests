@@ -1,6 +1,7 @@
-import json
 import test_tabs { BrowserTab, css }
-import ./fixtures { open_with, point_to_brick, saved_design, verdict }
+import ./fixtures {
+  drag_handle, hold, on_brick, open_with, point_to, save_from_elsewhere, saved_design, verdict,
+}
 import ./shapes { brick, design_of }
 
 with test_tabs
@@ -9,8 +10,7 @@ const divider = "Dividing line between A and B"
 
 fn holding(handle: Str) -> BrowserTab {
   tab = open_with(design_of(brick(), [25, 80, 15]))
-  tab.hover(handle)
-  tab.pointer_down()
+  hold(tab, handle)
   tab
 }
 
@@ -18,8 +18,8 @@ fn saved_lines(tab: BrowserTab) -> List<Int> { saved_design(tab).division.lines(
 
 test "the verdict follows a dividing line as it's dragged, and the drag is one step for Undo" {
   tab = holding(divider)
-  point_to_brick(tab, 30, 37)
-  point_to_brick(tab, 57, 10)
+  point_to(tab, on_brick(30, 37))
+  point_to(tab, on_brick(57, 10))
   expect verdict(tab) == "Shell B won’t come off" and saved_lines(tab) == [25, 80, 15]
   tab.pointer_up()
   expect saved_lines(tab) == [25, 50, 15]
@@ -29,37 +29,34 @@ test "the verdict follows a dividing line as it's dragged, and the drag is one s
 
 test "a dividing line stops short of the opening" {
   tab = holding(divider)
-  point_to_brick(tab, 22, -10)
+  point_to(tab, on_brick(22, -10))
   tab.pointer_up()
   expect saved_lines(tab) == [25, 26, 15]
 }
 
 test "the opening is dragged whole, and a lip by itself" {
   tab = holding("Pouring opening")
-  point_to_brick(tab, 12, -18)
+  point_to(tab, on_brick(12, -18))
   tab.pointer_up()
   expect saved_lines(tab) == [17, 80, 7]
-  tab.hover("Right lip of the opening")
-  tab.pointer_down()
-  point_to_brick(tab, 30, -15)
-  tab.pointer_up()
+  drag_handle(tab, "Right lip of the opening", on_brick(30, -15))
   expect saved_lines(tab) == [30, 80, 7]
 }
 
 test "Escape puts a line back, and the rest of the drag does nothing" {
   tab = holding(divider)
-  point_to_brick(tab, 57, 10)
+  point_to(tab, on_brick(57, 10))
   tab.press("escape")
-  point_to_brick(tab, 57, 5)
+  point_to(tab, on_brick(57, 5))
   tab.pointer_up()
   expect verdict(tab) == "This mold comes off" and tab.is_disabled("Undo")
 }
 
 test "a drag lets go when another tab changes the design" {
   tab = holding(divider)
-  point_to_brick(tab, 30, 37)
-  tab.store(:local, "design", json.encode(design_of(brick(), [25, 15])))
-  point_to_brick(tab, 57, 10)
+  point_to(tab, on_brick(30, 37))
+  save_from_elsewhere(tab, design_of(brick(), [25, 15]))
+  point_to(tab, on_brick(57, 10))
   tab.pointer_up()
   expect saved_lines(tab) == [25, 15] and tab.count(css(".shell-piece")) == 1
 }

@@ -1,5 +1,8 @@
 import test_tabs { BrowserTab, css }
-import ./fixtures { open_with, point_to_block, point_to_brick, saved_design }
+import ./fixtures {
+  choose_specimen, drag, on_block, on_brick, open_file, open_with, point_to, saved_design,
+  start_drag,
+}
 import ./shapes { at, block, brick, design_of }
 
 with test_tabs
@@ -19,11 +22,7 @@ fn enter(tab: BrowserTab, field: Str, text: Str) {
 
 test "pulling the outline keeps its marks and lines, and stops before it crosses itself" {
   tab = open_outline()
-  point_to_brick(tab, 10, 20)
-  tab.pointer_down()
-  point_to_brick(tab, 10, 12)
-  point_to_brick(tab, 10, -9)
-  tab.pointer_up()
+  drag(tab, [on_brick(10, 20), on_brick(10, 12), on_brick(10, -9)])
   design = saved_design(tab)
   expect design.fossil.points[90].mm().distance(at(10, 12)) < 0.2
   expect design.fragile_spots() == [[70]] and design.division.lines() == [25, 80, 15]
@@ -31,10 +30,7 @@ test "pulling the outline keeps its marks and lines, and stops before it crosses
 
 test "a press that's far from the outline takes hold of nothing" {
   tab = open_outline()
-  point_to_brick(tab, 20, 10)
-  tab.pointer_down()
-  point_to_brick(tab, 25, 12)
-  tab.pointer_up()
+  drag(tab, [on_brick(20, 10), on_brick(25, 12)])
   expect tab.is_disabled("Undo")
 }
 
@@ -56,10 +52,7 @@ test "a size that's out of range is turned down, with the reason" {
 test "a name that's half entered is kept when a drag begins, and so is the drag" {
   tab = open_outline()
   tab.type("Name", "Rib")
-  point_to_brick(tab, 10, 20)
-  tab.pointer_down()
-  point_to_brick(tab, 10, 12)
-  tab.pointer_up()
+  drag(tab, [on_brick(10, 20), on_brick(10, 12)])
   expect saved_design(tab).name == "Rib" and saved_design(tab).fossil != brick()
 }
 
@@ -111,11 +104,9 @@ test "a plug is resized with the outline, and outlasts a reload and a download" 
   tab.reload()
   expect_doubled_plug(tab)
   tab.click("Download the design")
-  tab.click("Specimens")
-  tab.click("Trilobite")
+  choose_specimen(tab, :trilobite)
   expect tab.count(css(".plug")) == 0
-  tab.add_file("mold.json", "application/json", tab.downloads()[0].body)
-  tab.type(css("input[type=file]"), "mold.json")
+  open_file(tab, tab.downloads()[0].body)
   expect_doubled_plug(tab)
 }
 
@@ -125,10 +116,9 @@ test "a plug goes if the floor is pulled up through its face, and one Undo bring
   design = block().packed(65, 105)
   tab = open_with(design)
   tab.click("Outline")
-  point_to_block(tab, 75, 10)
-  tab.pointer_down()
+  start_drag(tab, [on_block(75, 10)])
   for (y, plugs) in [(-3.0, 0), (5.0, 1), (-3.0, 0)] {
-    point_to_block(tab, 75, y)
+    point_to(tab, on_block(75, y))
     expect tab.count(css(".plug")) == plugs and not tab.is_visible(plug_lost)
   }
 

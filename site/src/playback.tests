@@ -1,8 +1,7 @@
-import json
 import random
 import test_tabs { BrowserTab, css, open_tab, wait }
 import ./design { Design }
-import ./fixtures { open_with, transform_of, verdict }
+import ./fixtures { open_with, save_from_elsewhere, transform_of, verdict }
 import ./shapes { brick, design_of, notched, slotted }
 
 with test_tabs
@@ -115,9 +114,8 @@ test "whatever is done, a mold is closed unless it can be built" {
       :widen => tab.press_in("Dividing line between B and C", "right")
       :undo => tab.press("ctrl+z")
       :redo => tab.press("ctrl+shift+z")
-      :other_tab_seals =>
-        tab.store(:local, "design", json.encode(design_of(slotted(), [42, 80, 130, 38])))
-      :other_tab_mends => tab.store(:local, "design", json.encode(over_slot()))
+      :other_tab_seals => save_from_elsewhere(tab, design_of(slotted(), [42, 80, 130, 38]))
+      :other_tab_mends => save_from_elsewhere(tab, over_slot())
     }
 
     if tab.is_visible("There are none until the mold can be built.") {

@@ -1,8 +1,7 @@
-import json
 import test_tabs { BrowserTab, css, open_tab }
 import ./design { Design }
 import ./exact
-import ./fixtures { open_with, transform_of, verdict }
+import ./fixtures { choose_specimen, open_with, save_from_elsewhere, transform_of, verdict }
 import ./overlap
 import ./plan { Plan }
 import ./samples { specimen_with, under_ledge }
@@ -51,8 +50,7 @@ fn range_for(tab: BrowserTab, letter: Str) -> Text {
 test "a range may pass 0°, and no specimen has a tight step or a warning" {
   tab = open_tab("/")
   for specimen in Specimen.all {
-    tab.click("Specimens")
-    tab.click(specimen.label)
+    choose_specimen(tab, specimen)
     expect tab.count(css(".range")) > 0 and tab.count(css(".tight")) == 0
     expect not tab.is_visible("Before you build")
     if specimen == :trilobite { expect range_for(tab, "B") == "clear from 178° to 184°" }
@@ -259,7 +257,7 @@ test "in any mold that gets the all-clear, the rubber can be taken off with noth
   var cleared = 0
   for seed in 0..40 {
     design = samples.any_design(u32(seed))
-    tab.store(:local, "design", json.encode(design))
+    save_from_elsewhere(tab, design)
     if not tab.is_visible(all_clear) { continue }
     cleared += 1
     plan = Plan.for_design(design)

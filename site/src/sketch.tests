@@ -1,8 +1,11 @@
 import codec
 import json
 import test_tabs { BoundingBox, BrowserTab, css, open_blank_tab, role }
-import ./fixtures { open_with, point_to, points_of, saved_design, verdict }
-import ./shapes { at, brick, design_of, ring }
+import ./fixtures {
+  choose_specimen, click_corners, drag, open_file, open_with, point_to, points_of,
+  save_from_elsewhere, saved_design, start_drag, verdict,
+}
+import ./shapes { at, brick, design_of, path, ring }
 import ./vec { Vec }
 
 with test_tabs
@@ -13,15 +16,6 @@ fn blank_sheet() -> BrowserTab {
   tab = open_with(design_of(brick(), [25, 80, 15]))
   tab.click("Draw your own")
   tab
-}
-
-// The corners are in millimeters, and the sheet has five units to each.
-fn click_corners(tab: BrowserTab, corners: [(F64, F64)]) {
-  for (x, y) in corners {
-    point_to(tab, at(x, y) * 5.0)
-    tab.pointer_down()
-    tab.pointer_up()
-  }
 }
 
 test "clicking corners, and then the first again, makes an outline with a mold that works" {
@@ -36,13 +30,7 @@ test "clicking corners, and then the first again, makes an outline with a mold t
 
 test "a freehand loop closes itself" {
   tab = blank_sheet()
-  point_to(tab, at(250, 0))
-  tab.pointer_down()
-  for step in 1..=24 {
-    point_to(tab, at(250, 0).turned(F64(step * 15).to_radians()))
-  }
-
-  tab.pointer_up()
+  drag(tab, List.filled_by(25, step => at(250, 0).turned(F64(step * 15).to_radians())))
   expect saved_design(tab).fossil.bounds().extent().distance(at(99, 98)) < 2.0
 }
 
@@ -112,7 +100,7 @@ test "two taps on one spot take back two strokes, though the first clears a mess
     tab.resize(width, height)
     tab.visit("/")
     tab.click("Draw your own")
-    for corner in shapes.path([
+    for corner in path([
       (-50, -40), (0, -60), (50, -40), (60, 10), (10, 50), (40, 55), (20, 10), (-20, 50), (-60, 10),
       (-50, -40),
     ]) {
@@ -212,9 +200,8 @@ test "the sheet is blank again once an outline is finished" {
 
 test "a stroke goes on when another tab changes the design, and adds to that tab's strokes" {
   tab = blank_sheet()
-  point_to(tab, at(200, 0))
-  tab.pointer_down()
-  tab.store(:local, "design", json.encode(design_of(brick(), [25, 15])))
+  start_drag(tab, [at(200, 0)])
+  save_from_elsewhere(tab, design_of(brick(), [25, 15]))
   tab.store(:local, "sketch", `{"strokes":[[{"x":0,"y":0}]]}`)
   point_to(tab, at(200, 200))
   tab.pointer_up()
@@ -228,9 +215,7 @@ test "Escape drops only the stroke that's being drawn" {
   tab = blank_sheet()
   click_corners(tab, [(-40, -20), (40, -20)])
   before = tab.attribute(css(".sketch-line"), "d")
-  point_to(tab, at(200, 100))
-  tab.pointer_down()
-  point_to(tab, at(0, 200))
+  start_drag(tab, [at(200, 100), at(0, 200)])
   tab.press("escape")
   tab.pointer_up()
   expect tab.attribute(css(".sketch-line"), "d") == before
@@ -252,20 +237,13 @@ test "a photo lies under the sketch until the outline is closed" {
 test "a stroke that strays far off the sheet still makes an outline" {
   tab = blank_sheet()
   tab.resize(3000, 500)
-  point_to(tab, at(0, 0))
-  tab.pointer_down()
-  for corner in [at(200, 0), at(3200, 200), at(3200, 400), at(3100, 450), at(0, 200), at(0, 0)] {
-    point_to(tab, corner)
-  }
-
-  tab.pointer_up()
+  drag(tab, path([(0, 0), (200, 0), (3200, 200), (3200, 400), (3100, 450), (0, 200), (0, 0)]))
   expect saved_design(tab).fossil != brick()
 }
 
 test "choosing a specimen puts the sketch away" {
   tab = blank_sheet()
-  tab.click("Specimens")
-  tab.click("Ammonite")
+  choose_specimen(tab, :ammonite)
   expect tab.value("Name") == "Ammonite" and tab.count(css(".fossil")) == 1
 }
 
@@ -286,20 +264,16 @@ type Detour = other_step | specimen | file | reload | other_tab
 fn make_detour(tab: BrowserTab, detour: Detour) {
   match detour {
     :other_step => tab.click("Pour")
-    :specimen => {
-      tab.click("Specimens")
-      tab.click("Ammonite")
-    }
-    :file => tab.type(css(".top-bar input[type=file]"), "mold.json")
+    :specimen => choose_specimen(tab, :ammonite)
+    :file => open_file(tab, json.encode(design_of(brick(), [25, 80, 15])).bytes)
     :reload => tab.reload()
-    :other_tab => tab.store(:local, "design", json.encode(design_of(brick(), [25, 15])))
+    :other_tab => save_from_elsewhere(tab, design_of(brick(), [25, 15]))
   }
 }
 
 test "no two things that she does on the way back to a sketch cost her a stroke" {
   set_time_limit(120s)
   tab = blank_sheet()
-  tab.add_file("mold.json", "application/json", json.encode(saved_design(tab)).bytes)
   click_corners(tab, [(-40, -20), (40, -20), (40, 20)])
   drawn = tab.attribute(css(".sketch-line"), "d")
   for first in Detour.all {

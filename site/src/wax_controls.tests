@@ -1,15 +1,11 @@
-import json
 import test_tabs { BrowserTab, css, open_tab, role }
-import ./fixtures { open_with, point_to_block, saved_design, verdict }
+import ./fixtures {
+  drag, drag_handle, on_block, open_with, point_to, press, save_from_elsewhere, saved_design,
+  verdict,
+}
 import ./shapes { block, brick, design_of }
 
 with test_tabs
-
-fn press(tab: BrowserTab, x: F64, y: F64) {
-  point_to_block(tab, x, y)
-  tab.pointer_down()
-  tab.pointer_up()
-}
 
 fn saved_ends(tab: BrowserTab) -> List<(Int, Int)> {
   saved_design(tab).wax.map(plug => (plug.from, plug.to))
@@ -38,13 +34,13 @@ test "Wax is the step between Fragile and Mold" {
 
 test "two presses place a plug, which she sees first, as one step for Undo" {
   tab = open_wax(block())
-  press(tab, 85, 0)
-  point_to_block(tab, 60, 0)
+  press(tab, on_block(85, 0))
+  point_to(tab, on_block(60, 0))
   expect tab.count(css(".plug-preview.refused")) == 1
-  point_to_block(tab, 65, 0)
+  point_to(tab, on_block(65, 0))
   expect tab.count(css(".plug-preview:not(.refused) .filling")) == 1 and saved_ends(tab) == []
   expect tab.is_visible("This plug would be 20 mm across, hiding 40 mm of the outline.")
-  press(tab, 65, 0)
+  press(tab, on_block(65, 0))
   expect saved_ends(tab) == [(65, 105)] and verdict(tab) == "This mold comes off"
   expect tab.count(css(".plug-preview")) == 0
   tab.click("Undo")
@@ -110,25 +106,18 @@ test "a first end is forgotten on Escape, on another step, and when the design i
       1 => tab.click("Cancel")
       2 => choose(tab, 125)
       3 => for step in ["Mold", "Wax"] { tab.click(role(:tab, step)) }
-      else => tab.store(:local, "design", json.encode(design_of(brick(), [25, 15])))
+      else => save_from_elsewhere(tab, design_of(brick(), [25, 15]))
     }
 
     expect tab.count(css(".plug-preview")) == 0 and tab.is_visible("Nothing is packed yet.")
   }
 }
 
-fn drag_end(tab: BrowserTab, end: Str, x: F64, y: F64) {
-  tab.hover(end)
-  tab.pointer_down()
-  point_to_block(tab, x, y)
-  tab.pointer_up()
-}
-
 test "either end is dragged, as one step for Undo, and stays if it's dropped where it can't go" {
   tab = open_wax(block().packed(65, 105))
-  drag_end(tab, "First end of W1", 65, 10)
-  drag_end(tab, "Second end of W1", 85, 5)
-  drag_end(tab, "Second end of W1", 95, 0)
+  drag_handle(tab, "First end of W1", on_block(65, 10))
+  drag_handle(tab, "Second end of W1", on_block(85, 5))
+  drag_handle(tab, "Second end of W1", on_block(95, 0))
   expect saved_ends(tab) == [(75, 100)] and tab.has_text(css(".toast"), "inside the fossil")
   tab.click("Undo")
   expect saved_ends(tab) == [(75, 105)]
@@ -137,12 +126,9 @@ test "either end is dragged, as one step for Undo, and stays if it's dropped whe
 test "a tap on a knob starts a plug that shares that end, and each can then be dragged from it" {
   tab = open_wax(block().packed(65, 85))
   tab.click("Second end of W1")
-  press(tab, 85, 0)
+  press(tab, on_block(85, 0))
   expect saved_ends(tab) == [(65, 85), (85, 105)]
-  point_to_block(tab, 73.7, 8.7)
-  tab.pointer_down()
-  point_to_block(tab, 70, 10)
-  tab.pointer_up()
+  drag(tab, [on_block(73.7, 8.7), on_block(70, 10)])
   expect saved_ends(tab) == [(65, 80), (85, 105)]
 }
 
