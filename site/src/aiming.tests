@@ -1,5 +1,6 @@
 import ./plan { Plan }
-import ./shapes { at, block }
+import ./samples { block }
+import ./shapes { at }
 
 test "a line skips over a plug, unless another stands at its far end" {
   design = block(lines: [55, 65, 210, 45]).packed(65, 105)

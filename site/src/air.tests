@@ -1,5 +1,6 @@
 import ./coat { Coat }
-import ./shapes { Radius, at, brick, divided, outline_of, slotted, star }
+import ./samples { divided }
+import ./shapes { Radius, at, brick, outline_of, slotted, star }
 
 fn pockets_of(fossil: Outline, lines: [Int], tilt: Int = 0) -> List<Pocket> {
   division = divided(fossil, lines)

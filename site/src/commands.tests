@@ -1,6 +1,7 @@
 import test_tabs { css, role, wait }
 import ./fixtures { open_file, open_with, saved_design }
-import ./shapes { brick, design_of, slotted }
+import ./samples { design_of }
+import ./shapes { brick, slotted }
 
 with test_tabs
 

@@ -2,8 +2,8 @@
 import test_tabs { BrowserTab, css, open_tab, role }
 import ./design { Design }
 import ./fixtures { choose_specimen, drag, on_block, open_file, open_with, saved_design, verdict }
-import ./samples { any_design }
-import ./shapes { block, brick, design_of, keyed }
+import ./samples { any_design, block, design_of, keyed }
+import ./shapes { brick }
 import ./specimens { Specimen }
 import ./starts
 import ./suggest

@@ -3,7 +3,7 @@ import test_tabs { BrowserTab, css }
 import ./design { Design }
 import ./fixtures { open_with, verdict }
 import ./samples { slot_under, small_lip }
-import ./shapes
+import ./shapes { at }
 
 with test_tabs
 
@@ -48,6 +48,6 @@ test "a lip of 1 mm on a large block is 1 mm deep, and is only flagged if it's f
   tab = open_in_two_pieces(design)
   expect verdict(tab) == "This mold comes off" and flags(tab).is_empty()
   expect tab.has_text(css(".mild"), "up to 1.0 mm deep")
-  design.mark(design.fossil.stretches_near(shapes.at(90, 0), shapes.at(100, 0), 4.0), true)
+  design.mark(design.fossil.stretches_near(at(90, 0), at(100, 0), 4.0), true)
   expect flags(open_in_two_pieces(design)) == List.filled(2, "At a fragile spot, 1.0 mm deep")
 }

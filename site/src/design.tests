@@ -1,4 +1,5 @@
-import ./shapes { at, block, brick, design_of }
+import ./samples { block, design_of }
+import ./shapes { at, brick, outline_of }
 
 test "a spot that runs across the outline's first point is one spot" {
   var design = design_of(brick(), [25, 15], fragile: [0, 1, 50, 119])
@@ -76,7 +77,7 @@ test "nor is one with too few stretches, or an opening of over half of them" {
   wide = json.encode(design_of(brick(), [25, 85]))
   expect json.try_decode<Design>(wide) is not none
   expect json.try_decode<Design>(wide.replace("[0,60]", "[0,59]")) is none
-  small = json.encode(design_of(shapes.outline_of([(0, 0), (6, 0), (6, 6), (0, 6)]), [0, 20]))
+  small = json.encode(design_of(outline_of([(0, 0), (6, 0), (6, 6), (0, 6)]), [0, 20]))
   smaller = small.replace(`{"x":1000,"y":0},`, "").replace("[false,", "[").replace(":24,", ":23,")
   expect json.try_decode<Design>(small) is not none and json.try_decode<Design>(smaller) is none
 }

@@ -1,7 +1,7 @@
 import test_tabs { BrowserTab, css, open_tab, wait }
 import ./fixtures { open_with, points_of, save_from_elsewhere, transform_of }
-import ./samples { any_design }
-import ./shapes { at, block, brick, design_of, pocketed, slotted, toothed }
+import ./samples { any_design, block, design_of }
+import ./shapes { at, brick, pocketed, slotted, toothed }
 import ./vec { Bounds, Vec }
 
 with test_tabs

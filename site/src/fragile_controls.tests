@@ -1,6 +1,7 @@
 import test_tabs { BrowserTab, css }
 import ./fixtures { drag, on_brick, open_with, saved_design, start_drag, verdict }
-import ./shapes { at, brick, design_of, pocketed }
+import ./samples { design_of }
+import ./shapes { at, brick, pocketed }
 
 with test_tabs
 

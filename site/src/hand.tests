@@ -2,7 +2,8 @@ import test_tabs { BrowserTab, css }
 import ./fixtures {
   drag_handle, hold, on_brick, open_with, point_to, save_from_elsewhere, saved_design, verdict,
 }
-import ./shapes { brick, design_of }
+import ./samples { design_of }
+import ./shapes { brick }
 
 with test_tabs
 

@@ -1,5 +1,4 @@
-import ./samples { any_packed }
-import ./shapes { block }
+import ./samples { any_packed, block }
 
 fn of_block(design: Design, piece: Int) -> Hollows {
   Hollows.of_piece(design, Master(design), piece)

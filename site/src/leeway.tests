@@ -1,5 +1,4 @@
-import ./samples { any_design }
-import ./shapes { slab }
+import ./samples { any_design, slab }
 import ./starts
 
 fn leeways(design: Design) -> List<Leeway> {

@@ -1,5 +1,5 @@
-import ./samples { any_packed }
-import ./shapes { block, design_of, flask, outline_of, path }
+import ./samples { any_packed, block, design_of }
+import ./shapes { flask, outline_of, path }
 import ./vec
 
 test "the block with its notch packed is a plain block" {

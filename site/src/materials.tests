@@ -1,5 +1,6 @@
 import ./mold { Layers }
-import ./shapes { brick, divided }
+import ./samples { divided }
+import ./shapes { brick }
 
 // The brick's section is 800 mm². With a 10 mm opening, 5 mm of rubber adds
 // 110 × 5 + 25π = 628.5, and 10 mm of shell adds 110 × 10 + 200π = 1728.3.

@@ -1,6 +1,7 @@
 import math { pi }
 import ./overlap
-import ./shapes { at, brick, divided, pocketed, slotted }
+import ./samples { divided }
+import ./shapes { at, brick, pocketed, slotted }
 import ./starts
 import ./vec
 

@@ -1,7 +1,7 @@
 import test_tabs { css, open_tab }
 import ./fixtures { open_with, saved_design, verdict }
-import ./samples { any_design }
-import ./shapes { brick, design_of, outline_of, pocketed, slotted }
+import ./samples { any_design, design_of }
+import ./shapes { brick, outline_of, pocketed, slotted }
 import ./specimens { Specimen }
 import ./starts
 

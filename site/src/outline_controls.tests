@@ -3,7 +3,8 @@ import ./fixtures {
   choose_specimen, drag, on_block, on_brick, open_file, open_with, point_to, saved_design,
   start_drag,
 }
-import ./shapes { at, block, brick, design_of }
+import ./samples { block, design_of }
+import ./shapes { at, brick }
 
 with test_tabs
 

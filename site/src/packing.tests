@@ -1,6 +1,5 @@
 import ./materials
-import ./samples { any_packed }
-import ./shapes { block }
+import ./samples { any_packed, block }
 import ./specimens { Specimen }
 import ./starts
 import ./suggest

@@ -1,7 +1,7 @@
 import ./design { Design }
 import ./exact
-import ./samples { any_cradled, any_design }
-import ./shapes { at, brick, design_of, slotted }
+import ./samples { any_cradled, any_design, design_of }
+import ./shapes { at, brick, notched, slotted }
 import ./sidestep
 import ./words
 
@@ -55,7 +55,7 @@ test "the cradle stays on while another shell is stuck, and is tried last if it'
 
   expect moves[0] == [:ghost(1)]
   expect moves[1] == [:shell(1), :shell(0), :rubber(0), :rubber(1)]
-  all_stuck = Design { ..design_of(shapes.notched(), [170, 20, 64, 160]), cradle: 0 }
+  all_stuck = Design { ..design_of(notched(), [170, 20, 64, 160]), cradle: 0 }
   expect Parting(Plan.for_design(all_stuck)).moves == [:ghost(1), :ghost(2), :ghost(0)]
 }
 

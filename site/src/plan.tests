@@ -1,11 +1,11 @@
 import ./air
 import ./materials
 import ./overlap { overlaps }
-import ./samples { any_cradled, any_design, any_ledge, any_packed, any_slot, specimen_with }
-import ./settings { Stiffness }
-import ./shapes {
-  Radius, brick, design_of, distance_to_ring, keyed, pocketed, ragged, slotted, star,
+import ./samples {
+  any_cradled, any_design, any_ledge, any_packed, any_slot, design_of, keyed, specimen_with,
 }
+import ./settings { Stiffness }
+import ./shapes { Radius, brick, distance_to_ring, notched, pocketed, ragged, slotted, star }
 import ./sidestep
 import ./vec { Vec }
 import ./words
@@ -244,8 +244,7 @@ fn can_end_with(cradle: Int, left: [Int], shells: [Body], core: [Edge]) -> Bool 
 test "there's an order just if some order ends with the cradle" (shifts: [Shift; 2]) {
   set_time_limit(120s)
   lines = [230, 14 + shifts[0], 58 + shifts[1], 100, 160, 220]
-  master =
-    Master(Design { ..design_of(shapes.notched(), lines), cradle: (shifts[0] + shifts[1]) % 5 })
+  master = Master(Design { ..design_of(notched(), lines), cradle: (shifts[0] + shifts[1]) % 5 })
   plan = Plan.around(master)
   (shells, core) = (bodies(master, plan.mold), plan.mold.core(master.outline))
   cradle = master.cradle else panic("it has one")

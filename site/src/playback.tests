@@ -2,7 +2,8 @@ import random
 import test_tabs { BrowserTab, css, open_tab, wait }
 import ./design { Design }
 import ./fixtures { open_with, save_from_elsewhere, transform_of, verdict }
-import ./shapes { brick, design_of, notched, slotted }
+import ./samples { design_of }
+import ./shapes { brick, notched, slotted }
 
 with test_tabs
 

@@ -2,7 +2,8 @@ import test_tabs { css, wait }
 import ./camera { Camera }
 import ./fixtures { open_with, points_of }
 import ./plan { Plan }
-import ./shapes { at, brick, design_of, slab }
+import ./samples { design_of, slab }
+import ./shapes { at, brick }
 
 with test_tabs
 

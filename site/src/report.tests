@@ -4,10 +4,8 @@ import ./exact
 import ./fixtures { choose_specimen, open_with, save_from_elsewhere, transform_of, verdict }
 import ./overlap
 import ./plan { Plan }
-import ./samples { specimen_with, under_ledge }
-import ./shapes {
-  block, brick, design_of, keyed, notched, outline_of, pocketed, slab, slotted, two_pockets,
-}
+import ./samples { any_design, block, design_of, keyed, slab, specimen_with, under_ledge }
+import ./shapes { at, brick, notched, outline_of, pocketed, slotted, two_pockets }
 import ./sliding { Direction }
 import ./specimens { Specimen }
 import ./starts
@@ -93,7 +91,7 @@ fn expect_clear_as_worded(design: Design) {
     ["Slide", "shell", letter, "toward", degrees, ..] = line.words().list() else panic("not a step")
     piece = "ABCDEFGH".find(letter[0]) else panic("not a letter")
     angle = (degrees.replace("°,", "").to_float() else panic("not an angle")).to_radians()
-    tip = exact.Point.nearest(shapes.at(angle.sin(), -angle.cos()) * 100.0)
+    tip = exact.Point.nearest(at(angle.sin(), -angle.cos()) * 100.0)
     on.retain(other => other != piece)
     walls = mold.core(design.fossil) + on.flat_map(other => exact.edges(mold.pieces[other].shell))
     shell = exact.edges(mold.pieces[piece].shell)
@@ -256,7 +254,7 @@ test "in any mold that gets the all-clear, the rubber can be taken off with noth
   tab = open_tab("/")
   var cleared = 0
   for seed in 0..40 {
-    design = samples.any_design(u32(seed))
+    design = any_design(u32(seed))
     save_from_elsewhere(tab, design)
     if not tab.is_visible(all_clear) { continue }
     cleared += 1

@@ -1,14 +1,30 @@
-// Designs for the tests, from all over what the page lets someone choose.
+// Whole designs for the tests: first the named ones, and then those that are made from a seed, from
+// all over what the page lets someone choose.
 import random { Rng }
 import ./design { Design }
 import ./division { Division }
 import ./outline { Outline }
-import ./settings { Settings, Stiffness }
-import ./shapes { at, design_of, divided, outline_of, path, ragged }
+import ./settings { Settings, Stiffness, Tilt }
+import ./shapes { at, notched, outline_of, path, ragged }
 import ./specimens { Specimen }
 import ./starts
 import ./tracing
 import ./vec { Vec }
+
+// `lines` are the outline's points at the right lip, each dividing line and the left lip.
+pub fn design_of(fossil: Outline, lines: [Int], fragile: [Int] = []) -> Design {
+  Design {
+    name: "Test piece",
+    fossil,
+    fragile: List.filled_by(fossil.stretch_count(), stretch => fragile.has(stretch)),
+    division: divided(fossil, lines),
+    settings: Settings { rubber_mm: 5, shell_mm: 10, length_mm: 100 },
+  }
+}
+
+pub fn divided(fossil: Outline, lines: [Int]) -> Division {
+  Division.at_points(fossil.stretch_count(), lines) else panic("the lines are out of order")
+}
 
 pub fn specimen_with(
   specimen: Specimen,
@@ -22,6 +38,61 @@ pub fn specimen_with(
     division: divided(design.fossil, lines),
     settings: Settings { rubber_mm, shell_mm },
   }
+}
+
+// Shell B is keyed into the V, and can't come off until A and C have.
+pub fn keyed(cradle: Int?) -> Design {
+  Design { ..design_of(notched(), [230, 20, 64, 100, 160, 220]), cradle }
+}
+
+// A slab of 100 by 20 in 6 mm of rubber. Its lips are on top and its dividing lines are underneath,
+// each so many millimeters from its left end.
+pub fn slab(lips: (Int, Int) = (45, 55), lines: [Int] = [50], tilt_degrees: Tilt = 0) -> Design {
+  fossil = outline_of([(0, 0), (100, 0), (100, 20), (0, 20)])
+  Design {
+    ..design_of(fossil, [lips.1] + lines.map(line => 220 - line) + [lips.0]),
+    settings: Settings { tilt_degrees },
+  }
+}
+
+// A block of 100 by 40 in 6 mm of rubber, with a notch in its top that's 20 wide and 10 deep. The
+// notch's corners are points 65, 75, 95 and 105 of 300.
+pub fn block(lines: [Int] = [55, 210, 45], fragile: [Int] = []) -> Design {
+  fossil = outline_of([(0, 0), (65, 0), (65, 10), (85, 10), (85, 0), (100, 0), (100, 40), (0, 40)])
+  Design { ..design_of(fossil, lines, fragile), settings: Settings { length_mm: 100 } }
+}
+
+// A notch whose left wall has a ledge at its top, which juts out by 8 mm and is left bare in the
+// opening. Piece A is on that wall from 7 to 30 mm below the ledge, and its shell goes at 10°.
+pub fn under_ledge() -> Design {
+  fossil = outline_of([
+    (0, 0), (13, 0), (13, 3), (5, 3), (5, 54), (20, 54), (31, -3), (37, -3), (37, 59), (0, 59),
+  ])
+
+  Design {
+    ..design_of(fossil, [31, 54, 86, 151, 248, 302]),
+    settings: Settings { rubber_mm: 7, shell_mm: 5 },
+  }
+}
+
+// What she gets by putting down these corners on a fresh page, and closing the outline.
+pub fn drawn(corners: [(F64, F64)]) -> Design {
+  starts.from_outline(tracing.trace(path(corners)) catch _ { panic("it has a flaw") }, Settings {})
+}
+
+// A block with a slot in its right side. The slot's roof runs through these corners.
+pub fn slot_under(roof: [(F64, F64)]) -> Design {
+  mouth: List<(F64, F64)> = [(-40, -30), (40, -30), (40, -4), (36, -4)]
+  rest: List<(F64, F64)> = [(16, -4), (12, -4), (12, 4), (40, 4), (40, 30), (-40, 30)]
+  drawn(mouth + roof + rest)
+}
+
+// A block of 200 by 200, with a slot whose lip of 1 mm is much shorter than a stretch.
+pub fn small_lip() -> Design {
+  drawn([
+    (-100, -100), (100, -100), (100, -2), (97, -2), (97, -3), (90, -3), (90, 3), (100, 3),
+    (100, 100), (-100, 100),
+  ])
 }
 
 // Generated numbers lean toward the small, so this spreads its choices evenly from a seed.
@@ -60,21 +131,8 @@ fn any_division(edit rng: Rng, fossil: Outline) -> Division {
   divided(fossil, ([0] + offsets + [covered]).map(offset => start + offset))
 }
 
-// A notch whose left wall has a ledge at its top, which juts out by 8 mm and is left bare in the
-// opening. Piece A is on that wall from 7 to 30 mm below the ledge, and its shell goes at 10°.
-pub fn under_ledge() -> Design {
-  fossil = outline_of([
-    (0, 0), (13, 0), (13, 3), (5, 3), (5, 54), (20, 54), (31, -3), (37, -3), (37, 59), (0, 59),
-  ])
-
-  Design {
-    ..design_of(fossil, [31, 54, 86, 151, 248, 302]),
-    settings: Settings { rubber_mm: 7, shell_mm: 5 },
-  }
-}
-
-// Notches of that kind, of any slope and with lines anywhere down them. Few other molds that come
-// off have rubber under an overhang that isn't its own.
+// Notches like `under_ledge`, of any slope and with lines anywhere down them. Few other molds that
+// come off have rubber under an overhang that isn't its own.
 pub fn any_ledge(seed: u32) -> Design {
   var rng = random.new(seed)
   (jut, floor) = (F64(7 + rng.below(7)), F64(14 + rng.below(10)))
@@ -110,26 +168,6 @@ pub fn any_packed(seed: u32) -> Design {
   }
 
   design
-}
-
-// What she gets by putting down these corners on a fresh page, and closing the outline.
-pub fn drawn(corners: [(F64, F64)]) -> Design {
-  starts.from_outline(tracing.trace(path(corners)) catch _ { panic("it has a flaw") }, Settings {})
-}
-
-// A block with a slot in its right side. The slot's roof runs through these corners.
-pub fn slot_under(roof: [(F64, F64)]) -> Design {
-  mouth: List<(F64, F64)> = [(-40, -30), (40, -30), (40, -4), (36, -4)]
-  rest: List<(F64, F64)> = [(16, -4), (12, -4), (12, 4), (40, 4), (40, 30), (-40, 30)]
-  drawn(mouth + roof + rest)
-}
-
-// A block of 200 by 200, with a slot whose lip of 1 mm is much shorter than a stretch.
-pub fn small_lip() -> Design {
-  drawn([
-    (-100, -100), (100, -100), (100, -2), (97, -2), (97, -3), (90, -3), (90, 3), (100, 3),
-    (100, 100), (-100, 100),
-  ])
 }
 
 // A block of any size in two halves, with a slot in its right side. The slot's roof and its floor

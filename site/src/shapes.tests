@@ -1,10 +1,7 @@
-// Helpers that the tests use to write shapes in millimeters.
+// Rings and outlines for the tests, in millimeters. Whole designs are in samples.tests.
 import math { tau }
-import ./design { Design }
-import ./division { Division }
 import ./exact { Point }
 import ./outline { Outline }
-import ./settings { Settings, Tilt }
 import ./tracing
 import ./vec { Vec }
 
@@ -41,10 +38,6 @@ pub fn slotted() -> Outline {
   outline_of([(0, 0), (17, 0), (17, 20), (23, 20), (23, 0), (40, 0), (40, 30), (0, 30)])
 }
 
-pub fn divided(fossil: Outline, lines: [Int]) -> Division {
-  Division.at_points(fossil.stretch_count(), lines) else panic("the lines are out of order")
-}
-
 // A lumpy outline, with a corner at each of these distances from its middle.
 pub type Radius = Int where 8 <= it <= 70
 
@@ -63,16 +56,6 @@ pub fn distance_to_ring(point: Vec, corners: [Vec]) -> F64 {
   }
 
   least
-}
-
-pub fn design_of(fossil: Outline, lines: [Int], fragile: [Int] = []) -> Design {
-  Design {
-    name: "Test piece",
-    fossil,
-    fragile: List.filled_by(fossil.stretch_count(), stretch => fragile.has(stretch)),
-    division: divided(fossil, lines),
-    settings: Settings { rubber_mm: 5, shell_mm: 10, length_mm: 100 },
-  }
 }
 
 // A block of 40 by 30 with a pocket in its right side, which is 2 wide at the mouth and has a lip
@@ -107,11 +90,6 @@ pub fn ragged(corners: [(i8, i8)]) -> Outline? {
 // A block of 60 by 50 with a V in its top, whose two slopes are stretches 0 to 83 of 244.
 pub fn notched() -> Outline { outline_of([(0, 0), (30, 30), (60, 0), (60, 50), (0, 50)]) }
 
-// Shell B is keyed into the V, and can't come off until A and C have.
-pub fn keyed(cradle: Int?) -> Design {
-  Design { ..design_of(notched(), [230, 20, 64, 100, 160, 220]), cradle }
-}
-
 // A block of 40 by 30 with a pocket in each side. It has 188 stretches. The lip on the right hangs
 // down by 3, and the one on the left by 1, with stretch 171 as its inner face.
 pub fn two_pockets() -> Outline {
@@ -128,23 +106,6 @@ pub fn toothed(teeth: Int) -> Outline {
   })
 
   Outline.through(points) else panic("there are too few teeth, or too many")
-}
-
-// A slab of 100 by 20 in 6 mm of rubber. Its lips are on top and its dividing lines are underneath,
-// each so many millimeters from its left end.
-pub fn slab(lips: (Int, Int) = (45, 55), lines: [Int] = [50], tilt_degrees: Tilt = 0) -> Design {
-  fossil = outline_of([(0, 0), (100, 0), (100, 20), (0, 20)])
-  Design {
-    ..design_of(fossil, [lips.1] + lines.map(line => 220 - line) + [lips.0]),
-    settings: Settings { tilt_degrees },
-  }
-}
-
-// A block of 100 by 40 in 6 mm of rubber, with a notch in its top that's 20 wide and 10 deep. The
-// notch's corners are points 65, 75, 95 and 105 of 300.
-pub fn block(lines: [Int] = [55, 210, 45], fragile: [Int] = []) -> Design {
-  fossil = outline_of([(0, 0), (65, 0), (65, 10), (85, 10), (85, 0), (100, 0), (100, 40), (0, 40)])
-  Design { ..design_of(fossil, lines, fragile), settings: Settings { length_mm: 100 } }
 }
 
 // A block of 30 by 30 that's nearly all hollow. Its mouth is 2 wide, from point 14 to point 120 of

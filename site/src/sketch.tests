@@ -5,7 +5,8 @@ import ./fixtures {
   choose_specimen, click_corners, drag, open_file, open_with, point_to, points_of,
   save_from_elsewhere, saved_design, start_drag, verdict,
 }
-import ./shapes { at, brick, design_of, path, ring }
+import ./samples { design_of }
+import ./shapes { at, brick, path, ring }
 import ./vec { Vec }
 
 with test_tabs

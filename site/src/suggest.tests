@@ -1,5 +1,5 @@
-import ./samples { any_cradled, any_design, any_packed }
-import ./shapes { Radius, block, brick, design_of, outline_of, pocketed, slotted, star }
+import ./samples { any_cradled, any_design, any_packed, block, design_of }
+import ./shapes { Radius, brick, outline_of, pocketed, slotted, star }
 import ./starts
 
 test "a brick is split in the middle of the side that's across from the opening" {

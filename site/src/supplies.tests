@@ -1,6 +1,7 @@
 import test_tabs { css, open_tab }
 import ./fixtures { open_with }
-import ./shapes { brick, design_of, slotted }
+import ./samples { design_of }
+import ./shapes { brick, slotted }
 
 with test_tabs
 

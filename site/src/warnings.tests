@@ -1,8 +1,8 @@
 import ./air
 import ./design { Design }
-import ./samples { any_design }
+import ./samples { any_design, design_of, divided, slab }
 import ./settings { Tilt }
-import ./shapes { design_of, notched, slab, slotted }
+import ./shapes { notched, slotted }
 
 fn warnings_for(design: Design) -> List<Warning> {
   turn = air.upright_turn(design.fossil, design.division, design.settings.tilt_degrees)
@@ -23,7 +23,7 @@ test "a slab needs a cup once it's tilted 17°" {
 // The lips are on its ends, 5 mm down, so both rims are as far below its top.
 test "a cavity that rises through the opening needs a cup, even when it's level" {
   var design = slab()
-  design.division = shapes.divided(design.fossil, [105, 170, 235])
+  design.division = divided(design.fossil, [105, 170, 235])
   expect cup_mm(design) == 5
 }
 
@@ -61,7 +61,7 @@ test "a shell of 4 mm is too narrow, and one of 5 isn't" {
 // Piece B has 2 mm of the fossil, but its shell goes round a quarter circle of rubber as well.
 test "a shell is measured along the rubber, and not along the fossil" {
   var design = slab()
-  design.division = shapes.divided(design.fossil, [55, 119, 121, 45])
+  design.division = divided(design.fossil, [55, 119, 121, 45])
   expect warnings_for(design).is_empty()
 }
 

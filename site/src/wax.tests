@@ -1,7 +1,7 @@
 import random
 import ./overlap
-import ./samples { any_design }
-import ./shapes { block, flask, outline_of }
+import ./samples { any_design, block }
+import ./shapes { flask, outline_of }
 
 test "a plug's ends can be given in either order" {
   fossil = block().fossil

@@ -3,7 +3,8 @@ import ./fixtures {
   drag, drag_handle, on_block, open_with, point_to, press, save_from_elsewhere, saved_design,
   verdict,
 }
-import ./shapes { block, brick, design_of }
+import ./samples { block, design_of }
+import ./shapes { brick }
 
 with test_tabs
 

@@ -2,9 +2,9 @@ import ./air
 import ./exact
 import ./mold { Piece }
 import ./overlap { is_well_inside }
-import ./samples { any_design, any_packed }
+import ./samples { any_design, any_packed, design_of }
 import ./settings { Tilt }
-import ./shapes { brick, design_of, distance_to_ring, outline_of, pocketed, slotted }
+import ./shapes { brick, distance_to_ring, outline_of, pocketed, slotted }
 
 expect listed(["A"]) == "A" and listed(["A", "B", "D"]) == "A, B and D"
 
