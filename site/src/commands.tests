@@ -1,12 +1,12 @@
 import test_tabs { css, role, wait }
 import ./fixtures { open_file, open_with, saved_design }
-import ./samples { design_of }
-import ./shapes { brick, slotted }
+import ./samples { design_of, halved_brick, sideways_brick, uneven_brick }
+import ./shapes { slotted }
 
 with test_tabs
 
 test "a design that's downloaded opens again as it was" {
-  original = design_of(brick(), [25, 70, 15], fragile: [3, 4])
+  original = uneven_brick(fragile: [3, 4])
   tab = open_with(original)
   tab.click("Download the design")
   [file] = tab.downloads() else panic("there should be one")
@@ -17,14 +17,14 @@ test "a design that's downloaded opens again as it was" {
 }
 
 test "a file that isn't a sound design is turned down" {
-  tab = open_with(design_of(brick(), [25, 80, 15]))
-  overlapping = json.encode(design_of(brick(), [25, 80, 15])).replace("[0,55,110]", "[0,115,110]")
+  tab = open_with(halved_brick())
+  overlapping = json.encode(halved_brick()).replace("[0,55,110]", "[0,115,110]")
   open_file(tab, overlapping.bytes)
   expect tab.is_visible("That file isn’t a design from this planner.") and tab.is_disabled("Undo")
 }
 
 test "the shortcuts undo, redo, pull apart and open the help" {
-  tab = open_with(design_of(brick(), [25, 80, 15]))
+  tab = open_with(halved_brick())
   tab.click("3 pieces")
   tab.press("ctrl+z")
   expect tab.count(css(".shell-piece")) == 2
@@ -39,7 +39,7 @@ test "the shortcuts undo, redo, pull apart and open the help" {
 }
 
 test "typing a name isn't taken for a shortcut" {
-  tab = open_with(design_of(brick(), [25, 80, 15]))
+  tab = open_with(halved_brick())
   tab.click("Outline")
   tab.press_in("Name", "p")
   expect tab.is_visible("Pull apart")
@@ -47,7 +47,7 @@ test "typing a name isn't taken for a shortcut" {
 
 // The order's bearings would be wrong on a drawing that's still turned for pouring.
 test "the plan is printed with the drawing turned back" {
-  tab = open_with(design_of(brick(), [55, 110, 45]))
+  tab = open_with(sideways_brick())
   tab.click("Pour")
   wait(1s)
   tab.click("Print the plan")
@@ -55,7 +55,7 @@ test "the plan is printed with the drawing turned back" {
 }
 
 test "so it is when it's printed from the browser's own menu" {
-  tab = open_with(design_of(brick(), [55, 110, 45]))
+  tab = open_with(sideways_brick())
   tab.click("Pour")
   wait(1s)
   tab.set_printing(true)

@@ -2,8 +2,7 @@
 import test_tabs { BrowserTab, css, open_tab, role }
 import ./design { Design }
 import ./fixtures { choose_specimen, drag, on_block, open_file, open_with, saved_design, verdict }
-import ./samples { any_design, block, design_of, keyed }
-import ./shapes { brick }
+import ./samples { any_design, halved_brick, keyed, packed_block }
 import ./specimens { Specimen }
 import ./starts
 import ./suggest
@@ -144,7 +143,7 @@ test "Undo brings back a cradle whose letter had gone from the choice" {
 }
 
 test "a layout that's found on her own lines keeps the cradle" {
-  design = Design { ..design_of(brick(), [25, 80, 15]), cradle: 0 }
+  design = Design { ..halved_brick(), cradle: 0 }
   tab = open_with(design)
   tab.click("Find a layout that works")
   expect tab.is_visible("Found a layout of 2 pieces.")
@@ -179,7 +178,7 @@ test "if no other lines are found, nothing changes, and she's told to try anothe
 }
 
 test "wax is found that frees a shell from the cradle" {
-  tab = open_with(keyed(0))
+  tab = open_with(keyed(cradle: 0))
   tab.click(role(:tab, "Wax"))
   tab.click("Find where to pack")
   expect verdict(tab) == "This mold comes off" and letters(tab).ends_with("A")
@@ -194,7 +193,7 @@ fn expect_kept(tab: BrowserTab, step: fn()) {
 
 test "the cradle keeps its letter through every other change, and a new outline has None" {
   set_time_limit(120s)
-  tab = open_with(Design { ..block().packed(65, 105), cradle: 1 })
+  tab = open_with(Design { ..packed_block(), cradle: 1 })
   expect_kept(tab, () => drag(tab, [on_block(50, 60), on_block(30, 60)]))
   for handle in ["Pouring opening", "Left lip of the opening"] {
     expect_kept(tab, () => tab.press_in(handle, "left"))

@@ -1,15 +1,15 @@
-import ./samples { block, design_of }
+import ./samples { block, design_of, half_packed_block, one_piece_brick, packed_block }
 import ./shapes { at, brick, outline_of }
 
 test "a spot that runs across the outline's first point is one spot" {
-  var design = design_of(brick(), [25, 15], fragile: [0, 1, 50, 119])
+  var design = one_piece_brick(fragile: [0, 1, 50, 119])
   expect design.fragile_spots() == [[50], [119, 0, 1]]
   design.mark([0, 50], false)
   expect design.fragile_spots() == [[1], [119]]
 }
 
 test "a saved design whose marks don't fit its outline isn't read" {
-  saved = json.encode(design_of(brick(), [25, 15]))
+  saved = json.encode(one_piece_brick())
   expect json.try_decode<Design>(saved) is not none
   expect json.try_decode<Design>(saved.replace("[false,", "[")) is none
 }
@@ -21,7 +21,7 @@ test "a plug whose face touches the fossil is refused" {
 }
 
 test "a plug replaces those that are wholly under it, and can't partly overlap one" {
-  design = block().packed(75, 105)
+  design = half_packed_block()
   expect design.packed(65, 95) fails Refusal.overlaps(Plug { from: 75, to: 105 })
   expect design.packed(80, 100) fails Refusal.overlaps(Plug { from: 75, to: 105 })
   expect design.packed(105, 65).wax == [Plug { from: 65, to: 105 }]
@@ -42,7 +42,7 @@ test "a plug can't bury a line or a lip, but may end at one" {
 }
 
 test "a plug keeps its ends as the outline changes, until it no longer fits" {
-  design = block().packed(65, 105)
+  design = packed_block()
   for (rise, count) in [(9.0, 1), (10.0, 0), (12.0, 0)] {
     fossil = design.fossil.pulled(85, at(0, -rise), 5.0) else panic("it doesn't cross itself")
     expect design.reshaped(fossil).wax == design.wax[..count]
@@ -50,7 +50,7 @@ test "a plug keeps its ends as the outline changes, until it no longer fits" {
 }
 
 test "wax is saved, and a design from before there was any has none" {
-  design = block().packed(65, 105)
+  design = packed_block()
   expect json.try_decode<Design>(json.encode(design)) == design
   older = json.encode(design).replace(`,"wax":[{"from":65,"to":105}]`, "")
   expect not older.contains("wax") and json.try_decode<Design>(older) == block()

@@ -1,7 +1,10 @@
 import test_tabs { BrowserTab, css, open_tab, wait }
 import ./fixtures { open_with, points_of, save_from_elsewhere, transform_of }
-import ./samples { any_design, block, design_of }
-import ./shapes { at, brick, pocketed, slotted, toothed }
+import ./samples {
+  any_design, block, design_of, half_packed_block, halved_brick, halved_pocket, packed_block,
+  uneven_brick, vented_slot,
+}
+import ./shapes { at, brick, toothed }
 import ./vec { Bounds, Vec }
 
 with test_tabs
@@ -13,7 +16,7 @@ fn bounds_of(tab: BrowserTab, selector: Str) -> (Vec, Vec) {
 }
 
 test "the fossil, its mark and each layer of each piece are drawn where they lie" {
-  tab = open_with(design_of(brick(), [25, 70, 15], fragile: [44, 45, 46]))
+  tab = open_with(uneven_brick(fragile: [44, 45, 46]))
   expect bounds_of(tab, ".fossil") == (at(0, 0), at(40, 20))
   expect bounds_of(tab, ".fragile-spot") == (at(40, 4), at(40, 7))
   expect bounds_of(tab, ".tint-0 .rubber-piece") == (at(25, -5), at(45, 25))
@@ -23,14 +26,14 @@ test "the fossil, its mark and each layer of each piece are drawn where they lie
 }
 
 test "the scale bar measures true against the fossil" {
-  tab = open_with(design_of(brick(), [25, 80, 15]))
+  tab = open_with(halved_brick())
   expect tab.texts(css(".scale-bar text")) == ["20 mm"]
   bar = tab.bounding_boxes(css(".scale-bar rect"))
   expect ((bar[4].x - bar[0].x) / tab.bounding_box(css(".fossil")).width).is_near(16.0 / 40.0, 0.01)
 }
 
 test "a bubble fills the arm that has no opening, down to the slot's floor" {
-  tab = open_with(design_of(slotted(), [12, 130, 4]))
+  tab = open_with(vented_slot())
   tab.click("Pour")
   expect bounds_of(tab, ".bubble") == (at(23, 0), at(40, 20))
 }
@@ -45,7 +48,7 @@ test "a locked shell is shaded behind the edges that catch" {
 
 // The undercut's middle stretch is at (30, 12.5). The mold is a hair over 70 wide, around (20, 15).
 test "a flag is pinned to the middle of its undercut" {
-  tab = open_with(design_of(pocketed(), [25, 128, 15], fragile: [69]))
+  tab = open_with(halved_pocket(fragile: [69]))
   expect tab.attribute(css(".flag"), "transform") == "translate(115.7 -28.93)"
 }
 
@@ -122,12 +125,12 @@ test "a plug is drawn over the true outline and its marks, and stays as the mold
 }
 
 test "an undercut is drawn along the face, and not along what that hides" {
-  line = points_of(open_with(block().packed(75, 105)), ".undercut-line")
+  line = points_of(open_with(half_packed_block()), ".undercut-line")
   expect line.has(at(75, 5)) and not line.has(at(85, 10))
 }
 
 test "air rises into the place of the wax" {
-  var tilted = block().packed(65, 105)
+  var tilted = packed_block()
   tilted.settings.tilt_degrees = -10
   expect points_of(open_with(tilted), ".bubble").has(at(75, 0))
 }

@@ -2,15 +2,14 @@ import test_tabs { BrowserTab, css }
 import ./fixtures {
   drag_handle, hold, on_brick, open_with, point_to, save_from_elsewhere, saved_design, verdict,
 }
-import ./samples { design_of }
-import ./shapes { brick }
+import ./samples { halved_brick, one_piece_brick }
 
 with test_tabs
 
 const divider = "Dividing line between A and B"
 
 fn holding(handle: Str) -> BrowserTab {
-  tab = open_with(design_of(brick(), [25, 80, 15]))
+  tab = open_with(halved_brick())
   hold(tab, handle)
   tab
 }
@@ -21,7 +20,7 @@ test "the verdict follows a dividing line as it's dragged, and the drag is one s
   tab = holding(divider)
   point_to(tab, on_brick(30, 37))
   point_to(tab, on_brick(57, 10))
-  expect verdict(tab) == "Shell B won’t come off" and saved_lines(tab) == [25, 80, 15]
+  expect verdict(tab) == "Shell B won’t come off" and saved_design(tab) == halved_brick()
   tab.pointer_up()
   expect saved_lines(tab) == [25, 50, 15]
   tab.click("Undo")
@@ -56,14 +55,14 @@ test "Escape puts a line back, and the rest of the drag does nothing" {
 test "a drag lets go when another tab changes the design" {
   tab = holding(divider)
   point_to(tab, on_brick(30, 37))
-  save_from_elsewhere(tab, design_of(brick(), [25, 15]))
+  save_from_elsewhere(tab, one_piece_brick())
   point_to(tab, on_brick(57, 10))
   tab.pointer_up()
   expect saved_lines(tab) == [25, 15] and tab.count(css(".shell-piece")) == 1
 }
 
 test "a touch that's canceled changes nothing" {
-  tab = open_with(design_of(brick(), [25, 80, 15]))
+  tab = open_with(halved_brick())
   tab.finger_down(divider, 10, 10)
   tab.finger_move(css(".drawing"), -400, 0)
   expect tab.attribute(divider, "aria-valuenow") != "80"
@@ -72,7 +71,7 @@ test "a touch that's canceled changes nothing" {
 }
 
 test "the arrow keys move a line and the opening" {
-  tab = open_with(design_of(brick(), [25, 80, 15]))
+  tab = open_with(halved_brick())
   tab.press_in(divider, "right")
   tab.press_in(divider, "shift+left")
   tab.press_in("Pouring opening", "left")
@@ -80,7 +79,7 @@ test "the arrow keys move a line and the opening" {
 }
 
 test "a second finger neither moves nor drops what the first holds" {
-  tab = open_with(design_of(brick(), [25, 80, 15]))
+  tab = open_with(halved_brick())
   tab.finger_down(css(".drawing"), 0, 320)
   tab.finger_down(css(".drawing"), -300, 0, finger: 2)
   tab.finger_move(css(".drawing"), -400, 0, finger: 2)

@@ -1,11 +1,11 @@
-import ./samples { any_packed, block }
+import ./samples { any_packed, block, half_packed_block }
 
 fn of_block(design: Design, piece: Int) -> Hollows {
   Hollows.of_piece(design, Master(design), piece)
 }
 
 test "the first proposal for the block is its notch, with or without some wax in it" {
-  for design in [block(), block().packed(75, 105)] {
+  for design in [block(), half_packed_block()] {
     expect of_block(design, 0).proposals(5)[0] == [Plug { from: 65, to: 105 }]
     expect of_block(design, 1).all().is_empty()
   }

@@ -1,9 +1,9 @@
-import ./samples { any_packed, block, design_of }
+import ./samples { any_packed, block, design_of, packed_block }
 import ./shapes { flask, outline_of, path }
 import ./vec
 
 test "the block with its notch packed is a plain block" {
-  master = Master(block().packed(65, 105))
+  master = Master(packed_block())
   expect master.outline == outline_of([(0, 0), (100, 0), (100, 40), (0, 40)])
   expect master.division.lines() == [55, 190, 45] and not master.fragile.has(true)
   expect [64, 65, 85, 104, 105].map(stretch => master.over(stretch)) == [64, 65, 75, 84, 85]

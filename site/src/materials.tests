@@ -1,11 +1,11 @@
 import ./mold { Layers }
-import ./samples { divided }
+import ./samples { halved_brick }
 import ./shapes { brick }
 
 // The brick's section is 800 mm². With a 10 mm opening, 5 mm of rubber adds
 // 110 × 5 + 25π = 628.5, and 10 mm of shell adds 110 × 10 + 200π = 1728.3.
 test "a brick takes what it does by hand" {
-  cut = Mold.cut(brick(), Layers.around(brick(), 5, 10), divided(brick(), [25, 80, 15]))
+  cut = Mold.cut(brick(), Layers.around(brick(), 5, 10), halved_brick().division)
   settings = Settings { rubber_mm: 5, shell_mm: 10, length_mm: 100 }
   [rubber, shell, cast] = estimate(brick(), cut, settings) else panic("there should be three")
   expect cast.ml.is_near(80.0 * 1.1, 0.01)

@@ -1,18 +1,22 @@
 import math { pi }
+import ./design { Design }
 import ./overlap
-import ./samples { divided }
+import ./samples {
+  bad_left_lip, bad_right_lip, crowded_slot, design_of, divided, halved_brick, sealed_slot,
+  uneven_brick,
+}
 import ./shapes { at, brick, pocketed, slotted }
 import ./starts
 import ./vec
 
-fn mold_of(fossil: Outline, lines: [Int]) -> Mold {
-  Mold.cut(fossil, Layers.around(fossil, 5, 10), divided(fossil, lines))
+fn mold_of(design: Design) -> Mold {
+  Mold.cut(design.fossil, Layers.around(design.fossil, 5, 10), design.division)
 }
 
-fn flaw_of(fossil: Outline, lines: [Int]) -> Flaw? { mold_of(fossil, lines).flaw(fossil) }
+fn flaw_of(design: Design) -> Flaw? { mold_of(design).flaw(design.fossil) }
 
 test "each half of a brick's mold has the area that it should" {
-  mold = mold_of(brick(), [25, 80, 15])
+  mold = mold_of(halved_brick())
   expect mold.flaw(brick()) is none
   for piece in mold.pieces {
     expect vec.area(exact.in_mm(piece.rubber)).is_near(55.0 * 5.0 + pi * 25.0 / 2.0, 0.5)
@@ -21,24 +25,24 @@ test "each half of a brick's mold has the area that it should" {
 }
 
 test "a seam runs square to the surface" {
-  seam = mold_of(brick(), [25, 80, 15]).seams[1]
+  seam = mold_of(halved_brick()).seams[1]
   expect seam.on_fossil.mm() == at(20, 20)
   expect seam.on_rubber.mm().distance(at(20, 25)) < 0.01
   expect seam.on_shell.mm().distance(at(20, 35)) < 0.01
 }
 
 test "lines down in a bridged slot make a mold that can't be built" {
-  expect flaw_of(slotted(), [42, 130, 38]) == :sealed
-  expect flaw_of(slotted(), [135, 30, 50, 125]) == :crowded(1)
-  expect flaw_of(slotted(), [135, 40, 125]) is none
+  expect flaw_of(sealed_slot()) == :sealed
+  expect flaw_of(crowded_slot()) == :crowded(1)
+  expect flaw_of(design_of(slotted(), [135, 40, 125])) is none
 }
 
 // The way out of the pocket is by its mouth, and point 62 is tucked up behind the lip.
 test "a line or a lip can't leave a hollow by way of the fossil" {
-  expect flaw_of(pocketed(), [25, 62, 128, 15]) == :through_fossil(1)
-  expect flaw_of(pocketed(), [62, 128, 15]) == :through_fossil(0)
-  expect flaw_of(pocketed(), [100, 15, 62]) == :through_fossil(2)
-  expect flaw_of(pocketed(), [25, 73, 128, 15]) is none
+  expect flaw_of(design_of(pocketed(), [25, 62, 128, 15])) == :through_fossil(1)
+  expect flaw_of(bad_right_lip()) == :through_fossil(0)
+  expect flaw_of(bad_left_lip()) == :through_fossil(2)
+  expect flaw_of(design_of(pocketed(), [25, 73, 128, 15])) is none
 }
 
 // The rubber fits down beside the tall spine, but the shell bridges over the short one.
@@ -50,7 +54,7 @@ test "nor can it where it crosses the shell" {
 }
 
 test "the silhouette holds the fossil and every piece, and nothing else" {
-  mold = mold_of(brick(), [25, 70, 15])
+  mold = mold_of(uneven_brick())
   parts = mold.pieces.flat_map(piece => [piece.rubber, piece.shell]) + [brick().points]
   total = parts.map(part => vec.area(exact.in_mm(part))).sum()
   expect vec.area(exact.in_mm(mold.silhouette)).is_near(total, 1e-6)
@@ -58,7 +62,7 @@ test "the silhouette holds the fossil and every piece, and nothing else" {
 
 // No real coat is known to go this wrong, so one point of each is moved by hand.
 test "a layer that strays into the fossil is caught" {
-  (division, sound) = (divided(brick(), [25, 80, 15]), Layers.around(brick(), 5, 10))
+  (division, sound) = (halved_brick().division, Layers.around(brick(), 5, 10))
   var dented = copy sound
   dented.rubber.ring[sound.rubber.over[50]] = at(39, 10)
   expect Mold.cut(brick(), dented, division).flaw(brick()) == :overlapping

@@ -1,14 +1,17 @@
 import test_tabs { css, open_tab }
 import ./fixtures { open_with, saved_design, verdict }
-import ./samples { any_design, design_of }
-import ./shapes { brick, outline_of, pocketed, slotted }
+import ./samples {
+  any_design, bad_left_lip, bad_right_lip, crowded_slot, design_of, halved_brick, halved_pocket,
+  sealed_slot, uneven_brick,
+}
+import ./shapes { outline_of, pocketed }
 import ./specimens { Specimen }
 import ./starts
 
 with test_tabs
 
 test "one piece locks on a brick, and a layout of two is found again" {
-  tab = open_with(design_of(brick(), [25, 80, 15]))
+  tab = open_with(halved_brick())
   tab.click("1 piece")
   expect verdict(tab) == "Shell A won’t come off"
   tab.click("Find a layout that works")
@@ -17,7 +20,7 @@ test "one piece locks on a brick, and a layout of two is found again" {
 }
 
 test "choosing the number of pieces that there already are leaves the lines alone" {
-  tab = open_with(design_of(brick(), [25, 70, 15]))
+  tab = open_with(uneven_brick())
   tab.click("2 pieces")
   expect saved_design(tab).division.lines() == [25, 70, 15] and tab.is_disabled("Undo")
 }
@@ -35,7 +38,7 @@ test "the trilobite in 5 to 8 pieces, and the vertebra in 8, can be built" {
 }
 
 test "choosing the number that there already are mends lines that can't be built" {
-  tab = open_with(design_of(slotted(), [135, 30, 50, 125]))
+  tab = open_with(crowded_slot())
   expect verdict(tab) == "Piece B has no room for a shell"
   tab.click("3 pieces")
   expect verdict(tab) == "This mold comes off" and tab.count(css(".shell-piece")) == 3
@@ -52,9 +55,9 @@ test "it says so when no lines can be built, and changes nothing" {
 
 test "a number is still taken while the opening is sealed, or a lip cuts through the fossil" {
   for (design, flaw) in [
-    (design_of(slotted(), [42, 130, 38]), "The opening is sealed over"),
-    (design_of(pocketed(), [62, 128, 15]), "Right lip of the opening cuts through the fossil"),
-    (design_of(pocketed(), [100, 15, 62]), "Left lip of the opening cuts through the fossil"),
+    (sealed_slot(), "The opening is sealed over"),
+    (bad_right_lip(), "Right lip of the opening cuts through the fossil"),
+    (bad_left_lip(), "Left lip of the opening cuts through the fossil"),
   ] {
     tab = open_with(design)
     tab.click("2 pieces")
@@ -65,7 +68,7 @@ test "a number is still taken while the opening is sealed, or a lip cuts through
 }
 
 test "stiffer or thicker rubber is caught in an undercut of 4 mm" {
-  tab = open_with(design_of(pocketed(), [25, 128, 15]))
+  tab = open_with(halved_pocket())
   expect verdict(tab) == "This mold comes off" and tab.has_text(css(".give"), "up to 5.5 mm")
   tab.type("Stiffness", "Firm, Shore 40A")
   expect tab.texts(css(".flagged span")) == List.filled(2, "Too deep for this rubber, 4.0 mm deep")
@@ -76,7 +79,7 @@ test "stiffer or thicker rubber is caught in an undercut of 4 mm" {
 }
 
 test "a thicker shell is saved, and takes more plaster" {
-  tab = open_with(design_of(brick(), [25, 80, 15]))
+  tab = open_with(halved_brick())
   tab.type("Shell thickness", "20")
   tab.reload()
 

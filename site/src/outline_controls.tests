@@ -3,7 +3,7 @@ import ./fixtures {
   choose_specimen, drag, on_block, on_brick, open_file, open_with, point_to, saved_design,
   start_drag,
 }
-import ./samples { block, design_of }
+import ./samples { block, halved_brick, packed_block }
 import ./shapes { at, brick }
 
 with test_tabs
@@ -11,7 +11,7 @@ with test_tabs
 const size_field = "Size of the section, in mm"
 
 fn open_outline() -> BrowserTab {
-  tab = open_with(design_of(brick(), [25, 80, 15], fragile: [70]))
+  tab = open_with(halved_brick(fragile: [70]))
   tab.click("Outline")
   tab
 }
@@ -26,7 +26,7 @@ test "pulling the outline keeps its marks and lines, and stops before it crosses
   drag(tab, [on_brick(10, 20), on_brick(10, 12), on_brick(10, -9)])
   design = saved_design(tab)
   expect design.fossil.points[90].mm().distance(at(10, 12)) < 0.2
-  expect design.fragile_spots() == [[70]] and design.division.lines() == [25, 80, 15]
+  expect design.fragile_spots() == [[70]] and design.division == halved_brick().division
 }
 
 test "a press that's far from the outline takes hold of nothing" {
@@ -98,7 +98,7 @@ fn expect_doubled_plug(tab: BrowserTab) {
 }
 
 test "a plug is resized with the outline, and outlasts a reload and a download" {
-  tab = open_with(block().packed(65, 105))
+  tab = open_with(packed_block())
   tab.click("Outline")
   enter(tab, size_field, "200")
   expect_doubled_plug(tab)
@@ -114,7 +114,7 @@ test "a plug is resized with the outline, and outlasts a reload and a download" 
 const plug_lost = "W1 no longer fits the outline, and was removed."
 
 test "a plug goes if the floor is pulled up through its face, and one Undo brings back both" {
-  design = block().packed(65, 105)
+  design = packed_block()
   tab = open_with(design)
   tab.click("Outline")
   start_drag(tab, [on_block(75, 10)])

@@ -1,5 +1,5 @@
 import ./materials
-import ./samples { any_packed, block }
+import ./samples { any_packed, block, half_packed_block, packed_block }
 import ./specimens { Specimen }
 import ./starts
 import ./suggest
@@ -13,8 +13,8 @@ fn wax_ml(design: Design) -> F64 { materials.wax_for(design).map(amount => amoun
 
 test "the block needs just its notch packed, and then no more" {
   expect plugs_to_add(block()) == [Plug { from: 65, to: 105 }]
-  expect plugs_to_add(block().packed(75, 105)) == [Plug { from: 65, to: 105 }]
-  expect plugs_to_add(block().packed(65, 105)) == []
+  expect plugs_to_add(half_packed_block()) == [Plug { from: 65, to: 105 }]
+  expect plugs_to_add(packed_block()) == []
 }
 
 test "no wax frees the block in one piece" { expect plugs_to_add(block(lines: [55, 45])) is none }

@@ -1,12 +1,12 @@
 import ./design { Design }
 import ./exact
-import ./samples { any_cradled, any_design, design_of }
-import ./shapes { at, brick, notched, slotted }
+import ./samples { any_cradled, any_design, halved_brick, locked_brick, sealed_slot, wedged_notch }
+import ./shapes { at }
 import ./sidestep
 import ./words
 
 test "the shells come off one at a time, and then the rubber" {
-  parting = Parting(Plan.for_design(design_of(brick(), [25, 80, 15])))
+  parting = Parting(Plan.for_design(halved_brick()))
   expect parting.moves == [:shell(0), :shell(1), :rubber(0), :rubber(1)]
   expect parting.shift(:shell(0), 0.25).distance(at(70.0 * 0.34, 0)) < 0.01
   expect parting.shift(:shell(1), 0.25).length() == 0.0
@@ -15,12 +15,12 @@ test "the shells come off one at a time, and then the rubber" {
 }
 
 test "a stuck shell never moves, and nor does any rubber" {
-  parting = Parting(Plan.for_design(design_of(brick(), [25, 35, 15])))
+  parting = Parting(Plan.for_design(locked_brick()))
   expect parting.moves == [:shell(0), :ghost(1)]
   expect parting.shift(:shell(1), 1.0).length() == 0.0
 }
 
-expect Parting(Plan.for_design(design_of(slotted(), [42, 130, 38]))).move_at(1.0) is none
+expect Parting(Plan.for_design(sealed_slot())).move_at(1.0) is none
 
 // Most random molds have no order, so each seed tries several.
 test "in a mold that comes off, no rubber is held by other rubber deeper than it gives" (
@@ -49,13 +49,13 @@ test "in a mold that comes off, no rubber is held by other rubber deeper than it
 }
 
 test "the cradle stays on while another shell is stuck, and is tried last if it's stuck too" {
-  moves = [[25, 35, 15], [25, 80, 15]].map(lines => {
-    Parting(Plan.for_design(Design { ..design_of(brick(), lines), cradle: 0 })).moves
+  moves = [locked_brick(), halved_brick()].map(design => {
+    Parting(Plan.for_design(Design { ..design, cradle: 0 })).moves
   })
 
   expect moves[0] == [:ghost(1)]
   expect moves[1] == [:shell(1), :shell(0), :rubber(0), :rubber(1)]
-  all_stuck = Design { ..design_of(notched(), [170, 20, 64, 160]), cradle: 0 }
+  all_stuck = Design { ..wedged_notch(), cradle: 0 }
   expect Parting(Plan.for_design(all_stuck)).moves == [:ghost(1), :ghost(2), :ghost(0)]
 }
 

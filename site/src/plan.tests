@@ -2,33 +2,34 @@ import ./air
 import ./materials
 import ./overlap { overlaps }
 import ./samples {
-  any_cradled, any_design, any_ledge, any_packed, any_slot, design_of, keyed, specimen_with,
+  any_cradled, any_design, any_ledge, any_packed, any_slot, design_of, halved_brick, halved_pocket,
+  keyed, locked_brick, one_piece_brick, pierced_trilobite, sealed_slot, specimen_with,
 }
 import ./settings { Stiffness }
-import ./shapes { Radius, brick, distance_to_ring, notched, pocketed, ragged, slotted, star }
+import ./shapes { Radius, distance_to_ring, notched, ragged, star }
 import ./sidestep
 import ./vec { Vec }
 import ./words
 
 test "a brick's two halves come off to the sides" {
-  plan = Plan.for_design(design_of(brick(), [25, 80, 15]))
+  plan = Plan.for_design(halved_brick())
   expect plan.order == [Step { piece: 0, bearing: 90 }, Step { piece: 1, bearing: 270 }]
   expect plan.releases.all(it => it.flagged.is_empty() and it.mild.is_empty())
 }
 
 test "a shell that wraps three sides and part of the fourth is locked" {
-  plan = Plan.for_design(design_of(brick(), [25, 15]))
+  plan = Plan.for_design(one_piece_brick())
   expect plan.order is none and plan.releases[0].fate == :locked
   expect not plan.releases[0].catches.is_empty()
 }
 
 test "no order is offered while one shell is locked, though another comes off" {
-  plan = Plan.for_design(design_of(brick(), [25, 35, 15]))
+  plan = Plan.for_design(locked_brick())
   expect plan.order is none and plan.releases.map(it => it.fate) == [:free, :locked]
 }
 
 test "no order is offered for a mold that can't be built" {
-  plan = Plan.for_design(design_of(slotted(), [42, 130, 38]))
+  plan = Plan.for_design(sealed_slot())
   expect plan.flaw == :sealed and plan.order is none
 }
 
@@ -38,14 +39,14 @@ fn severities(design: Design) -> List<Severity> {
 }
 
 test "soft rubber flexes out of an undercut that's too deep for hard rubber" {
-  var design = design_of(pocketed(), [25, 128, 15])
+  var design = halved_pocket()
   expect severities(design) == [:flexes, :flexes]
   design.settings.stiffness = :hard
   expect severities(design) == [:too_deep, :too_deep]
 }
 
 test "an undercut at a fragile spot is flagged in any rubber" (stiffness: Stiffness) {
-  var design = design_of(pocketed(), [25, 128, 15], fragile: [57])
+  var design = halved_pocket(fragile: [57])
   design.settings.stiffness = stiffness
   expect severities(design).has(:fragile)
 }
@@ -151,7 +152,7 @@ test "nor with any cradle" (seed: u32) {
 
 // The line starts under the left spine, and the thick rubber's crease is on the spine's far side.
 test "no order is offered when a line runs through the trilobite's spine" {
-  design = specimen_with(:trilobite, [176, 24, 134, 168], rubber_mm: 25, shell_mm: 30)
+  design = pierced_trilobite()
   plan = Plan.for_design(design)
   expect overlap.is_among([design.fossil.points, plan.mold.pieces[1].rubber])
   expect plan.flaw == :through_fossil(2) and plan.order is none
@@ -160,7 +161,7 @@ test "no order is offered when a line runs through the trilobite's spine" {
 test "a line is refused under that spine just where its rubber would overlap the fossil" {
   set_time_limit(120s)
   for point in 120..160 {
-    design = specimen_with(:trilobite, [176, 24, point, 168], rubber_mm: 25, shell_mm: 30)
+    design = pierced_trilobite(line: point)
     plan = Plan.for_design(design)
     solids = plan.mold.pieces.map(it => it.rubber) + [design.fossil.points]
     expect (plan.flaw == :through_fossil(2)) == overlap.is_among(solids)
@@ -215,15 +216,15 @@ test "no direction that was left untried would free a locked shell" (radii: [Rad
 fn fates(design: Design) -> List<Fate> { Plan.for_design(design).releases.map(it => it.fate) }
 
 test "a keyed shell can be the cradle, but there's no order if the cradle holds it in" {
-  expect Plan.for_design(keyed(1)).order?.map(step => step.piece) == [0, 2, 3, 4, 1]
-  expect fates(keyed(0)) == [:waiting, :pinned, :free, :free, :free]
-  plan = Plan.for_design(keyed(0))
+  expect Plan.for_design(keyed(cradle: 1)).order?.map(step => step.piece) == [0, 2, 3, 4, 1]
+  expect fates(keyed(cradle: 0)) == [:waiting, :pinned, :free, :free, :free]
+  plan = Plan.for_design(keyed(cradle: 0))
   expect plan.order is none and plan.stuck_pieces() == [1]
   expect not plan.releases[1].catches.is_empty() and plan.releases[0].catches.is_empty()
 }
 
 test "a cradle isn't called stuck for waiting on a shell that's locked" {
-  design = design_of(brick(), [25, 35, 15])
+  design = locked_brick()
   expect fates(Design { ..design, cradle: 0 }) == [:waiting, :locked]
   expect fates(Design { ..design, cradle: 1 }) == [:free, :locked]
 }

@@ -2,8 +2,8 @@ import random
 import test_tabs { BrowserTab, css, open_tab, wait }
 import ./design { Design }
 import ./fixtures { open_with, save_from_elsewhere, transform_of, verdict }
-import ./samples { design_of }
-import ./shapes { brick, notched, slotted }
+import ./samples { design_of, halved_brick, keyed, locked_brick, tucked_slot }
+import ./shapes { slotted }
 
 with test_tabs
 
@@ -12,7 +12,7 @@ fn place_of(tab: BrowserTab, selector: Str) -> Text {
 }
 
 test "the mold pulls apart in order, and closes again" {
-  tab = open_with(design_of(brick(), [25, 80, 15]))
+  tab = open_with(halved_brick())
   tab.click("Pull apart")
   wait(1s)
   expect tab.is_visible("Shell B slides clear")
@@ -27,7 +27,7 @@ test "the mold pulls apart in order, and closes again" {
 }
 
 test "moving the slider stops the playing" {
-  tab = open_with(design_of(brick(), [25, 80, 15]))
+  tab = open_with(halved_brick())
   tab.click("Pull apart")
   wait(200ms)
   tab.type("How far apart", "60")
@@ -36,7 +36,7 @@ test "moving the slider stops the playing" {
 }
 
 test "a stuck shell stays where it is, and only its ghost moves" {
-  tab = open_with(design_of(brick(), [25, 35, 15]))
+  tab = open_with(locked_brick())
   expect tab.count(css(".ghost-piece")) == 0
   tab.type("How far apart", "100")
   expect tab.is_visible("Shell B catches at the red")
@@ -57,7 +57,7 @@ test "each shell and its rubber move along the bearing that the order gives" {
 
 // The order is A, C, B, D and E, and each of the ten moves takes a tenth of the slider.
 test "a piece that's keyed into a notch stays put until the two that hold it have gone" {
-  tab = open_with(design_of(notched(), [230, 20, 64, 100, 160, 220]))
+  tab = open_with(keyed())
   tab.type("How far apart", "19")
   expect tab.is_visible("Shell C slides clear")
   expect place_of(tab, ".shell-group.tint-1") == "translate(0 0)"
@@ -65,10 +65,9 @@ test "a piece that's keyed into a notch stays put until the two that hold it hav
   expect tab.is_visible("Shell B slides clear")
 }
 
-// The line runs from halfway up the slot's right wall to the middle of its mouth, so rubber C lies
-// over 3 mm of rubber B. Both go straight up, and each of the eight moves takes an eighth.
+// Each of the eight moves takes an eighth of the slider.
 test "rubber that's tucked under its neighbor stays put until that has gone" {
-  tab = open_with(design_of(slotted(), [135, 175, 50, 85, 125]))
+  tab = open_with(tucked_slot())
   tab.type("How far apart", "74")
   expect tab.is_visible("Rubber C peels away")
   expect place_of(tab, ".rubber-group.tint-1") == "translate(0 0)"

@@ -2,13 +2,13 @@ import test_tabs { css, wait }
 import ./camera { Camera }
 import ./fixtures { open_with, points_of }
 import ./plan { Plan }
-import ./samples { design_of, slab }
-import ./shapes { at, brick }
+import ./samples { halved_brick, sideways_brick, slab }
+import ./shapes { at }
 
 with test_tabs
 
 test "tipping a brick traps air in a corner, and the best tilt is level again" {
-  tab = open_with(design_of(brick(), [25, 80, 15]))
+  tab = open_with(halved_brick())
   tab.click("Pour")
   tab.type("Tilt", "30")
   expect tab.texts(css(".vent-count")) == ["At this tilt the mold needs 1 vent."]
@@ -19,7 +19,7 @@ test "tipping a brick traps air in a corner, and the best tilt is level again" {
 }
 
 test "a mold that opens to the right is turned upright, and turned back to be pulled apart" {
-  tab = open_with(design_of(brick(), [55, 110, 45]))
+  tab = open_with(sideways_brick())
   tab.click("Pour")
   wait(1s)
   expect (tab.attribute(css(".world"), "transform") else "").ends_with("rotate(-90)")
@@ -29,7 +29,7 @@ test "a mold that opens to the right is turned upright, and turned back to be pu
 }
 
 test "pulling the mold apart reveals the air pockets" {
-  var design = design_of(brick(), [25, 80, 15])
+  var design = halved_brick()
   design.settings.tilt_degrees = 30
   tab = open_with(design)
   expect not tab.is_visible(css(".bubble"))

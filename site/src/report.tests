@@ -4,8 +4,12 @@ import ./exact
 import ./fixtures { choose_specimen, open_with, save_from_elsewhere, transform_of, verdict }
 import ./overlap
 import ./plan { Plan }
-import ./samples { any_design, block, design_of, keyed, slab, specimen_with, under_ledge }
-import ./shapes { at, brick, notched, outline_of, pocketed, slotted, two_pockets }
+import ./samples {
+  any_design, block, caught_pocket, design_of, half_packed_block, halved_brick, halved_pocket,
+  halved_two_pockets, keyed, locked_brick, packed_block, pierced_trilobite, sealed_slot, slab,
+  specimen_with, tucked_slot, under_ledge, wedged_notch,
+}
+import ./shapes { at, outline_of, pocketed, slotted }
 import ./sliding { Direction }
 import ./specimens { Specimen }
 import ./starts
@@ -15,7 +19,7 @@ with test_tabs
 const all_clear = "None. Each piece of rubber lifts straight off."
 
 test "a brick's order is listed, and its arrows point the same ways" {
-  tab = open_with(design_of(brick(), [25, 80, 15]))
+  tab = open_with(halved_brick())
   expect verdict(tab) == "This mold comes off"
   expect tab.texts(css(".order li")) == [
     "Slide shell A toward 90°, clear at 90° only Tight",
@@ -102,7 +106,7 @@ fn expect_clear_as_worded(design: Design) {
 }
 
 test "no order is listed while one shell is locked" {
-  tab = open_with(design_of(brick(), [25, 35, 15]))
+  tab = open_with(locked_brick())
   expect verdict(tab) == "Shell B won’t come off"
   expect tab.count(css(".order li")) == 0
   expect tab.texts(css(".stuck-shells .letter")) == ["B"]
@@ -112,7 +116,7 @@ test "no order is listed while one shell is locked" {
 
 // The pocket's lip hangs down by 4 mm, and hides as much of the wall behind it.
 test "undercuts that the rubber flexes out of are counted and drawn, but not flagged" {
-  tab = open_with(design_of(pocketed(), [25, 128, 15]))
+  tab = open_with(halved_pocket())
   expect tab.texts(css(".mild")) == ["The rubber flexes out of 2 shallow ones, up to 4.0 mm deep."]
   expect tab.count(css(".undercut-line.is-flexes")) == 2 and tab.count(css(".flag")) == 0
 }
@@ -151,21 +155,21 @@ test "rubber that flexes past its neighbor is listed, and the mold comes off" {
 }
 
 test "rubber that's tucked under its neighbor is listed after it, and then lifts straight off" {
-  tab = open_with(design_of(slotted(), [135, 175, 50, 85, 125]))
+  tab = open_with(tucked_slot())
   expect tab.texts(css(".order .letter")) == ["A", "B", "C", "D"]
   expect tab.is_visible("Peel the rubber in the order A, C, B, D, each the way its shell went")
   expect tab.is_visible(all_clear)
 }
 
 test "a fragile undercut is flagged in the list and on the drawing" {
-  tab = open_with(design_of(pocketed(), [25, 128, 15], fragile: [69]))
+  tab = open_with(halved_pocket(fragile: [69]))
   expect tab.texts(css(".flagged span")) == ["At a fragile spot, 4.0 mm deep"]
   expect tab.texts(css(".flagged .tag")) == ["A1"] and tab.texts(css(".flag.is-fragile")) == ["A1"]
   expect tab.attribute(css(".undercut-line.is-fragile"), "d") == "M30 10L30 11L30 12L30 13L30 14"
 }
 
 test "a later piece's flags are shown, though the first piece has none" {
-  tab = open_with(design_of(two_pockets(), [25, 116, 15], fragile: [171]))
+  tab = open_with(halved_two_pockets(fragile: [171]))
   expect tab.texts(css(".flagged span")) == List.filled(2, "At a fragile spot, 1.0 mm deep")
   expect tab.texts(css(".flagged .tag")) == ["B1", "B2"]
   expect tab.texts(css(".flag.is-fragile")) == ["B1", "B2"]
@@ -194,13 +198,13 @@ test "a fragile undercut is flagged even when there's no order" {
 
 // The slopes are at 45°, but rounded to micrometers, so a pull straight along one catches.
 test "a piece that's keyed into a notch is listed after the two that hold it" {
-  tab = open_with(design_of(notched(), [230, 20, 64, 100, 160, 220]))
+  tab = open_with(keyed())
   expect tab.texts(css(".order .letter")) == ["A", "C", "B", "D", "E"]
   expect tab.texts(css(".order li"))[2] == "Slide shell B toward 0°, clear from 316° to 44°"
 }
 
 test "a piece that's only held by its neighbors is told apart from those that are hooked" {
-  tab = open_with(design_of(notched(), [170, 20, 64, 160]))
+  tab = open_with(wedged_notch())
   expect verdict(tab) == "Shells A, B and C won’t come off"
   expect tab.texts(css(".stuck-shells span")) == [
     "Hooked on the rubber in every direction tried",
@@ -210,32 +214,30 @@ test "a piece that's only held by its neighbors is told apart from those that ar
 }
 
 test "a mold that can't be built has no order, no quantities and no pulling apart" {
-  tab = open_with(design_of(slotted(), [42, 130, 38]))
+  tab = open_with(sealed_slot())
   expect verdict(tab) == "The opening is sealed over"
   expect tab.count(css(".order li")) == 0 and tab.count(css(".quantities td")) == 0
   expect tab.is_disabled("Pull apart")
 }
 
 test "a line that cuts through the fossil is named, and there's no order" {
-  tab = open_with(specimen_with(:trilobite, [176, 24, 134, 168], rubber_mm: 25, shell_mm: 30))
+  tab = open_with(pierced_trilobite())
   expect verdict(tab) == "Dividing line between B and C cuts through the fossil"
   expect tab.count(css(".order li")) == 0 and tab.is_disabled("Pull apart")
 }
 
 test "it's the deepest of the shallow undercuts that's given" {
-  tab = open_with(design_of(two_pockets(), [25, 116, 15]))
+  tab = open_with(halved_two_pockets())
   expect tab.texts(css(".mild")) == ["The rubber flexes out of 4 shallow ones, up to 3.0 mm deep."]
 }
 
 test "the verdict is green just when there's an order and nothing is flagged" {
   set_time_limit(120s)
-  var hard = design_of(pocketed(), [25, 128, 15])
-  hard.settings.stiffness = :hard
   designs = [
-    design_of(pocketed(), [25, 128, 15]),
-    hard,
-    design_of(pocketed(), [25, 128, 15], fragile: [69]),
-    design_of(brick(), [25, 35, 15]),
+    halved_pocket(),
+    caught_pocket(),
+    halved_pocket(fragile: [69]),
+    locked_brick(),
     design_of(pocketed(), [25, 62, 128, 15]),
   ]
 
@@ -327,7 +329,7 @@ test "the warnings come in order, right under the verdict, and on paper too" {
 test "a mold with a stuck shell has its warnings, and one that can't be built has none" {
   stuck = open_with(slab(lips: (49, 51), lines: []))
   expect verdict(stuck) == "Shell A won’t come off" and stuck.is_visible("Before you build")
-  sealed = open_with(design_of(slotted(), [42, 130, 38]))
+  sealed = open_with(sealed_slot())
   expect verdict(sealed) == "The opening is sealed over"
     and not sealed.is_visible("Before you build")
 }
@@ -344,7 +346,7 @@ test "the block is stuck without wax, and its report has none" {
 }
 
 test "with wax in its notch it comes off, and the wax is in the report, on paper too" {
-  tab = open_with(block().packed(65, 105))
+  tab = open_with(packed_block())
   for is_printing in [false, true] {
     tab.set_printing(is_printing)
     expect verdict(tab) == "This mold comes off"
@@ -364,7 +366,7 @@ test "with wax in its notch it comes off, and the wax is in the report, on paper
 }
 
 test "wax that slopes across the notch leaves an undercut, which is fragile if the floor is" {
-  tab = open_with(block().packed(75, 105))
+  tab = open_with(half_packed_block())
   expect tab.texts(css(".plugs li")) == ["W1: 22 mm across, hiding 30 mm of the outline"]
   expect verdict(tab) == "Shell A won’t come off" and volumes_in(tab)[3] == "11 mL"
   expect tab.texts(css(".flagged span")) == ["Too deep for this rubber, 10.0 mm deep"]
@@ -392,7 +394,7 @@ test "a mold that can't be built lists its wax, but still has no warning" {
 }
 
 test "the order says which shell to rest the fossil in, above its steps and on paper too" {
-  tab = open_with(keyed(1))
+  tab = open_with(keyed(cradle: 1))
   expect tab.texts(css(".cradle, .order li"))[0] == "Rest the fossil in shell B."
   expect tab.texts(css(".order .letter")) == ["A", "C", "D", "E", "B"]
   tab.set_printing(true)
@@ -400,7 +402,7 @@ test "the order says which shell to rest the fossil in, above its steps and on p
 }
 
 test "a shell that the cradle holds in is named, and the cradle isn't" {
-  tab = open_with(keyed(0))
+  tab = open_with(keyed(cradle: 0))
   expect verdict(tab) == "Shell B won’t come off" and tab.count(css(".order, .cradle")) == 0
   expect tab.is_visible("The cradle is in the way. Choose another, or move a dividing line.")
   expect tab.texts(css(".stuck-shells span")) == ["Held in by the cradle"]
@@ -408,7 +410,7 @@ test "a shell that the cradle holds in is named, and the cradle isn't" {
 }
 
 test "the cradle isn't blamed for a shell that's hooked on the rubber" {
-  tab = open_with(Design { ..design_of(brick(), [25, 35, 15]), cradle: 0 })
+  tab = open_with(Design { ..locked_brick(), cradle: 0 })
   expect verdict(tab) == "Shell B won’t come off"
   expect tab.has_text(css(".verdict"), "Move a dividing line, add a piece")
   expect tab.texts(css(".stuck-shells span")) == ["Hooked on the rubber in every direction tried"]

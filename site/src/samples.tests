@@ -5,7 +5,7 @@ import ./design { Design }
 import ./division { Division }
 import ./outline { Outline }
 import ./settings { Settings, Stiffness, Tilt }
-import ./shapes { at, notched, outline_of, path, ragged }
+import ./shapes { at, brick, notched, outline_of, path, pocketed, ragged, slotted, two_pockets }
 import ./specimens { Specimen }
 import ./starts
 import ./tracing
@@ -40,10 +40,67 @@ pub fn specimen_with(
   }
 }
 
+// The second dividing line is under the left spine, and at point 134 it cuts through that.
+pub fn pierced_trilobite(line: Int = 134) -> Design {
+  specimen_with(:trilobite, [176, 24, line, 168], rubber_mm: 25, shell_mm: 30)
+}
+
+// The opening is in the middle of the top, and the line in the middle of the bottom. It comes off.
+pub fn halved_brick(fragile: [Int] = []) -> Design { design_of(brick(), [25, 80, 15], fragile) }
+
+// The line is 10 mm to the right of the middle.
+pub fn uneven_brick(fragile: [Int] = []) -> Design { design_of(brick(), [25, 70, 15], fragile) }
+
+// The opening is in the right side.
+pub fn sideways_brick() -> Design { design_of(brick(), [55, 110, 45]) }
+
+// The one shell wraps three sides and part of the fourth, and is locked.
+pub fn one_piece_brick(fragile: [Int] = []) -> Design { design_of(brick(), [25, 15], fragile) }
+
+// Shell A is a strip on top that lifts off, and shell B has all the rest and is locked.
+pub fn locked_brick() -> Design { design_of(brick(), [25, 35, 15]) }
+
+// Rubber A fills the pocket, and flexes out of its undercut of 4 mm.
+pub fn halved_pocket(fragile: [Int] = []) -> Design {
+  design_of(pocketed(), [25, 128, 15], fragile)
+}
+
+// The same in rubber that's too hard to flex out.
+pub fn caught_pocket() -> Design {
+  var design = halved_pocket()
+  design.settings.stiffness = :hard
+  design
+}
+
+// Piece A has the deep pocket, and piece B the shallow one.
+pub fn halved_two_pockets(fragile: [Int] = []) -> Design {
+  design_of(two_pockets(), [25, 116, 15], fragile)
+}
+
+// In these two, a lip is so far up inside the pocket that it cuts through the fossil.
+pub fn bad_right_lip() -> Design { design_of(pocketed(), [62, 128, 15]) }
+pub fn bad_left_lip() -> Design { design_of(pocketed(), [100, 15, 62]) }
+
+// The opening is on the slot's floor, and the rubber closes over it.
+pub fn sealed_slot() -> Design { design_of(slotted(), [42, 130, 38]) }
+
+// Piece B is all down in the slot, and has no room for a shell.
+pub fn crowded_slot() -> Design { design_of(slotted(), [135, 30, 50, 125]) }
+
+// A line runs from halfway up the slot's right wall to the middle of its mouth, so rubber C lies
+// over 3 mm of rubber B. Both go straight up.
+pub fn tucked_slot() -> Design { design_of(slotted(), [135, 175, 50, 85, 125]) }
+
+// The opening is on the left arm, so the right one needs a vent.
+pub fn vented_slot() -> Design { design_of(slotted(), [12, 130, 4]) }
+
 // Shell B is keyed into the V, and can't come off until A and C have.
-pub fn keyed(cradle: Int?) -> Design {
+pub fn keyed(cradle: Int? = none) -> Design {
   Design { ..design_of(notched(), [230, 20, 64, 100, 160, 220]), cradle }
 }
+
+// Shell B is keyed in the same way, but A and C are both locked.
+pub fn wedged_notch() -> Design { design_of(notched(), [170, 20, 64, 160]) }
 
 // A slab of 100 by 20 in 6 mm of rubber. Its lips are on top and its dividing lines are underneath,
 // each so many millimeters from its left end.
@@ -61,6 +118,12 @@ pub fn block(lines: [Int] = [55, 210, 45], fragile: [Int] = []) -> Design {
   fossil = outline_of([(0, 0), (65, 0), (65, 10), (85, 10), (85, 0), (100, 0), (100, 40), (0, 40)])
   Design { ..design_of(fossil, lines, fragile), settings: Settings { length_mm: 100 } }
 }
+
+// One plug fills the whole notch, and the mold comes off.
+pub fn packed_block() -> Design { block().packed(65, 105) }
+
+// The plug slopes from the notch's bottom left corner to its top right one.
+pub fn half_packed_block() -> Design { block().packed(75, 105) }
 
 // A notch whose left wall has a ledge at its top, which juts out by 8 mm and is left bare in the
 // opening. Piece A is on that wall from 7 to 30 mm below the ledge, and its shell goes at 10°.

@@ -5,7 +5,7 @@ import ./fixtures {
   choose_specimen, click_corners, drag, open_file, open_with, point_to, points_of,
   save_from_elsewhere, saved_design, start_drag, verdict,
 }
-import ./samples { design_of }
+import ./samples { halved_brick, one_piece_brick }
 import ./shapes { at, brick, path, ring }
 import ./vec { Vec }
 
@@ -14,7 +14,7 @@ with test_tabs
 const take_back = "Take back the last stroke"
 
 fn blank_sheet() -> BrowserTab {
-  tab = open_with(design_of(brick(), [25, 80, 15]))
+  tab = open_with(halved_brick())
   tab.click("Draw your own")
   tab
 }
@@ -202,7 +202,7 @@ test "the sheet is blank again once an outline is finished" {
 test "a stroke goes on when another tab changes the design, and adds to that tab's strokes" {
   tab = blank_sheet()
   start_drag(tab, [at(200, 0)])
-  save_from_elsewhere(tab, design_of(brick(), [25, 15]))
+  save_from_elsewhere(tab, one_piece_brick())
   tab.store(:local, "sketch", `{"strokes":[[{"x":0,"y":0}]]}`)
   point_to(tab, at(200, 200))
   tab.pointer_up()
@@ -266,9 +266,9 @@ fn make_detour(tab: BrowserTab, detour: Detour) {
   match detour {
     :other_step => tab.click("Pour")
     :specimen => choose_specimen(tab, :ammonite)
-    :file => open_file(tab, json.encode(design_of(brick(), [25, 80, 15])).bytes)
+    :file => open_file(tab, json.encode(halved_brick()).bytes)
     :reload => tab.reload()
-    :other_tab => save_from_elsewhere(tab, design_of(brick(), [25, 15]))
+    :other_tab => save_from_elsewhere(tab, one_piece_brick())
   }
 }
 

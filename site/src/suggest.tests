@@ -1,10 +1,13 @@
-import ./samples { any_cradled, any_design, any_packed, block, design_of }
+import ./samples {
+  any_cradled, any_design, any_packed, block, design_of, halved_brick, one_piece_brick,
+  packed_block,
+}
 import ./shapes { Radius, brick, outline_of, pocketed, slotted, star }
 import ./starts
 
 test "a brick is split in the middle of the side that's across from the opening" {
-  expect lines_for(design_of(brick(), [25, 15]), 2)?.lines() == [25, 80, 15]
-  expect working_layout(design_of(brick(), [25, 30, 35, 40, 15]))?.lines() == [25, 80, 15]
+  expect lines_for(one_piece_brick(), 2) == halved_brick().division
+  expect working_layout(design_of(brick(), [25, 30, 35, 40, 15])) == halved_brick().division
 }
 
 // The lips are just below the corners, since a shell that reached those would hook round them.
@@ -78,7 +81,7 @@ test "lines that can be built are found around any wax, and none is under it" (s
 
 test "wax saves the block a piece" {
   expect working_layout(block())?.piece_count() == 3
-  expect working_layout(block().packed(65, 105))?.lines() == [55, 210, 45]
+  expect working_layout(packed_block())?.lines() == [55, 210, 45]
 }
 
 test "a cradle has no say in the lines for a number of pieces" (seed: u32, count: PieceCount) {

@@ -1,13 +1,12 @@
 import test_tabs { css, open_tab }
 import ./fixtures { open_with }
-import ./samples { design_of }
-import ./shapes { brick, slotted }
+import ./samples { halved_brick, vented_slot }
 
 with test_tabs
 
 // materials.tests works these out by hand: 84.9 mL of rubber, 278.6 of plaster and 88 of resin.
 test "a brick needs no vents, and its quantities are listed" {
-  tab = open_with(design_of(brick(), [25, 80, 15]))
+  tab = open_with(halved_brick())
   expect tab.is_visible("None needed. Air rises out through the opening.")
   expect tab.texts(css(".quantities td")) == [
     "Silicone", "85 mL", "98 g", "Plaster, dry", "280 mL", "310 g", "Resin, one cast", "88 mL",
@@ -17,7 +16,7 @@ test "a brick needs no vents, and its quantities are listed" {
 }
 
 test "the arm that has no opening gets a vent, in the list and on the drawing" {
-  tab = open_with(design_of(slotted(), [12, 130, 4]))
+  tab = open_with(vented_slot())
   expect tab.texts(css(".vents span")) == ["23 mm right, 0 mm below the opening"]
   expect tab.texts(css(".vents small")) == ["In piece A, for air 20.0 mm deep"]
   tab.click("Pour")

@@ -1,8 +1,8 @@
 import ./air
 import ./design { Design }
-import ./samples { any_design, design_of, divided, slab }
+import ./samples { any_design, design_of, divided, sealed_slot, slab }
 import ./settings { Tilt }
-import ./shapes { notched, slotted }
+import ./shapes { notched }
 
 fn warnings_for(design: Design) -> List<Warning> {
   turn = air.upright_turn(design.fossil, design.division, design.settings.tilt_degrees)
@@ -68,5 +68,5 @@ test "a shell is measured along the rubber, and not along the fossil" {
 expect [2.949, 2.95, 52.05 - 49.1, 4.949, 4.95].map(mm => in_tenths(mm)) == [29, 30, 30, 49, 50]
 
 test "a mold that can't be built has no warnings, though its opening has no width" {
-  expect warnings_for(design_of(slotted(), [42, 130, 38])).is_empty()
+  expect warnings_for(sealed_slot()).is_empty()
 }

@@ -3,8 +3,7 @@ import ./fixtures {
   drag, drag_handle, on_block, open_with, point_to, press, save_from_elsewhere, saved_design,
   verdict,
 }
-import ./samples { block, design_of }
-import ./shapes { brick }
+import ./samples { block, half_packed_block, one_piece_brick, packed_block }
 
 with test_tabs
 
@@ -73,7 +72,7 @@ test "a plug that's refused changes nothing, and she's told why" {
     (block(), [60, 110], touches),
     (block(), [85, 185], touches),
     (block(), [10, 20], touches),
-    (block().packed(75, 105), [65, 95], "would partly overlap W1."),
+    (half_packed_block(), [65, 95], "would partly overlap W1."),
     (block(lines: [55, 85, 210, 45]), [65, 105], "would bury the dividing line between A and B."),
     (block(lines: [85, 210, 45]), [65, 105], "would bury the right lip of the opening."),
   ] {
@@ -86,7 +85,7 @@ test "a plug that's refused changes nothing, and she's told why" {
 }
 
 test "a larger plug replaces W1" {
-  tab = open_wax(block().packed(75, 105))
+  tab = open_wax(half_packed_block())
   for point in [65, 105] { choose(tab, point) }
   expect tab.texts(css(".plugs li")) == ["W1: 20 mm across, hiding 40 mm of the outline"]
 }
@@ -107,7 +106,7 @@ test "a first end is forgotten on Escape, on another step, and when the design i
       1 => tab.click("Cancel")
       2 => choose(tab, 125)
       3 => for step in ["Mold", "Wax"] { tab.click(role(:tab, step)) }
-      else => save_from_elsewhere(tab, design_of(brick(), [25, 15]))
+      else => save_from_elsewhere(tab, one_piece_brick())
     }
 
     expect tab.count(css(".plug-preview")) == 0 and tab.is_visible("Nothing is packed yet.")
@@ -115,7 +114,7 @@ test "a first end is forgotten on Escape, on another step, and when the design i
 }
 
 test "either end is dragged, as one step for Undo, and stays if it's dropped where it can't go" {
-  tab = open_wax(block().packed(65, 105))
+  tab = open_wax(packed_block())
   drag_handle(tab, "First end of W1", on_block(65, 10))
   drag_handle(tab, "Second end of W1", on_block(85, 5))
   drag_handle(tab, "Second end of W1", on_block(95, 0))
@@ -148,7 +147,7 @@ const find = "Find where to pack"
 test "the block's plug is found, and then no more is needed" {
   tab = open_wax(block())
   tab.click(find)
-  expect saved_design(tab) == block().packed(65, 105) and tab.is_visible("Added 1 plug of wax.")
+  expect saved_design(tab) == packed_block() and tab.is_visible("Added 1 plug of wax.")
   tab.click(find)
   expect tab.is_visible("The mold already comes off, so no more wax is needed.")
   tab.click("Undo")

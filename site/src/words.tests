@@ -2,24 +2,25 @@ import ./air
 import ./exact
 import ./mold { Piece }
 import ./overlap { is_well_inside }
-import ./samples { any_design, any_packed, design_of }
+import ./samples {
+  any_design, any_packed, bad_left_lip, bad_right_lip, caught_pocket, crowded_slot, design_of,
+  halved_brick, halved_pocket, locked_brick, sealed_slot,
+}
 import ./settings { Tilt }
-import ./shapes { brick, distance_to_ring, outline_of, pocketed, slotted }
+import ./shapes { brick, distance_to_ring, outline_of, slotted }
 
 expect listed(["A"]) == "A" and listed(["A", "B", "D"]) == "A, B and D"
 
 test "the verdict names the worst thing that's wrong" {
-  var hard = design_of(pocketed(), [25, 128, 15])
-  hard.settings.stiffness = :hard
   designs = [
-    design_of(brick(), [25, 80, 15]),
-    hard,
-    design_of(pocketed(), [25, 128, 15], fragile: [57]),
-    design_of(brick(), [25, 35, 15]),
-    design_of(slotted(), [135, 30, 50, 125]),
-    design_of(slotted(), [42, 130, 38]),
-    design_of(pocketed(), [62, 128, 15]),
-    design_of(pocketed(), [100, 15, 62]),
+    halved_brick(),
+    caught_pocket(),
+    halved_pocket(fragile: [57]),
+    locked_brick(),
+    crowded_slot(),
+    sealed_slot(),
+    bad_right_lip(),
+    bad_left_lip(),
   ]
 
   expect designs.map(design => verdict(Plan.for_design(design)).headline) == [
@@ -35,7 +36,7 @@ test "the verdict names the worst thing that's wrong" {
 }
 
 test "a mold whose shapes overlap is said to" {
-  plan = Plan { ..Plan.for_design(design_of(brick(), [25, 80, 15])), flaw: :overlapping }
+  plan = Plan { ..Plan.for_design(halved_brick()), flaw: :overlapping }
   expect verdict(plan).headline == "The mold runs into itself"
 }
 
