@@ -2,7 +2,7 @@
 import test_tabs { BrowserTab, css, open_tab, role }
 import ./design { Design }
 import ./fixtures { choose_specimen, drag, on_block, open_file, open_with, saved_design, verdict }
-import ./samples { any_design, halved_brick, keyed, packed_block }
+import ./samples { any_design, halved_brick, keyed, locked_brick, packed_block }
 import ./specimens { Specimen }
 import ./starts
 import ./suggest
@@ -70,6 +70,29 @@ test "with cradle B, the vertebra's shells come off as A, C, D, B, and the rest 
   tab.click("Undo")
   expect chosen(tab) == "None" and pulls(tab) == vertebra_order and resting(tab).is_empty()
   expect tab.is_disabled("Undo")
+}
+
+test "the order says which shell to rest the fossil in, above its steps and on paper too" {
+  tab = open_with(keyed(cradle: 1))
+  expect tab.texts(css(".cradle, .order li"))[0] == "Rest the fossil in shell B."
+  expect tab.texts(css(".order .letter")) == ["A", "C", "D", "E", "B"]
+  tab.set_printing(true)
+  expect tab.is_visible("Rest the fossil in shell B.")
+}
+
+test "a shell that the cradle holds in is named, and the cradle isn't" {
+  tab = open_with(keyed(cradle: 0))
+  expect verdict(tab) == "Shell B won’t come off" and tab.count(css(".order, .cradle")) == 0
+  expect tab.is_visible("The cradle is in the way. Choose another, or move a dividing line.")
+  expect tab.texts(css(".stuck-shells span")) == ["Held in by the cradle"]
+  expect tab.texts(css(".piece-label.stuck")) == ["B"]
+}
+
+test "the cradle isn't blamed for a shell that's hooked on the rubber" {
+  tab = open_with(Design { ..locked_brick(), cradle: 0 })
+  expect verdict(tab) == "Shell B won’t come off"
+  expect tab.has_text(css(".verdict"), "Move a dividing line, add a piece")
+  expect tab.texts(css(".stuck-shells span")) == ["Hooked on the rubber in every direction tried"]
 }
 
 fn expect_trilobite_in_a(tab: BrowserTab) {

@@ -30,6 +30,12 @@ pub fn open_file(tab: BrowserTab, body: [u8]) {
 
 pub fn verdict(tab: BrowserTab) -> Text { tab.texts(css(".verdict strong")).join("") }
 
+pub fn warnings_in(tab: BrowserTab) -> List<Text> { tab.texts(css(".before-building li")) }
+
+pub fn volumes_in(tab: BrowserTab) -> List<Text> { tab.texts(css(".quantities td:nth-child(2)")) }
+
+pub const all_clear = "None. Each piece of rubber lifts straight off."
+
 // The numbers in an element's transform, such as "rotate(26)" or "translate(3 -4)".
 pub fn transform_of(tab: BrowserTab, selector: Str) -> List<F64> {
   transform = tab.attribute(css(selector), "transform") else panic("it has no transform")

@@ -1,4 +1,4 @@
-import test_tabs { BrowserTab, css }
+import test_tabs { css }
 import ./fixtures { drag, on_brick, open_with, saved_design, start_drag, verdict }
 import ./samples { halved_brick, halved_pocket }
 import ./shapes { at }
