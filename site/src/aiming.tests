@@ -10,7 +10,7 @@ test "a line skips over a plug, unless another stands at its far end" {
   expect stepped(block(lines: [55, 65, 105, 45]).packed(65, 105), :line(1), 65, 1) is none
 }
 
-test "so does a lip, and so does the whole opening, which keeps its width" {
+test "a lip skips over a plug, and so does the whole opening, which keeps its width" {
   design = block(lines: [65, 210, 55]).packed(65, 105)
   expect stepped(design, :line(0), 65, 1)?.division.lines() == [105, 210, 55]
   expect stepped(design, :opening, 60, 1)?.division.lines() == [115, 210, 105]

@@ -27,7 +27,7 @@ test "a coat is a solid ring of even thickness" (radii: [Radius; 14], thickness:
   expect_even_coat(star(radii).path(), thickness)
 }
 
-test "so is the coat of a ragged outline" (corners: [(i8, i8); 16], thickness: Thickness) {
+test "a ragged outline's coat is solid and even" (corners: [(i8, i8); 16], thickness: Thickness) {
   expect_even_coat(ragged(corners)?.path() else return, thickness)
 }
 

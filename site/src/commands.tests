@@ -54,7 +54,7 @@ test "the plan is printed with the drawing turned back" {
   expect (tab.attribute(css(".world"), "transform") else "").ends_with("rotate(0)")
 }
 
-test "so it is when it's printed from the browser's own menu" {
+test "printing from the browser's own menu turns the drawing back" {
   tab = open_with(sideways_brick())
   tab.click("Pour")
   wait(1s)

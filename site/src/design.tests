@@ -73,7 +73,7 @@ test "a saved design whose plugs break a rule isn't read" {
   }
 }
 
-test "nor is one with too few stretches, or an opening of over half of them" {
+test "a saved design with too few stretches, or an opening of over half of them, isn't read" {
   wide = json.encode(design_of(brick(), [25, 85]))
   expect json.try_decode<Design>(wide) is not none
   expect json.try_decode<Design>(wide.replace("[0,60]", "[0,59]")) is none

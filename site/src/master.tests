@@ -15,7 +15,7 @@ test "a face is fragile all along if one stretch under it is" {
   expect master.fragile == List.filled_by(280, index => 65 <= index < 85)
 }
 
-test "it isn't if only the stretches beside it are" {
+test "a face isn't fragile if only the stretches beside it are" {
   master = Master(block(fragile: [64, 105]).packed(65, 105))
   expect master.fragile == List.filled_by(280, index => index == 64 or index == 85)
 }
@@ -43,7 +43,7 @@ test "a face that's a hair above the fossil stays whole" {
 }
 
 // Rounded, the face's middle would be at the tip of the hook that hangs over it.
-test "so does one that's a hair below an overhang" {
+test "a face that's a hair below an overhang stays whole" {
   hook = [(0.0, 0.0), (10.0, 1.0), (20.0, -0.001), (20.0, -5.0), (10.0, -0.001), (21.0, -9.0)]
   rest = List.filled_by(22, step => (21.0 - F64(step), 20.0))
   fossil = Outline.through(path(hook + rest)) else panic("it's sound")

@@ -46,7 +46,7 @@ test "a line or a lip can't leave a hollow by way of the fossil" {
 }
 
 // The rubber fits down beside the tall spine, but the shell bridges over the short one.
-test "nor can it where it crosses the shell" {
+test "a lip can't cut through the fossil on its way across the shell" {
   fossil = starts.from_specimen(:vertebra).fossil
   mold = Mold.cut(fossil, Layers.around(fossil, 2, 29), divided(fossil, [57, 113, 148, 166, 20]))
   expect overlap.is_among([fossil.points, mold.pieces[3].shell])

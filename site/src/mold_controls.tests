@@ -45,7 +45,7 @@ test "choosing the number that there already are mends lines that can't be built
 }
 
 // A lip is so deep in a hollow that the piece beside it never has room for a shell.
-test "it says so when no lines can be built, and changes nothing" {
+test "a number of pieces that can't be built is refused with a message, and changes nothing" {
   design = any_design(932)
   tab = open_with(design)
   tab.click("5 pieces")
@@ -53,7 +53,7 @@ test "it says so when no lines can be built, and changes nothing" {
   expect saved_design(tab) == design and tab.is_disabled("Undo")
 }
 
-test "a number is still taken while the opening is sealed, or a lip cuts through the fossil" {
+test "a number of pieces is taken while the opening is sealed, or a lip cuts through the fossil" {
   for (design, flaw) in [
     (sealed_slot(), "The opening is sealed over"),
     (bad_right_lip(), "Right lip of the opening cuts through the fossil"),
@@ -87,14 +87,14 @@ test "a thicker shell is saved, and takes more plaster" {
   expect tab.value("Shell thickness") == "20" and tab.is_visible("740 mL")
 }
 
-test "it says so when no layout spares a fragile spot" {
+test "she's told when no layout spares a fragile spot" {
   tab = open_with(design_of(pocketed(), [25, 15], fragile: [57, 63, 69]))
   tab.click("Find a layout that works")
   expect tab.has_text(css(".toast"), "but none that spares every fragile spot")
   expect verdict(tab) == "The shell comes off, but the rubber pulls on a fragile spot"
 }
 
-test "it says so when there's no layout, and changes nothing" {
+test "she's told when no layout is found, and nothing changes" {
   bottle = outline_of([
     (0, 0), (12, 0), (12, 8), (8, 8), (8, 28), (40, 28), (40, 8), (36, 8), (36, 0), (48, 0),
     (48, 36), (0, 36),

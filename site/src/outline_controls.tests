@@ -130,7 +130,7 @@ test "a plug goes if the floor is pulled up through its face, and one Undo bring
 }
 
 // The plug is 1 mm thick. Its ends follow the pull too, so each press takes 0.9 mm off that.
-test "she's told too when a key pulls the floor through it" {
+test "a plug goes, and she's told, when a key pulls the floor through its face" {
   tab = open_with(block().packed(74, 96))
   tab.click("Outline")
   for _ in 0..17 { tab.press_in("Keyboard grip", "shift+right") }
@@ -138,7 +138,7 @@ test "she's told too when a key pulls the floor through it" {
   expect saved_design(tab).wax.is_empty() and tab.is_visible(plug_lost)
 }
 
-test "and when a smaller size rounds its hollow away" {
+test "a plug goes, and she's told, when a smaller size rounds its hollow away" {
   dented = block().fossil.pulled(20, at(0, 0.001), 1.0) else panic("it's sound")
   tab = open_with(block().reshaped(dented).packed(19, 21))
   tab.click("Outline")

@@ -21,7 +21,7 @@ test "of two pieces that hold each other, one has to give and the other is then 
   expect second == Peel { piece: 1, hold: none }
 }
 
-test "it's the piece that's held least that gives" {
+test "of two pieces that hold each other, the one that's held least is peeled first" {
   expect order(blocks(Direction { x: -1, y: 1 })).map(it => it.piece) == [0, 1]
   expect order(blocks(Direction { x: -1, y: 1 }).reversed()).map(it => it.piece) == [1, 0]
 }

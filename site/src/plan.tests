@@ -125,27 +125,30 @@ fn five_pieces(shifts: [Shift; 4]) -> List<Int> {
   [6, 20 + shifts[0], 45 + shifts[1], 70 + shifts[2], 95 + shifts[3], 0]
 }
 
-test "no shell is ever inside anything as it comes off" (radii: [Radius; 7], shifts: [Shift; 4]) {
+test "no shapes overlap as a star's mold comes off" (radii: [Radius; 7], shifts: [Shift; 4]) {
   set_time_limit(120s)
   expect_no_overlap(design_of(star(radii), five_pieces(shifts)))
 }
 
-test "nor is one on a ragged outline" (corners: [(i8, i8); 12], shifts: [Shift; 4]) {
+test "no shapes overlap as a ragged outline's mold comes off" (
+  corners: [(i8, i8); 12],
+  shifts: [Shift; 4],
+) {
   set_time_limit(120s)
   expect_no_overlap(design_of(ragged(corners) else return, five_pieces(shifts)))
 }
 
-test "nor is anything, in a mold of any thickness with any lines" (seed: u32) {
+test "no shapes overlap as a mold of any thickness and any lines comes off" (seed: u32) {
   set_time_limit(120s)
   expect_no_overlap(any_design(seed))
 }
 
-test "nor with any wax" (seed: u32) {
+test "no shapes overlap as a mold with any wax comes off" (seed: u32) {
   set_time_limit(120s)
   expect_no_overlap(any_packed(seed))
 }
 
-test "nor with any cradle" (seed: u32) {
+test "no shapes overlap as a mold with any cradle comes off" (seed: u32) {
   set_time_limit(120s)
   expect_no_overlap(any_cradled(seed))
 }
@@ -158,7 +161,7 @@ test "no order is offered when a line runs through the trilobite's spine" {
   expect plan.flaw == :through_fossil(2) and plan.order is none
 }
 
-test "a line is refused under that spine just where its rubber would overlap the fossil" {
+test "a line under the trilobite's spine is refused just where its rubber would overlap the fossil" {
   set_time_limit(120s)
   for point in 120..160 {
     design = pierced_trilobite(line: point)

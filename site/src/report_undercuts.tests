@@ -17,7 +17,7 @@ test "undercuts that the rubber flexes out of are counted and drawn, but not fla
   expect tab.count(css(".undercut-line.is-flexes")) == 2 and tab.count(css(".flag")) == 0
 }
 
-test "it's the deepest of the shallow undercuts that's given" {
+test "the depth that's given for the shallow undercuts is that of the deepest" {
   tab = open_with(halved_two_pockets())
   expect tab.texts(css(".mild")) == ["The rubber flexes out of 4 shallow ones, up to 3.0 mm deep."]
 }

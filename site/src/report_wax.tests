@@ -15,7 +15,7 @@ test "the block is stuck without wax, and its report has none" {
   expect not tab.texts(css(".report")).join("").lower_ascii().contains("wax")
 }
 
-test "with wax in its notch it comes off, and the wax is in the report, on paper too" {
+test "the block comes off with wax in its notch, and the wax is in the report, on paper too" {
   tab = open_with(packed_block())
   for is_printing in [false, true] {
     tab.set_printing(is_printing)

@@ -83,7 +83,7 @@ test "however a line's ends run on, closing it drops nothing that's over 6 mm aw
 type Ribs = Int where 20 <= it <= 200
 type RibDepth = Int where 1 <= it <= 20
 
-test "nor does it when there's more detail than an outline can hold" (ribs: Ribs, mm: RibDepth) {
+test "closing a very detailed line drops nothing that's over 6 mm away" (ribs: Ribs, mm: RibDepth) {
   set_time_limit(120s)
   expect_nothing_lost(List.filled_by(2 * ribs, step => {
     Vec.at_angle(tau * F64(step) / F64(2 * ribs)) * (90.0 - F64(step % 2 * mm))

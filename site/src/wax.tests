@@ -16,7 +16,7 @@ test "no face runs along the fossil, through it or over one of its corners" {
   }
 }
 
-test "nor does one graze the tip of a spike" {
+test "no face grazes the tip of a spike" {
   fossil = outline_of([(0, 0), (6, 8), (12, 0), (18, 8), (24, 0), (24, 20), (0, 20)])
   expect Plug.between(fossil, 0, 40) is none and Plug.between(fossil, 0, 20) is not none
 }

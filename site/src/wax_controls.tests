@@ -84,7 +84,7 @@ test "a plug that's refused changes nothing, and she's told why" {
   }
 }
 
-test "a larger plug replaces W1" {
+test "a larger plug replaces one that lies under it" {
   tab = open_wax(half_packed_block())
   for point in [65, 105] { choose(tab, point) }
   expect tab.texts(css(".plugs li")) == ["W1: 20 mm across, hiding 40 mm of the outline"]
@@ -154,7 +154,7 @@ test "the block's plug is found, and then no more is needed" {
   expect saved_design(tab) == block() and tab.is_disabled("Undo")
 }
 
-test "it says so when no packing is found, and changes nothing" {
+test "she's told when no packing is found, and nothing changes" {
   tab = open_wax(block(lines: [55, 45]))
   tab.click(find)
   expect tab.has_text(css(".toast"), "No packing was found.") and tab.is_disabled("Undo")
