@@ -1,4 +1,4 @@
-import test_tabs { css, open_tab }
+import test_tabs { css, open_tab, role }
 import ./fixtures { choose_specimen }
 import ./tools { Tool }
 
@@ -65,5 +65,21 @@ test "wherever the drawing takes the pointer, it has something that answers the 
     before = tab.attribute(first, "transform")
     tab.press_in(first, "right")
     expect tab.attribute(first, "transform") != before
+  }
+}
+
+test "the keyboard's grip, brush and trowel each step round the outline, and change nothing" {
+  tab = open_tab("/")
+  for (step, tool) in [("Outline", "grip"), ("Fragile", "brush"), ("Wax", "trowel")] {
+    tab.click(role(:tab, step))
+    label = "Keyboard {tool}"
+    expect tab.attribute(label, "aria-valuemax") == "229"
+    expect tab.attribute(label, "aria-valuenow") == "0"
+    for (key, point) in [("left", "229"), ("shift+right", "4")] {
+      tab.press_in(label, key)
+      expect tab.attribute(label, "aria-valuenow") == point
+    }
+
+    expect tab.is_disabled("Undo")
   }
 }

@@ -1,7 +1,9 @@
 // The cradle, from choosing it to the order that it gives.
 import test_tabs { BrowserTab, css, open_tab, role }
 import ./design { Design }
-import ./fixtures { choose_specimen, drag, on_block, open_file, open_with, saved_design, verdict }
+import ./fixtures {
+  choose_specimen, drag, on_block, open_file, open_with, pulls_in, saved_design, verdict,
+}
 import ./samples { any_design, halved_brick, keyed, locked_brick, packed_block }
 import ./specimens { Specimen }
 import ./starts
@@ -28,15 +30,10 @@ fn resting(tab: BrowserTab) -> List<Text> { tab.texts(css(".cradle")) }
 
 fn letters(tab: BrowserTab) -> Text { tab.texts(css(".order .letter")).join("") }
 
-fn pulls(tab: BrowserTab) -> List<Text> {
-  tab.texts(css(".order li"))
-    .filter_map(step => step.cut(',').0.strip_prefix("Slide shell ").map(it => "{it}"))
-}
-
 test "the vertebra starts with None, and its last shell as the cradle changes no step" {
   tab = open_tab("/")
   expect chosen(tab) == "None" and choices(tab) == ["None", "A", "B", "C", "D"]
-  expect pulls(tab) == vertebra_order and resting(tab).is_empty()
+  expect pulls_in(tab) == vertebra_order and resting(tab).is_empty()
   steps = tab.texts(css(".order li"))
   tab.type("Cradle", "D")
   expect tab.texts(css(".cradle, .order li")) == ["Rest the fossil in shell D."] + steps
@@ -68,7 +65,7 @@ test "with cradle B, the vertebra's shells come off as A, C, D, B, and the rest 
   expect tab.texts(css(".flagged span"))[0] == "At a fragile spot, 0.9 mm deep"
   expect tab.count(css(".vents li")) == 4 and tab.is_visible("450 mL")
   tab.click("Undo")
-  expect chosen(tab) == "None" and pulls(tab) == vertebra_order and resting(tab).is_empty()
+  expect chosen(tab) == "None" and pulls_in(tab) == vertebra_order and resting(tab).is_empty()
   expect tab.is_disabled("Undo")
 }
 
@@ -97,7 +94,7 @@ test "the cradle isn't blamed for a shell that's hooked on the rubber" {
 
 fn expect_trilobite_in_a(tab: BrowserTab) {
   expect verdict(tab) == "This mold comes off" and chosen(tab) == "A"
-  expect pulls(tab) == ["B toward 180°", "C toward 278°", "A toward 82°"]
+  expect pulls_in(tab) == ["B toward 180°", "C toward 278°", "A toward 82°"]
 }
 
 test "the trilobite's cradle outlasts a reload and a download, and has to be one of its shells" {
@@ -119,7 +116,7 @@ test "the trilobite's cradle outlasts a reload and a download, and has to be one
 
 test "the ammonite keeps its cradle as a line moves, and another specimen has None" {
   tab = open_cradled(:ammonite, "B")
-  expect pulls(tab) == ["A toward 78°", "C toward 290°", "B toward 168°"]
+  expect pulls_in(tab) == ["A toward 78°", "C toward 290°", "B toward 168°"]
   lines = saved_design(tab).division.lines()
   tab.press_in("Dividing line between A and B", "right")
   expect saved_design(tab).division.lines()[1] == lines[1] + 1

@@ -30,6 +30,12 @@ pub fn open_file(tab: BrowserTab, body: [u8]) {
 
 pub fn verdict(tab: BrowserTab) -> Text { tab.texts(css(".verdict strong")).join("") }
 
+// Each shell and its bearing, such as "A toward 30°".
+pub fn pulls_in(tab: BrowserTab) -> List<Text> {
+  tab.texts(css(".order li"))
+    .filter_map(step => step.cut(',').0.strip_prefix("Slide shell ").map(it => "{it}"))
+}
+
 pub fn warnings_in(tab: BrowserTab) -> List<Text> { tab.texts(css(".before-building li")) }
 
 pub fn volumes_in(tab: BrowserTab) -> List<Text> { tab.texts(css(".quantities td:nth-child(2)")) }

@@ -2,7 +2,7 @@ import test_tabs { css, open_tab }
 import ./fixtures { open_with, saved_design, verdict }
 import ./samples {
   any_design, bad_left_lip, bad_right_lip, crowded_slot, design_of, halved_brick, halved_pocket,
-  sealed_slot, uneven_brick,
+  sealed_slot, slot_under, uneven_brick,
 }
 import ./shapes { outline_of, pocketed }
 import ./specimens { Specimen }
@@ -92,6 +92,16 @@ test "she's told when no layout spares a fragile spot" {
   tab.click("Find a layout that works")
   expect tab.has_text(css(".toast"), "but none that spares every fragile spot")
   expect verdict(tab) == "The shell comes off, but the rubber pulls on a fragile spot"
+}
+
+test "she's told when no layout frees all of the rubber, and her own lines stay" {
+  design = slot_under([(26, -16)])
+  tab = open_with(design)
+  tab.click("Find a layout that works")
+  expect tab.is_visible(
+    "Found a layout of 2 pieces that comes off, but none that frees all of this rubber."
+  )
+  expect saved_design(tab) == design and tab.is_disabled("Undo")
 }
 
 test "she's told when no layout is found, and nothing changes" {

@@ -1,4 +1,4 @@
-import test_tabs { BrowserTab, css }
+import test_tabs { BrowserTab, css, open_tab }
 import ./fixtures {
   choose_specimen, drag, on_block, on_brick, open_file, open_with, point_to, saved_design,
   start_drag,
@@ -9,6 +9,7 @@ import ./shapes { at, brick }
 with test_tabs
 
 const size_field = "Size of the section, in mm"
+const length_field = "Length of the fossil, in mm"
 
 fn open_outline() -> BrowserTab {
   tab = open_with(halved_brick(fragile: [70]))
@@ -38,7 +39,7 @@ test "a press that's far from the outline takes hold of nothing" {
 test "twice the size and half the length takes twice the resin" {
   tab = open_outline()
   enter(tab, size_field, "80")
-  enter(tab, "Length of the fossil, in mm", "50")
+  enter(tab, length_field, "50")
   expect saved_design(tab).fossil.bounds().extent() == at(80, 40)
   expect tab.texts(css(".quantities td"))[7] == "180 mL"
 }
@@ -48,6 +49,23 @@ test "a size that's out of range is turned down, with the reason" {
   enter(tab, size_field, "9000")
   expect tab.is_visible("Give a size from 20 to 500 mm.")
   expect tab.value(size_field) == "40" and tab.is_disabled("Undo")
+}
+
+test "a length is taken from 5 to 2000 mm, and the field puts any other back as she leaves it" {
+  tab = open_tab("/")
+  tab.click("Outline")
+  for length in ["4", "2001"] {
+    enter(tab, length_field, length)
+    expect tab.has_text(css(".quantities p"), "For a fossil 70 mm long") and tab.is_disabled("Undo")
+  }
+
+  tab.focus("Name")
+  expect tab.value(length_field) == "70"
+  for (length, water) in [("5", "350 mL"), ("2000", "9.2 L")] {
+    enter(tab, length_field, length)
+    expect tab.texts(css(".quantities p"))
+      == ["For a fossil {length} mm long, with 10% spare. Mix the plaster into {water} of water."]
+  }
 }
 
 test "a name that's half entered is kept when a drag begins, and so is the drag" {
@@ -62,6 +80,17 @@ test "a name that has just been typed is in the file that the shortcut downloads
   tab.type("Name", "Rib")
   tab.press("ctrl+s")
   expect tab.downloads().map(file => file.name) == ["Rib mold.json"]
+}
+
+test "a file's name leaves out the spaces round the fossil's, and has one even if that's blank" {
+  tab = open_tab("/")
+  tab.click("Outline")
+  for name in ["   ", " Rib "] {
+    enter(tab, "Name", name)
+    tab.click("Download the design")
+  }
+
+  expect tab.downloads().map(file => file.name) == ["Fossil mold.json", "Rib mold.json"]
 }
 
 // This goes by the fields that the panel has, so that one that's added later is tried too.

@@ -1,4 +1,4 @@
-import test_tabs { css, wait }
+import test_tabs { css, open_tab, wait }
 import ./camera { Camera }
 import ./fixtures { open_with, points_of }
 import ./plan { Plan }
@@ -16,6 +16,21 @@ test "tipping a brick traps air in a corner, and the best tilt is level again" {
   expect tab.texts(css(".vents small")) == ["In piece B, for air 7.5 mm deep"]
   tab.click("Tilt for the fewest vents")
   expect tab.value("Tilt") == "0" and tab.count(css(".bubble")) == 0
+}
+
+test "tilting the vertebra leads a vent up into the cavity, and the paper says which way it tilts" {
+  tab = open_tab("/")
+  for (tilt, vent, piece, side) in [(15, 3, "A", "right"), (-15, 2, "D", "left")] {
+    tab.click("Pour")
+    tab.type("Tilt", "{tilt}")
+    expect tab.texts(css(".vents li:nth-child({vent}) small"))
+      == ["In piece {piece}, for air 11.2 mm deep, leading up into the cavity"]
+    tab.set_printing(true)
+    expect tab.is_visible(
+      "6 mm of Shore 30A rubber in a shell of 10 mm, poured with the opening tilted 15° to the {side}."
+    )
+    tab.set_printing(false)
+  }
 }
 
 test "a mold that opens to the right is turned upright, and turned back to be pulled apart" {

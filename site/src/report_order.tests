@@ -1,10 +1,11 @@
 // The report's removal order, and the stuck shells that it lists when there's none.
+import json
 import test_tabs { BrowserTab, css, open_tab }
 import ./design { Design }
 import ./exact
-import ./fixtures { choose_specimen, open_with, transform_of, verdict }
+import ./fixtures { choose_specimen, open_file, open_with, transform_of, verdict }
 import ./plan { Plan }
-import ./samples { halved_brick, keyed, locked_brick, slab, wedged_notch }
+import ./samples { halved_brick, keyed, locked_brick, slab, wedge, wedged_notch }
 import ./shapes { at }
 import ./sliding { Direction }
 import ./specimens { Specimen }
@@ -23,6 +24,16 @@ test "a brick's order is listed, and its arrows point the same ways" {
   expect tab.attribute(css(".order li:nth-child(2) path"), "transform") == "rotate(180)"
   expect tab.attribute(css(".piece-label.tint-0 .pull"), "transform") == "rotate(0)"
   expect tab.attribute(css(".piece-label.tint-1 .pull"), "transform") == "rotate(180)"
+}
+
+test "a mold of one piece comes off in two steps" {
+  tab = open_tab("/")
+  open_file(tab, json.encode(wedge()).bytes)
+  expect verdict(tab) == "This mold comes off"
+  expect tab.texts(css(".order li")) == [
+    "Slide shell A toward 180°, clear from 147° to 213°",
+    "Peel the rubber the way its shell went",
+  ]
 }
 
 // Shell D once read "toward 11:30", which is 345°, and it catches if it's pulled that way.

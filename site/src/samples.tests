@@ -60,6 +60,12 @@ pub fn one_piece_brick(fragile: [Int] = []) -> Design { design_of(brick(), [25, 
 // Shell A is a strip on top that lifts off, and shell B has all the rest and is locked.
 pub fn locked_brick() -> Design { design_of(brick(), [25, 35, 15]) }
 
+// A triangle in one piece, which comes off downward. The lips are just below its top corners, since
+// a shell that reached those would hook round them.
+pub fn wedge() -> Design {
+  design_of(outline_of([(0, 0), (40, 0), (20, 30)]), [41, 111])
+}
+
 // Rubber A fills the pocket, and flexes out of its undercut of 4 mm.
 pub fn halved_pocket(fragile: [Int] = []) -> Design {
   design_of(pocketed(), [25, 128, 15], fragile)

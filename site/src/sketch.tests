@@ -1,6 +1,6 @@
 import codec
 import json
-import test_tabs { BoundingBox, BrowserTab, css, open_blank_tab, role }
+import test_tabs { BoundingBox, BrowserTab, becomes_true, css, open_blank_tab, role }
 import ./fixtures {
   choose_specimen, click_corners, drag, open_file, open_with, point_to, points_of,
   save_from_elsewhere, saved_design, start_drag, verdict,
@@ -54,6 +54,24 @@ fn expect_refused_as_crossing(tab: BrowserTab, clicks: Int) {
   tab.click("Close the outline")
   expect tab.has_text(role(:alert), "The outline crosses itself in the red circle")
   expect clicks_left(tab) == clicks and saved_design(tab).fossil == brick()
+}
+
+test "a line that goes round nothing, or round too little, is refused with the reason and kept" {
+  for (corners, reason) in [
+    ([(0.0, 0.0), (20.0, 0.0), (40.0, 0.0)], "That line doesn’t go around anything yet."),
+    (
+      [(0.0, 0.0), (10.0, 0.0), (10.0, 10.0)],
+      "That’s too small. Draw it larger, and give its real size afterward.",
+    ),
+  ] {
+    tab = blank_sheet()
+    click_corners(tab, corners)
+    tab.click("Close the outline")
+    expect tab.texts(role(:alert)) == [reason] and clicks_left(tab) == 3
+    for _ in 0..3 { tab.click(take_back) }
+    expect tab.is_disabled(take_back)
+    tab.close()
+  }
 }
 
 test "a spine that's crossed on the way back to its tip is kept for mending" {
@@ -233,6 +251,15 @@ test "a photo lies under the sketch until the outline is closed" {
   expect tab.count(css(".photo")) == 1
   tab.click("Close the outline")
   expect tab.count(css(".photo")) == 0
+}
+
+test "a photo that isn't a picture is turned down, and costs her no stroke" {
+  tab = blank_sheet()
+  click_corners(tab, [(0, 0), (10, 0), (10, 10)])
+  tab.add_file("bone.png", "image/png", "hello".bytes)
+  tab.type(css(".controls input[type=file]"), "bone.png")
+  expect becomes_true(5s, () => tab.is_visible("That file couldn’t be shown as a picture."))
+  expect tab.count(css(".photo")) == 0 and clicks_left(tab) == 3
 }
 
 test "a stroke that strays far off the sheet still makes an outline" {

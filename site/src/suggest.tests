@@ -1,8 +1,8 @@
 import ./samples {
   any_cradled, any_design, any_packed, block, design_of, halved_brick, one_piece_brick,
-  packed_block,
+  packed_block, wedge,
 }
-import ./shapes { Radius, brick, outline_of, pocketed, slotted, star }
+import ./shapes { Radius, brick, pocketed, slotted, star }
 import ./starts
 
 test "a brick is split in the middle of the side that's across from the opening" {
@@ -10,10 +10,8 @@ test "a brick is split in the middle of the side that's across from the opening"
   expect working_layout(design_of(brick(), [25, 30, 35, 40, 15])) == halved_brick().division
 }
 
-// The lips are just below the corners, since a shell that reached those would hook round them.
 test "a fossil that tapers from its opening needs only one piece" {
-  wedge = outline_of([(0, 0), (40, 0), (20, 30)])
-  expect working_layout(design_of(wedge, [41, 111]))?.piece_count() == 1
+  expect working_layout(wedge())?.piece_count() == 1
 }
 
 test "the lines are for as many pieces as were asked for" (radii: [Radius; 5], count: PieceCount) {

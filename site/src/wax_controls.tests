@@ -1,7 +1,7 @@
 import test_tabs { BrowserTab, css, open_tab, role }
 import ./fixtures {
-  drag, drag_handle, on_block, open_with, point_to, press, save_from_elsewhere, saved_design,
-  verdict,
+  drag, drag_handle, on_block, open_with, point_to, press, pulls_in, save_from_elsewhere,
+  saved_design, verdict, volumes_in, warnings_in,
 }
 import ./samples { block, half_packed_block, one_piece_brick, packed_block }
 
@@ -169,6 +169,19 @@ test "the first screen's advice to pack with wax can be followed, and undone" {
   tab.click("Undo")
   expect tab.texts(css(".flagged .tag")) == ["A1"]
   expect tab.texts(css(".flagged span")) == ["At a fragile spot, 0.9 mm deep"]
+}
+
+test "the vertebra's plan, once it's packed, is the one that README.md walks through" {
+  tab = open_tab("/")
+  expect verdict(tab) == "The shell comes off, but the rubber pulls on a fragile spot"
+  tab.click(role(:tab, "Wax"))
+  tab.click(find)
+  expect verdict(tab) == "This mold comes off"
+  expect tab.texts(css(".plugs li")) == ["W1: 13 mm across, hiding 14 mm of the outline"]
+  expect warnings_in(tab) == ["W1 lies on a fragile spot. Seal the spot before packing it."]
+  expect pulls_in(tab) == ["A toward 32°", "B toward 116°", "C toward 242°", "D toward 338°"]
+  expect tab.count(css(".vents li")) == 4
+  expect volumes_in(tab) == ["450 mL", "950 mL", "660 mL", "1 mL"]
 }
 
 test "a line at a plug's end skips over it, and a number or a layout keeps the wax" {
