@@ -12,7 +12,7 @@ pub type Handle = line(Int) | opening
 fn points_by_nearness(design: Design, layers: Layers, at: Vec) -> List<Int> {
   (path, master) = (design.fossil.path(), Master(design))
   distances = List.filled_by(path.size, point => {
-    outside = layers.seam_at(master.outline, master.over(point)).on_shell.mm()
+    outside = layers.seam_at(master, master.over(point)).on_shell.mm()
     at.distance_to_segment(path[point], outside) + 0.01 * at.distance(path[point])
   })
 

@@ -1,7 +1,7 @@
-// How far rubber has to give, square to its pull, to get past the fossil.
+// How far rubber has to give, square to its pull, to get past the master.
 //
 // A *lane* is a line along the pull. Rubber moves in its own lane for nothing, and has to give as
-// far as the farthest lane that it must reach. Those lanes are at the fossil's tips, where a gate
+// far as the farthest lane that it must reach. Those lanes are at the master's tips, where a gate
 // from the tip to the next wall closes off a part of the outline.
 import ./exact { Edge }
 import ./sliding { Direction, passes }
@@ -14,11 +14,11 @@ const inset = 1e-7
 // Rubber on the outline between these places can't get out without coming to the lane.
 data Gate { from: F64, to: F64, lane: F64 }
 
-// The fossil as one piece's rubber meets it. In the `ring`, x is the lane and y runs ahead. It
+// The master as one piece's rubber meets it. In the `ring`, x is the lane and y runs ahead. It
 // starts and ends at the point `start`, which is leftmost, so no gate closes off a part that passes
 // its ends. A *place* counts stretches from there.
 pub type Course {
-  fossil: List<Edge>,
+  surface: List<Edge>,
   covered: List<Int>,
   pull: Direction,
   ring: List<Vec>,
@@ -44,7 +44,7 @@ fn Course.gives_on(self, stretch: Int) -> List<F64> {
 
 fn Course.gives_behind(self, wall: Int, rubber: [Edge]) -> List<F64> {
   (from, to) = @ends_of(wall)
-  sliding.catches(rubber, [@fossil[wall]], @pull).flat_map(edge => {
+  sliding.catches(rubber, [@surface[wall]], @pull).flat_map(edge => {
     (left, right) = (seen(edge.from.mm(), @pull).x, seen(edge.to.mm(), @pull).x)
     near_ends(max(left, to.x), min(right, from.x)).map(lane => @give_from(edge, lane))
   })
@@ -58,19 +58,20 @@ fn seen(point: Vec, pull: Direction) -> Vec {
   Vec { x: pull.unit().cross(point), y: pull.unit().dot(point) }
 }
 
-pub fn Course.new(fossil: [Edge], covered: [Int], pull: Direction) -> Course {
-  points = fossil.map(stretch => seen(stretch.from.mm(), pull))
+// `surface` has the master's stretches, and `covered` says which of them are the piece's own.
+pub fn Course.new(surface: [Edge], covered: [Int], pull: Direction) -> Course {
+  points = surface.map(stretch => seen(stretch.from.mm(), pull))
   indexes = List.filled_by(points.size, index => index)
-  start = indexes.min_by(index => points[index].x) else panic("a fossil has points")
+  start = indexes.min_by(index => points[index].x) else panic("a master has points")
   ring = points[start..] + points[..start + 1]
 
-  // Behind the fossil, rubber goes round the side that it's on. The sides part at the rearmost
+  // Behind the master, rubber goes round the side that it's on. The sides part at the rearmost
   // point, or at the rearmost that the piece leaves bare if it wraps round that.
-  rightmost = indexes.max_by(index => ring[index].x) else panic("a fossil has points")
+  rightmost = indexes.max_by(index => ring[index].x) else panic("a master has points")
   parting = List.filled_by(ring.size - rightmost, step => rightmost + step).min_by(index => {
     is_wrapped = [index - 1, index].all(it => covered.has((start + it).floor_mod(points.size)))
     (is_wrapped, ring[index].y.ordered_bits())
-  }) else panic("a fossil has a back")
+  }) else panic("a master has a back")
 
   var gates: List<Gate> = [
     Gate { from: F64(rightmost), to: F64(parting), lane: ring[rightmost].x },
@@ -83,10 +84,10 @@ pub fn Course.new(fossil: [Edge], covered: [Int], pull: Direction) -> Course {
     if last > lane and next >= lane { gates += gates_in(ring, lane, -1.0) }
   }
 
-  Course { fossil, covered, pull, ring, start, gates }
+  Course { surface, covered, pull, ring, start, gates }
 }
 
-// A gate for each gap between two parts of the fossil in this lane. The lane is taken to be just
+// A gate for each gap between two parts of the master in this lane. The lane is taken to be just
 // inside any tip that points along `way`, which is 1 for right and -1 for left.
 fn gates_in(ring: [Vec], lane: F64, way: F64) -> List<Gate> {
   var fronts = List<(F64, F64)>(), backs = List<(F64, F64)>()
@@ -127,7 +128,7 @@ fn Course.give_at(self, stretch: Int, share: F64) -> F64 {
 // Rubber can go up its lane to the first wall, so it gives as much as rubber that lies there.
 fn Course.give_from(self, edge: Edge, lane: F64) -> F64 {
   var nearest = F64.infinity(), first: (Int, F64)? = none
-  for wall, stretch in @fossil {
+  for wall, stretch in @surface {
     (from, to) = @ends_of(wall)
     if not (to.x < lane <= from.x) or passes(edge, stretch, @pull) { continue }
     share = (lane - from.x) / (to.x - from.x)

@@ -11,7 +11,7 @@ import ./words
 pub view LineHandles() {
   for line, seam in bench.plan.mold.seams key line {
     is_lip = line == 0 or line == bench.plan.mold.pieces.size
-    path = [seam.on_fossil, seam.on_rubber, seam.on_shell].map(at => hand.camera.project(at.mm()))
+    path = [seam.on_master, seam.on_rubber, seam.on_shell].map(at => hand.camera.project(at.mm()))
     knob = path[2] + way_out(seam) * if is_lip { 8.0 } else { 30.0 }
     <g class="line-handle" class.lip={is_lip}>
       <path class="seam" d={svg.line(path + [knob])}/>
@@ -36,7 +36,7 @@ pub view LineHandles() {
 
 pub view OpeningHandle() {
   live middle = bench.design.division.opening_middle()
-  live seam = bench.plan.layers.seam_at(bench.master.outline, bench.master.over(@middle))
+  live seam = bench.plan.layers.seam_at(bench.master, bench.master.over(@middle))
   live heading = way_out(@seam)
 
   <Knob

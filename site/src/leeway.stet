@@ -3,7 +3,6 @@ import ./design { Design }
 import ./exact { Edge }
 import ./master { Master }
 import ./mold { Mold }
-import ./outline { Outline }
 import ./plan { Plan }
 import ./removal { Step, is_taken }
 import ./sliding { Bearing, Direction, is_clear, slides_clear, within_reach }
@@ -19,10 +18,10 @@ pub spec fn Leeway.has(self, bearing: Bearing) -> Bool {
 
 pub fn Leeway.is_tight(self) -> Bool { (@to - @from).floor_mod(360) < tight_under_degrees }
 
-// The shell clears the fossil, all of the rubber, and each shell that no earlier step took off.
-spec fn clears_all(mold: Mold, fossil: Outline, step: Step, earlier: [Step]) -> Bool {
+// The shell clears the master, all of the rubber, and each shell that no earlier step took off.
+spec fn clears_all(mold: Mold, master: Master, step: Step, earlier: [Step]) -> Bool {
   shell = exact.edges(mold.pieces[step.piece].shell)
-  is_clear(shell, mold.core(fossil), step.pull()) and every other in 0..mold.pieces.size {
+  is_clear(shell, mold.core(master), step.pull()) and every other in 0..mold.pieces.size {
     other == step.piece
       or is_taken(other, earlier)
       or is_clear(shell, exact.edges(mold.pieces[other].shell), step.pull())
@@ -30,17 +29,17 @@ spec fn clears_all(mold: Mold, fossil: Outline, step: Step, earlier: [Step]) -> 
 }
 
 // The longest run of clear bearings around the step's own.
-pub fn Leeway.of_step(mold: Mold, fossil: Outline, step: Step, earlier: [Step]) -> Leeway {
+pub fn Leeway.of_step(mold: Mold, master: Master, step: Step, earlier: [Step]) -> Leeway {
   require 0 <= step.piece < mold.pieces.size
   claim result.has(step.bearing)
   claim every bearing: Bearing {
     if result.has(bearing) and bearing != step.bearing {
-      clears_all(mold, fossil, Step { piece: step.piece, bearing }, earlier)
+      clears_all(mold, master, Step { piece: step.piece, bearing }, earlier)
     }
   }
 
   shell = exact.edges(mold.pieces[step.piece].shell)
-  walls = still_on(mold, fossil, step.piece, earlier)
+  walls = still_on(mold, master, step.piece, earlier)
   widened(step.bearing, shell, walls)
 }
 
@@ -52,14 +51,14 @@ pub proof fn every_degree_is_clear(design: Design, index: Int, bearing: Bearing)
 
   spec step = plan.freed[index]
   spec earlier = plan.freed[..index]
-  claim if Leeway.of_step(plan.mold, Master(design).outline, step, earlier) returns leeway
+  claim if Leeway.of_step(plan.mold, Master(design), step, earlier) returns leeway
       and leeway.has(bearing) {
-    clears_all(plan.mold, Master(design).outline, Step { piece: step.piece, bearing }, earlier)
+    clears_all(plan.mold, Master(design), Step { piece: step.piece, bearing }, earlier)
   }
 }
 
-fn still_on(mold: Mold, fossil: Outline, piece: Int, earlier: [Step]) -> List<Edge> {
-  claim every edge in mold.core(fossil) { result.has(edge) }
+fn still_on(mold: Mold, master: Master, piece: Int, earlier: [Step]) -> List<Edge> {
+  claim every edge in mold.core(master) { result.has(edge) }
   claim every other in 0..mold.pieces.size {
     other == piece
       or is_taken(other, earlier)
@@ -70,7 +69,7 @@ fn still_on(mold: Mold, fossil: Outline, piece: Int, earlier: [Step]) -> List<Ed
     .filled_by(mold.pieces.size, other => other)
     .filter(other => other != piece and not earlier.any(step => step.piece == other))
 
-  mold.core(fossil) + others.flat_map(other => exact.edges(mold.pieces[other].shell))
+  mold.core(master) + others.flat_map(other => exact.edges(mold.pieces[other].shell))
 }
 
 fn widened(start: Bearing, shell: [Edge], walls: [Edge]) -> Leeway {

@@ -2,9 +2,9 @@ import ./samples { any_design, slab }
 import ./starts
 
 fn leeways(design: Design) -> List<Leeway> {
-  plan = Plan.for_design(design)
+  (master, plan) = (Master(design), Plan.for_design(design))
   List.filled_by(plan.freed.size, index => {
-    Leeway.of_step(plan.mold, design.fossil, plan.freed[index], plan.freed[..index])
+    Leeway.of_step(plan.mold, master, plan.freed[index], plan.freed[..index])
   })
 }
 
@@ -31,7 +31,7 @@ test "a range is clear throughout, and can't be a degree longer" (seed: u32) {
   for index, leeway in leeways(design) {
     shell = plan.mold.pieces[plan.freed[index].piece].shell
     on.retain(other => other != shell)
-    walls = plan.mold.core(design.fossil) + on.flat_map(other => exact.edges(other))
+    walls = plan.mold.core(Master(design)) + on.flat_map(other => exact.edges(other))
     width = (leeway.to - leeway.from).floor_mod(360)
     for turn in -1..=width + 1 {
       pull = Direction.toward((leeway.from + turn).floor_mod(360))

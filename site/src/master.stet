@@ -1,7 +1,11 @@
 // The master is what the mold is made around: the fossil and its wax together.
+//
+// With wax, its points and stretches aren't numbered as the fossil's are. So `fossil` only ever
+// means the true outline, and whatever works out a part of the plan takes a Master or its
+// `surface`.
 import ./design { Design }
 import ./division { Division }
-import ./exact { Point }
+import ./exact { Edge, Point }
 import ./outline { Outline }
 import ./settings { Settings }
 import ./wax { Plug }
@@ -65,6 +69,9 @@ pub fn Master.new(design: Design) -> Master {
   with_faces(design, design.wax.map(plug => [design.fossil.points[plug.from]]))
     else panic("plugs that fit make one solid shape with the fossil")
 }
+
+// The master's stretches, in order.
+pub fn Master.surface(self) -> List<Edge> { exact.edges(@outline.points) }
 
 // The master's stretch that is this one of the fossil's, or that lies over it.
 pub fn Master.over(self, stretch: Int) -> Int {

@@ -1,3 +1,4 @@
+import ./master { Master }
 import ./mold { Layers }
 import ./samples { halved_brick }
 import ./shapes { brick }
@@ -5,7 +6,8 @@ import ./shapes { brick }
 // The brick's section is 800 mm². With a 10 mm opening, 5 mm of rubber adds
 // 110 × 5 + 25π = 628.5, and 10 mm of shell adds 110 × 10 + 200π = 1728.3.
 test "a brick takes what it does by hand" {
-  cut = Mold.cut(brick(), Layers.around(brick(), 5, 10), halved_brick().division)
+  master = Master(halved_brick())
+  cut = Mold.cut(master, Layers.around(master))
   settings = Settings { rubber_mm: 5, shell_mm: 10, length_mm: 100 }
   [rubber, shell, cast] = estimate(brick(), cut, settings) else panic("there should be three")
   expect cast.ml.is_near(80.0 * 1.1, 0.01)

@@ -1,9 +1,9 @@
-// The shapes of a mold's pieces. Each has a rubber part that lies on the fossil, and a rigid shell
+// The shapes of a mold's pieces. Each has a rubber part that lies on the master, and a rigid shell
 // that lies on the rubber.
 import ./coat { Coat }
-import ./division { Division, Part }
+import ./division { Part }
 import ./exact { Edge, Point }
-import ./outline { Outline }
+import ./master { Master }
 import ./vec { Vec }
 import ./winding { Spot, across, along, around }
 
@@ -12,30 +12,30 @@ part proofs/mold
 // The two layers, whole, before they're cut into pieces.
 pub data Layers { rubber: Coat, shell: Coat }
 
-pub fn Layers.around(fossil: Outline, rubber_mm: Int, shell_mm: Int) -> Layers {
-  rubber = Coat.around(fossil.path(), F64(rubber_mm))
-  Layers { rubber, shell: Coat.around(rubber.ring, F64(shell_mm)) }
+pub fn Layers.around(master: Master) -> Layers {
+  rubber = Coat.around(master.outline.path(), F64(master.settings.rubber_mm))
+  Layers { rubber, shell: Coat.around(rubber.ring, F64(master.settings.shell_mm)) }
 }
 
-// The way out from one of the outline's points, through the rubber and then the shell.
-pub data Seam { on_fossil: Point, on_rubber: Point, on_shell: Point }
+// The way out from one of the master's points, through the rubber and then the shell.
+pub data Seam { on_master: Point, on_rubber: Point, on_shell: Point }
 
-pub fn Layers.seam_at(self, fossil: Outline, point: Int) -> Seam {
+pub fn Layers.seam_at(self, master: Master, point: Int) -> Seam {
   on_rubber = @rubber.over[point]
   Seam {
-    on_fossil: fossil.points[point],
+    on_master: master.outline.points[point],
     on_rubber: Point.nearest(@rubber.ring[on_rubber]),
     on_shell: Point.nearest(@shell.ring[@shell.over[on_rubber]]),
   }
 }
 
 // A seam from deep in a crooked hollow heads straight for the hollow's mouth, even if part of the
-// fossil is in the way.
-pub fn Seam.cuts_through(self, fossil: [Edge]) -> Bool {
-  in_rubber = Edge { from: @on_fossil, to: @on_rubber }
+// master is in the way.
+pub fn Seam.cuts_through(self, surface: [Edge]) -> Bool {
+  in_rubber = Edge { from: @on_master, to: @on_rubber }
   in_shell = Edge { from: @on_rubber, to: @on_shell }
-  fossil.any(stretch => {
-    is_at_start = stretch.from == @on_fossil or stretch.to == @on_fossil
+  surface.any(stretch => {
+    is_at_start = stretch.from == @on_master or stretch.to == @on_master
     stretch.touches(in_shell) or (stretch.touches(in_rubber) and not is_at_start)
   })
 }
@@ -56,18 +56,18 @@ pub fn Piece.grip(self, pull: Vec, vents: [Vec]) -> Vec {
   best else back[0]
 }
 
-// There's a seam for each of the division's lines. The `silhouette` runs round the fossil and all
+// There's a seam for each of the division's lines. The `silhouette` runs round the master and all
 // of the pieces together.
 pub data Mold { pieces: List<Piece>, seams: List<Seam>, silhouette: List<Point> }
 
 // A reason that the mold can't be made as it's drawn.
-pub type Flaw = sealed | through_fossil(line: Int) | crowded(piece: Int) | overlapping
+pub type Flaw = sealed | through_master(line: Int) | crowded(piece: Int) | overlapping
 
-// The fossil, the rubber and the shells cover each spot just as often as the silhouette does. A
+// The master, the rubber and the shells cover each spot just as often as the silhouette does. A
 // sound shape covers a spot once or not at all, so if they're all sound, no spot is in two of them.
-pub spec fn Mold.adds_up(self, fossil: Outline) -> Bool {
+pub spec fn Mold.adds_up(self, master: Master) -> Bool {
   every spot: Spot {
-    around(fossil.points, spot) + @pieces.sum(piece => piece.covering(spot))
+    around(master.outline.points, spot) + @pieces.sum(piece => piece.covering(spot))
       == around(@silhouette, spot)
   }
 }
@@ -75,49 +75,48 @@ pub spec fn Mold.adds_up(self, fossil: Outline) -> Bool {
 spec fn Piece.covering(self, spot: Spot) -> Int { around(@rubber, spot) + around(@shell, spot) }
 
 // The rubber runs back along these stretches, and the rest of it is its lining.
-pub spec fn Piece.lies_on(self, fossil: Outline, stretches: [Int]) -> Bool {
+pub spec fn Piece.lies_on(self, master: Master, stretches: [Int]) -> Bool {
   @rubber.size > stretches.size
     and @rubber[stretches.size + 1..] == @lining
     and every index, stretch in stretches {
-      edge = fossil.stretch(stretch)
+      edge = master.outline.stretch(stretch)
       @rubber[stretches.size - index] == edge.from
         and @rubber[stretches.size - index - 1] == edge.to
     }
 }
 
-pub fn Mold.cut(fossil: Outline, layers: Layers, division: Division) -> Mold {
-  require division.stretch_count == fossil.points.size
-  claim result.pieces.size == division.piece_count()
+pub fn Mold.cut(master: Master, layers: Layers) -> Mold {
+  claim result.pieces.size == master.division.piece_count()
   claim every index, piece in result.pieces {
-    piece.lies_on(fossil, division.stretches_of(:piece(index)))
+    piece.lies_on(master, master.division.stretches_of(:piece(index)))
   }
 
-  claim result.adds_up(fossil)
+  claim result.adds_up(master)
 
   (rubber, shell) = (rounded(layers.rubber), rounded(layers.shell))
-  on_fossil = division.lines()
-  on_rubber = on_fossil.map(point => layers.rubber.over[point])
+  on_master = master.division.lines()
+  on_rubber = on_master.map(point => layers.rubber.over[point])
   on_shell = on_rubber.map(point => layers.shell.over[point])
-  pieces = List.filled_by(division.piece_count(), piece => {
-    inside = face_of(fossil, division, :piece(piece))
+  pieces = List.filled_by(master.division.piece_count(), piece => {
+    inside = face_of(master, :piece(piece))
     lining = arc(rubber, on_rubber[piece], on_rubber[piece + 1])
     back = arc(shell, on_shell[piece], on_shell[piece + 1])
     Piece { rubber: inside.reversed() + lining, shell: lining.reversed() + back, lining, back }
   })
 
-  seams = on_fossil.map(point => layers.seam_at(fossil, point))
-  opening = face_of(fossil, division, :opening)
+  seams = on_master.map(point => layers.seam_at(master, point))
+  opening = face_of(master, :opening)
   mold = Mold { pieces, seams, silhouette: silhouette_of(opening, pieces, seams) }
-  prove every piece in 0..mold.pieces.size { is_cut_between_seams(mold, fossil, division, piece) }
-  proof cut_adds_up(mold, fossil, division)
+  prove every piece in 0..mold.pieces.size { is_cut_between_seams(mold, master, piece) }
+  proof cut_adds_up(mold, master)
   mold
 }
 
-fn face_of(fossil: Outline, division: Division, part: Part) -> List<Point> {
-  require division.stretch_count == fossil.points.size and division.has_part(part)
-  claim result == face(fossil, division, part)
+fn face_of(master: Master, part: Part) -> List<Point> {
+  require master.division.has_part(part)
+  claim result == face(master, part)
 
-  fossil.points_along(division.stretches_of(part))
+  master.outline.points_along(master.division.stretches_of(part))
 }
 
 // Along the opening, out by its first lip, round the backs of the shells, and in by its last lip.
@@ -152,22 +151,20 @@ pub fn Piece.is_solid(self) -> Bool { exact.is_solid(@shell) and exact.is_solid(
 
 fn Mold.is_sealed(self) -> Bool { @seams.first()?.on_shell == @seams.last()?.on_shell }
 
-// The opening is sealed or a lip cuts through the fossil, which no dividing lines can mend.
-pub fn Mold.has_bad_opening(self, fossil: Outline) -> Bool {
-  stretches = exact.edges(fossil.points)
-  @is_sealed()
-    or @seams[0].cuts_through(stretches)
-    or @seams[@seams.size - 1].cuts_through(stretches)
+// The opening is sealed or a lip cuts through the master, which no dividing lines can mend.
+pub fn Mold.has_bad_opening(self, master: Master) -> Bool {
+  surface = master.surface()
+  @is_sealed() or @seams[0].cuts_through(surface) or @seams[@seams.size - 1].cuts_through(surface)
 }
 
 // Every flaw comes of putting lines down in a hollow that the layers have bridged.
-pub fn Mold.flaw(self, fossil: Outline) -> Flaw? {
+pub fn Mold.flaw(self, master: Master) -> Flaw? {
   claim if result is none { @is_sound() }
 
   if @is_sealed() { return :sealed }
-  stretches = exact.edges(fossil.points)
-  if @seams.find_where(seam => seam.cuts_through(stretches)) is some(line) {
-    return :through_fossil(line)
+  surface = master.surface()
+  if @seams.find_where(seam => seam.cuts_through(surface)) is some(line) {
+    return :through_master(line)
   }
 
   if @pieces.find_where(piece => not exact.is_solid(piece.shell)) is some(piece) {
@@ -180,12 +177,12 @@ pub fn Mold.flaw(self, fossil: Outline) -> Flaw? {
   if are_apart { none } else { :overlapping }
 }
 
-// All that stays put while the shell comes off: the fossil and every piece of rubber.
-pub fn Mold.core(self, fossil: Outline) -> List<Edge> {
-  claim every edge in exact.edges(fossil.points) { result.has(edge) }
+// All that stays put while the shell comes off: the master and every piece of rubber.
+pub fn Mold.core(self, master: Master) -> List<Edge> {
+  claim every edge in master.surface() { result.has(edge) }
   claim every piece in @pieces {
     every edge in exact.edges(piece.rubber) { result.has(edge) }
   }
 
-  @pieces.flat_map(piece => exact.edges(piece.rubber)) + exact.edges(fossil.points)
+  @pieces.flat_map(piece => exact.edges(piece.rubber)) + master.surface()
 }

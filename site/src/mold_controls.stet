@@ -80,8 +80,7 @@ pub view MoldControls() {
 }
 
 fn divide_into(count: PieceCount) {
-  can_mend =
-    bench.plan.flaw is not none and not bench.plan.mold.has_bad_opening(bench.master.outline)
+  can_mend = bench.plan.flaw is not none and not bench.plan.mold.has_bad_opening(bench.master)
   if count == bench.design.division.piece_count() and not can_mend { return }
   division = suggest.lines_for(bench.design, count) else {
     toasts.show("There’s no room for {count.with_noun("piece", "pieces")}.", kind: :warning)

@@ -50,7 +50,7 @@ pub spec fn has_fragile_flag(release: Release, stretch: Int) -> Bool {
 
 pub spec fn flags_all_danger(master: Master, piece: Int, release: Release) -> Bool {
   every stretch in master.division.stretches_of(:piece(piece)) {
-    if endangers(exact.edges(master.outline.points), master.fragile, stretch, release.pull) {
+    if endangers(master.surface(), master.fragile, stretch, release.pull) {
       has_fragile_flag(release, stretch)
     }
   }
@@ -59,12 +59,8 @@ pub spec fn flags_all_danger(master: Master, piece: Int, release: Release) -> Bo
 // The harm, which goes by the whole of a piece's rubber and not by its stretches: it's never
 // dragged into a fragile stretch without a flag.
 pub spec fn never_drags_unflagged(master: Master, piece: Piece, release: Release) -> Bool {
-  spares(
-    exact.edges(piece.rubber),
-    exact.edges(master.outline.points),
-    master.fragile,
-    release.pull,
-  ) or any finding in release.flagged { finding.severity == :fragile }
+  spares(exact.edges(piece.rubber), master.surface(), master.fragile, release.pull)
+    or any finding in release.flagged { finding.severity == :fragile }
 }
 
 pub spec fn has_finding(release: Release, stretch: Int) -> Bool {
@@ -75,9 +71,9 @@ pub spec fn has_finding(release: Release, stretch: Int) -> Bool {
 // Each stretch that the rubber runs into is part of an undercut, whoever's stretch it is, and so is
 // measured. If the stretch is fragile, then that very undercut is flagged.
 pub spec fn shows_every_catch(master: Master, piece: Piece, release: Release) -> Bool {
-  fossil = exact.edges(master.outline.points)
-  every wall in 0..fossil.size {
-    is_clear(exact.edges(piece.rubber), [fossil[wall]], release.pull)
+  surface = master.surface()
+  every wall in 0..surface.size {
+    is_clear(exact.edges(piece.rubber), [surface[wall]], release.pull)
       or (has_finding(release, wall)
         and if master.fragile[wall] { has_fragile_flag(release, wall) })
   }
@@ -91,11 +87,11 @@ pub spec fn is_sorted_out(release: Release, give: F64) -> Bool {
 // Every shell slides clear, and no rubber has a flag, is caught behind other rubber or would drag
 // on a fragile spot.
 pub spec fn Plan.comes_off_unharmed(self, master: Master) -> Bool {
-  fossil = exact.edges(master.outline.points)
+  surface = master.surface()
   @order == @freed
     and @mold.is_sound()
-    and @mold.adds_up(master.outline)
-    and are_safe(@freed, bodies(master, @mold), @mold.core(master.outline))
+    and @mold.adds_up(master)
+    and are_safe(@freed, bodies(master, @mold), @mold.core(master))
     and are_true_to(@peels, skins(@mold, @releases))
     and (every peel in @peels { not peel.is_caught(master.settings.give_mm()) })
     and every piece in 0..master.division.piece_count() {
@@ -103,9 +99,9 @@ pub spec fn Plan.comes_off_unharmed(self, master: Master) -> Bool {
       is_taken(piece, @freed)
         and is_peeled(piece, @peels)
         and release.flagged.is_empty()
-        and spares(rubber, fossil, master.fragile, release.pull)
+        and spares(rubber, surface, master.fragile, release.pull)
         and every stretch in master.division.stretches_of(:piece(piece)) {
-          not endangers(fossil, master.fragile, stretch, release.pull)
+          not endangers(surface, master.fragile, stretch, release.pull)
         }
     }
 }
@@ -118,7 +114,7 @@ pub fn Plan.around(master: Master) -> Plan {
 
   // Each piece's rubber lies on the stretches that belong to it.
   claim every index, piece in result.mold.pieces {
-    piece.lies_on(master.outline, master.division.stretches_of(:piece(index)))
+    piece.lies_on(master, master.division.stretches_of(:piece(index)))
   }
 
   // An order is offered only if it takes off every shell, and each slides clear the way it's shown.
@@ -126,7 +122,7 @@ pub fn Plan.around(master: Master) -> Plan {
     steps == result.freed and every piece in 0..count { is_taken(piece, steps) }
   }
 
-  claim are_safe(result.freed, bodies(master, result.mold), result.mold.core(master.outline))
+  claim are_safe(result.freed, bodies(master, result.mold), result.mold.core(master))
   claim every step in result.freed { result.releases[step.piece].pull == step.pull() }
   claim every piece in 0..count {
     (result.releases[piece].fate == :free) == is_taken(piece, result.freed)
@@ -150,7 +146,7 @@ pub fn Plan.around(master: Master) -> Plan {
   // apart.
   claim if result.order is not none { result.flaw is none }
   claim if result.flaw is none { result.mold.is_sound() }
-  claim result.mold.adds_up(master.outline)
+  claim result.mold.adds_up(master)
 
   // An order isn't held back from a mold that can be built and whose shells all come free.
   claim if result.flaw is none and (every piece in 0..count { is_taken(piece, result.freed) }) {
@@ -170,9 +166,9 @@ pub fn Plan.around(master: Master) -> Plan {
   // No finding that the rubber flexes out of is flagged, and no other goes unflagged.
   claim every release in result.releases { is_sorted_out(release, master.settings.give_mm()) }
 
-  layers = Layers.around(master.outline, master.settings.rubber_mm, master.settings.shell_mm)
-  mold = Mold.cut(master.outline, layers, master.division)
-  (shells, core) = (bodies(master, mold), mold.core(master.outline))
+  layers = Layers.around(master)
+  mold = Mold.cut(master, layers)
+  (shells, core) = (bodies(master, mold), mold.core(master))
   outcome = removal.take_apart(shells, core, cradle: master.cradle)
   prove outcome.stuck.is_empty() or not is_taken(outcome.stuck[0], outcome.steps)
 
@@ -183,7 +179,7 @@ pub fn Plan.around(master: Master) -> Plan {
     }
   })
 
-  flaw = mold.flaw(master.outline)
+  flaw = mold.flaw(master)
   order: List<Step>? = if flaw is none and outcome.stuck.is_empty() { outcome.steps } else { none }
   peels = if order is none { List<Peel>() } else { peeling.order(skins(mold, releases)) }
   give = master.settings.give_mm()
@@ -279,7 +275,7 @@ fn stuck_release(master: Master, mold: Mold, piece: Int, shells: [Body], stuck: 
   claim shows_every_catch(master, mold.pieces[piece], result)
   claim is_sorted_out(result, master.settings.give_mm())
 
-  (shell, core) = (shells[piece], mold.core(master.outline))
+  (shell, core) = (shells[piece], mold.core(master))
   tried = shell.pulls.map(bearing => Direction.toward(bearing))
   if master.cradle is some(cradle) {
     rest = stuck.filter(other => other != piece and other != cradle)
@@ -313,11 +309,11 @@ fn release(
   claim shows_every_catch(master, mold.pieces[piece], result)
   claim is_sorted_out(result, master.settings.give_mm())
 
-  fossil = exact.edges(master.outline.points)
+  surface = master.surface()
   covered = master.division.stretches_of(:piece(piece))
   rubber = exact.edges(mold.pieces[piece].rubber)
-  found = undercuts.find(fossil, master.fragile, covered, rubber, pull)
-  course = Course(fossil, covered, pull)
+  found = undercuts.find(surface, master.fragile, covered, rubber, pull)
+  course = Course(surface, covered, pull)
   findings =
     found.map(it => weigh(it, course.depth(it.stretches, rubber), master.settings.give_mm()))
   Release {

@@ -158,7 +158,7 @@ test "no order is offered when a line runs through the trilobite's spine" {
   design = pierced_trilobite()
   plan = Plan.for_design(design)
   expect overlap.is_among([design.fossil.points, plan.mold.pieces[1].rubber])
-  expect plan.flaw == :through_fossil(2) and plan.order is none
+  expect plan.flaw == :through_master(2) and plan.order is none
 }
 
 test "a line under the trilobite's spine is refused just where its rubber would overlap the fossil" {
@@ -167,7 +167,7 @@ test "a line under the trilobite's spine is refused just where its rubber would 
     design = pierced_trilobite(line: point)
     plan = Plan.for_design(design)
     solids = plan.mold.pieces.map(it => it.rubber) + [design.fossil.points]
-    expect (plan.flaw == :through_fossil(2)) == overlap.is_among(solids)
+    expect (plan.flaw == :through_master(2)) == overlap.is_among(solids)
   }
 }
 
@@ -208,7 +208,7 @@ test "no direction that was left untried would free a locked shell" (radii: [Rad
   set_time_limit(120s)
   design = design_of(star(radii), [6, 50, 90, 0])
   plan = Plan.for_design(design)
-  core = plan.mold.core(design.fossil)
+  core = plan.mold.core(Master(design))
   for piece, release in plan.releases {
     if release.fate != :locked { continue }
     shell = exact.edges(plan.mold.pieces[piece].shell)
@@ -250,7 +250,7 @@ test "there's an order just if some order ends with the cradle" (shifts: [Shift;
   lines = [230, 14 + shifts[0], 58 + shifts[1], 100, 160, 220]
   master = Master(Design { ..design_of(notched(), lines), cradle: (shifts[0] + shifts[1]) % 5 })
   plan = Plan.around(master)
-  (shells, core) = (bodies(master, plan.mold), plan.mold.core(master.outline))
+  (shells, core) = (bodies(master, plan.mold), plan.mold.core(master))
   cradle = master.cradle else panic("it has one")
   expect (plan.order is not none) == can_end_with(cradle, [0, 1, 2, 3, 4], shells, core)
 }

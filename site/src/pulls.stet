@@ -41,9 +41,9 @@ fn overhang(edge: Edge, pull: Vec) -> F64 { max(0.0, (edge.to.mm() - edge.from.m
 
 // What it would cost to draw the rubber off each of these stretches along the pull.
 pub fn harms(master: Master, stretches: [Int], pull: Direction) -> List<F64> {
-  fossil = exact.edges(master.outline.points)
+  surface = master.surface()
   var walls = List<Edge>(), fragile_walls = List<Edge>()
-  for index, wall in fossil {
+  for index, wall in surface {
     if not sliding.opposes(wall, pull) { continue }
     walls.push(wall)
     if master.fragile[index] { fragile_walls.push(wall) }
@@ -51,8 +51,8 @@ pub fn harms(master: Master, stretches: [Int], pull: Direction) -> List<F64> {
 
   stretches.map(stretch => {
     dangers = if master.fragile[stretch] { walls[..] } else { fragile_walls[..] }
-    is_risky = dangers.any(wall => not sliding.passes(fossil[stretch], wall, pull))
-    overhang(fossil[stretch], pull.unit()) + if is_risky { fragile_cost } else { 0.0 }
+    is_risky = dangers.any(wall => not sliding.passes(surface[stretch], wall, pull))
+    overhang(surface[stretch], pull.unit()) + if is_risky { fragile_cost } else { 0.0 }
   })
 }
 

@@ -70,7 +70,7 @@ view Order(steps: List<Step>) {
   }
   <ol class="order">
     for index, step in steps key step.piece {
-      leeway = Leeway.of_step(bench.plan.mold, bench.master.outline, step, steps[..index])
+      leeway = Leeway.of_step(bench.plan.mold, bench.master, step, steps[..index])
       <li>
         <span>
           "Slide shell "

@@ -4,6 +4,7 @@ import test_tabs { BrowserTab, css, open_tab }
 import ./design { Design }
 import ./exact
 import ./fixtures { choose_specimen, open_file, open_with, transform_of, verdict }
+import ./master { Master }
 import ./plan { Plan }
 import ./samples { halved_brick, keyed, locked_brick, slab, wedge, wedged_notch }
 import ./shapes { at }
@@ -93,7 +94,7 @@ test "each shell slides clear when it's pulled as the order words it" {
 }
 
 fn expect_clear_as_worded(design: Design) {
-  mold = Plan.for_design(design).mold
+  (master, mold) = (Master(design), Plan.for_design(design).mold)
   lines = open_with(design).texts(css(".order li"))
   var on = List.filled_by(mold.pieces.size, piece => piece)
   for line in lines[..mold.pieces.size] {
@@ -102,7 +103,7 @@ fn expect_clear_as_worded(design: Design) {
     angle = (degrees.replace("°,", "").to_float() else panic("not an angle")).to_radians()
     tip = exact.Point.nearest(at(angle.sin(), -angle.cos()) * 100.0)
     on.retain(other => other != piece)
-    walls = mold.core(design.fossil) + on.flat_map(other => exact.edges(mold.pieces[other].shell))
+    walls = mold.core(master) + on.flat_map(other => exact.edges(mold.pieces[other].shell))
     shell = exact.edges(mold.pieces[piece].shell)
     expect sliding.slides_clear(shell, walls, Direction { x: tip.x, y: tip.y })
   }

@@ -22,8 +22,7 @@ const easy_lift = 0.25
 // that's what's wrong, they're just the best lines.
 pub fn lines_for(design: Design, count: PieceCount) -> Division? {
   claim if result is some(division) {
-    can_be_built(design, division)
-      or Plan.for_design(design).mold.has_bad_opening(Master(design).outline)
+    can_be_built(design, division) or Plan.for_design(design).mold.has_bad_opening(Master(design))
   }
 
   // The harm that must never happen: choosing a number spoils a mold that could be built.
@@ -33,9 +32,7 @@ pub fn lines_for(design: Design, count: PieceCount) -> Division? {
 
   own = Plan.for_design(design)
   var costs = piece_costs(design)
-  if own.mold.has_bad_opening(Master(design).outline) {
-    return cheapest_division(design, costs, count)
-  }
+  if own.mold.has_bad_opening(Master(design)) { return cheapest_division(design, costs, count) }
 
   loop {
     division = try cheapest_division(design, costs, count)
@@ -59,16 +56,15 @@ fn rule_out(edit costs: List<List<F64>>, master: Master, plan: Plan) -> Bool {
   }
 
   // A line that fails even as the only one would be tried again with every neighbor in turn.
+  var halved = Master { ..master, cradle: none }
   for line in lines[1..lines.size - 1] {
-    halves = Division.in_order(master.division.stretch_count, [
+    halved.division = Division.in_order(master.division.stretch_count, [
       points[0],
       points[line],
       points[points.size - 1],
     ]) else panic("the line is between the lips")
 
-    if Mold.cut(master.outline, plan.layers, halves).flaw(master.outline) is not none {
-      costs[line].fill(F64.infinity())
-    }
+    if Mold.cut(halved, plan.layers).flaw(halved) is not none { costs[line].fill(F64.infinity()) }
   }
 
   has_barred
@@ -144,7 +140,7 @@ fn places(master: Master) -> List<Int> {
 // `result[to][from]` is what a piece between two places would cost, if it's pulled its best way.
 fn piece_costs(design: Design) -> List<List<F64>> {
   master = Master(design)
-  layers = Layers.around(master.outline, master.settings.rubber_mm, master.settings.shell_mm)
+  layers = Layers.around(master)
   points = places(master)
   lining = exact.edges(layers.rubber.ring.map(at => Point.nearest(at)))
   var costs = List.filled_by(points.size, to => List.filled(to, F64.infinity()))
@@ -159,15 +155,15 @@ fn piece_costs(design: Design) -> List<List<F64>> {
     }
   }
 
-  stretches = exact.edges(master.outline.points)
+  surface = master.surface()
   for to, point in points {
-    seam = layers.seam_at(master.outline, point)
-    length = seam.on_fossil.mm().distance(seam.on_rubber.mm())
+    seam = layers.seam_at(master, point)
+    length = seam.on_master.mm().distance(seam.on_rubber.mm())
     is_buried = length > 1.5 * F64(master.settings.rubber_mm)
     is_on_wax = design.is_buried(master.sources[point])
 
     // The last place is a lip, which has to stay where it is.
-    is_barred = to < points.size - 1 and seam.cuts_through(stretches)
+    is_barred = to < points.size - 1 and seam.cuts_through(surface)
     for from in 0..to {
       has_no_shell = layers.rubber.over[points[from]] == layers.rubber.over[point]
       if has_no_shell or is_on_wax or is_barred { costs[to][from] = F64.infinity() }

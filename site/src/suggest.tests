@@ -39,7 +39,7 @@ test "no dividing line that's proposed cuts through the fossil" (seed: u32, coun
   design = any_design(seed)
   division = lines_for(design, count) else return
   seams = Plan.for_design(Design { ..design, division }).mold.seams
-  expect not seams[1..count].any(seam => seam.cuts_through(exact.edges(design.fossil.points)))
+  expect not seams[1..count].any(seam => seam.cuts_through(Master(design).surface()))
 }
 
 // The claim would hold if no lines were ever found, so this starts from lines that show there are.
@@ -63,7 +63,7 @@ test "the cheapest lines are kept if they can be built" (seed: u32, count: Piece
 // Only the first line that cuts through is named, so the verdict alone would miss this lip.
 test "a bad lip is noticed behind a dividing line that's bad too" {
   design = design_of(pocketed(), [100, 60, 62])
-  expect Plan.for_design(design).flaw == :through_fossil(1)
+  expect Plan.for_design(design).flaw == :through_master(1)
   expect lines_for(design, 3)?.piece_count() == 3
 }
 

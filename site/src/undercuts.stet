@@ -1,4 +1,5 @@
-// Finds where a piece's rubber is held under an overhang of the fossil.
+// Finds where a piece's rubber is held under an overhang of the master. Throughout, `surface` has
+// the master's stretches, and `fragile` says of each whether it's fragile.
 import ./exact { Edge }
 import ./sliding {
   Contact, Direction, is_clear, meets_at, never_meets, opposes, passes, rightward, slides_clear,
@@ -8,33 +9,33 @@ import ./sliding {
 // fragile if one of them is, or if the rubber from one of them would drag on a fragile stretch.
 pub data Undercut { stretches: List<Int>, is_fragile: Bool }
 
-// The rubber on one stretch, drawn along the pull, would run into a wall of the fossil. A stretch
+// The rubber on one stretch, drawn along the pull, would run into a wall of the master. A stretch
 // that's turned away from the pull runs into itself.
-pub spec fn snags(fossil: [Edge], stretch: Int, wall: Int, pull: Direction) -> Bool {
-  opposes(fossil[wall], pull) and not never_meets(fossil[stretch], fossil[wall], pull)
+pub spec fn snags(surface: [Edge], stretch: Int, wall: Int, pull: Direction) -> Bool {
+  opposes(surface[wall], pull) and not never_meets(surface[stretch], surface[wall], pull)
 }
 
-pub spec fn endangers(fossil: [Edge], fragile: [Bool], stretch: Int, pull: Direction) -> Bool {
-  any wall in 0..fossil.size {
-    snags(fossil, stretch, wall, pull) and (fragile[stretch] or fragile[wall])
+pub spec fn endangers(surface: [Edge], fragile: [Bool], stretch: Int, pull: Direction) -> Bool {
+  any wall in 0..surface.size {
+    snags(surface, stretch, wall, pull) and (fragile[stretch] or fragile[wall])
   }
 }
 
 // The harm that must never go unseen: rubber is dragged into a fragile stretch that it lies on.
-pub proof fn dragging_endangers(fossil: [Edge], fragile: [Bool], stretch: Int, pull: Direction) {
-  require fragile.size == fossil.size and 0 <= stretch < fossil.size
-  require fragile[stretch] and rightward(fossil[stretch], pull) > 0
-  claim endangers(fossil, fragile, stretch, pull)
+pub proof fn dragging_endangers(surface: [Edge], fragile: [Bool], stretch: Int, pull: Direction) {
+  require fragile.size == surface.size and 0 <= stretch < surface.size
+  require fragile[stretch] and rightward(surface[stretch], pull) > 0
+  claim endangers(surface, fragile, stretch, pull)
 
   at_once = Contact { on_edge: 1, on_wall: 1, travel: 0, whole: 2 }
-  prove meets_at(fossil[stretch], fossil[stretch], pull, at_once)
-  prove snags(fossil, stretch, stretch, pull)
+  prove meets_at(surface[stretch], surface[stretch], pull, at_once)
+  prove snags(surface, stretch, stretch, pull)
 }
 
 // No part of the rubber, drawn along the pull, runs into a fragile stretch.
-pub spec fn spares(rubber: [Edge], fossil: [Edge], fragile: [Bool], pull: Direction) -> Bool {
-  every wall in 0..fossil.size {
-    if fragile[wall] { is_clear(rubber, [fossil[wall]], pull) }
+pub spec fn spares(rubber: [Edge], surface: [Edge], fragile: [Bool], pull: Direction) -> Bool {
+  every wall in 0..surface.size {
+    if fragile[wall] { is_clear(rubber, [surface[wall]], pull) }
   }
 }
 
@@ -44,39 +45,39 @@ pub fn is_shown(stretch: Int, is_fragile: Bool, undercuts: [Undercut]) -> Bool {
 }
 
 pub spec fn shows_all_struck(
-  fossil: [Edge],
+  surface: [Edge],
   fragile: [Bool],
   rubber: [Edge],
   pull: Direction,
   undercuts: [Undercut],
 ) -> Bool {
-  every wall in 0..fossil.size {
-    is_clear(rubber, [fossil[wall]], pull) or is_shown(wall, fragile[wall], undercuts)
+  every wall in 0..surface.size {
+    is_clear(rubber, [surface[wall]], pull) or is_shown(wall, fragile[wall], undercuts)
   }
 }
 
 // `covered` has the stretches of one piece, in order, and `rubber` has all the edges of its rubber.
 pub fn find(
-  fossil: [Edge],
+  surface: [Edge],
   fragile: [Bool],
   covered: [Int],
   rubber: [Edge],
   pull: Direction,
 ) -> List<Undercut> {
-  require fragile.size == fossil.size and covered.all(stretch => 0 <= stretch < fossil.size)
+  require fragile.size == surface.size and covered.all(stretch => 0 <= stretch < surface.size)
   claim every stretch in covered {
-    if endangers(fossil, fragile, stretch, pull) { is_shown(stretch, true, result) }
+    if endangers(surface, fragile, stretch, pull) { is_shown(stretch, true, result) }
   }
 
-  claim shows_all_struck(fossil, fragile, rubber, pull, result)
+  claim shows_all_struck(surface, fragile, rubber, pull, result)
 
   var found = List<Undercut>(), is_in_undercut = false
   for done, stretch in covered {
     invariant every earlier in covered[..done] {
-      if endangers(fossil, fragile, earlier, pull) { is_shown(earlier, true, found) }
+      if endangers(surface, fragile, earlier, pull) { is_shown(earlier, true, found) }
     }
 
-    walls = walls_over(fossil, stretch, pull)
+    walls = walls_over(surface, stretch, pull)
     if not walls.is_empty() {
       is_fragile = fragile[stretch] or walls.any(wall => fragile[wall])
       add_stretch(edit found, stretch, is_fragile, is_in_undercut)
@@ -87,28 +88,28 @@ pub fn find(
 
   // The piece's stretches may be only part of what lies under an overhang, or its cut side may be
   // all that's in the way. So an overhang that isn't all the piece's own is an undercut too.
-  found + overhangs(fossil, fragile, rubber, pull).filter(overhang => {
+  found + overhangs(surface, fragile, rubber, pull).filter(overhang => {
     not overhang.stretches.all(wall => is_shown(wall, fragile[wall], found))
   })
 }
 
 // Each run of stretches that some edge of the rubber would run into.
-fn overhangs(fossil: [Edge], fragile: [Bool], rubber: [Edge], pull: Direction) -> List<Undercut> {
-  proved require fragile.size == fossil.size
-  claim shows_all_struck(fossil, fragile, rubber, pull, result)
+fn overhangs(surface: [Edge], fragile: [Bool], rubber: [Edge], pull: Direction) -> List<Undercut> {
+  proved require fragile.size == surface.size
+  claim shows_all_struck(surface, fragile, rubber, pull, result)
 
   // Starting clear of them keeps a run whole where it passes the outline's first point.
-  start = fossil.find_where(wall => not opposes(wall, pull)) else 0
+  start = surface.find_where(wall => not opposes(wall, pull)) else 0
   var found = List<Undercut>(), is_in_undercut = false
-  for step in 0..fossil.size {
-    invariant every wall in 0..fossil.size {
-      if start <= wall < start + step or wall < start + step - fossil.size {
-        is_clear(rubber, [fossil[wall]], pull) or is_shown(wall, fragile[wall], found)
+  for step in 0..surface.size {
+    invariant every wall in 0..surface.size {
+      if start <= wall < start + step or wall < start + step - surface.size {
+        is_clear(rubber, [surface[wall]], pull) or is_shown(wall, fragile[wall], found)
       }
     }
 
-    wall = if start + step < fossil.size { start + step } else { start + step - fossil.size }
-    is_struck = opposes(fossil[wall], pull) and not slides_clear(rubber, [fossil[wall]], pull)
+    wall = if start + step < surface.size { start + step } else { start + step - surface.size }
+    is_struck = opposes(surface[wall], pull) and not slides_clear(rubber, [surface[wall]], pull)
     if is_struck { add_stretch(edit found, wall, fragile[wall], is_in_undercut) }
     is_in_undercut = is_struck
   }
@@ -116,16 +117,16 @@ fn overhangs(fossil: [Edge], fragile: [Bool], rubber: [Edge], pull: Direction) -
   found
 }
 
-fn walls_over(fossil: [Edge], stretch: Int, pull: Direction) -> List<Int> {
-  proved require 0 <= stretch < fossil.size
-  claim result.all(wall => 0 <= wall < fossil.size)
-  claim every wall in 0..fossil.size {
-    if snags(fossil, stretch, wall, pull) { result.has(wall) }
+fn walls_over(surface: [Edge], stretch: Int, pull: Direction) -> List<Int> {
+  proved require 0 <= stretch < surface.size
+  claim result.all(wall => 0 <= wall < surface.size)
+  claim every wall in 0..surface.size {
+    if snags(surface, stretch, wall, pull) { result.has(wall) }
   }
 
   var walls = List<Int>()
-  for index, wall in fossil {
-    if opposes(wall, pull) and not passes(fossil[stretch], wall, pull) { walls.push(index) }
+  for index, wall in surface {
+    if opposes(wall, pull) and not passes(surface[stretch], wall, pull) { walls.push(index) }
   }
 
   walls

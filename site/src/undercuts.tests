@@ -11,9 +11,9 @@ fn gallows() -> List<Edge> {
 }
 
 fn find_with(marked: [Int], from: Int, to: Int, pull: Direction) -> List<Undercut> {
-  fossil = gallows()
-  fragile = List.filled_by(fossil.size, stretch => marked.has(stretch))
-  find(fossil, fragile, List.filled_by(to - from, step => from + step), [], pull)
+  surface = gallows()
+  fragile = List.filled_by(surface.size, stretch => marked.has(stretch))
+  find(surface, fragile, List.filled_by(to - from, step => from + step), [], pull)
 }
 
 test "the underside of an overhang is undercut, and so is what lies in its shadow" {
@@ -38,25 +38,25 @@ test "a fragile spot flags only the undercuts that it's part of" {
 
 // This rubber lies on the foot from 15 to 20, which is open to the sky, but leans back to 12.
 test "rubber that leans under a fragile overhang flags it" {
-  (fossil, covered) = (gallows(), [33, 34, 35, 36, 37])
+  (surface, covered) = (gallows(), [33, 34, 35, 36, 37])
   rubber = exact.edges(ring([(12, 5), (20, 5), (20, 10), (15, 10)]))
-  fragile = List.filled_by(fossil.size, stretch => 17 <= stretch <= 20)
-  expect find(fossil, fragile, covered, rubber, up)
+  fragile = List.filled_by(surface.size, stretch => 17 <= stretch <= 20)
+  expect find(surface, fragile, covered, rubber, up)
     == [Undercut { stretches: [17, 18], is_fragile: true }]
-  expect find(fossil, fragile, covered, rubber, Direction { x: 1, y: 0 }) == []
+  expect find(surface, fragile, covered, rubber, Direction { x: 1, y: 0 }) == []
 }
 
 test "an overhang is an undercut once, whether or not it's the piece's own" {
-  (fossil, covered) = (gallows(), [30, 31, 32])
+  (surface, covered) = (gallows(), [30, 31, 32])
   rubber = exact.edges(ring([(12, 5), (15, 5), (15, 10), (12, 10)]))
-  fragile = List.filled_by(fossil.size, stretch => 17 <= stretch <= 20)
-  expect find(fossil, fragile, covered, rubber, up).map(it => it.stretches) == [[30, 31], [17, 18]]
-  expect find(fossil, fragile, [17, 18], rubber, up).map(it => it.stretches) == [[17, 18]]
+  fragile = List.filled_by(surface.size, stretch => 17 <= stretch <= 20)
+  expect find(surface, fragile, covered, rubber, up).map(it => it.stretches) == [[30, 31], [17, 18]]
+  expect find(surface, fragile, [17, 18], rubber, up).map(it => it.stretches) == [[17, 18]]
 }
 
 test "an overhang is measured whole where it passes the outline's first point" {
-  fossil = gallows()[19..] + gallows()[..19]
+  surface = gallows()[19..] + gallows()[..19]
   rubber = exact.edges(ring([(10, 5), (15, 5), (15, 10), (10, 10)]))
-  found = find(fossil, List.filled(fossil.size, false), [], rubber, up)
-  expect found.map(it => Course(fossil, [], up).depth(it.stretches, rubber)) == [4.0]
+  found = find(surface, List.filled(surface.size, false), [], rubber, up)
+  expect found.map(it => Course(surface, [], up).depth(it.stretches, rubber)) == [4.0]
 }

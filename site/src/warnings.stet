@@ -86,9 +86,9 @@ fn lips(mold: Mold) -> (Seam, Seam) { (mold.seams[0], mold.seams[mold.seams.size
 
 fn opening_width(mold: Mold) -> F64 {
   (first, last) = lips(mold)
-  at_fossil = first.on_fossil.mm().distance(last.on_fossil.mm())
+  at_master = first.on_master.mm().distance(last.on_master.mm())
   at_rubber = first.on_rubber.mm().distance(last.on_rubber.mm())
-  min(min(at_fossil, at_rubber), first.on_shell.mm().distance(last.on_shell.mm()))
+  min(min(at_master, at_rubber), first.on_shell.mm().distance(last.on_shell.mm()))
 }
 
 // A width that's halfway between two tenths goes up, even if its float is a hair short.

@@ -35,7 +35,7 @@ test "a cup reaches the top of the cavity, with less than 1 mm to spare" (seed: 
   plan = Plan.for_design(design)
   if plan.flaw is not none { return }
   (right, left) = lips(plan.mold)
-  along = (right.on_fossil.mm() - left.on_fossil.mm()).unit()
+  along = (right.on_master.mm() - left.on_master.mm()).unit()
   up = along.outward() * F64(tilt).to_radians().cos() - along * F64(tilt).to_radians().sin()
   top = design.fossil.path().map(at => at.dot(up)).max() else panic("it has points")
   short = max(0.0, top - min(right.on_shell.mm().dot(up), left.on_shell.mm().dot(up)))

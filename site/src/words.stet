@@ -87,7 +87,7 @@ pub fn verdict(plan: Plan) -> Verdict {
       "The opening is sealed over",
       "It lies in a hollow that the mold closes. Widen it, or move it to higher ground.",
     )
-    some(:through_fossil(line)) => danger(
+    some(:through_master(line)) => danger(
       "{line_name(line, plan.releases.size)} cuts through the fossil",
       "It starts in a hollow, and has no straight way out. Move it up out of the hollow.",
     )
