@@ -3,10 +3,9 @@
 // Air rises along the cavity's roof. It collects under each peak, down to the level at which it can
 // spill over toward a higher peak or out of the opening.
 import math { pi }
-import ./division { Division }
 import ./exact { Point }
+import ./master { Master }
 import ./mold { Mold }
-import ./outline { Outline }
 import ./settings { Tilt }
 import ./vec { Vec }
 
@@ -24,7 +23,7 @@ const shortest_run = 0.01
 
 // The positions are in the drawing's own frame.
 pub data Pocket {
-  peak: Int,  // The outline's point where the vent begins.
+  peak: Int,  // The master's point where the vent begins.
   depth: F64,
   bubble: List<Vec>,
   vent_end: Vec,
@@ -34,22 +33,22 @@ pub data Pocket {
 
 // How far to turn the drawing clockwise, in radians, so that the opening is level and on top, and
 // then tipped by `tilt_degrees`.
-pub fn upright_turn(fossil: Outline, division: Division, tilt_degrees: Int) -> F64 {
-  (left, right) = lips(fossil.path(), division)
+pub fn upright_turn(master: Master, tilt_degrees: Int) -> F64 {
+  (left, right) = lips(master.outline.path(), master)
   (pi - (right - left).angle()).floor_mod(2.0 * pi) - pi + F64(tilt_degrees).to_radians()
 }
 
-fn lips(path: [Vec], division: Division) -> (Vec, Vec) {
-  lines = division.lines()
+fn lips(path: [Vec], master: Master) -> (Vec, Vec) {
+  lines = master.division.lines()
   (path[lines[lines.size - 1]], path[lines[0]])
 }
 
 // `outside` is the ring around the whole mold. The pockets are given from left to right.
-pub fn pockets(fossil: Outline, division: Division, outside: [Vec], turn: F64) -> List<Pocket> {
+pub fn pockets(master: Master, outside: [Vec], turn: F64) -> List<Pocket> {
   // Rounding keeps a level roof level.
-  cavity = fossil.path().map(at => Point.nearest(at.turned(turn)).mm())
-  exits = [division.lines()[0]] + division.stretches_of(:opening)
-  (left, right) = lips(cavity, division)
+  cavity = master.outline.path().map(at => Point.nearest(at.turned(turn)).mm())
+  exits = [master.division.lines()[0]] + master.division.stretches_of(:opening)
+  (left, right) = lips(cavity, master)
   var found = List<Pocket>()
   for top in 0..cavity.size {
     if exits.has(top) or not is_peak(cavity, top) { continue }
@@ -74,8 +73,8 @@ pub fn pockets(fossil: Outline, division: Division, outside: [Vec], turn: F64) -
 
 // The pieces whose rubber or shell the vent's center line runs through, from the bottom up. Where
 // it runs right along a dividing line, it's in the pieces on both sides.
-pub fn Pocket.pieces_on_the_way(self, fossil: Outline, mold: Mold) -> List<Int> {
-  start = fossil.points[@peak].mm()
+pub fn Pocket.pieces_on_the_way(self, master: Master, mold: Mold) -> List<Int> {
+  start = master.outline.points[@peak].mm()
   var entries = List<(F64, Int)>()
   for index, piece in mold.pieces {
     rises = [piece.rubber, piece.shell].flat_map(ring => rises_into(ring, start, @vent_end))
@@ -112,10 +111,10 @@ fn rises_into(ring: [Point], start: Vec, end: Vec) -> List<F64> {
 }
 
 // The tilt that needs the fewest vents. Of those that tie, it's the nearest to level.
-pub fn best_tilt(fossil: Outline, division: Division, outside: [Vec]) -> Tilt {
+pub fn best_tilt(master: Master, outside: [Vec]) -> Tilt {
   tilts = List.filled_by(91, step => Tilt(step - 45))
   best = tilts.min_by(tilt => {
-    (pockets(fossil, division, outside, upright_turn(fossil, division, tilt)).size, tilt.abs())
+    (pockets(master, outside, upright_turn(master, tilt)).size, tilt.abs())
   })
 
   best else 0

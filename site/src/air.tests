@@ -1,11 +1,11 @@
 import ./coat { Coat }
-import ./samples { divided }
+import ./outline { Outline }
+import ./samples { design_of }
 import ./shapes { Radius, at, brick, outline_of, slotted, star }
 
 fn pockets_of(fossil: Outline, lines: [Int], tilt: Int = 0) -> List<Pocket> {
-  division = divided(fossil, lines)
-  outside = Coat.around(fossil.path(), 5.0).ring
-  pockets(fossil, division, outside, upright_turn(fossil, division, tilt))
+  master = Master(design_of(fossil, lines))
+  pockets(master, Coat.around(master.outline.path(), 5.0).ring, upright_turn(master, tilt))
 }
 
 test "a brick that's filled through a level side traps no air" {
@@ -59,7 +59,7 @@ fn can_escape(heights: [F64], exits: [Int], start: Int) -> Bool {
 
 test "with the vents cut, a bubble gets out from under any roof" (radii: [Radius; 12], tilt: Tilt) {
   fossil = star(radii)
-  turn = upright_turn(fossil, divided(fossil, [8, 2]), tilt)
+  turn = upright_turn(Master(design_of(fossil, [8, 2])), tilt)
   cavity = fossil.path().map(point => point.turned(turn))
   var exits = [2, 3, 4, 5, 6, 7, 8] + pockets_of(fossil, [8, 2], tilt: tilt).map(it => it.peak)
   var roof = List<Int>()

@@ -25,14 +25,11 @@ pub live design = @draft else @store.value
 pub live master = Master(@design)
 pub live plan = Plan.around(@master)
 
-pub live upright_turn =
-  air.upright_turn(@master.outline, @master.division, @design.settings.tilt_degrees)
+pub live upright_turn = air.upright_turn(@master, @design.settings.tilt_degrees)
 
-pub live pockets =
-  air.pockets(@master.outline, @master.division, @plan.layers.shell.ring, @upright_turn)
+pub live pockets = air.pockets(@master, @plan.layers.shell.ring, @upright_turn)
 
-pub live warnings =
-  before_building(@master.outline, @plan, @upright_turn) + before_packing(@design, @plan)
+pub live warnings = before_building(@master, @plan, @upright_turn) + before_packing(@design, @plan)
 
 pub live can_undo = @history.can_undo()
 pub live can_redo = @history.can_redo()

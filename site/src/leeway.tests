@@ -1,4 +1,4 @@
-import ./samples { any_design, slab }
+import ./samples { any_design, any_packed, slab }
 import ./starts
 
 fn leeways(design: Design) -> List<Leeway> {
@@ -22,9 +22,7 @@ test "a range is tight if its ends are under 6° apart, even across 0°" {
 }
 
 // This tries every wall, with none set aside.
-test "a range is clear throughout, and can't be a degree longer" (seed: u32) {
-  set_time_limit(120s)
-  design = any_design(seed)
+fn expect_true_ranges(design: Design) {
   plan = Plan.for_design(design)
   if plan.order is none { return }
   var on = plan.mold.pieces.map(piece => piece.shell)
@@ -38,4 +36,10 @@ test "a range is clear throughout, and can't be a degree longer" (seed: u32) {
       expect slides_clear(exact.edges(shell), walls, pull) == (0 <= turn <= width)
     }
   }
+}
+
+test "a range is clear throughout, and can't be a degree longer" (seed: u32) {
+  set_time_limit(120s)
+  expect_true_ranges(any_design(seed))
+  expect_true_ranges(any_packed(seed))
 }

@@ -1,10 +1,9 @@
-// Rough quantities to mix. The fossil is taken to have the same section all along its length, and
-// each layer closes over both of its ends, so a fossil that tapers will need less.
+// Rough quantities to mix. The master is taken to have the same section all along its length, and
+// each layer closes over both of its ends, so one that tapers will need less.
 import ./design { Design }
 import ./exact { Point }
+import ./master { Master }
 import ./mold { Mold }
-import ./outline { Outline }
-import ./settings { Settings }
 import ./vec
 
 // Some always stays in the cup.
@@ -25,13 +24,13 @@ pub fn Amount.grams(self) -> F64 { @ml * @material.grams_per_ml }
 // The water that this much plaster is mixed into.
 pub fn Amount.water_ml(self) -> F64 { @grams() * 0.6 }
 
-pub fn estimate(fossil: Outline, mold: Mold, settings: Settings) -> List<Amount> {
-  cast_area = area(fossil.points)
+pub fn estimate(master: Master, mold: Mold) -> List<Amount> {
+  cast_area = area(master.outline.points)
   rubber_area = mold.pieces.map(piece => area(piece.rubber)).sum()
   shell_area = mold.pieces.map(piece => area(piece.shell)).sum()
-  cast_length = F64(settings.length_mm)
-  rubber_length = cast_length + 2.0 * F64(settings.rubber_mm)
-  shell_length = rubber_length + 2.0 * F64(settings.shell_mm)
+  cast_length = F64(master.settings.length_mm)
+  rubber_length = cast_length + 2.0 * F64(master.settings.rubber_mm)
+  shell_length = rubber_length + 2.0 * F64(master.settings.shell_mm)
 
   // Each layer is what it and all within it take up, less what's within it.
   cast = cast_area * cast_length

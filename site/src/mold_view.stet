@@ -1,7 +1,7 @@
 // The mold's pieces, wherever the pulling apart has taken them.
 import ./bench
 import ./camera { Camera }
-import ./outline { Outline }
+import ./master { Master }
 import ./parting { Move }
 import ./plan { Plan, Severity }
 import ./playback
@@ -71,7 +71,7 @@ view Rubber(piece: Int) {
   </g>
 }
 
-// The undercut stretches, which stay on the fossil when the rubber has gone.
+// The undercut stretches, which stay on the master when the rubber has gone.
 pub view Undercuts() {
   for piece, release in bench.plan.releases key piece {
     for index, finding in release.mild + release.flagged key index {
@@ -148,16 +148,16 @@ pub view Flags(camera: Camera) {
 
 data Flagged { name: Text, severity: Severity, middle: Vec, pull: Vec }
 
-live flagged = flagged_in(bench.plan, bench.master.outline)
+live flagged = flagged_in(bench.plan, bench.master)
 
-fn flagged_in(plan: Plan, fossil: Outline) -> List<Flagged> {
+fn flagged_in(plan: Plan, master: Master) -> List<Flagged> {
   var found = List<Flagged>()
   for piece, release in plan.releases {
     for index, finding in release.flagged {
       found.push(Flagged {
         name: words.flag_name(piece, index),
         severity: finding.severity,
-        middle: fossil.stretch(finding.stretches[finding.stretches.size / 2]).middle(),
+        middle: master.outline.stretch(finding.stretches[finding.stretches.size / 2]).middle(),
         pull: release.pull.unit(),
       })
     }

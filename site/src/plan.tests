@@ -65,17 +65,18 @@ test "a fragile spot is flagged when only the cut side of the rubber would drag 
 }
 
 fn expect_true_depths(design: Design) {
-  (plan, fossil) = (Plan.for_design(design), design.fossil.path())
+  master = Master(design)
+  (plan, outline) = (Plan.around(master), master.outline.path())
   for step in plan.order else [] {
     (release, pull) = (plan.releases[step.piece], step.pull().unit())
     findings = release.flagged + release.mild
     bits = sidestep.bits_along(exact.edges(plan.mold.pieces[step.piece].rubber))
     deepest = findings.map(finding => finding.depth).max() else 0.0
-    expect deepest.is_near(sidestep.widest(bits, fossil, pull), 0.01)
+    expect deepest.is_near(sidestep.widest(bits, outline, pull), 0.01)
     for finding in findings {
-      if finding.stretches.any(it => design.division.owner(it) != :piece(step.piece)) { continue }
-      own_bits = sidestep.bits_on(finding.stretches.map(it => design.fossil.stretch(it)))
-      expect finding.depth.is_near(sidestep.widest(own_bits, fossil, pull), 0.01)
+      if finding.stretches.any(it => master.division.owner(it) != :piece(step.piece)) { continue }
+      own_bits = sidestep.bits_on(finding.stretches.map(it => master.outline.stretch(it)))
+      expect finding.depth.is_near(sidestep.widest(own_bits, outline, pull), 0.01)
     }
   }
 }
@@ -91,7 +92,7 @@ test "under any steps and slopes, the mold comes off just if the rubber gives en
   design = any_slot(seed)
   plan = Plan.for_design(design)
   bits = sidestep.bits_along(exact.edges(plan.mold.pieces[0].rubber))
-  needed = sidestep.widest(bits, design.fossil.path(), plan.releases[0].pull.unit())
+  needed = sidestep.widest(bits, Master(design).outline.path(), plan.releases[0].pull.unit())
   expect (words.verdict(plan).headline == "This mold comes off") == (needed < 5.001)
   expect_true_depths(design)
 }
@@ -269,9 +270,6 @@ test "a cradle changes no shape, vent or quantity, and is only stuck if it was a
 }
 
 fn supplies(master: Master, plan: Plan) -> (List<air.Pocket>, List<materials.Amount>) {
-  turn = air.upright_turn(master.outline, master.division, master.settings.tilt_degrees)
-  (
-    air.pockets(master.outline, master.division, plan.layers.shell.ring, turn),
-    materials.estimate(master.outline, plan.mold, master.settings),
-  )
+  turn = air.upright_turn(master, master.settings.tilt_degrees)
+  (air.pockets(master, plan.layers.shell.ring, turn), materials.estimate(master, plan.mold))
 }

@@ -34,7 +34,6 @@ pub view PourControls() {
 }
 
 fn tip_for_fewest_vents() {
-  tilt_degrees =
-    air.best_tilt(bench.master.outline, bench.master.division, bench.plan.layers.shell.ring)
+  tilt_degrees = air.best_tilt(bench.master, bench.plan.layers.shell.ring)
   bench.choose_settings(Settings { ..@settings, tilt_degrees })
 }

@@ -37,8 +37,7 @@ const columns: List<data_table.Column> = [
 ]
 
 pub view Quantities() {
-  live amounts = materials.estimate(bench.master.outline, bench.plan.mold, bench.design.settings)
-    + materials.wax_for(bench.design)
+  live amounts = materials.estimate(bench.master, bench.plan.mold) + materials.wax_for(bench.design)
   live lines = @amounts.map(amount => Line {
     material: amount.material.label,
     volume: words.rough(amount.ml, "mL", "L"),

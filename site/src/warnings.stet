@@ -2,8 +2,8 @@
 // about removal.
 import ./design { Design }
 import ./exact { Point }
+import ./master { Master }
 import ./mold { Mold, Seam }
-import ./outline { Outline }
 import ./plan { Plan }
 import ./vec
 
@@ -21,13 +21,13 @@ pub type Warning =
   | unsealed(plug: Int)
 
 // `turn` stands the mold up for pouring.
-pub fn before_building(fossil: Outline, plan: Plan, turn: F64) -> List<Warning> {
+pub fn before_building(master: Master, plan: Plan, turn: F64) -> List<Warning> {
   require plan.mold.seams.size > 0
   claim plan.flaw is none or result.is_empty()
 
   // The harm that must never happen: the resin runs out at a rim before the cavity is full. A cup
   // is asked for first of all, and is tall enough whichever rim she measures from.
-  claim plan.flaw is not none or every point in fossil.points {
+  claim plan.flaw is not none or every point in master.outline.points {
     every lip in [plan.mold.seams[0], plan.mold.seams[plan.mold.seams.size - 1]] {
       rise = standing(lip.on_shell, turn).y - standing(point, turn).y
       rise <= 0 or (result.first() is some(:cup(cup)) and rise <= 1000 * cup.height_mm)
@@ -36,7 +36,7 @@ pub fn before_building(fossil: Outline, plan: Plan, turn: F64) -> List<Warning> 
 
   if plan.flaw is not none { return [] }
   var found = List<Warning>()
-  if cup_for(fossil, plan.mold, turn) is some(cup) { found.push(:cup(cup)) }
+  if cup_for(master, plan.mold, turn) is some(cup) { found.push(:cup(cup)) }
   opening = in_tenths(opening_width(plan.mold))
   if opening < narrowest_opening { found.push(:narrow_opening(opening)) }
   for index, piece in plan.mold.pieces {
@@ -66,10 +66,10 @@ pub fn before_packing(design: Design, plan: Plan) -> List<Warning> {
 // Where a point is once the mold has been turned to stand for pouring. As ever, y runs down.
 fn standing(point: Point, turn: F64) -> Point { Point.nearest(point.mm().turned(turn)) }
 
-fn cup_for(fossil: Outline, mold: Mold, turn: F64) -> Cup? {
+fn cup_for(master: Master, mold: Mold, turn: F64) -> Cup? {
   // No cup is asked for that isn't needed, and one a millimeter shorter wouldn't do.
   claim if result is some(cup) {
-    cup.height_mm > 0 and any point in fossil.points {
+    cup.height_mm > 0 and any point in master.outline.points {
       cup.rim.y - standing(point, turn).y > 1000 * (cup.height_mm - 1)
     }
   }
@@ -77,7 +77,7 @@ fn cup_for(fossil: Outline, mold: Mold, turn: F64) -> Cup? {
   (first, last) = lips(mold)
   (right, left) = (standing(first.on_shell, turn), standing(last.on_shell, turn))
   rim = if right.y >= left.y { right } else { left }
-  top = try fossil.points.map(point => standing(point, turn).y).min()
+  top = try master.outline.points.map(point => standing(point, turn).y).min()
   if top >= rim.y { return none }
   Cup { rim, height_mm: (rim.y - top).ceil_div(1000) }
 }

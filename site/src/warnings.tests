@@ -1,12 +1,16 @@
 import ./air
 import ./design { Design }
-import ./samples { any_design, design_of, divided, sealed_slot, slab }
+import ./samples { any_design, any_packed, design_of, divided, sealed_slot, slab }
 import ./settings { Tilt }
 import ./shapes { notched }
 
 fn warnings_for(design: Design) -> List<Warning> {
-  turn = air.upright_turn(design.fossil, design.division, design.settings.tilt_degrees)
-  before_building(design.fossil, Plan.for_design(design), turn)
+  master = Master(design)
+  before_building(
+    master,
+    Plan.around(master),
+    air.upright_turn(master, design.settings.tilt_degrees),
+  )
 }
 
 fn cup_mm(design: Design) -> Int? {
@@ -28,18 +32,22 @@ test "a cavity that rises through the opening needs a cup, even when it's level"
 }
 
 // This measures from the line between the lips, and turns nothing.
-test "a cup reaches the top of the cavity, with less than 1 mm to spare" (seed: u32, tilt: Tilt) {
-  set_time_limit(120s)
-  var design = any_design(seed)
+fn expect_true_cup(take design: Design, tilt: Tilt) {
   design.settings.tilt_degrees = tilt
   plan = Plan.for_design(design)
   if plan.flaw is not none { return }
   (right, left) = lips(plan.mold)
   along = (right.on_master.mm() - left.on_master.mm()).unit()
   up = along.outward() * F64(tilt).to_radians().cos() - along * F64(tilt).to_radians().sin()
-  top = design.fossil.path().map(at => at.dot(up)).max() else panic("it has points")
+  top = Master(design).outline.path().map(at => at.dot(up)).max() else panic("it has points")
   short = max(0.0, top - min(right.on_shell.mm().dot(up), left.on_shell.mm().dot(up)))
   expect short - 0.002 < F64(cup_mm(design) else 0) < short + 1.002
+}
+
+test "a cup reaches the top of the cavity, with less than 1 mm to spare" (seed: u32, tilt: Tilt) {
+  set_time_limit(120s)
+  expect_true_cup(any_design(seed), tilt)
+  expect_true_cup(any_packed(seed), tilt)
 }
 
 test "an opening of 2 mm is too narrow, and one of 3 isn't" {

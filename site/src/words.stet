@@ -60,7 +60,7 @@ pub fn vent_place(offset: Vec) -> Text {
 
 pub fn vent_detail(pocket: Pocket, master: Master, mold: Mold) -> Text {
   :piece(first) = master.division.owner(pocket.peak) else return "Beside the opening"
-  others = pocket.pieces_on_the_way(master.outline, mold).filter(piece => piece != first)
+  others = pocket.pieces_on_the_way(master, mold).filter(piece => piece != first)
   letters = listed(([first] + others).map(piece => letter(piece)))
   noun = if others.is_empty() { "piece" } else { "pieces" }
   route = if pocket.rejoins_cavity { ", leading up into the cavity" } else { "" }

@@ -60,8 +60,8 @@ fn layers_of(piece: Piece) -> List<List<Vec>> {
 
 fn vents_of(design: Design, tilt: Tilt) -> List<Text> {
   (master, plan) = (Master(design), Plan.for_design(design))
-  turn = air.upright_turn(master.outline, master.division, tilt)
-  air.pockets(master.outline, master.division, plan.layers.shell.ring, turn)
+  turn = air.upright_turn(master, tilt)
+  air.pockets(master, plan.layers.shell.ring, turn)
     .map(pocket => vent_detail(pocket, master, plan.mold))
 }
 
@@ -90,9 +90,9 @@ test "a vent that runs through three pieces names them from the bottom up" {
 fn expect_true_routes(design: Design, tilt: Tilt) {
   (master, plan) = (Master(design), Plan.for_design(design))
   if plan.flaw is not none { return }
-  turn = air.upright_turn(master.outline, master.division, tilt)
+  turn = air.upright_turn(master, tilt)
   solids = plan.mold.pieces.map(piece => layers_of(piece))
-  for pocket in air.pockets(master.outline, master.division, plan.layers.shell.ring, turn) {
+  for pocket in air.pockets(master, plan.layers.shell.ring, turn) {
     :piece(first) = master.division.owner(pocket.peak) else continue
     start = master.outline.points[pocket.peak].mm()
     steps = List.filled_by(100, step => start.toward(pocket.vent_end, F64(step + 1) / 100.0))
