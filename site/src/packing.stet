@@ -3,8 +3,8 @@ import ./design { Design }
 import ./hollows { Hollow, Hollows }
 import ./master { Master }
 import ./plan { Plan }
+import ./verdict { Verdict }
 import ./wax { Plug }
-import ./words
 
 // Each proposal and each trim takes a plan, and these keep the search to a few seconds.
 const most_proposals = 30
@@ -14,7 +14,7 @@ const most_trims = 80
 // be.
 const trim_shares = [0.5, 0.8, 0.95]
 
-pub fn comes_off(design: Design) -> Bool { words.verdict(Plan.for_design(design)).tone == :success }
+pub fn comes_off(design: Design) -> Bool { Verdict.of(Plan.for_design(design)) == :comes_off }
 
 // This is empty if the mold comes off already, and none if no packing is found.
 pub fn plugs_to_add(design: Design) -> List<Plug>? {
@@ -45,7 +45,7 @@ fn first_working(design: Design, pieces: [Hollows]) -> List<Plug>? {
   loop {
     plugs = chosen.flat_map(it => it)
     plan = Plan.for_design(design.with_plugs(plugs))
-    if words.verdict(plan).tone == :success { return plugs }
+    if Verdict.of(plan) == :comes_off { return plugs }
     var has_changed = false
     for piece in 0..pieces.size {
       if not is_in_trouble(plan, piece) { continue }

@@ -3,6 +3,7 @@ import ./samples { any_packed, block, half_packed_block, packed_block }
 import ./specimens { Specimen }
 import ./starts
 import ./suggest
+import ./words
 
 fn halved(specimen: Specimen) -> Design {
   design = starts.from_specimen(specimen)
@@ -47,7 +48,7 @@ test "whatever is found could be placed by hand, is all needed and uncovers noth
       if index != left_out { packed = packed.packed(plug.to, plug.from) }
     }
 
-    headline = words.verdict(Plan.for_design(packed)).headline
+    headline = words.banner(Plan.for_design(packed)).headline
     expect (headline == "This mold comes off") == (left_out == plugs.size)
     hidden = packed.wax.flat_map(plug => plug.stretches(design.fossil))
     expect design.wax.all(plug => plug.stretches(design.fossil).all(it => hidden.has(it)))

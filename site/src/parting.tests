@@ -3,7 +3,7 @@ import ./exact
 import ./samples { any_cradled, any_design, halved_brick, locked_brick, sealed_slot, wedged_notch }
 import ./shapes { at }
 import ./sidestep
-import ./words
+import ./verdict { Verdict }
 
 test "the shells come off one at a time, and then the rubber" {
   parting = Parting(Plan.for_design(halved_brick()))
@@ -30,7 +30,7 @@ test "in a mold that comes off, no rubber is held by other rubber deeper than it
   for step in 0..4 {
     design = any_design(seed *% 4 +% u32(step))
     plan = Plan.for_design(design)
-    if words.verdict(plan).tone != :success { continue }
+    if Verdict.of(plan) != :comes_off { continue }
     (parting, pieces) = (Parting(plan), plan.mold.pieces)
     var on = List.filled_by(pieces.size, piece => piece)
     for move in parting.moves {

@@ -93,7 +93,7 @@ test "under any steps and slopes, the mold comes off just if the rubber gives en
   plan = Plan.for_design(design)
   bits = sidestep.bits_along(exact.edges(plan.mold.pieces[0].rubber))
   needed = sidestep.widest(bits, Master(design).outline.path(), plan.releases[0].pull.unit())
-  expect (words.verdict(plan).headline == "This mold comes off") == (needed < 5.001)
+  expect (words.banner(plan).headline == "This mold comes off") == (needed < 5.001)
   expect_true_depths(design)
 }
 

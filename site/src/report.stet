@@ -27,17 +27,17 @@ pub view Report() {
 }
 
 view Verdict() {
-  live verdict = words.verdict(bench.plan)
-  live icon = match @verdict.tone {
+  live banner = words.banner(bench.plan)
+  live icon = match @banner.tone {
     :success => icons.circle_check
     :warning => icons.triangle_alert
     :danger => icons.lock
   }
 
-  <div class="verdict is-{@verdict.tone.name}">
+  <div class="verdict is-{@banner.tone.name}">
     <Icon name={@icon}/>
-    <strong role="status">{@verdict.headline}</strong>
-    <p>{@verdict.advice}</p>
+    <strong role="status">{@banner.headline}</strong>
+    <p>{@banner.advice}</p>
   </div>
 }
 

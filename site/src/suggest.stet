@@ -8,6 +8,7 @@ import ./mold { Layers, Mold }
 import ./plan { Plan }
 import ./pulls
 import ./sliding { Direction }
+import ./verdict { Verdict }
 
 // These are weighed against a millimeter of ordinary undercut, which costs 1.
 const hooked_shell_cost = 100_000.0
@@ -87,29 +88,25 @@ pub fn working_layout(design: Design) -> Division? {
   if drawbacks(own) < drawbacks(proposed) { design.division } else { division }
 }
 
-// The gravest comes first.
-fn drawbacks(plan: Plan) -> (Bool, Bool, Int) {
-  (plan.count_flagged(:fragile) > 0, plan.is_rubber_caught(), plan.releases.size)
+// The gravest comes first. Caught rubber counts even where the verdict only names a fragile spot.
+fn drawbacks(plan: Plan) -> (Int, Bool, Int) {
+  (Verdict.of(plan).rank(), plan.is_rubber_caught(), plan.releases.size)
 }
 
-// The fewest pieces that come off with nothing flagged. Failing that, it's the fewest that spare
-// every fragile spot, and failing that, the fewest that come off at all.
+// Of the proposals that have an order, the one with the best verdict, and then the fewest pieces.
 fn best_proposal(design: Design) -> Division? {
   claim if result is some(division) { has_order(design, division) }
 
   costs = piece_costs(design)
-  var sparing: Division? = none, working: Division? = none
+  var best: Division? = none, best_rank = Verdict.stuck.rank()
   for count in 1..=most_pieces {
     division = cheapest_division(design, costs, count) else continue
-    plan = Plan.for_design(design.laid_out(division))
-    if plan.order is none { continue }
-    if working is none { working = division }
-    if plan.count_flagged(:fragile) > 0 { continue }
-    if not plan.is_rubber_caught() { return division }
-    if sparing is none { sparing = division }
+    verdict = Verdict.of(Plan.for_design(design.laid_out(division)))
+    if verdict == :comes_off { return division }
+    if verdict.rank() < best_rank { (best, best_rank) = (division, verdict.rank()) }
   }
 
-  if sparing is none { working } else { sparing }
+  best
 }
 
 spec fn can_be_built(design: Design, division: Division) -> Bool {

@@ -27,6 +27,17 @@ test "a third piece is added if two would leave the rubber caught in a slot" {
   expect working_layout(design)?.piece_count() == 3
 }
 
+// In this rubber, her four pieces and the search's three both pull on a fragile spot.
+test "of two layouts that pull on a fragile spot, hers stays if only the other catches rubber" {
+  var design = any_design(4511)
+  design.settings.stiffness = :hard
+  proposal = best_proposal(design) else panic("there's one")
+  (own, proposed) = (Plan.for_design(design), Plan.for_design(design.laid_out(proposal)))
+  expect Verdict.of(own) == :pulls_on_fragile and Verdict.of(proposed) == :pulls_on_fragile
+  expect proposed.is_rubber_caught() and proposed.releases.size < own.releases.size
+  expect working_layout(design) == design.division
+}
+
 test "eight pieces are found for a thickly coated vertebra, with no line through a spine" {
   var design = starts.from_specimen(:vertebra)
   design.settings.rubber_mm = 25

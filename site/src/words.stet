@@ -1,4 +1,4 @@
-// How the plan is put into words.
+// How the plan is put into words. Nothing is decided here.
 import ./air { Pocket }
 import ./design { Design, Refusal }
 import ./leeway { Leeway }
@@ -10,6 +10,7 @@ import ./plan { Plan }
 import ./settings { Settings }
 import ./tracing
 import ./vec { Vec }
+import ./verdict { Verdict }
 import ./warnings { Warning }
 import ./wax { Plug }
 
@@ -68,103 +69,65 @@ pub fn vent_detail(pocket: Pocket, master: Master, mold: Mold) -> Text {
 }
 
 pub type Tone = success | warning | danger
-pub data Verdict { tone: Tone, headline: Text, advice: Text }
+pub data Banner { tone: Tone, headline: Text, advice: Text }
 
-pub fn verdict(plan: Plan) -> Verdict {
-  spec has_order = plan.flaw is none and plan.order is not none
-  spec is_flagged = plan.flags(:fragile) or plan.flags(:too_deep) or plan.is_interlocked()
-  claim (result.tone == :success) == (has_order and not is_flagged)
-  claim (result.tone == :danger) == not has_order
+// The plan's verdict, as it's shown at the top of the report.
+pub fn banner(plan: Plan) -> Banner {
+  claim (result.tone == :success) == (Verdict.of(plan) == :comes_off)
+  claim (result.tone == :danger) == not Verdict.of(plan).has_order()
   claim (result.headline == "This mold comes off") == (result.tone == :success)
-
-  // A fragile spot is never passed over for a lesser warning.
-  claim if has_order and plan.flags(:fragile) {
+  claim if Verdict.of(plan) == :pulls_on_fragile {
     result.headline == "The shell comes off, but the rubber pulls on a fragile spot"
   }
 
-  match plan.flaw {
-    some(:sealed) => danger(
+  match Verdict.of(plan) {
+    :comes_off => Banner {
+      tone: :success,
+      headline: "This mold comes off",
+      advice: "In this section, every shell slides clear and no fragile spot is undercut.",
+    }
+    :rubber_caught => caution(
+      "The shell comes off, but the rubber is caught",
+      "Try a softer or thinner rubber, or change the dividing lines.",
+    )
+    :pulls_on_fragile => caution(
+      "The shell comes off, but the rubber pulls on a fragile spot",
+      "Change the dividing lines, or pack the undercut with wax before molding.",
+    )
+    :cradle_in_the_way => danger(
+      stuck_headline(plan),
+      "The cradle is in the way. Choose another, or move a dividing line.",
+    )
+    :stuck => danger(
+      stuck_headline(plan),
+      "Move a dividing line, add a piece, or fill the hollows with thicker rubber.",
+    )
+    :flawed(:sealed) => danger(
       "The opening is sealed over",
       "It lies in a hollow that the mold closes. Widen it, or move it to higher ground.",
     )
-    some(:through_master(line)) => danger(
+    :flawed(:through_master(line)) => danger(
       "{line_name(line, plan.releases.size)} cuts through the fossil",
       "It starts in a hollow, and has no straight way out. Move it up out of the hollow.",
     )
-    some(:overlapping) => danger(
+    :flawed(:overlapping) => danger(
       "The mold runs into itself",
       "A line is down in a hollow that the mold fills. Move it up out of it.",
     )
-    some(:crowded(piece)) => danger(
+    :flawed(:crowded(piece)) => danger(
       "Piece {letter(piece)} has no room for a shell",
       "Its lines are down in a hollow that the mold fills. Move them up out of it.",
     )
-    none => if plan.order is none { stuck_verdict(plan) } else { rubber_verdict(plan) }
   }
 }
 
-// The harm that must never happen, from the design to the words: she's told that the mold comes
-// off, and then a shell is stuck or the rubber drags on a fragile spot.
-pub proof fn good_news_is_true(design: Design) {
-  spec plan = Plan.for_design(design)
+fn caution(headline: Str, advice: Str) -> Banner { Banner { tone: :warning, headline, advice } }
+fn danger(headline: Str, advice: Str) -> Banner { Banner { tone: :danger, headline, advice } }
 
-  require verdict(plan).headline == "This mold comes off"
-
-  claim plan.comes_off_unharmed(Master(design))
-
-  prove plan.order is not none and plan.flaw is none
-  prove not plan.flags(:fragile) and not plan.flags(:too_deep)
-  prove plan.order == plan.freed
-  prove every release in plan.releases {
-    release.flagged.is_empty() or plan.flags(release.flagged[0].severity)
-  }
-
-  prove every release in plan.releases { release.flagged.is_empty() }
-}
-
-fn stuck_verdict(plan: Plan) -> Verdict {
+fn stuck_headline(plan: Plan) -> Text {
   stuck = plan.stuck_pieces().map(piece => letter(piece))
-  danger(
-    "{if stuck.size == 1 { "Shell" } else { "Shells" }} {listed(stuck)} won’t come off",
-    if is_cradle_in_the_way(plan) {
-      "The cradle is in the way. Choose another, or move a dividing line."
-    } else {
-      "Move a dividing line, add a piece, or fill the hollows with thicker rubber."
-    },
-  )
+  "{if stuck.size == 1 { "Shell" } else { "Shells" }} {listed(stuck)} won’t come off"
 }
-
-// Another cradle is no help while a shell is locked, or if this one is stuck too.
-fn is_cradle_in_the_way(plan: Plan) -> Bool {
-  fates = plan.releases.map(release => release.fate)
-  fates.has(:pinned) and fates.has(:waiting) and not fates.has(:locked)
-}
-
-fn rubber_verdict(plan: Plan) -> Verdict {
-  if plan.count_flagged(:fragile) > 0 {
-    return Verdict {
-      tone: :warning,
-      headline: "The shell comes off, but the rubber pulls on a fragile spot",
-      advice: "Change the dividing lines, or pack the undercut with wax before molding.",
-    }
-  }
-
-  if plan.is_rubber_caught() {
-    return Verdict {
-      tone: :warning,
-      headline: "The shell comes off, but the rubber is caught",
-      advice: "Try a softer or thinner rubber, or change the dividing lines.",
-    }
-  }
-
-  Verdict {
-    tone: :success,
-    headline: "This mold comes off",
-    advice: "In this section, every shell slides clear and no fragile spot is undercut.",
-  }
-}
-
-fn danger(headline: Str, advice: Str) -> Verdict { Verdict { tone: :danger, headline, advice } }
 
 pub fn warning(about: Warning) -> Text {
   match about {
@@ -199,17 +162,17 @@ pub fn caption(move: Move?) -> Text {
 
 pub fn layout_found(plan: Plan) -> Text {
   pieces = plan.releases.size.with_noun("piece", "pieces")
-  if plan.count_flagged(:fragile) > 0 {
-    "Found a layout of {pieces} that comes off, but none that spares every fragile spot."
-  } else if plan.is_rubber_caught() {
-    "Found a layout of {pieces} that comes off, but none that frees all of this rubber."
-  } else {
-    "Found a layout of {pieces}."
+  match Verdict.of(plan) {
+    :pulls_on_fragile =>
+      "Found a layout of {pieces} that comes off, but none that spares every fragile spot."
+    :rubber_caught =>
+      "Found a layout of {pieces} that comes off, but none that frees all of this rubber."
+    else => "Found a layout of {pieces}."
   }
 }
 
 pub fn no_layout(plan: Plan) -> Text {
-  if plan.flaw is none and is_cradle_in_the_way(plan) {
+  if Verdict.of(plan) == :cradle_in_the_way {
     "No other layout was found, and the cradle is in the way. Try another cradle."
   } else {
     "No layout was found. Try thicker rubber, or move the opening."

@@ -23,7 +23,7 @@ test "the verdict names the worst thing that's wrong" {
     bad_left_lip(),
   ]
 
-  expect designs.map(design => verdict(Plan.for_design(design)).headline) == [
+  expect designs.map(design => banner(Plan.for_design(design)).headline) == [
     "This mold comes off",
     "The shell comes off, but the rubber is caught",
     "The shell comes off, but the rubber pulls on a fragile spot",
@@ -37,7 +37,7 @@ test "the verdict names the worst thing that's wrong" {
 
 test "a mold whose shapes overlap is said to" {
   plan = Plan { ..Plan.for_design(halved_brick()), flaw: :overlapping }
-  expect verdict(plan).headline == "The mold runs into itself"
+  expect banner(plan).headline == "The mold runs into itself"
 }
 
 expect [0.001, 4.0, 4.01].map(mm => depth(mm)) == ["0.1 mm", "4.0 mm", "4.1 mm"]
