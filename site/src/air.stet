@@ -71,17 +71,20 @@ pub fn pockets(master: Master, outside: [Vec], turn: F64) -> List<Pocket> {
   found.sorted_by(pocket => Point.nearest(pocket.from_opening).x)
 }
 
-// The pieces whose rubber or shell the vent's center line runs through, from the bottom up. Where
-// it runs right along a dividing line, it's in the pieces on both sides.
-pub fn Pocket.pieces_on_the_way(self, master: Master, mold: Mold) -> List<Int> {
+// The pieces that have to be cut for the vent. First is the one that it starts in, and then each
+// other whose rubber or shell its center line runs through, from the bottom up. Along a dividing
+// line, that's the pieces on both sides. A vent that starts in the opening has none.
+pub fn Pocket.pieces_to_cut(self, master: Master, mold: Mold) -> List<Int> {
+  :piece(first) = master.division.owner(@peak) else return []
   start = master.outline.points[@peak].mm()
   var entries = List<(F64, Int)>()
   for index, piece in mold.pieces {
+    if index == first { continue }
     rises = [piece.rubber, piece.shell].flat_map(ring => rises_into(ring, start, @vent_end))
     if rises.min() is some(rise) { entries.push((rise, index)) }
   }
 
-  entries.sorted_by(((rise, _)) => rise.ordered_bits()).map(((_, piece)) => piece)
+  [first] + entries.sorted_by(((rise, _)) => rise.ordered_bits()).map(((_, piece)) => piece)
 }
 
 // How far up a vent each of its runs through the ring begins.

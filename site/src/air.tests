@@ -1,7 +1,11 @@
 import ./coat { Coat }
+import ./design { Design }
+import ./mold { Piece }
 import ./outline { Outline }
-import ./samples { design_of }
-import ./shapes { Radius, at, brick, outline_of, slotted, star }
+import ./overlap { is_well_inside }
+import ./plan { Plan }
+import ./samples { any_design, any_packed, design_of }
+import ./shapes { Radius, at, brick, distance_to_ring, outline_of, slotted, star }
 
 fn pockets_of(fossil: Outline, lines: [Int], tilt: Int = 0) -> List<Pocket> {
   master = Master(design_of(fossil, lines))
@@ -72,4 +76,65 @@ test "with the vents cut, a bubble gets out from under any roof" (radii: [Radius
   }
 
   expect roof.all(index => can_escape(cavity.map(point => -point.y), exits, index))
+}
+
+// The pieces to cut for the design's only vent, and the depth of its air.
+fn vent_of(design: Design, tilt: Tilt = 0) -> (List<Int>, F64) {
+  (master, plan) = (Master(design), Plan.for_design(design))
+  [pocket] = pockets(master, plan.layers.shell.ring, upright_turn(master, tilt))
+    else panic("there should be one")
+  (pocket.pieces_to_cut(master, plan.mold), pocket.depth)
+}
+
+// The vent is at point 71, in the middle of the right arm's top, where lines run straight up.
+test "a vent that runs right along a dividing line is in both pieces, and one beside it isn't" {
+  vents = [70, 71, 72].map(line => vent_of(design_of(slotted(), [12, line, 130, 4])))
+  expect vents[0] == ([1], 20.0) and vents[1] == ([1, 0], 20.0) and vents[2] == ([0], 20.0)
+}
+
+// The vent is at the brick's top left corner, whose line runs out at 45°.
+test "a vent that starts on a dividing line isn't in a piece that it leaves behind" {
+  expect vent_of(design_of(brick(), [25, 80, 0, 15]), tilt: 30) == ([2], 7.5)
+}
+
+// A spike stands 10 mm from a tower, whose two dividing lines run out level over it.
+test "a vent that runs through three pieces names them from the bottom up" {
+  tower = outline_of([(0, 0), (10, 0), (10, 40), (17, 40), (20, 36), (23, 40), (23, 50), (0, 50)])
+  expect vent_of(design_of(tower, [8, 20, 30, 2])) == ([2, 1, 0], 4.0)
+}
+
+fn layers_of(piece: Piece) -> List<List<Vec>> {
+  [exact.in_mm(piece.rubber), exact.in_mm(piece.shell)]
+}
+
+// This walks up each vent in small steps, and looks at which piece it's in.
+fn expect_true_routes(design: Design, tilt: Tilt) {
+  (master, plan) = (Master(design), Plan.for_design(design))
+  if plan.flaw is not none { return }
+  turn = upright_turn(master, tilt)
+  solids = plan.mold.pieces.map(piece => layers_of(piece))
+  for pocket in pockets(master, plan.layers.shell.ring, turn) {
+    :piece(first) = master.division.owner(pocket.peak) else continue
+    start = master.outline.points[pocket.peak].mm()
+    steps = List.filled_by(100, step => start.toward(pocket.vent_end, F64(step + 1) / 100.0))
+    var met: List<Int> = [first]
+    for at in steps {
+      piece = solids.find_where(rings => rings.any(ring => is_well_inside(at, ring))) else continue
+      if not met.has(piece) { met.push(piece) }
+    }
+
+    // A piece that's only grazed can lie between two steps.
+    named = pocket.pieces_to_cut(master, plan.mold)
+    expect named.filter(piece => met.has(piece)) == met
+    for grazed in named.filter(piece => not met.has(piece)) {
+      step_mm = start.distance(steps[0])
+      expect solids[grazed].any(ring => steps.any(at => distance_to_ring(at, ring) < step_mm))
+    }
+  }
+}
+
+test "a vent names the pieces that it runs through, from the bottom up" (seed: u32, tilt: Tilt) {
+  set_time_limit(120s)
+  expect_true_routes(any_design(seed), tilt)
+  expect_true_routes(any_packed(seed), tilt)
 }

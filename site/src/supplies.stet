@@ -13,11 +13,12 @@ pub view Vents() {
     } else {
       <ul class="findings vents">
         for index, pocket in bench.pockets key index {
+          pieces = pocket.pieces_to_cut(bench.master, bench.plan.mold)
           <li>
             <b class="tag of-vent">"V{index + 1}"</b>
             <div>
               <span>{words.vent_place(pocket.from_opening)}</span>
-              <small>{words.vent_detail(pocket, bench.master, bench.plan.mold)}</small>
+              <small>{words.vent_detail(pocket, pieces)}</small>
             </div>
           </li>
         }

@@ -2,8 +2,6 @@
 import ./air { Pocket }
 import ./design { Design, Refusal }
 import ./leeway { Leeway }
-import ./master { Master }
-import ./mold { Mold }
 import ./outline { Outline }
 import ./parting { Move }
 import ./plan { Plan }
@@ -59,11 +57,10 @@ pub fn vent_place(offset: Vec) -> Text {
   "{across}, {down} the opening"
 }
 
-pub fn vent_detail(pocket: Pocket, master: Master, mold: Mold) -> Text {
-  :piece(first) = master.division.owner(pocket.peak) else return "Beside the opening"
-  others = pocket.pieces_on_the_way(master, mold).filter(piece => piece != first)
-  letters = listed(([first] + others).map(piece => letter(piece)))
-  noun = if others.is_empty() { "piece" } else { "pieces" }
+pub fn vent_detail(pocket: Pocket, pieces: [Int]) -> Text {
+  if pieces.is_empty() { return "Beside the opening" }
+  letters = listed(pieces.map(piece => letter(piece)))
+  noun = if pieces.size == 1 { "piece" } else { "pieces" }
   route = if pocket.rejoins_cavity { ", leading up into the cavity" } else { "" }
   "In {noun} {letters}, for air {depth(pocket.depth)} deep{route}"
 }
