@@ -61,8 +61,8 @@ fn first_working(design: Design, pieces: [Hollows]) -> List<Plug>? {
 fn is_in_trouble(plan: Plan, piece: Int) -> Bool {
   release = plan.releases[piece]
   plan.flaw is not none
-    or release.fate == :locked
-    or (release.is_stuck() and not plan.releases.any(other => other.fate == :locked))
+    or release.fate == :stuck(:locked)
+    or (release.is_stuck() and not plan.releases.any(other => other.fate == :stuck(:locked)))
     or not release.flagged.is_empty()
     or plan.peels.any(
       peel => peel.is_caught(plan.give) and (peel.piece == piece or peel.hold?.by == piece)

@@ -3,6 +3,7 @@
 import ./course { Course }
 import ./design { Design }
 import ./exact { Edge }
+import ./fates { Attempt, Fate }
 import ./master { Master }
 import ./mold { Flaw, Layers, Mold, Piece }
 import ./peeling { Peel, Skin, are_true_to, is_peeled }
@@ -10,11 +11,6 @@ import ./pulls
 import ./removal { Body, Step, are_safe, is_taken, leaves_for_last }
 import ./sliding { Direction, is_clear }
 import ./undercuts { Undercut, endangers, spares }
-
-// A shell that's `locked` is hooked on the rubber. One that's `wedged` would clear the rubber, but
-// is held by another shell that's stuck, and one that's `pinned` is held only by the cradle. A
-// cradle is `waiting` if it would slide clear, but another shell can't come off first.
-pub type Fate = free | locked | wedged | pinned | waiting
 
 pub type Severity = flexes | too_deep | fragile
 pub data Finding { stretches: List<Int>, depth: F64, severity: Severity }
@@ -28,7 +24,7 @@ pub data Release {
   mild: List<Finding>,  // The undercuts that the rubber flexes out of.
 }
 
-pub fn Release.is_stuck(self) -> Bool { @fate is :locked | :wedged | :pinned }
+pub fn Release.is_stuck(self) -> Bool { @fate is :stuck(_) }
 
 pub data Plan {
   layers: Layers,
@@ -54,13 +50,6 @@ pub spec fn flags_all_danger(master: Master, piece: Int, release: Release) -> Bo
       has_fragile_flag(release, stretch)
     }
   }
-}
-
-// The harm, which goes by the whole of a piece's rubber and not by its stretches: it's never
-// dragged into a fragile stretch without a flag.
-pub spec fn never_drags_unflagged(master: Master, piece: Piece, release: Release) -> Bool {
-  spares(exact.edges(piece.rubber), master.surface(), master.fragile, release.pull)
-    or any finding in release.flagged { finding.severity == :fragile }
 }
 
 pub spec fn has_finding(release: Release, stretch: Int) -> Bool {
@@ -156,10 +145,6 @@ pub fn Plan.around(master: Master) -> Plan {
   // Undercuts at fragile spots are flagged, whatever the rubber, and even if there's no order.
   claim every piece in 0..count { flags_all_danger(master, piece, result.releases[piece]) }
   claim every piece in 0..count {
-    never_drags_unflagged(master, result.mold.pieces[piece], result.releases[piece])
-  }
-
-  claim every piece in 0..count {
     shows_every_catch(master, result.mold.pieces[piece], result.releases[piece])
   }
 
@@ -173,10 +158,12 @@ pub fn Plan.around(master: Master) -> Plan {
   prove outcome.stuck.is_empty() or not is_taken(outcome.stuck[0], outcome.steps)
 
   releases = List.filled_by(shells.size, piece => {
-    match outcome.steps.first_where(step => step.piece == piece) {
-      some(step) => release(master, mold, piece, step.pull(), :free, [])
-      none => stuck_release(master, mold, piece, shells, outcome.stuck)
+    attempt = match outcome.steps.first_where(step => step.piece == piece) {
+      some(step) => Attempt { pull: step.pull(), fate: :free, catches: [] }
+      none => fates.nearest_miss(master, mold, piece, shells, outcome.stuck)
     }
+
+    release(master, mold, piece, attempt)
   })
 
   flaw = mold.flaw(master)
@@ -193,6 +180,18 @@ pub fn Plan.around(master: Master) -> Plan {
     cradle: master.cradle,
     peels,
     give,
+  }
+}
+
+// The harm that must never happen, which goes by the whole of a piece's rubber and not by its
+// stretches: it's dragged into a fragile stretch, and there's no flag.
+pub proof fn never_drags_unflagged(master: Master, piece: Int) {
+  require 0 <= piece < master.division.piece_count()
+
+  claim if Plan.around(master) returns plan {
+    (release, rubber) = (plan.releases[piece], exact.edges(plan.mold.pieces[piece].rubber))
+    spares(rubber, master.surface(), master.fragile, release.pull)
+      or any finding in release.flagged { finding.severity == :fragile }
   }
 }
 
@@ -268,48 +267,14 @@ fn skins(mold: Mold, releases: [Release]) -> List<Skin> {
   })
 }
 
-// A shell that's stuck is shown going the way that comes nearest to working.
-fn stuck_release(master: Master, mold: Mold, piece: Int, shells: [Body], stuck: [Int]) -> Release {
-  claim result.fate != :free and flags_all_danger(master, piece, result)
-  claim never_drags_unflagged(master, mold.pieces[piece], result)
+// Adds the undercuts that the piece's rubber meets as it follows its shell.
+fn release(master: Master, mold: Mold, piece: Int, attempt: Attempt) -> Release {
+  claim result.pull == attempt.pull and result.fate == attempt.fate
+  claim flags_all_danger(master, piece, result)
   claim shows_every_catch(master, mold.pieces[piece], result)
   claim is_sorted_out(result, master.settings.give_mm())
 
-  (shell, core) = (shells[piece], mold.core(master))
-  tried = shell.pulls.map(bearing => Direction.toward(bearing))
-  if master.cradle is some(cradle) {
-    rest = stuck.filter(other => other != piece and other != cradle)
-    walls = rest.flat_map(other => shells[other].edges) + core
-    if tried.first_where(pull => sliding.slides_clear(shell.edges, walls, pull)) is some(pull) {
-      if piece == cradle { return release(master, mold, piece, pull, :waiting, []) }
-      catches = sliding.catches(shell.edges, shells[cradle].edges, pull)
-      return release(master, mold, piece, pull, :pinned, catches)
-    }
-  }
-
-  if tried.first_where(pull => sliding.slides_clear(shell.edges, core, pull)) is some(pull) {
-    others = stuck.filter(other => other != piece).flat_map(other => shells[other].edges)
-    return release(master, mold, piece, pull, :wedged, sliding.catches(shell.edges, others, pull))
-  }
-
-  pull = tried.first() else pulls.least_hooked(mold.pieces[piece])
-  release(master, mold, piece, pull, :locked, sliding.catches(shell.edges, core, pull))
-}
-
-fn release(
-  master: Master,
-  mold: Mold,
-  piece: Int,
-  pull: Direction,
-  fate: Fate,
-  catches: [Edge],
-) -> Release {
-  claim result.pull == pull and result.fate == fate and flags_all_danger(master, piece, result)
-  claim never_drags_unflagged(master, mold.pieces[piece], result)
-  claim shows_every_catch(master, mold.pieces[piece], result)
-  claim is_sorted_out(result, master.settings.give_mm())
-
-  surface = master.surface()
+  (surface, pull) = (master.surface(), attempt.pull)
   covered = master.division.stretches_of(:piece(piece))
   rubber = exact.edges(mold.pieces[piece].rubber)
   found = undercuts.find(surface, master.fragile, covered, rubber, pull)
@@ -318,8 +283,8 @@ fn release(
     found.map(it => weigh(it, course.depth(it.stretches, rubber), master.settings.give_mm()))
   Release {
     pull,
-    fate,
-    catches,
+    fate: attempt.fate,
+    catches: attempt.catches,
     flagged: findings.filter(finding => finding.severity != :flexes),
     mild: findings.filter(finding => finding.severity == :flexes),
   }

@@ -19,13 +19,13 @@ test "a brick's two halves come off to the sides" {
 
 test "a shell that wraps three sides and part of the fourth is locked" {
   plan = Plan.for_design(one_piece_brick())
-  expect plan.order is none and plan.releases[0].fate == :locked
+  expect plan.order is none and plan.releases[0].fate == :stuck(:locked)
   expect not plan.releases[0].catches.is_empty()
 }
 
 test "no order is offered while one shell is locked, though another comes off" {
   plan = Plan.for_design(locked_brick())
-  expect plan.order is none and plan.releases.map(it => it.fate) == [:free, :locked]
+  expect plan.order is none and plan.releases.map(it => it.fate) == [:free, :stuck(:locked)]
 }
 
 test "no order is offered for a mold that can't be built" {
@@ -211,17 +211,17 @@ test "no direction that was left untried would free a locked shell" (radii: [Rad
   plan = Plan.for_design(design)
   core = plan.mold.core(Master(design))
   for piece, release in plan.releases {
-    if release.fate != :locked { continue }
+    if release.fate != :stuck(:locked) { continue }
     shell = exact.edges(plan.mold.pieces[piece].shell)
     expect not pulls.directions.any(pull => sliding.slides_clear(shell, core, pull))
   }
 }
 
-fn fates(design: Design) -> List<Fate> { Plan.for_design(design).releases.map(it => it.fate) }
+fn fates_in(design: Design) -> List<Fate> { Plan.for_design(design).releases.map(it => it.fate) }
 
 test "a keyed shell can be the cradle, but there's no order if the cradle holds it in" {
   expect Plan.for_design(keyed(cradle: 1)).order?.map(step => step.piece) == [0, 2, 3, 4, 1]
-  expect fates(keyed(cradle: 0)) == [:waiting, :pinned, :free, :free, :free]
+  expect fates_in(keyed(cradle: 0)) == [:waiting, :stuck(:pinned), :free, :free, :free]
   plan = Plan.for_design(keyed(cradle: 0))
   expect plan.order is none and plan.stuck_pieces() == [1]
   expect not plan.releases[1].catches.is_empty() and plan.releases[0].catches.is_empty()
@@ -229,8 +229,8 @@ test "a keyed shell can be the cradle, but there's no order if the cradle holds 
 
 test "a cradle isn't called stuck for waiting on a shell that's locked" {
   design = locked_brick()
-  expect fates(Design { ..design, cradle: 0 }) == [:waiting, :locked]
-  expect fates(Design { ..design, cradle: 1 }) == [:free, :locked]
+  expect fates_in(Design { ..design, cradle: 0 }) == [:waiting, :stuck(:locked)]
+  expect fates_in(Design { ..design, cradle: 1 }) == [:free, :stuck(:locked)]
 }
 
 // This tries the orders one by one, and doesn't count on a free shell being safe to take first.

@@ -103,17 +103,9 @@ view NoOrder() {
   <p class="muted">"There’s no order until every shell slides clear."</p>
   if bench.plan.flaw is none {
     <ul class="findings stuck-shells">
-      for piece in bench.plan.stuck_pieces() {
-        <li>
-          <Letter piece={piece}/>
-          if bench.plan.releases[piece].fate == :locked {
-            <span>"Hooked on the rubber in every direction tried"</span>
-          } else if bench.plan.releases[piece].fate == :pinned {
-            <span>"Held in by the cradle"</span>
-          } else {
-            <span>"Held in by another shell that’s stuck"</span>
-          }
-        </li>
+      for piece, release in bench.plan.releases key piece {
+        :stuck(jam) = release.fate else continue
+        <li><Letter piece={piece}/><span>{words.why_stuck(jam)}</span></li>
       }
     </ul>
   }

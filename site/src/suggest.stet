@@ -100,6 +100,9 @@ fn best_proposal(design: Design) -> Division? {
   costs = piece_costs(design)
   var best: Division? = none, best_rank = Verdict.stuck.rank()
   for count in 1..=most_pieces {
+    invariant best_rank <= Verdict.stuck.rank()
+    invariant if best is some(kept) { has_order(design, kept) }
+
     division = cheapest_division(design, costs, count) else continue
     verdict = Verdict.of(Plan.for_design(design.laid_out(division)))
     if verdict == :comes_off { return division }

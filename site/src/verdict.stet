@@ -34,7 +34,7 @@ pub fn Verdict.of(plan: Plan) -> Verdict {
 // Another cradle is no help while a shell is locked, or if this one is stuck too.
 fn is_cradle_in_the_way(plan: Plan) -> Bool {
   fates = plan.releases.map(release => release.fate)
-  fates.has(:pinned) and fates.has(:waiting) and not fates.has(:locked)
+  fates.has(:stuck(:pinned)) and fates.has(:waiting) and not fates.has(:stuck(:locked))
 }
 
 pub fn Verdict.has_order(self) -> Bool { self is :comes_off | :rubber_caught | :pulls_on_fragile }

@@ -1,6 +1,7 @@
 // How the plan is put into words. Nothing is decided here.
 import ./air { Pocket }
 import ./design { Design, Refusal }
+import ./fates { Jam }
 import ./leeway { Leeway }
 import ./outline { Outline }
 import ./parting { Move }
@@ -124,6 +125,12 @@ fn danger(headline: Str, advice: Str) -> Banner { Banner { tone: :danger, headli
 fn stuck_headline(plan: Plan) -> Text {
   stuck = plan.stuck_pieces().map(piece => letter(piece))
   "{if stuck.size == 1 { "Shell" } else { "Shells" }} {listed(stuck)} won’t come off"
+}
+
+pub table why_stuck(jam: Jam) -> Str {
+  :locked => "Hooked on the rubber in every direction tried"
+  :wedged => "Held in by another shell that’s stuck"
+  :pinned => "Held in by the cradle"
 }
 
 pub fn warning(about: Warning) -> Text {
