@@ -146,7 +146,8 @@ pub fn under_ledge() -> Design {
 
 // What she gets by putting down these corners on a fresh page, and closing the outline.
 pub fn drawn(corners: [(F64, F64)]) -> Design {
-  starts.from_outline(tracing.trace(path(corners)) catch _ { panic("it has a flaw") }, Settings {})
+  fossil = tracing.checked_outline(path(corners)) catch _ { panic("it has a flaw") }
+  starts.from_outline(fossil, Settings {})
 }
 
 // A block with a slot in its right side. The slot's roof runs through these corners.
@@ -247,7 +248,7 @@ pub fn any_slot(seed: u32) -> Design {
   roof = any_terraces(edit rng, half)
   floor = any_terraces(edit rng, half).reversed().map(corner => at(corner.x, -corner.y))
   corners = [at(-half, -half), at(half, -half)] + roof + floor + [at(half, half), at(-half, half)]
-  fossil = tracing.trace(corners) catch _ { panic("the roof is above the floor") }
+  fossil = tracing.unchecked_outline(corners) catch _ { panic("the roof is above the floor") }
   lines = [at(10, -half), at(0, half), at(-10, -half)].map(place => fossil.nearest_point(place))
   Design { ..design_of(fossil, lines), settings: Settings {} }
 }

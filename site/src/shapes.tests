@@ -46,7 +46,7 @@ pub fn star(radii: [Radius]) -> Outline {
     Vec.at_angle(tau * F64(index) / F64(radii.size)) * (F64(radii[index]) + 4.0)
   })
 
-  tracing.trace(corners) catch _ { panic("a star can't cross itself") }
+  tracing.unchecked_outline(corners) catch _ { panic("a star can't cross itself") }
 }
 
 pub fn distance_to_ring(point: Vec, corners: [Vec]) -> F64 {
@@ -84,7 +84,7 @@ pub fn ragged(corners: [(i8, i8)]) -> Outline? {
     }
   }
 
-  tracing.trace(tour) catch _ { return none }
+  tracing.unchecked_outline(tour) catch _ { return none }
 }
 
 // A block of 60 by 50 with a V in its top, whose two slopes are stretches 0 to 83 of 244.

@@ -93,7 +93,7 @@ pub fn end_stroke() {
   points = tracing.smoothed(@stroke).map(at => Point.nearest(at))
   @store.change(it => it.strokes.push(copy points))
   @stroke = []
-  if @is_open and tracing.closed(@path) is not none { finish() }
+  if @is_open and tracing.has_come_round(@path) { finish() }
 }
 
 pub fn drop_stroke() { @stroke = [] }
@@ -104,7 +104,7 @@ pub fn undo_stroke() {
 }
 
 pub fn finish() {
-  fossil = tracing.close(@path) catch problem {
+  fossil = tracing.checked_outline(@path) catch problem {
     @flaw = problem
     return
   }

@@ -21,7 +21,10 @@ pub fn from_outline(fossil: Outline, settings: Settings) -> Design {
 
 pub fn from_specimen(specimen: Specimen) -> Design {
   sketch = specimen.sketch()
-  fossil = tracing.trace(sketch.outline) catch _ { panic("a specimen's outline is sound") }
+  fossil = tracing.unchecked_outline(sketch.outline) catch _ {
+    panic("a specimen's outline is sound")
+  }
+
   lines = sketch.lines.map(at => fossil.nearest_point(at))
   var design = unmarked(specimen.label, fossil, lines, Settings { length_mm: specimen.length_mm })
   design.specimen = specimen

@@ -14,29 +14,42 @@ pub const closing_mm = 6.0
 // A line is followed to within this many millimeters, when looking for a part that would be lost.
 const finest_mm = 0.001
 
+// A line that would lose a part is refused as `crosses_itself` too, with `near` on that part. It
+// has nearly always crossed its own beginning, and the owner chose one message for both.
 pub type Flaw = unfinished | too_small | crosses_itself(near: Vec)
 
-// The outline that she gets by closing her line.
-pub fn close(drawn: [Vec]) -> Outline fails Flaw {
+// Whether her line closes by itself. It does if it ends in the ring round its start, or if it
+// crosses its own beginning.
+pub fn has_come_round(drawn: [Vec]) -> Bool {
+  last = last_away(drawn)
+  last >= 2 and (last < drawn.size - 1 or without_tails(drawn) != drawn)
+}
+
+// The outline that she gets by closing her line. What runs on past the start is cut off, and the
+// finished outline is checked against all that she drew.
+pub fn checked_outline(drawn: [Vec]) -> Outline fails Flaw {
   // The harm that must never happen: a part that she drew is left out without a word.
   claim if succeeds {
     every point in drawn { is_kept(point, result.path()) }
   }
 
-  fossil = trace(closed(drawn) else drawn)
+  fossil = unchecked_outline(loop_in(drawn))
   if lost_part(drawn, fossil.path()) is some(place) { fail Flaw.crosses_itself(place) }
   fossil
 }
 
+// The owner's 6 mm is written out here, so that a slip in `closing_mm` can't loosen the claim too.
 spec fn is_kept(point: Vec, ring: [Vec]) -> Bool {
   any side in 0..ring.size {
     point.distance_to_segment(ring[side], ring[(side + 1) % ring.size]) <= 6.0
   }
 }
 
-pub fn trace(drawn: [Vec]) -> Outline fails Flaw {
-  if drawn.size < 3 { fail Flaw.unfinished }
-  var corners = corners_of(without_tails(drawn))
+// The outline of a ring that's already whole, such as a specimen's. Nothing is cut off, and nothing
+// checks how much is lost in smoothing, so a line of hers has to go through `checked_outline`.
+pub fn unchecked_outline(ring: [Vec]) -> Outline fails Flaw {
+  if ring.size < 3 { fail Flaw.unfinished }
+  var corners = corners_of(ring)
   if corners.size < 3 { fail Flaw.unfinished }
   if Bounds.around(corners).longest_side() < smallest_mm { fail Flaw.too_small }
   if vec.area(corners) < 0.0 { corners.reverse() }
@@ -44,15 +57,20 @@ pub fn trace(drawn: [Vec]) -> Outline fails Flaw {
   Outline.through(path) else fail Flaw.crosses_itself(tangled_place(path))
 }
 
-// If the line has come back round to its start, this is the loop that it makes. It has if it ends
-// in the ring round its start, or if it crosses its own beginning.
-pub fn closed(drawn: [Vec]) -> List<Vec>? {
-  start = try drawn.first()
-  last_away = try drawn.find_last_where(point => point.distance(start) > closing_mm)
-  if last_away < 2 { return none }
-  if last_away < drawn.size - 1 { return drawn[..last_away + 1] }
-  trimmed = without_tails(drawn)
-  if trimmed == drawn { none } else { trimmed }
+// The line's last point that's outside the ring round its start, or its first if none is.
+fn last_away(drawn: [Vec]) -> Int {
+  drawn.find_last_where(point => point.distance(drawn[0]) > closing_mm) else 0
+}
+
+// What's kept of her line as it's closed. This is the only place where any of it is cut off.
+fn loop_in(drawn: [Vec]) -> List<Vec> {
+  last = last_away(drawn)
+  kept = without_tails(if last < 2 { drawn } else { drawn[..last + 1] })
+  if last < drawn.size - 1 { return kept }
+
+  // Ends that cross each other twice can leave a small twist in the loop. With that cut off too, a
+  // refusal circles the tail that would be lost, and not the twist.
+  without_tails(kept)
 }
 
 fn tangled_place(path: [Vec]) -> Vec {
@@ -69,7 +87,7 @@ fn without_tails(path: [Vec]) -> List<Vec> {
       share = vec.crossing(path[first], path[first + 1], path[last], path[last + 1]) else continue
       meeting = path[first].toward(path[first + 1], share)
       closed = [meeting] + path[first + 1..last + 1] + [meeting]
-      if lost is some(place) and not runs_near(place, place, closed) { continue }
+      if lost is some(place) and not is_near(place, closed) { continue }
       lost = lost_part(path[..first + 1] + [meeting], closed)
       if lost is none { lost = lost_part([meeting] + path[last + 1..], closed) }
       if lost is none { return closed }
@@ -85,7 +103,7 @@ fn lost_part(line: [Vec], ring: [Vec]) -> Vec? {
     every point in line { is_kept(point, ring) }
   }
 
-  if line.first_where(point => not runs_near(point, point, ring)) is some(point) { return point }
+  if line.first_where(point => not is_near(point, ring)) is some(point) { return point }
   for index in 1..line.size {
     if lost_between(line[index - 1], line[index], ring) is some(place) { return place }
   }
@@ -97,15 +115,23 @@ fn lost_part(line: [Vec], ring: [Vec]) -> Vec? {
 fn lost_between(from: Vec, to: Vec, ring: [Vec]) -> Vec? {
   if from.distance(to) < finest_mm or runs_near(from, to, ring) { return none }
   middle = from.toward(to, 0.5)
-  if not runs_near(middle, middle, ring) { return middle }
+  if not is_near(middle, ring) { return middle }
   if lost_between(from, middle, ring) is some(place) { return place }
   lost_between(middle, to, ring)
 }
 
+fn is_near(point: Vec, ring: [Vec]) -> Bool {
+  claim if result { is_kept(point, ring) }
+
+  for side, start in ring {
+    if point.distance_to_segment(start, ring[(side + 1) % ring.size]) <= closing_mm { return true }
+  }
+
+  false
+}
+
 // Whether both points are near one side of the ring, and so all that's between them is too.
 fn runs_near(from: Vec, to: Vec, ring: [Vec]) -> Bool {
-  claim if result { is_kept(from, ring) }
-
   for side, start in ring {
     end = ring[(side + 1) % ring.size]
     if from.distance_to_segment(start, end) <= closing_mm
