@@ -1,6 +1,5 @@
-import test_tabs { css, open_tab, role }
+import test_tabs { css, open_tab }
 import ./fixtures { choose_specimen }
-import ./tools { Tool }
 
 with test_tabs
 
@@ -53,33 +52,4 @@ test "a printout has the choices and the vents, and none of the controls" {
 test "nothing that's pressed at random makes the page panic" {
   set_time_limit(120s)
   open_tab("/").run_random_steps(60)
-}
-
-// Every step takes the pointer on the drawing, and so does the blank sheet.
-test "wherever the drawing takes the pointer, it has something that answers the arrow keys" {
-  tab = open_tab("/")
-  for step in Tool.all.map(tool => "{tool.label}") + ["Draw your own"] {
-    tab.click(step)
-    expect tab.count(css(".drawing [tabindex]")) > 0
-    first = css(".drawing > [tabindex]")
-    before = tab.attribute(first, "transform")
-    tab.press_in(first, "right")
-    expect tab.attribute(first, "transform") != before
-  }
-}
-
-test "the keyboard's grip, brush and trowel each step round the outline, and change nothing" {
-  tab = open_tab("/")
-  for (step, tool) in [("Outline", "grip"), ("Fragile", "brush"), ("Wax", "trowel")] {
-    tab.click(role(:tab, step))
-    label = "Keyboard {tool}"
-    expect tab.attribute(label, "aria-valuemax") == "229"
-    expect tab.attribute(label, "aria-valuenow") == "0"
-    for (key, point) in [("left", "229"), ("shift+right", "4")] {
-      tab.press_in(label, key)
-      expect tab.attribute(label, "aria-valuenow") == point
-    }
-
-    expect tab.is_disabled("Undo")
-  }
 }

@@ -4,8 +4,7 @@ import ./bench
 import ./design { Design }
 import ./exact
 import ./hand
-import ./handles { steps_for }
-import ./svg
+import ./keyboard { Cursor, KeyboardTool }
 import ./tools
 import ./vec
 
@@ -48,23 +47,16 @@ fn clear_marks() {
   bench.apply(Design { ..bench.design, fragile: bench.design.fragile.map(_ => false) })
 }
 
-// A brush for the keyboard, which only shows while it has the focus.
 pub view KeyboardBrush() {
-  var steps = 0
-  live stretch = @steps.floor_mod(bench.design.fragile.size)
-  live middle = bench.design.fossil.stretch(@stretch).middle()
+  var cursor = Cursor {}
+  live middle = bench.design.fossil.stretch(@cursor.point()).middle()
 
-  <circle
-    class="keyboard-tool brush"
-    r={hand.brush_radius}
-    transform={svg.moved(hand.camera.project(@middle))}
-    role="slider"
-    tabindex="0"
+  <KeyboardTool
+    class="brush"
     aria-label="Keyboard brush"
-    aria-valuemin="0"
-    aria-valuemax={bench.design.fragile.size - 1}
-    aria-valuenow={@stretch}
-    on.keydown={@steps += steps_for(event) else 0}
+    cursor={edit @cursor}
+    at={@middle}
+    radius={hand.brush_radius}
     on.keydown.space.prevent={bench.apply(hand.brushed(@middle, @middle))}
   />
 }

@@ -3,6 +3,7 @@
 import ./aiming { Handle }
 import ./bench
 import ./hand
+import ./keyboard { steps_for }
 import ./mold { Seam }
 import ./svg
 import ./vec { Vec }
@@ -79,16 +80,4 @@ view Knob(handle: Handle, label: Str, point: Int, at: Vec, children: view()) {
     <circle class="reach" r={if handle == :opening { 34 } else { 26 }}/>
     children()
   </g>
-}
-
-// How many stretches clockwise an arrow key asks to go.
-pub fn steps_for(key: KeyEvent) -> Int? {
-  way = match key.key {
-    "ArrowRight" | "ArrowUp" => 1
-    "ArrowLeft" | "ArrowDown" => -1
-    else => return none
-  }
-
-  key.prevent_default()
-  if key.shift { 5 * way } else { way }
 }

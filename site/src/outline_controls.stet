@@ -4,11 +4,10 @@ import widgets/toasts
 import ./bench
 import ./design { Design }
 import ./hand
-import ./handles { steps_for }
+import ./keyboard { Cursor, KeyboardTool }
 import ./outline { Span }
 import ./settings { Length, Settings }
 import ./sketch
-import ./svg
 import ./trowel
 
 live span = bench.design.fossil.bounds().longest_side().round().to_int_clamped()
@@ -49,27 +48,17 @@ pub view OutlineControls() {
   </p>
 }
 
-// A grip for the keyboard, which only shows while it has the focus.
 pub view KeyboardGrip() {
-  var steps = 0
-  live point = @steps.floor_mod(bench.design.fossil.points.size)
+  var cursor = Cursor {}
 
-  <circle
-    class="keyboard-tool"
-    r="14"
-    transform={svg.moved(hand.camera.project(bench.design.fossil.points[@point].mm()))}
-    role="slider"
-    tabindex="0"
+  <KeyboardTool
     aria-label="Keyboard grip"
-    aria-valuemin="0"
-    aria-valuemax={bench.design.fossil.points.size - 1}
-    aria-valuenow={@point}
+    cursor={edit @cursor}
+    at={bench.design.fossil.points[@cursor.point()].mm()}
     on.keydown={
-      @steps += steps_for(event) else 0
-
       // With Ctrl or Command, these keys zoom the browser.
       if event.key is "+" | "-" and not (event.ctrl or event.meta) {
-        reshape(hand.nudged(@point, event.key == "+") else return)
+        reshape(hand.nudged(@cursor.point(), event.key == "+") else return)
       }
     }
   />

@@ -2,7 +2,7 @@
 import ./bench
 import ./camera { Camera }
 import ./hand
-import ./handles { steps_for }
+import ./keyboard { Cursor, KeyboardTool, steps_for }
 import ./svg
 import ./trowel { Choice }
 import ./vec { Vec }
@@ -73,25 +73,14 @@ pub view PlugEnds() {
   }
 }
 
-// A trowel for the keyboard, which only shows while it has the focus.
 pub view KeyboardTrowel() {
-  var steps = 0
-  live point = @steps.floor_mod(bench.design.fossil.points.size)
+  var cursor = Cursor {}
 
-  <circle
-    class="keyboard-tool"
-    r="14"
-    transform={svg.moved(spot_of(@point))}
-    role="slider"
-    tabindex="0"
+  <KeyboardTool
     aria-label="Keyboard trowel"
-    aria-valuemin="0"
-    aria-valuemax={bench.design.fossil.points.size - 1}
-    aria-valuenow={@point}
-    on.keydown={
-      @steps += steps_for(event) else return
-      trowel.aim(@point)
-    }
-    on.keydown.space.prevent={trowel.choose(@point)}
+    cursor={edit @cursor}
+    at={bench.design.fossil.points[@cursor.point()].mm()}
+    on.step={trowel.aim(@cursor.point())}
+    on.keydown.space.prevent={trowel.choose(@cursor.point())}
   />
 }
