@@ -81,7 +81,7 @@ pub fn Master.over(self, stretch: Int) -> Int {
 // Where each stretch of a face begins. They're about as long as those that it hides, so that an
 // undercut or a vent on wax is measured as finely as one on the fossil.
 fn split_face(plug: Plug, fossil: Outline) -> List<Point> {
-  hidden = plug.stretches(fossil).size
+  hidden = plug.hidden_count(fossil)
   share = plug.across_mm(fossil) / plug.hidden_mm(fossil)
   parts = (F64(hidden) * share).round().to_int_clamped(1, hidden)
   face = plug.face(fossil)
@@ -134,7 +134,7 @@ fn corner_over(design: Design, faces: [List<Point>], point: Int) -> Corner? {
   }
 
   (plug, face, count) = (design.wax[index], faces[index][..], design.fossil.points.size)
-  (step, hidden) = ((point - plug.from).floor_mod(count), (plug.to - plug.from).floor_mod(count))
+  (step, hidden) = ((point - plug.from).floor_mod(count), plug.hidden_count(design.fossil))
   part = step * face.size / hidden
   if step > 0 and part == (step - 1) * face.size / hidden { return none }
   Corner { at: face[part], is_fragile: plug.is_on_fragile_spot(design.fragile), source: point }

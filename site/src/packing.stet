@@ -120,9 +120,7 @@ fn next_trim(design: Design, plugs: [Plug], untried: [Hollow]) -> Plug? {
       if area * (1.0 - share) <= most_saved { break }
       widest = under
           .filter(hollow => hollow.area < area * share)
-          .max_by(
-            hollow => (hollow.plug.to - hollow.plug.from).floor_mod(design.fossil.points.size)
-          )
+          .max_by(hollow => hollow.plug.hidden_count(design.fossil))
         else continue
       (best, most_saved) = (widest.plug, area * (1.0 - share))
     }

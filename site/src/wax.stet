@@ -37,10 +37,14 @@ pub fn Plug.is_under(self, other: Plug) -> Bool {
   other.hides(@from) and not @hides(other.to)
 }
 
+// How many stretches it hides.
+pub fn Plug.hidden_count(self, fossil: Outline) -> Int {
+  (@to - @from).floor_mod(fossil.stretch_count())
+}
+
 // The stretches that it hides, clockwise.
 pub fn Plug.stretches(self, fossil: Outline) -> List<Int> {
-  count = fossil.stretch_count()
-  List.filled_by((@to - @from).floor_mod(count), step => (@from + step) % count)
+  List.filled_by(@hidden_count(fossil), step => (@from + step) % fossil.stretch_count())
 }
 
 pub fn Plug.face(self, fossil: Outline) -> Edge {

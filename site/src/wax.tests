@@ -24,7 +24,7 @@ test "no face grazes the tip of a spike" {
 test "a plug can hide the outline's first point" {
   fossil = outline_of([(6, 8), (12, 0), (12, 20), (0, 20), (0, 0)])
   plug = Plug.between(fossil, 2, 70) else panic("it fits")
-  expect plug.stretches(fossil) == [70, 71, 0, 1]
+  expect plug.stretches(fossil) == [70, 71, 0, 1] and plug.hidden_count(fossil) == 4
   expect [69, 70, 71, 0, 1, 2].filter(point => plug.buries(point)) == [71, 0, 1]
 }
 
