@@ -76,8 +76,8 @@ fn reshape(next: Design) {
   bench.apply(next)
 }
 
-fn set_length(mm: Int) {
-  length_mm = Length.of(mm) else return refuse("Give a length from 5 to 2000 mm.")
+// The field itself turns down any number that isn't a Length.
+fn set_length(length_mm: Length) {
   bench.choose_settings(Settings { ..bench.design.settings, length_mm })
 }
 
